@@ -1,0 +1,94 @@
+// Reads plain text whose changes are in CriticMarkup: {++added++}, {--removed--} and
+// {~~old~>new~~}. A comment such as {>>@Ann Lee<<} names the author of the changes just before it.
+import ../rules/redline { Edit, Paragraph, Piece, Redline, unknown_author }
+
+// A mark that isn't closed, or that has another inside it. To guess at one could hide a change.
+pub data BrokenMark { line: Int, opener: Text }
+
+table Mark  | opener: Str | closer: Str {
+  insertion | `{++`       | `++}`
+  deletion  | `{--`       | `--}`
+  exchange  | `{~~`       | `~~}`
+  comment   | `{>>`       | `<<}`
+}
+
+pub fn read(source: Str) -> Redline {
+  text = source.replace("\r\n", "\n").replace("\r", "\n")
+  var pieces = List<Piece>(), comments = 0, at = 0
+  while next_mark(text, at) is some((start, mark)) {
+    if at < start { pieces.push(:kept(text[at..start])) }
+    inside = contents(text[start + mark.opener.size..], mark)
+      else fail BrokenMark { line: text[..start].count("\n") + 1, opener: mark.opener }
+    match mark {
+      :insertion => pieces.push(:edited(Edit { added: inside }))
+      :deletion => pieces.push(:edited(Edit { removed: inside }))
+      :exchange => {
+        (removed, added) = inside.cut_text("~>")
+        pieces.push(:edited(Edit { removed, added: added else "" }))
+      }
+      :comment => if not sign(edit pieces, inside) or inside.has(':') { comments += 1 }
+    }
+
+    at = start + mark.opener.size + inside.size + mark.closer.size
+  }
+
+  pieces.push(:kept(text[at..]))
+  Redline { paragraphs: split_lines(pieces), comments }
+}
+
+fn next_mark(text: Str, from: Int) -> (Int, Mark)? {
+  for at in from..text.size {
+    if text[at] != '{' { continue }
+    for mark in Mark.all {
+      if text[at..].starts_with(mark.opener) { return (at, mark) }
+    }
+  }
+
+  none
+}
+
+fn contents(rest: Str, mark: Mark) -> Str? {
+  (inside, some(_)) = rest.cut_text(mark.closer) else return none
+  if next_mark(inside, 0) is not none { return none }
+  if mark == :exchange and not inside.contains("~>") { return none }
+  inside
+}
+
+// Gives the unsigned changes at the end of `pieces` the author that a comment names, if it does.
+fn sign(edit pieces: List<Piece>, comment: Str) -> Bool {
+  author = (comment.trim().strip_prefix("@") else return false).cut(':').0.trim()
+  if author.is_empty() { return false }
+  var has_signed = false
+  for at in reverse 0..pieces.size {
+    if edit pieces[at] is :edited(change) and change.author == unknown_author {
+      change.author = author
+      has_signed = true
+    } else {
+      break
+    }
+  }
+
+  has_signed
+}
+
+fn split_lines(pieces: [Piece]) -> List<Paragraph> {
+  var paragraphs: List<Paragraph> = [Paragraph {}]
+  for piece in pieces {
+    match piece {
+      :kept(text) => add_lines(edit paragraphs, text, line => :kept(line.trim_suffix("\n")))
+      :edited(Edit { author, removed, added, .. }) => {
+        add_lines(edit paragraphs, removed, line => :edited(Edit { author, removed: line }))
+        add_lines(edit paragraphs, added, line => :edited(Edit { author, added: line }))
+      }
+    }
+  }
+
+  paragraphs
+}
+
+fn add_lines(edit paragraphs: List<Paragraph>, text: Str, to_piece: fn(Str) -> Piece) {
+  for line in text.split_inclusive('\n') {
+    paragraphs[paragraphs.size - 1].add(to_piece(line))
+    if line.ends_with("\n") { paragraphs.push(Paragraph {}) }
+  }
+}

@@ -1,0 +1,35 @@
+fn pieces_in(source: Str) -> List<List<Piece>> { read(source).paragraphs.map(it => it.pieces) }
+
+test "each mark is read, with its author" {
+  expect pieces_in(`Pay {~~$5~>$6~~}{>>@Ann<<} {--now--}, {++net++}{>> @Bo Li <<}`) == [
+    [
+      :kept("Pay "),
+      :edited(Edit { author: "Ann", removed: "$5", added: "$6" }),
+      :kept(" "),
+      :edited(Edit { removed: "now" }),
+      :kept(", "),
+      :edited(Edit { author: "Bo Li", added: "net" }),
+    ],
+  ]
+}
+
+test "one name signs a deletion and the insertion beside it" {
+  expect pieces_in(`{--a--}{++b++}{>>@Ann<<}`)
+    == [[:edited(Edit { author: "Ann", removed: "a", added: "b" })]]
+}
+
+test "a remark is counted, and isn't taken for an author or for the contract's text" {
+  redline = read(`{++a++}{>>too low<<} b{++c++}{>>@Ann: agreed<<}`)
+  expect redline.comments == 2
+  expect redline.paragraphs[0].pieces
+    == [:edited(Edit { added: "a" }), :kept(" b"), :edited(Edit { author: "Ann", added: "c" })]
+}
+
+test "a change that runs over two lines is one in each, and keeps its line break" {
+  expect pieces_in("a\r\n\{++b\nc++}")
+    == [[:kept("a")], [:edited(Edit { added: "b\n" })], [:edited(Edit { added: "c" })]]
+}
+
+expect read("one\ntwo \{++three") fails BrokenMark { line: 2, .. }
+expect read(`{--a {--b--}`) fails BrokenMark { line: 1, .. }
+expect read(`{~~no arrow~~}`) fails BrokenMark { line: 1, .. }

@@ -1,0 +1,71 @@
+// A contract with its tracked changes, as a reader hands it over, before anything is classified.
+
+pub const unknown_author = "Unnamed author"
+
+// One tracked change. A deletion and an insertion that stand together are one replacement.
+pub data Edit {
+  author: Text = unknown_author,
+  removed: Text = "",
+  added: Text = "",
+  // This names whoever had inserted the removed words, if they were themselves a tracked change.
+  proposed_by: Text? = none,
+}
+
+pub type Piece = kept(Text) | edited(Edit)
+
+// The text with every change rejected, or with every change accepted.
+pub type Side = before | after
+
+pub data Paragraph {
+  pieces: List<Piece> = [],
+  // A number that the word processor supplies, and so isn't in the text.
+  label: Text = "",
+  is_heading: Bool = false,
+}
+
+// Comments and changes of formatting aren't read, but they're counted so that the page can say so.
+pub data Redline { paragraphs: List<Paragraph> = [], comments: Int = 0, format_changes: Int = 0 }
+
+pub fn Piece.on(self, side: Side) -> Str {
+  match self {
+    :kept(text) => text
+    :edited(change) if side == :after => change.added
+    // Words that one author inserted and another struck are on neither side.
+    :edited(change) => if change.proposed_by is none { change.removed } else { "" }
+  }
+}
+
+pub fn text_of(pieces: [Piece], side: Side) -> Text {
+  var text = ""
+  for piece in pieces { text.add(piece.on(side)) }
+  text
+}
+
+// Joins the piece to the last one where it can, since Word splits text at every change of font.
+pub fn Paragraph.add(edit self, take piece: Piece) {
+  if piece.is_empty() { return }
+  if @pieces.is_empty() or not @pieces[@pieces.size - 1].absorb(piece) { @pieces.push(piece) }
+}
+
+fn Piece.is_empty(self) -> Bool {
+  match self {
+    :kept(text) => text.is_empty()
+    :edited(change) => change.removed.is_empty() and change.added.is_empty()
+  }
+}
+
+fn Piece.absorb(edit self, next: Piece) -> Bool {
+  if edit self is :kept(text) and next is :kept(more) {
+    text.add(more)
+    return true
+  }
+
+  if edit self is :edited(change) and next is :edited(other) {
+    if change.author != other.author or change.proposed_by != other.proposed_by { return false }
+    change.removed.add(other.removed)
+    change.added.add(other.added)
+    return true
+  }
+
+  false
+}
