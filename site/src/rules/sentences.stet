@@ -1,0 +1,116 @@
+// Cuts a paragraph into sentences that are whole both before and after their changes.
+import ./redline { Edit, Piece, Side, text_of }
+
+// A range of bytes in a text.
+pub data Span { start: Size, end: Size }
+
+// Whether the two share a byte, or one is empty and lies inside the other.
+pub fn Span.overlaps(self, other: Span) -> Bool { @start < other.end and other.start < @end }
+
+// Whether the two overlap, or one ends where the other starts.
+pub fn Span.meets(self, other: Span) -> Bool { @start <= other.end and other.start <= @end }
+
+// A sentence on one side of a change, and the part of it that the change covers.
+pub data Excerpt { sentence: Text, span: Span }
+
+pub fn Excerpt.changed(self) -> Str { @sentence[@span.start..@span.end] }
+
+// The sentence, with `text` in place of the changed part.
+pub fn Excerpt.replaced_by(self, text: Str) -> Text {
+  "{@sentence[..@span.start]}{text}{@sentence[@span.end..]}"
+}
+
+// A change where it stands in its sentence.
+pub data Site { before: Excerpt, after: Excerpt }
+
+pub fn sites(sentence: [Piece]) -> List<(Edit, Site)> {
+  var found = List<(Edit, Site)>()
+  for at, piece in sentence {
+    :edited(change) = piece else continue
+
+    // Words that someone had inserted were only ever read among the other insertions.
+    struck_from: Side = if change.proposed_by is none { :before } else { :after }
+    before = excerpt(sentence, at, struck_from, change.removed)
+    found.push((change, Site { before, after: excerpt(sentence, at, :after, change.added) }))
+  }
+
+  found
+}
+
+fn excerpt(sentence: [Piece], at: Int, side: Side, changed: Str) -> Excerpt {
+  left = text_of(sentence[..at], side)
+  Excerpt {
+    sentence: "{left}{changed}{text_of(sentence[at + 1..], side)}",
+    span: Span { start: left.size, end: left.size + changed.size },
+  }
+}
+
+// It only cuts where both sides are between sentences, and never inside a change.
+pub fn split(paragraph: [Piece]) -> List<List<Piece>> {
+  var before = Cursor { text: text_of(paragraph, :before) }
+  var after = Cursor { text: text_of(paragraph, :after) }
+  var sentences = List<List<Piece>>(), current = redline.Paragraph {}
+  for piece in paragraph.flat_map(split_at_spaces) {
+    has_words = before.has_words or after.has_words
+    has_more = before.has_more() or after.has_more()
+    if has_words and has_more and before.can_cut() and after.can_cut() {
+      sentences.push(replace(edit current.pieces, []))
+      before.has_words = false
+      after.has_words = false
+    }
+
+    before.advance(piece.on(:before))
+    after.advance(piece.on(:after))
+    current.add(piece)
+  }
+
+  if not current.pieces.is_empty() { sentences.push(current.pieces) }
+  sentences
+}
+
+fn split_at_spaces(piece: Piece) -> List<Piece> {
+  :kept(text) = piece else return [piece]
+  text.split_inclusive(' ').map(part => Piece.kept(part))
+}
+
+// A place in one side's text. `has_words` is about the sentence that it's in.
+type Cursor { text: Text, at: Int = 0, has_words: Bool = false }
+
+fn Cursor.advance(edit self, passed: Str) {
+  @at += passed.size
+  @has_words = @has_words or not passed.is_blank()
+}
+
+fn Cursor.has_more(self) -> Bool { not @text[@at..].is_blank() }
+
+fn Cursor.can_cut(self) -> Bool {
+  if not @has_words or not @has_more() { return true }
+  (left, right) = (@text[..@at].trim_end(), @text[@at..].trim_start())
+  has_gap = left.size + right.size < @text.size
+  has_gap and right[0] is not 'a'..='z' and ends_sentence(left)
+}
+
+const closers: List<Str> = [")", "]", "\"", "”", "'", "’"]
+const abbreviations = """
+  inc ltd co corp no nos sec art para ex mr mrs ms dr st vs etc approx cf al
+  jan feb mar apr jun jul aug sep sept oct nov dec
+  """
+
+fn ends_sentence(text: Str) -> Bool {
+  // A paragraph's first word is likelier to be its number, as in "4. Fees", than a sentence.
+  (_, some(last_word)) = text.trim().cut_last(' ') else return false
+  var word = last_word
+  while closers.first_where(closer => word.ends_with(closer)) is some(closer) {
+    word = word.trim_suffix(closer)
+  }
+
+  if word.ends_with("?") or word.ends_with("!") { return true }
+  stem = (word.strip_suffix(".") else return false).lower_ascii()
+  not ends_in_initial(stem) and not abbreviations.words().any(short => short == stem)
+}
+
+// This finds the "J" of "J. Smith", and the last letter of "U.S." or "p.m.".
+fn ends_in_initial(stem: Str) -> Bool {
+  last_part = stem.cut_last('.').1 else stem
+  last_part.size == 1 and last_part[0] is 'a'..='z'
+}

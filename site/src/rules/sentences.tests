@@ -1,0 +1,49 @@
+import ./helpers { Stroke, pieces_from, pieces_in }
+
+// Each sentence, as "before | after".
+fn cut(marked: Str) -> List<Text> {
+  split(pieces_in(marked)).map(it => "{text_of(it, :before).trim()} | {text_of(it, :after).trim()}")
+}
+
+expect cut("") == []
+
+expect cut(`It is due. Pay {~~$1.50~>$2.50~~} now.`)
+  == ["It is due. | It is due.", "Pay $1.50 now. | Pay $2.50 now."]
+
+expect cut(`He said “stop.” Then it ended.`).size == 2
+
+test "numbers and abbreviations don't end a sentence" {
+  expect cut("4. Acme, Inc. (Acme) pays U.S. Dollars by 5 p.m. Monday under No. 7.").size == 1
+}
+
+test "a new sentence stands alone, whichever side its space is on" {
+  marked = each(`It is. {++So be it. ++}It was.`, `It is.{++ So be it.++} It was.`)
+  expect cut(marked) == ["It is. | It is.", " | So be it.", "It was. | It was."]
+}
+
+test "two sentences that a change joins are read together" {
+  expect cut(`You pay{~~. We~>, and we~~} ship. It ends.`)
+    == ["You pay. We ship. | You pay, and we ship.", "It ends. | It ends."]
+}
+
+test "a change to the space between sentences goes with one of them" {
+  expect cut(`It is. {-- --}It was.{++ ++}`) == ["It is. | It is.", "It was. | It was."]
+}
+
+test "splitting loses no text and no change" (strokes: List<Stroke>, side: Side) {
+  paragraph = pieces_from(strokes)
+  var joined = redline.Paragraph {}
+  for piece in paragraph { joined.add(piece) }
+  parts = split(joined.pieces)
+  expect parts.map(part => text_of(part, side)).join("") == text_of(paragraph, side)
+  expect parts.flat_map(part => sites(part).map(it => it.0)) == sites(joined.pieces).map(it => it.0)
+}
+
+test "a site has both whole sentences, and spans just its change" (strokes: List<Stroke>) {
+  sentence = pieces_from(strokes)
+  for (change, site) in sites(sentence) {
+    expect (site.before.changed(), site.after.changed()) == (change.removed[..], change.added[..])
+    expect site.before.sentence == text_of(sentence, :before)
+    expect site.after.sentence == text_of(sentence, :after)
+  }
+}
