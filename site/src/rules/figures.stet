@@ -1,0 +1,121 @@
+// Finds the amounts, dates and cross-references in a sentence, each as a whole phrase.
+import ./kinds { Kind }
+import ./sentences { Span }
+import ./tokens { Token, text_at }
+
+// A phrase that's of some kind, such as "thirty (30) days".
+pub data Mention { kind: Kind, span: Span }
+
+pub fn Mention.new(kind: Kind, phrase: [Token]) -> Mention {
+  end = phrase[phrase.size - 1].span.end
+  Mention { kind, span: Span { start: phrase[0].span.start, end } }
+}
+
+pub fn word_set(words: Str) -> Set<Text> { Set.of(words.words().list().map(word => Text(word))) }
+
+const number_words = word_set("""
+  zero one two three four five six seven eight nine ten eleven twelve thirteen fourteen fifteen
+  sixteen seventeen eighteen nineteen twenty thirty forty fifty sixty seventy eighty ninety
+  hundred thousand million billion half once twice double triple
+  """)
+const money_words = word_set("""
+  $ € £ ¥ % usd eur gbp cad aud dollar dollars euro euros pound pounds cent cents percent
+  """)
+const time_words = word_set("""
+  minute minutes hour hours day days week weeks month months quarter quarters year years annum
+  hourly daily weekly monthly quarterly yearly annual annually anniversary noon midnight
+  monday tuesday wednesday thursday friday saturday sunday
+  """)
+const months = word_set("""
+  january february march april june july august september october november december
+  jan feb mar apr jun jul aug sep sept oct nov dec
+  """)
+const qualifiers = word_set("""
+  business calendar working consecutive first second third fourth fifth tenth fifteenth last
+  """)
+const reference_words = word_set("""
+  § section sections clause clauses article articles paragraph paragraphs
+  exhibit exhibits schedule schedules annex appendix
+  """)
+
+// The part that a token can play in a figure. A qualifier or glue only counts before another part.
+type Part = number | money | time | month | qualifier | glue
+
+pub fn is_number(token: Token) -> Bool { token.sort == :number or number_words.has(token.text) }
+
+pub fn is_month(tokens: [Token], at: Int) -> Bool {
+  if tokens[at].text == "may" { return tokens.get(at + 1)?.sort == some(:number) }
+  months.has(tokens[at].text)
+}
+
+pub fn find(tokens: [Token]) -> List<Mention> {
+  var found = List<Mention>(), at = 0
+  while at < tokens.size {
+    if (reference_at(tokens, at) else figure_at(tokens, at)) is some((kind, end)) {
+      found.push(Mention(kind, tokens[at..end]))
+      at = end
+    } else {
+      at += 1
+    }
+  }
+
+  found
+}
+
+// Reads "Section 4.2(a)", "Exhibit B", or the number that a clause begins with.
+fn reference_at(tokens: [Token], at: Int) -> (Kind, Int)? {
+  next = try tokens.get(at + 1)
+  if at == 0 and tokens[0].sort == :number and part_at(tokens, 1) is none {
+    if tokens[0].text.has('.') or next.text == "." { return (:reference, 1) }
+  }
+
+  is_letter = next.sort == :word and (next.text.size == 1 or is_roman(next.text))
+  if not reference_words.has(tokens[at].text) or not (is_letter or next.sort == :number) {
+    return none
+  }
+
+  var end = at + 2
+  while text_at(tokens, end) == "(" and text_at(tokens, end + 2) == ")" { end += 3 }
+  (:reference, end)
+}
+
+pub fn is_roman(word: Str) -> Bool {
+  not word.is_empty() and word.lower_ascii().bytes.all(c => c is 'i' | 'v' | 'x')
+}
+
+fn figure_at(tokens: [Token], start: Int) -> (Kind, Int)? {
+  var parts = List<Part>(), end = start
+  for at in start..tokens.size {
+    if tokens[at].text == "," and parts.has(:month) and is_year(text_at(tokens, at + 1)) {
+      continue
+    }
+
+    part = part_at(tokens, at) else break
+    if part == :glue and parts.is_empty() { break }
+    parts.push(part)
+    if part is not :glue | :qualifier { end = at + 1 }
+  }
+
+  if end == start { return none }
+  phrase = tokens[start..end]
+  is_open = phrase.count(it => it.text == "(") > phrase.count(it => it.text == ")")
+  if is_open and text_at(tokens, end) == ")" { end += 1 }
+  is_date = parts.has(:time) or parts.has(:month) or phrase.any(it => is_date_in_digits(it.text))
+  (if is_date and not parts.has(:money) { :date } else { :amount }, end)
+}
+
+fn part_at(tokens: [Token], at: Int) -> Part? {
+  text = tokens[at].text
+  if is_number(tokens[at]) { return :number }
+  if money_words.has(text) { return :money }
+  if time_words.has(text) { return :time }
+  if is_month(tokens, at) { return :month }
+  if qualifiers.has(text) { return :qualifier }
+  if text is "(" | ")" | "-" | "per" { :glue } else { none }
+}
+
+fn is_year(text: Str) -> Bool { text.to_int() is some(1900..=2199) }
+
+fn is_date_in_digits(text: Str) -> Bool {
+  is_year(text) or text.count("/") == 2 or text.count("-") == 2 or text.has(':')
+}
