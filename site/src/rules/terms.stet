@@ -1,0 +1,146 @@
+// Finds where a contract defines its terms, and where it uses them.
+import unicode
+import ./sentences { Span }
+import ./tokens { Token, text_at }
+
+// A formal definition says what a term "means", and may run on past its sentence. Any other is a
+// name in parentheses, and its `scope` is the part of the sentence that it names.
+pub data Definition { term: Text, is_formal: Bool, scope: Span }
+
+pub data Use { term: Text, span: Span }
+
+// Both are counts of tokens. Anything longer in quotes is a quotation.
+const longest_term = 10
+const furthest_verb = 6
+
+pub fn definitions_in(sentence: Str) -> List<Definition> {
+  all = tokens.split(sentence)
+  whole = Span { start: 0, end: sentence.size }
+  var found = List<Definition>(), start = 0
+  for (open, close) in quotations(all) {
+    term = written(sentence, all[open + 1..close])
+    if is_explained(all[close + 1..]) {
+      found.push(Definition { term, is_formal: true, scope: whole })
+    } else if is_capitalized(term) and is_in_parentheses(all[..open]) {
+      end = all[close].span.end
+      found.push(Definition { term, is_formal: false, scope: Span { start, end } })
+      start = end
+    }
+  }
+
+  if found.is_empty() and unquoted_term(sentence, all) is some(term) {
+    found.push(Definition { term, is_formal: true, scope: whole })
+  }
+
+  found
+}
+
+// The positions of each pair of quotation marks that's short enough to hold a term.
+fn quotations(all: [Token]) -> List<(Int, Int)> {
+  var pairs = List<(Int, Int)>(), opened: Int? = none
+  for at, token in all {
+    if token.text != "\"" { continue }
+    if opened.take() is some(open) {
+      if 1 <= at - open - 1 <= longest_term { pairs.push((open, at)) }
+    } else {
+      opened = at
+    }
+  }
+
+  pairs
+}
+
+fn is_explained(rest: [Token]) -> Bool {
+  if text_at(rest, 0) is "includes" | "refers" | ":" { return true }
+  verb =
+    rest.find_where(it => it.text is "means" | "mean" | "meaning" | "defined") else return false
+
+  // In "by any means", the word is a noun.
+  verb < furthest_verb and not rest[..verb].any(token => token.text == "by")
+}
+
+fn is_in_parentheses(earlier: [Token]) -> Bool {
+  earlier.last_where(token => token.text is "(" | ")")?.text == some("(")
+}
+
+// Some contracts set a term in bold and leave out the quotes, as in "Business Day means".
+fn unquoted_term(sentence: Str, all: [Token]) -> Text? {
+  verb = try all.find_where(token => token.text == "means")
+  words = all[..verb].filter(token => token.sort == :word)
+  if not (1 <= words.size <= longest_term) or words[0].text is "this" | "that" | "it" | "by" {
+    return none
+  }
+
+  if words.all(it => is_capitalized(sentence[it.span.start..])) {
+    written(sentence, words)
+  } else {
+    none
+  }
+}
+
+pub fn is_capitalized(text: Str) -> Bool {
+  var rest = text
+  rest.next_char() is some(first) and unicode.is_upper(first)
+}
+
+// American drafters put a comma or a period inside the quotes, and it's no part of the term.
+fn written(sentence: Str, phrase: [Token]) -> Text {
+  text = sentence[phrase[0].span.start..phrase[phrase.size - 1].span.end]
+  text.trim_suffix(",").trim_suffix(".").words().list().join(" ")
+}
+
+// The defined terms, each under a key that its plural shares.
+pub type Glossary { terms: Map<Text, Text> = Map(), first_words: Set<Text> = Set() }
+
+pub fn Glossary.new(terms: [Text]) -> Glossary {
+  var glossary = Glossary {}
+  for term in terms {
+    phrase = tokens.split(term)
+    if phrase.is_empty() { continue }
+    _ = glossary.terms.get_or_insert(key_of(term, phrase), term)
+    glossary.first_words.add(key_of(term, phrase[..1]))
+  }
+
+  glossary
+}
+
+// The name that a term is listed by, which is the same for "Fee" and "Fees".
+pub fn Glossary.name_of(self, term: Str) -> Text {
+  @terms.get(key_of(term, tokens.split(term))) else term
+}
+
+// The longest term wins, so "Customer Data" isn't also a use of "Customer".
+pub fn Glossary.uses_in(self, sentence: Str, all: [Token]) -> List<Use> {
+  var found = List<Use>(), free_from = 0
+  for at, first in all {
+    if at < free_from or not @first_words.has(key_of(sentence, all[at..at + 1])) { continue }
+    for end in reverse at + 1..=min(at + longest_term, all.size) {
+      term = @terms.get(key_of(sentence, all[at..end])) else continue
+      found.push(Use { term, span: Span { start: first.span.start, end: all[end - 1].span.end } })
+      free_from = end
+      break
+    }
+  }
+
+  found
+}
+
+// A capital is what tells the term "Services" from the ordinary word, so the key keeps that.
+fn key_of(sentence: Str, phrase: [Token]) -> Text {
+  var key = ""
+  for token in phrase {
+    // "Statement of Work" has to match in a clause that's all in capitals.
+    is_small = token.text is "of" | "and" | "for" | "in" | "to" | "the"
+    key.add(if is_capitalized(sentence[token.span.start..]) and not is_small { " ^" } else { " " })
+    key.add(stem(token.text))
+  }
+
+  key
+}
+
+// This only has to give a word and its plural the same answer, as with "loss" and "losses".
+fn stem(word: Str) -> Text {
+  if word.strip_suffix("ies") is some(start) { return "{start}y" }
+  singular = if word.ends_with("ss") { word } else { word.trim_suffix("s") }
+  singular.trim_suffix("e")
+}
