@@ -12,6 +12,9 @@ pub fn Span.meets(self, other: Span) -> Bool { @start <= other.end and other.sta
 
 // A sentence on one side of a change, and the part of it that the change covers.
 pub data Excerpt { sentence: Text, span: Span }
+  where span.start <= span.end <= sentence.size
+    and sentence.is_boundary(span.start)
+    and sentence.is_boundary(span.end)
 
 pub fn Excerpt.changed(self) -> Str { @sentence[@span.start..@span.end] }
 

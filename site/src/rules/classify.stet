@@ -1,0 +1,139 @@
+// Says what a change touches.
+import ./figures { Mention }
+import ./kinds { Kind }
+import ./phrases
+import ./promises { changes_digit_or_negation }
+import ./safeguard
+import ./sentences { Excerpt, Site }
+import ./terms { Glossary }
+import ./tokens { Token }
+
+// One thing that a change touches, with the phrases of that kind that it had and that it leaves.
+pub data Finding { kind: Kind, before: List<Text> = [], after: List<Text> = [] }
+
+// What the rest of the contract says about a change's place.
+pub data Setting {
+  // The terms whose definitions the change is in.
+  defines: List<Text> = [],
+  // The change is in a list whose opening words bind someone, such as "Supplier shall:".
+  is_under_duty: Bool = false,
+}
+
+pub fn classify(site: Site, glossary: Glossary, setting: Setting) -> List<Finding> {
+  // Every change has a kind, so there's always a filter that finds it.
+  claim result.size > 0
+
+  // A change to a digit or a negating word is never cosmetic.
+  claim if changes_digit_or_negation(site) {
+    every it in result { it.kind != :cosmetic }
+  }
+
+  // Nor is it set aside under any other name.
+  claim if changes_digit_or_negation(site) {
+    every it in result { not it.kind.is_minor }
+  }
+
+  // A cosmetic change leaves every word and mark, whether the others are accepted or rejected.
+  claim if any it in result { it.kind == :cosmetic } { keeps_tokens(site) }
+
+  if minor_kind(site, glossary, setting) is some(kind) { return [Finding { kind }] }
+  findings = substance(site, glossary, setting)
+  if findings.is_empty() { [Finding { kind: :other }] } else { findings }
+}
+
+fn minor_kind(site: Site, glossary: Glossary, setting: Setting) -> Kind? {
+  if safeguard.touches_digit_or_negation(site) { return none }
+  if not keeps(site, text => glossary.uses_in(text, tokens.split(text)).map(it => it.term)) {
+    return none
+  }
+
+  if keeps_tokens(site) { return :cosmetic }
+
+  // Even a comma in a definition reaches every clause that uses the term.
+  if not setting.defines.is_empty() { return none }
+  if keeps(site, text => token_texts(text).filter(it => not is_punctuation(it))) {
+    return :punctuation
+  }
+
+  is_stock = phrases.is_stock_swap(changed_tokens(site.before), changed_tokens(site.after))
+  if is_stock { :stock_phrase } else { none }
+}
+
+fn keeps_tokens(site: Site) -> Bool { keeps(site, token_texts) }
+
+// Whether `reading` is the same with and without the change, on both sides of its neighbors.
+fn keeps(site: Site, reading: fn(Str) -> List<Text>) -> Bool {
+  Site { before, after } = site
+  reading(before.sentence) == reading(before.replaced_by(after.changed()))
+    and reading(after.sentence) == reading(after.replaced_by(before.changed()))
+}
+
+fn token_texts(text: Str) -> List<Text> { tokens.split(text).map(token => token.text) }
+
+fn is_punctuation(token: Str) -> Bool { token.size == 1 and ",.;:()-'\"\n".has(token[0]) }
+
+fn changed_tokens(excerpt: Excerpt) -> List<Token> {
+  tokens.split(excerpt.sentence).filter(token => token.span.overlaps(excerpt.span))
+}
+
+// A phrase that a change covers or cuts into, or else only borders.
+data Touch { kind: Kind, text: Text, is_changed: Bool = true }
+
+fn substance(site: Site, glossary: Glossary, setting: Setting) -> List<Finding> {
+  claim every it in result { not it.kind.is_minor }
+
+  before = touches(site.before, site.after, glossary, :dropped_negation)
+  after = touches(site.after, site.before, glossary, :added_negation)
+    + setting.defines.map(term => Touch { kind: :definition, text: term })
+  is_reworded = rewords_duty(site.before, setting) or rewords_duty(site.after, setting)
+  var findings = List<Finding>()
+  for kind in Kind.all {
+    if kind.is_minor { continue }
+    (gone, come) = (altered(kind, before, after), altered(kind, after, before))
+    if gone.size + come.size > 0 or (kind == :obligation and is_reworded) {
+      findings.push(Finding { kind, before: gone, after: come })
+    }
+  }
+
+  findings
+}
+
+// A phrase that the change only borders has been altered unless it's on the other side too.
+fn altered(kind: Kind, side: [Touch], other_side: [Touch]) -> List<Text> {
+  side
+    .filter(it => it.kind == kind and (it.is_changed or not other_side.has(it)))
+    .map(it => it.text)
+}
+
+fn touches(excerpt: Excerpt, other: Excerpt, glossary: Glossary, negation: Kind) -> List<Touch> {
+  Excerpt { sentence, span } = excerpt
+  near = mentions(sentence, glossary, negation).filter(it => it.span.meets(span))
+  opposites = phrases.opposites(
+    changed_tokens(excerpt),
+    tokens.split(other.sentence).filter(it => it.span.meets(other.span)),
+  )
+  opposites.map(text => Touch { kind: negation, text }) + near.map(it => Touch {
+    kind: it.kind,
+    text: sentence[it.span.start..it.span.end],
+    is_changed: it.span.overlaps(span),
+  })
+}
+
+fn mentions(sentence: Str, glossary: Glossary, negation: Kind) -> List<Mention> {
+  all = tokens.split(sentence)
+  figures.find(all)
+    + all.filter(figures.is_number).map(it => Mention { kind: :number, span: it.span })
+    + phrases.negations(all, negation)
+    + phrases.obligations(all)
+    + glossary.uses_in(sentence, all).map(it => Mention { kind: :term, span: it.span })
+}
+
+// Whether the sentence binds someone, and the change alters a word that isn't part of a figure.
+fn rewords_duty(excerpt: Excerpt, setting: Setting) -> Bool {
+  all = tokens.split(excerpt.sentence)
+  if not setting.is_under_duty and not phrases.is_binding(all) { return false }
+  found = figures.find(all)
+  changed_tokens(excerpt).any(token => {
+    token.sort == :word and not found.any(figure => figure.span.overlaps(token.span))
+  })
+}
