@@ -1,0 +1,43 @@
+import ../readers/marked_text
+
+fn clauses_in(marked: Str) -> List<Clause> { clauses_of(marked_text.read(marked).paragraphs) }
+fn names_in(marked: Str) -> List<Text> { clauses_in(marked).map(it => it.name()) }
+
+test "clauses are found by their numbers, and nest under articles and exhibits" {
+  clauses = clauses_in("""
+    SUPPLY AGREEMENT
+    This is made by Acme.
+
+    1. Definitions
+    1.1 "Goods" means bolts.
+    ARTICLE II – Price and Payment
+    Section 2.1 Late Payment. Buyer shall:
+    (a) pay interest; and
+    (iv) write to
+    30 Main Street
+    Section 1.1 applies here too.
+    2.2 Fees are due.
+    Exhibit A: Prices
+    1. Bolts
+    """)
+  expect clauses.map(it => "{it.name()} in {it.article}") == [
+    "Preamble in 0",
+    "1 Definitions in 1",
+    "1.1 Goods in 1",
+    "II Price and Payment in 3",
+    "2.1 Late Payment in 3",
+    "2.2 in 3",
+    "Exhibit A Prices in 6",
+    "Exhibit A, 1 Bolts in 6",
+  ]
+  expect clauses[4].blocks.map(it => it.item) == ["", "(a)", "(iv)", "", ""]
+}
+
+test "a renumbered clause has its new number, and a deleted one keeps its old" {
+  expect names_in("\{--4.2 Audit. We may look.--}\n4.\{~~3~>2~~} Tax. You pay it.")
+    == ["4.2 Audit", "4.2 Tax"]
+}
+
+expect names_in("We agree.\nPAYMENT\nYou pay.") == ["Preamble", "PAYMENT"]
+expect names_in("We agree.\n\nYou pay.") == ["Paragraph 1", "Paragraph 2"]
+expect names_in("") == []
