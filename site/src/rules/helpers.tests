@@ -1,4 +1,5 @@
 import ../readers/marked_text
+import ./contract { Contract }
 import ./redline { Piece }
 import ./sentences { Site }
 
@@ -35,3 +36,5 @@ pub fn pieces_from(strokes: [Stroke]) -> List<Piece> {
     :exchange(gone, come) => Piece.edited(redline.Edit { removed: gone.text, added: come.text })
   })
 }
+
+pub fn contract_in(marked: Str) -> Contract { Contract(marked_text.read(marked)) }

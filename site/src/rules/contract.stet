@@ -1,0 +1,128 @@
+// Turns a redline into clauses, sentences and classified changes.
+import ./classify { Finding, Setting }
+import ./kinds { Kind }
+import ./outline { Clause }
+import ./phrases
+import ./redline { Edit, Piece, Redline, Side, text_of }
+import ./sentences { Excerpt }
+import ./terms { Definition, Glossary }
+import ./tokens
+
+pub data Sentence {
+  key id: Int,
+  clause: Int,
+  pieces: List<Piece>,
+  // An item in a list has its letter, and the words that open the list, which make it whole.
+  item: Text,
+  lead_in: List<Piece>,
+  // The terms whose formal definitions this is part of.
+  defines: List<Text>,
+}
+
+pub data Change {
+  key id: Int,
+  sentence: Int,
+  clause: Int,
+  article: Int,
+  tracked: Edit,
+  findings: List<Finding>,
+  // Both sides of its sentence, in the form that a search is compared with.
+  searchable: Text,
+}
+
+pub fn Change.has(self, kind: Kind) -> Bool { @findings.any(finding => finding.kind == kind) }
+
+// The id of a clause, a sentence or a change is its position in its list.
+pub data Contract {
+  clauses: List<Clause> = [],
+  sentences: List<Sentence> = [],
+  changes: List<Change> = [],
+  glossary: Glossary = Glossary([]),
+}
+
+pub fn Contract.new(redline: Redline) -> Contract {
+  var contract = Contract { clauses: outline.clauses_of(redline.paragraphs) }
+  for clause in contract.clauses { add_sentences(edit contract.sentences, clause) }
+  definitions = contract.sentences.flat_map(sentence => definitions_in(sentence.pieces))
+  contract.glossary = Glossary(definitions.map(it => it.term))
+  for id in 0..contract.sentences.size { contract.add_changes(id) }
+  contract
+}
+
+// A formal definition lasts to the end of its paragraph and through any list that follows, unless
+// another begins first.
+fn add_sentences(edit all: List<Sentence>, clause: Clause) {
+  var lead_in = List<Piece>(), defines = List<Text>()
+  for block in clause.blocks {
+    is_item = not block.item.is_empty()
+    runs_on = is_item or (all.last() is some(previous) and opens_list(previous.pieces))
+    if not runs_on { defines = [] }
+    for pieces in sentences.split(block.pieces) {
+      formal = definitions_in(pieces).filter(it => it.is_formal)
+      if not formal.is_empty() { defines = formal.map(it => it.term) }
+      if not is_item { lead_in = [] }
+      all.push(Sentence {
+        id: all.size,
+        clause: clause.id,
+        pieces,
+        item: block.item,
+        lead_in,
+        defines,
+      })
+
+      if not is_item and opens_list(pieces) { lead_in = pieces }
+    }
+  }
+}
+
+fn opens_list(sentence: [Piece]) -> Bool {
+  Side.all.any(side => text_of(sentence, side).trim().ends_with(":"))
+}
+
+// Both sides count, so that a term that's renamed or deleted is still looked for.
+pub fn definitions_in(sentence: [Piece]) -> List<Definition> {
+  Side.all.flat_map(side => terms.definitions_in(text_of(sentence, side)))
+}
+
+fn Contract.add_changes(edit self, sentence_id: Int) {
+  sentence = @sentences[sentence_id]
+  is_under_duty =
+    Side.all.any(side => phrases.is_binding(tokens.split(text_of(sentence.lead_in, side))))
+  for (tracked, site) in sentences.sites(sentence.pieces) {
+    named = sentence.defines + terms_around(site.before) + terms_around(site.after)
+    setting = Setting {
+      defines: distinct(named.map(term => @glossary.name_of(term))),
+      is_under_duty,
+    }
+
+    @changes.push(Change {
+      id: @changes.size,
+      sentence: sentence_id,
+      clause: sentence.clause,
+      article: @clauses[sentence.clause].article,
+      tracked,
+      findings: classify.classify(site, @glossary, setting),
+      searchable: "{search_form(site.before.sentence)}\n{search_form(site.after.sentence)}",
+    })
+  }
+}
+
+fn terms_around(excerpt: Excerpt) -> List<Text> {
+  terms.definitions_in(excerpt.sentence)
+    .filter(it => it.scope.meets(excerpt.span))
+    .map(it => it.term)
+}
+
+// This ignores case, spacing and the style of quotes.
+pub fn search_form(text: Str) -> Text { phrases.joined(tokens.split(text)) }
+
+pub fn distinct(texts: [Text]) -> List<Text> { Map.of(texts, text => (text, true)).keys() }
+
+pub fn Contract.authors(self) -> List<Text> {
+  distinct(@changes.map(it => it.tracked.author)).sorted()
+}
+
+// Where a sentence is, such as "4.2(a) Late Payment".
+pub fn Contract.place_of(self, sentence: Sentence) -> Text {
+  @clauses[sentence.clause].name(item: if sentence.item == "•" { "" } else { sentence.item })
+}
