@@ -4,7 +4,7 @@ import ./kinds { Kind }
 import ./phrases
 import ./promises { changes_digit_or_negation }
 import ./safeguard
-import ./sentences { Excerpt, Site }
+import ./sentences { Excerpt, Site, Span }
 import ./terms { Glossary }
 import ./tokens { Token }
 
@@ -64,8 +64,8 @@ fn keeps_tokens(site: Site) -> Bool { keeps(site, token_texts) }
 // Whether `reading` is the same with and without the change, on both sides of its neighbors.
 fn keeps(site: Site, reading: fn(Str) -> List<Text>) -> Bool {
   Site { before, after } = site
-  reading(before.sentence) == reading(before.replaced_by(after.changed()))
-    and reading(after.sentence) == reading(after.replaced_by(before.changed()))
+  reading(before.sentence) == reading(before.replaced_by(after.changed()).sentence)
+    and reading(after.sentence) == reading(after.replaced_by(before.changed()).sentence)
 }
 
 fn token_texts(text: Str) -> List<Text> { tokens.split(text).map(token => token.text) }
@@ -76,20 +76,20 @@ fn changed_tokens(excerpt: Excerpt) -> List<Token> {
   tokens.split(excerpt.sentence).filter(token => token.span.overlaps(excerpt.span))
 }
 
-// A phrase that a change covers or cuts into, or else only borders.
-data Touch { kind: Kind, text: Text, is_changed: Bool = true }
+// A phrase that a change touches.
+data Touch { kind: Kind, text: Text }
 
 fn substance(site: Site, glossary: Glossary, setting: Setting) -> List<Finding> {
   claim every it in result { not it.kind.is_minor }
 
-  before = touches(site.before, site.after, glossary, :dropped_negation)
-  after = touches(site.after, site.before, glossary, :added_negation)
+  before = touches(site.before, site.after.changed(), glossary, :dropped_negation)
+  after = touches(site.after, site.before.changed(), glossary, :added_negation)
     + setting.defines.map(term => Touch { kind: :definition, text: term })
   is_reworded = rewords_duty(site.before, setting) or rewords_duty(site.after, setting)
   var findings = List<Finding>()
   for kind in Kind.all {
     if kind.is_minor { continue }
-    (gone, come) = (altered(kind, before, after), altered(kind, after, before))
+    (gone, come) = (texts_of(kind, before), texts_of(kind, after))
     if gone.size + come.size > 0 or (kind == :obligation and is_reworded) {
       findings.push(Finding { kind, before: gone, after: come })
     }
@@ -98,25 +98,32 @@ fn substance(site: Site, glossary: Glossary, setting: Setting) -> List<Finding> 
   findings
 }
 
-// A phrase that the change only borders has been altered unless it's on the other side too.
-fn altered(kind: Kind, side: [Touch], other_side: [Touch]) -> List<Text> {
-  side
-    .filter(it => it.kind == kind and (it.is_changed or not other_side.has(it)))
-    .map(it => it.text)
+fn texts_of(kind: Kind, all: [Touch]) -> List<Text> {
+  all.filter(it => it.kind == kind).map(it => it.text)
 }
 
-fn touches(excerpt: Excerpt, other: Excerpt, glossary: Glossary, negation: Kind) -> List<Touch> {
-  Excerpt { sentence, span } = excerpt
-  near = mentions(sentence, glossary, negation).filter(it => it.span.meets(span))
-  opposites = phrases.opposites(
-    changed_tokens(excerpt),
-    tokens.split(other.sentence).filter(it => it.span.meets(other.span)),
-  )
-  opposites.map(text => Touch { kind: negation, text }) + near.map(it => Touch {
-    kind: it.kind,
-    text: sentence[it.span.start..it.span.end],
-    is_changed: it.span.overlaps(span),
-  })
+// A phrase that the change only borders is touched if it would be different with `alternative`, as
+// "shall" is when " not" comes after it.
+fn touches(excerpt: Excerpt, alternative: Str, glossary: Glossary, negation: Kind) -> List<Touch> {
+  other = excerpt.replaced_by(alternative)
+  regardless = nearby(other, glossary, negation).map(it => it.0)
+  phrases.opposites(changed_tokens(excerpt), tokens_near(other))
+      .map(text => Touch { kind: negation, text })
+    + nearby(excerpt, glossary, negation)
+      .filter(((touch, span)) => span.overlaps(excerpt.span) or not regardless.has(touch))
+      .map(it => it.0)
+}
+
+fn tokens_near(excerpt: Excerpt) -> List<Token> {
+  tokens.split(excerpt.sentence).filter(token => token.span.meets(excerpt.span))
+}
+
+fn nearby(excerpt: Excerpt, glossary: Glossary, negation: Kind) -> List<(Touch, Span)> {
+  mentions(excerpt.sentence, glossary, negation)
+    .filter(it => it.span.meets(excerpt.span))
+    .map(
+      it => (Touch { kind: it.kind, text: excerpt.sentence[it.span.start..it.span.end] }, it.span)
+    )
 }
 
 fn mentions(sentence: Str, glossary: Glossary, negation: Kind) -> List<Mention> {

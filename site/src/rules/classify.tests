@@ -57,6 +57,12 @@ expect kinds_of(`Buyer{~~'~>’~~}s goods`) == [:cosmetic]
 expect kinds_of(`It shall {-- --}ship by {~~I~>i~~}nternet.`) == [:cosmetic]
 expect kinds_of(`It is the{-- --}rapist.`) == [:other]
 
+test "a change isn't blamed for what its neighbor did" {
+  expect kinds_of(`It is {++(++}{>>@Bo<<}{~~$5~>$6~~}{>>@Ann<<}`) == [:other]
+}
+
+expect kinds_of(`The balance is {++-++}$500.`) == [:other]
+
 // These mean what they did, but the rule has no exceptions.
 expect kinds_of(`It is {~~not~>NOT~~} due.`) == [:dropped_negation, :added_negation]
 expect kinds_of(`It is {~~1000~>1,000~~}.`) == [:amount, :number]

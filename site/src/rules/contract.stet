@@ -89,7 +89,7 @@ fn Contract.add_changes(edit self, sentence_id: Int) {
   is_under_duty =
     Side.all.any(side => phrases.is_binding(tokens.split(text_of(sentence.lead_in, side))))
   for (tracked, site) in sentences.sites(sentence.pieces) {
-    named = sentence.defines + terms_around(site.before) + terms_around(site.after)
+    named = terms_around(site.before) + terms_around(site.after) + copy sentence.defines
     setting = Setting {
       defines: distinct(named.map(term => @glossary.name_of(term))),
       is_under_duty,

@@ -23,10 +23,13 @@ fn touches_digit(excerpt: Excerpt) -> Bool {
   claim if changes_digit(excerpt) { result }
 
   Excerpt { sentence, span } = excerpt
-  if excerpt.changed().char_list().any(is_numeral) { return true }
-  if sentence[..span.start].char_list().last() is some(left) and is_numeral(left) { return true }
-  sentence[span.end..].char_list().first() is some(right) and is_numeral(right)
+  if excerpt.changed().char_list().any(is_in_figure) { return true }
+  if sentence[..span.start].char_list().last() is some(left) and is_in_figure(left) { return true }
+  sentence[span.end..].char_list().first() is some(right) and is_in_figure(right)
 }
+
+// A currency sign counts too, or the dash that makes "-$500" would be mere punctuation.
+fn is_in_figure(c: Char) -> Bool { is_numeral(c) or unicode.category(c) == :currency_symbol }
 
 // This takes in the digits of every script, and characters such as ½, ² and Ⅳ.
 pub fn is_numeral(c: Char) -> Bool {

@@ -16,11 +16,16 @@ pub data Excerpt { sentence: Text, span: Span }
     and sentence.is_boundary(span.start)
     and sentence.is_boundary(span.end)
 
+fn Excerpt.new(left: Str, changed: Str, right: Str) -> Excerpt {
+  span = Span { start: left.size, end: left.size + changed.size }
+  Excerpt { sentence: "{left}{changed}{right}", span }
+}
+
 pub fn Excerpt.changed(self) -> Str { @sentence[@span.start..@span.end] }
 
 // The sentence, with `text` in place of the changed part.
-pub fn Excerpt.replaced_by(self, text: Str) -> Text {
-  "{@sentence[..@span.start]}{text}{@sentence[@span.end..]}"
+pub fn Excerpt.replaced_by(self, text: Str) -> Excerpt {
+  Excerpt(@sentence[..@span.start], text, @sentence[@span.end..])
 }
 
 // A change where it stands in its sentence.
@@ -41,11 +46,7 @@ pub fn sites(sentence: [Piece]) -> List<(Edit, Site)> {
 }
 
 fn excerpt(sentence: [Piece], at: Int, side: Side, changed: Str) -> Excerpt {
-  left = text_of(sentence[..at], side)
-  Excerpt {
-    sentence: "{left}{changed}{text_of(sentence[at + 1..], side)}",
-    span: Span { start: left.size, end: left.size + changed.size },
-  }
+  Excerpt(text_of(sentence[..at], side), changed, text_of(sentence[at + 1..], side))
 }
 
 // It only cuts where both sides are between sentences, and never inside a change.

@@ -1,0 +1,92 @@
+// Divides the changes into those that are shown and those that are hidden.
+import ./contract { Change }
+import ./kinds { Kind }
+
+// A part that's left empty lets every change through.
+pub data Filter {
+  kinds: List<Kind> = [],
+  authors: List<Text> = [],
+  // An article takes in the clauses under it.
+  clause: Int? = none,
+  // This is in the form that `contract.search_form` gives.
+  search: Text = "",
+  // If there's a list here, only changes in these sentences are shown.
+  sentences: List<Int>? = none,
+  // This shows what would have been hidden, and hides the rest.
+  is_inverted: Bool = false,
+}
+
+pub fn kinds_that_matter() -> List<Kind> {
+  claim every kind: Kind { result.has(kind) == not kind.is_minor }
+
+  Kind.all.filter(kind => not kind.is_minor)
+}
+
+pub fn Filter.shows(self, change: Change) -> Bool {
+  matches = (@kinds.is_empty() or change.findings.any(finding => @kinds.has(finding.kind)))
+    and (@authors.is_empty() or @authors.has(change.tracked.author))
+    and (@clause is none or @clause == change.clause or @clause == change.article)
+    and (@search.is_empty() or change.searchable.contains(@search))
+    and (@sentences.map(ids => ids.has(change.sentence)) else true)
+  matches != @is_inverted
+}
+
+pub type Split {
+  pub readonly shown: List<Change>,
+  pub readonly hidden: List<Change>,
+  pub readonly total: Int,
+}
+  // The shown and the hidden always add up to the total.
+  claim @shown.size + @hidden.size == @total
+
+pub fn narrow(changes: [Change], filter: Filter) -> Split {
+  claim result.total == changes.size
+  claim result.shown == changes.filter(change => filter.shows(change))
+  claim result.hidden == changes.filter(change => not filter.shows(change))
+
+  var shown = List<Change>(), hidden = List<Change>()
+  for change in changes {
+    if filter.shows(change) { shown.push(change) } else { hidden.push(change) }
+  }
+
+  Split { shown, hidden, total: changes.size }
+}
+
+// These are the ways that a filter could lose someone a change that they needed to hear.
+pub proof fn hides_only_what_was_asked(change: Change, filter: Filter) {
+  // With nothing chosen, nothing is hidden.
+  claim Filter {}.shows(change)
+
+  // Whatever is hidden can be had by inverting the filter.
+  claim filter.shows(change)
+    != Filter { ..filter, is_inverted: not filter.is_inverted }.shows(change)
+
+  // "What matters" hides a change just when all of its kinds are minor.
+  claim Filter { kinds: kinds_that_matter() }.shows(change)
+    == (any finding in change.findings { not finding.kind.is_minor })
+}
+
+// The changes that share a sentence, which then only has to be read once.
+pub data Group { key sentence: Int, changes: List<Change> }
+
+pub fn by_sentence(changes: [Change]) -> List<Group> {
+  claim result.flat_map(group => group.changes) == changes
+
+  var groups = List<Group>()
+  for at, change in changes {
+    invariant groups.flat_map(group => group.changes) == changes[..at]
+
+    if groups.last()?.sentence == some(change.sentence) {
+      groups[groups.size - 1].changes.push(change)
+    } else {
+      groups.push(Group { sentence: change.sentence, changes: [change] })
+    }
+  }
+
+  groups
+}
+
+// How many changes a filter matches, whether or not it's inverted.
+pub fn Filter.count_in(self, changes: [Change]) -> Int {
+  changes.count(change => @shows(change) != @is_inverted)
+}

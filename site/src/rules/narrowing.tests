@@ -1,0 +1,27 @@
+import ./helpers { contract_in }
+
+fn changes() -> List<Change> {
+  contract_in(
+    [
+      `1. Price`,
+      `1.1 It costs {~~$5~>$6~~}{>>@Ann<<}{++,++}{>>@Bo<<} net. Buyer{~~'~>’~~}{>>@Bo<<}s cost.`,
+      `1.2 It is {--not --}{>>@Bo<<}due.`,
+      `2. Term`,
+      `2.1 It lasts {~~2~>3~~}{>>@Ann<<} years.`,
+    ].join("\n")
+  ).changes
+}
+
+fn shown_by(filter: Filter) -> List<Int> { narrow(changes(), filter).shown.map(it => it.id) }
+
+expect shown_by(Filter {}) == [0, 1, 2, 3, 4]
+expect shown_by(Filter { kinds: [:amount, :date] }) == [0, 4]
+expect shown_by(Filter { kinds: kinds_that_matter() }) == [0, 1, 3, 4]
+expect shown_by(Filter { kinds: kinds_that_matter(), is_inverted: true }) == [2]
+expect shown_by(Filter { authors: ["Bo"], kinds: [:date, :dropped_negation] }) == [3]
+expect shown_by(Filter { clause: 0 }) == [0, 1, 2, 3]
+expect shown_by(Filter { clause: 2 }) == [3]
+expect shown_by(Filter { search: "not due" }) == [3]
+expect shown_by(Filter { search: "3 years" }) == [4]
+expect shown_by(Filter { sentences: some([]) }) == []
+expect by_sentence(changes()).map(group => group.changes.size) == [2, 1, 1, 1]
