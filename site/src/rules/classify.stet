@@ -49,14 +49,14 @@ fn minor_kind(site: Site, glossary: Glossary, setting: Setting) -> Kind? {
 
   if keeps_tokens(site) { return :cosmetic }
 
+  gone = tokens.affected(site.before, site.after.changed())
+  come = tokens.affected(site.after, site.before.changed())
+  if phrases.is_stock_swap(gone, come) { return :stock_phrase }
+
   // Even a comma in a definition reaches every clause that uses the term.
   if not setting.defines.is_empty() { return none }
-  if keeps(site, text => token_texts(text).filter(it => not is_punctuation(it))) {
-    return :punctuation
-  }
-
-  is_stock = phrases.is_stock_swap(changed_tokens(site.before), changed_tokens(site.after))
-  if is_stock { :stock_phrase } else { none }
+  keeps_words = keeps(site, text => token_texts(text).filter(it => not is_punctuation(it)))
+  if keeps_words { :punctuation } else { none }
 }
 
 fn keeps_tokens(site: Site) -> Bool { keeps(site, token_texts) }
@@ -90,6 +90,9 @@ fn substance(site: Site, glossary: Glossary, setting: Setting) -> List<Finding> 
   for kind in Kind.all {
     if kind.is_minor { continue }
     (gone, come) = (texts_of(kind, before), texts_of(kind, after))
+
+    // A number that was only retyped still shows up as an amount, a date or a reference.
+    if kind == :number and gone == come { continue }
     if gone.size + come.size > 0 or (kind == :obligation and is_reworded) {
       findings.push(Finding { kind, before: gone, after: come })
     }
@@ -107,15 +110,10 @@ fn texts_of(kind: Kind, all: [Touch]) -> List<Text> {
 fn touches(excerpt: Excerpt, alternative: Str, glossary: Glossary, negation: Kind) -> List<Touch> {
   other = excerpt.replaced_by(alternative)
   regardless = nearby(other, glossary, negation).map(it => it.0)
-  phrases.opposites(changed_tokens(excerpt), tokens_near(other))
-      .map(text => Touch { kind: negation, text })
-    + nearby(excerpt, glossary, negation)
-      .filter(((touch, span)) => span.overlaps(excerpt.span) or not regardless.has(touch))
-      .map(it => it.0)
-}
-
-fn tokens_near(excerpt: Excerpt) -> List<Token> {
-  tokens.split(excerpt.sentence).filter(token => token.span.meets(excerpt.span))
+  touched = nearby(excerpt, glossary, negation)
+    .filter(((touch, span)) => span.overlaps(excerpt.span) or not regardless.has(touch))
+  opposites = phrases.opposites(changed_tokens(excerpt), tokens.affected(other, excerpt.changed()))
+  touched.map(it => it.0) + opposites.map(text => Touch { kind: negation, text })
 }
 
 fn nearby(excerpt: Excerpt, glossary: Glossary, negation: Kind) -> List<(Touch, Span)> {

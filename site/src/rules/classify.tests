@@ -31,6 +31,7 @@ test "a period changes when only its unit does" {
 expect kinds_of(`The cap is {~~$~>€~~}500.`) == [:amount]
 expect kinds_of(`The rate is 1{++.++}5%.`) == [:amount, :number]
 expect kinds_of(`It ends on {~~March~>May~~} 1, 2028.`) == [:date]
+expect kinds_of(`It ends on {~~March 31~>May 31~~}.`) == [:date]
 expect kinds_of(`It lasts {~~three~>five~~} years.`) == [:date, :number]
 expect kinds_of(`See Section 9.{~~1~>2~~}.`) == [:number, :reference]
 
@@ -52,6 +53,8 @@ expect kinds_of(`The law of {~~Delaware~>Texas~~} governs.`) == [:other]
 
 expect kinds_of(`It shall ship {~~prior to~>before~~} launch.`) == [:stock_phrase]
 expect kinds_of(`It shall ship {~~prior to~>after~~} launch.`) == [:obligation]
+expect kinds_of(`It shall go by e{-----}mail.`) == [:stock_phrase]
+expect kinds_of(`It shall re{-----}sign.`) == [:obligation]
 expect kinds_of(`It shall pack{++,++} and ship.`) == [:punctuation]
 expect kinds_of(`Buyer{~~'~>’~~}s goods`) == [:cosmetic]
 expect kinds_of(`It shall {-- --}ship by {~~I~>i~~}nternet.`) == [:cosmetic]

@@ -31,7 +31,7 @@ const stock_phrases: List<(Str, Str)> = [
   ("pursuant to", "under"), ("in order to", "to"), ("with respect to", "regarding"),
   ("set forth", "stated"), ("set forth", "set out"), ("by reason of", "because of"),
   ("upon", "on"), ("utilize", "use"), ("commence", "begin"), ("commences", "begins"),
-  ("furnish", "provide"), ("whilst", "while"), ("amongst", "among"),
+  ("furnish", "provide"), ("whilst", "while"), ("amongst", "among"), ("e - mail", "email"),
 ]
 
 pub fn joined(phrase: [Token]) -> Text { phrase.map(token => token.text).join(" ") }

@@ -1,7 +1,7 @@
 // Splits text into words, numbers and marks.
 import unicode
 import ./safeguard { is_numeral }
-import ./sentences { Span }
+import ./sentences { Excerpt, Span }
 
 pub type Sort = word | number | mark
 
@@ -37,6 +37,17 @@ fn Token.extend(edit self, c: Char) {
 // The text of the token at `at`, or "" if that's past either end.
 pub fn text_at(tokens: [Token], at: Int) -> Str {
   if 0 <= at < tokens.size { tokens[at].text } else { "" }
+}
+
+// The tokens that a change covers, with any beside it that would be different with `alternative`.
+// So deleting the hyphen of "e-mail" affects the whole word.
+pub fn affected(excerpt: Excerpt, alternative: Str) -> List<Token> {
+  regardless = near(excerpt.replaced_by(alternative)).map(token => token.text)
+  near(excerpt).filter(token => token.span.overlaps(excerpt.span) or not regardless.has(token.text))
+}
+
+fn near(excerpt: Excerpt) -> List<Token> {
+  split(excerpt.sentence).filter(token => token.span.meets(excerpt.span))
 }
 
 // This finds the marks in 1,000.50, 3/1/2027, 5:30, .5 and -2.
