@@ -1,5 +1,6 @@
 // Turns a redline into clauses, sentences and classified changes.
 import ./classify { Finding, Setting }
+import ./describe { describe }
 import ./kinds { Kind }
 import ./outline { Clause }
 import ./phrases
@@ -26,6 +27,7 @@ pub data Change {
   article: Int,
   tracked: Edit,
   findings: List<Finding>,
+  description: Text,
   // Both sides of its sentence, in the form that a search is compared with.
   searchable: Text,
 }
@@ -95,13 +97,15 @@ fn Contract.add_changes(edit self, sentence_id: Int) {
       is_under_duty,
     }
 
+    findings = classify.classify(site, @glossary, setting)
     @changes.push(Change {
       id: @changes.size,
       sentence: sentence_id,
       clause: sentence.clause,
       article: @clauses[sentence.clause].article,
       tracked,
-      findings: classify.classify(site, @glossary, setting),
+      description: describe(tracked, site, findings),
+      findings,
       searchable: "{search_form(site.before.sentence)}\n{search_form(site.after.sentence)}",
     })
   }
