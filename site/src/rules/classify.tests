@@ -81,7 +81,7 @@ test "a sentence whose changes are all minor keeps its digits and negations" (
   strokes: List<Stroke>,
 ) {
   for sentence in pieces_from(strokes).chunks(4) {
-    findings = sentences.sites(sentence).flat_map(it => classify(it.1, Glossary([]), Setting {}))
+    findings = sentences.sites(sentence).flat_map(it => classify(it.site, Glossary([]), Setting {}))
     if findings.all(it => it.kind.is_minor) {
       expect digits_and_negations(text_of(sentence, :before))
         == digits_and_negations(text_of(sentence, :after))

@@ -5,7 +5,7 @@ import ./kinds { Kind }
 import ./outline { Clause }
 import ./phrases
 import ./redline { Edit, Piece, Redline, Side, text_of }
-import ./sentences { Excerpt }
+import ./sentences { Excerpt, Located }
 import ./terms { Definition, Glossary }
 import ./tokens
 
@@ -23,6 +23,7 @@ pub data Sentence {
 pub data Change {
   key id: Int,
   sentence: Int,
+  piece: Int,
   clause: Int,
   article: Int,
   tracked: Edit,
@@ -90,7 +91,7 @@ fn Contract.add_changes(edit self, sentence_id: Int) {
   sentence = @sentences[sentence_id]
   is_under_duty =
     Side.all.any(side => phrases.is_binding(tokens.split(text_of(sentence.lead_in, side))))
-  for (tracked, site) in sentences.sites(sentence.pieces) {
+  for Located { piece, tracked, site } in sentences.sites(sentence.pieces) {
     named = terms_around(site.before) + terms_around(site.after) + copy sentence.defines
     setting = Setting {
       defines: distinct(named.map(term => @glossary.name_of(term))),
@@ -101,6 +102,7 @@ fn Contract.add_changes(edit self, sentence_id: Int) {
     @changes.push(Change {
       id: @changes.size,
       sentence: sentence_id,
+      piece,
       clause: sentence.clause,
       article: @clauses[sentence.clause].article,
       tracked,

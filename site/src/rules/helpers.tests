@@ -6,7 +6,7 @@ import ./sentences { Site }
 pub fn pieces_in(marked: Str) -> List<Piece> { marked_text.read(marked).paragraphs[0].pieces }
 
 // The site of the first change in a marked sentence.
-pub fn site_in(marked: Str) -> Site { sentences.sites(pieces_in(marked))[0].1 }
+pub fn site_in(marked: Str) -> Site { sentences.sites(pieces_in(marked))[0].site }
 
 // Random text seldom spells anything, so generated sentences are built from these.
 table Scrap  | text: Str {

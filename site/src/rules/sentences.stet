@@ -31,15 +31,19 @@ pub fn Excerpt.replaced_by(self, text: Str) -> Excerpt {
 // A change where it stands in its sentence.
 pub data Site { before: Excerpt, after: Excerpt }
 
-pub fn sites(sentence: [Piece]) -> List<(Edit, Site)> {
-  var found = List<(Edit, Site)>()
+// `piece` is the change's position among the sentence's pieces.
+pub data Located { piece: Int, tracked: Edit, site: Site }
+
+pub fn sites(sentence: [Piece]) -> List<Located> {
+  var found = List<Located>()
   for at, piece in sentence {
     :edited(change) = piece else continue
 
     // Words that someone had inserted were only ever read among the other insertions.
     struck_from: Side = if change.proposed_by is none { :before } else { :after }
     before = excerpt(sentence, at, struck_from, change.removed)
-    found.push((change, Site { before, after: excerpt(sentence, at, :after, change.added) }))
+    after = excerpt(sentence, at, :after, change.added)
+    found.push(Located { piece: at, tracked: change, site: Site { before, after } })
   }
 
   found

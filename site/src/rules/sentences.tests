@@ -36,12 +36,13 @@ test "splitting loses no text and no change" (strokes: List<Stroke>, side: Side)
   for piece in paragraph { joined.add(piece) }
   parts = split(joined.pieces)
   expect parts.map(part => text_of(part, side)).join("") == text_of(paragraph, side)
-  expect parts.flat_map(part => sites(part).map(it => it.0)) == sites(joined.pieces).map(it => it.0)
+  expect parts.flat_map(part => sites(part).map(it => it.tracked))
+    == sites(joined.pieces).map(it => it.tracked)
 }
 
 test "a site has both whole sentences, and spans just its change" (strokes: List<Stroke>) {
   sentence = pieces_from(strokes)
-  for (change, site) in sites(sentence) {
+  for Located { tracked: change, site, .. } in sites(sentence) {
     expect (site.before.changed(), site.after.changed()) == (change.removed[..], change.added[..])
     expect site.before.sentence == text_of(sentence, :before)
     expect site.after.sentence == text_of(sentence, :after)

@@ -1,0 +1,52 @@
+// The parts of a result that are read: what changed, and the sentence before and after.
+import ../rules/contract { Change, Sentence }
+import ../rules/redline { Side, text_of }
+
+pub view ChangeList(changes: [Change]) {
+  <div class="changes">
+    for change in changes {
+      <p class="change">
+        <span class="deed">{change.description}</span>
+        for finding in change.findings key finding.kind {
+          " "
+          <span class="kind kind-{finding.kind.name}">
+            // The period makes a screen reader pause between kinds.
+            {finding.kind.label} <span class="sr-only">"."</span>
+          </span>
+        }
+      </p>
+    }
+  </div>
+}
+
+// `shown` has the positions of the pieces to highlight.
+pub view BeforeAndAfter(sentence: Sentence, shown: [Int]) {
+  <div class="sides">
+    <Version sentence={sentence} side={:before} shown={shown}/>
+    <Version sentence={sentence} side={:after} shown={shown}/>
+  </div>
+}
+
+// The highlights are spans, since a screen reader would break up the sentence to announce an <ins>
+// or a <del>.
+view Version(sentence: Sentence, side: Side, shown: [Int]) {
+  <p class="version {side.name}">
+    <b class="eyebrow">
+      if side == :before { "Before: " } else { "After: " }
+    </b>
+    <span class="contract-text">
+      if text_of(sentence.pieces, side).is_blank() {
+        <i>
+          if side == :before { "Nothing was here." } else { "Nothing is left." }
+        </i>
+      } else {
+        if not sentence.lead_in.is_empty() {
+          <span class="muted">"{text_of(sentence.lead_in, side).trim()} "</span>
+        }
+        for at, piece in sentence.pieces key at {
+          <span class.changed={shown.has(at)}>{piece.on(side)}</span>
+        }
+      }
+    </span>
+  </p>
+}
