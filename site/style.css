@@ -10,7 +10,7 @@
   --paper: light-dark(#fff, #211f1c);
 }
 
-body { background: var(--desk) }
+html, body { background: var(--desk) }
 h1, h2, h3, h4, p { margin: 0 }
 
 /* Headings take the focus too, so everything gets the same thick ring. */

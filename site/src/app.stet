@@ -1,5 +1,6 @@
 import icons { Icon }
 import site
+import ./state/announcer { Announcer }
 import ./state/review
 import ./views/welcome { Welcome }
 import ./views/workspace { Workspace }
@@ -12,5 +13,6 @@ view Page() {
       <p class="wordmark"><Icon name={icons.scale}/>"The Changes That Matter"</p>
     </header>
     if review.is_open { <Workspace/> } else { <Welcome/> }
+    <Announcer/>
   </div>
 }

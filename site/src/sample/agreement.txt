@@ -5,7 +5,7 @@ This Master Services Agreement (the "Agreement") is made on {~~March 1~>April 15
 1. Definitions
 1.1 "Affiliate" means an entity that controls, is controlled by or shares common control with a party.
 1.2 "Business Day" means any day other than a Saturday, a Sunday, or a public holiday in the state of Customer's head office.
-1.3 "Confidential Information" means a party's plans, prices, recipes, and other business information disclosed pursuant to this Agreement{~~, whether, or not it is~> and~~}{>>@Marcus Webb<<} marked as confidential.
+1.3 "Confidential Information" means a party's plans, prices, recipes, and other business information disclosed pursuant to this Agreement{~~, whether or not it is~> and~~}{>>@Marcus Webb<<} marked as confidential.
 1.4 "Customer Data" means the orders, {--temperature logs, --}{>>@Marcus Webb<<}stock counts and shopper records that Customer's systems send to the Platform.
 1.5 "Delivery Window" means the period of {~~two~>four~~}{>>@Marcus Webb<<} hours that commences at the time set forth in an Order.
 1.6 "Facility" means Supplier's refrigerated warehouse at Pier Road, together with its docks, yards, and offices.

@@ -1,11 +1,48 @@
-// The contract that's open.
-import ../rules/contract { Contract }
+// The contract that's open, and how it's narrowed.
+import ../rules/contract { Contract, search_form }
+import ../rules/kinds { Kind }
+import ../rules/narrowing { Filter, kinds_that_matter }
 import ../rules/redline { Redline }
+import ../rules/tally
 
 pub data Opened { name: Text = "", contract: Contract = Contract {} }
 
 pub var opened = Opened {}
+pub var search = ""
+var chosen = Filter {}
 
 pub live is_open = not @opened.contract.changes.is_empty()
+pub live filter = Filter { ..@chosen, search: search_form(@search) }
+pub live split = narrowing.narrow(@opened.contract.changes, @filter)
+pub live groups = narrowing.by_sentence(@split.shown)
+pub live counts = tally.counts(@split)
+pub live reasons = tally.reasons(@filter, @search, @opened.contract)
+pub live shows_what_matters = @chosen.kinds == kinds_that_matter() and not @chosen.is_inverted
 
-pub fn open(name: Str, redline: Redline) { @opened = Opened { name, contract: Contract(redline) } }
+pub fn open(name: Str, redline: Redline) {
+  @opened = Opened { name, contract: Contract(redline) }
+  clear_filters()
+}
+
+pub fn clear_filters() {
+  @chosen = Filter {}
+  @search = ""
+}
+
+pub fn toggle_what_matters() {
+  @chosen.kinds = if @shows_what_matters { [] } else { kinds_that_matter() }
+  @chosen.is_inverted = false
+}
+
+pub fn toggle_kind(kind: Kind) {
+  @chosen.kinds = Kind.all.filter(it => @chosen.kinds.has(it) != (it == kind))
+}
+
+pub fn toggle_author(author: Str) {
+  @chosen.authors =
+    @opened.contract.authors().filter(it => @chosen.authors.has(it) != (it == author))
+}
+
+pub fn toggle_inverted() { @chosen.is_inverted = not @chosen.is_inverted }
+pub fn choose_clause(id: Int?) { @chosen.clause = id }
+pub fn search_for(text: Str) { @search = text }

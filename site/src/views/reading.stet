@@ -19,8 +19,8 @@ pub view ChangeList(changes: [Change]) {
   </div>
 }
 
-// `shown` has the positions of the pieces to highlight.
-pub view BeforeAndAfter(sentence: Sentence, shown: [Int]) {
+// Only the changes in `shown` are highlighted.
+pub view BeforeAndAfter(sentence: Sentence, shown: [Change]) {
   <div class="sides">
     <Version sentence={sentence} side={:before} shown={shown}/>
     <Version sentence={sentence} side={:after} shown={shown}/>
@@ -29,7 +29,7 @@ pub view BeforeAndAfter(sentence: Sentence, shown: [Int]) {
 
 // The highlights are spans, since a screen reader would break up the sentence to announce an <ins>
 // or a <del>.
-view Version(sentence: Sentence, side: Side, shown: [Int]) {
+view Version(sentence: Sentence, side: Side, shown: [Change]) {
   <p class="version {side.name}">
     <b class="eyebrow">
       if side == :before { "Before: " } else { "After: " }
@@ -44,7 +44,7 @@ view Version(sentence: Sentence, side: Side, shown: [Int]) {
           <span class="muted">"{text_of(sentence.lead_in, side).trim()} "</span>
         }
         for at, piece in sentence.pieces key at {
-          <span class.changed={shown.has(at)}>{piece.on(side)}</span>
+          <span class.changed={shown.any(change => change.piece == at)}>{piece.on(side)}</span>
         }
       }
     </span>

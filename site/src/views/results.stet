@@ -3,8 +3,11 @@ import ../state/review
 import ./reading { BeforeAndAfter, ChangeList }
 
 pub view Results() {
+  if review.groups.is_empty() {
+    <p class="sheet-of-paper">"No changes match. Remove a filter, or choose Show all."</p>
+  }
   <ol class="results" role="list">
-    for group in narrowing.by_sentence(review.opened.contract.changes) { <Result group={group}/> }
+    for group in review.groups { <Result group={group}/> }
   </ol>
 }
 
@@ -16,6 +19,6 @@ view Result(group: Group) {
       <h3>{review.opened.contract.place_of(@sentence)}</h3>
     </header>
     <ChangeList changes={group.changes}/>
-    <BeforeAndAfter sentence={@sentence} shown={group.changes.map(change => change.piece)}/>
+    <BeforeAndAfter sentence={@sentence} shown={group.changes}/>
   </li>
 }

@@ -27,9 +27,9 @@ pub view Welcome() {
       </button>
     </div>
     <section class="sheet-of-paper example" aria-labelledby="example">
-      <h2 id="example" class="eyebrow">"An example: two changes of five characters"</h2>
+      <h2 id="example" class="eyebrow">"An example: two small changes that are easy to miss"</h2>
       <ChangeList changes={example.changes}/>
-      <BeforeAndAfter sentence={example.sentences[0]} shown={[0, 1]}/>
+      <BeforeAndAfter sentence={example.sentences[0]} shown={example.changes}/>
     </section>
   </main>
 }

@@ -1,13 +1,27 @@
+import ../state/announcer { announce }
 import ../state/review
+import ./filters { Filters }
+import ./overview { Overview }
 import ./results { Results }
 
 pub view Workspace() {
+  // This follows the filter, and not the controls, so no way of changing the count can skip it.
+  task announce_count {
+    restart on review.filter, review.counts
+
+    // The pause lets a screen reader echo the key first, and skips the counts for half a word.
+    await sleep(400ms)
+    announce("{review.counts} {review.reasons}")
+  }
+
   <main class="workspace">
     <header>
       <h1 id="contract" tabindex="-1" autofocus>{review.opened.name}</h1>
     </header>
+    <Filters/>
     <section class="found" aria-labelledby="results">
       <h2 id="results" tabindex="-1">"Results"</h2>
+      <Overview/>
       <Results/>
     </section>
   </main>

@@ -1,0 +1,44 @@
+// Says how many changes are shown and hidden, and why.
+import ./contract { Change, Contract }
+import ./describe { listed }
+import ./kinds { Kind }
+import ./narrowing { Filter, Split }
+import ./redline { Side, text_of }
+
+const words_a_minute = 160
+
+pub fn counts(split: Split) -> Text {
+  shown = split.shown.size.with_commas()
+  "{shown} shown and {split.hidden.size.with_commas()} hidden, of {split.total.with_noun("change", "changes")}."
+}
+
+// `typed` is the search as the person wrote it.
+pub fn reasons(filter: Filter, typed: Str, contract: Contract) -> Text {
+  var parts = List<Text>()
+  if not filter.kinds.is_empty() { parts.push(kinds_named(filter.kinds)) }
+  if not filter.authors.is_empty() { parts.push("by {listed(filter.authors, conjunction: "or")}") }
+  if filter.clause is some(id) { parts.push("in {contract.clauses[id].name()}") }
+  if not filter.search.is_empty() { parts.push("in sentences with “{typed.trim()}”") }
+  if filter.sentences is not none { parts.push("flagged") }
+  if parts.is_empty() { return "No filters are set." }
+  "{if filter.is_inverted { "Everything except" } else { "Narrowed to" }}: {parts.join("; ")}."
+}
+
+fn kinds_named(kinds: [Kind]) -> Text {
+  if kinds == narrowing.kinds_that_matter() { return "what matters" }
+  listed(kinds.map(kind => kind.label.lower_ascii()), conjunction: "or")
+}
+
+// Estimates how long the changes and their sentences take to hear.
+pub fn minutes_to_hear(changes: [Change], contract: Contract) -> Int {
+  var words = changes.sum(change => word_count(change.description))
+  for group in narrowing.by_sentence(changes) {
+    words += Side.all.sum(
+      side => word_count(text_of(contract.sentences[group.sentence].pieces, side))
+    )
+  }
+
+  words.ceil_div(words_a_minute)
+}
+
+fn word_count(text: Str) -> Int { text.words().list().size }

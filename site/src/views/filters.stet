@@ -1,0 +1,96 @@
+// No control here is ever removed or disabled by a filter, since that would take the focus away.
+import icons { Icon }
+import ../rules/kinds { Kind }
+import ../rules/narrowing { Filter }
+import ../state/review
+
+// Each choice is counted as if it were the only one in its group, with the other groups as they
+// are.
+fn count(filter: Filter) -> Int { filter.count_in(review.opened.contract.changes) }
+
+pub view Filters() {
+  <section class="filters" aria-labelledby="filters">
+    <h2 id="filters" tabindex="-1">"Filters"</h2>
+    <div class="row">
+      <button
+        class="primary"
+        aria-pressed={review.shows_what_matters}
+        on.click={review.toggle_what_matters()}
+      >
+        <Icon name={if review.shows_what_matters { icons.check } else { icons.list_filter }}/>
+        "Only what matters"
+      </button>
+      <button on.click={review.clear_filters()}>"Show all"</button>
+    </div>
+    <Kinds legend="Kinds that matter" are_minor={false}/>
+    <Kinds legend="Minor kinds" are_minor={true}/>
+    <Authors/>
+    <Clauses/>
+    <label>
+      "Words in the sentence"
+      <input id="search" type="search" value={review.search} on.input={review.search_for(value)}/>
+    </label>
+    <label>
+      <input
+        id="inverted"
+        type="checkbox"
+        checked={review.filter.is_inverted}
+        on.change={review.toggle_inverted()}
+      />
+      "Swap shown and hidden"
+    </label>
+  </section>
+}
+
+view Kinds(legend: Str, are_minor: Bool) {
+  <fieldset>
+    <legend>{legend}</legend>
+    for kind in Kind.all.filter(it => it.is_minor == are_minor) {
+      <Choice
+        label={kind.label}
+        total={count(Filter { ..review.filter, kinds: [kind] })}
+        is_chosen={review.filter.kinds.has(kind)}
+        on.toggle={review.toggle_kind(kind)}
+      />
+    }
+  </fieldset>
+}
+
+view Authors() {
+  <fieldset>
+    <legend>"Authors"</legend>
+    for author in review.opened.contract.authors() {
+      <Choice
+        label={author}
+        total={count(Filter { ..review.filter, authors: [author] })}
+        is_chosen={review.filter.authors.has(author)}
+        on.toggle={review.toggle_author(author)}
+      />
+    }
+  </fieldset>
+}
+
+view Choice(label: Str, total: Int, is_chosen: Bool, on.toggle) {
+  <label class="choice">
+    <input type="checkbox" data-choice={label} checked={is_chosen} on.change={on.toggle()}/>
+    <span>"{label} "</span>
+    <span class="total">{total.with_commas()}</span>
+  </label>
+}
+
+view Clauses() {
+  live changed = review.opened.contract.clauses.filter(it => count(Filter { clause: it.id }) > 0)
+  live chosen = review.filter.clause.map(id => "{id}") else ""
+
+  <label>
+    "Clause"
+    <select id="clause" value={@chosen} on.change={review.choose_clause(value.to_int())}>
+      <option value="">"Every clause"</option>
+      for clause in @changed {
+        <option value="{clause.id}">
+          "{clause.name()} ({count(Filter { ..review.filter, clause: clause.id })})"
+        </option>
+      }
+    </select>
+  </label>
+}
