@@ -18,6 +18,10 @@ pub data Sentence {
   lead_in: List<Piece>,
   // The terms whose formal definitions this is part of.
   defines: List<Text>,
+  // It's only the number and title of its clause.
+  is_caption: Bool,
+  // The defined terms that are in it once its changes are accepted.
+  uses: List<Text> = [],
 }
 
 pub data Change {
@@ -48,7 +52,11 @@ pub fn Contract.new(redline: Redline) -> Contract {
   for clause in contract.clauses { add_sentences(edit contract.sentences, clause) }
   definitions = contract.sentences.flat_map(sentence => definitions_in(sentence.pieces))
   contract.glossary = Glossary(definitions.map(it => it.term))
-  for id in 0..contract.sentences.size { contract.add_changes(id) }
+  for id in 0..contract.sentences.size {
+    contract.find_uses(id)
+    contract.add_changes(id)
+  }
+
   contract
 }
 
@@ -64,6 +72,8 @@ fn add_sentences(edit all: List<Sentence>, clause: Clause) {
       formal = definitions_in(pieces).filter(it => it.is_formal)
       if not formal.is_empty() { defines = formal.map(it => it.term) }
       if not is_item { lead_in = [] }
+      is_first = all.last()?.clause != some(clause.id)
+      is_caption = is_first and formal.is_empty() and ends_in_title(pieces, clause)
       all.push(Sentence {
         id: all.size,
         clause: clause.id,
@@ -71,11 +81,17 @@ fn add_sentences(edit all: List<Sentence>, clause: Clause) {
         item: block.item,
         lead_in,
         defines,
+        is_caption,
       })
 
       if not is_item and opens_list(pieces) { lead_in = pieces }
     }
   }
+}
+
+fn ends_in_title(sentence: [Piece], clause: Clause) -> Bool {
+  not clause.title.is_empty()
+    and text_of(sentence, :after).trim().trim_suffix(".").ends_with(clause.title)
 }
 
 fn opens_list(sentence: [Piece]) -> Bool {
@@ -85,6 +101,12 @@ fn opens_list(sentence: [Piece]) -> Bool {
 // Both sides count, so that a term that's renamed or deleted is still looked for.
 pub fn definitions_in(sentence: [Piece]) -> List<Definition> {
   Side.all.flat_map(side => terms.definitions_in(text_of(sentence, side)))
+}
+
+fn Contract.find_uses(edit self, sentence_id: Int) {
+  if @sentences[sentence_id].is_caption { return }
+  text = text_of(@sentences[sentence_id].pieces, :after)
+  @sentences[sentence_id].uses = @glossary.uses_in(text, tokens.split(text)).map(it => it.term)
 }
 
 fn Contract.add_changes(edit self, sentence_id: Int) {
@@ -126,6 +148,10 @@ pub fn distinct(texts: [Text]) -> List<Text> { Map.of(texts, text => (text, true
 
 pub fn Contract.authors(self) -> List<Text> {
   distinct(@changes.map(it => it.tracked.author)).sorted()
+}
+
+pub fn Contract.changes_in(self, sentence_id: Int) -> List<Change> {
+  @changes.filter(change => change.sentence == sentence_id)
 }
 
 // Where a sentence is, such as "4.2(a) Late Payment".

@@ -27,26 +27,30 @@ pub view BeforeAndAfter(sentence: Sentence, shown: [Change]) {
   </div>
 }
 
-// The highlights are spans, since a screen reader would break up the sentence to announce an <ins>
-// or a <del>.
 view Version(sentence: Sentence, side: Side, shown: [Change]) {
   <p class="version {side.name}">
     <b class="eyebrow">
       if side == :before { "Before: " } else { "After: " }
     </b>
-    <span class="contract-text">
-      if text_of(sentence.pieces, side).is_blank() {
-        <i>
-          if side == :before { "Nothing was here." } else { "Nothing is left." }
-        </i>
-      } else {
-        if not sentence.lead_in.is_empty() {
-          <span class="muted">"{text_of(sentence.lead_in, side).trim()} "</span>
-        }
-        for at, piece in sentence.pieces key at {
-          <span class.changed={shown.any(change => change.piece == at)}>{piece.on(side)}</span>
-        }
-      }
-    </span>
+    if text_of(sentence.pieces, side).is_blank() {
+      <i class="muted">
+        if side == :before { "Nothing was here." } else { "Nothing is left." }
+      </i>
+    } else {
+      <SentenceText sentence={sentence} side={side} shown={shown}/>
+    }
   </p>
+}
+
+// The highlights are spans, since a screen reader would break up the sentence to announce an <ins>
+// or a <del>.
+pub view SentenceText(sentence: Sentence, side: Side, shown: [Change] = []) {
+  <span class="contract-text">
+    if not sentence.lead_in.is_empty() {
+      <span class="muted">"{text_of(sentence.lead_in, side).trim()} "</span>
+    }
+    for at, piece in sentence.pieces key at {
+      <span class.changed={shown.any(change => change.piece == at)}>{piece.on(side)}</span>
+    }
+  </span>
 }

@@ -1,6 +1,8 @@
 import ../rules/narrowing { Group }
+import ../rules/reach
 import ../state/review
 import ./reading { BeforeAndAfter, ChangeList }
+import ./ripple { Ripple }
 
 pub view Results() {
   if review.groups.is_empty() {
@@ -13,6 +15,8 @@ pub view Results() {
 
 view Result(group: Group) {
   live sentence = review.opened.contract.sentences[group.sentence]
+  live all_changes = review.opened.contract.changes_in(group.sentence)
+  live hidden = @all_changes.size - group.changes.size
 
   <li class="result sheet-of-paper">
     <header>
@@ -20,5 +24,14 @@ view Result(group: Group) {
     </header>
     <ChangeList changes={group.changes}/>
     <BeforeAndAfter sentence={@sentence} shown={group.changes}/>
+    // Otherwise the two sentences would differ in ways that nothing explains.
+    if @hidden > 0 {
+      <p class="aside muted">
+        "The filters hide {@hidden.with_noun("change", "changes")} in this sentence."
+      </p>
+    }
+    for term in reach.redefined_by(@all_changes) {
+      <Ripple term={term} defined_in={group.sentence}/>
+    }
   </li>
 }

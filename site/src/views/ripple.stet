@@ -1,0 +1,44 @@
+// Shows the clauses that use a term whose definition has changed.
+import ../rules/contract { Sentence }
+import ../rules/reach { clause_count, reach_of }
+import ../state/review
+import ./reading { SentenceText }
+
+// A longer list starts closed, so that it doesn't bury the next result.
+const most_to_start_open = 8
+
+pub view Ripple(term: Str, defined_in: Int) {
+  live found = reach_of(term, defined_in, review.opened.contract)
+
+  <div class="ripple">
+    <h4>"Where “{term}” is used"</h4>
+    if @found.untouched.is_empty() {
+      <p class="muted">"No untouched clause uses it."</p>
+    } else {
+      <details class="untouched" open={@found.untouched.size <= most_to_start_open}>
+        <summary>
+          {clause_count(@found.untouched).with_noun("untouched clause", "untouched clauses")}
+        </summary>
+        <Uses sentences={@found.untouched}/>
+      </details>
+    }
+    if not @found.touched.is_empty() {
+      <details class="touched">
+        <summary>
+          {clause_count(@found.touched)
+            .with_noun("clause with changes of its own", "clauses with changes of their own")}
+        </summary>
+        <Uses sentences={@found.touched}/>
+      </details>
+    }
+  </div>
+}
+
+view Uses(sentences: [Sentence]) {
+  for sentence in sentences {
+    <p class="use">
+      <b class="eyebrow">"{review.opened.contract.place_of(sentence)}: "</b>
+      <SentenceText sentence={sentence} side={:after}/>
+    </p>
+  }
+}
