@@ -47,6 +47,7 @@ h1, h2, h3, h4, p { margin: 0 }
   overflow-wrap: anywhere;
 }
 
+.wide-dialog { width: min(54rem, 100% - 2rem); max-width: none }
 .contract-text { font: 1.1rem / 1.55 var(--font-serif) }
 .eyebrow { color: var(--muted-foreground); font: 600 0.85rem var(--font-sans) }
 

@@ -1,18 +1,32 @@
 import icons { Icon }
 import site
+import widgets/shortcuts
 import ./state/announcer { Announcer }
+import ./state/commands
 import ./state/review
+import ./views/help { Help }
 import ./views/welcome { Welcome }
 import ./views/workspace { Workspace }
 
 const config = site.Config { base: "./" }
 
 view Page() {
-  <div class="page">
+  <div class="page" on.keydown={commands.press(event)}>
     <header class="masthead">
       <p class="wordmark"><Icon name={icons.scale}/>"The Changes That Matter"</p>
+      <button class="ghost" on.click={commands.show(:help)}>
+        <Icon name={icons.keyboard}/>"Help and keys"
+      </button>
     </header>
     if review.is_open { <Workspace/> } else { <Welcome/> }
     <Announcer/>
+    if commands.overlay == :help { <Help/> }
+    if commands.overlay == :palette {
+      <shortcuts.Palette
+        commands={commands.available}
+        on.run={commands.run(value)}
+        on.close={commands.show(none)}
+      />
+    }
   </div>
 }

@@ -30,7 +30,11 @@ pub fn clear_filters() {
 }
 
 pub fn toggle_what_matters() {
-  @chosen.kinds = if @shows_what_matters { [] } else { kinds_that_matter() }
+  choose_kinds(if @shows_what_matters { [] } else { kinds_that_matter() })
+}
+
+pub fn choose_kinds(kinds: List<Kind>) {
+  @chosen.kinds = kinds
   @chosen.is_inverted = false
 }
 

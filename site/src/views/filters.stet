@@ -1,7 +1,9 @@
 // No control here is ever removed or disabled by a filter, since that would take the focus away.
 import icons { Icon }
+import widgets/shortcuts
 import ../rules/kinds { Kind }
 import ../rules/narrowing { Filter }
+import ../state/place
 import ../state/review
 
 // Each choice is counted as if it were the only one in its group, with the other groups as they
@@ -9,8 +11,11 @@ import ../state/review
 fn count(filter: Filter) -> Int { filter.count_in(review.opened.contract.changes) }
 
 pub view Filters() {
-  <section class="filters" aria-labelledby="filters">
-    <h2 id="filters" tabindex="-1">"Filters"</h2>
+  <section class="filters" aria-labelledby="filters" on.focusin={place.hold(none)}>
+    <div class="row">
+      <h2 id="filters" tabindex="-1">"Filters"</h2>
+      <button class="link end" on.click={place.resume()}>"Skip to results"</button>
+    </div>
     <div class="row">
       <button
         class="primary"
@@ -32,7 +37,6 @@ pub view Filters() {
     </label>
     <label>
       <input
-        id="inverted"
         type="checkbox"
         checked={review.filter.is_inverted}
         on.change={review.toggle_inverted()}
@@ -82,9 +86,19 @@ view Clauses() {
   live changed = review.opened.contract.clauses.filter(it => count(Filter { clause: it.id }) > 0)
   live chosen = review.filter.clause.map(id => "{id}") else ""
 
+  // Letters that are typed in the list pick a clause, so they mustn't also be shortcuts.
+  fn keep_letters(key: KeyEvent) {
+    if shortcuts.keys_of(key)?.size == some(1) { key.stop_propagation() }
+  }
+
   <label>
     "Clause"
-    <select id="clause" value={@chosen} on.change={review.choose_clause(value.to_int())}>
+    <select
+      id="clause"
+      on.keydown={keep_letters(event)}
+      value={@chosen}
+      on.change={review.choose_clause(value.to_int())}
+    >
       <option value="">"Every clause"</option>
       for clause in @changed {
         <option value="{clause.id}">

@@ -1,4 +1,6 @@
 .results { display: grid; gap: 1rem; margin: 0; padding: 0; list-style: none }
 header { display: flex; gap: 1rem; align-items: center; justify-content: space-between }
-h3 { font-size: 1.15rem }
+h3 { font-size: 1.15rem; scroll-margin-block-start: 3rem }
+.result:focus-within { border-color: var(--primary-text) }
+.reading { display: grid; gap: inherit }
 .aside { font-size: 0.85rem }

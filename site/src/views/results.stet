@@ -1,5 +1,7 @@
 import ../rules/narrowing { Group }
 import ../rules/reach
+import ../state/commands
+import ../state/place
 import ../state/review
 import ./reading { BeforeAndAfter, ChangeList }
 import ./ripple { Ripple }
@@ -9,7 +11,7 @@ pub view Results() {
     <p class="sheet-of-paper">"No changes match. Remove a filter, or choose Show all."</p>
   }
   <ol class="results" role="list">
-    for group in review.groups { <Result group={group}/> }
+    for group in place.rows { <Result group={group}/> }
   </ol>
 }
 
@@ -18,12 +20,31 @@ view Result(group: Group) {
   live all_changes = review.opened.contract.changes_in(group.sentence)
   live hidden = @all_changes.size - group.changes.size
 
-  <li class="result sheet-of-paper">
+  // A dialog only borrows the focus.
+  fn leave() {
+    if commands.overlay is none { place.leave() }
+  }
+
+  <li class="result sheet-of-paper" on.focusin={place.enter(group.sentence)} on.focusout={leave()}>
     <header>
-      <h3>{review.opened.contract.place_of(@sentence)}</h3>
+      <h3
+        id="result-{group.sentence}"
+        tabindex="-1"
+        aria-describedby={
+          if place.stepped_to == group.sentence { "reading-{group.sentence}" } else { none }
+        }
+      >
+        {review.opened.contract.place_of(@sentence)}
+      </h3>
     </header>
-    <ChangeList changes={group.changes}/>
-    <BeforeAndAfter sentence={@sentence} shown={group.changes}/>
+    <div class="reading" id="reading-{group.sentence}">
+      if group.changes.is_empty() {
+        <p>"This is no longer a result. It’s only here to keep your place."</p>
+      } else {
+        <ChangeList changes={group.changes}/>
+        <BeforeAndAfter sentence={@sentence} shown={group.changes}/>
+      }
+    </div>
     // Otherwise the two sentences would differ in ways that nothing explains.
     if @hidden > 0 {
       <p class="aside muted">
