@@ -14,6 +14,11 @@ view Page() {
   <div class="page" on.keydown={commands.press(event)}>
     <header class="masthead">
       <p class="wordmark"><Icon name={icons.scale}/>"The Changes That Matter"</p>
+      if review.is_open {
+        <button class="ghost" on.click={review.put_aside()}>
+          <Icon name={icons.folder_open}/>"Open another"
+        </button>
+      }
       <button class="ghost" on.click={commands.show(:help)}>
         <Icon name={icons.keyboard}/>"Help and keys"
       </button>

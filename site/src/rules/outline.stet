@@ -18,9 +18,7 @@ data Label { level: Level, number: Text, rest: Text }
 const longest_title = 8
 
 pub fn clauses_of(paragraphs: [Paragraph]) -> List<Clause> {
-  filled = paragraphs.filter(
-    it => it.pieces.any(piece => piece is :edited(_)) or not wording(it).is_empty()
-  )
+  filled = paragraphs.filter(it => it.has_changes() or not wording(it).is_empty())
   labels = filled.map(label_of)
   has_outline = any at, label in labels { label is some(it) and it.starts_clause(at) }
   var clauses = List<Clause>(), article = 0, annex = ""

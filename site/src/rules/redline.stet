@@ -41,6 +41,8 @@ pub fn text_of(pieces: [Piece], side: Side) -> Text {
   text
 }
 
+pub fn Paragraph.has_changes(self) -> Bool { @pieces.any(piece => piece is :edited(_)) }
+
 // Joins the piece to the last one where it can, since Word splits text at every change of font.
 pub fn Paragraph.add(edit self, take piece: Piece) {
   if piece.is_empty() { return }

@@ -8,10 +8,10 @@ import ../rules/tally
 pub data Opened { name: Text = "", contract: Contract = Contract {} }
 
 pub var opened = Opened {}
+pub var is_open = false
 pub var search = ""
 var chosen = Filter {}
 
-pub live is_open = not @opened.contract.changes.is_empty()
 pub live filter = Filter { ..@chosen, search: search_form(@search) }
 pub live split = narrowing.narrow(@opened.contract.changes, @filter)
 pub live groups = narrowing.by_sentence(@split.shown)
@@ -21,8 +21,13 @@ pub live shows_what_matters = @chosen.kinds == kinds_that_matter() and not @chos
 
 pub fn open(name: Str, redline: Redline) {
   @opened = Opened { name, contract: Contract(redline) }
+  @is_open = true
   clear_filters()
 }
+
+// A contract that's put aside keeps its filters until another is opened.
+pub fn put_aside() { @is_open = false }
+pub fn take_up() { @is_open = true }
 
 pub fn clear_filters() {
   @chosen = Filter {}

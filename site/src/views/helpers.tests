@@ -13,3 +13,13 @@ pub fn heard(tab: BrowserTab) -> Text {
   wait(1s)
   tab.texts(css("#announcer")).join("")
 }
+
+pub fn open_pasted(tab: BrowserTab, marked: Str) {
+  tab.type(css("textarea"), marked)
+  tab.click("Find its changes")
+}
+
+pub fn drop_file(tab: BrowserTab, name: Str, contents: [u8]) {
+  tab.add_file(name, "application/octet-stream", contents)
+  tab.drop_files(css(".drop-zone"), [name])
+}

@@ -14,6 +14,7 @@
   white-space: nowrap;
 }
 
+.pause { font-size: 0 }
 .sides { display: grid; gap: 0.5rem }
 
 .version {

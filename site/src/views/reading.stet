@@ -11,7 +11,7 @@ pub view ChangeList(changes: [Change]) {
           " "
           <span class="kind kind-{finding.kind.name}">
             // The period makes a screen reader pause between kinds.
-            {finding.kind.label} <span class="sr-only">"."</span>
+            {finding.kind.label} <span class="pause">"."</span>
           </span>
         }
       </p>

@@ -1,8 +1,9 @@
 import ../readers/marked_text
 import ../rules/contract { Contract }
-import ../sample/sample
+import ../state/opening
 import ../state/review
 import ./reading { BeforeAndAfter, ChangeList }
+import ./ways_in { WaysIn }
 
 const example = analyze(
   `Liability for spoiled goods is no{~~t~>w~~}{>>@Marcus Webb<<} limited to `
@@ -14,22 +15,30 @@ fn analyze(marked: Str) -> Contract {
 }
 
 pub view Welcome() {
+  live has_one_aside = review.split.total > 0
+
   <main class="welcome">
     <div class="pitch">
-      <h1>"Hundreds of tracked changes. " <em>"Hear the ones that matter."</em></h1>
+      <h1 tabindex="-1" autofocus={@has_one_aside}>
+        "Hundreds of tracked changes. " <em>"Hear the ones that matter."</em>
+      </h1>
       <p>
         "Narrow a redline to the changes that touch amounts, dates, obligations or defined terms, "
         "and read each as a whole sentence, before and after. "
         "It’s made for the keyboard and the screen reader."
       </p>
-      <button class="primary" on.click={review.open(sample.name, sample.redline())}>
-        "Try the sample contract"
-      </button>
+      <div class="row">
+        <button class="primary" on.click={opening.open_sample()}>"Try the sample contract"</button>
+        if @has_one_aside {
+          <button on.click={review.take_up()}>"Back to my results"</button>
+        }
+      </div>
     </div>
     <section class="sheet-of-paper example" aria-labelledby="example">
       <h2 id="example" class="eyebrow">"An example: two small changes that are easy to miss"</h2>
       <ChangeList changes={example.changes}/>
       <BeforeAndAfter sentence={example.sentences[0]} shown={example.changes}/>
     </section>
+    <WaysIn/>
   </main>
 }

@@ -1,0 +1,64 @@
+// Opens a contract. One that can't be read leaves the open one as it was.
+import ../readers/marked_text
+import ../rules/redline { Redline }
+import ../sample/sample
+import ./announcer { announce }
+import ./place
+import ./review
+
+// Why the last contract couldn't be opened, or "".
+pub var problem = ""
+pub var attempts = 0
+
+pub fn open_sample() {
+  open_file.stop()
+  accept(sample.name, sample.redline())
+}
+
+pub fn open_pasted(text: Str) {
+  open_file.stop()
+  open_marked("Pasted contract", text)
+}
+
+pub action open_file(file: File) {
+  restart if running
+
+  name = Files.name(file)
+  announce("Reading {name}.")
+  bytes =
+    await Files.read_bytes(file) else return refuse("{name} couldn’t be read. Choose it again.")
+  if bytes.utf8() is some(text) and not text.starts_with("%PDF") and not text.starts_with(`{\rtf`) {
+    open_marked(name, text.trim_prefix("\u{feff}"))
+  } else {
+    refuse(
+      "This page can’t read {name}. Save it as a Word .docx file or as UTF-8 text, with no password."
+    )
+  }
+}
+
+fn open_marked(name: Str, text: Str) {
+  redline = marked_text.read(text) catch broken {
+    return refuse(
+      "The mark {broken.opener} on line {broken.line} is incomplete, so a change could be missed."
+    )
+  }
+
+  accept(name, redline)
+}
+
+fn accept(name: Str, redline: Redline) {
+  if not redline.paragraphs.any(paragraph => paragraph.has_changes()) {
+    return refuse("{name} has no tracked insertions or deletions.")
+  }
+
+  dismiss_problem()
+  place.forget()
+  review.open(name, redline)
+}
+
+fn refuse(reason: Str) {
+  @problem = reason
+  @attempts += 1
+}
+
+pub fn dismiss_problem() { @problem = "" }
