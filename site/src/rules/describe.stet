@@ -7,16 +7,18 @@ import ./sentences { Excerpt, Site }
 import ./tokens
 
 pub fn describe(tracked: Edit, site: Site, findings: [Finding]) -> Text {
-  history = tracked.proposed_by.map(author => ", which {author} had inserted") else ""
-  "{tracked.author} {deed(site, findings)}{history}."
+  if tracked.proposed_by is some(proposer) {
+    return "{tracked.author} deleted {spoken(tracked.removed)}, which {proposer} had inserted."
+  }
+
+  "{tracked.author} {deed(site, findings)}."
 }
 
 fn deed(site: Site, findings: [Finding]) -> Text {
   Site { before, after } = site
   if is_whole(after) and before.sentence.is_blank() { return "inserted all of this" }
   if is_whole(before) and after.sentence.is_blank() { return "deleted all of this" }
-  (gone, come) = whole_phrases(site, findings)
-    else (whole_words(before, after.changed()), whole_words(after, before.changed()))
+  (gone, come) = in_context(site, findings)
   if gone.is_empty() { return "inserted {spoken(come)}" }
   if come.is_empty() { return "deleted {spoken(gone)}" }
   "changed {spoken(gone)} to {spoken(come)}{unheard(site, gone, come)}"
@@ -26,17 +28,23 @@ fn is_whole(excerpt: Excerpt) -> Bool {
   not excerpt.sentence.is_blank() and excerpt.changed().trim() == excerpt.sentence.trim()
 }
 
-// Returns a phrase on both sides, if it holds the change and nothing else in it has changed.
-fn whole_phrases(site: Site, findings: [Finding]) -> (Text, Text)? {
+// Returns the phrase or the word around a change, on both sides. It only widens the change where no
+// other is in the way, so that nobody is credited with someone else's.
+fn in_context(site: Site, findings: [Finding]) -> (Text, Text) {
   (removed, added) = (site.before.changed(), site.after.changed())
-  for finding in findings {
-    [gone] = finding.before else continue
-    [come] = finding.after else continue
-    has_same_rest = gone.size - removed.size == come.size - added.size
-    if has_same_rest and gone.contains(removed) and come.contains(added) { return (gone, come) }
-  }
+  var candidates = findings
+    .filter(it => it.before.size == 1 and it.after.size == 1)
+    .map(it => (it.before[0], it.after[0]))
+  candidates.push((whole_words(site.before, added), whole_words(site.after, removed)))
+  candidates.first_where(((gone, come)) => differ_only_by(gone, come, removed, added))
+    else (Text(removed), Text(added))
+}
 
-  none
+fn differ_only_by(gone: [u8], come: [u8], removed: [u8], added: [u8]) -> Bool {
+  any at in 0..=gone.size {
+    gone[at..].starts_with(removed)
+      and concat([gone[..at], added, gone[at + removed.size..]]) == come
+  }
 }
 
 fn whole_words(excerpt: Excerpt, alternative: Str) -> Text {

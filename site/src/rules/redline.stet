@@ -26,6 +26,17 @@ pub data Paragraph {
 // Comments and changes of formatting aren't read, but they're counted so that the page can say so.
 pub data Redline { paragraphs: List<Paragraph> = [], comments: Int = 0, format_changes: Int = 0 }
 
+// Who inserted some text and who deleted it, in a format where one mark can be inside another.
+pub data Marks { inserted_by: Text? = none, deleted_by: Text? = none }
+
+pub fn Marks.piece(self, text: Str) -> Piece {
+  if @deleted_by is some(author) {
+    return :edited(Edit { author, removed: text, proposed_by: @inserted_by })
+  }
+
+  if @inserted_by is some(author) { :edited(Edit { author, added: text }) } else { :kept(text) }
+}
+
 pub fn Piece.on(self, side: Side) -> Str {
   match self {
     :kept(text) => text
