@@ -1,6 +1,7 @@
 // Reads the tracked changes in the XML parts of a Word file.
-import ../rules/redline { Marks, Paragraph, Redline, unknown_author }
+import ../rules/redline { Marks, Paragraph, Redline, text_of, unknown_author }
 import ./elements { Element, Malformed }
+import ./numbering { Numbering }
 
 // Changes can hide outside the body, so these parts are read too, each under a heading.
 const extras: List<(Str, Str)> = [
@@ -11,14 +12,20 @@ const extras: List<(Str, Str)> = [
 ]
 
 const body = "word/document.xml"
+const lists = "word/numbering.xml"
+const styles = "word/styles.xml"
 
-pub fn needs_part(name: Str) -> Bool { name == body or heading_for(name) is not none }
+pub fn needs_part(name: Str) -> Bool {
+  name == body or name == lists or name == styles or heading_for(name) is not none
+}
 
 fn heading_for(part: Str) -> Str? { extras.first_where(it => part.starts_with(it.0))?.1 }
 
 // `parts` has each part's XML by its name in the file.
 pub fn read(parts: Map<Text, Text>) -> Redline {
-  var reader = Reader {}
+  numbers =
+    Numbering(elements.parse(parts.get(lists) else ""), elements.parse(parts.get(styles) else ""))
+  var reader = Reader { numbers }
   reader.visit(elements.parse(parts.get(body) else fail Malformed {}), Marks {})
   for name, xml in parts {
     heading = heading_for(name) else continue
@@ -46,7 +53,11 @@ fn marked_by_properties(marks: Marks, properties: read Element?) -> Marks {
   all
 }
 
-type Reader { redline: Redline = Redline {}, paragraph: Paragraph = Paragraph {} }
+type Reader {
+  numbers: Numbering,
+  redline: Redline = Redline {},
+  paragraph: Paragraph = Paragraph {},
+}
 
 fn Reader.visit(edit self, element: Element, marks: Marks) {
   match element.name {
@@ -73,7 +84,14 @@ fn Reader.visit_paragraph(edit self, element: Element, marks: Marks) {
   // A text box has paragraphs in the middle of another.
   outer = replace(edit @paragraph, Paragraph {})
   @visit_children(element, marks)
-  break_marks = marked_by_properties(Marks {}, element.child("w:ppr")?.child("w:rpr"))
-  if break_marks != Marks {} { @paragraph.add(break_marks.piece("\n")) }
+  if element.child("w:ppr") is some(properties) {
+    break_marks = marked_by_properties(Marks {}, properties.child("w:rpr"))
+    if break_marks != Marks {} { @paragraph.add(break_marks.piece("\n")) }
+    is_deleted =
+      break_marks.deleted_by is not none and text_of(@paragraph.pieces, :after).is_blank()
+    @paragraph.label = @numbers.next(properties, is_deleted)
+    @paragraph.is_heading = (properties.property("w:pstyle") else "").starts_with("Heading")
+  }
+
   @redline.paragraphs.push(replace(edit @paragraph, outer))
 }

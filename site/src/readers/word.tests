@@ -1,5 +1,4 @@
 import ../rules/contract { Contract }
-import ../rules/redline { text_of }
 
 fn run(text: Str) -> Text { "<w:r><w:t xml:space='preserve'>{text}</w:t></w:r>" }
 fn ins(author: Str, inside: Str) -> Text { "<w:ins w:author='{author}'>{inside}</w:ins>" }

@@ -1,0 +1,46 @@
+const definitions = """
+  <w:numbering><w:abstractNum w:abstractNumId="7">
+  <w:lvl w:ilvl="0"><w:numFmt w:val="upperRoman"/><w:start w:val="4"/><w:lvlText w:val="Article %1"/></w:lvl>
+  <w:lvl w:ilvl="1"><w:numFmt w:val="decimalZero"/><w:isLgl/><w:lvlText w:val="%1.%2"/></w:lvl>
+  <w:lvl w:ilvl="2"><w:numFmt w:val="lowerLetter"/><w:lvlText w:val="(%3)"/></w:lvl>
+  </w:abstractNum>
+  <w:num w:numId="1"><w:abstractNumId w:val="7"/></w:num>
+  <w:num w:numId="2"><w:abstractNumId w:val="7"/>
+  <w:lvlOverride w:ilvl="0"><w:startOverride w:val="1"/></w:lvlOverride></w:num>
+  </w:numbering>
+  """
+
+const styles = """
+  <w:styles>
+  <w:style w:styleId="Article"><w:pPr><w:numPr><w:numId w:val="1"/></w:numPr></w:pPr></w:style>
+  <w:style w:styleId="Section"><w:basedOn w:val="Article"/>
+  <w:pPr><w:numPr><w:ilvl w:val="1"/></w:numPr></w:pPr></w:style>
+  <w:style w:styleId="Loop"><w:basedOn w:val="Loop"/></w:style>
+  </w:styles>
+  """
+
+fn at(depth: Int, list: Int = 1) -> Text {
+  "<w:numPr><w:ilvl w:val='{depth}'/><w:numId w:val='{list}'/></w:numPr>"
+}
+
+fn styled(name: Str) -> Text { "<w:pStyle w:val='{name}'/>" }
+
+fn labels(paragraphs: [Text], deleted: Int? = none) -> List<Text> {
+  var numbering = Numbering(elements.parse(definitions), elements.parse(styles))
+  var found = List<Text>()
+  for position, inside in paragraphs {
+    found.push(numbering.next(elements.parse("<w:pPr>{inside}</w:pPr>"), deleted == position))
+  }
+
+  found
+}
+
+expect labels([at(0), at(1), at(2), at(2), at(1), at(2), at(0), at(1)])
+  == ["Article IV", "4.01", "(a)", "(b)", "4.02", "(a)", "Article V", "5.01"]
+
+expect labels([styled("Article"), styled("Section"), styled("Loop"), ""])
+  == ["Article IV", "4.01", "", ""]
+
+expect labels([at(0), at(0, list: 2), at(0, list: 2)]) == ["Article IV", "Article I", "Article II"]
+expect labels([at(2), at(2), at(2)], deleted: 1) == ["(a)", "(b)", "(b)"]
+expect labels([at(99), at(0, list: 0)]) == ["", ""]
