@@ -24,7 +24,7 @@ pub fn Numbering.next(edit self, properties: Element, is_deleted: Bool) -> Text 
   scheme = find(@definitions, "w:abstractnum", "w:abstractnumid", scheme_id) else return ""
   levels = List.filled_by(level_count, at => level_of(list, scheme, at))
 
-  var counts = @counters.get(scheme_id) else List<Int?>.filled(level_count, none)
+  var counts = copy @counters.get(scheme_id) else List<Int?>.filled(level_count, none)
   is_restarted = levels[depth].restarts and not @begun.has("{id} {depth}")
   if is_restarted { counts[depth] = none }
   counts[depth] = counts[depth].map(last => last + 1) else levels[depth].start

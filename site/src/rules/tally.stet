@@ -3,7 +3,7 @@ import ./contract { Change, Contract }
 import ./describe { listed }
 import ./kinds { Kind }
 import ./narrowing { Filter, Split }
-import ./redline { Side, text_of }
+import ./redline { Redline, Side, text_of }
 
 const words_a_minute = 160
 
@@ -27,6 +27,20 @@ pub fn reasons(filter: Filter, typed: Str, contract: Contract) -> Text {
 fn kinds_named(kinds: [Kind]) -> Text {
   if kinds == narrowing.kinds_that_matter() { return "what matters" }
   listed(kinds.map(kind => kind.label.lower_ascii()), conjunction: "or")
+}
+
+// Says what the file has that isn't among the changes, or returns "".
+pub fn left_out(redline: Redline) -> Text {
+  var parts = List<Text>()
+  if redline.format_changes > 0 {
+    parts.push(redline.format_changes.with_noun("change of formatting", "changes of formatting"))
+  }
+
+  if redline.comments > 0 {
+    parts.push(redline.comments.with_noun("comment", "comments"))
+  }
+
+  if parts.is_empty() { "" } else { "It also has {listed(parts)}, which this page doesn’t read." }
 }
 
 // Estimates how long the changes and their sentences take to hear.

@@ -1,5 +1,8 @@
 // Opens a contract. One that can't be read leaves the open one as it was.
+import ../readers/elements { Malformed }
 import ../readers/marked_text
+import ../readers/word
+import ../readers/zip
 import ../rules/redline { Redline }
 import ../sample/sample
 import ./announcer { announce }
@@ -27,13 +30,28 @@ pub action open_file(file: File) {
   announce("Reading {name}.")
   bytes =
     await Files.read_bytes(file) else return refuse("{name} couldn’t be read. Choose it again.")
-  if bytes.utf8() is some(text) and not text.starts_with("%PDF") and not text.starts_with(`{\rtf`) {
+  if bytes.starts_with(zip.signature) {
+    await open_word(name, bytes)
+  } else if bytes.utf8() is some(text)
+      and not text.starts_with("%PDF")
+      and not text.starts_with(`{\rtf`) {
     open_marked(name, text.trim_prefix("\u{feff}"))
   } else {
     refuse(
       "This page can’t read {name}. Save it as a Word .docx file or as UTF-8 text, with no password."
     )
   }
+}
+
+fn open_word(name: Str, archive: [u8]) {
+  redline = word.read(await zip.unpack(archive, word.needs_part)) catch failure {
+    return refuse(match failure {
+      zip.TooLarge(_) => "{name} is too large to read here."
+      Malformed(_) => "{name} is damaged, or isn’t a Word document."
+    })
+  }
+
+  accept(name, redline)
 }
 
 fn open_marked(name: Str, text: Str) {

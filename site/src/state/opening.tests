@@ -1,7 +1,9 @@
-import test_tabs { css, open_tab, role }
+import test_tabs { becomes_true, css, open_tab, role }
 import ../views/helpers { drop_file, heard }
 
 with test_tabs
+
+const lease: [u8] = embed "../readers/lease.docx"
 
 test "a text file opens, and its count is announced" {
   tab = open_tab("/")
@@ -41,4 +43,22 @@ test "a new contract doesn't inherit the last one's filters or place" {
   expect heard(tab) == "1 shown and 0 hidden, of 1 change. No filters are set."
   tab.press("j")
   expect tab.is_focused(css("h3", text: "Paragraph 1")) and tab.count(css(".result")) == 1
+}
+
+test "a Word file opens with its authors and its automatic numbers" {
+  tab = open_tab("/")
+  drop_file(tab, "lease.docx", lease)
+  expect becomes_true(10s, () => tab.is_visible("lease.docx"))
+  expect tab.texts(css("h3")) == ["1.1 Amount", "2.2 Subletting"]
+  expect tab.texts(css(".deed"))
+    == ["Zoë Park changed “€900 per month” to “€950 per month”.", "Bo inserted “not”."]
+  expect tab.is_visible("It also has 1 change of formatting, which this page doesn’t read.")
+}
+
+test "a damaged Word file is refused, and not read in part" {
+  tab = open_tab("/")
+  var damaged: List<u8> = copy lease
+  damaged[(lease.find_bytes("word/document.xml") else 0) + 200] ^= 1
+  drop_file(tab, "lease.docx", damaged)
+  expect becomes_true(10s, () => tab.is_visible("lease.docx is damaged, or isn’t a Word document."))
 }

@@ -5,7 +5,7 @@ import ../rules/narrowing { Filter, kinds_that_matter }
 import ../rules/redline { Redline }
 import ../rules/tally
 
-pub data Opened { name: Text = "", contract: Contract = Contract {} }
+pub data Opened { name: Text = "", contract: Contract = Contract {}, left_out: Text = "" }
 
 pub var opened = Opened {}
 pub var is_open = false
@@ -20,7 +20,7 @@ pub live reasons = tally.reasons(@filter, @search, @opened.contract)
 pub live shows_what_matters = @chosen.kinds == kinds_that_matter() and not @chosen.is_inverted
 
 pub fn open(name: Str, redline: Redline) {
-  @opened = Opened { name, contract: Contract(redline) }
+  @opened = Opened { name, contract: Contract(redline), left_out: tally.left_out(redline) }
   @is_open = true
   clear_filters()
 }

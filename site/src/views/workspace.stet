@@ -16,7 +16,8 @@ pub view Workspace() {
 
   <main class="workspace">
     <header>
-      <h1 id="contract" tabindex="-1" autofocus>{review.opened.name}</h1>
+      <h1 tabindex="-1" autofocus>{review.opened.name}</h1>
+      if not review.opened.left_out.is_empty() { <p>{review.opened.left_out}</p> }
     </header>
     <Filters/>
     <section class="found" aria-labelledby="results">
