@@ -1,6 +1,7 @@
 // Opens a contract. One that can't be read leaves the open one as it was.
 import ../readers/elements { Malformed }
 import ../readers/marked_text
+import ../readers/web_page
 import ../readers/word
 import ../readers/zip
 import ../rules/redline { Redline }
@@ -20,7 +21,7 @@ pub fn open_sample() {
 
 pub fn open_pasted(text: Str) {
   open_file.stop()
-  open_marked("Pasted contract", text)
+  open_text("Pasted contract", text)
 }
 
 pub action open_file(file: File) {
@@ -35,7 +36,7 @@ pub action open_file(file: File) {
   } else if bytes.utf8() is some(text)
       and not text.starts_with("%PDF")
       and not text.starts_with(`{\rtf`) {
-    open_marked(name, text.trim_prefix("\u{feff}"))
+    open_text(name, text.trim_prefix("\u{feff}"))
   } else {
     refuse(
       "This page can’t read {name}. Save it as a Word .docx file or as UTF-8 text, with no password."
@@ -54,7 +55,8 @@ fn open_word(name: Str, archive: [u8]) {
   accept(name, redline)
 }
 
-fn open_marked(name: Str, text: Str) {
+fn open_text(name: Str, text: Str) {
+  if web_page.recognizes(text) { return accept(name, web_page.read(text)) }
   redline = marked_text.read(text) catch broken {
     return refuse(
       "The mark {broken.opener} on line {broken.line} is incomplete, so a change could be missed."
