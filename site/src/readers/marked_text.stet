@@ -1,5 +1,6 @@
 // Reads plain text whose changes are in CriticMarkup: {++added++}, {--removed--} and
 // {~~old~>new~~}. A comment such as {>>@Ann Lee<<} names the author of the changes just before it.
+import ../rules/outline
 import ../rules/redline { Edit, Paragraph, Piece, Redline, unknown_author }
 
 // A mark that isn't closed, or that has another inside it. To guess at one could hide a change.
@@ -13,12 +14,13 @@ table Mark  | opener: Str | closer: Str {
 }
 
 pub fn read(source: Str) -> Redline {
-  text = source.replace("\r\n", "\n").replace("\r", "\n")
+  wrapped = source.replace("\r\n", "\n").replace("\r", "\n")
+  text = unwrapped(wrapped)
   var pieces = List<Piece>(), comments = 0, at = 0
   while next_mark(text, at) is some((start, mark)) {
     if at < start { pieces.push(:kept(text[at..start])) }
     inside = contents(text[start + mark.opener.size..], mark)
-      else fail BrokenMark { line: text[..start].count("\n") + 1, opener: mark.opener }
+      else fail BrokenMark { line: wrapped[..start].count("\n") + 1, opener: mark.opener }
     match mark {
       :insertion => pieces.push(:edited(Edit { added: inside }))
       :deletion => pieces.push(:edited(Edit { removed: inside }))
@@ -34,6 +36,34 @@ pub fn read(source: Str) -> Redline {
 
   pieces.push(:kept(text[at..]))
   Redline { paragraphs: split_lines(pieces), comments }
+}
+
+// Text from an e-mail has line breaks in the middle of its sentences. Each of those becomes a
+// space, so everything stays at the same offset.
+fn unwrapped(text: Str) -> Text {
+  lines = text.split('\n').list()
+  var joined = ""
+  for at, line in lines {
+    if at > 0 {
+      joined.push(if runs_on(lines[at - 1].trim(), line.trim()) { ' ' } else { '\n' })
+    }
+
+    joined.add(line)
+  }
+
+  joined
+}
+
+const shortest_wrapped_line = 40
+
+fn runs_on(line: Str, next: Str) -> Bool {
+  opening = next.trim_start_chars(ascii_set(`{+-~`))
+  if line.size < shortest_wrapped_line or opening.is_empty() or outline.is_numbered(opening) {
+    return false
+  }
+
+  last_word = line.cut_last(' ').1 else line
+  opening[0] is 'a'..='z' or last_word.bytes.all(c => c is 'a'..='z' | ',')
 }
 
 fn next_mark(text: Str, from: Int) -> (Int, Mark)? {

@@ -30,6 +30,14 @@ test "a change that runs over two lines is one in each, and keeps its line break
     == [[:kept("a")], [:edited(Edit { added: "b\n" })], [:edited(Edit { added: "c" })]]
 }
 
+test "wrapped lines are joined, but an item or a clause starts a paragraph" {
+  line = "The buyer shall pay each invoice in full and"
+  expect pieces_in("{line}\n30 days later.\nSigned")
+    == [[:kept("{line} 30 days later.")], [:kept("Signed")]]
+  expect pieces_in("{line}\n\{++(b) smile++}").size == 2
+  expect read("{line}\nthen \{++") fails BrokenMark { line: 2, .. }
+}
+
 expect read("one\ntwo \{++three") fails BrokenMark { line: 2, .. }
 expect read(`{--a {--b--}`) fails BrokenMark { line: 1, .. }
 expect read(`{~~no arrow~~}`) fails BrokenMark { line: 1, .. }

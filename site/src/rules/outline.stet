@@ -64,6 +64,8 @@ fn label_of(paragraph: Paragraph) -> Label? {
   if is_heading { Label { level: :heading, number: "", rest: text } } else { none }
 }
 
+pub fn is_numbered(text: Str) -> Bool { numbered_label(text) is not none }
+
 fn numbered_label(text: Str) -> Label? {
   words = text.words().list()
   first = try words.first()
