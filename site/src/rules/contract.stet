@@ -1,4 +1,5 @@
 // Turns a redline into clauses, sentences and classified changes.
+import crc
 import ./classify { Finding, Setting }
 import ./describe { describe }
 import ./kinds { Kind }
@@ -157,4 +158,10 @@ pub fn Contract.changes_in(self, sentence_id: Int) -> List<Change> {
 // Where a sentence is, such as "4.2(a) Late Payment".
 pub fn Contract.place_of(self, sentence: Sentence) -> Text {
   @clauses[sentence.clause].name(item: if sentence.item == "•" { "" } else { sentence.item })
+}
+
+// Tells one contract from another without keeping its text.
+pub fn Contract.checksum(self) -> Text {
+  texts = @sentences.flat_map(sentence => Side.all.map(side => text_of(sentence.pieces, side)))
+  "{crc.crc32(0, texts.join("\n"))}"
 }

@@ -3,18 +3,21 @@ import json { Json }
 import storage
 import widgets/shortcuts { Command }
 import ./announcer { announce }
+import ./flags
 import ./place
 import ./review
 
 pub table Action | letter: Str | label: Str {
   next           | "j"         | "Next result"
   previous       | "k"         | "Previous result"
+  flag           | "f"         | "Flag this result, or remove its flag"
   what_matters   | "m"         | "Only what matters, on or off"
   amounts        | "a"         | "Only amounts"
   dates          | "d"         | "Only dates and deadlines"
   obligations    | "o"         | "Only obligations"
   terms          | "t"         | "Only defined terms"
   negations      | "n"         | "Only negations"
+  only_flagged   | "l"         | "Only flagged, on or off"
   show_all       | "e"         | "Show all"
   swap           | "x"         | "Swap shown and hidden"
   count          | "c"         | "Say the count again"
@@ -65,12 +68,14 @@ pub fn run(id: Action) {
   match id {
     :next => place.next()
     :previous => place.previous()
+    :flag => flags.toggle(place.focused else return announce("Go to a result first."))
     :what_matters => review.toggle_what_matters()
     :amounts => review.choose_kinds([:amount])
     :dates => review.choose_kinds([:date])
     :obligations => review.choose_kinds([:obligation])
     :terms => review.choose_kinds([:definition, :term])
     :negations => review.choose_kinds([:dropped_negation, :added_negation])
+    :only_flagged => review.toggle_only_flagged()
     :show_all => review.clear_filters()
     :swap => review.toggle_inverted()
     :count => announce("{review.counts} {review.reasons}")

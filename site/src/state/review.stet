@@ -4,6 +4,7 @@ import ../rules/kinds { Kind }
 import ../rules/narrowing { Filter, kinds_that_matter }
 import ../rules/redline { Redline }
 import ../rules/tally
+import ./flags
 
 pub data Opened { name: Text = "", contract: Contract = Contract {}, left_out: Text = "" }
 
@@ -11,8 +12,14 @@ pub var opened = Opened {}
 pub var is_open = false
 pub var search = ""
 var chosen = Filter {}
+pub var only_flagged = false
 
-pub live filter = Filter { ..@chosen, search: search_form(@search) }
+pub live filter = Filter {
+  ..@chosen,
+  search: search_form(@search),
+  sentences: if @only_flagged { flags.flagged } else { none },
+}
+
 pub live split = narrowing.narrow(@opened.contract.changes, @filter)
 pub live groups = narrowing.by_sentence(@split.shown)
 pub live counts = tally.counts(@split)
@@ -32,6 +39,7 @@ pub fn take_up() { @is_open = true }
 pub fn clear_filters() {
   @chosen = Filter {}
   @search = ""
+  @only_flagged = false
 }
 
 pub fn toggle_what_matters() {
@@ -53,5 +61,6 @@ pub fn toggle_author(author: Str) {
 }
 
 pub fn toggle_inverted() { @chosen.is_inverted = not @chosen.is_inverted }
+pub fn toggle_only_flagged() { @only_flagged = not @only_flagged }
 pub fn choose_clause(id: Int?) { @chosen.clause = id }
 pub fn search_for(text: Str) { @search = text }

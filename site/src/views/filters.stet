@@ -38,6 +38,14 @@ pub view Filters() {
     <label>
       <input
         type="checkbox"
+        checked={review.only_flagged}
+        on.change={review.toggle_only_flagged()}
+      />
+      "Only flagged sentences"
+    </label>
+    <label>
+      <input
+        type="checkbox"
         checked={review.filter.is_inverted}
         on.change={review.toggle_inverted()}
       />

@@ -4,3 +4,7 @@ h3 { font-size: 1.15rem; scroll-margin-block-start: 3rem }
 .result:focus-within { border-color: var(--primary-text) }
 .reading { display: grid; gap: inherit }
 .aside { font-size: 0.85rem }
+
+button { flex: none }
+button[aria-pressed="true"] { background: #f2c45a; color: #2b2004 }
+button[aria-pressed="true"] :global(svg) { fill: currentColor }

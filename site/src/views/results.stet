@@ -1,6 +1,8 @@
+import icons { Icon }
 import ../rules/narrowing { Group }
 import ../rules/reach
 import ../state/commands
+import ../state/flags
 import ../state/place
 import ../state/review
 import ./reading { BeforeAndAfter, ChangeList }
@@ -26,17 +28,7 @@ view Result(group: Group) {
   }
 
   <li class="result sheet-of-paper" on.focusin={place.enter(group.sentence)} on.focusout={leave()}>
-    <header>
-      <h3
-        id="result-{group.sentence}"
-        tabindex="-1"
-        aria-describedby={
-          if place.stepped_to == group.sentence { "reading-{group.sentence}" } else { none }
-        }
-      >
-        {review.opened.contract.place_of(@sentence)}
-      </h3>
-    </header>
+    <Heading sentence={group.sentence} name={review.opened.contract.place_of(@sentence)}/>
     <div class="reading" id="reading-{group.sentence}">
       if group.changes.is_empty() {
         <p>"This is no longer a result. It’s only here to keep your place."</p>
@@ -55,4 +47,25 @@ view Result(group: Group) {
       <Ripple term={term} defined_in={group.sentence}/>
     }
   </li>
+}
+
+view Heading(sentence: Int, name: Str) {
+  <header>
+    <h3
+      id="result-{sentence}"
+      tabindex="-1"
+      aria-describedby={if place.stepped_to == sentence { "reading-{sentence}" } else { none }}
+    >
+      {name}
+    </h3>
+    <button
+      class="ghost small"
+      aria-label="Flag {name}"
+      aria-pressed={flags.flagged.has(sentence)}
+      on.click={flags.toggle(sentence)}
+    >
+      <Icon name={icons.flag}/>
+      "Flag"
+    </button>
+  </header>
 }

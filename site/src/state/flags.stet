@@ -1,0 +1,24 @@
+// The sentences that are flagged to come back to. Only their positions are saved, under a checksum
+// of the contract, so they return when it's opened again and none of its text stays on the device.
+import storage
+import ./announcer { announce }
+import ./place
+import ./review
+
+live saved = storage.slot("flags", Map<Text, List<Int>>())
+live checksum = review.opened.contract.checksum()
+
+pub live flagged: List<Int> = @saved.value.get(@checksum) else []
+
+pub fn toggle(sentence: Int) {
+  (contract, is_wanted) = (@checksum, not @flagged.has(sentence))
+  place.hold(sentence)
+  @saved.change(all => {
+    edit sentences = all.get_or_insert(contract, [])
+    sentences.retain(other => other != sentence)
+    if is_wanted { sentences.push(sentence) }
+  })
+
+  done = if is_wanted { "Flagged." } else { "Flag removed." }
+  announce("{done} {@flagged.size.with_noun("sentence is", "sentences are")} flagged.")
+}
