@@ -1,5 +1,7 @@
 // The parts of a result that are read: what changed, and the sentence before and after.
+import icons { Icon }
 import ../rules/contract { Change, Sentence }
+import ../rules/mismatches
 import ../rules/redline { Side, text_of }
 
 pub view ChangeList(changes: [Change]) {
@@ -24,6 +26,9 @@ pub view BeforeAndAfter(sentence: Sentence, shown: [Change]) {
   <div class="sides">
     <Version sentence={sentence} side={:before} shown={shown}/>
     <Version sentence={sentence} side={:after} shown={shown}/>
+    for at, warning in mismatches.warnings(text_of(sentence.pieces, :after)) key at {
+      <p class="alert warning"><Icon name={icons.triangle_alert}/>{warning}</p>
+    }
   </div>
 }
 

@@ -29,3 +29,10 @@ test "an item in a list is read with the words that open the list" {
   ]
   expect tab.texts(css(".changed")) == ["retail", "wholesale"]
 }
+
+test "the sample's two half-changed numbers are pointed out, and no others" {
+  expect open_sample().texts(css(".result .alert")) == [
+    "Check this: the words say 3, but the digits say 8.",
+    "Check this: the words say 60, but the digits say 30.",
+  ]
+}
