@@ -1,6 +1,7 @@
 import icons { Icon }
 import site
 import widgets/shortcuts
+import widgets/toasts
 import ./state/announcer { Announcer }
 import ./state/commands
 import ./state/review
@@ -25,6 +26,7 @@ view Page() {
     </header>
     if review.is_open { <Workspace/> } else { <Welcome/> }
     <Announcer/>
+    <toasts.ToastList/>
     if commands.overlay == :help { <Help/> }
     if commands.overlay == :palette {
       <shortcuts.Palette

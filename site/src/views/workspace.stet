@@ -3,6 +3,7 @@ import ../state/review
 import ./filters { Filters }
 import ./overview { Overview }
 import ./results { Results }
+import ./sharing { Sharing }
 
 pub view Workspace() {
   // This follows the filter, and not the controls, so no way of changing the count can skip it.
@@ -21,7 +22,10 @@ pub view Workspace() {
     </header>
     <Filters/>
     <section class="found" aria-labelledby="results">
-      <h2 id="results" tabindex="-1">"Results"</h2>
+      <div class="row">
+        <h2 id="results">"Results"</h2>
+        <Sharing/>
+      </div>
       <Overview/>
       <Results/>
     </section>

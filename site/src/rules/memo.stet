@@ -1,0 +1,40 @@
+// Writes the shown results as plain text, for an e-mail or a braille notetaker.
+import ./contract { Contract, Sentence }
+import ./mismatches
+import ./narrowing { Group }
+import ./reach
+import ./redline { Side, text_of }
+
+pub fn write(heading: [Text], groups: [Group], flagged: [Int], contract: Contract) -> Text {
+  entries = groups.map(group => entry(group, flagged.has(group.sentence), contract))
+  "{heading.filter(line => not line.is_empty()).join("\n")}\n\n{entries.join("\n\n")}\n"
+}
+
+fn entry(group: Group, is_flagged: Bool, contract: Contract) -> Text {
+  sentence = contract.sentences[group.sentence]
+  var lines: List<Text> = [
+    "{contract.place_of(sentence)}{if is_flagged { " (flagged)" } else { "" }}",
+  ]
+  for change in group.changes {
+    lines.push("{change.description} {change.findings.map(it => "{it.kind.label}.").join(" ")}")
+  }
+
+  lines.push("Before: {whole(sentence, :before)}")
+  lines.push("After: {whole(sentence, :after)}")
+  lines += mismatches.warnings(text_of(sentence.pieces, :after))
+  for term in reach.redefined_by(group.changes) {
+    for use in reach.reach_of(term, sentence.id, contract).untouched {
+      lines.push(
+        "“{term}” is used in {contract.place_of(use)}, which is untouched: {whole(use, :after)}"
+      )
+    }
+  }
+
+  lines.join("\n")
+}
+
+fn whole(sentence: Sentence, side: Side) -> Text {
+  text = text_of(sentence.pieces, side)
+  if text.is_blank() { return "(nothing)" }
+  "{text_of(sentence.lead_in, side)} {text}".words().list().join(" ")
+}

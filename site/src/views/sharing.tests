@@ -1,0 +1,33 @@
+import test_tabs { open_tab }
+import ./helpers { open_pasted }
+
+test "the copy and the download have just what's shown" with test_tabs {
+  tab = open_tab("/")
+  open_pasted(
+    tab,
+    [
+      `1.1 "Rent" means {~~$900~>$950~~}{>>@Ann<<}.`,
+      `2.1 Payment. Bo shall pay the Rent.`,
+      `2.2 Pets. Cats{++,++} and dogs are welcome.`,
+    ].join("\n"),
+  )
+  tab.click("Only what matters")
+  tab.click("Flag 1.1 Rent")
+  tab.click("Copy results")
+  tab.click("Download results")
+
+  expected = """
+    Pasted contract
+    1 shown and 1 hidden, of 2 changes.
+    Narrowed to: what matters.
+
+    1.1 Rent (flagged)
+    Ann changed “$900” to “$950”. Amount. Altered number. Definition.
+    Before: 1.1 "Rent" means $900.
+    After: 1.1 "Rent" means $950.
+    “Rent” is used in 2.1 Payment, which is untouched: Bo shall pay the Rent.
+
+    """
+  expect tab.copied() == some(expected) and tab.is_visible("Copied 1 change.")
+  expect tab.downloads().map(file => file.text()) == [expected]
+}
