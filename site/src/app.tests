@@ -4,7 +4,7 @@ with test_tabs
 
 test "the first screen has an example, which reads as whole sentences" {
   tab = open_tab("/")
-  expect tab.texts(css(".version")) == [
+  expect tab.texts(css(".spoken")) == [
     "Before: Liability for spoiled goods is not limited to $5,000,000.",
     "After: Liability for spoiled goods is now limited to $5,000.",
   ]

@@ -25,6 +25,12 @@ pub data Sentence {
   uses: List<Text> = [],
 }
 
+// The sentence as it's read aloud, or "" if it doesn't exist on that side.
+pub fn Sentence.whole(self, side: Side) -> Text {
+  text = text_of(@pieces, side)
+  if text.is_blank() { "" } else { "{text_of(@lead_in, side)} {text}".words().list().join(" ") }
+}
+
 pub data Change {
   key id: Int,
   sentence: Int,

@@ -34,7 +34,6 @@ fn entry(group: Group, is_flagged: Bool, contract: Contract) -> Text {
 }
 
 fn whole(sentence: Sentence, side: Side) -> Text {
-  text = text_of(sentence.pieces, side)
-  if text.is_blank() { return "(nothing)" }
-  "{text_of(sentence.lead_in, side)} {text}".words().list().join(" ")
+  text = sentence.whole(side)
+  if text.is_empty() { "(nothing)" } else { text }
 }

@@ -19,6 +19,8 @@ pub fn toggle(sentence: Int) {
     if is_wanted { sentences.push(sentence) }
   })
 
-  done = if is_wanted { "Flagged." } else { "Flag removed." }
+  // A screen reader's cursor can be somewhere else than the focus, so this says which was meant.
+  name = review.opened.contract.place_of(review.opened.contract.sentences[sentence])
+  done = if is_wanted { "Flagged {name}." } else { "Removed the flag from {name}." }
   announce("{done} {@flagged.size.with_noun("sentence is", "sentences are")} flagged.")
 }

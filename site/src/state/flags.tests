@@ -23,6 +23,7 @@ test "flags belong to one contract, are shared by its tabs, and save none of its
   open_pasted(second, rent)
   first.click("Flag Paragraph 1")
   second.click("Flag Paragraph 2")
+  expect second.texts(css("#announcer")) == ["Flagged Paragraph 2. 2 sentences are flagged."]
   first.reload()
   open_pasted(first, rent)
   expect first.count(css(".result [aria-pressed=true]")) == 2

@@ -15,7 +15,8 @@
 }
 
 .pause { font-size: 0 }
-.sides { display: grid; gap: 0.5rem }
+.sides { position: relative; display: grid; gap: 0.5rem }
+.spoken { user-select: none }
 
 .version {
   display: grid;

@@ -32,30 +32,25 @@ pub view BeforeAndAfter(sentence: Sentence, shown: [Change]) {
   </div>
 }
 
+// Some screen readers stop at every element, which would make "no, t" of a highlighted "not". So
+// they get the sentence in one piece, and the eye gets a copy with highlights.
 view Version(sentence: Sentence, side: Side, shown: [Change]) {
-  <p class="version {side.name}">
-    <b class="eyebrow">
-      if side == :before { "Before: " } else { "After: " }
-    </b>
-    if text_of(sentence.pieces, side).is_blank() {
-      <i class="muted">
-        if side == :before { "Nothing was here." } else { "Nothing is left." }
-      </i>
+  live label = if side == :before { "Before" } else { "After" }
+  live whole = sentence.whole(side)
+  live absence = if side == :before { "Nothing was here." } else { "Nothing is left." }
+
+  <p class="spoken sr-only">"{@label}: {if @whole.is_empty() { @absence } else { @whole }}"</p>
+  <p class="version {side.name}" aria-hidden="true">
+    <b class="eyebrow">{@label}</b>
+    if @whole.is_empty() {
+      <i class="muted">{@absence}</i>
     } else {
-      <SentenceText sentence={sentence} side={side} shown={shown}/>
+      <span class="contract-text">
+        <span class="muted">"{text_of(sentence.lead_in, side)} "</span>
+        for at, piece in sentence.pieces key at {
+          <span class.changed={shown.any(change => change.piece == at)}>{piece.on(side)}</span>
+        }
+      </span>
     }
   </p>
-}
-
-// The highlights are spans, since a screen reader would break up the sentence to announce an <ins>
-// or a <del>.
-pub view SentenceText(sentence: Sentence, side: Side, shown: [Change] = []) {
-  <span class="contract-text">
-    if not sentence.lead_in.is_empty() {
-      <span class="muted">"{text_of(sentence.lead_in, side).trim()} "</span>
-    }
-    for at, piece in sentence.pieces key at {
-      <span class.changed={shown.any(change => change.piece == at)}>{piece.on(side)}</span>
-    }
-  </span>
 }

@@ -23,10 +23,12 @@ test "a changed definition brings up the untouched clauses that use it" {
 test "an item in a list is read with the words that open the list" {
   tab = open_sample()
   tab.type("Words in the sentence", "wholesale")
-  expect tab.texts(css(".version")) == [
+  expect tab.texts(css(".spoken")) == [
     "Before: After a Spoilage Event, Supplier shall: (c) reimburse the retail value of those Goods.",
     "After: After a Spoilage Event, Supplier shall: (c) reimburse the wholesale value of those Goods.",
   ]
+  expect tab.texts(css(".after .contract-text"))
+    == ["After a Spoilage Event, Supplier shall: (c) reimburse the wholesale value of those Goods."]
   expect tab.texts(css(".changed")) == ["retail", "wholesale"]
 }
 

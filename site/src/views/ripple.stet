@@ -2,7 +2,6 @@
 import ../rules/contract { Sentence }
 import ../rules/reach { clause_count, reach_of }
 import ../state/review
-import ./reading { SentenceText }
 
 // A longer list starts closed, so that it doesn't bury the next result.
 const most_to_start_open = 8
@@ -38,7 +37,7 @@ view Uses(sentences: [Sentence]) {
   for sentence in sentences {
     <p class="use">
       <b class="eyebrow">"{review.opened.contract.place_of(sentence)}: "</b>
-      <SentenceText sentence={sentence} side={:after}/>
+      <span class="contract-text">{sentence.whole(:after)}</span>
     </p>
   }
 }
