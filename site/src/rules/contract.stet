@@ -46,6 +46,8 @@ pub data Change {
 
 pub fn Change.has(self, kind: Kind) -> Bool { @findings.any(finding => finding.kind == kind) }
 
+pub fn Change.is_minor(self) -> Bool { @findings.all(finding => finding.kind.is_minor) }
+
 // The id of a clause, a sentence or a change is its position in its list.
 pub data Contract {
   clauses: List<Clause> = [],

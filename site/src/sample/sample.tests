@@ -8,6 +8,6 @@ test "the house style is all set aside, and nothing that was negotiated is" {
   expect changes.count(it => it.has(:stock_phrase)) == 93
   expect changes.count(it => it.has(:punctuation)) == 38
 
-  minor = changes.filter(it => it.findings.all(finding => finding.kind.is_minor))
+  minor = changes.filter(it => it.is_minor())
   expect minor.all(it => it.tracked.author == paralegal)
 }

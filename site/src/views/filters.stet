@@ -11,6 +11,9 @@ import ../state/review
 fn count(filter: Filter) -> Int { filter.count_in(review.opened.contract.changes) }
 
 pub view Filters() {
+  // In a narrow window, most of the filters are folded away so that the results are in sight.
+  var is_unfolded = false
+
   <section class="filters" aria-labelledby="filters" on.focusin={place.hold(none)}>
     <div class="row">
       <h2 id="filters" tabindex="-1">"Filters"</h2>
@@ -27,31 +30,37 @@ pub view Filters() {
       </button>
       <button on.click={review.clear_filters()}>"Show all"</button>
     </div>
-    <Kinds legend="Kinds that matter" are_minor={false}/>
-    <Kinds legend="Minor kinds" are_minor={true}/>
-    <Authors/>
-    <Clauses/>
     <label>
       "Words in the sentence"
       <input id="search" type="search" value={review.search} on.input={review.search_for(value)}/>
     </label>
-    <label>
-      <input
-        type="checkbox"
-        checked={review.only_flagged}
-        on.change={review.toggle_only_flagged()}
-      />
-      "Only flagged sentences"
-    </label>
-    <label>
-      <input
-        type="checkbox"
-        checked={review.filter.is_inverted}
-        on.change={review.toggle_inverted()}
-      />
-      "Swap shown and hidden"
-    </label>
+    <button class="unfold" aria-expanded={@is_unfolded} on.click={@is_unfolded = not @is_unfolded}>
+      <Icon name={if @is_unfolded { icons.chevron_up } else { icons.chevron_down }}/>
+      "Kind, author and clause"
+    </button>
+    <div class="fold" class.unfolded={@is_unfolded}>
+      <Kinds legend="Kinds that matter" are_minor={false}/>
+      <Kinds legend="Minor kinds" are_minor={true}/>
+      <Authors/>
+      <Clauses/>
+      <Switches/>
+    </div>
   </section>
+}
+
+view Switches() {
+  <label>
+    <input type="checkbox" checked={review.only_flagged} on.change={review.toggle_only_flagged()}/>
+    "Only flagged sentences"
+  </label>
+  <label>
+    <input
+      type="checkbox"
+      checked={review.filter.is_inverted}
+      on.change={review.toggle_inverted()}
+    />
+    "Swap shown and hidden"
+  </label>
 }
 
 view Kinds(legend: Str, are_minor: Bool) {

@@ -17,6 +17,16 @@ pub view Help() {
   </dialog.Dialog>
 }
 
+pub view KeyHints() {
+  if commands.key_style.prefix is some(prefix) {
+    <p class="muted wide-only">
+      "Press " <shortcuts.KeyCaps keys="{prefix}m"/> " for what matters, "
+      <shortcuts.KeyCaps keys="{prefix}j"/> " and " <shortcuts.KeyCaps keys="{prefix}k"/>
+      " to step through the results, or " <shortcuts.KeyCaps keys="{prefix}h"/> " for help."
+    </p>
+  }
+}
+
 view Guide() {
   <div class="stack">
     <h3>"With a screen reader"</h3>

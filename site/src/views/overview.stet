@@ -8,8 +8,11 @@ pub view Overview() {
   <div class="overview">
     <p class="counts">{review.counts}</p>
     // Each change has a place along the strip, in the contract's order, and the shown ones are lit.
-    <svg viewBox="0 0 {review.split.total} 1" preserveAspectRatio="none" aria-hidden="true">
-      for change in review.split.shown { <rect x={change.id} width="1" height="1"/> }
+    // A minor change has a short bar.
+    <svg viewBox="0 0 {review.split.total} 4" preserveAspectRatio="none" aria-hidden="true">
+      for change in review.split.shown {
+        <rect x={change.id} y={if change.is_minor() { 3 } else { 0 }} width="1" height="4"/>
+      }
     </svg>
     <p class="reasons">{review.reasons}</p>
     if @minutes > 0 {

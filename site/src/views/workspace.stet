@@ -1,6 +1,7 @@
 import ../state/announcer { announce }
 import ../state/review
 import ./filters { Filters }
+import ./help { KeyHints }
 import ./overview { Overview }
 import ./results { Results }
 import ./sharing { Sharing }
@@ -19,6 +20,7 @@ pub view Workspace() {
     <header>
       <h1 tabindex="-1" autofocus>{review.opened.name}</h1>
       if not review.opened.left_out.is_empty() { <p>{review.opened.left_out}</p> }
+      <KeyHints/>
     </header>
     <Filters/>
     <section class="found" aria-labelledby="results">
