@@ -16,25 +16,26 @@ type Level = annex | heading | article | section | item
 data Label { level: Level, number: Text, rest: Text }
 
 const longest_title = 8
+const preamble = "Preamble"
 
 pub fn clauses_of(paragraphs: [Paragraph]) -> List<Clause> {
   filled = paragraphs.filter(it => it.has_changes() or not wording(it).is_empty())
   labels = filled.map(label_of)
   has_outline = any at, label in labels { label is some(it) and it.starts_clause(at) }
-  var clauses = List<Clause>(), article = 0, annex = ""
+  var clauses = List<Clause>(), annex = ""
   for at, paragraph in filled {
     id = clauses.size
     if labels[at] is some(label) and label.starts_clause(at) {
       is_nested = label.level == :section or (label.level == :article and not annex.is_empty())
       number = if is_nested { "{annex}{label.number}" } else { label.number }
-      if not is_nested { article = id }
+      article = if is_nested { article_over(number, clauses) else id } else { id }
       if label.level == :annex { annex = "{label.number}, " }
       title = if label.level == :heading { label.rest } else { title_of(label.rest) }
       clauses.push(Clause { id, article, number, title })
     } else if not has_outline {
       clauses.push(Clause { id, article: id, number: "Paragraph {id + 1}", title: "" })
     } else if clauses.is_empty() {
-      clauses.push(Clause { id, article: id, number: "Preamble", title: "" })
+      clauses.push(Clause { id, article: id, number: preamble, title: "" })
     }
 
     item = if labels[at] is some(label) and label.level == :item { label.number } else { "" }
@@ -42,6 +43,13 @@ pub fn clauses_of(paragraphs: [Paragraph]) -> List<Clause> {
   }
 
   clauses
+}
+
+// 9.2 belongs under 9, or failing that under the latest article that isn't numbered in digits.
+fn article_over(number: Str, earlier: [Clause]) -> Int? {
+  if earlier.last_where(it => it.number == number.cut('.').0) is some(it) { return it.article }
+  latest = try earlier.last_where(it => it.article == it.id)
+  if is_clause_number(latest.number) or latest.number == preamble { none } else { latest.id }
 }
 
 // A heading at the very top is the contract's title, which belongs to its preamble.

@@ -38,6 +38,11 @@ test "a renumbered clause has its new number, and a deleted one keeps its old" {
     == ["4.2 Audit", "4.2 Tax"]
 }
 
+expect clauses_in("We agree.\n1.1 Pay.\n2.1 Ship.").map(it => it.article) == [0, 1, 2]
+
+expect clauses_in("9. Notices\n9.1 Write to\nACME, OHIO\n9.2 Ring.").map(it => it.article)
+  == [0, 0, 2, 0]
+
 expect names_in("We agree.\nPAYMENT\nYou pay.") == ["Preamble", "PAYMENT"]
 expect names_in("We agree.\n\nYou pay.") == ["Paragraph 1", "Paragraph 2"]
 expect names_in("") == []
