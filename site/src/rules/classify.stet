@@ -43,7 +43,7 @@ pub fn classify(site: Site, glossary: Glossary, setting: Setting) -> List<Findin
 
 fn minor_kind(site: Site, glossary: Glossary, setting: Setting) -> Kind? {
   if safeguard.touches_digit_or_negation(site) { return none }
-  if not keeps(site, text => glossary.uses_in(text, tokens.split(text)).map(it => it.term)) {
+  if not keeps(site, text => glossary.uses_in(tokens.split(text)).map(it => it.term)) {
     return none
   }
 
@@ -130,7 +130,7 @@ fn mentions(sentence: Str, glossary: Glossary, negation: Kind) -> List<Mention> 
     + all.filter(figures.is_number).map(it => Mention { kind: :number, span: it.span })
     + phrases.negations(all, negation)
     + phrases.obligations(all)
-    + glossary.uses_in(sentence, all).map(it => Mention { kind: :term, span: it.span })
+    + glossary.uses_in(all).map(it => Mention { kind: :term, span: it.span })
 }
 
 // Whether the sentence binds someone, and the change alters a word that isn't part of a figure.

@@ -115,7 +115,7 @@ pub fn definitions_in(sentence: [Piece]) -> List<Definition> {
 fn Contract.find_uses(edit self, sentence_id: Int) {
   if @sentences[sentence_id].is_caption { return }
   text = text_of(@sentences[sentence_id].pieces, :after)
-  @sentences[sentence_id].uses = @glossary.uses_in(text, tokens.split(text)).map(it => it.term)
+  @sentences[sentence_id].uses = @glossary.uses_in(tokens.split(text)).map(it => it.term)
 }
 
 fn Contract.add_changes(edit self, sentence_id: Int) {

@@ -44,8 +44,9 @@ type Part = number | money | time | month | qualifier | glue
 pub fn is_number(token: Token) -> Bool { token.sort == :number or number_words.has(token.text) }
 
 pub fn is_month(tokens: [Token], at: Int) -> Bool {
-  if tokens[at].text == "may" { return tokens.get(at + 1)?.sort == some(:number) }
-  months.has(tokens[at].text)
+  if tokens[at].text != "may" { return months.has(tokens[at].text) }
+  around = tokens[max(at - 1, 0)..min(at + 2, tokens.size)]
+  tokens[at].is_capitalized and around.any(token => token.sort == :number)
 }
 
 pub fn find(tokens: [Token]) -> List<Mention> {
@@ -117,5 +118,6 @@ fn part_at(tokens: [Token], at: Int) -> Part? {
 fn is_year(text: Str) -> Bool { text.to_int() is some(1900..=2199) }
 
 fn is_date_in_digits(text: Str) -> Bool {
-  is_year(text) or text.count("/") == 2 or text.count("-") == 2 or text.has(':')
+  is_ordinal = text[0].is_digit() and ["st", "nd", "rd", "th"].any(end => text.ends_with(end))
+  is_ordinal or is_year(text) or text.count("/") == 2 or text.count("-") == 2 or text.has(':')
 }

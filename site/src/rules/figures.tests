@@ -14,4 +14,7 @@ expect found_in("4.2 See Section 9.1(a)(ii) and Exhibit B (for 25 users).")
 expect found_in("Add twenty-five percent (25%) of $2000 on the last day.")
   == ["amount: twenty-five percent (25%)", "amount: $2000", "date: last day"]
 
+expect found_in("Tier 1 may end by 5 May or the 20th.")
+  == ["amount: 1", "date: 5 May", "date: 20th"]
+
 expect found_in("A third party may run its business under this Section.") == []

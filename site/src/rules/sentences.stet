@@ -106,7 +106,7 @@ const abbreviations = """
 
 fn ends_sentence(text: Str) -> Bool {
   // A paragraph's first word is likelier to be its number, as in "4. Fees", than a sentence.
-  (_, some(last_word)) = text.trim().cut_last(' ') else return false
+  (earlier, some(last_word)) = text.trim().cut_last(' ') else return false
   var word = last_word
   while closers.first_where(closer => word.ends_with(closer)) is some(closer) {
     word = word.trim_suffix(closer)
@@ -114,6 +114,10 @@ fn ends_sentence(text: Str) -> Bool {
 
   if word.ends_with("?") or word.ends_with("!") { return true }
   stem = (word.strip_suffix(".") else return false).lower_ascii()
+  if ["Exhibit", "Schedule", "Annex", "Appendix"].any(name => earlier.ends_with(name)) {
+    return true
+  }
+
   not ends_in_initial(stem) and not abbreviations.words().any(short => short == stem)
 }
 

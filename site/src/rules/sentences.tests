@@ -10,6 +10,7 @@ expect cut("") == []
 expect cut(`It is due. Pay {~~$1.50~>$2.50~~} now.`)
   == ["It is due. | It is due.", "Pay $1.50 now. | Pay $2.50 now."]
 
+expect cut("See Exhibit A. Ask J. Smith.").size == 2
 expect cut(`He said “stop.” Then it ended.`).size == 2
 
 test "numbers and abbreviations don't end a sentence" {

@@ -39,11 +39,16 @@ pub fn definitions_in(sentence: Str) -> List<Definition> {
 fn quotations(all: [Token]) -> List<(Int, Int)> {
   var pairs = List<(Int, Int)>(), opened: Int? = none
   for at, token in all {
-    if token.text != "\"" { continue }
-    if opened.take() is some(open) {
-      if 1 <= at - open - 1 <= longest_term { pairs.push((open, at)) }
-    } else {
+    if token.text is not "\"" | "'" { continue }
+    follows_word =
+      at > 0 and all[at - 1].span.meets(token.span) and all[at - 1].text is not "(" | "[" | "*"
+    is_in_word =
+      all.get(at + 1) is some(next) and next.sort == :word and next.span.meets(token.span)
+    if not follows_word {
       opened = at
+    } else if opened is some(open) and all[open].text == token.text and not is_in_word {
+      if 1 <= at - open - 1 <= longest_term { pairs.push((open, at)) }
+      opened = none
     }
   }
 
@@ -66,16 +71,13 @@ fn is_in_parentheses(earlier: [Token]) -> Bool {
 // Some contracts set a term in bold and leave out the quotes, as in "Business Day means".
 fn unquoted_term(sentence: Str, all: [Token]) -> Text? {
   verb = try all.find_where(token => token.text == "means")
-  words = all[..verb].filter(token => token.sort == :word)
+  label_end = all[..verb].find_last_where(token => token.text == ")") else 0
+  words = all[label_end..verb].filter(token => token.sort == :word)
   if not (1 <= words.size <= longest_term) or words[0].text is "this" | "that" | "it" | "by" {
     return none
   }
 
-  if words.all(it => is_capitalized(sentence[it.span.start..])) {
-    written(sentence, words)
-  } else {
-    none
-  }
+  if words.all(it => it.is_capitalized) { written(sentence, words) } else { none }
 }
 
 pub fn is_capitalized(text: Str) -> Bool {
@@ -97,8 +99,8 @@ pub fn Glossary.new(terms: [Text]) -> Glossary {
   for term in terms {
     phrase = tokens.split(term)
     if phrase.is_empty() { continue }
-    _ = glossary.terms.get_or_insert(key_of(term, phrase), term)
-    glossary.first_words.add(key_of(term, phrase[..1]))
+    _ = glossary.terms.get_or_insert(key_of(phrase), term)
+    glossary.first_words.add(key_of(phrase[..1]))
   }
 
   glossary
@@ -106,16 +108,16 @@ pub fn Glossary.new(terms: [Text]) -> Glossary {
 
 // The name that a term is listed by, which is the same for "Fee" and "Fees".
 pub fn Glossary.name_of(self, term: Str) -> Text {
-  @terms.get(key_of(term, tokens.split(term))) else term
+  @terms.get(key_of(tokens.split(term))) else term
 }
 
 // The longest term wins, so "Customer Data" isn't also a use of "Customer".
-pub fn Glossary.uses_in(self, sentence: Str, all: [Token]) -> List<Use> {
+pub fn Glossary.uses_in(self, all: [Token]) -> List<Use> {
   var found = List<Use>(), free_from = 0
   for at, first in all {
-    if at < free_from or not @first_words.has(key_of(sentence, all[at..at + 1])) { continue }
+    if at < free_from or not @first_words.has(key_of(all[at..at + 1])) { continue }
     for end in reverse at + 1..=min(at + longest_term, all.size) {
-      term = @terms.get(key_of(sentence, all[at..end])) else continue
+      term = @terms.get(key_of(all[at..end])) else continue
       found.push(Use { term, span: Span { start: first.span.start, end: all[end - 1].span.end } })
       free_from = end
       break
@@ -126,12 +128,12 @@ pub fn Glossary.uses_in(self, sentence: Str, all: [Token]) -> List<Use> {
 }
 
 // A capital is what tells the term "Services" from the ordinary word, so the key keeps that.
-fn key_of(sentence: Str, phrase: [Token]) -> Text {
+fn key_of(phrase: [Token]) -> Text {
   var key = ""
   for token in phrase {
     // "Statement of Work" has to match in a clause that's all in capitals.
     is_small = token.text is "of" | "and" | "for" | "in" | "to" | "the"
-    key.add(if is_capitalized(sentence[token.span.start..]) and not is_small { " ^" } else { " " })
+    key.add(if token.is_capitalized and not is_small { " ^" } else { " " })
     key.add(stem(token.text))
   }
 

@@ -5,6 +5,8 @@ expect defined(`"Affiliate" of a party shall mean its parent.`) == ["Affiliate"]
 expect defined(`1.2 Service Credit means a refund.`) == ["Service Credit"]
 expect defined(`Acme and Bolt (each a "Party," and together the "Parties")`) == ["Party", "Parties"]
 expect defined(`(a) It is marked "Secret" by any means. This means you.`) == []
+expect defined(`(a) Base Rent means the sum.`) == ["Base Rent"]
+expect defined(`Bo’s 5" pipe (the ‘Buyer’s Pipe’)`) == ["Buyer’s Pipe"]
 expect defined(`This means you.`) == []
 
 test "a name in parentheses covers only the words since the last one" {
@@ -15,7 +17,7 @@ test "a name in parentheses covers only the words since the last one" {
 
 fn used(sentence: Str) -> List<Text> {
   glossary = Glossary(["Customer", "Customer Data", "Fees", "Party", "Loss", "Statement of Work"])
-  glossary.uses_in(sentence, tokens.split(sentence)).map(it => it.term)
+  glossary.uses_in(tokens.split(sentence)).map(it => it.term)
 }
 
 expect used("Customer’s copy of Customer  Data") == ["Customer", "Customer Data"]

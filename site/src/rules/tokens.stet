@@ -6,7 +6,7 @@ import ./sentences { Excerpt, Span }
 pub type Sort = word | number | mark
 
 // `text` is in lower case, with one style of quote and of dash, so it leaves out what's cosmetic.
-pub data Token { text: Text, sort: Sort, span: Span }
+pub data Token { text: Text, sort: Sort, span: Span, is_capitalized: Bool = false }
 
 pub fn split(text: Str) -> List<Token> {
   chars = text.char_list()
@@ -16,7 +16,10 @@ pub fn split(text: Str) -> List<Token> {
     end = span.end
     is_word_part = unicode.is_word_char(c) or is_numeral(c) or is_part_of_number(chars, at)
     if is_word_part {
-      if not is_in_word { tokens.push(Token { text: "", sort: :word, span }) }
+      if not is_in_word {
+        tokens.push(Token { text: "", sort: :word, span, is_capitalized: unicode.is_upper(c) })
+      }
+
       tokens[tokens.size - 1].extend(c)
     } else if c == '\n' or not c.is_space() {
       tokens.push(Token { text: "{plain(c)}", sort: :mark, span })
