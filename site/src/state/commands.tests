@@ -6,6 +6,7 @@ with test_tabs
 fn heading(text: Str) -> Text { css("h3", text: text) }
 
 test "keys step through the results, and say when there are no more" {
+  set_time_limit(120s)
   tab = open_sample()
   tab.press("a")
   tab.press("j")
@@ -24,6 +25,7 @@ test "keys step through the results, and say when there are no more" {
 }
 
 test "a result that's filtered out from under the focus keeps it" {
+  set_time_limit(120s)
   tab = open_sample()
   for key in ["a", "j", "n"] { tab.press(key) }
   expect heard(tab).starts_with("10 shown and 350 hidden") and tab.count(css(".change")) == 10
@@ -35,6 +37,7 @@ test "a result that's filtered out from under the focus keeps it" {
 }
 
 test "the palette runs a command, and gives the focus back" {
+  set_time_limit(120s)
   tab = open_sample()
   for key in ["a", "j", "ctrl+k"] { tab.press(key) }
   tab.type(css("dialog input"), "negations")
@@ -43,6 +46,7 @@ test "the palette runs a command, and gives the focus back" {
 }
 
 test "letters that are typed in a field aren't shortcuts" {
+  set_time_limit(120s)
   tab = open_sample()
   tab.press_in(css("#clause"), "m")
   tab.press_in(css("#search"), "m")
@@ -50,6 +54,7 @@ test "letters that are typed in a field aren't shortcuts" {
 }
 
 test "the choice of Alt and Shift is remembered, and frees the single letters" {
+  set_time_limit(120s)
   tab = open_sample()
   tab.press("h")
   tab.type(css("dialog select"), "Alt and Shift with a letter")

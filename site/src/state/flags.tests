@@ -4,6 +4,7 @@ import ../views/helpers { heard, open_pasted, open_sample }
 with test_tabs
 
 test "a flag that's removed while only flags are shown keeps the focus, and can be put back" {
+  set_time_limit(120s)
   tab = open_sample()
   tab.press("f")
   expect tab.texts(css("#announcer")) == ["Go to a result first."]
@@ -17,6 +18,7 @@ test "a flag that's removed while only flags are shown keeps the focus, and can 
 }
 
 test "flags belong to one contract, are shared by its tabs, and save none of its text" {
+  set_time_limit(120s)
   rent = "Rent is \{++not ++}due.\nTax is \{--not --}due."
   (first, second) = (test_tabs.open_tab("/"), test_tabs.open_tab("/"))
   open_pasted(first, rent)

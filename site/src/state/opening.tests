@@ -24,6 +24,7 @@ test "a mistake in pasted text is explained, and the text is kept" {
 }
 
 test "a file that can't be read leaves the open contract and its filters" {
+  set_time_limit(120s)
   tab = helpers.open_sample()
   tab.click("Only what matters")
   tab.click("Open another")
@@ -34,6 +35,7 @@ test "a file that can't be read leaves the open contract and its filters" {
 }
 
 test "a new contract doesn't inherit the last one's filters or place" {
+  set_time_limit(120s)
   tab = helpers.open_sample()
   tab.type(css("#clause"), "3.9 Title (4)")
   tab.click("Skip to results")

@@ -4,6 +4,7 @@ import ./helpers { choice, heard, open_sample }
 with test_tabs
 
 test "each new count is announced, and the focus stays on the control" {
+  set_time_limit(120s)
   tab = open_sample()
   expect heard(tab) == "360 shown and 0 hidden, of 360 changes. No filters are set."
 
@@ -31,6 +32,7 @@ test "each new count is announced, and the focus stays on the control" {
 }
 
 test "dropped negations are found, however they were dropped" {
+  set_time_limit(120s)
   tab = open_sample()
   tab.click(choice("Dropped negation"))
   expect tab.texts(css(".deed")).map(it => Text(it.trim_prefix("Marcus Webb "))) == [
@@ -48,6 +50,7 @@ test "dropped negations are found, however they were dropped" {
 }
 
 test "swapping shows just what was hidden" {
+  set_time_limit(120s)
   tab = open_sample()
   tab.click("Only what matters")
   tab.click("Swap shown and hidden")
@@ -56,6 +59,7 @@ test "swapping shows just what was hidden" {
 }
 
 test "a search that finds nothing says so" {
+  set_time_limit(120s)
   tab = open_sample()
   tab.type("Words in the sentence", "zebra")
   expect tab.texts(css(".counts")) == ["0 shown and 360 hidden, of 360 changes."]

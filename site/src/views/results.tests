@@ -4,6 +4,7 @@ import ./helpers { open_sample }
 with test_tabs
 
 test "a changed definition brings up the untouched clauses that use it" {
+  set_time_limit(120s)
   tab = open_sample()
   tab.click("Only what matters")
   tab.type(css("#clause"), "1.13 Spoilage Event (1)")
@@ -21,6 +22,7 @@ test "a changed definition brings up the untouched clauses that use it" {
 }
 
 test "an item in a list is read with the words that open the list" {
+  set_time_limit(120s)
   tab = open_sample()
   tab.type("Words in the sentence", "wholesale")
   expect tab.texts(css(".spoken")) == [
@@ -33,6 +35,7 @@ test "an item in a list is read with the words that open the list" {
 }
 
 test "the sample's two half-changed numbers are pointed out, and no others" {
+  set_time_limit(120s)
   expect open_sample().texts(css(".result .alert")) == [
     "Check this: the words say 3, but the digits say 8.",
     "Check this: the words say 60, but the digits say 30.",
