@@ -71,7 +71,7 @@ fn accept(name: Str, redline: Redline) {
     return refuse("{name} has no tracked insertions or deletions.")
   }
 
-  dismiss_problem()
+  @problem = ""
   place.forget()
   review.open(name, redline)
 }
@@ -81,4 +81,9 @@ fn refuse(reason: Str) {
   @attempts += 1
 }
 
-pub fn dismiss_problem() { @problem = "" }
+// Returns to the contract that was put aside, and gives up on opening another.
+pub fn go_back() {
+  open_file.stop()
+  @problem = ""
+  review.take_up()
+}

@@ -32,6 +32,8 @@ test "a file that can't be read leaves the open contract and its filters" {
   expect tab.has_text(role(:alert), "This page can’t read scan.pdf.")
   tab.click("Back to my results")
   expect heard(tab).starts_with("65 shown")
+  tab.click("Open another")
+  expect tab.count(css(".alert.danger")) == 0
 }
 
 test "a new contract doesn't inherit the last one's filters or place" {

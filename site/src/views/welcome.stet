@@ -30,7 +30,7 @@ pub view Welcome() {
       <div class="row">
         <button class="primary" on.click={opening.open_sample()}>"Try the sample contract"</button>
         if @has_one_aside {
-          <button on.click={review.take_up()}>"Back to my results"</button>
+          <button on.click={opening.go_back()}>"Back to my results"</button>
         }
       </div>
     </div>
