@@ -65,3 +65,25 @@ test "the choice of Alt and Shift is remembered, and frees the single letters" {
   tab.press("alt+shift+m")
   expect heard(tab).starts_with("65 shown")
 }
+
+test "each kind's key shows that kind" {
+  tab = helpers.open_lease()
+  tab.press("t")
+  expect tab.texts(css(".deed"))
+    == ["Ann changed “upper” to “lower”.", "Bo changed “Flat” to “yard”."]
+  tab.press("d")
+  expect tab.texts(css(".deed")) == ["Bo changed “June” to “July”."]
+  tab.press("o")
+  expect tab.texts(css(".deed")) == ["Ann changed “shall” to “may”."]
+}
+
+test "keys repeat the count, and go to the search field" {
+  tab = helpers.open_lease()
+  count = heard(tab)
+  tab.press("k")
+  expect heard(tab) == "There are no earlier results."
+  tab.press("c")
+  expect heard(tab) == count
+  tab.press("s")
+  expect tab.is_focused(css("#search")) and tab.value(css("#search")) == ""
+}

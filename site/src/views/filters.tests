@@ -65,3 +65,16 @@ test "a search that finds nothing says so" {
   expect tab.texts(css(".counts")) == ["0 shown and 360 hidden, of 360 changes."]
   expect tab.is_visible("No changes match. Remove a filter, or choose Show all.")
 }
+
+test "a box can be ticked and unticked, and an equal count is still announced" {
+  tab = helpers.open_lease()
+  tab.click(choice("Amount"))
+  expect heard(tab) == "1 shown and 4 hidden, of 5 changes. Narrowed to: amount."
+  tab.click(choice("Ann"))
+  expect heard(tab) == "1 shown and 4 hidden, of 5 changes. Narrowed to: amount; by Ann."
+  expect tab.name_of(choice("Date or deadline")) == "Date or deadline 0"
+  tab.click(choice("Amount"))
+  expect heard(tab).starts_with("3 shown")
+  tab.click(choice("Ann"))
+  expect heard(tab).starts_with("5 shown")
+}

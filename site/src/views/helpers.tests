@@ -23,3 +23,15 @@ pub fn drop_file(tab: BrowserTab, name: Str, contents: [u8]) {
   tab.add_file(name, "application/octet-stream", contents)
   tab.drop_files(css(".drop-zone"), [name])
 }
+
+// This has one change for each of the main kinds.
+pub fn open_lease() -> BrowserTab {
+  lines = [
+    `1.1 "Flat" means the {~~upper~>lower~~}{>>@Ann<<} floor.`,
+    `1.2 Rent is {~~$9~>$12~~}{>>@Ann<<} and is due in {~~June~>July~~}{>>@Bo<<}.`,
+    `1.3 Ann {~~shall~>may~~}{>>@Ann<<} paint. The {~~Flat~>yard~~}{>>@Bo<<} is dry.`,
+  ]
+  tab = open_tab("/")
+  drop_file(tab, "lease.txt", lines.join("\n"))
+  tab
+}
