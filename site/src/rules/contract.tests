@@ -1,4 +1,4 @@
-import ./helpers { Stroke, contract_in, pieces_from }
+import ./helpers { Format, Stroke, contract_in, pieces_from }
 
 // Each change, as its place and its kinds.
 fn summary(marked: Str) -> List<Text> {
@@ -45,4 +45,22 @@ test "every tracked change is listed once, in order" (lines: List<List<Stroke>>)
   }
 
   expect Contract(Redline { paragraphs }).changes.map(it => it.tracked) == expected
+}
+
+// A flag is saved as a sentence's position under this checksum, so neither may ever change.
+test "saved flags still mark the same sentences" {
+  format = each(Format.docx, Format.html)
+  contract = format.contract(
+    format.lines(["TABLE OF CONTENTS", "Exhibit A Prices 9", "2.7 Levels. Seller shall meet:"])
+      + format.grid([[format.line("SLA"), format.line(`{~~99.5~>97.5~~}`)]])
+      + format.lines(["SOLD AS IS.", "(a) all, except:", `(i) {~~May~>June~~}. It is cold.`])
+  )
+  expect contract.checksum() == "1755914459"
+  expect contract.changes.map(it => it.sentence) == [5, 8]
+}
+
+test "saved flags still mark the same sentences in wrapped text" {
+  line = "The buyer shall pay each invoice in full and"
+  expect contract_in("{line}\nii. smile, {line}\n30 DAYS\n{line}\n(a) go").checksum()
+    == "2347655418"
 }

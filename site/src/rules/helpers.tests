@@ -1,4 +1,6 @@
 import ../readers/marked_text
+import ../readers/web_page
+import ../readers/word
 import ./contract { Contract }
 import ./redline { Piece }
 import ./sentences { Site }
@@ -38,3 +40,57 @@ pub fn pieces_from(strokes: [Stroke]) -> List<Piece> {
 }
 
 pub fn contract_in(marked: Str) -> Contract { Contract(marked_text.read(marked)) }
+
+// The heading of each change's result.
+pub fn places_in(contract: Contract) -> List<Text> {
+  contract.changes.map(change => contract.place_of(contract.sentences[change.sentence]))
+}
+
+// These write marked text as a file would have it, so that one case can be tried in both formats.
+pub type Format = docx | html
+
+pub fn Format.inline(self, marked: Str) -> Text {
+  pieces_in(marked).map(piece => match piece {
+    :kept(text) => @run(text)
+    :edited(it) if self == :html => "<del>{it.removed}</del><ins>{it.added}</ins>"
+    :edited(it) => "<w:del>{@run(it.removed)}</w:del><w:ins>{@run(it.added)}</w:ins>"
+  }).join("")
+}
+
+fn Format.run(self, text: Str) -> Text {
+  if self == :html { text } else { "<w:r><w:t>{text}</w:t></w:r>" }
+}
+
+pub fn Format.line(self, marked: Str) -> Text {
+  if self == :html { "<p>{@inline(marked)}</p>" } else { word_line("", marked) }
+}
+
+pub fn Format.lines(self, marked: [Text]) -> Text { marked.map(it => @line(it)).join("") }
+
+pub fn Format.heading(self, marked: Str) -> Text {
+  if self == :html { "<h2>{@inline(marked)}</h2>" } else { styled_line("Heading2", marked) }
+}
+
+// Each cell is already in the format.
+pub fn Format.grid(self, rows: [List<Text>]) -> Text {
+  (whole, row, cell) = if self == :html { ("table", "tr", "td") } else { ("w:tbl", "w:tr", "w:tc") }
+  tagged(whole, rows.map(cells => tagged(row, cells.map(it => tagged(cell, it)).join(""))).join(""))
+}
+
+fn tagged(name: Str, inside: Str) -> Text { "<{name}>{inside}</{name}>" }
+
+pub fn word_line(properties: Str, marked: Str) -> Text {
+  "<w:p><w:pPr>{properties}</w:pPr>{Format.docx.inline(marked)}</w:p>"
+}
+
+pub fn styled_line(style: Str, marked: Str) -> Text {
+  word_line("<w:pStyle w:val='{style}'/>", marked)
+}
+
+pub fn Format.contract(self, body: Str, numbering: Str = "") -> Contract {
+  if self == :html { return Contract(web_page.read(body)) }
+  var parts = Map<Text, Text>()
+  parts["word/document.xml"] = tagged("w:document", tagged("w:body", body))
+  parts["word/numbering.xml"] = numbering
+  Contract(word.read(parts) catch _ { panic("a test's XML is well formed") })
+}

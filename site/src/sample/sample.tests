@@ -11,3 +11,6 @@ test "the house style is all set aside, and nothing that was negotiated is" {
   minor = changes.filter(it => it.is_minor())
   expect minor.all(it => it.tracked.author == paralegal)
 }
+
+// Flags that were saved on the sample are found by this.
+expect Contract(redline()).checksum() == "171337522"
