@@ -1,4 +1,5 @@
 import ../readers/marked_text
+import ./helpers { Format, places_in, styled_line }
 
 fn clauses_in(marked: Str) -> List<Clause> { clauses_of(marked_text.read(marked).paragraphs) }
 fn names_in(marked: Str) -> List<Text> { clauses_in(marked).map(it => it.name()) }
@@ -46,3 +47,24 @@ expect clauses_in("9. Notices\n9.1 Write to\nACME, OHIO\n9.2 Ring.").map(it => i
 expect names_in("We agree.\nPAYMENT\nYou pay.") == ["Preamble", "PAYMENT"]
 expect names_in("We agree.\n\nYou pay.") == ["Paragraph 1", "Paragraph 2"]
 expect names_in("") == []
+
+fn contents_control(inside: Str) -> Text {
+  gallery = "<w:docPartObj><w:docPartGallery w:val='Table of Contents'/></w:docPartObj>"
+  "<w:sdt><w:sdtPr>{gallery}</w:sdtPr><w:sdtContent>{inside}</w:sdtContent></w:sdt>"
+}
+
+test "Word's table of contents starts no clause, and its changes count where it stands" {
+  contents = styled_line("TOCHeading", "TABLE OF CONTENTS")
+    + styled_line("TOC1", `1. Price {~~2~>3~~}`)
+    + styled_line("TOC1", "Exhibit A Prices 9")
+  body = Format.docx.lines([
+    `It is made on May {~~1~>2~~}, 2027.`,
+    `1. Price`,
+    `1.1 Deposit. Buyer shall pay {~~$5~>$6~~}.`,
+    `EXHIBIT A`,
+    `1.1 Bolts. Each costs {~~$1~>$2~~}.`,
+  ])
+  title = Format.docx.line("SUPPLY AGREEMENT")
+  expect places_in(Format.docx.contract(title + contents_control(contents) + body))
+    == ["Preamble", "Preamble", "1.1 Deposit", "EXHIBIT A, 1.1 Bolts"]
+}
