@@ -68,3 +68,65 @@ test "Word's table of contents starts no clause, and its changes count where it 
   expect places_in(Format.docx.contract(title + contents_control(contents) + body))
     == ["Preamble", "Preamble", "1.1 Deposit", "EXHIBIT A, 1.1 Bolts"]
 }
+
+// Each of these has one change.
+table Line | text: Str {
+  capitals | `THE GOODS ARE SOLD {--AS IS--}.`
+  prose    | `It is {--not --}due.`
+  article  | `2. Service{++s++}`
+  section  | `2.7 Levels. They are {--not --}due.`
+  item     | `(a) pay {--now--};`
+  exhibit  | `Exhibit A Prices{++ 9++}`
+  figure   | `{~~99.5~>97.5~~}`
+  quantity | `2.5 {~~hours~>days~~}`
+}
+
+// Word marks its contents in up to three ways, and a file may have any one of them alone.
+type Marking = control | styles | field | simple_field
+
+fn field_mark(kind: Str) -> Text { "<w:r><w:fldChar w:fldCharType='{kind}'/></w:r>" }
+
+fn field_start(first_half: Str, second_half: Str) -> Text {
+  code = [first_half, second_half].map(it => "<w:r><w:instrText>{it}</w:instrText></w:r>").join("")
+  field_mark("begin") + code + field_mark("separate")
+}
+
+fn contents_of(entries: [Line], marking: Marking) -> Text {
+  word = Format.docx
+  heading = word.heading("Table of Contents") + word.line("PAGE")
+  page = field_start(" PAGEREF", " _Toc1") + word.inline(" 3") + field_mark("end")
+  match marking {
+    :control => contents_control(word.line("IN THIS DEED") + word.lines(entries.map(it => it.text)))
+    :styles => heading + entries.map(it => styled_line("TOC2", it.text)).join("")
+    :field => heading
+      + "<w:p>{field_start(" TO", "C ")}"
+      + entries.map(it => "{word.inline(it.text)}{page}</w:p><w:p>").join("")
+      + "{field_mark("end")}</w:p>"
+    :simple_field => heading
+      + entries
+        .map(it => "<w:p><w:fldSimple w:instr='TOC'>{word.inline(it.text)}</w:fldSimple></w:p>")
+        .join("")
+  }
+}
+
+test "a table of contents, wherever it stands, leaves every other change in its place" (
+  above: List<Line>,
+  first_entry: Line,
+  later_entries: List<Line>,
+  below: List<Line>,
+  marking: Marking,
+) {
+  entries = [first_entry] + later_entries
+  top = Format.docx.lines(above.map(it => it.text))
+  bottom = Format.docx.lines(below.map(it => it.text))
+  without = Format.docx.contract(top + bottom)
+  contract = Format.docx.contract(top + contents_of(entries, marking) + bottom)
+  here = if above.is_empty() {
+    "Preamble"
+  } else {
+    without.clauses[without.changes[above.size - 1].clause].name()
+  }
+
+  others = places_in(without)
+  expect places_in(contract) == others[..above.size] + entries.map(_ => here) + others[above.size..]
+}
