@@ -1,5 +1,7 @@
 // Reads the tracked changes in the XML parts of a Word file.
-import ../rules/redline { Marks, Paragraph, Redline, text_of, unknown_author }
+import ../rules/figures { word_set }
+import ../rules/redline { Marks, Paragraph, Piece, Redline, text_of, unknown_author }
+import ../rules/tokens
 import ./elements { Element, Malformed }
 import ./numbering { Numbering }
 
@@ -57,6 +59,8 @@ type Reader {
   numbers: Numbering,
   redline: Redline = Redline {},
   paragraph: Paragraph = Paragraph {},
+  // The codes of the fields that are open, outermost first. A field can span paragraphs.
+  fields: List<Text> = [],
 }
 
 fn Reader.visit(edit self, element: Element, marks: Marks) {
@@ -64,10 +68,16 @@ fn Reader.visit(edit self, element: Element, marks: Marks) {
     "w:p" => @visit_paragraph(element, marks)
     "w:tr" => @visit_children(element, marked_by_properties(marks, element.child("w:trpr")))
     "w:tc" => @visit_children(element, marked_by_properties(marks, element.child("w:tcpr")))
-    "w:t" | "w:deltext" | "m:t" => @paragraph.add(marks.piece(element.text))
-    "w:tab" | "w:br" | "w:cr" => @paragraph.add(marks.piece(" "))
-    "w:nobreakhyphen" => @paragraph.add(marks.piece("-"))
-    "w:sym" => @paragraph.add(marks.piece("[symbol {element.get("w:char") else ""}]"))
+    "w:t" | "w:deltext" | "m:t" => @add(marks.piece(element.text))
+    "w:tab" | "w:br" | "w:cr" => @add(marks.piece(" "))
+    "w:nobreakhyphen" => @add(marks.piece("-"))
+    "w:sym" => @add(marks.piece("[symbol {element.get("w:char") else ""}]"))
+    "w:sdt" if holds_contents(element) => @visit_field(element, marks, contents_code)
+    "w:fldsimple" => @visit_field(element, marks, element.get("w:instr") else "")
+    "w:fldchar" if element.get("w:fldchartype") == some("begin") => @fields.push("")
+    "w:fldchar" if element.get("w:fldchartype") == some("end") => _ = @fields.pop()
+    "w:instrtext" | "w:delinstrtext" if not @fields.is_empty() =>
+      @fields[@fields.size - 1].add(element.text)
     "w:commentreference" => @redline.comments += 1
     // A fallback repeats a text box, and the tabs in a paragraph's properties aren't text.
     "mc:fallback" | "w:tabs" => {}
@@ -80,6 +90,17 @@ fn Reader.visit_children(edit self, element: Element, marks: Marks) {
   for child in element.children { @visit(child, marks) }
 }
 
+fn Reader.visit_field(edit self, element: Element, marks: Marks, code: Str) {
+  @fields.push(code)
+  @visit_children(element, marks)
+  _ = @fields.pop()
+}
+
+fn Reader.add(edit self, take piece: Piece) {
+  if @fields.any(code => code.trim().starts_with(contents_code)) { @paragraph.is_contents = true }
+  @paragraph.add(piece)
+}
+
 fn Reader.visit_paragraph(edit self, element: Element, marks: Marks) {
   // A text box has paragraphs in the middle of another.
   outer = replace(edit @paragraph, Paragraph {})
@@ -90,8 +111,34 @@ fn Reader.visit_paragraph(edit self, element: Element, marks: Marks) {
     is_deleted =
       break_marks.deleted_by is not none and text_of(@paragraph.pieces, :after).is_blank()
     @paragraph.label = @numbers.next(properties, is_deleted)
-    @paragraph.is_heading = (properties.property("w:pstyle") else "").starts_with("Heading")
+    style = properties.property("w:pstyle") else ""
+    @paragraph.is_heading = style.starts_with("Heading")
+    if style.starts_with(contents_code) { @paragraph.is_contents = true }
   }
 
+  if @paragraph.is_contents { mark_contents_heading(edit @redline.paragraphs) }
   @redline.paragraphs.push(replace(edit @paragraph, outer))
+}
+
+// The field that makes a table of contents begins with this, and so do the names of its styles.
+const contents_code = "TOC"
+
+fn holds_contents(control: Element) -> Bool {
+  control.child("w:sdtpr")?.child("w:docpartobj")?.property("w:docpartgallery")
+    == some("Table of Contents")
+}
+
+const contents_words = word_set("""
+  table index list of contents exhibits schedules article clause section page
+  """)
+
+// A heading that was typed above the contents, or above their columns, has only its words to show
+// it.
+fn mark_contents_heading(edit earlier: [Paragraph]) {
+  for at in reverse 0..earlier.size {
+    if earlier[at].is_contents or not earlier[at].label.is_empty() { return }
+    words = redline.Side.all.flat_map(side => tokens.split(text_of(earlier[at].pieces, side)))
+    if words.any(it => it.sort != :mark and not contents_words.has(it.text)) { return }
+    earlier[at].is_contents = true
+  }
 }

@@ -19,7 +19,7 @@ pub data Sentence {
   lead_in: List<Piece>,
   // The terms whose formal definitions this is part of.
   defines: List<Text>,
-  // It's only the number and title of its clause.
+  // It's only the number and title of a clause, at the clause's head or in a table of contents.
   is_caption: Bool,
   // The defined terms that are in it once its changes are accepted.
   uses: List<Text> = [],
@@ -82,7 +82,8 @@ fn add_sentences(edit all: List<Sentence>, clause: Clause) {
       if not formal.is_empty() { defines = formal.map(it => it.term) }
       if not is_item { lead_in = [] }
       is_first = all.last()?.clause != some(clause.id)
-      is_caption = is_first and formal.is_empty() and ends_in_title(pieces, clause)
+      is_caption =
+        block.is_contents or (is_first and formal.is_empty() and ends_in_title(pieces, clause))
       all.push(Sentence {
         id: all.size,
         clause: clause.id,

@@ -50,11 +50,13 @@ pub fn places_in(contract: Contract) -> List<Text> {
 pub type Format = docx | html
 
 pub fn Format.inline(self, marked: Str) -> Text {
-  pieces_in(marked).map(piece => match piece {
-    :kept(text) => @run(text)
-    :edited(it) if self == :html => "<del>{it.removed}</del><ins>{it.added}</ins>"
-    :edited(it) => "<w:del>{@run(it.removed)}</w:del><w:ins>{@run(it.added)}</w:ins>"
-  }).join("")
+  pieces_in(marked)
+    .map(piece => match piece {
+      :kept(text) => @run(text)
+      :edited(it) if self == :html => "<del>{it.removed}</del><ins>{it.added}</ins>"
+      :edited(it) => "<w:del>{@run(it.removed)}</w:del><w:ins>{@run(it.added)}</w:ins>"
+    })
+    .join("")
 }
 
 fn Format.run(self, text: Str) -> Text {

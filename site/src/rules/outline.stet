@@ -7,7 +7,7 @@ import ./terms { is_capitalized }
 pub data Clause { key id: Int, article: Int, number: Text, title: Text, blocks: List<Block> = [] }
 
 // A paragraph. If it's in a list, `item` is its letter, such as "(a)".
-pub data Block { item: Text, pieces: List<Piece> }
+pub data Block { item: Text, pieces: List<Piece>, is_contents: Bool }
 
 pub fn Clause.name(self, item: Str = "") -> Text { "{@number}{item} {@title}".trim() }
 
@@ -20,26 +20,28 @@ const preamble = "Preamble"
 
 pub fn clauses_of(paragraphs: [Paragraph]) -> List<Clause> {
   filled = paragraphs.filter(it => it.has_changes() or not wording(it).is_empty())
-  labels = filled.map(label_of)
-  has_outline = any at, label in labels { label is some(it) and it.starts_clause(at) }
-  var clauses = List<Clause>(), annex = ""
+  labels = labels_of(filled)
+  has_outline = labels.any(label => label is some(it) and it.level != :item)
+  var clauses = List<Clause>(), annex = "", paragraph_count = 0
   for at, paragraph in filled {
     id = clauses.size
-    if labels[at] is some(label) and label.starts_clause(at) {
+    if labels[at] is some(label) and label.level != :item {
       is_nested = label.level == :section or (label.level == :article and not annex.is_empty())
       number = if is_nested { "{annex}{label.number}" } else { label.number }
       article = if is_nested { article_over(number, clauses) else id } else { id }
       if label.level == :annex { annex = "{label.number}, " }
       title = if label.level == :heading { label.rest } else { title_of(label.rest) }
       clauses.push(Clause { id, article, number, title })
-    } else if not has_outline {
-      clauses.push(Clause { id, article: id, number: "Paragraph {id + 1}", title: "" })
+    } else if not has_outline and not paragraph.is_contents {
+      paragraph_count += 1
+      clauses.push(Clause { id, article: id, number: "Paragraph {paragraph_count}", title: "" })
     } else if clauses.is_empty() {
       clauses.push(Clause { id, article: id, number: preamble, title: "" })
     }
 
     item = if labels[at] is some(label) and label.level == :item { label.number } else { "" }
-    clauses[clauses.size - 1].blocks.push(Block { item, pieces: paragraph.pieces })
+    block = Block { item, pieces: paragraph.pieces, is_contents: paragraph.is_contents }
+    clauses[clauses.size - 1].blocks.push(block)
   }
 
   clauses
@@ -52,9 +54,17 @@ fn article_over(number: Str, earlier: [Clause]) -> Int? {
   if is_clause_number(latest.number) or latest.number == preamble { none } else { latest.id }
 }
 
-// A heading at the very top is the contract's title, which belongs to its preamble.
-fn Label.starts_clause(self, position: Int) -> Bool {
-  @level != :item and not (@level == :heading and position == 0)
+// Each paragraph's label, unless it only looks like one where it stands.
+fn labels_of(paragraphs: [Paragraph]) -> List<Label?> {
+  var labels = paragraphs.map(it => if it.is_contents { none } else { label_of(it) })
+
+  // A heading at the very top is the contract's title, which belongs to its preamble.
+  if paragraphs.find_where(it => not it.is_contents) is some(top)
+      and labels[top]?.level == some(:heading) {
+    labels[top] = none
+  }
+
+  labels
 }
 
 // A clause goes by its new number, unless it has been deleted.

@@ -130,3 +130,18 @@ test "a table of contents, wherever it stands, leaves every other change in its 
   others = places_in(without)
   expect places_in(contract) == others[..above.size] + entries.map(_ => here) + others[above.size..]
 }
+
+test "an entry in the contents isn't a use of a defined term" {
+  contract = Format.docx.contract(
+    styled_line("TOC1", "2. Fees 3")
+      + Format.docx.lines([`1.1 "Fees" means rent.`, "2.1 Bo pays the Fees."])
+  )
+  expect contract.sentences.map(it => it.uses.size) == [0, 1, 1]
+}
+
+test "a clause keeps its number when it holds another field, or the end of the contents" {
+  contents = "<w:p>{field_start("TOC", "")}{Format.docx.inline("1. Price 2")}</w:p>"
+  reference = field_start("REF", " _Toc1") + Format.docx.inline(`{~~2~>3~~}`) + field_mark("end")
+  clause = "<w:p>{field_mark("end")}{Format.docx.inline("1.1 Price. See ")}{reference}</w:p>"
+  expect places_in(Format.docx.contract(contents + clause)) == ["1.1 Price"]
+}

@@ -21,6 +21,8 @@ pub data Paragraph {
   // A number that the word processor supplies, and so isn't in the text.
   label: Text = "",
   is_heading: Bool = false,
+  // It's part of a table of contents, or the heading of one.
+  is_contents: Bool = false,
 }
 
 // Comments and changes of formatting aren't read, but they're counted so that the page can say so.
