@@ -1,5 +1,5 @@
 import ../readers/marked_text
-import ./helpers { Format, places_in, styled_line }
+import ./helpers { Format, contract_in, places_in, styled_line }
 
 fn clauses_in(marked: Str) -> List<Clause> { clauses_of(marked_text.read(marked).paragraphs) }
 fn names_in(marked: Str) -> List<Text> { clauses_in(marked).map(it => it.name()) }
@@ -144,4 +144,44 @@ test "a clause keeps its number when it holds another field, or the end of the c
   reference = field_start("REF", " _Toc1") + Format.docx.inline(`{~~2~>3~~}`) + field_mark("end")
   clause = "<w:p>{field_mark("end")}{Format.docx.inline("1.1 Price. See ")}{reference}</w:p>"
   expect places_in(Format.docx.contract(contents + clause)) == ["1.1 Price"]
+}
+
+fn grid_of(format: Format, rows: [List<Text>]) -> Text {
+  format.grid(rows.map(cells => cells.map(it => format.line(it))))
+}
+
+test "a table belongs to the clause that it stands in" {
+  format = each(Format.docx, Format.html)
+  contract = format.contract(
+    format.lines(["2. Service", "2.7 Levels. Seller shall meet these levels."])
+      + grid_of(format, [
+        ["SLA", "Target"],
+        ["On time", `{~~99.5~>97.5~~}`],
+        ["Reply", "2.5 hours"],
+      ])
+      + format.line(`Credits are the {++sole ++}remedy.`)
+  )
+  expect places_in(contract) == ["2.7 Levels", "2.7 Levels"]
+  expect contract.clauses.map(it => it.name()) == ["2 Service", "2.7 Levels"]
+}
+
+test "a contract that's laid out in a table keeps its clauses" {
+  format = each(Format.docx, Format.html)
+  cells: List<Text> = [`1.1 Rent. It is {~~$5~>$6~~}.`, `1.2 Term. It is {~~two~>three~~} years.`]
+  expect places_in(format.contract(grid_of(format, [cells]))) == ["1.1 Rent", "1.2 Term"]
+}
+
+test "a line in capitals stays in its clause" {
+  contract = contract_in(
+    [
+      `3. Warranty`,
+      `3.3 Disclaimer.`,
+      `THE GOODS ARE SOLD AS IS.`,
+      `Buyer {~~may~>shall~~} inspect them.`,
+      `4. TERM`,
+      `It lasts {~~two~>three~~} years.`,
+    ].join("\n")
+  )
+  expect places_in(contract) == ["3.3 Disclaimer", "4 TERM"]
+  expect contract.changes.map(it => contract.clauses[it.article].name()) == ["3 Warranty", "4 TERM"]
 }
