@@ -185,3 +185,56 @@ test "a line in capitals stays in its clause" {
   expect places_in(contract) == ["3.3 Disclaimer", "4 TERM"]
   expect contract.changes.map(it => contract.clauses[it.article].name()) == ["3 Warranty", "4 TERM"]
 }
+
+table Host | text: Str              | place: Str {
+  section  | "3.3 Disclaimer."      | "3.3 Disclaimer"
+  article  | "ARTICLE III WARRANTY" | "III WARRANTY"
+  exhibit  | "Exhibit B: Levels"    | "Exhibit B Levels"
+}
+
+// Some of these begin as a clause or an exhibit would.
+table Shout | text: Str {
+  sentence  | `THE GOODS ARE {--NOT --}SOLD AS IS.`
+  caption   | `{++FINAL ++}NOTICE`
+  address   | `30 {~~MAIN~>MILL~~} STREET`
+  period    | `90 DAYS IS THE {++ONLY ++}WARRANTY.`
+  reference | `SECTION 2 DOES {--NOT --}APPLY.`
+  exhibit   | `EXHIBIT A IS {--NOT --}BINDING.`
+  schedule  | `SCHEDULE DELAYS ARE {--NOT --}COVERED.`
+}
+
+// Anything may be in a cell, under any style, and in a table of its own.
+type Cell = plain(Line) | styled(Line) | nested(Line)
+type Content = shout(Shout) | cells(List<Cell>)
+
+fn written(content: Content, format: Format) -> Text {
+  match content {
+    :shout(shout) => format.line(shout.text)
+    :cells(cells) => format.grid(
+      cells
+        .map(cell => match cell {
+          :plain(line) => format.line(line.text)
+          :styled(line) => format.heading(line.text)
+          :nested(line) => grid_of(format, [[line.text]])
+        })
+        .chunks(2)
+        .map(row => row.map(it => it))
+    )
+  }
+}
+
+test "no table or line in capitals takes a change out of a numbered clause or an exhibit" (
+  format: Format,
+  host: Host,
+  contents: List<Content>,
+  is_laid_out: Bool,
+) {
+  inside =
+    contents.map(it => written(it, format)).join("") + format.line(`It {~~may~>shall~~} end.`)
+  clause = format.line(host.text) + inside
+  next = format.line(`Exhibit C: Sites{++ and Docks++}`)
+  contract =
+    format.contract(if is_laid_out { format.grid([[clause], [next]]) } else { clause + next })
+  expect contract.clauses.map(it => it.name()) == [host.place, "Exhibit C Sites and Docks"]
+  expect contract.changes.count(it => it.clause == 0) == contract.changes.size - 1
+}
