@@ -11,17 +11,24 @@ pub fn recognizes(source: Str) -> Bool {
 
 pub fn read(source: Str) -> Redline {
   var paragraphs: List<Paragraph> = [Paragraph {}], open = List<Marks>(), is_code = false
-  for token in html.tokens(source) {
+  var tables = List<Int>()
+  for at, token in html.tokens(source) {
     marks = copy open.last() else Marks {}
     match token {
       :start(tag) if tag.name == "ins" => open.push(Marks { ..marks, inserted_by: author_of(tag) })
       :start(tag) if tag.name == "del" => open.push(Marks { ..marks, deleted_by: author_of(tag) })
       :end("ins" | "del") => _ = open.pop()
+      :start(tag) if tag.name == "table" => tables.push(at)
+      :end("table") => _ = tables.pop()
       :start(tag) if is_block(tag.name) =>
         paragraphs.push(Paragraph { is_heading: is_heading(tag.name) })
       :end(name) if is_block(name) => paragraphs.push(Paragraph {})
-      :text(text) if not is_code =>
-        paragraphs[paragraphs.size - 1].add(marks.piece(text.replace("\n", " ")))
+      :text(text) if not is_code => {
+        // A paragraph stands where its first words do.
+        edit paragraph = paragraphs[paragraphs.size - 1]
+        if paragraph.is_blank() { paragraph.tables = tables }
+        paragraph.add(marks.piece(text.replace("\n", " ")))
+      }
       :start(tag) => is_code = tag.name is "script" | "style" | "title"
       :end(_) => is_code = false
       else => {}

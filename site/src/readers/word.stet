@@ -61,11 +61,14 @@ type Reader {
   paragraph: Paragraph = Paragraph {},
   // The codes of the fields that are open, outermost first. A field can span paragraphs.
   fields: List<Text> = [],
+  tables: List<Int> = [],
+  table_count: Int = 0,
 }
 
 fn Reader.visit(edit self, element: Element, marks: Marks) {
   match element.name {
     "w:p" => @visit_paragraph(element, marks)
+    "w:tbl" => @visit_table(element, marks)
     "w:tr" => @visit_children(element, marked_by_properties(marks, element.child("w:trpr")))
     "w:tc" => @visit_children(element, marked_by_properties(marks, element.child("w:tcpr")))
     "w:t" | "w:deltext" | "m:t" => @add(marks.piece(element.text))
@@ -90,6 +93,13 @@ fn Reader.visit_children(edit self, element: Element, marks: Marks) {
   for child in element.children { @visit(child, marks) }
 }
 
+fn Reader.visit_table(edit self, element: Element, marks: Marks) {
+  @table_count += 1
+  @tables.push(@table_count)
+  @visit_children(element, marks)
+  _ = @tables.pop()
+}
+
 fn Reader.visit_field(edit self, element: Element, marks: Marks, code: Str) {
   @fields.push(code)
   @visit_children(element, marks)
@@ -103,7 +113,7 @@ fn Reader.add(edit self, take piece: Piece) {
 
 fn Reader.visit_paragraph(edit self, element: Element, marks: Marks) {
   // A text box has paragraphs in the middle of another.
-  outer = replace(edit @paragraph, Paragraph {})
+  outer = replace(edit @paragraph, Paragraph { tables: @tables })
   @visit_children(element, marks)
   if element.child("w:ppr") is some(properties) {
     break_marks = marked_by_properties(Marks {}, properties.child("w:rpr"))

@@ -1,5 +1,5 @@
 // Works out a contract's clauses from its numbers and headings.
-import ./figures { is_roman }
+import ./figures { is_roman, word_set }
 import ./redline { Paragraph, Piece, text_of }
 import ./terms { is_capitalized }
 
@@ -13,7 +13,9 @@ pub fn Clause.name(self, item: Str = "") -> Text { "{@number}{item} {@title}".tr
 
 // An annex is an exhibit or a schedule, in which the numbers may start again.
 type Level = annex | heading | article | section | item
-data Label { level: Level, number: Text, rest: Text }
+
+// A figure has no caption or sentence after its number, as with "97.5" and "2.5 hours".
+data Label { level: Level, number: Text, rest: Text, is_figure: Bool = false }
 
 const longest_title = 8
 const preamble = "Preamble"
@@ -56,15 +58,110 @@ fn article_over(number: Str, earlier: [Clause]) -> Int? {
 
 // Each paragraph's label, unless it only looks like one where it stands.
 fn labels_of(paragraphs: [Paragraph]) -> List<Label?> {
-  var labels = paragraphs.map(it => if it.is_contents { none } else { label_of(it) })
+  numbers = paragraphs.map(it => if it.is_contents { none } else { number_of(it) })
+  top = paragraphs.find_where(it => not it.is_contents)
+  var labels = List<Label?>(), progress = Progress {}
+  for at, paragraph in paragraphs {
+    progress.enter(paragraph.tables, numbers[at])
+    label = if numbers[at]?.level == some(:item) {
+      numbers[at]
+    } else if paragraph.is_contents or progress.held_table is not none {
+      none
+    } else if numbers[at] is some(number) and progress.admits(paragraph, numbers[at + 1..]) {
+      number
+    } else if top == at {
+      // A heading at the very top is the contract's title, which belongs to its preamble.
+      none
+    } else {
+      heading_of(paragraph, progress.is_numbered)
+    }
 
-  // A heading at the very top is the contract's title, which belongs to its preamble.
-  if paragraphs.find_where(it => not it.is_contents) is some(top)
-      and labels[top]?.level == some(:heading) {
-    labels[top] = none
+    if label is some(it) and it.level != :item { progress.begin(it) }
+    labels.push(label)
   }
 
   labels
+}
+
+// What the paragraphs so far say about the next one.
+type Progress {
+  // A numbered clause or an exhibit has begun.
+  is_numbered: Bool = false,
+  // Only figures in this table, such as "97.5", have said so, and they say nothing past its end.
+  figures_table: Int? = none,
+  is_in_annex: Bool = false,
+  is_under_heading: Bool = false,
+  // The 3 of clause 3.1.
+  article: Int = 0,
+  tables: List<Int> = [],
+  // The open table that belongs wholly to a clause. Any other may be laying out the contract.
+  held_table: Int? = none,
+}
+
+fn Progress.enter(edit self, tables: [Int], number: Label?) {
+  follows_layout = @held_table is none and @tables.any(id => not tables.has(id))
+  opened = tables.first_where(id => not @tables.has(id))
+  if @figures_table is some(id) and not tables.has(id) { self = Progress {} }
+  if @held_table is some(id) and not tables.has(id) { @held_table = none }
+  @tables = copy tables
+
+  is_between_clauses = follows_layout or (@is_under_heading and not @is_in_annex)
+  opens_clause = number is some(it) and it.level != :item and not it.is_figure
+  if @is_numbered and @held_table is none and not (is_between_clauses and opens_clause) {
+    @held_table = opened
+  }
+}
+
+fn Progress.begin(edit self, label: Label) {
+  @is_under_heading = label.level == :heading
+  if @is_under_heading { return }
+  if not label.is_figure {
+    @figures_table = none
+  } else if not @is_numbered {
+    @figures_table = @tables.first()
+  }
+
+  @is_numbered = true
+  @is_in_annex = @is_in_annex or label.level == :annex
+  @article = label.article() else 0
+}
+
+// Lower case shows that "Section 4 applies" and "30 Main Street" start nothing, but capitals hide
+// it.
+fn Progress.admits(self, paragraph: Paragraph, later: [Label?]) -> Bool {
+  text = wording(paragraph)
+  if paragraph.is_heading or not paragraph.label.is_empty() or text != text.upper_ascii() {
+    return true
+  }
+
+  words = text.words().list()
+  if words[0].to_int() is some(number) {
+    if number - @article is 0 | 1 or (not @is_numbered and number < 10) { return true }
+    for found in later {
+      next = found else continue
+      step = (next.article() else continue) - number
+      return step == 1 or (step == 0 and next.level == :section)
+    }
+
+    return false
+  }
+
+  // This is the shape of "SECTION 2 DOES NOT APPLY.", and not of "SECTION 2. MAY PRICES."
+  [keyword, name, verb, ..] = words else return true
+  not (text.ends_with(".")
+    and is_capitalized(keyword)
+    and not (name.ends_with(".") or name.ends_with(":"))
+    and sentence_words.has(verb.trim_suffix(".")))
+}
+
+// A caption doesn't begin with one of these.
+const sentence_words = word_set("""
+  IS ARE HAS HAVE DOES DO SHALL WILL MAY MUST CAN APPLIES APPLY SURVIVES GOVERNS STATES SETS
+  OF ABOVE BELOW HEREOF
+  """)
+
+fn Label.article(self) -> Int? {
+  if @level is :article | :section { @number.cut('.').0.to_int() } else { none }
 }
 
 // A clause goes by its new number, unless it has been deleted.
@@ -74,11 +171,14 @@ fn wording(paragraph: Paragraph) -> Text {
   text.replace("\u{a0}", " ").trim()
 }
 
-fn label_of(paragraph: Paragraph) -> Label? {
+fn number_of(paragraph: Paragraph) -> Label? {
+  numbered_label("{paragraph.label} {wording(paragraph)}")
+}
+
+fn heading_of(paragraph: Paragraph, needs_style: Bool) -> Label? {
   text = wording(paragraph)
-  if numbered_label("{paragraph.label} {text}") is some(label) { return label }
   is_shouted = is_capitalized(text) and text == text.upper_ascii() and is_short(text)
-  is_heading = not text.is_empty() and (paragraph.is_heading or is_shouted)
+  is_heading = not text.is_empty() and (paragraph.is_heading or (is_shouted and not needs_style))
   if is_heading { Label { level: :heading, number: "", rest: text } } else { none }
 }
 
@@ -104,7 +204,8 @@ fn numbered_label(text: Str) -> Label? {
   }
 
   if not is_clause_number(number) and not (has_keyword and is_roman(number)) { return none }
-  Label { level: if number.has('.') { :section } else { :article }, number, rest }
+  is_figure = not has_keyword and rest == rest.lower_ascii()
+  Label { level: if number.has('.') { :section } else { :article }, number, rest, is_figure }
 }
 
 fn is_clause_number(text: Str) -> Bool {

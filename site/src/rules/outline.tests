@@ -42,7 +42,7 @@ test "a renumbered clause has its new number, and a deleted one keeps its old" {
 expect clauses_in("We agree.\n1.1 Pay.\n2.1 Ship.").map(it => it.article) == [0, 1, 2]
 
 expect clauses_in("9. Notices\n9.1 Write to\nACME, OHIO\n9.2 Ring.").map(it => it.article)
-  == [0, 0, 2, 0]
+  == [0, 0, 0]
 
 expect names_in("We agree.\nPAYMENT\nYou pay.") == ["Preamble", "PAYMENT"]
 expect names_in("We agree.\n\nYou pay.") == ["Paragraph 1", "Paragraph 2"]
@@ -237,4 +237,47 @@ test "no table or line in capitals takes a change out of a numbered clause or an
     format.contract(if is_laid_out { format.grid([[clause], [next]]) } else { clause + next })
   expect contract.clauses.map(it => it.name()) == [host.place, "Exhibit C Sites and Docks"]
   expect contract.changes.count(it => it.clause == 0) == contract.changes.size - 1
+}
+
+fn names_of(format: Format, body: Str) -> List<Text> {
+  format.contract(body).clauses.map(it => it.name())
+}
+
+test "a number, an exhibit's name or a heading style still starts a clause" {
+  format = each(Format.docx, Format.html)
+  body = format.lines(["9. Notices", "9.1 Write."])
+    + format.heading("ACME, OHIO")
+    + format.lines([
+      "9.2 Ring.", "10 TERM", "12 LAW", "13 TAX", "ARTICLE 14 FEES.", "SCHEDULE OF FEES",
+    ])
+    + format.line("1 BOLTS")
+  expect names_of(format, body) == [
+    "9 Notices", "9.1 Write", "ACME, OHIO", "9.2 Ring", "10 TERM", "12 LAW", "13 TAX", "14 FEES",
+    "SCHEDULE OF FEES", "SCHEDULE OF, 1 BOLTS",
+  ]
+  expect format.contract(body).clauses[..4].map(it => it.article) == [0, 0, 2, 0]
+}
+
+test "an address or a table of figures doesn't cost a contract its headings in capitals" {
+  format = each(Format.docx, Format.html)
+  body = format.lines(["We agree.", "100 MAIN STREET", "PAYMENT"])
+    + grid_of(format, [["Reply", "2.5 hours"]])
+    + format.line("TERM")
+  expect names_of(format, body).last() == some("TERM")
+}
+
+test "a layout may go on in a second table, but a table of figures belongs to the last clause" {
+  format = each(Format.docx, Format.html)
+  body = grid_of(format, [["1.1 Rent."]])
+    + grid_of(format, [["2.1 Term."], ["2.2", "It ends."]])
+    + grid_of(format, [["97.5", "3.1 Uptime"]])
+    + format.line("SOLD AS IS")
+  expect names_of(format, body) == ["1.1 Rent", "2.1 Term", "2.2"]
+}
+
+test "a table under an exhibit's subheading is still in the exhibit" {
+  format = each(Format.docx, Format.html)
+  body =
+    format.line("Exhibit A") + format.heading("Prices") + grid_of(format, [["1. Bolts", "9.5"]])
+  expect names_of(format, body) == ["Exhibit A", "Prices"]
 }

@@ -23,6 +23,8 @@ pub data Paragraph {
   is_heading: Bool = false,
   // It's part of a table of contents, or the heading of one.
   is_contents: Bool = false,
+  // The tables that it's in, outermost first. Each table has a number of its own.
+  tables: List<Int> = [],
 }
 
 // Comments and changes of formatting aren't read, but they're counted so that the page can say so.
@@ -52,6 +54,10 @@ pub fn text_of(pieces: [Piece], side: Side) -> Text {
   var text = ""
   for piece in pieces { text.add(piece.on(side)) }
   text
+}
+
+pub fn Paragraph.is_blank(self) -> Bool {
+  @pieces.all(piece => Side.all.all(side => piece.on(side).is_blank()))
 }
 
 pub fn Paragraph.has_changes(self) -> Bool { @pieces.any(piece => piece is :edited(_)) }

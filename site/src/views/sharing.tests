@@ -1,4 +1,4 @@
-import test_tabs { open_tab }
+import test_tabs { css, open_tab }
 import ./helpers { open_pasted }
 
 test "the copy and the download have just what's shown" with test_tabs {
@@ -30,4 +30,27 @@ test "the copy and the download have just what's shown" with test_tabs {
     """
   expect tab.copied() == some(expected) and tab.is_visible("Copied 1 change.")
   expect tab.downloads().map(file => file.text()) == [expected]
+}
+
+test "an inner item is read in full, on the page and in the copy" with test_tabs {
+  tab = open_tab("/")
+  open_pasted(
+    tab,
+    [
+      `3.1 Limits. Seller shall not:`,
+      `(a) subcontract, except to:`,
+      `(i) an affiliate; or`,
+      `(ii) a {~~listed~>chosen~~} carrier;`,
+    ].join("\n"),
+  )
+  before = "Seller shall not: (a) subcontract, except to: (ii) a listed carrier;"
+  after = "Seller shall not: (a) subcontract, except to: (ii) a chosen carrier;"
+  expect tab.texts(css("h3")) == ["3.1(a)(ii) Limits"]
+  expect tab.texts(css(".spoken")) == ["Before: {before}", "After: {after}"]
+  expect tab.texts(css(".contract-text")) == [before, after]
+
+  tab.click("Copy results")
+  copied = tab.copied() else ""
+  expect copied.contains("\n3.1(a)(ii) Limits\n")
+  expect copied.ends_with("Before: {before}\nAfter: {after}\n")
 }
