@@ -51,3 +51,85 @@ test "so is an inner item that Word numbers" {
     "Seller shall not: change the color.",
   ]
 }
+
+// Each step writes one item, a level further in or out or at the same one, with or without
+// something else before it.
+type Move = stay | inward | outward
+type Interruption = nothing | remark | capitals | cells
+type Steps = List<(Move, Interruption)> where it.size <= 16
+type Writing = typed(Format) | unnumbered | automatic | tags
+
+const labels: List<Text> = [
+  "a b c d e f g h i j k l m n o p q",
+  "i ii iii iv v vi vii viii ix x xi xii xiii xiv xv xvi",
+  "A B C D E F G H I J K L M N O P",
+]
+
+fn interruption_in(format: Format, interruption: Interruption) -> Text {
+  match interruption {
+    :nothing => ""
+    :remark => format.line("That is so in all cases.")
+    :capitals => format.line("READ THIS WITH CARE.")
+    :cells => format.grid([[format.line("Name:"), format.line("(1) 99.5")]])
+  }
+}
+
+// The depth of each item, starting with one at the top.
+fn depths_of(steps: Steps) -> List<Int> {
+  var depths: List<Int> = [0]
+  for at, (move, _) in steps {
+    change = match move {
+      :stay => 0
+      :inward => 1
+      :outward => -1
+    }
+
+    depths.push((depths[at] + change).clamp(0, labels.size - 1))
+  }
+
+  depths
+}
+
+test "every item is read with all the lists that it's in, and no others" (
+  steps: Steps,
+  writing: Writing,
+) {
+  format = match writing {
+    :typed(it) => it
+    :tags => Format.html
+    else => Format.docx
+  }
+
+  depths = depths_of(steps)
+  var body = format.line(
+    if writing == :unnumbered { "Seller shall not:" } else { "3.1 Limits. Seller shall not:" }
+  )
+  var counts = List<Int>(), above = List<Text>(), paths = List<Text>(), wholes = List<Text>()
+  for at, depth in depths {
+    if at > 0 and writing != :tags { body.add(interruption_in(format, steps[at - 1].1)) }
+    if depth == counts.size { counts.push(0) } else { counts[depth] += 1 }
+    counts.truncate(depth + 1)
+    path = List.filled_by(depth + 1, level => "({labels[level].words().list()[counts[level]]})")
+    next = depths.get(at + 1) else 0
+    label = if writing is :automatic | :tags { "" } else { "{path[depth]} " }
+    ending = if next > depth { ", except:" } else { ";" }
+    marked = "{label}sell \{~~no~>lot~~} {at}{ending}"
+    body.add(match writing {
+      :automatic => numbered(depth + 1, marked)
+      :tags => (if counts[depth] == 0 { "<ul>" } else { "" })
+        + "<li>{format.inline(marked)}"
+        + "</li></ul>".repeat(max(depth - next, 0))
+      else => format.line(marked)
+    })
+
+    above.truncate(depth)
+    above.push("{label}sell lot {at}{ending}")
+    wholes.push("Seller shall not: {above.join(" ")}")
+    paths.push(if writing == :tags { "" } else { path.join("") })
+  }
+
+  contract = format.contract(body, numbering: numbering)
+  expect readings(contract) == wholes
+  expect readings(contract, side: :before) == wholes.map(it => it.replace(" lot ", " no "))
+  expect contract.changes.map(it => contract.sentences[it.sentence].item) == paths
+}
