@@ -1,4 +1,5 @@
 // Works out the numbers that Word puts before paragraphs, since they aren't in the text.
+import ../rules/redline { Nesting }
 import ./elements { Element }
 
 const level_count = 9
@@ -18,7 +19,7 @@ pub fn Numbering.new(take definitions: Element, take styles: Element) -> Numberi
 // Returns the label of the next paragraph, such as "4.2" or "(a)", or "" if it has none. A deleted
 // paragraph doesn't use up its number, so the rest are as they'll be once the changes are accepted.
 pub fn Numbering.next(edit self, properties: Element, is_deleted: Bool) -> Text {
-  (id, depth) = @position_of(properties) else return ""
+  Nesting { list: id, depth } = @nesting_of(properties) else return ""
   list = find(@definitions, "w:num", "w:numid", id) else return ""
   scheme_id = list.property("w:abstractnumid") else return ""
   scheme = find(@definitions, "w:abstractnum", "w:abstractnumid", scheme_id) else return ""
@@ -39,7 +40,7 @@ pub fn Numbering.next(edit self, properties: Element, is_deleted: Bool) -> Text 
 }
 
 // A paragraph's list and depth come from itself, its style, or a style that that's based on.
-fn Numbering.position_of(self, properties: Element) -> (Text, Int)? {
+pub fn Numbering.nesting_of(self, properties: Element) -> Nesting? {
   var sources: List<Element> = [properties], style_id = properties.property("w:pstyle")
 
   // The limit stops styles that are based on each other.
@@ -50,7 +51,8 @@ fn Numbering.position_of(self, properties: Element) -> (Text, Int)? {
   }
 
   depth = first_setting(sources, "w:ilvl")?.to_int() else 0
-  if 0 <= depth < level_count { (try first_setting(sources, "w:numid"), depth) } else { none }
+  list = try first_setting(sources, "w:numid")
+  if 0 <= depth < level_count { Nesting { list, depth } } else { none }
 }
 
 fn first_setting(sources: [Element], name: Str) -> Text? {

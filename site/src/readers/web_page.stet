@@ -1,6 +1,6 @@
 // Reads HTML whose changes are in <ins> and <del>. Only its text is kept, so nothing in it can run.
 import html { Tag }
-import ../rules/redline { Marks, Paragraph, Redline, unknown_author }
+import ../rules/redline { Marks, Nesting, Paragraph, Redline, unknown_author }
 
 // Marked text can mention a tag in passing, so it's never taken for a web page.
 pub fn recognizes(source: Str) -> Bool {
@@ -11,7 +11,7 @@ pub fn recognizes(source: Str) -> Bool {
 
 pub fn read(source: Str) -> Redline {
   var paragraphs: List<Paragraph> = [Paragraph {}], open = List<Marks>(), is_code = false
-  var tables = List<Int>()
+  var tables = List<Int>(), lists = List<Int>()
   for at, token in html.tokens(source) {
     marks = copy open.last() else Marks {}
     match token {
@@ -20,13 +20,20 @@ pub fn read(source: Str) -> Redline {
       :end("ins" | "del") => _ = open.pop()
       :start(tag) if tag.name == "table" => tables.push(at)
       :end("table") => _ = tables.pop()
+      :start(tag) if tag.name is "ol" | "ul" => lists.push(at)
+      :end("ol" | "ul") => _ = lists.pop()
       :start(tag) if is_block(tag.name) =>
         paragraphs.push(Paragraph { is_heading: is_heading(tag.name) })
       :end(name) if is_block(name) => paragraphs.push(Paragraph {})
       :text(text) if not is_code => {
         // A paragraph stands where its first words do.
         edit paragraph = paragraphs[paragraphs.size - 1]
-        if paragraph.is_blank() { paragraph.tables = tables }
+        if paragraph.is_blank() {
+          paragraph.tables = tables
+          paragraph.nesting =
+            lists.first().map(id => Nesting { list: "{id}", depth: lists.size - 1 })
+        }
+
         paragraph.add(marks.piece(text.replace("\n", " ")))
       }
       :start(tag) => is_code = tag.name is "script" | "style" | "title"

@@ -121,6 +121,7 @@ fn Reader.visit_paragraph(edit self, element: Element, marks: Marks) {
     is_deleted =
       break_marks.deleted_by is not none and text_of(@paragraph.pieces, :after).is_blank()
     @paragraph.label = @numbers.next(properties, is_deleted)
+    if not @paragraph.label.is_empty() { @paragraph.nesting = @numbers.nesting_of(properties) }
     style = properties.property("w:pstyle") else ""
     @paragraph.is_heading = style.starts_with("Heading")
     if style.starts_with(contents_code) { @paragraph.is_contents = true }

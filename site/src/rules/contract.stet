@@ -3,6 +3,7 @@ import crc
 import ./classify { Finding, Setting }
 import ./describe { describe }
 import ./kinds { Kind }
+import ./lists { LeadIn, Lists }
 import ./outline { Clause }
 import ./phrases
 import ./redline { Edit, Piece, Redline, Side, text_of }
@@ -14,9 +15,10 @@ pub data Sentence {
   key id: Int,
   clause: Int,
   pieces: List<Piece>,
-  // An item in a list has its letter, and the words that open the list, which make it whole.
+  // An item in a list has its path, and the words that open the lists above it, which make it
+  // whole.
   item: Text,
-  lead_in: List<Piece>,
+  lead_in: LeadIn,
   // The terms whose formal definitions this is part of.
   defines: List<Text>,
   // It's only the number and title of a clause, at the clause's head or in a table of contents.
@@ -28,7 +30,7 @@ pub data Sentence {
 // The sentence as it's read aloud, or "" if it doesn't exist on that side.
 pub fn Sentence.whole(self, side: Side) -> Text {
   text = text_of(@pieces, side)
-  if text.is_blank() { "" } else { "{text_of(@lead_in, side)} {text}".words().list().join(" ") }
+  if text.is_blank() { "" } else { "{@lead_in.on(side)} {text}".words().list().join(" ") }
 }
 
 pub data Change {
@@ -58,7 +60,11 @@ pub data Contract {
 
 pub fn Contract.new(redline: Redline) -> Contract {
   var contract = Contract { clauses: outline.clauses_of(redline.paragraphs) }
-  for clause in contract.clauses { add_sentences(edit contract.sentences, clause) }
+  var open_lists = Lists()
+  for clause in contract.clauses {
+    add_sentences(edit contract.sentences, edit open_lists, clause)
+  }
+
   definitions = contract.sentences.flat_map(sentence => definitions_in(sentence.pieces))
   contract.glossary = Glossary(definitions.map(it => it.term))
   for id in 0..contract.sentences.size {
@@ -71,30 +77,29 @@ pub fn Contract.new(redline: Redline) -> Contract {
 
 // A formal definition lasts to the end of its paragraph and through any list that follows, unless
 // another begins first.
-fn add_sentences(edit all: List<Sentence>, clause: Clause) {
-  var lead_in = List<Piece>(), defines = List<Text>()
+fn add_sentences(edit all: List<Sentence>, edit open_lists: Lists, clause: Clause) {
+  var defines = List<Text>()
   for block in clause.blocks {
-    is_item = not block.item.is_empty()
+    is_item = Side.all.any(side => not block.item(side).is_empty())
     runs_on = is_item or (all.last() is some(previous) and opens_list(previous.pieces))
     if not runs_on { defines = [] }
-    for pieces in sentences.split(block.pieces) {
+    parts = sentences.split(block.paragraph.pieces)
+    position = open_lists.add(block, parts)
+    for pieces in parts {
       formal = definitions_in(pieces).filter(it => it.is_formal)
       if not formal.is_empty() { defines = formal.map(it => it.term) }
-      if not is_item { lead_in = [] }
       is_first = all.last()?.clause != some(clause.id)
-      is_caption =
-        block.is_contents or (is_first and formal.is_empty() and ends_in_title(pieces, clause))
+      is_caption = block.role == :contents
+        or (is_first and formal.is_empty() and ends_in_title(pieces, clause))
       all.push(Sentence {
         id: all.size,
         clause: clause.id,
         pieces,
-        item: block.item,
-        lead_in,
+        item: position.path,
+        lead_in: position.lead_in,
         defines,
         is_caption,
       })
-
-      if not is_item and opens_list(pieces) { lead_in = pieces }
     }
   }
 }
@@ -121,8 +126,7 @@ fn Contract.find_uses(edit self, sentence_id: Int) {
 
 fn Contract.add_changes(edit self, sentence_id: Int) {
   sentence = @sentences[sentence_id]
-  is_under_duty =
-    Side.all.any(side => phrases.is_binding(tokens.split(text_of(sentence.lead_in, side))))
+  is_under_duty = Side.all.any(side => phrases.is_binding(tokens.split(sentence.lead_in.on(side))))
   for Located { piece, tracked, site } in sentences.sites(sentence.pieces) {
     named = terms_around(site.before) + terms_around(site.after) + copy sentence.defines
     setting = Setting {
@@ -166,7 +170,7 @@ pub fn Contract.changes_in(self, sentence_id: Int) -> List<Change> {
 
 // Where a sentence is, such as "4.2(a) Late Payment".
 pub fn Contract.place_of(self, sentence: Sentence) -> Text {
-  @clauses[sentence.clause].name(item: if sentence.item == "•" { "" } else { sentence.item })
+  @clauses[sentence.clause].name(item: sentence.item)
 }
 
 // Tells one contract from another without keeping its text.

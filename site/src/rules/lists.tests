@@ -47,8 +47,8 @@ test "so is an inner item that Word numbers" {
   contract = Format.docx.contract(body, numbering: numbering)
   expect places_in(contract) == ["3.1(a)(ii) Limits", "3.1(b) Limits"]
   expect readings(contract) == [
-    "Seller shall not: subcontract, except to: a chosen carrier;",
-    "Seller shall not: change the color.",
+    "Limits. Seller shall not: subcontract, except to: a chosen carrier;",
+    "Limits. Seller shall not: change the color.",
   ]
 }
 
@@ -106,7 +106,13 @@ test "every item is read with all the lists that it's in, and no others" (
   )
   var counts = List<Int>(), above = List<Text>(), paths = List<Text>(), wholes = List<Text>()
   for at, depth in depths {
-    if at > 0 and writing != :tags { body.add(interruption_in(format, steps[at - 1].1)) }
+    interruption = if at > 0 and writing != :tags { steps[at - 1].1 } else { :nothing }
+
+    // Where no clause has a number, capitals are a heading, which starts a clause.
+    if writing != :unnumbered or interruption != :capitals {
+      body.add(interruption_in(format, interruption))
+    }
+
     if depth == counts.size { counts.push(0) } else { counts[depth] += 1 }
     counts.truncate(depth + 1)
     path = List.filled_by(depth + 1, level => "({labels[level].words().list()[counts[level]]})")
@@ -132,4 +138,131 @@ test "every item is read with all the lists that it's in, and no others" (
   expect readings(contract) == wholes
   expect readings(contract, side: :before) == wholes.map(it => it.replace(" lot ", " no "))
   expect contract.changes.map(it => contract.sentences[it.sentence].item) == paths
+}
+
+// Each changed sentence, as "place | after".
+fn heard(lines: [Text], side: Side = :after) -> List<Text> {
+  contract = contract_in(lines.join("\n"))
+  wholes = readings(contract, side: side)
+  List.filled_by(wholes.size, at => "{places_in(contract)[at]} | {wholes[at]}")
+}
+
+test "(i) after (h) is the next letter, unless (h) introduces it" {
+  expect heard(["3.1 Bo shall not:", "(h) sell;", `(i) {~~lend~>rent~~};`])
+    == ["3.1(i) | 3.1 Bo shall not: (i) rent;"]
+  expect heard([
+    "3.1 Bo shall not:",
+    "(h) sell, except:",
+    `(i) {~~a~>b~~};`,
+    "(ii) c;",
+    `(i) {~~d~>e~~}.`,
+  ])
+    == [
+      "3.1(h)(i) | 3.1 Bo shall not: (h) sell, except: (i) b;",
+      "3.1(i) | 3.1 Bo shall not: (i) e.",
+    ]
+}
+
+test "Word's own levels settle an (i) after (h)" {
+  body = numbered(0, "Bo shall not:") + numbered(1, "sell:").repeat(8)
+  item = `{~~a~>b~~}.`
+  expect places_in(Format.docx.contract(body + numbered(1, item), numbering: numbering))
+    == ["3.1(i)"]
+  expect places_in(Format.docx.contract(body + numbered(2, item), numbering: numbering))
+    == ["3.1(h)(i)"]
+}
+
+test "each side is read with the opening words that it has" {
+  lines: List<Text> = [
+    "3.1 Limits. Bo shall not:",
+    `{--(a) sell, except to:--}`,
+    `{++(a) lend, except to:++}`,
+    `(i) {~~Ann~>Cy~~}.`,
+  ]
+  expect heard(lines, side: :before)[2]
+    == "3.1(a)(i) Limits | Bo shall not: (a) sell, except to: (i) Ann."
+  expect heard(lines)[2] == "3.1(a)(i) Limits | Bo shall not: (a) lend, except to: (i) Cy."
+}
+
+test "a deleted item keeps its old path" {
+  lines: List<Text> = ["3.1 Bo shall not:", "(a) sell;", `{--(b) lend to:--}`, `{--(i) Ann.--}`]
+  expect heard(lines, side: :before)[1] == "3.1(b)(i) | 3.1 Bo shall not: (b) lend to: (i) Ann."
+}
+
+test "a new list doesn't take the last one's opening words" {
+  label = each("(a)", "(c)", "(i)")
+  lines: List<Text> = [
+    "3.1 Bo shall not:",
+    "(a) sell;",
+    "(b) lend.",
+    "Ann shall:",
+    "{label} \{~~go~>pay~~}.",
+  ]
+  expect heard(lines) == ["3.1{label} | Ann shall: {label} pay."]
+}
+
+test "a list ends with its clause, and a caption or a finished sentence opens none" {
+  between = each("3.2 Payment terms", "3.2 Payment terms. They are these.")
+  lines: List<Text> = ["3.1 Bo shall not:", "(a) sell.", between, `(b) {~~Go~>Pay~~}.`]
+  expect heard(lines)[0].ends_with(" | (b) Pay.")
+}
+
+test "opening words need no colon" {
+  opener = each("Bo shall not", "Bo shall not—", "Bo shall not do the following.")
+  expect heard(["3.1 Limits. {opener}", "(a) sell except to", `(i) {~~Ann~>Cy~~}.`])
+    == ["3.1(a)(i) Limits | {opener} (a) sell except to (i) Cy."]
+}
+
+test "other styles of label nest too, and a bullet isn't cited" {
+  lines: List<Text> = [
+    "3.1 Bo shall not:",
+    "a. sell to:",
+    "i. Ann;",
+    "ii. Cy, for:",
+    "(a) use in:",
+    "• Ohio;",
+    `• {~~Iowa~>Utah~~}.`,
+    `b. {~~go~>lend~~}.`,
+  ]
+  expect heard(lines) == [
+    "3.1a.ii.(a) | 3.1 Bo shall not: a. sell to: ii. Cy, for: (a) use in: • Utah.",
+    "3.1b. | 3.1 Bo shall not: b. lend.",
+  ]
+}
+
+test "a list in a table is read with the words above the table" {
+  format = each(Format.docx, Format.html)
+  rows: List<List<Text>> = [
+    ["Item", "Rule"],
+    ["(a)", "sell, except to:"],
+    ["(i)", `{~~Ann~>Cy~~}.`],
+  ]
+  grid = format.grid(rows.map(cells => cells.map(it => format.line(it))))
+  contract = format.contract(format.line("3.1 Bo shall not:") + grid)
+  expect places_in(contract) == ["3.1(a)(i)"]
+  expect readings(contract) == ["3.1 Bo shall not: (a) sell, except to: Cy."]
+}
+
+test "a list goes on past other cells, and each row may start its own" {
+  format = each(Format.docx, Format.html)
+  rows: List<List<Text>> = [
+    ["(a) sell, except to:", "Note"],
+    ["(i) Ann;", "Note"],
+    [`(ii) {~~Cy~>Di~~};`, "Note"],
+    [`(a) {~~go~>lend~~}.`, "Note"],
+  ]
+  grid = format.grid(rows.map(cells => cells.map(it => format.line(it))))
+  expect readings(format.contract(format.line("3.1 Limits. Bo shall not:") + grid))
+    == ["Bo shall not: (a) sell, except to: (ii) Di;", "Bo shall not: (a) lend."]
+}
+
+test "a list after a finished sentence isn't put under an earlier item" {
+  label = each("(a)", "(i)", "•")
+  lines: List<Text> = [
+    "3.1 Bo shall not:",
+    "(a) sell.",
+    "Ann has rights.",
+    "{label} \{~~Go~>Pay~~}.",
+  ]
+  expect heard(lines)[0].ends_with(" | {label} Pay.")
 }

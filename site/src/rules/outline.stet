@@ -1,13 +1,37 @@
 // Works out a contract's clauses from its numbers and headings.
 import ./figures { is_roman, word_set }
-import ./redline { Paragraph, Piece, text_of }
+import ./redline { Paragraph, Side, text_of }
 import ./terms { is_capitalized }
 
 // `article` is the id of the top-level clause that this one is under, or else its own.
 pub data Clause { key id: Int, article: Int, number: Text, title: Text, blocks: List<Block> = [] }
 
-// A paragraph. If it's in a list, `item` is its letter, such as "(a)".
-pub data Block { item: Text, pieces: List<Piece>, is_contents: Bool }
+pub data Block { paragraph: Paragraph, role: Role }
+
+// A head starts its clause.
+pub type Role = head | body | contents
+
+pub const bullet = "•"
+
+pub fn Block.is_on(self, side: Side) -> Bool { not text_of(@paragraph.pieces, side).is_blank() }
+
+// Its label as an item in a list, such as "(a)", or "".
+pub fn Block.item(self, side: Side) -> Text {
+  text = "{@paragraph.label} {text_of(@paragraph.pieces, side)}".replace("\u{a0}", " ")
+  first = text.trim_start().cut_in(ascii_set(" \t\r\n")).0
+  if @role is :head | :contents { return "" }
+  if is_item(first) { return first }
+
+  // A typed "A." could be an initial, but one that Word supplies for an inner level can't.
+  letters = first.strip_suffix(".") else return ""
+  is_inner = not @paragraph.label.is_empty() and (@paragraph.nesting?.depth else 0) > 0
+  is_lettered = letters.lower_ascii().bytes.all(c => c is 'a'..='z')
+  if (is_roman(letters) and not is_capitalized(letters)) or (is_inner and is_lettered) {
+    first
+  } else {
+    ""
+  }
+}
 
 pub fn Clause.name(self, item: Str = "") -> Text { "{@number}{item} {@title}".trim() }
 
@@ -22,28 +46,28 @@ const preamble = "Preamble"
 
 pub fn clauses_of(paragraphs: [Paragraph]) -> List<Clause> {
   filled = paragraphs.filter(it => it.has_changes() or not wording(it).is_empty())
-  labels = labels_of(filled)
-  has_outline = labels.any(label => label is some(it) and it.level != :item)
+  starts = starts_of(filled)
+  has_outline = starts.any(start => start is not none)
   var clauses = List<Clause>(), annex = "", paragraph_count = 0
   for at, paragraph in filled {
     id = clauses.size
-    if labels[at] is some(label) and label.level != :item {
+    var role: Role = if paragraph.is_contents { :contents } else { :body }
+    if starts[at] is some(label) {
+      role = :head
       is_nested = label.level == :section or (label.level == :article and not annex.is_empty())
       number = if is_nested { "{annex}{label.number}" } else { label.number }
       article = if is_nested { article_over(number, clauses) else id } else { id }
       if label.level == :annex { annex = "{label.number}, " }
       title = if label.level == :heading { label.rest } else { title_of(label.rest) }
       clauses.push(Clause { id, article, number, title })
-    } else if not has_outline and not paragraph.is_contents {
+    } else if not has_outline and role != :contents {
       paragraph_count += 1
       clauses.push(Clause { id, article: id, number: "Paragraph {paragraph_count}", title: "" })
     } else if clauses.is_empty() {
       clauses.push(Clause { id, article: id, number: preamble, title: "" })
     }
 
-    item = if labels[at] is some(label) and label.level == :item { label.number } else { "" }
-    block = Block { item, pieces: paragraph.pieces, is_contents: paragraph.is_contents }
-    clauses[clauses.size - 1].blocks.push(block)
+    clauses[clauses.size - 1].blocks.push(Block { paragraph, role })
   }
 
   clauses
@@ -56,31 +80,27 @@ fn article_over(number: Str, earlier: [Clause]) -> Int? {
   if is_clause_number(latest.number) or latest.number == preamble { none } else { latest.id }
 }
 
-// Each paragraph's label, unless it only looks like one where it stands.
-fn labels_of(paragraphs: [Paragraph]) -> List<Label?> {
+// For each paragraph, the label of the clause that it starts.
+fn starts_of(paragraphs: [Paragraph]) -> List<Label?> {
   numbers = paragraphs.map(it => if it.is_contents { none } else { number_of(it) })
+
+  // A heading at the very top is the contract's title, which belongs to its preamble.
   top = paragraphs.find_where(it => not it.is_contents)
-  var labels = List<Label?>(), progress = Progress {}
+  var starts = List<Label?>(), progress = Progress {}
   for at, paragraph in paragraphs {
     progress.enter(paragraph.tables, numbers[at])
-    label = if numbers[at]?.level == some(:item) {
-      numbers[at]
-    } else if paragraph.is_contents or progress.held_table is not none {
-      none
-    } else if numbers[at] is some(number) and progress.admits(paragraph, numbers[at + 1..]) {
-      number
-    } else if top == at {
-      // A heading at the very top is the contract's title, which belongs to its preamble.
-      none
-    } else {
-      heading_of(paragraph, progress.is_numbered)
+    start: Label? = match numbers[at] {
+      _ if paragraph.is_contents or progress.held_table is not none => none
+      some(label) if label.level == :item => none
+      some(label) if progress.admits(paragraph, numbers[at + 1..]) => label
+      else => if top == at { none } else { heading_of(paragraph, progress.is_numbered) }
     }
 
-    if label is some(it) and it.level != :item { progress.begin(it) }
-    labels.push(label)
+    if start is some(label) { progress.begin(label) }
+    starts.push(start)
   }
 
-  labels
+  starts
 }
 
 // What the paragraphs so far say about the next one.
@@ -213,7 +233,7 @@ fn is_clause_number(text: Str) -> Bool {
 }
 
 fn is_item(word: Str) -> Bool {
-  if word == "•" { return true }
+  if word == bullet { return true }
   if word.strip_suffix(".") is some(letter) { return letter.size == 1 and letter[0] is 'a'..='z' }
   inside = (word.strip_suffix(")") else return false).trim_prefix("(")
   1 <= inside.size <= 2 or is_roman(inside)
@@ -235,4 +255,4 @@ fn is_small_word(word: Str) -> Bool {
   word is "a" | "and" | "by" | "for" | "in" | "of" | "on" | "or" | "the" | "to" | "with" | "&"
 }
 
-fn is_short(text: Str) -> Bool { text.words().list().size <= longest_title }
+pub fn is_short(text: Str) -> Bool { text.words().list().size <= longest_title }

@@ -25,7 +25,11 @@ pub data Paragraph {
   is_contents: Bool = false,
   // The tables that it's in, outermost first. Each table has a number of its own.
   tables: List<Int> = [],
+  nesting: Nesting? = none,
 }
+
+// Which of the file's own lists a paragraph is in, and how far down, counting from 0.
+pub data Nesting { list: Text, depth: Int }
 
 // Comments and changes of formatting aren't read, but they're counted so that the page can say so.
 pub data Redline { paragraphs: List<Paragraph> = [], comments: Int = 0, format_changes: Int = 0 }

@@ -46,7 +46,7 @@ view Version(sentence: Sentence, side: Side, shown: [Change]) {
       <i class="muted">{@absence}</i>
     } else {
       <span class="contract-text">
-        <span class="muted">"{text_of(sentence.lead_in, side)} "</span>
+        <span class="muted">"{sentence.lead_in.on(side)} "</span>
         for at, piece in sentence.pieces key at {
           <span class.changed={shown.any(change => change.piece == at)}>{piece.on(side)}</span>
         }

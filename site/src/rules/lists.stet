@@ -1,0 +1,255 @@
+// Works out which lists an item is in, and so what it's cited as and what's read before it.
+import ./figures { is_roman }
+import ./outline { Block }
+import ./phrases
+import ./redline { Nesting, Piece, Side, text_of }
+import ./tokens
+
+// The words that open each list above an item, outermost first.
+pub data LeadIn { before: Text = "", after: Text = "" }
+
+pub fn LeadIn.on(self, side: Side) -> Str {
+  if side == :before { @before } else { @after }
+}
+
+// `path` is such as "(a)(ii)". Both fields are empty outside a list.
+pub data Position { path: Text, lead_in: LeadIn }
+
+// Each side is followed by itself, since a change can add or strike the words that open a list.
+pub type Lists { before: Trail = Trail {}, after: Trail = Trail {} }
+
+pub fn Lists.new() -> Lists { Lists {} }
+
+// Takes the contract's next block, along with the sentences that it's cut into.
+pub fn Lists.add(edit self, block: Block, sentences: [List<Piece>]) -> Position {
+  (old_path, before) = @before.add(block, sentences, :before)
+  (new_path, after) = @after.add(block, sentences, :after)
+  is_deleted = block.is_on(:before) and not block.is_on(:after)
+  Position { path: if is_deleted { old_path } else { new_path }, lead_in: LeadIn { before, after } }
+}
+
+type Trail {
+  stack: Stack = Stack {},
+  // The tables that lay out the clause. Any other has lists of its own.
+  layout: List<Int> = [],
+  // In one of those others, this keeps the clause's lists until it ends.
+  outside: Stack? = none,
+}
+
+// Returns the block's path and lead-in.
+fn Trail.add(edit self, block: Block, sentences: [List<Piece>], side: Side) -> (Text, Text) {
+  if block.role == :contents { return ("", "") }
+  @follow_tables(block)
+  texts = sentences.map(it => Text(text_of(it, side).trim())).filter(it => not it.is_empty())
+  (label, nesting) = (block.item(side), block.paragraph.nesting)
+  is_item = block.role != :head and (not label.is_empty() or nesting is not none)
+  words = texts.last() else {
+    // What isn't on this side is left out of its lists, though it's told where it would stand.
+    if block.role == :head and @stack.gap == :nothing { @stack.gap = :text }
+    if not is_item { return ("", "") }
+    var trial = copy @stack
+    trial.add_item(label, nesting, "")
+    return trial.position()
+  }
+
+  if block.role == :head { @stack = Stack {} }
+  if is_item {
+    // A list that starts afresh in a table is still under whatever the table is under.
+    if @outside is some(outside) and @stack.would_start_afresh(label, nesting) { @stack = outside }
+    @stack.add_item(label, nesting, words)
+  } else if not @stack.add_to_bare_label(words) {
+    may_be_caption = block.role == :head and texts.size == 1
+    @add_text(words, may_be_caption)
+    return ("", "")
+  }
+
+  @stack.position()
+}
+
+fn Trail.add_text(edit self, words: Str, may_be_caption: Bool) {
+  outside = @outside else return @stack.add_text(words, may_be_caption)
+  if introduces(words) or @stack.open == outside.open {
+    @stack = outside
+    if introduces(words) { @stack.opener.add(" {words}") }
+  } else {
+    @stack.gap = :text
+  }
+}
+
+fn Trail.follow_tables(edit self, block: Block) {
+  if block.role == :head { @layout = block.paragraph.tables }
+  if block.paragraph.tables.any(id => not @layout.has(id)) {
+    if @outside is none { @outside = @stack }
+  } else if @outside.take() is some(outside) {
+    // Words that introduced the table don't introduce an item that resumes after it.
+    @stack = outside
+    if @stack.gap == :introduction { @stack.gap = :text }
+  }
+}
+
+// The lists that a later item could go on, outermost first. Text doesn't close them, since it may
+// only be more of an item.
+type Stack { open: List<OpenList> = [], gap: Gap = :nothing, opener: Text = "" }
+
+// What has come since the last item.
+type Gap = nothing | introduction | text
+
+data OpenList {
+  is_inner: Bool,
+  // The text that introduced it, apart from any item that it's under.
+  opener: Text,
+  latest: Item,
+}
+
+// `words` is the item's last sentence.
+data Item { label: Text, count: Count, nesting: Nesting?, words: Text }
+
+fn Stack.position(self) -> (Text, Text) {
+  lists = @open[@open.find_last_where(list => not list.is_inner) else 0..]
+  parts = lists.flat_map(list => [list.opener, list.latest.words])
+  path = lists.map(list => list.latest.label).filter(label => label != outline.bullet).join("")
+  (path, parts[..parts.size - 1].join(" ").words().list().join(" "))
+}
+
+fn Stack.add_text(edit self, words: Str, may_be_caption: Bool) {
+  if introduces(words) {
+    @gap = :introduction
+    @opener = words
+  } else if words != words.upper_ascii() {
+    // A line in capitals, or a page number, is passed over.
+    @gap = :text
+    @opener = if is_unfinished(words, may_be_caption) { words } else { "" }
+  }
+}
+
+// A label can have a cell or a line to itself, but "(1)" alone is likelier to be a figure.
+fn Stack.add_to_bare_label(edit self, words: Str) -> Bool {
+  if @open.is_empty() or @gap != :nothing { return false }
+  edit item = @open[@open.size - 1].latest
+  if item.words != item.label or item.count.style == :digits { return false }
+  item.words.add(" {words}")
+  true
+}
+
+fn Stack.add_item(edit self, label: Str, nesting: Nesting?, words: Str) {
+  counts = counts_of(label)
+  if @list_for(counts, nesting) is some((at, count)) {
+    @open.truncate(at + 1)
+    @open[at].latest = Item { label, count, nesting, words }
+    if @gap == :introduction { @open[at].opener = @opener }
+  } else {
+    @start_list(Item { label, count: counts[0], nesting, words })
+  }
+
+  @gap = :nothing
+  @opener = ""
+}
+
+fn Stack.would_start_afresh(self, label: Str, nesting: Nesting?) -> Bool {
+  @gap == :text
+    and @opener.is_empty()
+    and not @is_item_introducing()
+    and @list_for(counts_of(label), nesting) is none
+}
+
+// Finds the open list that an item goes on, and how that list would count it.
+fn Stack.list_for(self, counts: [Count], nesting: Nesting?) -> (Int, Count)? {
+  if nesting is not none {
+    for at, list in reverse @open {
+      if list.latest.nesting != nesting { continue }
+      return (at, counts.first_where(it => it.style == list.latest.count.style) else continue)
+    }
+  }
+
+  likeliest = counts[0]
+  if likeliest.style == :unordered and @gap != :nothing { return none }
+  if likeliest.ordinal == 1 and (@gap == :introduction or @is_item_introducing()) { return none }
+  for at, list in reverse @open {
+    next = Count { ..list.latest.count, ordinal: list.latest.count.ordinal + 1 }
+    if may_be_level(list.latest.nesting, nesting) and counts.has(next) { return (at, next) }
+  }
+
+  // A label may have been skipped.
+  if likeliest.ordinal == 1 { return none }
+  at = try @open.find_last_where(list => {
+    may_be_level(list.latest.nesting, nesting) and list.latest.count.style == likeliest.style
+  })
+
+  (at, likeliest)
+}
+
+fn Stack.start_list(edit self, take item: Item) {
+  if @open.find_where(list => is_within(list.latest.nesting, item.nesting)) is some(deeper) {
+    @open.truncate(deeper)
+  }
+
+  is_inner = @gap == :nothing
+    or is_within(item.nesting, @open.last()?.latest.nesting)
+    or (@opener.is_empty() and @is_item_introducing())
+
+  // A list that stands by itself ends any earlier one in its style.
+  alike = @open.find_where(list => list.latest.count.style == item.count.style)
+  if not is_inner and alike is some(at) { @open.truncate(at) }
+  @open.push(OpenList { is_inner, opener: @opener, latest: item })
+}
+
+fn Stack.is_item_introducing(self) -> Bool {
+  @open.last() is some(list) and introduces(list.latest.words)
+}
+
+fn may_be_level(one: Nesting?, other: Nesting?) -> Bool {
+  one is none or other is none or one?.depth == other?.depth
+}
+
+fn is_within(inner: Nesting?, outer: Nesting?) -> Bool {
+  inner is some(low) and outer is some(high) and low.list == high.list and low.depth > high.depth
+}
+
+fn introduces(words: Str) -> Bool {
+  words.ends_with(":")
+    or (words.words().list().size > 1
+      and ["-", "–", "—", " following.", " follows."].any(end => words.ends_with(end)))
+}
+
+// It breaks off, as "Seller shall not" does. So does "3.1 Payment terms", which is only a caption.
+fn is_unfinished(words: Str, may_be_caption: Bool) -> Bool {
+  if may_be_caption and outline.is_short(words) and not phrases.is_binding(tokens.split(words)) {
+    return false
+  }
+
+  words[words.size - 1] is 'a'..='z' | ','
+}
+
+type Style = letters | capitals | roman | capital_roman | digits | unordered
+
+// An unordered item's ordinal is 0. The period tells "b." from "(b)".
+data Count { style: Style, ordinal: Int, has_period: Bool }
+
+// The ways to read a label, likeliest first. So "(i)" is the first in roman, or the ninth letter.
+fn counts_of(label: Str) -> List<Count> {
+  written = label.trim_prefix("(").trim_end_chars(ascii_set(".)"))
+  lower = written.lower_ascii()
+  has_period = label.ends_with(".")
+  var counts = List<Count>()
+  if is_roman(written) {
+    style: Style = if written == lower { :roman } else { :capital_roman }
+    counts.push(Count { style, ordinal: roman_value(lower), has_period })
+  }
+
+  // After z come aa and bb.
+  if lower.get(0) is some(letter) and letter is 'a'..='z' and lower.bytes.all(c => c == letter) {
+    style: Style = if written == lower { :letters } else { :capitals }
+    counts.push(Count { style, ordinal: 26 * (lower.size - 1) + Int(letter - 'a') + 1, has_period })
+  }
+
+  if written.parse_digits(10) is some(ordinal) {
+    counts.push(Count { style: :digits, ordinal, has_period })
+  }
+
+  if counts.is_empty() { [Count { style: :unordered, ordinal: 0, has_period }] } else { counts }
+}
+
+fn roman_value(numeral: Str) -> Int {
+  sum = numeral.count("i") + 5 * numeral.count("v") + 10 * numeral.count("x")
+  if numeral.ends_with("iv") or numeral.ends_with("ix") { sum - 2 } else { sum }
+}
