@@ -18,6 +18,11 @@ const number_words = word_set("""
   sixteen seventeen eighteen nineteen twenty thirty forty fifty sixty seventy eighty ninety
   hundred thousand million billion half once twice double triple
   """)
+pub const ordinal_words = word_set("""
+  first second third fourth fifth sixth seventh eighth ninth tenth eleventh twelfth thirteenth
+  fourteenth fifteenth sixteenth seventeenth eighteenth nineteenth twentieth thirtieth fortieth
+  fiftieth sixtieth seventieth eightieth ninetieth
+  """)
 const money_words = word_set("""
   $ € £ ¥ % usd eur gbp cad aud dollar dollars euro euros pound pounds cent cents percent
   """)

@@ -118,3 +118,36 @@ test "words and digits that agree get no warning, even if only some of the words
   )
   expect warnings("It is {phrase}.") == []
 }
+
+test "nor do fractions, two numbers side by side, or a misspelling" {
+  phrase = each(
+    "half a million dollars ($500,000)",
+    "a quarter of a million dollars ($250,000)",
+    "three-quarters of one percent (.75%)",
+    "two thirty (30) day periods",
+    "fourty-five (45) days",
+    "Twelve Thousand Dollars ($1,000 per month)",
+    "fifteen hundred (1,500)",
+    "zero (0.00)",
+  )
+  expect warnings(phrase) == []
+}
+
+test "a number that stands near others is still checked" {
+  phrase = each(
+    "the first sixty (30) days",
+    "a term of sixty (30) days",
+    "4.2 Sixty (30) days",
+    "on May 1, sixty (30) days",
+    "between ten and sixty (30) days",
+    "notice—sixty (30) days",
+    "sixty (30 days)",
+  )
+  expect warnings(phrase) == ["Check this: the words say 60, but the digits say 30."]
+}
+
+expect warnings("Five Dollars ($5.50)") == ["Check this: the words say 5, but the digits say 5.50."]
+expect warnings("two percent (2.5%)") == ["Check this: the words say 2, but the digits say 2.5."]
+expect warnings("one ({"9".repeat(40)} billion)").size == 1
+expect warnings("Five Dollars ($6.50) and tax").size == 1
+expect warnings("five (.), six () or seven (") == []
