@@ -25,3 +25,16 @@ expect shown_by(Filter { search: "not due" }) == [3]
 expect shown_by(Filter { search: "3 years" }) == [4]
 expect shown_by(Filter { sentences: some([]) }) == []
 expect by_sentence(changes()).map(group => group.changes.size) == [2, 1, 1, 1]
+
+test "a deadline that's moved in words is found among the dates and the numbers" {
+  moved = contract_in(
+    [
+      `1.1 Rent is due on the {~~twentieth~>thirtieth~~} day.`,
+      `1.2 It ends on the {~~sixth~>ninth~~} anniversary.`,
+      `1.3 It goes by {~~first~>second~~} class mail.`,
+    ].join("\n")
+  ).changes
+  split = narrow(moved, Filter { kinds: [each(Kind.date, Kind.number)] })
+  expect split.shown.map(it => it.id) == [0, 1]
+  expect split.hidden.map(change => change.findings.map(it => it.kind)) == [[:other]]
+}
