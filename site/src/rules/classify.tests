@@ -88,3 +88,63 @@ test "a sentence whose changes are all minor keeps its digits and negations" (
     }
   }
 }
+
+type Rank = Int where 1 <= it <= 99
+
+// This spells ordinals without the list that the code knows them by.
+fn ordinal(rank: Rank, joint: Str) -> Text {
+  early = """
+    first second third fourth fifth sixth seventh eighth ninth tenth eleventh twelfth thirteenth
+    fourteenth fifteenth sixteenth seventeenth eighteenth nineteenth
+    """.words()
+    .list()
+  if rank < 20 { return early[rank - 1] }
+  stem = ["twent", "thirt", "fort", "fift", "sixt", "sevent", "eight", "ninet"][rank / 10 - 2]
+  if rank % 10 == 0 { "{stem}ieth" } else { "{stem}y{joint}{early[rank % 10 - 1]}" }
+}
+
+// The change covers whole words, or just the letters that differ.
+fn exchanged(before: Str, after: Str, is_tight: Bool) -> Text {
+  var same = 0
+  while is_tight and same < min(before.size, after.size) and before[same] == after[same] {
+    same += 1
+  }
+
+  "{before[..same]}\{~~{before[same..]}~>{after[same..]}~~}"
+}
+
+table Period | text: Str {
+  day        | "day"
+  business   | "Business Day"
+  calendar   | "full calendar month"
+  digits     | "(20th) day"
+  week       | "week"
+  quarter    | "fiscal quarter"
+  year       | "Contract Year"
+  hour       | "hour"
+  recurring  | "anniversary"
+  two_days   | "and last days"
+  two_years  | "or fifth anniversaries"
+}
+
+test "a change to any ordinal before a unit of time is a date and a number" (
+  before: Rank,
+  after: Rank,
+  period: Period,
+  is_tight: Bool,
+) {
+  if before == after { return }
+  joint = each("-", " ")
+  change = exchanged(ordinal(before, joint), ordinal(after, joint), is_tight)
+  expect kinds_of("It is due on the {change} {period.text}.") == [:date, :number]
+
+  // A price beside it doesn't hide the date.
+  beside_price = kinds_of("It is $5 ({change} {period.text}).")
+  expect beside_price.has(:date) and beside_price.has(:number)
+}
+
+test "an ordinal before anything else is only wording" {
+  rank = each(2..=20)
+  thing = each("class mail", "party", "business plan", "of them in a day")
+  expect kinds_of("It is the \{~~first~>{ordinal(rank, "-")}~~} {thing}.") == [:other]
+}
