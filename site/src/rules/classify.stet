@@ -127,7 +127,7 @@ fn nearby(excerpt: Excerpt, glossary: Glossary, negation: Kind) -> List<(Touch, 
 fn mentions(sentence: Str, glossary: Glossary, negation: Kind) -> List<Mention> {
   all = tokens.split(sentence)
   figures.find(all)
-    + all.filter(figures.is_number).map(it => Mention { kind: :number, span: it.span })
+    + figures.numbers(all)
     + phrases.negations(all, negation)
     + phrases.obligations(all)
     + glossary.uses_in(all).map(it => Mention { kind: :term, span: it.span })

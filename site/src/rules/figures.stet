@@ -26,9 +26,11 @@ pub const ordinal_words = word_set("""
 const money_words = word_set("""
   $ € £ ¥ % usd eur gbp cad aud dollar dollars euro euros pound pounds cent cents percent
   """)
+const time_units = word_set("""
+  minute minutes hour hours day days week weeks month months quarter quarters year years anniversary
+  """)
 const time_words = word_set("""
-  minute minutes hour hours day days week weeks month months quarter quarters year years annum
-  hourly daily weekly monthly quarterly yearly annual annually anniversary noon midnight
+  annum hourly daily weekly monthly quarterly yearly annual annually noon midnight
   monday tuesday wednesday thursday friday saturday sunday
   """)
 const months = word_set("""
@@ -38,6 +40,11 @@ const months = word_set("""
 const qualifiers = word_set("""
   business calendar working consecutive first second third fourth fifth tenth fifteenth last
   """)
+
+// These can come between an ordinal and its unit, as the qualifiers can.
+const ordinal_links = word_set("""
+  full fiscal contract lease banking trading successive and or ( ) -
+  """)
 const reference_words = word_set("""
   § section sections clause clauses article articles paragraph paragraphs
   exhibit exhibits schedule schedules annex appendix
@@ -46,7 +53,37 @@ const reference_words = word_set("""
 // The part that a token can play in a figure. A qualifier or glue only counts before another part.
 type Part = number | money | time | month | qualifier | glue
 
-pub fn is_number(token: Token) -> Bool { token.sort == :number or number_words.has(token.text) }
+fn is_number(token: Token) -> Bool { token.sort == :number or number_words.has(token.text) }
+
+// Each number in digits or in words, including the "tenth" of "the tenth business day".
+pub fn numbers(tokens: [Token]) -> List<Mention> {
+  var found = List<Mention>()
+  for at, token in tokens {
+    if is_number(token) or counts_time(tokens, at) {
+      found.push(Mention { kind: :number, span: token.span })
+    }
+  }
+
+  found
+}
+
+// Whether it's an ordinal before a unit of time, alone or as in "fifth and twenty-fifth days".
+fn counts_time(tokens: [Token], at: Int) -> Bool {
+  if not ordinal_words.has(tokens[at].text) { return false }
+  for next in at + 1..tokens.size {
+    text = tokens[next].text
+    if time_units.has(text) or text == "anniversaries" {
+      return tokens[next - 1].text is not "and" | "or" | "("
+    }
+
+    is_ordinal = ordinal_words.has(text)
+      or is_ordinal_in_digits(text)
+      or (number_words.has(text) and ordinal_words.has(text_at(tokens, next + 2)))
+    if not (is_ordinal or qualifiers.has(text) or ordinal_links.has(text)) { return false }
+  }
+
+  false
+}
 
 pub fn is_month(tokens: [Token], at: Int) -> Bool {
   if tokens[at].text != "may" { return months.has(tokens[at].text) }
@@ -59,6 +96,14 @@ pub fn find(tokens: [Token]) -> List<Mention> {
   while at < tokens.size {
     if (reference_at(tokens, at) else figure_at(tokens, at)) is some((kind, end)) {
       found.push(Mention(kind, tokens[at..end]))
+
+      // The amount "$5 (first year)" has a date inside it.
+      for inside in at..end {
+        if kind == :amount and counts_time(tokens, inside) {
+          found.push(Mention(:date, tokens[inside..inside + 1]))
+        }
+      }
+
       at = end
     } else {
       at += 1
@@ -71,7 +116,9 @@ pub fn find(tokens: [Token]) -> List<Mention> {
 // Reads "Section 4.2(a)", "Exhibit B", or the number that a clause begins with.
 fn reference_at(tokens: [Token], at: Int) -> (Kind, Int)? {
   next = try tokens.get(at + 1)
-  if at == 0 and tokens[0].sort == :number and part_at(tokens, 1) is none {
+  if at == 0
+      and tokens[0].sort == :number
+      and (part_at(tokens, 1) is none or counts_time(tokens, 1)) {
     if tokens[0].text.has('.') or next.text == "." { return (:reference, 1) }
   }
 
@@ -114,7 +161,7 @@ fn part_at(tokens: [Token], at: Int) -> Part? {
   text = tokens[at].text
   if is_number(tokens[at]) { return :number }
   if money_words.has(text) { return :money }
-  if time_words.has(text) { return :time }
+  if time_units.has(text) or time_words.has(text) or counts_time(tokens, at) { return :time }
   if is_month(tokens, at) { return :month }
   if qualifiers.has(text) { return :qualifier }
   if text is "(" | ")" | "-" | "per" { :glue } else { none }
@@ -122,7 +169,14 @@ fn part_at(tokens: [Token], at: Int) -> Part? {
 
 fn is_year(text: Str) -> Bool { text.to_int() is some(1900..=2199) }
 
+fn is_ordinal_in_digits(text: Str) -> Bool {
+  text[0].is_digit() and ["st", "nd", "rd", "th"].any(end => text.ends_with(end))
+}
+
 fn is_date_in_digits(text: Str) -> Bool {
-  is_ordinal = text[0].is_digit() and ["st", "nd", "rd", "th"].any(end => text.ends_with(end))
-  is_ordinal or is_year(text) or text.count("/") == 2 or text.count("-") == 2 or text.has(':')
+  is_ordinal_in_digits(text)
+    or is_year(text)
+    or text.count("/") == 2
+    or text.count("-") == 2
+    or text.has(':')
 }

@@ -18,3 +18,8 @@ expect found_in("Tier 1 may end by 5 May or the 20th.")
   == ["amount: 1", "date: 5 May", "date: 20th"]
 
 expect found_in("A third party may run its business under this Section.") == []
+
+expect found_in("4.2 Sixth Year. Pay by the twenty-sixth business day, by first class mail.")
+  == ["reference: 4.2", "date: Sixth Year", "date: twenty-sixth business day"]
+
+expect found_in("It ranks sixth and days go by.") == ["date: days"]
