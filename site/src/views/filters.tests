@@ -78,3 +78,20 @@ test "a box can be ticked and unticked, and an equal count is still announced" {
   tab.click(choice("Ann"))
   expect heard(tab).starts_with("5 shown")
 }
+
+test "narrowing to a clause finds the changes in its table and after its capitals" {
+  tab = test_tabs.open_tab("/")
+  helpers.open_pasted(tab, """
+    <p>2. Service<p>2.7 Levels. Seller shall meet these levels.
+    <table><tr><th>SLA<th>Target<tr><td>On time<td><del>99.5</del><ins>97.5</ins>
+    <tr><td>Reply<td>2.5 hours</table>
+    <p>Credits are the <ins>sole </ins>remedy.
+    <p>3. Warranty<p>3.3 Disclaimer.<p>THE GOODS ARE SOLD AS IS.
+    <p>Buyer <del>may</del><ins>shall</ins> inspect them.
+    """)
+  expect tab.texts(css("h3")) == ["2.7 Levels", "2.7 Levels", "3.3 Disclaimer"]
+  expect tab.texts(css("#clause option"))
+    == ["Every clause", "2 Service (2)", "2.7 Levels (2)", "3 Warranty (1)", "3.3 Disclaimer (1)"]
+  tab.type(css("#clause"), "3 Warranty (1)")
+  expect heard(tab).starts_with("1 shown and 2 hidden")
+}
