@@ -17,9 +17,9 @@ pub fn Block.is_on(self, side: Side) -> Bool { not text_of(@paragraph.pieces, si
 
 // Its label as an item in a list, such as "(a)", or "".
 pub fn Block.item(self, side: Side) -> Text {
+  if @role != :body { return "" }
   text = "{@paragraph.label} {text_of(@paragraph.pieces, side)}".replace("\u{a0}", " ")
   first = text.trim_start().cut_in(ascii_set(" \t\r\n")).0
-  if @role is :head | :contents { return "" }
   if is_item(first) { return first }
 
   // A typed "A." could be an initial, but one that Word supplies for an inner level can't.
@@ -146,8 +146,8 @@ fn Progress.begin(edit self, label: Label) {
   @article = label.article() else 0
 }
 
-// Lower case shows that "Section 4 applies" and "30 Main Street" start nothing, but capitals hide
-// it.
+// Whether a paragraph's number is a clause's. Lower case shows that those of "Section 4 applies"
+// and "30 Main Street" aren't, but in capitals that takes other signs.
 fn Progress.admits(self, paragraph: Paragraph, later: [Label?]) -> Bool {
   text = wording(paragraph)
   if paragraph.is_heading or not paragraph.label.is_empty() or text != text.upper_ascii() {
@@ -156,6 +156,10 @@ fn Progress.admits(self, paragraph: Paragraph, later: [Label?]) -> Bool {
 
   words = text.words().list()
   if words[0].to_int() is some(number) {
+    if text.ends_with(".") and text.cut_text(". ").0.words().any(word => verbs.has(word)) {
+      return false
+    }
+
     if number - @article is 0 | 1 or (not @is_numbered and number < 10) { return true }
     for found in later {
       next = found else continue
@@ -167,17 +171,16 @@ fn Progress.admits(self, paragraph: Paragraph, later: [Label?]) -> Bool {
   }
 
   // This is the shape of "SECTION 2 DOES NOT APPLY.", and not of "SECTION 2. MAY PRICES."
-  [keyword, name, verb, ..] = words else return true
+  [keyword, name, next_word, ..] = words else return true
   not (text.ends_with(".")
     and is_capitalized(keyword)
     and not (name.ends_with(".") or name.ends_with(":"))
-    and sentence_words.has(verb.trim_suffix(".")))
+    and (verbs.has(next_word.trim_suffix(".")) or next_word is "OF" | "ABOVE" | "BELOW" | "HEREOF"))
 }
 
-// A caption doesn't begin with one of these.
-const sentence_words = word_set("""
+// These tell a sentence from a caption.
+const verbs = word_set("""
   IS ARE HAS HAVE DOES DO SHALL WILL MAY MUST CAN APPLIES APPLY SURVIVES GOVERNS STATES SETS
-  OF ABOVE BELOW HEREOF
   """)
 
 fn Label.article(self) -> Int? {

@@ -198,6 +198,7 @@ table Shout | text: Str {
   caption   | `{++FINAL ++}NOTICE`
   address   | `30 {~~MAIN~>MILL~~} STREET`
   period    | `90 DAYS IS THE {++ONLY ++}WARRANTY.`
+  in_step   | `4 WEEKS IS THE {++ONLY ++}WARRANTY.`
   reference | `SECTION 2 DOES {--NOT --}APPLY.`
   exhibit   | `EXHIBIT A IS {--NOT --}BINDING.`
   schedule  | `SCHEDULE DELAYS ARE {--NOT --}COVERED.`
