@@ -64,3 +64,14 @@ test "saved flags still mark the same sentences in wrapped text" {
   expect contract_in("{line}\nii. smile, {line}\n30 DAYS\n{line}\n(a) go").checksum()
     == "2347655418"
 }
+
+test "saved flags still mark the same sentences around articles, attachments and lists" {
+  line = "The buyer shall pay each \{~~bill~>invoice~~} in full and"
+  headings: List<Text> = ["II. PAYMENT", "ARTICLE TWO", "ARTICLE XL", "ATTACHMENT 1", "Addendum A"]
+  contract = contract_in(
+    headings.map(it => "{line}\n{it}\nPRICES\n").join("")
+      + "5.01 Conduct. (a) See Attachment A. Bo shall not:\n1. sell \{~~it~>them~~}."
+  )
+  expect contract.checksum() == "1876530868"
+  expect contract.changes.map(it => it.sentence) == [0, 3, 5, 7, 9, 13]
+}
