@@ -266,3 +266,34 @@ test "a list after a finished sentence isn't put under an earlier item" {
   ]
   expect heard(lines)[0].ends_with(" | {label} Pay.")
 }
+
+// The same paragraphs as marked text, or typed in Word or HTML.
+fn typed(lines: [Text], format: Format?) -> Contract {
+  if format is some(it) { it.contract(it.lines(lines)) } else { contract_in(lines.join("\n")) }
+}
+
+test "an (a) on its clause's own line begins a list" (format: Format?) {
+  lines: List<Text> = [
+    `Section 5.01 Conduct. (a) Seller shall not:`,
+    `(i) sell {~~bolts~>nuts~~}; or`,
+    `(ii) borrow money.`,
+    `(b) Buyer may {~~inspect~>audit~~} the books.`,
+    `(c) Seller shall:`,
+    `(i) keep {~~books~>records~~}.`,
+  ]
+  contract = typed(lines, format)
+  expect places_in(contract) == ["5.01(a)(i) Conduct", "5.01(b) Conduct", "5.01(c)(i) Conduct"]
+  expect readings(contract) == [
+    "(a) Seller shall not: (i) sell nuts; or",
+    "(b) Buyer may audit the books.",
+    "(c) Seller shall: (i) keep records.",
+  ]
+}
+
+test "a paragraph that goes on to (b) is running text" {
+  expect heard([
+    `5.02 Access. (a) Seller gives {~~full~>some~~} access.`,
+    `(b) Buyer pays.`,
+    `5.03 Cost. (a) Seller packs. (b) Buyer {~~ships~>collects~~}.`,
+  ]) == ["5.02(a) Access | (a) Seller gives some access.", "5.03 Cost | (b) Buyer collects."]
+}
