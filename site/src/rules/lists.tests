@@ -61,7 +61,7 @@ type Writing = typed(Format) | unnumbered | automatic | tags
 
 const labels: List<Text> = [
   "a b c d e f g h i j k l m n o p q",
-  "i ii iii iv v vi vii viii ix x xi xii xiii xiv xv xvi",
+  "i ii iii iv v vi vii viii ix x xi xii xiii xiv xv xvi xvii",
   "A B C D E F G H I J K L M N O P",
 ]
 
@@ -75,7 +75,7 @@ fn interruption_in(format: Format, interruption: Interruption) -> Text {
 }
 
 // The depth of each item, starting with one at the top.
-fn depths_of(steps: Steps) -> List<Int> {
+fn depths_of(steps: Steps, deepest: Int = labels.size - 1) -> List<Int> {
   var depths: List<Int> = [0]
   for at, (move, _) in steps {
     change = match move {
@@ -84,7 +84,7 @@ fn depths_of(steps: Steps) -> List<Int> {
       :outward => -1
     }
 
-    depths.push((depths[at] + change).clamp(0, labels.size - 1))
+    depths.push((depths[at] + change).clamp(0, deepest))
   }
 
   depths
@@ -296,4 +296,71 @@ test "a paragraph that goes on to (b) is running text" {
     `(b) Buyer pays.`,
     `5.03 Cost. (a) Seller packs. (b) Buyer {~~ships~>collects~~}.`,
   ]) == ["5.02(a) Access | (a) Seller gives some access.", "5.03 Cost | (b) Buyer collects."]
+}
+
+// Word supplies the number of a head that has none.
+table Head  | text: Str                       | title: Str {
+  number    | "3.1"                           | ""
+  caption   | "3.1 Limits."                   | "Limits"
+  keyword   | "Section 3.1. Limits and Bans." | "Limits and Bans"
+  unstopped | "3.1 Limits"                    | "Limits"
+  lower     | "3.1 Limits on sales."          | ""
+  long      | "3.1 Right to Sell, Lend or Give the Goods in Any Other Way." | ""
+  automatic | "Limits."                       | "Limits"
+  bare      | ""                              | ""
+}
+
+// An item of a drawn list, as it's written, cited and read.
+data Drawn { marked: Text, path: Text, whole: Text }
+
+fn drawn_items(steps: Steps, levels: [Text]) -> List<Drawn> {
+  depths = depths_of(steps, deepest: levels.size - 1)
+  var items = List<Drawn>(), counts = List<Int>(), above = List<Text>()
+  for at, depth in depths {
+    if depth == counts.size { counts.push(0) } else { counts[depth] += 1 }
+    counts.truncate(depth + 1)
+    path = List.filled_by(depth + 1, level => "({levels[level].words().list()[counts[level]]})")
+    ending = if (depths.get(at + 1) else 0) > depth { ", except:" } else { ";" }
+    above.truncate(depth)
+    above.push("{path[depth]} sell lot {at}{ending}")
+    marked = "{path[depth]} sell \{~~no~>lot~~} {at}{ending}"
+    items.push(Drawn { marked, path: path.join(""), whole: above.join(" ") })
+  }
+
+  items
+}
+
+const digit_labels = "1 2 3 4 5 6 7 8 9 10 11 12 13 14 15 16 17"
+
+fn levels_from(is_in_digits: Bool) -> List<Text> {
+  if is_in_digits { [digit_labels, labels[1], labels[2]] } else { labels }
+}
+
+test "a list is cited and read the same when it begins on its clause's line" (
+  steps: Steps,
+  head: Head,
+  is_in_digits: Bool,
+) {
+  // With no period before it, a "(1)" may be part of the caption, as in "One (1) Year".
+  items = drawn_items(steps, levels_from(is_in_digits and head != :unstopped))
+  first = "{head.text} {items[0].marked}"
+  body = (if head is :automatic | :bare { numbered(0, first) } else { Format.docx.line(first) })
+    + Format.docx.lines(items[1..].map(it => it.marked))
+  contract = Format.docx.contract(body, numbering: numbering)
+  expect places_in(contract) == items.map(it => Text("3.1{it.path} {head.title}".trim()))
+  expect readings(contract)[0].ends_with(items[0].whole)
+  expect readings(contract)[1..] == items[1..].map(it => it.whole)
+}
+
+test "an item that takes up the labels of running text isn't put under the item above it" (
+  steps: Steps,
+  is_in_digits: Bool,
+) {
+  levels = levels_from(is_in_digits)
+  names = levels[0].words().list()
+  inner = drawn_items(steps, levels[1..]).map(it => it.marked)
+  lines = ["3.1 Cost. ({names[0]}) Ann packs. ({names[1]}) Bo shall not:"]
+    + inner
+    + ["({names[2]}) Cy \{~~goes~>pays~~}."]
+  expect heard(lines).last() == some("3.1({names[2]}) Cost | ({names[2]}) Cy pays.")
 }
