@@ -84,8 +84,8 @@ fn add_sentences(edit all: List<Sentence>, edit open_lists: Lists, clause: Claus
     runs_on = is_item or (all.last() is some(previous) and opens_list(previous.pieces))
     if not runs_on { defines = [] }
     parts = sentences.split(block.paragraph.pieces)
-    position = open_lists.add(block, parts)
-    for pieces in parts {
+    positions = open_lists.add(block, parts)
+    for at, pieces in parts {
       formal = definitions_in(pieces).filter(it => it.is_formal)
       if not formal.is_empty() { defines = formal.map(it => it.term) }
       is_first = all.last()?.clause != some(clause.id)
@@ -95,8 +95,8 @@ fn add_sentences(edit all: List<Sentence>, edit open_lists: Lists, clause: Claus
         id: all.size,
         clause: clause.id,
         pieces,
-        item: position.path,
-        lead_in: position.lead_in,
+        item: positions[at].path,
+        lead_in: positions[at].lead_in,
         defines,
         is_caption,
       })

@@ -20,13 +20,26 @@ pub type Lists { before: Trail = Trail {}, after: Trail = Trail {} }
 
 pub fn Lists.new() -> Lists { Lists {} }
 
-// Takes the contract's next block, along with the sentences that it's cut into.
-pub fn Lists.add(edit self, block: Block, sentences: [List<Piece>]) -> Position {
-  (old_path, before) = @before.add(block, sentences, :before)
-  (new_path, after) = @after.add(block, sentences, :after)
-  is_deleted = block.is_on(:before) and not block.is_on(:after)
-  Position { path: if is_deleted { old_path } else { new_path }, lead_in: LeadIn { before, after } }
+// Takes the contract's next block, along with the sentences that it's cut into, and places each.
+pub fn Lists.add(edit self, block: Block, sentences: [List<Piece>]) -> List<Position> {
+  before = @before.add(block, sentences, :before)
+  after = @after.add(block, sentences, :after)
+  lead_in = LeadIn { before: before.lead_in, after: after.lead_in }
+  is_block_deleted = is_deleted(block.paragraph.pieces)
+  List.filled_by(sentences.size, at => {
+    // A head can lose its item and keep its caption.
+    is_gone = is_block_deleted or (block.role == :head and is_deleted(sentences[at]))
+    cited = if is_gone { before } else { after }
+    Position { path: if at < cited.start { "" } else { cited.path }, lead_in }
+  })
 }
+
+fn is_deleted(pieces: [Piece]) -> Bool {
+  text_of(pieces, :after).is_blank() and not text_of(pieces, :before).is_blank()
+}
+
+// Where a block is on one side. The sentences before `start` are a head's, and not its item's.
+data Standing { path: Text = "", lead_in: Text = "", start: Int = 0 }
 
 type Trail {
   stack: Stack = Stack {},
@@ -36,9 +49,8 @@ type Trail {
   outside: Stack? = none,
 }
 
-// Returns the block's path and lead-in.
-fn Trail.add(edit self, block: Block, sentences: [List<Piece>], side: Side) -> (Text, Text) {
-  if block.role == :contents { return ("", "") }
+fn Trail.add(edit self, block: Block, sentences: [List<Piece>], side: Side) -> Standing {
+  if block.role == :contents { return Standing {} }
   @follow_tables(block)
   texts = sentences.map(it => Text(text_of(it, side).trim())).filter(it => not it.is_empty())
   (label, nesting) = (block.item(side), block.paragraph.nesting)
@@ -46,24 +58,36 @@ fn Trail.add(edit self, block: Block, sentences: [List<Piece>], side: Side) -> (
   words = texts.last() else {
     // What isn't on this side is left out of its lists, though it's told where it would stand.
     if block.role == :head and @stack.gap == :nothing { @stack.gap = :text }
-    if not is_item { return ("", "") }
+    if not is_item { return Standing {} }
     var trial = copy @stack
     trial.add_item(label, nesting, "")
-    return trial.position()
+    return trial.standing()
   }
 
   if block.role == :head { @stack = Stack {} }
-  if is_item {
+  var standing = Standing {}
+  if block.run_in_label(side) is some(first) {
+    standing = @stack.add_run_in(first, sentences.map(it => text_of(it, side)))
+  } else if is_item {
     // A list that starts afresh in a table is still under whatever the table is under.
     if @outside is some(outside) and @stack.would_start_afresh(label, nesting) { @stack = outside }
     @stack.add_item(label, nesting, words)
-  } else if not @stack.add_to_bare_label(words) {
+    standing = @stack.standing()
+  } else if @stack.add_to_bare_label(words) {
+    standing = @stack.standing()
+  } else {
     may_be_caption = block.role == :head and texts.size == 1
     @add_text(words, may_be_caption)
-    return ("", "")
   }
 
-  @stack.position()
+  @stack.running += running_labels(texts)
+  standing
+}
+
+// The labels in the midst of some text, as in "Seller shall (a) pack and (b) ship".
+fn running_labels(texts: [Text]) -> List<Count> {
+  found = texts.flat_map(text => text.split('(').list()[1..].map(it => it.cut(')').0))
+  found.filter(it => outline.is_item("({it})")).flat_map(it => counts_of(it))
 }
 
 fn Trail.add_text(edit self, words: Str, may_be_caption: Bool) {
@@ -89,7 +113,13 @@ fn Trail.follow_tables(edit self, block: Block) {
 
 // The lists that a later item could go on, outermost first. Text doesn't close them, since it may
 // only be more of an item.
-type Stack { open: List<OpenList> = [], gap: Gap = :nothing, opener: Text = "" }
+type Stack {
+  open: List<OpenList> = [],
+  gap: Gap = :nothing,
+  opener: Text = "",
+  // The labels that have been in running text since the last item began.
+  running: List<Count> = [],
+}
 
 // What has come since the last item.
 type Gap = nothing | introduction | text
@@ -98,17 +128,30 @@ data OpenList {
   is_inner: Bool,
   // The text that introduced it, apart from any item that it's under.
   opener: Text,
+  // The labels that were in running text just above it.
+  running: List<Count>,
   latest: Item,
 }
 
 // `words` is the item's last sentence.
 data Item { label: Text, count: Count, nesting: Nesting?, words: Text }
 
-fn Stack.position(self) -> (Text, Text) {
+fn Stack.standing(self) -> Standing {
   lists = @open[@open.find_last_where(list => not list.is_inner) else 0..]
   parts = lists.flat_map(list => [list.opener, list.latest.words])
   path = lists.map(list => list.latest.label).filter(label => label != outline.bullet).join("")
-  (path, parts[..parts.size - 1].join(" ").words().list().join(" "))
+  Standing { path, lead_in: parts[..parts.size - 1].join(" ").words().list().join(" ") }
+}
+
+// Reads a head as if its item began a paragraph. The head needs no lead-in, being whole already.
+fn Stack.add_run_in(edit self, label: Str, sentences: [Text]) -> Standing {
+  all = sentences.map(it => " {it.replace("\u{a0}", " ").words().list().join(" ")} ")
+  start = all.find_where(it => it.contains(" {label} ")) else return Standing {}
+  (caption, rest) = all[start].cut_text(" {label} ")
+  if not caption.is_blank() { @add_text(caption.trim(), true) }
+  words = all[start + 1..].last_where(it => not it.is_blank()) else "{label} {rest else ""}"
+  @add_item(label, none, words.trim())
+  Standing { path: label, start }
 }
 
 fn Stack.add_text(edit self, words: Str, may_be_caption: Bool) {
@@ -141,6 +184,7 @@ fn Stack.add_item(edit self, label: Str, nesting: Nesting?, words: Str) {
     @start_list(Item { label, count: counts[0], nesting, words })
   }
 
+  @running = []
   @gap = :nothing
   @opener = ""
 }
@@ -179,6 +223,19 @@ fn Stack.list_for(self, counts: [Count], nesting: Nesting?) -> (Int, Count)? {
 }
 
 fn Stack.start_list(edit self, take item: Item) {
+  // A (c) that takes up from "(a) ... (b) ..." in running text is beside them, and so not under the
+  // list that came between.
+  previous = Count { ..item.count, ordinal: item.count.ordinal - 1 }
+  if @opener.is_empty()
+      and not @is_item_introducing()
+      and not @running.has(previous)
+      and @open.find_last_where(list => list.running.has(previous)) is some(at) {
+    @open.truncate(at + 1)
+    @open[at].opener = ""
+    @open[at].latest = item
+    return
+  }
+
   if @open.find_where(list => is_within(list.latest.nesting, item.nesting)) is some(deeper) {
     @open.truncate(deeper)
   }
@@ -190,7 +247,7 @@ fn Stack.start_list(edit self, take item: Item) {
   // A list that stands by itself ends any earlier one in its style.
   alike = @open.find_where(list => list.latest.count.style == item.count.style)
   if not is_inner and alike is some(at) { @open.truncate(at) }
-  @open.push(OpenList { is_inner, opener: @opener, latest: item })
+  @open.push(OpenList { is_inner, opener: @opener, running: @running, latest: item })
 }
 
 fn Stack.is_item_introducing(self) -> Bool {

@@ -364,3 +364,38 @@ test "an item that takes up the labels of running text isn't put under the item 
     + ["({names[2]}) Cy \{~~goes~>pays~~}."]
   expect heard(lines).last() == some("3.1({names[2]}) Cost | ({names[2]}) Cy pays.")
 }
+
+test "a change in the caption isn't cited under the item, and a deleted item keeps its path" {
+  expect heard([`5.1 {~~Acts~>Conduct~~}. (a) Bo {~~packs~>ships~~}. It is {++not ++}free.`]) == [
+    "5.1 Conduct | 5.1 Conduct.",
+    "5.1(a) Conduct | (a) Bo ships.",
+    "5.1(a) Conduct | It is not free.",
+  ]
+  expect heard([`5.1 Conduct. {--(a) Bo packs.--}`], side: :before)
+    == ["5.1(a) Conduct | (a) Bo packs."]
+}
+
+test "a label that's only mentioned doesn't make running text" {
+  (first, mention, second) = each(
+    ("(a)", "under clause (b) too", "(b)"),
+    ("(a)", "save for (b) below", "(b)"),
+    ("(a)", "under Section 2(b) too", "(b)"),
+    ("(1)", "for two (2) days", "(2)"),
+  )
+  lines: List<Text> = ["5.1 Acts.\u{a0}{first}\tBo shall not, {mention}:", `(i) {~~go~>sell~~}.`]
+  expect heard(lines + ["{second} Cy \{~~goes~>pays~~}."]) == [
+    "5.1{first}(i) Acts | {first} Bo shall not, {mention}: (i) sell.",
+    "5.1{second} Acts | {second} Cy pays.",
+  ]
+}
+
+test "a label that's within a caption or after a sentence isn't an item" {
+  head = each("5.1 One (1) Year.", "5.1 Bo shall (a) go.", "5.1 Acts. Bo goes. (a) Cy goes.")
+  contract = contract_in("{head} It is \{++not ++}so.")
+  expect contract.sentences.all(it => it.item.is_empty())
+}
+
+test "a caption with a colon opens the list on its line" {
+  expect heard(["5.1 Excluded Goods: (a) bolts;", `(b) {~~pins~>nuts~~}.`])
+    == ["5.1(b) Excluded Goods | 5.1 Excluded Goods: (b) nuts."]
+}

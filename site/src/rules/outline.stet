@@ -1,6 +1,7 @@
 // Works out a contract's clauses from its numbers and headings.
 import ./figures { is_roman, word_set }
 import ./redline { Paragraph, Side, text_of }
+import ./run_in
 import ./terms { is_capitalized }
 
 // `article` is the id of the top-level clause that this one is under, or else its own.
@@ -15,10 +16,22 @@ pub const bullet = "•"
 
 pub fn Block.is_on(self, side: Side) -> Bool { not text_of(@paragraph.pieces, side).is_blank() }
 
+fn Block.text(self, side: Side) -> Text {
+  "{@paragraph.label} {text_of(@paragraph.pieces, side)}".replace("\u{a0}", " ")
+}
+
+// The label of the item that a head goes on to after its number or caption.
+pub fn Block.run_in_label(self, side: Side) -> Text? {
+  if @role != :head { return none }
+  text = @text(side)
+  label = numbered_label(text) else Label { level: :heading, number: "", rest: text }
+  label.run_in()?.label
+}
+
 // Its label as an item in a list, such as "(a)", or "".
 pub fn Block.item(self, side: Side) -> Text {
   if @role != :body { return "" }
-  text = "{@paragraph.label} {text_of(@paragraph.pieces, side)}".replace("\u{a0}", " ")
+  text = @text(side)
   first = text.trim_start().cut_in(ascii_set(" \t\r\n")).0
   if is_item(first) { return first }
 
@@ -58,8 +71,7 @@ pub fn clauses_of(paragraphs: [Paragraph]) -> List<Clause> {
       number = if is_nested { "{annex}{label.number}" } else { label.number }
       article = if is_nested { article_over(number, clauses) else id } else { id }
       if label.level == :annex { annex = "{label.number}, " }
-      title = if label.level == :heading { label.rest } else { title_of(label.rest) }
-      clauses.push(Clause { id, article, number, title })
+      clauses.push(Clause { id, article, number, title: label.title() })
     } else if not has_outline and role != :contents {
       paragraph_count += 1
       clauses.push(Clause { id, article: id, number: "Paragraph {paragraph_count}", title: "" })
@@ -187,6 +199,15 @@ fn Label.article(self) -> Int? {
   if @level is :article | :section { @number.cut('.').0.to_int() } else { none }
 }
 
+fn Label.run_in(self) -> run_in.RunIn? {
+  if @level == :annex { none } else { run_in.find(@rest) }
+}
+
+fn Label.title(self) -> Text {
+  if @run_in() is some(it) { return title_of(it.caption.trim_suffix(":")) }
+  if @level == :heading { @rest } else { title_of(@rest) }
+}
+
 // A clause goes by its new number, unless it has been deleted.
 fn wording(paragraph: Paragraph) -> Text {
   after = text_of(paragraph.pieces, :after)
@@ -235,7 +256,7 @@ fn is_clause_number(text: Str) -> Bool {
   text.split('.').all(part => part.size <= 3 and part.parse_digits(10) is not none)
 }
 
-fn is_item(word: Str) -> Bool {
+pub fn is_item(word: Str) -> Bool {
   if word == bullet { return true }
   if word.strip_suffix(".") is some(letter) { return letter.size == 1 and letter[0] is 'a'..='z' }
   inside = (word.strip_suffix(")") else return false).trim_prefix("(")
@@ -254,7 +275,7 @@ fn title_of(text: Str) -> Text {
   if is_sentence { "" } else { caption.trim_suffix(".") }
 }
 
-fn is_small_word(word: Str) -> Bool {
+pub fn is_small_word(word: Str) -> Bool {
   word is "a" | "and" | "by" | "for" | "in" | "of" | "on" | "or" | "the" | "to" | "with" | "&"
 }
 

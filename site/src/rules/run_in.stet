@@ -1,0 +1,59 @@
+// Finds an item that's run in with its clause's head, as in "5.01 Conduct. (a) Seller shall not:".
+import ./figures { word_set }
+import ./outline
+import ./phrases
+import ./tokens
+
+// The caption is "" if the label comes straight after the clause's number.
+pub data RunIn { caption: Text, label: Text }
+
+// `text` is what follows the clause's number.
+pub fn find(text: Str) -> RunIn? {
+  words = text.words().list()
+  at = try words.find_where(word => label_after(word) is not none)
+  run_in = RunIn { caption: words[..at].join(" "), label: words[at] }
+  is_running_text = goes_on_to(try label_after(run_in.label), words[at..])
+  if run_in.follows_caption() and not is_running_text { run_in } else { none }
+}
+
+// Returns "(b)" for "(a)", and none for a word that isn't a list's first label.
+fn label_after(word: Str) -> Text? {
+  if not outline.is_item(word) { return none }
+  first = word.trim_prefix("(").trim_end_chars(ascii_set(".)"))
+  word.replace(first, try second_of(first))
+}
+
+table second_of(first: Str) -> Str? {
+  "a"  => "b"
+  "A"  => "B"
+  "i"  => "ii"
+  "I"  => "II"
+  "1"  => "2"
+  else => none
+}
+
+fn RunIn.follows_caption(self) -> Bool {
+  if @caption.is_empty() { return true }
+  is_titled = @caption.words().all(word => word[0] is not 'a'..='z' or outline.is_small_word(word))
+  if @caption.ends_with(".") and not is_titled {
+    return outline.is_short(@caption)
+      and not @caption.contains(". ")
+      and not phrases.is_binding(tokens.split(@caption))
+  }
+
+  // The labels of "One (1) Year" and "OPTION (A)" are part of their captions.
+  is_titled and (@caption.ends_with(".") or @caption.ends_with(":") or @label is "(a)" | "(i)")
+}
+
+// A label after one of these is only mentioned, as in "subject to clause (b)" and "two (2) days".
+const mentioning = word_set("""
+  clause clauses subclause section sections subsection paragraph paragraphs subparagraph item two
+  """)
+
+fn goes_on_to(label: Str, words: [Str]) -> Bool {
+  any at in 1..words.size {
+    words[at] == label
+      and not mentioning.has(words[at - 1].lower_ascii())
+      and not (words.get(at + 1) else "").starts_with("below")
+  }
+}
