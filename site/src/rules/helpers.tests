@@ -96,3 +96,8 @@ pub fn Format.contract(self, body: Str, numbering: Str = "") -> Contract {
   parts["word/numbering.xml"] = numbering
   Contract(word.read(parts) catch _ { panic("a test's XML is well formed") })
 }
+
+// The same paragraphs as marked text, or typed in Word or HTML.
+pub fn typed(lines: [Text], format: Format?) -> Contract {
+  if format is some(it) { it.contract(it.lines(lines)) } else { contract_in(lines.join("\n")) }
+}

@@ -1,5 +1,5 @@
 import ./contract { Contract }
-import ./helpers { Format, contract_in, places_in, word_line }
+import ./helpers { Format, contract_in, places_in, typed, word_line }
 import ./redline { Side }
 
 fn readings(contract: Contract, side: Side = :after) -> List<Text> {
@@ -265,11 +265,6 @@ test "a list after a finished sentence isn't put under an earlier item" {
     "{label} \{~~Go~>Pay~~}.",
   ]
   expect heard(lines)[0].ends_with(" | {label} Pay.")
-}
-
-// The same paragraphs as marked text, or typed in Word or HTML.
-fn typed(lines: [Text], format: Format?) -> Contract {
-  if format is some(it) { it.contract(it.lines(lines)) } else { contract_in(lines.join("\n")) }
 }
 
 test "an (a) on its clause's own line begins a list" (format: Format?) {

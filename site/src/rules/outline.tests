@@ -1,5 +1,7 @@
 import ../readers/marked_text
-import ./helpers { Format, contract_in, places_in, styled_line }
+import ./contract { Contract }
+import ./helpers { Format, contract_in, places_in, styled_line, typed }
+import ./narrowing { Filter }
 
 fn clauses_in(marked: Str) -> List<Clause> { clauses_of(marked_text.read(marked).paragraphs) }
 fn names_in(marked: Str) -> List<Text> { clauses_in(marked).map(it => it.name()) }
@@ -281,4 +283,50 @@ test "a table under an exhibit's subheading is still in the exhibit" {
   body =
     format.line("Exhibit A") + format.heading("Prices") + grid_of(format, [["1. Bolts", "9.5"]])
   expect names_of(format, body) == ["Exhibit A", "Prices"]
+}
+
+// Each clause that has changes, with how many, as the page offers them.
+fn offered(contract: Contract) -> List<Text> {
+  contract.clauses.filter_map(clause => {
+    count = Filter { clause: clause.id }.count_in(contract.changes)
+    if count > 0 { "{clause.name()} ({count})" } else { none }
+  })
+}
+
+test "a Roman numeral before a caption in capitals is an article's number" (format: Format?) {
+  lines: List<Text> = [
+    `SERVICES AGREEMENT`,
+    `I. SERVICES`,
+    `1.1 Scope. Seller shall {~~pack~>ship~~}.`,
+    `II. PAYMENT`,
+    `Buyer pays {~~$5~>$6~~}.`,
+    `2.1 Late. It is {~~5%~>6%~~}.`,
+  ]
+  contract = typed(lines, format)
+  expect places_in(contract) == ["1.1 Scope", "II PAYMENT", "2.1 Late"]
+  expect offered(contract) == ["I SERVICES (1)", "1.1 Scope (1)", "II PAYMENT (2)", "2.1 Late (1)"]
+}
+
+test "articles in words and attachments start clauses, and take the title below" (format: Format?) {
+  lines: List<Text> = [
+    `ARTICLE I`,
+    `SUPPLY`,
+    `1.1 Goods. They are {~~bolts~>nuts~~}.`,
+    `ARTICLE TWO`,
+    `PAYMENT`,
+    `Buyer pays {~~$5~>$6~~}.`,
+    `ATTACHMENT 1`,
+    `PRICES`,
+    `Bolts cost {~~$1~>$2~~}.`,
+    `ADDENDUM A`,
+    `1.1 Term. It is {~~two~>three~~} years.`,
+  ]
+  expect offered(typed(lines, format)) == [
+    "I SUPPLY (1)",
+    "1.1 Goods (1)",
+    "TWO PAYMENT (1)",
+    "ATTACHMENT 1 PRICES (1)",
+    "ADDENDUM A (1)",
+    "ADDENDUM A, 1.1 Term (1)",
+  ]
 }
