@@ -330,3 +330,56 @@ test "articles in words and attachments start clauses, and take the title below"
     "ADDENDUM A, 1.1 Term (1)",
   ]
 }
+
+type Counting = numeral | article_numeral | article_word | article_digits
+type Annex = exhibit | schedule | attachment | addendum
+type Titling = beside | below
+
+// Plain text joins a long line that breaks off to the next.
+table Ending | text: Str {
+  sentence   | `It is {--not --}due.`
+  unfinished | `It is {--not --}signed for the Buyer by its proper agent`
+  initial    | "It is \{--not --}signed.\nX. LEE"
+}
+
+type Parts = List<(Titling, Ending)> where 2 <= it.size <= 8
+
+const numerals = "I II III IV V VI VII VIII IX X XI XII XIII XIV XV XVI XVII XVIII XIX XX"
+const number_names = """
+  ONE TWO THREE FOUR FIVE SIX SEVEN EIGHT NINE TEN ELEVEN TWELVE THIRTEEN FOURTEEN FIFTEEN SIXTEEN
+  SEVENTEEN EIGHTEEN NINETEEN TWENTY
+  """
+
+test "every change is in the article or the attachment that it's under" (
+  format: Format?,
+  counting: Counting,
+  starts_late: Bool,
+  articles: Parts,
+  annex: Annex,
+  annexes: Parts,
+) {
+  var heads = List<(Text, Text)>()
+  for at in 0..articles.size {
+    ordinal = if starts_late { at + 12 } else { at }
+    (numeral, name) = (numerals.words().list()[ordinal], number_names.words().list()[ordinal])
+    heads.push(match counting {
+      :numeral => ("{numeral}.", "{numeral}")
+      :article_numeral => ("ARTICLE {numeral}", "{numeral}")
+      :article_word => ("Article {name}", "{name}")
+      :article_digits => ("ARTICLE {ordinal + 1}", "{ordinal + 1}")
+    })
+  }
+
+  for at in 0..annexes.size {
+    name = "{annex.name.upper_ascii()} {at + 1}"
+    heads.push((name, name))
+  }
+
+  var lines: List<Text> = ["SUPPLY AGREEMENT"]
+  for at, (titling, ending) in articles + annexes {
+    gap = if titling == :beside { " " } else { "\n" }
+    lines += "{heads[at].0}{gap}OTHER TERMS\n{ending.text}".lines().map(it => Text(it))
+  }
+
+  expect places_in(typed(lines, format)) == heads.map(it => "{it.1} OTHER TERMS")
+}
