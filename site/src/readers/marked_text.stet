@@ -1,7 +1,7 @@
 // Reads plain text whose changes are in CriticMarkup: {++added++}, {--removed--} and
 // {~~old~>new~~}. A comment such as {>>@Ann Lee<<} names the author of the changes just before it.
 import ../rules/outline
-import ../rules/redline { Edit, Paragraph, Piece, Redline, unknown_author }
+import ../rules/redline { Edit, Paragraph, Piece, Redline, Side, text_of, unknown_author }
 
 // A mark that isn't closed, or that has another inside it. To guess at one could hide a change.
 pub data BrokenMark { line: Int, opener: Text }
@@ -28,30 +28,52 @@ pub fn read(source: Str) -> Redline {
         (removed, added) = inside.cut_text("~>")
         pieces.push(:edited(Edit { removed, added: added else "" }))
       }
-      :comment => if not sign(edit pieces, inside) or inside.has(':') { comments += 1 }
+      :comment => if not sign(edit pieces, inside.replace(wrap, " ")) or inside.has(':') {
+        comments += 1
+      }
     }
 
     at = start + mark.opener.size + inside.size + mark.closer.size
   }
 
   pieces.push(:kept(text[at..]))
-  Redline { paragraphs: split_lines(pieces), comments }
+  Redline { paragraphs: split_lines(pieces).map(it => joined(it)), comments }
 }
 
+const wrap = "\r"
+
 // Text from an e-mail has line breaks in the middle of its sentences. Each of those becomes a
-// space, so everything stays at the same offset.
+// `wrap`, and later a space, so everything stays at the same offset.
 fn unwrapped(text: Str) -> Text {
   lines = text.split('\n').list()
-  var joined = ""
+  var marked = ""
   for at, line in lines {
     if at > 0 {
-      joined.push(if runs_on(lines[at - 1].trim(), line.trim()) { ' ' } else { '\n' })
+      marked.add(if runs_on(lines[at - 1].trim(), line.trim()) { wrap } else { "\n" })
     }
 
-    joined.add(line)
+    marked.add(line)
   }
 
-  joined
+  marked
+}
+
+fn joined(paragraph: Paragraph) -> Paragraph {
+  var last_line = ""
+  for side in Side.all {
+    if text_of(paragraph.pieces, side).trim().cut_last('\r').1 is some(line) { last_line = line }
+  }
+
+  pieces = paragraph.pieces.map(piece => match piece {
+    :kept(text) => Piece.kept(text.replace(wrap, " "))
+    :edited(it) => Piece.edited(Edit {
+      ..it,
+      removed: it.removed.replace(wrap, " "),
+      added: it.added.replace(wrap, " "),
+    })
+  })
+
+  Paragraph { pieces, last_line }
 }
 
 const shortest_wrapped_line = 40

@@ -89,7 +89,7 @@ fn add_sentences(edit all: List<Sentence>, edit open_lists: Lists, clause: Claus
       formal = definitions_in(pieces).filter(it => it.is_formal)
       if not formal.is_empty() { defines = formal.map(it => it.term) }
       is_first = all.last()?.clause != some(clause.id)
-      is_caption = block.role == :contents
+      is_caption = block.role is :contents | :title
         or (is_first and formal.is_empty() and ends_in_title(pieces, clause))
       all.push(Sentence {
         id: all.size,

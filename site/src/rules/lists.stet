@@ -2,7 +2,7 @@
 import ./figures { is_roman }
 import ./outline { Block }
 import ./phrases
-import ./redline { Nesting, Piece, Side, text_of }
+import ./redline { Nesting, Piece, Side, is_deleted, text_of }
 import ./tokens
 
 // The words that open each list above an item, outermost first.
@@ -34,10 +34,6 @@ pub fn Lists.add(edit self, block: Block, sentences: [List<Piece>]) -> List<Posi
   })
 }
 
-fn is_deleted(pieces: [Piece]) -> Bool {
-  text_of(pieces, :after).is_blank() and not text_of(pieces, :before).is_blank()
-}
-
 // Where a block is on one side. The sentences before `start` are a head's, and not its item's.
 data Standing { path: Text = "", lead_in: Text = "", start: Int = 0 }
 
@@ -52,6 +48,9 @@ type Trail {
 fn Trail.add(edit self, block: Block, sentences: [List<Piece>], side: Side) -> Standing {
   if block.role == :contents { return Standing {} }
   @follow_tables(block)
+
+  // A head with no words of its own stands for the last line of the paragraph above.
+  if block.role == :head and sentences.is_empty() { @stack = Stack {} }
   texts = sentences.map(it => Text(text_of(it, side).trim())).filter(it => not it.is_empty())
   (label, nesting) = (block.item(side), block.paragraph.nesting)
   is_item = block.role != :head and (not label.is_empty() or nesting is not none)

@@ -1,6 +1,6 @@
 // Works out a contract's clauses from its numbers and headings.
 import ./figures { is_roman, word_set }
-import ./redline { Paragraph, Side, text_of }
+import ./redline { Paragraph, Side, is_deleted, text_of }
 import ./run_in
 import ./terms { is_capitalized }
 
@@ -9,8 +9,8 @@ pub data Clause { key id: Int, article: Int, number: Text, title: Text, blocks: 
 
 pub data Block { paragraph: Paragraph, role: Role }
 
-// A head starts its clause.
-pub type Role = head | body | contents
+// A head starts its clause, and may leave its title to the next paragraph.
+pub type Role = head | title | body | contents
 
 pub const bullet = "•"
 
@@ -24,7 +24,7 @@ fn Block.text(self, side: Side) -> Text {
 pub fn Block.run_in_label(self, side: Side) -> Text? {
   if @role != :head { return none }
   text = @text(side)
-  label = numbered_label(text) else Label { level: :heading, number: "", rest: text }
+  label = label_of(text) else Label { level: :heading, number: "", rest: text }
   label.run_in()?.label
 }
 
@@ -52,21 +52,34 @@ pub fn Clause.name(self, item: Str = "") -> Text { "{@number}{item} {@title}".tr
 type Level = annex | heading | article | section | item
 
 // A figure has no caption or sentence after its number, as with "97.5" and "2.5 hours".
-data Label { level: Level, number: Text, rest: Text, is_figure: Bool = false }
+data Label {
+  level: Level,
+  number: Text,
+  rest: Text,
+  is_figure: Bool = false,
+  // It's a Roman numeral with no "Article" before it.
+  is_numeral: Bool = false,
+  title_below: Text? = none,
+}
+
+// The part that a paragraph plays, with its label if it's a head.
+type Part = head(Label) | other(Role)
 
 const longest_title = 8
 const preamble = "Preamble"
 
 pub fn clauses_of(paragraphs: [Paragraph]) -> List<Clause> {
-  filled = paragraphs.filter(it => it.has_changes() or not wording(it).is_empty())
-  starts = starts_of(filled)
-  has_outline = starts.any(start => start is not none)
+  filled = paragraphs
+    .filter(it => it.has_changes() or not wording(it).is_empty())
+    .flat_map(it => with_joined_head(it))
+  parts = parts_of(filled)
+  has_outline = parts.any(part => part is :head(_))
   var clauses = List<Clause>(), annex = "", paragraph_count = 0
   for at, paragraph in filled {
     id = clauses.size
-    var role: Role = if paragraph.is_contents { :contents } else { :body }
-    if starts[at] is some(label) {
-      role = :head
+    role: Role = if parts[at] is :other(it) { it } else { :head }
+    if role != :head and paragraph.pieces.is_empty() { continue }
+    if parts[at] is :head(label) {
       is_nested = label.level == :section or (label.level == :article and not annex.is_empty())
       number = if is_nested { "{annex}{label.number}" } else { label.number }
       article = if is_nested { article_over(number, clauses) else id } else { id }
@@ -85,6 +98,15 @@ pub fn clauses_of(paragraphs: [Paragraph]) -> List<Clause> {
   clauses
 }
 
+// Plain text can have joined "ATTACHMENT 1" to a long line above it. Saved flags keep the words
+// there, so a paragraph with no words is added to carry the label.
+fn with_joined_head(paragraph: Paragraph) -> List<Paragraph> {
+  line = paragraph.last_line.replace("\u{a0}", " ").trim()
+  label = worded_label(line) else return [paragraph]
+  ends_sentence = not label.is_numeral and line[line.size - 1] is '.' | ',' | ';' | ':'
+  if ends_sentence { [paragraph] } else { [paragraph, Paragraph { label: line }] }
+}
+
 // 9.2 belongs under 9, or failing that under the latest article that isn't numbered in digits.
 fn article_over(number: Str, earlier: [Clause]) -> Int? {
   if earlier.last_where(it => it.number == number.cut('.').0) is some(it) { return it.article }
@@ -92,28 +114,59 @@ fn article_over(number: Str, earlier: [Clause]) -> Int? {
   if is_clause_number(latest.number) or latest.number == preamble { none } else { latest.id }
 }
 
-// For each paragraph, the label of the clause that it starts.
-fn starts_of(paragraphs: [Paragraph]) -> List<Label?> {
+fn parts_of(paragraphs: [Paragraph]) -> List<Part> {
   numbers = paragraphs.map(it => if it.is_contents { none } else { number_of(it) })
 
   // A heading at the very top is the contract's title, which belongs to its preamble.
   top = paragraphs.find_where(it => not it.is_contents)
-  var starts = List<Label?>(), progress = Progress {}
+  var parts = List<Part>(), progress = Progress {}
   for at, paragraph in paragraphs {
     progress.enter(paragraph.tables, numbers[at])
     start: Label? = match numbers[at] {
       _ if paragraph.is_contents or progress.held_table is not none => none
       some(label) if label.level == :item => none
-      some(label) if progress.admits(paragraph, numbers[at + 1..]) => label
+      some(label) if top == at and label.number.upper_ascii() == "ADDENDUM TO" => none
+      some(label) if progress.admits(label, paragraphs[at..], numbers[at + 1..]) => label
       else => if top == at { none } else { heading_of(paragraph, progress.is_numbered) }
     }
 
-    if start is some(label) { progress.begin(label) }
-    starts.push(start)
+    if start is some(label) {
+      progress.begin(label)
+      parts.push(:head(label))
+    } else {
+      parts.push(:other(if paragraph.is_contents { :contents } else { :body }))
+    }
   }
 
-  starts
+  for at in 0..parts.size { take_title(edit parts[at..], paragraphs[at..]) }
+  parts
 }
+
+// If the first paragraph is an article's number or an exhibit's name alone, finds its title.
+fn take_title(edit parts: [Part], paragraphs: [Paragraph]) {
+  :head(label) = copy parts[0] else return
+  if label.level is not :article | :annex or not label.rest.is_empty() { return }
+  for at in 1..parts.size {
+    if parts[at] != :other(:body) or not is_title_of(paragraphs[0], paragraphs[at]) { return }
+    parts[0] = :head(Label { ..label, title_below: wording(paragraphs[at]) })
+    parts[at] = :other(:title)
+
+    // A title that was struck out may have been replaced.
+    if is_deleted(paragraphs[0].pieces) or not is_deleted(paragraphs[at].pieces) { return }
+  }
+}
+
+fn is_title_of(head: Paragraph, line: Paragraph) -> Bool {
+  text = wording(line)
+  is_listed = line.nesting is not none or number_of(line)?.level == some(:item)
+  is_in_capitals(text)
+    and is_short(text)
+    and not text.ends_with(".")
+    and not is_listed
+    and line.tables == head.tables
+}
+
+fn is_in_capitals(text: Str) -> Bool { text == text.upper_ascii() and text != text.lower_ascii() }
 
 // What the paragraphs so far say about the next one.
 type Progress {
@@ -125,6 +178,8 @@ type Progress {
   is_under_heading: Bool = false,
   // The 3 of clause 3.1.
   article: Int = 0,
+  // The value of the latest article's number that's in Roman numerals or in words.
+  worded_article: Int = 0,
   tables: List<Int> = [],
   // The open table that belongs wholly to a clause. Any other may be laying out the contract.
   held_table: Int? = none,
@@ -156,11 +211,14 @@ fn Progress.begin(edit self, label: Label) {
   @is_numbered = true
   @is_in_annex = @is_in_annex or label.level == :annex
   @article = label.article() else 0
+  @worded_article = if label.level == :annex { 0 } else { label.worded() else @worded_article }
 }
 
-// Whether a paragraph's number is a clause's. Lower case shows that those of "Section 4 applies"
-// and "30 Main Street" aren't, but in capitals that takes other signs.
-fn Progress.admits(self, paragraph: Paragraph, later: [Label?]) -> Bool {
+// Whether the first paragraph's number is a clause's. Lower case shows that those of "Section 4
+// applies" and "30 Main Street" aren't, but in capitals that takes other signs.
+fn Progress.admits(self, label: Label, paragraphs: [Paragraph], later: [Label?]) -> Bool {
+  if label.is_numeral { return @admits_numeral(label, paragraphs, later) }
+  paragraph = paragraphs[0]
   text = wording(paragraph)
   if paragraph.is_heading or not paragraph.label.is_empty() or text != text.upper_ascii() {
     return true
@@ -190,6 +248,30 @@ fn Progress.admits(self, paragraph: Paragraph, later: [Label?]) -> Bool {
     and (verbs.has(next_word.trim_suffix(".")) or next_word is "OF" | "ABOVE" | "BELOW" | "HEREOF"))
 }
 
+// A numeral needs a caption, and mustn't be one that Word gives to an item in an inner list.
+fn Progress.admits_numeral(self, label: Label, paragraphs: [Paragraph], later: [Label?]) -> Bool {
+  paragraph = paragraphs[0]
+  if not paragraph.label.is_empty() and (paragraph.nesting?.depth else 0) > 0 { return false }
+  has_title = paragraphs.get(1) is some(next) and is_title_of(paragraph, next)
+  if label.rest.is_empty() and not has_title { return false }
+  if not label.may_be_letter() { return true }
+
+  value = label.worded() else return false
+  if value == @worded_article { return false }
+  if value > 1 and value == @worded_article + 1 { return true }
+  for found in later {
+    next = found else continue
+    if next.level == :annex { break }
+    if next.level == :section and not next.is_figure { return next.article() == value }
+    if next.worded() is some(other) and not next.may_be_letter() { return other == value + 1 }
+  }
+
+  false
+}
+
+// "I." could also be an initial, or a list's ninth letter.
+fn Label.may_be_letter(self) -> Bool { @is_numeral and @number.size == 1 }
+
 // These tell a sentence from a caption.
 const verbs = word_set("""
   IS ARE HAS HAVE DOES DO SHALL WILL MAY MUST CAN APPLIES APPLY SURVIVES GOVERNS STATES SETS
@@ -199,11 +281,18 @@ fn Label.article(self) -> Int? {
   if @level is :article | :section { @number.cut('.').0.to_int() } else { none }
 }
 
+// The value of a number such as "II" or "Two".
+fn Label.worded(self) -> Int? {
+  name = @number.upper_ascii()
+  (numerals.find(name) else number_names.find(name)).map(at => at + 1)
+}
+
 fn Label.run_in(self) -> run_in.RunIn? {
   if @level == :annex { none } else { run_in.find(@rest) }
 }
 
 fn Label.title(self) -> Text {
+  if @title_below is some(title) { return title }
   if @run_in() is some(it) { return title_of(it.caption.trim_suffix(":")) }
   if @level == :heading { @rest } else { title_of(@rest) }
 }
@@ -215,9 +304,7 @@ fn wording(paragraph: Paragraph) -> Text {
   text.replace("\u{a0}", " ").trim()
 }
 
-fn number_of(paragraph: Paragraph) -> Label? {
-  numbered_label("{paragraph.label} {wording(paragraph)}")
-}
+fn number_of(paragraph: Paragraph) -> Label? { label_of("{paragraph.label} {wording(paragraph)}") }
 
 fn heading_of(paragraph: Paragraph, needs_style: Bool) -> Label? {
   text = wording(paragraph)
@@ -226,6 +313,10 @@ fn heading_of(paragraph: Paragraph, needs_style: Bool) -> Label? {
   if is_heading { Label { level: :heading, number: "", rest: text } } else { none }
 }
 
+fn label_of(text: Str) -> Label? { numbered_label(text) else worded_label(text) }
+
+// This decides where plain text is cut into paragraphs, which saved flags depend on. So any new
+// form of label has to go in `worded_label`.
 pub fn is_numbered(text: Str) -> Bool { numbered_label(text) is not none }
 
 fn numbered_label(text: Str) -> Label? {
@@ -237,8 +328,7 @@ fn numbered_label(text: Str) -> Label? {
   has_keyword = is_annex or keyword is "article" | "section" | "clause"
   written = try words.get(if has_keyword { 1 } else { 0 })
   number = written.trim_end_chars(ascii_set(".:"))
-  rest =
-    words[if has_keyword { 2 } else { 1 }..].filter(word => word is not "-" | "–" | "—").join(" ")
+  rest = rest_of(words[if has_keyword { 2 } else { 1 }..])
 
   // "Section 4 applies" and "30 Main Street" only look like the start of a clause.
   if not written.has('.') and not has_keyword and rest != rest.upper_ascii() { return none }
@@ -250,6 +340,47 @@ fn numbered_label(text: Str) -> Label? {
   if not is_clause_number(number) and not (has_keyword and is_roman(number)) { return none }
   is_figure = not has_keyword and rest == rest.lower_ascii()
   Label { level: if number.has('.') { :section } else { :article }, number, rest, is_figure }
+}
+
+// Reads "II. PAYMENT", "Article Two", "Attachment 1" or "Addendum A".
+fn worded_label(text: Str) -> Label? {
+  words = text.words().list()
+  first = try words.first()
+  if first.strip_suffix(".") is some(number) and numerals.has(number) {
+    rest = rest_of(words[1..])
+    caption = run_in.find(rest)?.caption else rest.cut_text(". ").0.cut(':').0
+    is_sentence = rest.ends_with(".") and caption.words().any(word => verbs.has(word))
+    if is_sentence or not (rest.is_empty() or is_in_capitals(caption)) { return none }
+    return Label { level: :article, number, rest, is_numeral: true }
+  }
+
+  keyword = first.lower_ascii()
+  if keyword is not "article" | "attachment" | "addendum" { return none }
+  number = (try words.get(1)).trim_end_chars(ascii_set(".:"))
+  rest = rest_of(words[2..])
+  if rest.get(0) is some('a'..='z') { return none }
+  if keyword != "article" {
+    return Label { level: :annex, number: "{first} {number}", rest }
+  }
+
+  label = Label { level: :article, number, rest }
+  if label.worded() is none { none } else { label }
+}
+
+fn rest_of(words: [Str]) -> Text { words.filter(word => word is not "-" | "–" | "—").join(" ") }
+
+// These are in order, from I to XCIX and from one to twenty.
+const numerals = numerals_in_order()
+
+const number_names: List<Text> = [
+  "ONE", "TWO", "THREE", "FOUR", "FIVE", "SIX", "SEVEN", "EIGHT", "NINE", "TEN", "ELEVEN", "TWELVE",
+  "THIRTEEN", "FOURTEEN", "FIFTEEN", "SIXTEEN", "SEVENTEEN", "EIGHTEEN", "NINETEEN", "TWENTY",
+]
+
+fn numerals_in_order() -> List<Text> {
+  tens = ["", "X", "XX", "XXX", "XL", "L", "LX", "LXX", "LXXX", "XC"]
+  ones = ["", "I", "II", "III", "IV", "V", "VI", "VII", "VIII", "IX"]
+  List.filled_by(99, at => "{tens[(at + 1) / 10]}{ones[(at + 1) % 10]}")
 }
 
 fn is_clause_number(text: Str) -> Bool {

@@ -344,8 +344,8 @@ table Ending | text: Str {
 
 type Parts = List<(Titling, Ending)> where 2 <= it.size <= 8
 
-const numerals = "I II III IV V VI VII VIII IX X XI XII XIII XIV XV XVI XVII XVIII XIX XX"
-const number_names = """
+const roman_names = "I II III IV V VI VII VIII IX X XI XII XIII XIV XV XVI XVII XVIII XIX XX"
+const word_names = """
   ONE TWO THREE FOUR FIVE SIX SEVEN EIGHT NINE TEN ELEVEN TWELVE THIRTEEN FOURTEEN FIFTEEN SIXTEEN
   SEVENTEEN EIGHTEEN NINETEEN TWENTY
   """
@@ -361,7 +361,7 @@ test "every change is in the article or the attachment that it's under" (
   var heads = List<(Text, Text)>()
   for at in 0..articles.size {
     ordinal = if starts_late { at + 12 } else { at }
-    (numeral, name) = (numerals.words().list()[ordinal], number_names.words().list()[ordinal])
+    (numeral, name) = (roman_names.words().list()[ordinal], word_names.words().list()[ordinal])
     heads.push(match counting {
       :numeral => ("{numeral}.", "{numeral}")
       :article_numeral => ("ARTICLE {numeral}", "{numeral}")
@@ -382,4 +382,64 @@ test "every change is in the article or the attachment that it's under" (
   }
 
   expect places_in(typed(lines, format)) == heads.map(it => "{it.1} OTHER TERMS")
+}
+
+test "a numeral of one letter is an article's only when it's in step" {
+  expect names_in("9.1 Signed.\nV. SMITH\nI. NEWTON") == ["9.1 Signed"]
+  expect names_in("IV. TAX\nV. TERM\nX. LEE") == ["IV TAX", "V TERM"]
+  expect names_in("1.1 Goods.\nX. LAW\n10.1 Ohio.") == ["1.1 Goods", "X LAW", "10.1 Ohio"]
+  expect names_in("XLIX. TAX\nL. LAW\nArticle LI") == ["XLIX TAX", "L LAW", "LI"]
+  expect names_in("I. SALE\nH. TAX\nI. TERM\nII. LAW") == ["I SALE", "II LAW"]
+  expect names_in("We agree.\nH. TAX\nI. TERM\nJ. LAW")
+    == ["Preamble", "H. TAX", "I. TERM", "J. LAW"]
+}
+
+test "a sentence or a lower-case caption makes no article or attachment" {
+  line = each(
+    "II. Payment",
+    "II. THE GOODS ARE SOLD AS IS.",
+    "II.",
+    "Article Two applies.",
+    "ARTICLE TWO DOES NOT APPLY.",
+    "Section Two",
+    "ATTACHMENT 1 IS NOT BINDING.",
+    "Addendum A lists them.",
+    "The prices that Buyer is to pay are set out in\nAttachment 1.",
+  )
+  expect names_in("1.1 Scope.\n{line}\nIt is so.") == ["1.1 Scope"]
+}
+
+expect names_in("1.1 Scope.\nII. PAYMENT. Buyer pays.") == ["1.1 Scope", "II PAYMENT"]
+expect names_in("ADDENDUM TO LEASE\n1.1 Rent.") == ["Preamble", "1.1 Rent"]
+
+test "the line below is a title only if it's short, in capitals and nothing else" {
+  line = each("Payment", "SOLD AS IS.", "(A) BOLTS", "ONE TWO THREE FOUR FIVE SIX SEVEN EIGHT NINE")
+  expect names_in("ARTICLE II\n{line}\nFEES") == ["II"]
+  expect names_in("ARTICLE II\n2.1 FEES") == ["II", "2.1 FEES"]
+  expect names_in("ARTICLE II TAX\nFEES\n2.1\nRENT") == ["II TAX", "2.1"]
+  expect names_in("ARTICLE II\n\{--TAX--}\n\{++FEES++}\nRENT") == ["II FEES"]
+}
+
+test "a table's first cell or a styled heading isn't an exhibit's title" {
+  format = each(Format.docx, Format.html)
+  expect names_of(format, format.line("EXHIBIT A") + grid_of(format, [["ITEM"]])) == ["EXHIBIT A"]
+  expect names_of(format, format.line("EXHIBIT A") + format.heading("FEES"))
+    == ["EXHIBIT A", "FEES"]
+}
+
+test "a title isn't a use of a defined term" {
+  contract = contract_in("1.1 \"Fees\" means rent.\nARTICLE II\nFEES\nBo pays the Fees.")
+  expect contract.sentences.map(it => it.uses.size) == [1, 0, 0, 1]
+}
+
+test "a list ends at an attachment that was joined to its last item" {
+  lines: List<Text> = [
+    "1.1 Bo shall not:",
+    "(a) sell the goods to anybody outside the state",
+    "ATTACHMENT 1",
+    `(b) {~~Go~>Pay~~}.`,
+  ]
+  contract = contract_in(lines.join("\n"))
+  expect places_in(contract) == ["ATTACHMENT 1(b)"]
+  expect contract.sentences[contract.changes[0].sentence].whole(:after) == "(b) Pay."
 }

@@ -26,6 +26,8 @@ pub data Paragraph {
   // The tables that it's in, outermost first. Each table has a number of its own.
   tables: List<Int> = [],
   nesting: Nesting? = none,
+  // If it was put together from wrapped lines, this is the last of them.
+  last_line: Text = "",
 }
 
 // Which of the file's own lists a paragraph is in, and how far down, counting from 0.
@@ -58,6 +60,10 @@ pub fn text_of(pieces: [Piece], side: Side) -> Text {
   var text = ""
   for piece in pieces { text.add(piece.on(side)) }
   text
+}
+
+pub fn is_deleted(pieces: [Piece]) -> Bool {
+  text_of(pieces, :after).is_blank() and not text_of(pieces, :before).is_blank()
 }
 
 pub fn Paragraph.is_blank(self) -> Bool {
