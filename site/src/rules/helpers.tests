@@ -2,6 +2,7 @@ import ../readers/marked_text
 import ../readers/web_page
 import ../readers/word
 import ./contract { Contract }
+import ./narrowing { Filter }
 import ./redline { Piece }
 import ./sentences { Site }
 
@@ -44,6 +45,14 @@ pub fn contract_in(marked: Str) -> Contract { Contract(marked_text.read(marked))
 // The heading of each change's result.
 pub fn places_in(contract: Contract) -> List<Text> {
   contract.changes.map(change => contract.place_of(contract.sentences[change.sentence]))
+}
+
+// Each clause that has changes, with how many, as the page offers them.
+pub fn offered(contract: Contract) -> List<Text> {
+  contract.clauses.filter_map(clause => {
+    count = Filter { clause: clause.id }.count_in(contract.changes)
+    if count > 0 { "{clause.name()} ({count})" } else { none }
+  })
 }
 
 // These write marked text as a file would have it, so that one case can be tried in both formats.

@@ -1,5 +1,5 @@
 import ./contract { Contract }
-import ./helpers { Format, contract_in, places_in, typed, word_line }
+import ./helpers { Format, contract_in, offered, places_in, typed, word_line }
 import ./redline { Side }
 
 fn readings(contract: Contract, side: Side = :after) -> List<Text> {
@@ -393,4 +393,42 @@ test "a label that's within a caption or after a sentence isn't an item" {
 test "a caption with a colon opens the list on its line" {
   expect heard(["5.1 Excluded Goods: (a) bolts;", `(b) {~~pins~>nuts~~}.`])
     == ["5.1(b) Excluded Goods | 5.1 Excluded Goods: (b) nuts."]
+}
+
+test "3.1.1 in lower case after opening words begins a list" (format: Format?) {
+  lines: List<Text> = [
+    `3.1 Limits. Seller shall not:`,
+    `3.1.1 sell the goods; or`,
+    `3.1.2 {~~lend~>give~~} them.`,
+    `3.2 Terms. These apply:`,
+    `3.2.1 Price. It is {~~$5~>$6~~}.`,
+  ]
+  contract = typed(lines, format)
+  expect places_in(contract) == ["3.1.2 Limits", "3.2.1 Price"]
+  expect readings(contract) == ["Seller shall not: 3.1.2 give them.", "It is $6."]
+  expect contract.changes[0].has(:obligation)
+  expect offered(contract) == ["3.1 Limits (1)", "3.2.1 Price (1)"]
+}
+
+test "so does 1., and the headings after it are still headings" (format: Format?) {
+  lines: List<Text> = [
+    `OFFER`,
+    `SERVICES`,
+    `Seller shall not:`,
+    `1. pack the goods; or`,
+    `2. {~~ship~>sell~~} them.`,
+    `PAYMENT`,
+    `Buyer pays {~~$5~>$6~~}.`,
+  ]
+  contract = typed(lines, format)
+  expect readings(contract) == ["Seller shall not: 2. sell them.", "Buyer pays $6."]
+  expect offered(contract) == ["SERVICES (1)", "PAYMENT (1)"]
+}
+
+test "numbered paragraphs with captions are still clauses after opening words" {
+  expect heard([
+    `The parties agree as follows:`,
+    `1. Price. It is {~~$5~>$6~~}.`,
+    `2. Term. It is {~~two~>three~~} years.`,
+  ]) == ["1 Price | It is $6.", "2 Term | It is three years."]
 }

@@ -1,7 +1,5 @@
 import ../readers/marked_text
-import ./contract { Contract }
-import ./helpers { Format, contract_in, places_in, styled_line, typed }
-import ./narrowing { Filter }
+import ./helpers { Format, contract_in, offered, places_in, styled_line, typed }
 
 fn clauses_in(marked: Str) -> List<Clause> { clauses_of(marked_text.read(marked).paragraphs) }
 fn names_in(marked: Str) -> List<Text> { clauses_in(marked).map(it => it.name()) }
@@ -283,14 +281,6 @@ test "a table under an exhibit's subheading is still in the exhibit" {
   body =
     format.line("Exhibit A") + format.heading("Prices") + grid_of(format, [["1. Bolts", "9.5"]])
   expect names_of(format, body) == ["Exhibit A", "Prices"]
-}
-
-// Each clause that has changes, with how many, as the page offers them.
-fn offered(contract: Contract) -> List<Text> {
-  contract.clauses.filter_map(clause => {
-    count = Filter { clause: clause.id }.count_in(contract.changes)
-    if count > 0 { "{clause.name()} ({count})" } else { none }
-  })
 }
 
 test "a Roman numeral before a caption in capitals is an article's number" (format: Format?) {
