@@ -432,3 +432,78 @@ test "numbered paragraphs with captions are still clauses after opening words" {
     `2. Term. It is {~~two~>three~~} years.`,
   ]) == ["1 Price | It is $6.", "2 Term | It is three years."]
 }
+
+// The outer list is in digits, and the middle one may be too.
+type Digits = whole | dotted | twice_dotted
+
+const digit_numbering = """
+  <w:numbering><w:abstractNum w:abstractNumId="0">
+  <w:lvl w:ilvl="1"><w:lvlText w:val="OUTER"/></w:lvl>
+  <w:lvl w:ilvl="2">MIDDLE</w:lvl>
+  <w:lvl w:ilvl="3"><w:numFmt w:val="upperLetter"/><w:lvlText w:val="(%4)"/></w:lvl>
+  </w:abstractNum><w:num w:numId="1"><w:abstractNumId w:val="0"/></w:num></w:numbering>
+  """
+
+fn Digits.numbering(self) -> Text {
+  middle = if self == :twice_dotted {
+    `<w:lvlText w:val="3.1.%2.%3"/>`
+  } else {
+    `<w:numFmt w:val="lowerRoman"/><w:lvlText w:val="(%3)"/>`
+  }
+
+  outer = if self == :whole { "%2." } else { "3.1.%2" }
+  digit_numbering.replace("OUTER", outer).replace("MIDDLE", middle)
+}
+
+// Returns an item's label and its citation, given how many items are before it at each level.
+fn Digits.names(self, counts: [Int]) -> (Text, Text) {
+  var label = "", citation = "3.1"
+  for level, count in counts {
+    if level == 0 and self == :whole {
+      label = "{count + 1}."
+      citation.add("({count + 1})")
+    } else if level == 0 or (level == 1 and self == :twice_dotted) {
+      citation.add(".{count + 1}")
+      label = citation
+    } else {
+      label = "({labels[level].words().list()[count]})"
+      citation.add(label)
+    }
+  }
+
+  (label, citation)
+}
+
+test "items in digits start no clause, and are read with every list that they're in" (
+  steps: Steps,
+  digits: Digits,
+  format: Format,
+  is_automatic: Bool,
+  has_capitals: Bool,
+) {
+  depths = depths_of(steps)
+  has_labels = not (is_automatic and format == :docx)
+  var body = format.line("3.1 Limits. Seller shall not:")
+  var counts = List<Int>(), above = List<Text>(), places = List<Text>(), wholes = List<Text>()
+  for at, depth in depths {
+    if depth == counts.size { counts.push(0) } else { counts[depth] += 1 }
+    counts.truncate(depth + 1)
+    if counts[depth] > 0 { body.add(interruption_in(format, steps[at - 1].1)) }
+    (label, citation) = digits.names(counts)
+    verb = if has_capitals and digits != :whole and counts[depth] > 0 { "Sell" } else { "sell" }
+    opening = if has_labels { "{label} {verb}" } else { Text(verb) }
+    ending = if (depths.get(at + 1) else 0) > depth { ", except:" } else { ";" }
+    marked = "{opening} \{~~no~>lot~~} {at}{ending}"
+    body.add(if has_labels { format.line(marked) } else { numbered(depth + 1, marked) })
+    above.truncate(depth)
+    above.push("{opening} lot {at}{ending}")
+    wholes.push("Seller shall not: {above.join(" ")}")
+    places.push("{citation} Limits")
+  }
+
+  contract = format.contract(body + format.line("3.2 Terms."), numbering: digits.numbering())
+  expect contract.clauses.map(it => it.name()) == ["3.1 Limits", "3.2 Terms"]
+  expect places_in(contract) == places
+  expect readings(contract) == wholes
+  expect contract.changes.all(it => it.has(:obligation))
+}
