@@ -3,7 +3,7 @@ import crc
 import ./classify { Finding, Setting }
 import ./describe { describe }
 import ./kinds { Kind }
-import ./lists { LeadIn, Lists }
+import ./lists { Citation, LeadIn, Lists }
 import ./outline { Clause }
 import ./phrases
 import ./redline { Edit, Piece, Redline, Side, text_of }
@@ -15,9 +15,9 @@ pub data Sentence {
   key id: Int,
   clause: Int,
   pieces: List<Piece>,
-  // An item in a list has its path, and the words that open the lists above it, which make it
+  // An item in a list has its citation, and the words that open the lists above it, which make it
   // whole.
-  item: Text,
+  item: Citation,
   lead_in: LeadIn,
   // The terms whose formal definitions this is part of.
   defines: List<Text>,
@@ -95,7 +95,7 @@ fn add_sentences(edit all: List<Sentence>, edit open_lists: Lists, clause: Claus
         id: all.size,
         clause: clause.id,
         pieces,
-        item: positions[at].path,
+        item: positions[at].citation,
         lead_in: positions[at].lead_in,
         defines,
         is_caption,
@@ -170,7 +170,7 @@ pub fn Contract.changes_in(self, sentence_id: Int) -> List<Change> {
 
 // Where a sentence is, such as "4.2(a) Late Payment".
 pub fn Contract.place_of(self, sentence: Sentence) -> Text {
-  @clauses[sentence.clause].name(item: sentence.item)
+  @clauses[sentence.clause].name(item: sentence.item.path, item_number: sentence.item.number)
 }
 
 // Tells one contract from another without keeping its text.

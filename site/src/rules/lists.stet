@@ -3,6 +3,7 @@ import ./figures { is_roman }
 import ./outline { Block }
 import ./phrases
 import ./redline { Nesting, Piece, Side, is_deleted, text_of }
+import ./sentences { split }
 import ./tokens
 
 // The words that open each list above an item, outermost first.
@@ -12,8 +13,12 @@ pub fn LeadIn.on(self, side: Side) -> Str {
   if side == :before { @before } else { @after }
 }
 
-// `path` is such as "(a)(ii)". Both fields are empty outside a list.
-pub data Position { path: Text, lead_in: LeadIn }
+// An item is cited as "(a)(ii)" within its clause, or within an item that has a `number` like
+// 3.1.2.
+pub data Citation { number: Text? = none, path: Text = "" }
+
+// Both fields are empty outside a list.
+pub data Position { citation: Citation, lead_in: LeadIn }
 
 // Each side is followed by itself, since a change can add or strike the words that open a list.
 pub type Lists { before: Trail = Trail {}, after: Trail = Trail {} }
@@ -30,12 +35,12 @@ pub fn Lists.add(edit self, block: Block, sentences: [List<Piece>]) -> List<Posi
     // A head can lose its item and keep its caption.
     is_gone = is_block_deleted or (block.role == :head and is_deleted(sentences[at]))
     cited = if is_gone { before } else { after }
-    Position { path: if at < cited.start { "" } else { cited.path }, lead_in }
+    Position { citation: if at < cited.start { Citation {} } else { cited.citation }, lead_in }
   })
 }
 
 // Where a block is on one side. The sentences before `start` are a head's, and not its item's.
-data Standing { path: Text = "", lead_in: Text = "", start: Int = 0 }
+data Standing { citation: Citation = Citation {}, lead_in: Text = "", start: Int = 0 }
 
 type Trail {
   stack: Stack = Stack {},
@@ -51,7 +56,7 @@ fn Trail.add(edit self, block: Block, sentences: [List<Piece>], side: Side) -> S
 
   // A head with no words of its own stands for the last line of the paragraph above.
   if block.role == :head and sentences.is_empty() { @stack = Stack {} }
-  texts = sentences.map(it => Text(text_of(it, side).trim())).filter(it => not it.is_empty())
+  texts = texts_on(sentences, side)
   (label, nesting) = (block.item(side), block.paragraph.nesting)
   is_item = block.role != :head and (not label.is_empty() or nesting is not none)
   words = texts.last() else {
@@ -81,6 +86,10 @@ fn Trail.add(edit self, block: Block, sentences: [List<Piece>], side: Side) -> S
 
   @stack.running += running_labels(texts)
   standing
+}
+
+fn texts_on(sentences: [List<Piece>], side: Side) -> List<Text> {
+  sentences.map(it => Text(text_of(it, side).trim())).filter(it => not it.is_empty())
 }
 
 // The labels in the midst of some text, as in "Seller shall (a) pack and (b) ship".
@@ -138,8 +147,18 @@ data Item { label: Text, count: Count, nesting: Nesting?, words: Text }
 fn Stack.standing(self) -> Standing {
   lists = @open[@open.find_last_where(list => not list.is_inner) else 0..]
   parts = lists.flat_map(list => [list.opener, list.latest.words])
-  path = lists.map(list => list.latest.label).filter(label => label != outline.bullet).join("")
-  Standing { path, lead_in: parts[..parts.size - 1].join(" ").words().list().join(" ") }
+  var citation = Citation {}
+  for list in lists { citation.add(list.latest) }
+  Standing { citation, lead_in: parts[..parts.size - 1].join(" ").words().list().join(" ") }
+}
+
+fn Citation.add(edit self, item: Item) {
+  match item.count.style {
+    :dotted(_) => self = Citation { number: Text(item.label.trim_suffix(".")) }
+    // As it's written, item 2. of clause 3.1 would be taken for clause 3.12.
+    :digits if item.count.has_period => @path.add("({item.count.ordinal})")
+    else => if item.label != outline.bullet { @path.add(item.label) }
+  }
 }
 
 // Reads a head as if its item began a paragraph. The head needs no lead-in, being whole already.
@@ -150,7 +169,7 @@ fn Stack.add_run_in(edit self, label: Str, sentences: [Text]) -> Standing {
   if not caption.is_blank() { @add_text(caption.trim(), true) }
   words = all[start + 1..].last_where(it => not it.is_blank()) else "{label} {rest else ""}"
   @add_item(label, none, words.trim())
-  Standing { path: label, start }
+  Standing { citation: Citation { path: label }, start }
 }
 
 fn Stack.add_text(edit self, words: Str, may_be_caption: Bool) {
@@ -206,6 +225,10 @@ fn Stack.list_for(self, counts: [Count], nesting: Nesting?) -> (Int, Count)? {
 
   likeliest = counts[0]
   if likeliest.style == :unordered and @gap != :nothing { return none }
+  if likeliest.style is :dotted(_) {
+    return (try @open.find_where(list => list.latest.count.style == likeliest.style), likeliest)
+  }
+
   if likeliest.ordinal == 1 and (@gap == :introduction or @is_item_introducing()) { return none }
   for at, list in reverse @open {
     next = Count { ..list.latest.count, ordinal: list.latest.count.ordinal + 1 }
@@ -261,6 +284,12 @@ fn is_within(inner: Nesting?, outer: Nesting?) -> Bool {
   inner is some(low) and outer is some(high) and low.list == high.list and low.depth > high.depth
 }
 
+pub fn ends_in_opening_words(paragraph: [Piece], side: Side, is_head: Bool) -> Bool {
+  texts = texts_on(split(paragraph), side)
+  words = texts.last() else return false
+  introduces(words) or is_unfinished(words, is_head and texts.size == 1)
+}
+
 fn introduces(words: Str) -> Bool {
   words.ends_with(":")
     or (words.words().list().size > 1
@@ -276,7 +305,8 @@ fn is_unfinished(words: Str, may_be_caption: Bool) -> Bool {
   words[words.size - 1] is 'a'..='z' | ','
 }
 
-type Style = letters | capitals | roman | capital_roman | digits | unordered
+// The style of 3.1.2 is `dotted("3.1")`.
+type Style = letters | capitals | roman | capital_roman | digits | dotted(Text) | unordered
 
 // An unordered item's ordinal is 0. The period tells "b." from "(b)".
 data Count { style: Style, ordinal: Int, has_period: Bool }
@@ -300,6 +330,10 @@ fn counts_of(label: Str) -> List<Count> {
 
   if written.parse_digits(10) is some(ordinal) {
     counts.push(Count { style: :digits, ordinal, has_period })
+  }
+
+  if written.cut_last('.') is (stem, some(last)) and last.parse_digits(10) is some(ordinal) {
+    counts.push(Count { style: :dotted(stem), ordinal, has_period })
   }
 
   if counts.is_empty() { [Count { style: :unordered, ordinal: 0, has_period }] } else { counts }

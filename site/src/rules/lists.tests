@@ -137,7 +137,7 @@ test "every item is read with all the lists that it's in, and no others" (
   contract = format.contract(body, numbering: numbering)
   expect readings(contract) == wholes
   expect readings(contract, side: :before) == wholes.map(it => it.replace(" lot ", " no "))
-  expect contract.changes.map(it => contract.sentences[it.sentence].item) == paths
+  expect contract.changes.map(it => contract.sentences[it.sentence].item.path) == paths
 }
 
 // Each changed sentence, as "place | after".
@@ -387,7 +387,7 @@ test "a label that's only mentioned doesn't make running text" {
 test "a label that's within a caption or after a sentence isn't an item" {
   head = each("5.1 One (1) Year.", "5.1 Bo shall (a) go.", "5.1 Acts. Bo goes. (a) Cy goes.")
   contract = contract_in("{head} It is \{++not ++}so.")
-  expect contract.sentences.all(it => it.item.is_empty())
+  expect contract.sentences.all(it => it.item.path.is_empty())
 }
 
 test "a caption with a colon opens the list on its line" {
@@ -506,4 +506,63 @@ test "items in digits start no clause, and are read with every list that they're
   expect places_in(contract) == places
   expect readings(contract) == wholes
   expect contract.changes.all(it => it.has(:obligation))
+}
+
+fn clause_numbers(lines: [Text]) -> List<Text> {
+  contract_in(lines.join("\n")).clauses.map(it => it.number)
+}
+
+test "any other numbered paragraph is still a clause" {
+  expect clause_numbers(["3.1 Bo shall not:", "1. sell;", "2. Term.", "3. lend."])
+    == ["3.1", "2", "3"]
+  expect clause_numbers(["7. Bo shall not:", "1. sell;", "8. lend."]) == ["7", "8"]
+  expect clause_numbers(["3.1 Bo shall not:", "3.1.2 sell."]) == ["3.1", "3.1.2"]
+  expect clause_numbers(["3.1 Bo shall not:", "3.1.1 Sell;", "3.1.2 lend."]).size == 3
+  expect clause_numbers(["3.1 Bo shall not:", "That is so.", "3.1.1 sell."]) == ["3.1", "3.1.1"]
+  expect clause_numbers(["3.1 Payment terms", "3.1.1 pay."]) == ["3.1", "3.1.1"]
+  expect clause_numbers(["3. Bo shall not:", "3.1 sell."]) == ["3", "3.1"]
+  expect clause_numbers(["3.1 Bo shall not:", "3.1.1 sell.", "3.1.1.1 Tax.", "3.2 Law."])
+    == ["3.1", "3.1.1.1", "3.2"]
+}
+
+test "a deeper number between two items doesn't end their list" {
+  lines: List<Text> = [
+    "3.1 Limits. Bo shall not:",
+    "3.1.1 sell, except to:",
+    `3.1.1.1 {~~Ann~>Cy~~};`,
+    `3.1.2 {~~Give~>Lend~~}.`,
+  ]
+  expect heard(lines) == [
+    "3.1.1.1 Limits | Bo shall not: 3.1.1 sell, except to: 3.1.1.1 Cy;",
+    "3.1.2 Limits | Bo shall not: 3.1.2 Lend.",
+  ]
+}
+
+test "a list in digits outlasts the loss of its first item" {
+  (first, second, place) = each(
+    ("1.", `{~~2~>1~~}.`, "3.1(1)"),
+    ("1.", "2.", "3.1(2)"),
+    ("3.1.1", `3.1.{~~2~>1~~}`, "3.1.1"),
+  )
+  lines: List<Text> = [
+    "3.1 Limits. Bo shall not",
+    "\{--{first} sell;--}",
+    "{second} \{~~go~>lend~~}.",
+  ]
+  expect heard(lines).last() is some(it)
+    and it.starts_with("{place} Limits | Bo shall not ")
+    and it.ends_with(" lend.")
+    and not it.contains("sell")
+}
+
+test "an item's own number keeps its exhibit's name" {
+  expect heard(["Exhibit A", "3.1 Limits. Bo shall not:", `3.1.1. {~~go~>sell~~}.`])
+    == ["Exhibit A, 3.1.1 Limits | Bo shall not: 3.1.1. sell."]
+}
+
+test "in a table, Word's 2. stays beside its 1., even with a capital" {
+  cell = numbered(1, "sell;") + numbered(1, `{~~Go~>Lend~~}.`)
+  body = Format.docx.line("3.1 Limits. Bo shall not:") + Format.docx.grid([[cell]])
+  contract = Format.docx.contract(body, numbering: Digits.whole.numbering())
+  expect readings(contract) == ["Bo shall not: Lend."]
 }

@@ -1,16 +1,25 @@
 // Works out a contract's clauses from its numbers and headings.
+import ./digit_lists { DigitLists }
 import ./figures { is_roman, word_set }
 import ./redline { Paragraph, Side, is_deleted, text_of }
 import ./run_in
 import ./terms { is_capitalized }
 
 // `article` is the id of the top-level clause that this one is under, or else its own.
-pub data Clause { key id: Int, article: Int, number: Text, title: Text, blocks: List<Block> = [] }
+pub data Clause {
+  key id: Int,
+  article: Int,
+  number: Text,
+  title: Text,
+  // What goes before a number that's within it, such as "Exhibit A, ", or "".
+  annex: Text = "",
+  blocks: List<Block> = [],
+}
 
 pub data Block { paragraph: Paragraph, role: Role }
 
 // A head starts its clause, and may leave its title to the next paragraph.
-pub type Role = head | title | body | contents
+pub type Role = head | title | item_in_digits | body | contents
 
 pub const bullet = "•"
 
@@ -30,10 +39,11 @@ pub fn Block.run_in_label(self, side: Side) -> Text? {
 
 // Its label as an item in a list, such as "(a)", or "".
 pub fn Block.item(self, side: Side) -> Text {
-  if @role != :body { return "" }
+  if @role is not :body | :item_in_digits { return "" }
   text = @text(side)
   first = text.trim_start().cut_in(ascii_set(" \t\r\n")).0
   if is_item(first) { return first }
+  if @role == :item_in_digits and digit_lists.number_in(first) is not none { return first }
 
   // A typed "A." could be an initial, but one that Word supplies for an inner level can't.
   letters = first.strip_suffix(".") else return ""
@@ -46,7 +56,11 @@ pub fn Block.item(self, side: Side) -> Text {
   }
 }
 
-pub fn Clause.name(self, item: Str = "") -> Text { "{@number}{item} {@title}".trim() }
+// An item such as 3.1.2 has a number of its own, which takes the place of the clause's.
+pub fn Clause.name(self, item: Str = "", item_number: Text? = none) -> Text {
+  number = item_number.map(it => "{@annex}{it}") else @number
+  "{number}{item} {@title}".trim()
+}
 
 // An annex is an exhibit or a schedule, in which the numbers may start again.
 type Level = annex | heading | article | section | item
@@ -84,7 +98,7 @@ pub fn clauses_of(paragraphs: [Paragraph]) -> List<Clause> {
       number = if is_nested { "{annex}{label.number}" } else { label.number }
       article = if is_nested { article_over(number, clauses) else id } else { id }
       if label.level == :annex { annex = "{label.number}, " }
-      clauses.push(Clause { id, article, number, title: label.title() })
+      clauses.push(Clause { id, article, number, title: label.title(), annex })
     } else if not has_outline and role != :contents {
       paragraph_count += 1
       clauses.push(Clause { id, article: id, number: "Paragraph {paragraph_count}", title: "" })
@@ -119,11 +133,17 @@ fn parts_of(paragraphs: [Paragraph]) -> List<Part> {
 
   // A heading at the very top is the contract's title, which belongs to its preamble.
   top = paragraphs.find_where(it => not it.is_contents)
-  var parts = List<Part>(), progress = Progress {}
+  var parts = List<Part>(), progress = Progress {}, in_digits = DigitLists(), head: Int? = none
   for at, paragraph in paragraphs {
     progress.enter(paragraph.tables, numbers[at])
+    is_held = progress.held_table is not none
+    if not paragraph.is_contents and in_digits.add(paragraphs, at, head, is_held) {
+      parts.push(:other(:item_in_digits))
+      continue
+    }
+
     start: Label? = match numbers[at] {
-      _ if paragraph.is_contents or progress.held_table is not none => none
+      _ if paragraph.is_contents or is_held => none
       some(label) if label.level == :item => none
       some(label) if top == at and label.number.upper_ascii() == "ADDENDUM TO" => none
       some(label) if progress.admits(label, paragraphs[at..], numbers[at + 1..]) => label
@@ -132,6 +152,8 @@ fn parts_of(paragraphs: [Paragraph]) -> List<Part> {
 
     if start is some(label) {
       progress.begin(label)
+      in_digits = DigitLists()
+      head = at
       parts.push(:head(label))
     } else {
       parts.push(:other(if paragraph.is_contents { :contents } else { :body }))
@@ -298,7 +320,7 @@ fn Label.title(self) -> Text {
 }
 
 // A clause goes by its new number, unless it has been deleted.
-fn wording(paragraph: Paragraph) -> Text {
+pub fn wording(paragraph: Paragraph) -> Text {
   after = text_of(paragraph.pieces, :after)
   text = if after.is_blank() { text_of(paragraph.pieces, :before) } else { after }
   text.replace("\u{a0}", " ").trim()
@@ -383,7 +405,7 @@ fn numerals_in_order() -> List<Text> {
   List.filled_by(99, at => "{tens[(at + 1) / 10]}{ones[(at + 1) % 10]}")
 }
 
-fn is_clause_number(text: Str) -> Bool {
+pub fn is_clause_number(text: Str) -> Bool {
   text.split('.').all(part => part.size <= 3 and part.parse_digits(10) is not none)
 }
 

@@ -1,0 +1,81 @@
+// Tells the items of a list that's numbered "1." or "3.1.1" from clauses, which look much the same.
+import unicode
+import ./lists
+import ./outline
+import ./redline { Paragraph, Side, text_of }
+
+// The lists in digits that have begun in the current clause.
+pub type DigitLists {
+  // The highest of "1.", "2." and so on.
+  highest: Int = 0,
+  // The "3.1" of each list that began with 3.1.1.
+  stems: List<Text> = [],
+}
+
+pub fn DigitLists.new() -> DigitLists { DigitLists {} }
+
+// Returns "2" for "2.", and "3.1.2" for that with or without a last period. "3.1" is never an item.
+pub fn number_in(word: Str) -> Str? {
+  number = word.trim_suffix(".")
+  is_item = word.has('.') and number.count(".") != 1 and outline.is_clause_number(number)
+  if is_item { number } else { none }
+}
+
+// Returns true if the paragraph at `at` is an item. `head` is where its clause begins, and
+// `is_held` says that it's in a table where nothing starts a clause.
+pub fn DigitLists.add(
+  edit self,
+  paragraphs: [Paragraph],
+  at: Int,
+  head: Int?,
+  is_held: Bool,
+) -> Bool {
+  (first, rest) = first_word(paragraphs[at])
+  number = number_in(first) else return false
+  is_lower = rest.char_list().first() is some(c) and unicode.is_lower(c)
+  begins_list =
+    (number == "1" or number.ends_with(".1")) and is_lower and follows_opening(paragraphs, at, head)
+
+  if number.to_int() is some(ordinal) {
+    // What Word numbers in such a table is an item anyway, so it has to stay in its list.
+    may_go_on = is_lower or (is_held and paragraphs[at].nesting is not none)
+    if not (begins_list or (may_go_on and 2 <= ordinal <= @highest + 1)) { return false }
+    @highest = max(@highest, ordinal)
+    return true
+  }
+
+  stem = number.cut_last('.').0
+  if @stems.has(stem) { return true }
+  if not (begins_list or @stems.any(it => is_between_items(paragraphs[at..], it))) { return false }
+  @stems.push(stem)
+  true
+}
+
+fn first_word(paragraph: Paragraph) -> (Text, Text) {
+  text = "{paragraph.label} {outline.wording(paragraph)}"
+  (first, rest) = text.trim_start().cut_in(ascii_set(" \t\r\n"))
+  (Text(first), Text((rest else "").trim_start()))
+}
+
+// Either side will do, since a change can put something between a list and its opening words.
+fn follows_opening(paragraphs: [Paragraph], at: Int, head: Int?) -> Bool {
+  Side.all.any(side => {
+    if text_of(paragraphs[at].pieces, side).is_blank() { return false }
+    above = paragraphs[..at].find_last_where(it => not text_of(it.pieces, side).is_blank())
+      else return false
+    lists.ends_in_opening_words(paragraphs[above].pieces, side, head == above)
+  })
+}
+
+// Whether the first paragraph is like a 3.1.1.1 that has 3.1.2 still to come. To make a clause of
+// it would cut the rest of the list off from its opening words.
+fn is_between_items(paragraphs: [Paragraph], stem: Str) -> Bool {
+  for paragraph in paragraphs {
+    first = first_word(paragraph).0
+    if not first.has('.') or not first[0].is_digit() { continue }
+    rest = first.trim_suffix(".").strip_prefix("{stem}.") else return false
+    if not rest.has('.') { return true }
+  }
+
+  false
+}
