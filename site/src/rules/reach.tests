@@ -1,4 +1,4 @@
-import ./helpers { contract_in }
+import ./helpers { Format, contract_in }
 
 // For each redefined term, the places that it reaches, as "term: untouched / touched".
 fn reached(marked: Str) -> List<Text> {
@@ -34,3 +34,23 @@ test "a deleted definition reaches the clauses that it strands" {
 }
 
 expect reached("1.1 \{~~\"~>“~~}Fees\" means rent.\n2.1 Buyer shall pay the Fees.") == []
+
+// For each change, the untouched clauses that it brings up.
+fn brought_up(whole: Contract) -> List<List<Text>> {
+  whole.changes.map(change => {
+    redefined_by([change])
+      .flat_map(term => reach_of(term, change.sentence, whole).untouched)
+      .map(it => whole.place_of(it))
+  })
+}
+
+test "every item of a definition's list in HTML is part of the definition" {
+  html = Format.html
+  whole = html.contract(
+    html.line("1.1 “Losses” means:")
+      + "<ol><li>costs; and</li><li>{html.inline(`{~~fees~>fines~~}.`)}</li></ol>"
+      + html.lines([`Buyer {~~packs~>ships~~}.`, "2.1 Pay. Seller pays Losses."])
+  )
+  expect whole.changes.map(it => it.has(:definition)) == [true, false]
+  expect brought_up(whole) == [["2.1 Pay"], []]
+}
