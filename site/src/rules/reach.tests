@@ -54,3 +54,61 @@ test "every item of a definition's list in HTML is part of the definition" {
   expect whole.changes.map(it => it.has(:definition)) == [true, false]
   expect brought_up(whole) == [["2.1 Pay"], []]
 }
+
+type Listing = letters | digits | dotted | tags | automatic
+type Aside = nothing | remark | cells | inner_list | inner_definition
+type Asides = List<Aside> where 1 <= it.size <= 6
+
+table Opening | text: Str {
+  colon       | "“Losses” means:"
+  dash        | "“Losses” means—"
+  following   | "“Losses” means the following."
+  later       | "“Losses” means harm. It takes in"
+}
+
+const numbering = """
+  <w:numbering><w:abstractNum w:abstractNumId="0">
+  <w:lvl w:ilvl="0"><w:numFmt w:val="upperLetter"/><w:lvlText w:val="%1."/></w:lvl>
+  </w:abstractNum><w:num w:numId="1"><w:abstractNumId w:val="0"/></w:num></w:numbering>
+  """
+
+fn Listing.item(self, at: Int, marked: Str) -> Text {
+  match self {
+    :letters => Format.html.line("({"abcdef"[at..at + 1]}) {marked}")
+    :digits => Format.html.line("{at + 1}. {marked}")
+    :dotted => Format.html.line("1.1.{at + 1} {marked}")
+    :tags => "<li>{Format.html.inline(marked)}"
+    :automatic => helpers.word_line("<w:numPr><w:numId w:val='1'/></w:numPr>", marked)
+  }
+}
+
+test "a change in any item of a definition's list brings up the term's uses, and no other does" (
+  opening: Opening,
+  listing: Listing,
+  asides: Asides,
+  has_numbers: Bool,
+) {
+  format = if listing == :automatic { Format.docx } else { Format.html }
+  var items = ""
+  for at, aside in asides {
+    items.add(listing.item(at, `the {~~fees~>fines~~};`))
+    items.add(match aside {
+      :nothing => ""
+      :remark => format.line("That is so in all cases.")
+      :cells => format.grid([[format.line("Name"), format.line("Sum")]])
+      :inner_list => format.line(`(i) even {~~old~>new~~} ones;`)
+      :inner_definition => format.line("“Fines” means penalties.")
+    })
+  }
+
+  whole = format.contract(
+    format.line("{if has_numbers { "1.1" } else { "" }} {opening.text}")
+      + (if listing == :tags { "<ol>{items}</ol>" } else { items })
+      + format.lines([`Buyer {~~packs~>ships~~} these:`, `(a) {~~bolts~>nuts~~}.`])
+      + format.line("{if has_numbers { "2.1" } else { "" }} Seller pays Losses."),
+    numbering: numbering,
+  )
+  use = whole.place_of(whole.sentences[whole.sentences.size - 1])
+  expect brought_up(whole).map(it => it.has(use))
+    == List.filled(whole.changes.size - 2, true) + [false, false]
+}
