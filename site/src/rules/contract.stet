@@ -75,8 +75,8 @@ pub fn Contract.new(redline: Redline) -> Contract {
   contract
 }
 
-// A formal definition lasts to the end of its paragraph and through any list that follows, unless
-// another begins first.
+// A formal definition lasts to the end of its paragraph and through any typed items that follow,
+// unless another begins first. Whatever comes between, it also takes in every item of its list.
 fn add_sentences(edit all: List<Sentence>, edit open_lists: Lists, clause: Clause) {
   var defines = List<Text>()
   for block in clause.blocks {
@@ -84,20 +84,22 @@ fn add_sentences(edit all: List<Sentence>, edit open_lists: Lists, clause: Claus
     runs_on = is_item or (all.last() is some(previous) and opens_list(previous.pieces))
     if not runs_on { defines = [] }
     parts = sentences.split(block.paragraph.pieces)
-    positions = open_lists.add(block, parts)
+    formal =
+      parts.map(pieces => definitions_in(pieces).filter(it => it.is_formal).map(it => it.term))
+    positions =
+      open_lists.add(block, parts, formal.last_where(it => not it.is_empty()) else defines)
     for at, pieces in parts {
-      formal = definitions_in(pieces).filter(it => it.is_formal)
-      if not formal.is_empty() { defines = formal.map(it => it.term) }
+      if not formal[at].is_empty() { defines = formal[at] }
       is_first = all.last()?.clause != some(clause.id)
       is_caption = block.role is :contents | :title
-        or (is_first and formal.is_empty() and ends_in_title(pieces, clause))
+        or (is_first and formal[at].is_empty() and ends_in_title(pieces, clause))
       all.push(Sentence {
         id: all.size,
         clause: clause.id,
         pieces,
         item: positions[at].citation,
         lead_in: positions[at].lead_in,
-        defines,
+        defines: distinct(copy defines + positions[at].terms),
         is_caption,
       })
     }

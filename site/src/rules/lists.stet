@@ -13,12 +13,11 @@ pub fn LeadIn.on(self, side: Side) -> Str {
   if side == :before { @before } else { @after }
 }
 
-// An item is cited as "(a)(ii)" within its clause, or within an item that has a `number` like
-// 3.1.2.
+// An item's path, such as "(a)(ii)", comes after its clause's number, or else one such as 3.1.2.
 pub data Citation { number: Text? = none, path: Text = "" }
 
-// Both fields are empty outside a list.
-pub data Position { citation: Citation, lead_in: LeadIn }
+// `terms` are those whose definitions its lists belong to. Every field is empty outside a list.
+pub data Position { citation: Citation, lead_in: LeadIn, terms: List<Text> }
 
 // Each side is followed by itself, since a change can add or strike the words that open a list.
 pub type Lists { before: Trail = Trail {}, after: Trail = Trail {} }
@@ -26,21 +25,33 @@ pub type Lists { before: Trail = Trail {}, after: Trail = Trail {} }
 pub fn Lists.new() -> Lists { Lists {} }
 
 // Takes the contract's next block, along with the sentences that it's cut into, and places each.
-pub fn Lists.add(edit self, block: Block, sentences: [List<Piece>]) -> List<Position> {
-  before = @before.add(block, sentences, :before)
-  after = @after.add(block, sentences, :after)
+// `terms` are those that it's defining as it ends.
+pub fn Lists.add(
+  edit self,
+  block: Block,
+  sentences: [List<Piece>],
+  terms: [Text],
+) -> List<Position> {
+  before = @before.add(block, sentences, terms, :before)
+  after = @after.add(block, sentences, terms, :after)
   lead_in = LeadIn { before: before.lead_in, after: after.lead_in }
   is_block_deleted = is_deleted(block.paragraph.pieces)
   List.filled_by(sentences.size, at => {
     // A head can lose its item and keep its caption.
     is_gone = is_block_deleted or (block.role == :head and is_deleted(sentences[at]))
     cited = if is_gone { before } else { after }
-    Position { citation: if at < cited.start { Citation {} } else { cited.citation }, lead_in }
+    citation = if at < cited.start { Citation {} } else { cited.citation }
+    Position { citation, lead_in, terms: before.terms + after.terms }
   })
 }
 
 // Where a block is on one side. The sentences before `start` are a head's, and not its item's.
-data Standing { citation: Citation = Citation {}, lead_in: Text = "", start: Int = 0 }
+data Standing {
+  citation: Citation = Citation {},
+  lead_in: Text = "",
+  terms: List<Text> = [],
+  start: Int = 0,
+}
 
 type Trail {
   stack: Stack = Stack {},
@@ -50,7 +61,13 @@ type Trail {
   outside: Stack? = none,
 }
 
-fn Trail.add(edit self, block: Block, sentences: [List<Piece>], side: Side) -> Standing {
+fn Trail.add(
+  edit self,
+  block: Block,
+  sentences: [List<Piece>],
+  terms: [Text],
+  side: Side,
+) -> Standing {
   if block.role == :contents { return Standing {} }
   @follow_tables(block)
 
@@ -64,24 +81,27 @@ fn Trail.add(edit self, block: Block, sentences: [List<Piece>], side: Side) -> S
     if block.role == :head and @stack.gap == :nothing { @stack.gap = :text }
     if not is_item { return Standing {} }
     var trial = copy @stack
-    trial.add_item(label, nesting, "")
-    return trial.standing()
+    trial.add_item(label, nesting, "", [])
+    return Standing { ..trial.standing(), terms: [] }
   }
 
   if block.role == :head { @stack = Stack {} }
   var standing = Standing {}
   if block.run_in_label(side) is some(first) {
-    standing = @stack.add_run_in(first, sentences.map(it => text_of(it, side)))
+    standing = @stack.add_run_in(first, sentences.map(it => text_of(it, side)), terms)
   } else if is_item {
     // A list that starts afresh in a table is still under whatever the table is under.
     if @outside is some(outside) and @stack.would_start_afresh(label, nesting) { @stack = outside }
-    @stack.add_item(label, nesting, words)
+    @stack.add_item(label, nesting, words, terms)
     standing = @stack.standing()
   } else if @stack.add_to_bare_label(words) {
     standing = @stack.standing()
   } else {
     may_be_caption = block.role == :head and texts.size == 1
-    @add_text(words, may_be_caption)
+
+    // With words such as "but excludes:", the definition above goes on.
+    goes_on = texts[0][0] is 'a'..='z' and @stack.gap == :nothing
+    @add_text(words, may_be_caption, if goes_on { @stack.terms_above() + terms } else { terms })
   }
 
   @stack.running += running_labels(texts)
@@ -98,14 +118,16 @@ fn running_labels(texts: [Text]) -> List<Count> {
   found.filter(it => outline.is_item("({it})")).flat_map(it => counts_of(it))
 }
 
-fn Trail.add_text(edit self, words: Str, may_be_caption: Bool) {
-  outside = @outside else return @stack.add_text(words, may_be_caption)
+fn Trail.add_text(edit self, words: Str, may_be_caption: Bool, terms: [Text]) {
+  outside = @outside else return @stack.add_text(words, may_be_caption, terms)
   if introduces(words) or @stack.open == outside.open {
     @stack = outside
     if introduces(words) { @stack.opener.add(" {words}") }
   } else {
     @stack.gap = :text
   }
+
+  @stack.terms.extend(terms)
 }
 
 fn Trail.follow_tables(edit self, block: Block) {
@@ -125,6 +147,8 @@ type Stack {
   open: List<OpenList> = [],
   gap: Gap = :nothing,
   opener: Text = "",
+  // The terms that the text since the last item was defining as it ended.
+  terms: List<Text> = [],
   // The labels that have been in running text since the last item began.
   running: List<Count> = [],
 }
@@ -136,20 +160,34 @@ data OpenList {
   is_inner: Bool,
   // The text that introduced it, apart from any item that it's under.
   opener: Text,
+  // The terms that the text above it was defining.
+  terms: List<Text>,
   // The labels that were in running text just above it.
   running: List<Count>,
   latest: Item,
 }
 
-// `words` is the item's last sentence.
-data Item { label: Text, count: Count, nesting: Nesting?, words: Text }
+// `words` is the item's last sentence, and `terms` are those that it's defining there.
+data Item { label: Text, count: Count, nesting: Nesting?, words: Text, terms: List<Text> }
+
+// The lists that the last item is in, outermost first.
+fn Stack.lists(self) -> [OpenList] {
+  @open[@open.find_last_where(list => not list.is_inner) else 0..]
+}
+
+// The terms whose definitions the last item is under.
+fn Stack.terms_above(self) -> List<Text> {
+  parts = @lists().flat_map(list => [list.terms, list.latest.terms])
+  parts[..max(parts.size - 1, 0)].flat_map(it => it)
+}
 
 fn Stack.standing(self) -> Standing {
-  lists = @open[@open.find_last_where(list => not list.is_inner) else 0..]
+  lists = @lists()
   parts = lists.flat_map(list => [list.opener, list.latest.words])
   var citation = Citation {}
   for list in lists { citation.add(list.latest) }
-  Standing { citation, lead_in: parts[..parts.size - 1].join(" ").words().list().join(" ") }
+  lead_in = parts[..parts.size - 1].join(" ").words().list().join(" ")
+  Standing { citation, lead_in, terms: @terms_above() }
 }
 
 fn Citation.add(edit self, item: Item) {
@@ -162,24 +200,26 @@ fn Citation.add(edit self, item: Item) {
 }
 
 // Reads a head as if its item began a paragraph. The head needs no lead-in, being whole already.
-fn Stack.add_run_in(edit self, label: Str, sentences: [Text]) -> Standing {
+fn Stack.add_run_in(edit self, label: Str, sentences: [Text], terms: [Text]) -> Standing {
   all = sentences.map(it => " {it.replace("\u{a0}", " ").words().list().join(" ")} ")
   start = all.find_where(it => it.contains(" {label} ")) else return Standing {}
   (caption, rest) = all[start].cut_text(" {label} ")
-  if not caption.is_blank() { @add_text(caption.trim(), true) }
+  if not caption.is_blank() { @add_text(caption.trim(), true, terms) }
   words = all[start + 1..].last_where(it => not it.is_blank()) else "{label} {rest else ""}"
-  @add_item(label, none, words.trim())
+  @add_item(label, none, words.trim(), terms)
   Standing { citation: Citation { path: label }, start }
 }
 
-fn Stack.add_text(edit self, words: Str, may_be_caption: Bool) {
+fn Stack.add_text(edit self, words: Str, may_be_caption: Bool, terms: [Text]) {
   if introduces(words) {
     @gap = :introduction
     @opener = words
+    @terms = terms
   } else if words != words.upper_ascii() {
     // A line in capitals, or a page number, is passed over.
     @gap = :text
     @opener = if is_unfinished(words, may_be_caption) { words } else { "" }
+    @terms = terms
   }
 }
 
@@ -192,19 +232,20 @@ fn Stack.add_to_bare_label(edit self, words: Str) -> Bool {
   true
 }
 
-fn Stack.add_item(edit self, label: Str, nesting: Nesting?, words: Str) {
+fn Stack.add_item(edit self, label: Str, nesting: Nesting?, words: Str, terms: [Text]) {
   counts = counts_of(label)
   if @list_for(counts, nesting) is some((at, count)) {
     @open.truncate(at + 1)
-    @open[at].latest = Item { label, count, nesting, words }
-    if @gap == :introduction { @open[at].opener = @opener }
+    @open[at].latest = Item { label, count, nesting, words, terms }
+    if @gap == :introduction {
+      @open[at].opener = @opener
+      @open[at].terms = @terms
+    }
   } else {
-    @start_list(Item { label, count: counts[0], nesting, words })
+    @start_list(Item { label, count: counts[0], nesting, words, terms })
   }
 
-  @running = []
-  @gap = :nothing
-  @opener = ""
+  self = Stack { open: replace(edit @open, []) }
 }
 
 fn Stack.would_start_afresh(self, label: Str, nesting: Nesting?) -> Bool {
@@ -269,7 +310,7 @@ fn Stack.start_list(edit self, take item: Item) {
   // A list that stands by itself ends any earlier one in its style.
   alike = @open.find_where(list => list.latest.count.style == item.count.style)
   if not is_inner and alike is some(at) { @open.truncate(at) }
-  @open.push(OpenList { is_inner, opener: @opener, running: @running, latest: item })
+  @open.push(OpenList { is_inner, opener: @opener, terms: @terms, running: @running, latest: item })
 }
 
 fn Stack.is_item_introducing(self) -> Bool {

@@ -112,3 +112,22 @@ test "a change in any item of a definition's list brings up the term's uses, and
   expect brought_up(whole).map(it => it.has(use))
     == List.filled(whole.changes.size - 2, true) + [false, false]
 }
+
+fn redefined(whole: Contract) -> List<List<Text>> { whole.changes.map(it => redefined_by([it])) }
+
+test "in an HTML list of definitions, each has only the items that are under it" {
+  change = Format.html.inline(`{~~fees~>fines~~}.`)
+  whole = Format.html.contract("""
+    <p>1.1 Terms.<ol><li>“Losses” means:<ol><li>costs;<li>{change}</ol>
+    <li>“Tax” means:<ul><li>duty;<li>“Levy” means {change}</ul><li>Nothing else is {change}</ol>
+    """)
+  expect redefined(whole) == [["Losses"], ["Levy", "Tax"], []]
+}
+
+test "a definition goes on through words in lower case, and not through a new sentence" {
+  label = each("(a)", "(c)")
+  (words, terms) = each(("but excludes:", "Losses"), ("Seller shall pay:", ""))
+  whole =
+    contract_in("1.1 “Losses” means:\n(a) costs;\n(b) fees,\n{words}\n{label} \{~~rent~>tax~~}.")
+  expect redefined(whole)[0].join(", ") == terms
+}
