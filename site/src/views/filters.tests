@@ -95,3 +95,50 @@ test "narrowing to a clause finds the changes in its table and after its capital
   tab.type(css("#clause"), "3 Warranty (1)")
   expect heard(tab).starts_with("1 shown and 2 hidden")
 }
+
+test "narrowing to an article or to obligations finds the items under them" {
+  tab = test_tabs.open_tab("/")
+  lines = [
+    `SERVICES AGREEMENT`,
+    `I. SERVICES`,
+    `1.1 Conduct. (a) Seller shall not:`,
+    `(i) borrow money.`,
+    `(b) Buyer {~~inspects~>audits~~} the books.`,
+    `II. PAYMENT`,
+    `Buyer pays {~~$5~>$6~~}.`,
+    `2.1 Limits. Seller shall not:`,
+    `2.1.1 sell the goods; or`,
+    `2.1.2 {~~lend~>give~~} them.`,
+    `ATTACHMENT 1`,
+    `PRICES`,
+    `Bolts cost {~~$1~>$2~~}.`,
+  ]
+  helpers.open_pasted(tab, lines.join("\n"))
+  expect tab.texts(css("h3"))
+    == ["1.1(b) Conduct", "II PAYMENT", "2.1.2 Limits", "ATTACHMENT 1 PRICES"]
+  expect tab.texts(css("#clause option")) == [
+    "Every clause",
+    "I SERVICES (1)",
+    "1.1 Conduct (1)",
+    "II PAYMENT (2)",
+    "2.1 Limits (1)",
+    "ATTACHMENT 1 PRICES (1)",
+  ]
+  tab.type(css("#clause"), "II PAYMENT (2)")
+  expect heard(tab).starts_with("2 shown and 2 hidden")
+  tab.click(choice("Obligation"))
+  expect tab.texts(css(".spoken"))
+    == ["Before: Seller shall not: 2.1.2 lend them.", "After: Seller shall not: 2.1.2 give them."]
+}
+
+test "narrowing to definitions finds a later item of an HTML list, and the clause that it reaches" {
+  tab = test_tabs.open_tab("/")
+  helpers.open_pasted(tab, """
+    <p>1.1 “Losses” means:<ol><li>costs; and<li><del>fees</del><ins>fines</ins>.</ol>
+    <p>Buyer <del>packs</del><ins>ships</ins>.<p>2.1 Pay. Seller pays Losses.
+    """)
+  tab.click(choice("Definition"))
+  expect heard(tab).starts_with("1 shown and 1 hidden")
+  expect tab.texts(css(".deed")) == ["Unnamed author changed “fees” to “fines”."]
+  expect tab.texts(css(".untouched .use")) == ["2.1 Pay: Seller pays Losses."]
+}
