@@ -294,7 +294,11 @@ fn Stack.start_list(edit self, take item: Item) {
       and not @running.has(previous)
       and @open.find_last_where(list => list.running.has(previous)) is some(at) {
     @open.truncate(at + 1)
-    @open[at].opener = ""
+    if @open[at].opener.is_empty() and @open[at].is_inner and at > 0 {
+      @open[at - 1].latest.words = words_before(item.count.style, @open[at - 1].latest.words)
+    }
+
+    @open[at].opener = words_before(item.count.style, @open[at].opener)
     @open[at].latest = item
     return
   }
@@ -311,6 +315,14 @@ fn Stack.start_list(edit self, take item: Item) {
   alike = @open.find_where(list => list.latest.count.style == item.count.style)
   if not is_inner and alike is some(at) { @open.truncate(at) }
   @open.push(OpenList { is_inner, opener: @opener, terms: @terms, running: @running, latest: item })
+}
+
+// The part of a sentence that comes before its first label in a style, or "" if it has none.
+fn words_before(style: Style, sentence: Str) -> Text {
+  parts = sentence.split('(').list()
+  at = parts[1..].find_where(it => running_labels(["({it}"]).any(count => count.style == style))
+    else return ""
+  parts[..at + 1].join("(")
 }
 
 fn Stack.is_item_introducing(self) -> Bool {

@@ -566,3 +566,11 @@ test "in a table, Word's 2. stays beside its 1., even with a capital" {
   contract = Format.docx.contract(body, numbering: Digits.whole.numbering())
   expect readings(contract) == ["Bo shall not: Lend."]
 }
+
+test "an item that takes up from running text is read with the words before its labels" {
+  inner: List<Text> = ["(i) Ann;", `(b) {~~go~>lend~~}.`]
+  expect heard(["3.1 Limits. Bo shall not: (a) sell, except to:"] + inner)
+    == ["3.1(b) Limits | Bo shall not: (b) lend."]
+  expect heard(["3.1 Limits. Bo shall not:", "3.1.1 in Ohio (a) sell, except to:"] + inner)
+    == ["3.1.1(b) Limits | Bo shall not: 3.1.1 in Ohio (b) lend."]
+}
