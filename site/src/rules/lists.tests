@@ -574,3 +574,11 @@ test "an item that takes up from running text is read with the words before its 
   expect heard(["3.1 Limits. Bo shall not:", "3.1.1 in Ohio (a) sell, except to:"] + inner)
     == ["3.1.1(b) Limits | Bo shall not: 3.1.1 in Ohio (b) lend."]
 }
+
+test "a styled heading keeps its caption as its name when an item is run in" {
+  format = each(Format.docx, Format.html)
+  body = format.line("We agree.")
+    + format.heading("Conduct of business. (a) Bo packs.")
+    + format.line(`(b) Cy {~~goes~>pays~~}.`)
+  expect places_in(format.contract(body)) == ["(b) Conduct of business."]
+}

@@ -23,8 +23,6 @@ pub type Role = head | title | item_in_digits | body | contents
 
 pub const bullet = "•"
 
-pub fn Block.is_on(self, side: Side) -> Bool { not text_of(@paragraph.pieces, side).is_blank() }
-
 fn Block.text(self, side: Side) -> Text {
   "{@paragraph.label} {text_of(@paragraph.pieces, side)}".replace("\u{a0}", " ")
 }
@@ -315,8 +313,8 @@ fn Label.run_in(self) -> run_in.RunIn? {
 
 fn Label.title(self) -> Text {
   if @title_below is some(title) { return title }
-  if @run_in() is some(it) { return title_of(it.caption.trim_suffix(":")) }
-  if @level == :heading { @rest } else { title_of(@rest) }
+  text = @run_in().map(it => Text(it.caption.trim_suffix(":"))) else @rest
+  if @level == :heading { text } else { title_of(text) }
 }
 
 // A clause goes by its new number, unless it has been deleted.
