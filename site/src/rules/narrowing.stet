@@ -1,6 +1,7 @@
 // Divides the changes into those that are shown and those that are hidden.
 import ./contract { Change }
 import ./kinds { Kind }
+import ./requests { asks_for, finds }
 
 // A part that's left empty lets every change through.
 pub data Filter {
@@ -23,6 +24,8 @@ pub fn kinds_that_matter() -> List<Kind> {
 }
 
 pub fn Filter.shows(self, change: Change) -> Bool {
+  claim result == (asks_for(self, change) != @is_inverted)
+
   matches = (@kinds.is_empty() or change.findings.any(finding => @kinds.has(finding.kind)))
     and (@authors.is_empty() or @authors.has(change.tracked.author))
     and (@clause is none or @clause == change.clause or @clause == change.article)
@@ -43,6 +46,10 @@ pub fn narrow(changes: [Change], filter: Filter) -> Split {
   claim result.total == changes.size
   claim result.shown == changes.filter(change => filter.shows(change))
   claim result.hidden == changes.filter(change => not filter.shows(change))
+
+  // What was asked for is shown, in order, and the rest is hidden. A swap exchanges the two.
+  claim result.shown == changes.filter(change => asks_for(filter, change) != filter.is_inverted)
+  claim result.hidden == changes.filter(change => asks_for(filter, change) == filter.is_inverted)
 
   var shown = List<Change>(), hidden = List<Change>()
   for change in changes {
@@ -66,11 +73,27 @@ pub proof fn hides_only_what_was_asked(change: Change, filter: Filter) {
     == (any finding in change.findings { not finding.kind.is_minor })
 }
 
+// Ticking a second kind or author never takes away a change that the first had found.
+pub proof fn more_ticks_show_more(change: Change, filter: Filter, more: Filter) {
+  require not filter.is_inverted and filter.shows(change)
+  require more == Filter { ..filter, kinds: more.kinds, authors: more.authors }
+  require if filter.kinds.is_empty() { more.kinds.is_empty() }
+  require if filter.authors.is_empty() { more.authors.is_empty() }
+  require every kind in filter.kinds { more.kinds.has(kind) }
+  require every author in filter.authors { more.authors.has(author) }
+  claim more.shows(change)
+}
+
 // The changes that share a sentence, which then only has to be read once.
 pub data Group { key sentence: Int, changes: List<Change> }
 
 pub fn by_sentence(changes: [Change]) -> List<Group> {
   claim result.flat_map(group => group.changes) == changes
+
+  // No change is read with a sentence that isn't its own, and no result is empty.
+  claim every group in result {
+    group.changes.size > 0 and every change in group.changes { change.sentence == group.sentence }
+  }
 
   var groups = List<Group>()
   for at, change in changes {
@@ -88,5 +111,30 @@ pub fn by_sentence(changes: [Change]) -> List<Group> {
 
 // How many changes a filter matches, whether or not it's inverted.
 pub fn Filter.count_in(self, changes: [Change]) -> Int {
+  claim result == changes.count(change => asks_for(self, change))
+
   changes.count(change => @shows(change) != @is_inverted)
+}
+
+// Something that can be ticked or picked, and has a count beside it.
+pub type Choice = kind(Kind) | author(Text) | clause(Int)
+
+// The filter with `choice` as the only one in its group, and the other groups as they are.
+fn Filter.with_only(self, choice: Choice) -> Filter {
+  match choice {
+    :kind(kind) => Filter { ..self, kinds: [kind] }
+    :author(author) => Filter { ..self, authors: [author] }
+    :clause(id) => Filter { ..self, clause: id }
+  }
+}
+
+pub fn Filter.count_for(self, choice: Choice, changes: [Change]) -> Int {
+  claim result == changes.count(change => finds(choice, self, change))
+
+  // That's how many are shown once it's chosen, or with a swap, how many are hidden.
+  claim if narrow(changes, @with_only(choice)) returns split {
+    result == if @is_inverted { split.hidden.size } else { split.shown.size }
+  }
+
+  @with_only(choice).count_in(changes)
 }

@@ -38,3 +38,36 @@ test "a deadline that's moved in words is found among the dates and the numbers"
   expect split.shown.map(it => it.id) == [0, 1]
   expect split.hidden.map(change => change.findings.map(it => it.kind)) == [[:other]]
 }
+
+// None of these is part of another, so a search finds just the word that was typed.
+table Word   | written: Str | typed: Str {
+  rent       | "Rent"       | "rENT"
+  due        | "due"        | " DUE "
+  price      | "$1,000"     | "$ 1,000"
+  possessive | "Bo’s"       | "bo's"
+  accented   | "ÉTÉ"        | "été"
+}
+
+data Reworded { left: Word, removed: Word, added: Word, right: Word }
+
+type Search = List<Word> where 1 <= it.size <= 2
+
+// The claims start from the form that a search is compared in, so this starts from what's typed.
+test "a search finds the sentences that have its words together, before or after" (
+  lines: List<Reworded>,
+  search: Search,
+) {
+  marked = lines.map(
+    it => "It is {it.left.written} \{~~{it.removed.written}~>{it.added.written}~~}  {it.right.written}."
+  )
+  expected = List.filled_by(lines.size, at => at).filter(at => {
+    line = lines[at]
+    [line.removed, line.added].any(middle => {
+      words = [line.left, middle, line.right]
+      any start in 0..=3 - search.size { words[start..start + search.size] == search }
+    })
+  })
+
+  filter = Filter { search: contract.search_form(search.map(it => it.typed).join(" ")) }
+  expect narrow(contract_in(marked.join("\n")).changes, filter).shown.map(it => it.id) == expected
+}

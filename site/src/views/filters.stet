@@ -6,9 +6,9 @@ import ../rules/narrowing { Filter }
 import ../state/place
 import ../state/review
 
-// Each choice is counted as if it were the only one in its group, with the other groups as they
-// are.
-fn count(filter: Filter) -> Int { filter.count_in(review.opened.contract.changes) }
+fn count(choice: narrowing.Choice) -> Int {
+  review.filter.count_for(choice, review.opened.contract.changes)
+}
 
 pub view Filters() {
   // In a narrow window, most of the filters are folded away so that the results are in sight.
@@ -69,7 +69,7 @@ view Kinds(legend: Str, are_minor: Bool) {
     for kind in Kind.all.filter(it => it.is_minor == are_minor) {
       <Choice
         label={kind.label}
-        total={count(Filter { ..review.filter, kinds: [kind] })}
+        total={count(:kind(kind))}
         is_chosen={review.filter.kinds.has(kind)}
         on.toggle={review.toggle_kind(kind)}
       />
@@ -83,7 +83,7 @@ view Authors() {
     for author in review.opened.contract.authors() {
       <Choice
         label={author}
-        total={count(Filter { ..review.filter, authors: [author] })}
+        total={count(:author(author))}
         is_chosen={review.filter.authors.has(author)}
         on.toggle={review.toggle_author(author)}
       />
@@ -100,7 +100,9 @@ view Choice(label: Str, total: Int, is_chosen: Bool, on.toggle) {
 }
 
 view Clauses() {
-  live changed = review.opened.contract.clauses.filter(it => count(Filter { clause: it.id }) > 0)
+  live changed = review.opened.contract.clauses.filter(
+    it => Filter { clause: it.id }.count_in(review.opened.contract.changes) > 0
+  )
   live chosen = review.filter.clause.map(id => "{id}") else ""
 
   // Letters that are typed in the list pick a clause, so they mustn't also be shortcuts.
@@ -118,9 +120,7 @@ view Clauses() {
     >
       <option value="">"Every clause"</option>
       for clause in @changed {
-        <option value="{clause.id}">
-          "{clause.name()} ({count(Filter { ..review.filter, clause: clause.id })})"
-        </option>
+        <option value="{clause.id}">"{clause.name()} ({count(:clause(clause.id))})"</option>
       }
     </select>
   </label>
