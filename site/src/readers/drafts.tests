@@ -1,0 +1,145 @@
+// Writes a drawn run of marked text as each kind of file would have it.
+import ../rules/contract { Contract }
+import ./marked_text
+import ./web_page
+import ./word
+
+pub table Author | full_name: Str {
+  ann            | "Ann"
+  bo             | "Bo & Søn"
+}
+
+// `struck` was inserted by its first author, and deleted by its second.
+pub type Mark = kept | inserted(Author) | deleted(Author) | struck(Author, Author)
+
+pub table Content | text: Str {
+  paragraph_break | "\n"
+  space           | " "
+  hard_space      | "\u{a0}"
+  comma           | ","
+  stop            | ". "
+  sentence        | "It is due. So"
+  no              | "No"
+  t               | "t"
+  figure          | "10"
+  clause          | "2.1 Fees. "
+  item            | "(a) "
+  exhibit         | "EXHIBIT A"
+  signs           | "<é&+-~}"
+}
+
+// These are different ways of writing the same thing, and each format has its own.
+pub type Style = plain | nested | moved | boxed
+
+pub data Stretch { content: Content, mark: Mark, style: Style }
+
+pub type Format = docx | html | marked
+
+pub fn Format.contract(self, draft: [Stretch]) -> Contract {
+  Contract(match self {
+    :docx => word.read(word_parts(draft)) catch _ { panic("a draft's XML is well formed") }
+    :html => web_page.read("<p>{draft.map(in_html).join("")}</p>")
+    :marked =>
+      marked_text.read(draft.map(in_text).join("")) catch _ { panic("a draft's marks are closed") }
+  })
+}
+
+// The part of a draft that a format can hold. Marked text can't put one mark in another.
+pub fn Format.fitted(self, draft: [Stretch]) -> List<Stretch> {
+  draft.filter(it => self != :marked or it.mark is not :struck(_, _))
+}
+
+fn escaped(text: Str) -> Text { text.replace("&", "&amp;").replace("<", "&lt;") }
+
+fn in_text(stretch: Stretch) -> Text {
+  (text, is_plain) = (stretch.content.text, stretch.style == :plain)
+  match stretch.mark {
+    :kept => text
+    :inserted(by) if is_plain => "\{++{text}++}\{>>@{by.full_name}<<}"
+    :inserted(by) => "\{~~~>{text}~~}\{>> @{by.full_name}: agreed <<}"
+    :deleted(by) | :struck(_, by) if is_plain => "\{--{text}--}\{>>@{by.full_name}<<}"
+    :deleted(by) | :struck(_, by) => "\{~~{text}~>~~}\{>>@{by.full_name}<<}"
+  }
+}
+
+fn in_html(stretch: Stretch) -> Text {
+  text = escaped(stretch.content.text)
+  inside = match (stretch.content, stretch.style) {
+    (:paragraph_break, :plain) => "<br>"
+    (:paragraph_break, :boxed) => "<br/>"
+    (:paragraph_break, :nested) => "</p><p>"
+    (:paragraph_break, :moved) => "</p></div><div><p>"
+    (_, :nested) => "<b><a href='#'>{text}</a></b>"
+    (_, :boxed) => "<!-- <del> -->{text}<script>if (a <ins) b()</script>"
+    else => text
+  }
+
+  match stretch.mark {
+    :kept => inside
+    :inserted(by) => html_mark("ins", by, stretch.style, inside)
+    :deleted(by) => html_mark("del", by, stretch.style, inside)
+    :struck(first, by) =>
+      html_mark("ins", first, stretch.style, html_mark("del", by, stretch.style, inside))
+  }
+}
+
+fn html_mark(name: Str, by: Author, style: Style, inside: Str) -> Text {
+  signature = match style {
+    :plain | :boxed => "data-author='{escaped(by.full_name)}'"
+    :nested => "data-username='{escaped(by.full_name)}'"
+    :moved => "cite='mailto:{by.full_name.percent_encode()}'"
+  }
+
+  "<{name} {signature}>{inside}</{name}>"
+}
+
+// A break's style says where the paragraph that it ends stands.
+fn word_parts(draft: [Stretch]) -> Map<Text, Text> {
+  var body = "", runs = ""
+  for stretch in draft {
+    if stretch.content != :paragraph_break {
+      runs.add(word_run(stretch))
+      continue
+    }
+
+    marks = word_marks(stretch).map(it => "<{it.0} {it.1}/>").join("")
+    paragraph = "<w:p><w:pPr><w:rPr>{marks}</w:rPr></w:pPr>{replace(edit runs, "")}</w:p>"
+    body.add(match stretch.style {
+      :nested => "<w:sdt><w:sdtContent>{paragraph}</w:sdtContent></w:sdt>"
+      :boxed => "<w:tbl><w:tr><w:tc>{paragraph}</w:tc></w:tr></w:tbl>"
+      else => paragraph
+    })
+  }
+
+  var parts = Map<Text, Text>()
+  parts["word/document.xml"] = "<w:document><w:body>{body}<w:p>{runs}</w:p></w:body></w:document>"
+  parts
+}
+
+fn word_run(stretch: Stretch) -> Text {
+  name = if stretch.mark is :kept | :inserted(_) { "w:t" } else { "w:delText" }
+  inside = match (stretch.content, stretch.style) {
+    (:space, :nested) => "<w:tab/>"
+    (:space, :boxed) => "<w:br/>"
+    else => "<{name} xml:space='preserve'>{escaped(stretch.content.text)}</{name}>"
+  }
+
+  var run = "<w:r><w:rPr><w:b/></w:rPr><w:lastRenderedPageBreak/>{inside}</w:r>"
+  if stretch.style == :boxed { run = "<w:smartTag>{run}</w:smartTag>" }
+  for (mark, author) in word_marks(stretch).reversed() { run = "<{mark} {author}>{run}</{mark}>" }
+  if stretch.style == :nested { "<w:hyperlink>{run}</w:hyperlink>" } else { run }
+}
+
+// Each mark's name and its attribute, outermost first.
+fn word_marks(stretch: Stretch) -> List<(Text, Text)> {
+  (ins, del) =
+    if stretch.style == :moved { ("w:moveTo", "w:moveFrom") } else { ("w:ins", "w:del") }
+  marks: List<(Str, Author)> = match stretch.mark {
+    :kept => []
+    :inserted(by) => [(ins, by)]
+    :deleted(by) => [(del, by)]
+    :struck(first, by) => [(ins, first), (del, by)]
+  }
+
+  marks.map(((name, by)) => (Text(name), "w:author='{escaped(by.full_name)}'"))
+}

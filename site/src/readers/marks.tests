@@ -1,0 +1,49 @@
+// The proved total starts from the list of changes, so a mark has to get that far to be counted.
+import ../rules/redline { Edit }
+import ./drafts { Format, Stretch }
+
+// One marked character. These can be compared however the marks have been joined or cut.
+data Letter { letter: Char, author: Text, proposed_by: Text? }
+
+fn letters(edits: [Edit], part: fn(Edit) -> Text) -> List<Letter> {
+  edits.flat_map(it => {
+    part(it)
+      .char_list()
+      .map(c => Letter { letter: c, author: it.author, proposed_by: it.proposed_by })
+  })
+}
+
+fn marks_in(draft: [Stretch]) -> List<Edit> {
+  draft.filter_map(it => match it.mark {
+    :kept => none
+    :inserted(by) => Edit { author: by.full_name, added: it.content.text }
+    :deleted(by) => Edit { author: by.full_name, removed: it.content.text }
+    :struck(first, by) => Edit {
+      author: by.full_name,
+      removed: it.content.text,
+      proposed_by: first.full_name,
+    }
+  })
+}
+
+// Plain text reads the break in a wrapped line as a space.
+fn unwrapped(text: Str, format: Format) -> Text {
+  if format == :marked { text.replace("\n", " ") } else { text }
+}
+
+fn expect_every_mark(format: Format, draft: [Stretch]) {
+  (listed, marked) = (format.contract(draft).changes.map(it => it.tracked), marks_in(draft))
+  expect letters(listed, it => unwrapped(it.removed, format))
+    == letters(marked, it => unwrapped(it.removed, format))
+  expect letters(listed, it => unwrapped(it.added, format))
+    == letters(marked, it => unwrapped(it.added, format))
+  expect listed.all(it => not it.removed.is_empty() or not it.added.is_empty())
+}
+
+test "every mark in a Word file is listed, with its words and its author" (draft: List<Stretch>) {
+  expect_every_mark(:docx, draft)
+}
+
+test "every mark in marked text is listed, with its words and its author" (draft: List<Stretch>) {
+  expect_every_mark(:marked, Format.marked.fitted(draft))
+}
