@@ -26,6 +26,7 @@ pub table Content | text: Str {
   item            | "(a) "
   exhibit         | "EXHIBIT A"
   signs           | "<é&+-~}"
+  picture         | "[a picture]"
 }
 
 // These are different ways of writing the same thing, and each format has its own.
@@ -39,14 +40,15 @@ pub fn Format.contract(self, draft: [Stretch]) -> Contract {
   Contract(match self {
     :docx => word.read(word_parts(draft)) catch _ { panic("a draft's XML is well formed") }
     :html => web_page.read("<p>{draft.map(in_html).join("")}</p>")
-    :marked =>
-      marked_text.read(draft.map(in_text).join("")) catch _ { panic("a draft's marks are closed") }
+    :marked => marked_text.read(draft.map(in_text).join("")) catch _ {
+      panic("a draft's marks are closed")
+    }
   })
 }
 
-// The part of a draft that a format can hold. Marked text can't put one mark in another.
+// The part of a draft that a format can hold. Marked text has no pictures, or marks in marks.
 pub fn Format.fitted(self, draft: [Stretch]) -> List<Stretch> {
-  draft.filter(it => self != :marked or it.mark is not :struck(_, _))
+  draft.filter(it => self != :marked or (it.content != :picture and it.mark is not :struck(_, _)))
 }
 
 fn escaped(text: Str) -> Text { text.replace("&", "&amp;").replace("<", "&lt;") }
@@ -121,6 +123,10 @@ fn word_run(stretch: Stretch) -> Text {
   inside = match (stretch.content, stretch.style) {
     (:space, :nested) => "<w:tab/>"
     (:space, :boxed) => "<w:br/>"
+    (:picture, :plain) => "<w:drawing><wp:inline><a:graphic/></wp:inline></w:drawing>"
+    (:picture, :moved) => "<w:pict><v:shape/></w:pict>"
+    (:picture, _) => "<mc:AlternateContent><mc:Choice><w:drawing/></mc:Choice>"
+      + "<mc:Fallback><w:pict/></mc:Fallback></mc:AlternateContent>"
     else => "<{name} xml:space='preserve'>{escaped(stretch.content.text)}</{name}>"
   }
 
@@ -132,8 +138,7 @@ fn word_run(stretch: Stretch) -> Text {
 
 // Each mark's name and its attribute, outermost first.
 fn word_marks(stretch: Stretch) -> List<(Text, Text)> {
-  (ins, del) =
-    if stretch.style == :moved { ("w:moveTo", "w:moveFrom") } else { ("w:ins", "w:del") }
+  (ins, del) = if stretch.style == :moved { ("w:moveTo", "w:moveFrom") } else { ("w:ins", "w:del") }
   marks: List<(Str, Author)> = match stretch.mark {
     :kept => []
     :inserted(by) => [(ins, by)]

@@ -31,8 +31,14 @@ fn unwrapped(text: Str, format: Format) -> Text {
   if format == :marked { text.replace("\n", " ") } else { text }
 }
 
+fn is_picture(change: Edit) -> Bool { "{change.removed}{change.added}" == "[a picture]" }
+
 fn expect_every_mark(format: Format, draft: [Stretch]) {
-  (listed, marked) = (format.contract(draft).changes.map(it => it.tracked), marks_in(draft))
+  all = format.contract(draft).changes.map(it => it.tracked)
+  expect all.filter(is_picture) == marks_in(draft).filter(is_picture)
+
+  listed = all.filter(it => not is_picture(it))
+  marked = marks_in(draft).filter(it => not is_picture(it))
   expect letters(listed, it => unwrapped(it.removed, format))
     == letters(marked, it => unwrapped(it.removed, format))
   expect letters(listed, it => unwrapped(it.added, format))
@@ -46,4 +52,13 @@ test "every mark in a Word file is listed, with its words and its author" (draft
 
 test "every mark in marked text is listed, with its words and its author" (draft: List<Stretch>) {
   expect_every_mark(:marked, Format.marked.fitted(draft))
+}
+
+// Pictures weren't read when the first flags were saved.
+test "a picture moves no saved flag" (draft: List<Stretch>) {
+  (with_them, without) =
+    (Format.docx.contract(draft), Format.docx.contract(draft.filter(it => it.content != :picture)))
+  if without.changes.is_empty() { return }
+  expect with_them.checksum() == without.checksum()
+  expect with_them.sentences.size == without.sentences.size
 }

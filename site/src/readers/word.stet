@@ -63,14 +63,19 @@ type Reader {
   fields: List<Text> = [],
   tables: List<Int> = [],
   table_count: Int = 0,
+  is_in_paragraph: Bool = false,
+  // This rises whenever a mark is read, which shows whether an element gave any.
+  marks_read: Int = 0,
 }
 
 fn Reader.visit(edit self, element: Element, marks: Marks) {
   match element.name {
     "w:p" => @visit_paragraph(element, marks)
     "w:tbl" => @visit_table(element, marks)
-    "w:tr" => @visit_children(element, marked_by_properties(marks, element.child("w:trpr")))
-    "w:tc" => @visit_children(element, marked_by_properties(marks, element.child("w:tcpr")))
+    "w:tr" => @visit_part(element, marked_by_properties(marks, element.child("w:trpr")), empty_row)
+    "w:tc" => @visit_cell(element, marks)
+    "w:r" => @visit_run(element, marks)
+    "m:ctrlpr" => @add_aside(marked_by_properties(Marks {}, element).piece("[part of an equation]"))
     "w:t" | "w:deltext" | "m:t" => @add(marks.piece(element.text))
     "w:tab" | "w:br" | "w:cr" => @add(marks.piece(" "))
     "w:nobreakhyphen" => @add(marks.piece("-"))
@@ -79,18 +84,65 @@ fn Reader.visit(edit self, element: Element, marks: Marks) {
     "w:fldsimple" => @visit_field(element, marks, element.get("w:instr") else "")
     "w:fldchar" if element.get("w:fldchartype") == some("begin") => @fields.push("")
     "w:fldchar" if element.get("w:fldchartype") == some("end") => _ = @fields.pop()
-    "w:instrtext" | "w:delinstrtext" if not @fields.is_empty() =>
-      @fields[@fields.size - 1].add(element.text)
+    "w:instrtext" | "w:delinstrtext" => {
+      if not @fields.is_empty() { @fields[@fields.size - 1].add(element.text) }
+      if marks != Marks {} { @redline.field_changes += 1 }
+    }
     "w:commentreference" => @redline.comments += 1
     // A fallback repeats a text box, and the tabs in a paragraph's properties aren't text.
     "mc:fallback" | "w:tabs" => {}
-    name if name.ends_with("prchange") => @redline.format_changes += 1
+    "w:numpr" if element.child("w:ins") is not none => @redline.format_changes += 1
+    name if is_format_change(name) => @redline.format_changes += 1
     else => @visit_children(element, marked(marks, element))
   }
 }
 
 fn Reader.visit_children(edit self, element: Element, marks: Marks) {
   for child in element.children { @visit(child, marks) }
+}
+
+fn is_format_change(name: Str) -> Bool {
+  name.ends_with("prchange")
+    or name is "w:tblprexchange" | "w:tblgridchange" | "w:numberingchange" | "w:cellmerge"
+}
+
+const empty_row = "[an empty row of a table]"
+
+// A cell that only shares its row's mark is left to the row.
+fn Reader.visit_cell(edit self, cell: Element, marks: Marks) {
+  own = marked_by_properties(marks, cell.child("w:tcpr"))
+  if own == marks { return @visit_children(cell, own) }
+  @visit_part(cell, own, "[an empty cell of a table]")
+}
+
+// If it's marked and has no words, it's listed as `name`.
+fn Reader.visit_part(edit self, part: Element, marks: Marks, name: Str) {
+  earlier = @marks_read
+  @visit_children(part, marks)
+  if @marks_read == earlier { @add_aside(marks.piece(name)) }
+}
+
+fn Reader.visit_run(edit self, run: Element, marks: Marks) {
+  for child in run.children {
+    earlier = @marks_read
+    @visit(child, marks)
+    if @marks_read == earlier and aside_for(child.name) is some(name) {
+      @add_aside(marks.piece(name))
+    }
+  }
+}
+
+// Names what's in a run. Only what's known to say nothing, or is counted elsewhere, is left out.
+table aside_for(element: Str) -> Str? {
+  "w:drawing" or "w:pict" or "mc:alternatecontent" => redline.picture
+  "w:object"            => "[an embedded object]"
+  "w:footnotereference" => "[a footnote]"
+  "w:endnotereference"  => "[an endnote]"
+  "w:softhyphen"        => "[an optional hyphen]"
+  "w:rpr" or "w:t" or "w:deltext" or "w:lastrenderedpagebreak" => none
+  "w:fldchar" or "w:instrtext" or "w:delinstrtext" => none
+  "w:commentreference" or "w:footnoteref" or "w:endnoteref" => none
+  else                  => redline.wordless
 }
 
 fn Reader.visit_table(edit self, element: Element, marks: Marks) {
@@ -106,7 +158,18 @@ fn Reader.visit_field(edit self, element: Element, marks: Marks, code: Str) {
   _ = @fields.pop()
 }
 
+fn Reader.add_aside(edit self, piece: Piece) {
+  if piece is :kept(_) or piece.is_empty() { return }
+  @marks_read += 1
+  if @is_in_paragraph { return @paragraph.add_aside(piece) }
+  var holder = Paragraph {}
+  holder.add_aside(piece)
+  @redline.paragraphs.push(holder)
+}
+
 fn Reader.add(edit self, take piece: Piece) {
+  if not @is_in_paragraph { return @add_aside(piece) }
+  if piece is :edited(_) and not piece.is_empty() { @marks_read += 1 }
   if @fields.any(code => code.trim().starts_with(contents_code)) { @paragraph.is_contents = true }
   @paragraph.add(piece)
 }
@@ -114,10 +177,16 @@ fn Reader.add(edit self, take piece: Piece) {
 fn Reader.visit_paragraph(edit self, element: Element, marks: Marks) {
   // A text box has paragraphs in the middle of another.
   outer = replace(edit @paragraph, Paragraph { tables: @tables })
+  is_nested = replace(edit @is_in_paragraph, true)
   @visit_children(element, marks)
+  @is_in_paragraph = is_nested
   if element.child("w:ppr") is some(properties) {
     break_marks = marked_by_properties(Marks {}, properties.child("w:rpr"))
-    if break_marks != Marks {} { @paragraph.add(break_marks.piece("\n")) }
+    if break_marks != Marks {} {
+      @paragraph.add(break_marks.piece("\n"))
+      @marks_read += 1
+    }
+
     is_deleted =
       break_marks.deleted_by is not none and text_of(@paragraph.pieces, :after).is_blank()
     @paragraph.label = @numbers.next(properties, is_deleted)

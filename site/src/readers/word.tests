@@ -1,4 +1,5 @@
 import ../rules/contract { Contract }
+import ../rules/tally
 
 fn run(text: Str) -> Text { "<w:r><w:t xml:space='preserve'>{text}</w:t></w:r>" }
 fn ins(author: Str, inside: Str) -> Text { "<w:ins w:author='{author}'>{inside}</w:ins>" }
@@ -54,6 +55,55 @@ test "comments and changes of formatting are counted" {
   bold = "<w:r><w:rPr><w:b/><w:rPrChange w:author='Ann'><w:rPr/></w:rPrChange></w:rPr></w:r>"
   redline = read(document("<w:p>{bold}{bold}<w:r><w:commentReference w:id='0'/></w:r></w:p>"))
   expect (redline.format_changes, redline.comments) == (2, 1)
+}
+
+test "a picture or a footnote is a change that matters, and is read with its sentence" {
+  (drawing, note) = ("<w:r><w:drawing/></w:r>", "<w:r><w:footnoteReference w:id='2'/></w:r>")
+  contract = Contract(
+    read(
+      document(
+        "<w:p>{ins("Ann", drawing)}</w:p><w:p>{run("It is due.")}<w:del w:author='Bo'>{note}</w:del>"
+          + "{run(" See the plan")}{drawing}{ins("Ann", "<w:del w:author='Cy'>{drawing}</w:del>")}"
+          + "{run(". It ends.")}</w:p><w:p>{ins("Di", "<w:r><w:contentPart/></w:r>")}</w:p>"
+      )
+    )
+  )
+  expect contract.changes.map(it => (it.sentence, it.description)) == [
+    (0, "Ann inserted a picture."),
+    (0, "Bo deleted a footnote."),
+    (1, "Cy deleted a picture, which Ann had inserted."),
+    (2, "Di inserted something that has no words."),
+  ]
+  expect contract.changes.all(it => not it.is_minor())
+}
+
+test "a mark with no words, or outside any paragraph, is still a change" {
+  (row, cell) = ("<w:trPr><w:del w:author='Ann'/></w:trPr>", "<w:tc><w:p/></w:tc>")
+  new_cell = "<w:tc><w:tcPr><w:cellIns w:author='Bo'/></w:tcPr><w:p/></w:tc>"
+  table = "<w:tbl><w:tr>{row}{cell}{cell}</w:tr><w:tr>{cell}{new_cell}</w:tr></w:tbl>"
+  fraction = "<m:f><m:fPr><m:ctrlPr>{ins("Cy", "<w:rPr/>")}</m:ctrlPr></m:fPr></m:f>"
+  expect changes_in(document("{table}<w:p>{fraction}</w:p>{ins("Di", run("$5"))}")) == [
+    "Ann deleted an empty row of a table.",
+    "Bo inserted an empty cell of a table.",
+    "Cy inserted part of an equation.",
+    "Di inserted “$5”.",
+  ]
+}
+
+test "an inserted text box is listed by its words, and not as a picture too" {
+  box = "<w:r><w:drawing><w:txbxContent><w:p>{run("Draft")}</w:p></w:txbxContent></w:drawing></w:r>"
+  expect changes_in(document("<w:p>{ins("Ann", box)}</w:p>")) == ["Ann inserted all of this."]
+}
+
+test "a changed field code, number or grid is mentioned" {
+  code = "<w:r><w:fldChar w:fldCharType='begin'/><w:instrText>REF a</w:instrText></w:r>"
+  number = "<w:pPr><w:numPr>{ins("Bo", "")}</w:numPr></w:pPr>"
+  grid = "<w:tbl><w:tblGrid><w:tblGridChange/></w:tblGrid></w:tbl>"
+  redline = read(document("<w:p>{number}{code}{ins("Ann", code)}</w:p>{grid}"))
+  expect not redline.has_changes()
+  expect tally.left_out(redline)
+    == "It also has 2 changes of formatting and 1 change to a hidden field code, "
+      + "which this page doesn’t read."
 }
 
 expect read(Map()) fails Malformed {}

@@ -1,12 +1,12 @@
 // Turns a redline into clauses, sentences and classified changes.
 import crc
 import ./classify { Finding, Setting }
-import ./describe { describe }
+import ./describe { describe, describe_aside }
 import ./kinds { Kind }
 import ./lists { Citation, LeadIn, Lists }
 import ./outline { Clause }
 import ./phrases
-import ./redline { Edit, Piece, Redline, Side, text_of }
+import ./redline { Aside, Edit, Piece, Redline, Side, text_of }
 import ./sentences { Excerpt, Located }
 import ./terms { Definition, Glossary }
 import ./tokens
@@ -15,6 +15,8 @@ pub data Sentence {
   key id: Int,
   clause: Int,
   pieces: List<Piece>,
+  // The changes that are in or after it but not in its text, such as a picture.
+  asides: List<Edit>,
   // An item in a list has its citation, and the words that open the lists above it, which make it
   // whole.
   item: Citation,
@@ -36,7 +38,8 @@ pub fn Sentence.whole(self, side: Side) -> Text {
 pub data Change {
   key id: Int,
   sentence: Int,
-  piece: Int,
+  // Its position among the sentence's pieces, which an aside doesn't have.
+  piece: Int?,
   clause: Int,
   article: Int,
   tracked: Edit,
@@ -88,6 +91,7 @@ fn add_sentences(edit all: List<Sentence>, edit open_lists: Lists, clause: Claus
       parts.map(pieces => definitions_in(pieces).filter(it => it.is_formal).map(it => it.term))
     positions =
       open_lists.add(block, parts, formal.last_where(it => not it.is_empty()) else defines)
+    asides = asides_by_sentence(block.paragraph.asides, parts)
     for at, pieces in parts {
       if not formal[at].is_empty() { defines = formal[at] }
       is_first = all.last()?.clause != some(clause.id)
@@ -97,6 +101,7 @@ fn add_sentences(edit all: List<Sentence>, edit open_lists: Lists, clause: Claus
         id: all.size,
         clause: clause.id,
         pieces,
+        asides: asides[at],
         item: positions[at].citation,
         lead_in: positions[at].lead_in,
         defines: distinct(copy defines + positions[at].terms),
@@ -104,6 +109,21 @@ fn add_sentences(edit all: List<Sentence>, edit open_lists: Lists, clause: Claus
       })
     }
   }
+}
+
+// One that's between two sentences goes with the first, as a footnote's mark does.
+fn asides_by_sentence(asides: [Aside], parts: [List<Piece>]) -> List<List<Edit>> {
+  var dealt = List.filled(parts.size, List<Edit>()), at = 0, passed = 0
+  for aside in asides {
+    while at + 1 < parts.size and aside.offset > passed + redline.length(parts[at]) {
+      passed += redline.length(parts[at])
+      at += 1
+    }
+
+    dealt[at].push(aside.tracked)
+  }
+
+  dealt
 }
 
 fn ends_in_title(sentence: [Piece], clause: Clause) -> Bool {
@@ -128,6 +148,20 @@ fn Contract.find_uses(edit self, sentence_id: Int) {
 
 fn Contract.add_changes(edit self, sentence_id: Int) {
   sentence = @sentences[sentence_id]
+  for tracked in sentence.asides {
+    @changes.push(Change {
+      id: @changes.size,
+      sentence: sentence_id,
+      piece: none,
+      clause: sentence.clause,
+      article: @clauses[sentence.clause].article,
+      tracked,
+      description: describe_aside(tracked),
+      findings: [Finding { kind: :other }],
+      searchable: Side.all.map(side => search_form(text_of(sentence.pieces, side))).join("\n"),
+    })
+  }
+
   is_under_duty = Side.all.any(side => phrases.is_binding(tokens.split(sentence.lead_in.on(side))))
   for Located { piece, tracked, site } in sentences.sites(sentence.pieces) {
     named = terms_around(site.before) + terms_around(site.after) + copy sentence.defines

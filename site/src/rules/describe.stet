@@ -14,6 +14,14 @@ pub fn describe(tracked: Edit, site: Site, findings: [Finding]) -> Text {
   "{tracked.author} {deed(site, findings)}."
 }
 
+// An aside is only ever inserted or deleted, and a name in brackets stands for what has no words.
+pub fn describe_aside(tracked: Edit) -> Text {
+  text = "{tracked.removed}{tracked.added}"
+  thing = text.strip_prefix("[")?.strip_suffix("]").map(name => Text(name)) else spoken(text)
+  history = tracked.proposed_by.map(proposer => ", which {proposer} had inserted") else ""
+  "{tracked.author} {if tracked.added.is_empty() { "deleted" } else { "inserted" }} {thing}{history}."
+}
+
 fn deed(site: Site, findings: [Finding]) -> Text {
   Site { before, after } = site
   if is_whole(after) and before.sentence.is_blank() { return "inserted all of this" }

@@ -81,9 +81,7 @@ const longest_title = 8
 const preamble = "Preamble"
 
 pub fn clauses_of(paragraphs: [Paragraph]) -> List<Clause> {
-  filled = paragraphs
-    .filter(it => it.has_changes() or not wording(it).is_empty())
-    .flat_map(it => with_joined_head(it))
+  filled = without_blanks(paragraphs).flat_map(it => with_joined_head(it))
   parts = parts_of(filled)
   has_outline = parts.any(part => part is :head(_))
   var clauses = List<Clause>(), annex = "", paragraph_count = 0
@@ -108,6 +106,26 @@ pub fn clauses_of(paragraphs: [Paragraph]) -> List<Clause> {
   }
 
   clauses
+}
+
+// A blank paragraph leaves its changes to the one above, or at the very top, to the one below.
+fn without_blanks(paragraphs: [Paragraph]) -> List<Paragraph> {
+  var filled = List<Paragraph>(), top = Paragraph {}
+  for paragraph in paragraphs {
+    if paragraph.has_changed_text() or not wording(paragraph).is_empty() {
+      filled.push(paragraph)
+    } else if filled.is_empty() {
+      top.take_in(paragraph)
+    } else {
+      filled[filled.size - 1].take_in(paragraph)
+    }
+  }
+
+  if top.asides.is_empty() { return filled }
+  if filled.is_empty() { filled.push(Paragraph { pieces: [:kept(" ")] }) }
+  top.asides.extend(filled[0].asides)
+  filled[0].asides = top.asides
+  filled
 }
 
 // Plain text can have joined "ATTACHMENT 1" to a long line above it. Saved flags keep the words

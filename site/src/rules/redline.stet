@@ -28,13 +28,31 @@ pub data Paragraph {
   nesting: Nesting? = none,
   // If it was put together from wrapped lines, this is the last of them.
   last_line: Text = "",
+  asides: List<Aside> = [],
 }
+
+// A change that's no part of a paragraph's text, such as a picture, whose `tracked` then has
+// "[a picture]". It's kept out of the text so that it moves no sentence, and so no saved flag.
+// `offset` is the `length` of the pieces that come before it.
+pub data Aside { tracked: Edit, offset: Int }
+
+pub const picture = "[a picture]"
+pub const wordless = "[something that has no words]"
 
 // Which of the file's own lists a paragraph is in, and how far down, counting from 0.
 pub data Nesting { list: Text, depth: Int }
 
-// Comments and changes of formatting aren't read, but they're counted so that the page can say so.
-pub data Redline { paragraphs: List<Paragraph> = [], comments: Int = 0, format_changes: Int = 0 }
+pub data Redline {
+  paragraphs: List<Paragraph> = [],
+  // These aren't read, but they're counted so that the page can say so.
+  comments: Int = 0,
+  format_changes: Int = 0,
+  field_changes: Int = 0,
+}
+
+pub fn Redline.has_changes(self) -> Bool {
+  @paragraphs.any(it => it.has_changed_text() or not it.asides.is_empty())
+}
 
 // Who inserted some text and who deleted it, in a format where one mark can be inside another.
 pub data Marks { inserted_by: Text? = none, deleted_by: Text? = none }
@@ -62,6 +80,11 @@ pub fn text_of(pieces: [Piece], side: Side) -> Text {
   text
 }
 
+// The size of both sides together.
+pub fn length(pieces: [Piece]) -> Int {
+  pieces.sum(piece => piece.on(:before).size + piece.on(:after).size)
+}
+
 pub fn is_deleted(pieces: [Piece]) -> Bool {
   text_of(pieces, :after).is_blank() and not text_of(pieces, :before).is_blank()
 }
@@ -70,7 +93,17 @@ pub fn Paragraph.is_blank(self) -> Bool {
   @pieces.all(piece => Side.all.all(side => piece.on(side).is_blank()))
 }
 
-pub fn Paragraph.has_changes(self) -> Bool { @pieces.any(piece => piece is :edited(_)) }
+pub fn Paragraph.has_changed_text(self) -> Bool { @pieces.any(piece => piece is :edited(_)) }
+
+// What isn't tracked is left out.
+pub fn Paragraph.add_aside(edit self, piece: Piece) {
+  if piece is :edited(tracked) { @asides.push(Aside { tracked, offset: length(@pieces) }) }
+}
+
+// Takes over the changes of a paragraph that comes after it, and has no text to be read with.
+pub fn Paragraph.take_in(edit self, blank: Paragraph) {
+  for aside in blank.asides { @add_aside(:edited(aside.tracked)) }
+}
 
 // Joins the piece to the last one where it can, since Word splits text at every change of font.
 pub fn Paragraph.add(edit self, take piece: Piece) {
@@ -78,7 +111,7 @@ pub fn Paragraph.add(edit self, take piece: Piece) {
   if @pieces.is_empty() or not @pieces[@pieces.size - 1].absorb(piece) { @pieces.push(piece) }
 }
 
-fn Piece.is_empty(self) -> Bool {
+pub fn Piece.is_empty(self) -> Bool {
   match self {
     :kept(text) => text.is_empty()
     :edited(change) => change.removed.is_empty() and change.added.is_empty()

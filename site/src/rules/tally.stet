@@ -36,6 +36,15 @@ pub fn left_out(redline: Redline) -> Text {
     parts.push(redline.format_changes.with_noun("change of formatting", "changes of formatting"))
   }
 
+  if redline.field_changes > 0 {
+    parts.push(
+      redline.field_changes.with_noun(
+        "change to a hidden field code",
+        "changes to hidden field codes",
+      )
+    )
+  }
+
   if redline.comments > 0 {
     parts.push(redline.comments.with_noun("comment", "comments"))
   }

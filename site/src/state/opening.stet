@@ -5,6 +5,7 @@ import ../readers/web_page
 import ../readers/word
 import ../readers/zip
 import ../rules/redline { Redline }
+import ../rules/tally
 import ../sample/sample
 import ./announcer { announce }
 import ./place
@@ -67,8 +68,8 @@ fn open_text(name: Str, text: Str) {
 }
 
 fn accept(name: Str, redline: Redline) {
-  if not redline.paragraphs.any(paragraph => paragraph.has_changes()) {
-    return refuse("{name} has no tracked insertions or deletions.")
+  if not redline.has_changes() {
+    return refuse("{name} has no tracked insertions or deletions. {tally.left_out(redline)}".trim())
   }
 
   @problem = ""

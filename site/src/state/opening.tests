@@ -23,6 +23,15 @@ test "a mistake in pasted text is explained, and the text is kept" {
   expect tab.value(css("textarea")) == "One\n\{++two"
 }
 
+test "a text with no changes says what else it has" {
+  tab = open_tab("/")
+  helpers.open_pasted(tab, `Rent is due.{>>too low<<}`)
+  expect tab.texts(role(:alert)) == [
+    "Pasted contract has no tracked insertions or deletions. "
+      + "It also has 1 comment, which this page doesn’t read.",
+  ]
+}
+
 test "a file that can't be read leaves the open contract and its filters" {
   set_time_limit(120s)
   tab = helpers.open_sample()
