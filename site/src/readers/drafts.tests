@@ -71,6 +71,8 @@ fn in_html(stretch: Stretch) -> Text {
     (:paragraph_break, :boxed) => "<br/>"
     (:paragraph_break, :nested) => "</p><p>"
     (:paragraph_break, :moved) => "</p></div><div><p>"
+    (:picture, :boxed) => "<svg><circle r='1'/></svg>"
+    (:picture, _) => "<img src='plan.png' alt='Plan'>"
     (_, :nested) => "<b><a href='#'>{text}</a></b>"
     (_, :boxed) => "<!-- <del> -->{text}<script>if (a <ins) b()</script>"
     else => text

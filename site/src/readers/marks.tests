@@ -50,15 +50,27 @@ test "every mark in a Word file is listed, with its words and its author" (draft
   expect_every_mark(:docx, draft)
 }
 
+test "every mark in HTML is listed, with its words and its author" (draft: List<Stretch>) {
+  expect_every_mark(:html, draft)
+}
+
 test "every mark in marked text is listed, with its words and its author" (draft: List<Stretch>) {
   expect_every_mark(:marked, Format.marked.fitted(draft))
 }
 
-// Pictures weren't read when the first flags were saved.
-test "a picture moves no saved flag" (draft: List<Stretch>) {
-  (with_them, without) =
-    (Format.docx.contract(draft), Format.docx.contract(draft.filter(it => it.content != :picture)))
-  if without.changes.is_empty() { return }
-  expect with_them.checksum() == without.checksum()
-  expect with_them.sentences.size == without.sentences.size
+// Pictures weren't read when the first flags were saved, and nor were the marks on HTML's breaks.
+test "a picture or a marked break moves no saved flag" (draft: List<Stretch>) {
+  format = each(Format.docx, Format.html)
+  as_once_read = draft.filter(it => it.content != :picture).map(it => {
+    if format == :html and it.content == :paragraph_break {
+      Stretch { ..it, mark: :kept }
+    } else {
+      it
+    }
+  })
+
+  (now, then) = (format.contract(draft), format.contract(as_once_read))
+  if then.changes.is_empty() { return }
+  expect now.checksum() == then.checksum()
+  expect now.sentences.size == then.sentences.size
 }

@@ -1,6 +1,6 @@
 // Reads HTML whose changes are in <ins> and <del>. Only its text is kept, so nothing in it can run.
 import html { Tag }
-import ../rules/redline { Marks, Nesting, Paragraph, Redline, unknown_author }
+import ../rules/redline { Marks, Nesting, Paragraph, Piece, Redline, unknown_author }
 
 // Marked text can mention a tag in passing, so it's never taken for a web page.
 pub fn recognizes(source: Str) -> Bool {
@@ -10,39 +10,100 @@ pub fn recognizes(source: Str) -> Bool {
 }
 
 pub fn read(source: Str) -> Redline {
-  var paragraphs: List<Paragraph> = [Paragraph {}], open = List<Marks>(), is_code = false
-  var tables = List<Int>(), lists = List<Int>()
+  var reader = Reader {}, tables = List<Int>(), lists = List<Int>(), is_code = false
   for at, token in html.tokens(source) {
-    marks = copy open.last() else Marks {}
     match token {
-      :start(tag) if tag.name == "ins" => open.push(Marks { ..marks, inserted_by: author_of(tag) })
-      :start(tag) if tag.name == "del" => open.push(Marks { ..marks, deleted_by: author_of(tag) })
-      :end("ins" | "del") => _ = open.pop()
+      :start(tag) if tag.name is "ins" | "del" => reader.open(tag)
+      :end(name) if name is "ins" | "del" => reader.close(name)
       :start(tag) if tag.name == "table" => tables.push(at)
       :end("table") => _ = tables.pop()
       :start(tag) if tag.name is "ol" | "ul" => lists.push(at)
       :end("ol" | "ul") => _ = lists.pop()
       :start(tag) if is_block(tag.name) =>
-        paragraphs.push(Paragraph { is_heading: is_heading(tag.name) })
-      :end(name) if is_block(name) => paragraphs.push(Paragraph {})
+        reader.start(Paragraph { is_heading: is_heading(tag.name) }, is_visible: tag.name == "br")
+      :end(name) if is_block(name) =>
+        reader.start(Paragraph {}, is_visible: reader.is_in_empty_mark())
       :text(text) if not is_code => {
         // A paragraph stands where its first words do.
-        edit paragraph = paragraphs[paragraphs.size - 1]
+        edit paragraph = reader.paragraph
         if paragraph.is_blank() {
           paragraph.tables = tables
           paragraph.nesting =
             lists.first().map(id => Nesting { list: "{id}", depth: lists.size - 1 })
         }
 
-        paragraph.add(marks.piece(text.replace("\n", " ")))
+        piece = reader.piece(text.replace("\n", " "))
+        reader.paragraph.add(piece)
       }
-      :start(tag) => is_code = tag.name is "script" | "style" | "title"
+      :start(tag) => {
+        is_code = tag.name is "script" | "style" | "title"
+        if aside_for(tag.name) is some(name) {
+          piece = reader.piece(name)
+          reader.paragraph.add_aside(piece)
+        }
+      }
       :end(_) => is_code = false
       else => {}
     }
   }
 
-  Redline { paragraphs }
+  reader.earlier.push(reader.paragraph)
+  Redline { paragraphs: reader.earlier }
+}
+
+data OpenMark { name: Text, author: Text, is_empty: Bool = true }
+
+type Reader {
+  earlier: List<Paragraph> = [],
+  paragraph: Paragraph = Paragraph {},
+  // These are outermost first.
+  marks: List<OpenMark> = [],
+}
+
+fn Reader.open(edit self, tag: Tag) {
+  @marks.push(OpenMark { name: tag.name, author: author_of(tag) })
+}
+
+// As in a browser, an end tag closes any marks inside its own, and one that has none is ignored.
+fn Reader.close(edit self, name: Str) {
+  if @marks.find_last_where(mark => mark.name == name) is some(at) { @marks.truncate(at) }
+}
+
+fn Reader.is_in_empty_mark(self) -> Bool { @marks.last()?.is_empty else false }
+
+// Returns the text with the marks that are open, which then hold something.
+fn Reader.piece(edit self, text: Str) -> Piece {
+  var marks = Marks {}
+  for edit mark in @marks {
+    if mark.name == "ins" {
+      marks.inserted_by = mark.author
+    } else {
+      marks.deleted_by = mark.author
+    }
+
+    mark.is_empty = false
+  }
+
+  marks.piece(text)
+}
+
+// Ends the paragraph. One break is often made of several tags, so a marked one that ends a blank
+// paragraph only counts if it `is_visible` by itself.
+fn Reader.start(edit self, take next: Paragraph, is_visible: Bool = false) {
+  if not @marks.is_empty() {
+    ending: List<Piece> = if is_visible or not @paragraph.is_blank() { [@piece("\n")] } else { [] }
+    @paragraph.ending = ending
+  }
+
+  @earlier.push(replace(edit @paragraph, next))
+}
+
+table aside_for(tag: Str) -> Str? {
+  "img" or "svg" or "canvas" => redline.picture
+  "hr"                       => "[a line across the page]"
+  "input"                    => "[a field to fill in]"
+  "audio" or "video" or "object" or "embed" or "iframe" or "wbr" => redline.wordless
+  else                       => none
 }
 
 // Word's "Save as Web Page" writes the author as cite="mailto:Ann%20Lee".

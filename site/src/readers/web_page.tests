@@ -13,5 +13,28 @@ test "changes are read with their authors, under their headings" {
     == ["Lease", "Rent", "It is €12 a day.", "It is not due."]
 }
 
+fn said(source: Str) -> List<Text> {
+  Contract(read(source)).changes.map(it => Text(it.description.trim_prefix("Unnamed author ")))
+}
+
+test "a marked break is a change, and one in a number isn't minor" {
+  changes = Contract(read("<p>Pay 10<ins><br></ins>000 now.")).changes
+  expect changes.map(it => it.tracked.added) == ["\n"] and not changes[0].is_minor()
+  expect said("<p>It is<del></p><p></del> due.") == ["deleted a paragraph break."]
+}
+
+test "a marked paragraph or row counts once, even if it's empty" {
+  expect said("<p>One.</p><ins><div><p>Two.</p></div></ins><p>Three.") == ["inserted all of this."]
+  expect said("<p>One.</p><ins><p></p></ins>") == ["inserted a paragraph break."]
+  expect said("<del><table><tr><td></td><td></td></table></del>") == ["deleted a paragraph break."]
+  expect said("<p>One.<ins></ins><del><b></b></del></p>") == []
+}
+
+expect said("<img><ins><p><img></p></ins><del><hr></del>")
+  == ["inserted a picture.", "deleted a line across the page."]
+
+// An end tag that closes nothing doesn't end another mark.
+expect said("<p>It is <ins>now</del> not</ins> due.") == ["inserted “now not”."]
+
 expect recognizes("a <INS>b</INS>")
 expect not recognizes(`Write {++</ins>++} here.`)

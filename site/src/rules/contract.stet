@@ -15,6 +15,8 @@ pub data Sentence {
   key id: Int,
   clause: Int,
   pieces: List<Piece>,
+  // Both sides as they were cut, before any break was added, which saved flags are found by.
+  as_cut: Text,
   // The changes that are in or after it but not in its text, such as a picture.
   asides: List<Edit>,
   // An item in a list has its citation, and the words that open the lists above it, which make it
@@ -100,7 +102,12 @@ fn add_sentences(edit all: List<Sentence>, edit open_lists: Lists, clause: Claus
       all.push(Sentence {
         id: all.size,
         clause: clause.id,
-        pieces,
+        pieces: if at == parts.size - 1 {
+          with_breaks(pieces, block.paragraph.breaks())
+        } else {
+          pieces
+        },
+        as_cut: "{text_of(pieces, :before)}\n{text_of(pieces, :after)}",
         asides: asides[at],
         item: positions[at].citation,
         lead_in: positions[at].lead_in,
@@ -109,6 +116,14 @@ fn add_sentences(edit all: List<Sentence>, edit open_lists: Lists, clause: Claus
       })
     }
   }
+}
+
+// A tracked break is read with the sentence that it comes after.
+fn with_breaks(pieces: [Piece], breaks: [Piece]) -> List<Piece> {
+  var sentence = redline.Paragraph { pieces }
+  last = breaks.find_last_where(piece => piece is :edited(_)) else -1
+  for piece in breaks[..last + 1] { sentence.add(piece) }
+  sentence.pieces
 }
 
 // One that's between two sentences goes with the first, as a footnote's mark does.
@@ -211,6 +226,5 @@ pub fn Contract.place_of(self, sentence: Sentence) -> Text {
 
 // Tells one contract from another without keeping its text.
 pub fn Contract.checksum(self) -> Text {
-  texts = @sentences.flat_map(sentence => Side.all.map(side => text_of(sentence.pieces, side)))
-  "{crc.crc32(0, texts.join("\n"))}"
+  "{crc.crc32(0, @sentences.map(it => it.as_cut).join("\n"))}"
 }

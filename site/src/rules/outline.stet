@@ -121,6 +121,7 @@ fn without_blanks(paragraphs: [Paragraph]) -> List<Paragraph> {
     }
   }
 
+  for piece in top.breaks() { top.add_aside(piece) }
   if top.asides.is_empty() { return filled }
   if filled.is_empty() { filled.push(Paragraph { pieces: [:kept(" ")] }) }
   top.asides.extend(filled[0].asides)

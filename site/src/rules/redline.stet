@@ -29,6 +29,9 @@ pub data Paragraph {
   // If it was put together from wrapped lines, this is the last of them.
   last_line: Text = "",
   asides: List<Aside> = [],
+  // The breaks after its pieces, where they aren't the usual one. Like an aside, a tracked break
+  // here has no say in how sentences are cut.
+  ending: List<Piece>? = none,
 }
 
 // A change that's no part of a paragraph's text, such as a picture, whose `tracked` then has
@@ -51,7 +54,9 @@ pub data Redline {
 }
 
 pub fn Redline.has_changes(self) -> Bool {
-  @paragraphs.any(it => it.has_changed_text() or not it.asides.is_empty())
+  @paragraphs.any(it => {
+    it.has_changed_text() or not it.asides.is_empty() or it.breaks().any(last => last is :edited(_))
+  })
 }
 
 // Who inserted some text and who deleted it, in a format where one mark can be inside another.
@@ -95,6 +100,15 @@ pub fn Paragraph.is_blank(self) -> Bool {
 
 pub fn Paragraph.has_changed_text(self) -> Bool { @pieces.any(piece => piece is :edited(_)) }
 
+// What comes between its pieces and those of the next paragraph. In Word and in marked text, a
+// tracked break is the last of its pieces, and then nothing does.
+pub fn Paragraph.breaks(self) -> List<Piece> {
+  if @ending is some(ending) { return ending }
+  is_tracked = @pieces.last() is some(:edited(last))
+    and (last.removed.ends_with("\n") or last.added.ends_with("\n"))
+  if is_tracked { [] } else { [:kept("\n")] }
+}
+
 // What isn't tracked is left out.
 pub fn Paragraph.add_aside(edit self, piece: Piece) {
   if piece is :edited(tracked) { @asides.push(Aside { tracked, offset: length(@pieces) }) }
@@ -103,6 +117,9 @@ pub fn Paragraph.add_aside(edit self, piece: Piece) {
 // Takes over the changes of a paragraph that comes after it, and has no text to be read with.
 pub fn Paragraph.take_in(edit self, blank: Paragraph) {
   for aside in blank.asides { @add_aside(:edited(aside.tracked)) }
+  var ending = Paragraph { pieces: @breaks() }
+  for piece in blank.breaks() { ending.add(piece) }
+  @ending = ending.pieces
 }
 
 // Joins the piece to the last one where it can, since Word splits text at every change of font.

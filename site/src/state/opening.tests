@@ -23,6 +23,16 @@ test "a mistake in pasted text is explained, and the text is kept" {
   expect tab.value(css("textarea")) == "One\n\{++two"
 }
 
+test "a file whose only changes have no words still opens" {
+  tab = open_tab("/")
+  drop_file(tab, "plan.html", "<p>1.1 Site. See the plan.<del><img></del><ins><br></ins>")
+  expect heard(tab) == "2 shown and 0 hidden, of 2 changes. No filters are set."
+  expect tab.texts(css(".change")) == [
+    "Unnamed author deleted a picture. Other wording.",
+    "Unnamed author inserted a paragraph break. Punctuation.",
+  ]
+}
+
 test "a text with no changes says what else it has" {
   tab = open_tab("/")
   helpers.open_pasted(tab, `Rent is due.{>>too low<<}`)
