@@ -2,6 +2,7 @@
 // {~~old~>new~~}. A comment such as {>>@Ann Lee<<} names the author of the changes just before it.
 import ../rules/outline
 import ../rules/redline { Edit, Paragraph, Piece, Redline, Side, text_of, unknown_author }
+import ./web_page
 
 // A mark that isn't closed, or that has another inside it. To guess at one could hide a change.
 pub data BrokenMark { line: Int, opener: Text }
@@ -37,7 +38,9 @@ pub fn read(source: Str) -> Redline {
   }
 
   pieces.push(:kept(text[at..]))
-  Redline { paragraphs: split_lines(pieces).map(it => joined(it)), comments }
+  html_marks =
+    pieces.sum(piece => if piece is :kept(kept) { web_page.count_marks(kept) } else { 0 })
+  Redline { paragraphs: split_lines(pieces).map(it => joined(it)), comments, html_marks }
 }
 
 const wrap = "\r"

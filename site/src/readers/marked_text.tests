@@ -1,3 +1,5 @@
+import ../rules/tally
+
 fn pieces_in(source: Str) -> List<List<Piece>> { read(source).paragraphs.map(it => it.pieces) }
 
 test "each mark is read, with its author" {
@@ -23,6 +25,11 @@ test "a remark is counted, and isn't taken for an author or for the contract's t
   expect redline.comments == 2
   expect redline.paragraphs[0].pieces
     == [:edited(Edit { added: "a" }), :kept(" b"), :edited(Edit { author: "Ann", added: "c" })]
+}
+
+test "HTML's marks among these aren't read, but they're mentioned" {
+  expect tally.left_out(read(`Pay {++<del>a</del>++} <DEL>$5</DEL><ins>$6</ins>.`))
+    == "It also has 2 changes marked in HTML, which this page doesn’t read."
 }
 
 test "a change that runs over two lines is one in each, and keeps its line break" {

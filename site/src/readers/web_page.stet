@@ -2,11 +2,23 @@
 import html { Tag }
 import ../rules/redline { Marks, Nesting, Paragraph, Piece, Redline, unknown_author }
 
-// Marked text can mention a tag in passing, so it's never taken for a web page.
+// Marked text can mention a tag in passing, so it's never taken for a web page. But a style sheet's
+// `{--ink: red}` doesn't make marked text of one.
 pub fn recognizes(source: Str) -> Bool {
+  if count_marks(source) == 0 { return false }
+  var outside_code = source.lower_ascii()
+  for name in ["style", "script"] {
+    parts = outside_code.split_text("</{name}>")
+    closed = parts[..parts.size - 1].map(part => part.cut_last_text("<{name}").0)
+    outside_code = "{closed.join("")}{parts[parts.size - 1]}"
+  }
+
+  not [`{++`, `{--`, `{~~`].any(it => outside_code.contains(it))
+}
+
+pub fn count_marks(source: Str) -> Int {
   lower = source.lower_ascii()
-  (lower.contains("</ins>") or lower.contains("</del>"))
-    and not [`{++`, `{--`, `{~~`].any(it => lower.contains(it))
+  lower.count("</ins>") + lower.count("</del>")
 }
 
 pub fn read(source: Str) -> Redline {

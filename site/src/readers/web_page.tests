@@ -38,3 +38,5 @@ expect said("<p>It is <ins>now</del> not</ins> due.") == ["inserted â€œnow notâ€
 
 expect recognizes("a <INS>b</INS>")
 expect not recognizes(`Write {++</ins>++} here.`)
+expect recognizes(`<style>:root{--ink: red}</style><del>a</del><script>for(;;){++i}</script>`)
+expect not recognizes(`<style></style>{--a--} <del>b</del> <style>`)

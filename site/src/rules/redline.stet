@@ -51,6 +51,8 @@ pub data Redline {
   comments: Int = 0,
   format_changes: Int = 0,
   field_changes: Int = 0,
+  // The <ins> and <del> in a file that's read as marked text.
+  html_marks: Int = 0,
 }
 
 pub fn Redline.has_changes(self) -> Bool {

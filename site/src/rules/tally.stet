@@ -45,6 +45,10 @@ pub fn left_out(redline: Redline) -> Text {
     )
   }
 
+  if redline.html_marks > 0 {
+    parts.push(redline.html_marks.with_noun("change marked in HTML", "changes marked in HTML"))
+  }
+
   if redline.comments > 0 {
     parts.push(redline.comments.with_noun("comment", "comments"))
   }
