@@ -17,6 +17,9 @@ pub data Setting {
   defines: List<Text> = [],
   // The change is in a list whose opening words bind someone, such as "Supplier shall:".
   is_under_duty: Bool = false,
+  // If it touches a digit or a negating word in the contract's running text, this is its site
+  // there.
+  guarded_site: Site? = none,
 }
 
 pub fn classify(site: Site, glossary: Glossary, setting: Setting) -> List<Finding> {
@@ -33,16 +36,24 @@ pub fn classify(site: Site, glossary: Glossary, setting: Setting) -> List<Findin
     every it in result { not it.kind.is_minor }
   }
 
+  // That also goes for one that's past the sentence's edge.
+  claim if setting.guarded_site is not none {
+    every it in result { not it.kind.is_minor }
+  }
+
   // A cosmetic change leaves every word and mark, whether the others are accepted or rejected.
   claim if any it in result { it.kind == :cosmetic } { keeps_tokens(site) }
 
   if minor_kind(site, glossary, setting) is some(kind) { return [Finding { kind }] }
-  findings = substance(site, glossary, setting)
+
+  // What a paragraph's break does can only be seen with the words that come after it.
+  read_in = if site.is_break() and setting.guarded_site is some(wider) { wider } else { site }
+  findings = substance(read_in, glossary, setting)
   if findings.is_empty() { [Finding { kind: :other }] } else { findings }
 }
 
 fn minor_kind(site: Site, glossary: Glossary, setting: Setting) -> Kind? {
-  if safeguard.touches_digit_or_negation(site) { return none }
+  if setting.guarded_site is not none or safeguard.touches_digit_or_negation(site) { return none }
   if not keeps(site, text => glossary.uses_in(tokens.split(text)).map(it => it.term)) {
     return none
   }

@@ -2,12 +2,13 @@
 import crc
 import ./classify { Finding, Setting }
 import ./describe { describe, describe_aside }
+import ./flow { Flow }
 import ./kinds { Kind }
 import ./lists { Citation, LeadIn, Lists }
 import ./outline { Clause }
 import ./phrases
 import ./redline { Aside, Edit, Piece, Redline, Side, text_of }
-import ./sentences { Excerpt, Located }
+import ./sentences { Excerpt, Located, Site }
 import ./terms { Definition, Glossary }
 import ./tokens
 
@@ -15,6 +16,8 @@ pub data Sentence {
   key id: Int,
   clause: Int,
   pieces: List<Piece>,
+  // A paragraph's break that isn't tracked comes after it.
+  ends_line: Bool,
   // Both sides as they were cut, before any break was added, which saved flags are found by.
   as_cut: Text,
   // The changes that are in or after it but not in its text, such as a picture.
@@ -64,20 +67,13 @@ pub data Contract {
 }
 
 pub fn Contract.new(redline: Redline) -> Contract {
-  var contract = Contract { clauses: outline.clauses_of(redline.paragraphs) }
-  var open_lists = Lists()
-  for clause in contract.clauses {
-    add_sentences(edit contract.sentences, edit open_lists, clause)
-  }
+  clauses = outline.clauses_of(redline.paragraphs)
+  var all = List<Sentence>(), open_lists = Lists()
+  for clause in clauses { add_sentences(edit all, edit open_lists, clause) }
 
-  definitions = contract.sentences.flat_map(sentence => definitions_in(sentence.pieces))
-  contract.glossary = Glossary(definitions.map(it => it.term))
-  for id in 0..contract.sentences.size {
-    contract.find_uses(id)
-    contract.add_changes(id)
-  }
-
-  contract
+  glossary = Glossary(all.flat_map(sentence => definitions_in(sentence.pieces)).map(it => it.term))
+  for edit sentence in all { sentence.find_uses(glossary) }
+  Contract { changes: changes_of(all, clauses, glossary), clauses, sentences: all, glossary }
 }
 
 // A formal definition lasts to the end of its paragraph and through any typed items that follow,
@@ -96,17 +92,15 @@ fn add_sentences(edit all: List<Sentence>, edit open_lists: Lists, clause: Claus
     asides = asides_by_sentence(block.paragraph.asides, parts)
     for at, pieces in parts {
       if not formal[at].is_empty() { defines = formal[at] }
+      breaks = if at == parts.size - 1 { block.paragraph.breaks() } else { [] }
       is_first = all.last()?.clause != some(clause.id)
       is_caption = block.role is :contents | :title
         or (is_first and formal[at].is_empty() and ends_in_title(pieces, clause))
       all.push(Sentence {
         id: all.size,
         clause: clause.id,
-        pieces: if at == parts.size - 1 {
-          with_breaks(pieces, block.paragraph.breaks())
-        } else {
-          pieces
-        },
+        pieces: with_breaks(pieces, breaks),
+        ends_line: breaks.last() is some(:kept(_)),
         as_cut: "{text_of(pieces, :before)}\n{text_of(pieces, :after)}",
         asides: asides[at],
         item: positions[at].citation,
@@ -155,49 +149,62 @@ pub fn definitions_in(sentence: [Piece]) -> List<Definition> {
   Side.all.flat_map(side => terms.definitions_in(text_of(sentence, side)))
 }
 
-fn Contract.find_uses(edit self, sentence_id: Int) {
-  if @sentences[sentence_id].is_caption { return }
-  text = text_of(@sentences[sentence_id].pieces, :after)
-  @sentences[sentence_id].uses = @glossary.uses_in(tokens.split(text)).map(it => it.term)
+fn Sentence.find_uses(edit self, glossary: Glossary) {
+  if @is_caption { return }
+  @uses = glossary.uses_in(tokens.split(text_of(@pieces, :after))).map(it => it.term)
 }
 
-fn Contract.add_changes(edit self, sentence_id: Int) {
-  sentence = @sentences[sentence_id]
-  for tracked in sentence.asides {
-    @changes.push(Change {
-      id: @changes.size,
-      sentence: sentence_id,
-      piece: none,
-      clause: sentence.clause,
-      article: @clauses[sentence.clause].article,
-      tracked,
-      description: describe_aside(tracked),
-      findings: [Finding { kind: :other }],
-      searchable: Side.all.map(side => search_form(text_of(sentence.pieces, side))).join("\n"),
-    })
-  }
-
-  is_under_duty = Side.all.any(side => phrases.is_binding(tokens.split(sentence.lead_in.on(side))))
-  for Located { piece, tracked, site } in sentences.sites(sentence.pieces) {
-    named = terms_around(site.before) + terms_around(site.after) + copy sentence.defines
-    setting = Setting {
-      defines: distinct(named.map(term => @glossary.name_of(term))),
-      is_under_duty,
+fn changes_of(all: [Sentence], clauses: [Clause], glossary: Glossary) -> List<Change> {
+  flow = Flow(all)
+  var changes = List<Change>()
+  for id, sentence in all {
+    article = clauses[sentence.clause].article
+    for tracked in sentence.asides {
+      changes.push(Change {
+        id: changes.size,
+        sentence: id,
+        piece: none,
+        clause: sentence.clause,
+        article,
+        tracked,
+        description: describe_aside(tracked),
+        findings: [Finding { kind: :other }],
+        searchable: searchable(text_of(sentence.pieces, :before), text_of(sentence.pieces, :after)),
+      })
     }
 
-    findings = classify.classify(site, @glossary, setting)
-    @changes.push(Change {
-      id: @changes.size,
-      sentence: sentence_id,
-      piece,
-      clause: sentence.clause,
-      article: @clauses[sentence.clause].article,
-      tracked,
-      description: describe(tracked, site, findings),
-      findings,
-      searchable: "{search_form(site.before.sentence)}\n{search_form(site.after.sentence)}",
-    })
+    is_under_duty =
+      Side.all.any(side => phrases.is_binding(tokens.split(sentence.lead_in.on(side))))
+    for Located { piece, tracked, site } in sentences.sites(sentence.pieces) {
+      setting = Setting {
+        defines: terms_defined(site, sentence, glossary),
+        is_under_duty,
+        guarded_site: flow.guarded_site(id, piece),
+      }
+
+      findings = classify.classify(site, glossary, setting)
+      changes.push(Change {
+        id: changes.size,
+        sentence: id,
+        piece,
+        clause: sentence.clause,
+        article,
+        tracked,
+        description: describe(tracked, site, setting.guarded_site, findings),
+        findings,
+        searchable: searchable(site.before.sentence, site.after.sentence),
+      })
+    }
   }
+
+  changes
+}
+
+fn searchable(before: Str, after: Str) -> Text { "{search_form(before)}\n{search_form(after)}" }
+
+fn terms_defined(site: Site, sentence: Sentence, glossary: Glossary) -> List<Text> {
+  named = terms_around(site.before) + terms_around(site.after) + copy sentence.defines
+  distinct(named.map(term => glossary.name_of(term)))
 }
 
 fn terms_around(excerpt: Excerpt) -> List<Text> {

@@ -6,12 +6,22 @@ import ./redline { Edit }
 import ./sentences { Excerpt, Site }
 import ./tokens
 
-pub fn describe(tracked: Edit, site: Site, findings: [Finding]) -> Text {
+// `wider` is its site with the words past its sentence's edge.
+pub fn describe(tracked: Edit, site: Site, wider: Site?, findings: [Finding]) -> Text {
   if tracked.proposed_by is some(proposer) {
     return "{tracked.author} deleted {spoken(tracked.removed)}, which {proposer} had inserted."
   }
 
-  "{tracked.author} {deed(site, findings)}."
+  "{tracked.author} {deed(site, findings)}{if site.is_break() { between(wider) } else { "" }}."
+}
+
+// The sentence stops at a paragraph's break, so it doesn't show what the break joins or parts.
+fn between(wider: Site?) -> Text {
+  Site { before, after } = wider else return ""
+  Excerpt { sentence, span } = if after.changed().has('\n') { after } else { before }
+  left = sentence[..span.start].words().list().last() else return ""
+  right = sentence[span.end..].words().list().first() else return ""
+  " between “{left}” and “{right}”"
 }
 
 // An aside is only ever inserted or deleted, and a name in brackets stands for what has no words.

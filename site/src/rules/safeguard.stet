@@ -19,6 +19,37 @@ pub fn touches_digit_or_negation(site: Site) -> Bool {
     or touches_negation(site.after)
 }
 
+// The same for a span of the whole contract's `text`, which is in lower case. A change to a
+// paragraph's break joins or parts the words on either side, whatever spaces they have around them.
+pub fn touches_in(text: Str, span: Span, is_break: Bool) -> Bool {
+  reach = if is_break { with_spaces(text, span) } else { span }
+  var left = text[..reach.start], right = text[reach.end..]
+  if left.next_back() is some(c) and is_in_figure(c) { return true }
+  if right.next_char() is some(c) and is_in_figure(c) { return true }
+  for start in max(0, reach.start - longest_word)..=reach.end {
+    if start + 1 >= reach.start and start < text.size and text[start].is_digit() { return true }
+    if is_negation_at(text, start, reach) { return true }
+  }
+
+  false
+}
+
+const longest_word = "notwithstanding".size
+const spaces: List<Text> = [" ", "\t", "\u{a0}"]
+
+fn with_spaces(text: [u8], span: Span) -> Span {
+  var wide = span
+  while spaces.first_where(it => text[..wide.start].ends_with(it)) is some(space) {
+    wide.start -= space.size
+  }
+
+  while spaces.first_where(it => text[wide.end..].starts_with(it)) is some(space) {
+    wide.end += space.size
+  }
+
+  wide
+}
+
 fn touches_digit(excerpt: Excerpt) -> Bool {
   claim if changes_digit(excerpt) { result }
 
@@ -42,12 +73,16 @@ fn touches_negation(excerpt: Excerpt) -> Bool {
   Excerpt { sentence, span } = excerpt
   text = sentence.lower_ascii()
   for start in 0..=span.end {
-    if negating_endings.any(ending => reaches(text, start, ending, span)) { return true }
-    if is_letter_at(text, start - 1) { continue }
-    if negating_words.any(word => reaches(text, start, word, span)) { return true }
+    if is_negation_at(text, start, span) { return true }
   }
 
   false
+}
+
+fn is_negation_at(text: [u8], start: Int, span: Span) -> Bool {
+  negating_endings.any(ending => reaches(text, start, ending, span))
+    or (not is_letter_at(text, start - 1)
+      and negating_words.any(word => reaches(text, start, word, span)))
 }
 
 // Whether `word` is written at `start`, ends a word there, and gets as far as the span.

@@ -16,7 +16,7 @@ pub data Excerpt { sentence: Text, span: Span }
     and sentence.is_boundary(span.start)
     and sentence.is_boundary(span.end)
 
-fn Excerpt.new(left: Str, changed: Str, right: Str) -> Excerpt {
+pub fn Excerpt.new(left: Str, changed: Str, right: Str) -> Excerpt {
   span = Span { start: left.size, end: left.size + changed.size }
   Excerpt { sentence: "{left}{changed}{right}", span }
 }
@@ -30,6 +30,12 @@ pub fn Excerpt.replaced_by(self, text: Str) -> Excerpt {
 
 // A change where it stands in its sentence.
 pub data Site { before: Excerpt, after: Excerpt }
+
+// Whether it changes a paragraph's break, and nothing but blank space with it.
+pub fn Site.is_break(self) -> Bool {
+  changed = "{@before.changed()}{@after.changed()}"
+  changed.is_blank() and changed.has('\n')
+}
 
 // `piece` is the change's position among the sentence's pieces.
 pub data Located { piece: Int, tracked: Edit, site: Site }

@@ -1,0 +1,74 @@
+// The whole contract as running text, in which a change can be seen past its sentence's edge. Where
+// a paragraph's break is tracked, one side runs straight on into the next paragraph.
+import ./contract { Sentence }
+import ./redline { Edit, Side, text_of }
+import ./safeguard
+import ./sentences { Excerpt, Site, Span }
+
+pub type Flow { sentences: [Sentence], before: Running, after: Running }
+
+// One side's text, and where each sentence starts in it.
+data Running { text: Text, lower: Text, starts: List<Size> }
+
+pub fn Flow.new(sentences: [Sentence]) -> Flow {
+  Flow { sentences, before: running(sentences, :before), after: running(sentences, :after) }
+}
+
+fn running(sentences: [Sentence], side: Side) -> Running {
+  var text = "", starts = List<Size>()
+  for sentence in sentences {
+    starts.push(text.size)
+    text.add(text_of(sentence.pieces, side))
+    if sentence.ends_line { text.add("\n") }
+  }
+
+  Running { lower: text.lower_ascii(), text, starts }
+}
+
+// If a change touches a digit or a negating word, returns it with the words around it.
+pub fn Flow.guarded_site(self, sentence: Int, piece: Int) -> Site? {
+  :edited(tracked) = @sentences[sentence].pieces[piece] else return none
+  before = @span_of(sentence, piece, :before)
+  after = @span_of(sentence, piece, :after)
+  if is_only_breaks(tracked) and @before.starts_line(before) and @after.starts_line(after) {
+    return none
+  }
+
+  is_break = tracked.removed.has('\n') or tracked.added.has('\n')
+  is_guarded = safeguard.touches_in(@before.lower, before, is_break)
+    or safeguard.touches_in(@after.lower, after, is_break)
+    or (tracked.proposed_by is not none and holds_one(tracked.removed))
+  if is_guarded {
+    Site { before: @before.around(before), after: @after.around(after) }
+  } else {
+    none
+  }
+}
+
+fn Flow.span_of(self, sentence: Int, piece: Int, side: Side) -> Span {
+  pieces = @sentences[sentence].pieces
+  start = (if side == :before { @before.starts[sentence] } else { @after.starts[sentence] })
+    + text_of(pieces[..piece], side).size
+  Span { start, end: start + pieces[piece].on(side).size }
+}
+
+fn is_only_breaks(tracked: Edit) -> Bool {
+  tracked.removed.bytes.all(c => c == '\n') and tracked.added.bytes.all(c => c == '\n')
+}
+
+fn Running.starts_line(self, span: Span) -> Bool {
+  span.start == 0 or @lower[span.start - 1] == '\n'
+}
+
+// Words that were inserted and then struck are on neither side, so they're looked at by themselves.
+fn holds_one(words: Str) -> Bool {
+  safeguard.touches_in(words.lower_ascii(), Span { start: 0, end: words.size }, false)
+}
+
+// This many bytes are enough for an amount or a date. They only go to name a change's kinds.
+const margin = 80
+
+fn Running.around(self, span: Span) -> Excerpt {
+  (left, right) = (@text[..span.start].last_bytes(margin), @text[span.end..].first_bytes(margin))
+  Excerpt(left.cut_last('\n').1 else left, @text[span.start..span.end], right.cut('\n').0)
+}
