@@ -1,20 +1,32 @@
 // The whole contract as running text, in which a change can be seen past its sentence's edge. Where
 // a paragraph's break is tracked, one side runs straight on into the next paragraph.
 import ./contract { Sentence }
+import ./promises { changes_running_text, running_text }
 import ./redline { Edit, Side, text_of }
 import ./safeguard
 import ./sentences { Excerpt, Site, Span }
 
-pub type Flow { sentences: [Sentence], before: Running, after: Running }
+pub type Flow { pub readonly sentences: [Sentence], before: Running, after: Running }
+  claim is_side_of(@before, @sentences, :before) and is_side_of(@after, @sentences, :after)
 
 // One side's text, and where each sentence starts in it.
 data Running { text: Text, lower: Text, starts: List<Size> }
 
+spec fn is_side_of(it: Running, sentences: [Sentence], side: Side) -> Bool {
+  it.lower.bytes == running_text(sentences, side).lower_ascii()
+    and it.starts.size == sentences.size
+    and every at in 0..sentences.size { it.starts[at] == running_text(sentences[..at], side).size }
+}
+
 pub fn Flow.new(sentences: [Sentence]) -> Flow {
+  claim result.sentences == sentences
+
   Flow { sentences, before: running(sentences, :before), after: running(sentences, :after) }
 }
 
 fn running(sentences: [Sentence], side: Side) -> Running {
+  claim is_side_of(result, sentences, side)
+
   var text = "", starts = List<Size>()
   for sentence in sentences {
     starts.push(text.size)
@@ -27,6 +39,9 @@ fn running(sentences: [Sentence], side: Side) -> Running {
 
 // If a change touches a digit or a negating word, returns it with the words around it.
 pub fn Flow.guarded_site(self, sentence: Int, piece: Int) -> Site? {
+  require 0 <= sentence < @sentences.size and 0 <= piece < @sentences[sentence].pieces.size
+  claim if changes_running_text(@sentences, sentence, piece) { result is not none }
+
   :edited(tracked) = @sentences[sentence].pieces[piece] else return none
   before = @span_of(sentence, piece, :before)
   after = @span_of(sentence, piece, :after)

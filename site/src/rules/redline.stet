@@ -1,5 +1,7 @@
 // A contract with its tracked changes, as a reader hands it over, before anything is classified.
 
+import ./promises { all_words_of }
+
 pub const unknown_author = "Unnamed author"
 
 // One tracked change. A deletion and an insertion that stand together are one replacement.
@@ -82,6 +84,8 @@ pub fn Piece.on(self, side: Side) -> Str {
 }
 
 pub fn text_of(pieces: [Piece], side: Side) -> Text {
+  claim result.bytes == all_words_of(pieces, side)
+
   var text = ""
   for piece in pieces { text.add(piece.on(side)) }
   text

@@ -1,7 +1,7 @@
 // Decides whether a change touches a digit or a negating word. It reads the raw text, and shares
 // nothing with the code that finds amounts and dates, so that a slip there can't get past it.
 import unicode
-import ./promises { changes_digit, changes_negation }
+import ./promises { changes_digit, changes_negation, changes_span }
 import ./sentences { Excerpt, Site, Span }
 
 pub const negating_words: List<Text> = [
@@ -22,13 +22,22 @@ pub fn touches_digit_or_negation(site: Site) -> Bool {
 // The same for a span of the whole contract's `text`, which is in lower case. A change to a
 // paragraph's break joins or parts the words on either side, whatever spaces they have around them.
 pub fn touches_in(text: Str, span: Span, is_break: Bool) -> Bool {
+  claim if changes_span(text, span.start, span.end, is_break) { result }
+
   reach = if is_break { with_spaces(text, span) } else { span }
   var left = text[..reach.start], right = text[reach.end..]
   if left.next_back() is some(c) and is_in_figure(c) { return true }
   if right.next_char() is some(c) and is_in_figure(c) { return true }
-  for start in max(0, reach.start - longest_word)..=reach.end {
-    if start + 1 >= reach.start and start < text.size and text[start].is_digit() { return true }
-    if is_negation_at(text, start, reach) { return true }
+  meets_one(text, reach)
+}
+
+// It only looks as far back as a word can reach, since the text may be long.
+fn meets_one(text: [u8], span: Span) -> Bool {
+  claim if changes_span(text, span.start, span.end, false) { result }
+
+  for start in max(0, span.start - longest_word)..=span.end {
+    if start + 1 >= span.start and start < text.size and text[start].is_digit() { return true }
+    if is_negation_at(text, start, span) { return true }
   }
 
   false
@@ -38,6 +47,10 @@ const longest_word = "notwithstanding".size
 const spaces: List<Text> = [" ", "\t", "\u{a0}"]
 
 fn with_spaces(text: [u8], span: Span) -> Span {
+  claim if changes_span(text, span.start, span.end, true) {
+    changes_span(text, result.start, result.end, false)
+  }
+
   var wide = span
   while spaces.first_where(it => text[..wide.start].ends_with(it)) is some(space) {
     wide.start -= space.size
