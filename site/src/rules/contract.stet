@@ -7,8 +7,9 @@ import ./kinds { Kind }
 import ./lists { Citation, LeadIn, Lists }
 import ./outline { Clause }
 import ./phrases
+import ./promises { changes_running_text }
 import ./redline { Aside, Edit, Piece, Redline, Side, text_of }
-import ./sentences { Excerpt, Located, Site }
+import ./sentences { Excerpt, Located, Site, edits_in }
 import ./terms { Definition, Glossary }
 import ./tokens
 
@@ -59,11 +60,44 @@ pub fn Change.has(self, kind: Kind) -> Bool { @findings.any(finding => finding.k
 pub fn Change.is_minor(self) -> Bool { @findings.all(finding => finding.kind.is_minor) }
 
 // The id of a clause, a sentence or a change is its position in its list.
-pub data Contract {
-  clauses: List<Clause> = [],
-  sentences: List<Sentence> = [],
-  changes: List<Change> = [],
-  glossary: Glossary = Glossary([]),
+pub type Contract {
+  pub readonly clauses: List<Clause>,
+  pub readonly sentences: List<Sentence>,
+  pub readonly changes: List<Change>,
+  pub readonly glossary: Glossary,
+}
+  // Every mark in a sentence is listed once, in order, with its words and its author.
+  claim @changes.map(it => it.tracked) == @sentences.flat_map(marks_in)
+  claim every change in @changes { is_in_place(change, @sentences, @clauses) }
+  claim every change in @changes { is_safely_classed(change, @sentences) }
+
+spec fn marks_in(sentence: Sentence) -> [Edit] { sentence.asides + edits_in(sentence.pieces) }
+
+// A change goes by the sentence that it's in, that sentence's clause, and that clause's article.
+spec fn is_in_place(change: Change, all: [Sentence], clauses: [Clause]) -> Bool {
+  sentence = all.get(change.sentence) else return false
+  clause = clauses.get(sentence.clause) else return false
+  is_there = match change.piece {
+    some(at) => sentence.pieces.get(at) == some(:edited(change.tracked))
+    none => sentence.asides.has(change.tracked)
+  }
+
+  is_there and change.clause == sentence.clause and change.article == clause.article
+}
+
+// It has a kind. No kind is minor if it's an aside, or if it touches a digit or a negating word,
+// even one in the next paragraph.
+spec fn is_safely_classed(change: Change, all: [Sentence]) -> Bool {
+  sentence = all.get(change.sentence) else return false
+  must_matter = match change.piece {
+    some(at) => 0 <= at < sentence.pieces.size and changes_running_text(all, change.sentence, at)
+    none => true
+  }
+
+  change.findings.size > 0
+    and if must_matter {
+      every it in change.findings { not it.kind.is_minor }
+    }
 }
 
 pub fn Contract.new(redline: Redline) -> Contract {
@@ -155,46 +189,82 @@ fn Sentence.find_uses(edit self, glossary: Glossary) {
 }
 
 fn changes_of(all: [Sentence], clauses: [Clause], glossary: Glossary) -> List<Change> {
+  claim result.map(it => it.tracked) == all.flat_map(marks_in)
+  claim every change in result { is_in_place(change, all, clauses) }
+  claim every change in result { is_safely_classed(change, all) }
+
   flow = Flow(all)
   var changes = List<Change>()
-  for id, sentence in all {
-    article = clauses[sentence.clause].article
-    for tracked in sentence.asides {
-      changes.push(Change {
-        id: changes.size,
-        sentence: id,
-        piece: none,
-        clause: sentence.clause,
-        article,
-        tracked,
-        description: describe_aside(tracked),
-        findings: [Finding { kind: :other }],
-        searchable: searchable(text_of(sentence.pieces, :before), text_of(sentence.pieces, :after)),
-      })
+  for id in 0..all.size {
+    invariant changes.map(it => it.tracked) == all[..id].flat_map(marks_in)
+    invariant every it in changes { is_in_place(it, all, clauses) and is_safely_classed(it, all) }
+
+    changes.append(changed_asides(all, id, clauses, changes.size))
+    changes.append(changed_pieces(flow, id, clauses, glossary, changes.size))
+  }
+
+  changes
+}
+
+// These two list one sentence's changes, and number them from `first_id`.
+fn changed_asides(all: [Sentence], id: Int, clauses: [Clause], first_id: Int) -> List<Change> {
+  require 0 <= id < all.size
+  claim result.map(it => it.tracked) == all[id].asides
+  claim every it in result { is_in_place(it, all, clauses) and is_safely_classed(it, all) }
+
+  sentence = all[id]
+  var changes = List<Change>()
+  for tracked in sentence.asides {
+    changes.push(Change {
+      id: first_id + changes.size,
+      sentence: id,
+      piece: none,
+      clause: sentence.clause,
+      article: clauses[sentence.clause].article,
+      tracked,
+      description: describe_aside(tracked),
+      findings: [Finding { kind: :other }],
+      searchable: searchable(text_of(sentence.pieces, :before), text_of(sentence.pieces, :after)),
+    })
+  }
+
+  changes
+}
+
+fn changed_pieces(
+  flow: Flow,
+  id: Int,
+  clauses: [Clause],
+  glossary: Glossary,
+  first_id: Int,
+) -> List<Change> {
+  require 0 <= id < flow.sentences.size
+  claim result.map(it => it.tracked) == edits_in(flow.sentences[id].pieces)
+  claim every it in result { is_in_place(it, flow.sentences, clauses) }
+  claim every it in result { is_safely_classed(it, flow.sentences) }
+
+  sentence = flow.sentences[id]
+  is_under_duty = Side.all.any(side => phrases.is_binding(tokens.split(sentence.lead_in.on(side))))
+  var changes = List<Change>()
+  for Located { piece, tracked, site } in sentences.sites(sentence.pieces) {
+    setting = Setting {
+      defines: terms_defined(site, sentence, glossary),
+      is_under_duty,
+      guarded_site: flow.guarded_site(id, piece),
     }
 
-    is_under_duty =
-      Side.all.any(side => phrases.is_binding(tokens.split(sentence.lead_in.on(side))))
-    for Located { piece, tracked, site } in sentences.sites(sentence.pieces) {
-      setting = Setting {
-        defines: terms_defined(site, sentence, glossary),
-        is_under_duty,
-        guarded_site: flow.guarded_site(id, piece),
-      }
-
-      findings = classify.classify(site, glossary, setting)
-      changes.push(Change {
-        id: changes.size,
-        sentence: id,
-        piece,
-        clause: sentence.clause,
-        article,
-        tracked,
-        description: describe(tracked, site, setting.guarded_site, findings),
-        findings,
-        searchable: searchable(site.before.sentence, site.after.sentence),
-      })
-    }
+    findings = classify.classify(site, glossary, setting)
+    changes.push(Change {
+      id: first_id + changes.size,
+      sentence: id,
+      piece,
+      clause: sentence.clause,
+      article: clauses[sentence.clause].article,
+      tracked,
+      description: describe(tracked, site, setting.guarded_site, findings),
+      findings,
+      searchable: searchable(site.before.sentence, site.after.sentence),
+    })
   }
 
   changes

@@ -1,6 +1,7 @@
 // Divides the changes into those that are shown and those that are hidden.
-import ./contract { Change }
+import ./contract { Change, Contract }
 import ./kinds { Kind }
+import ./promises { changes_running_text }
 import ./requests { asks_for, finds }
 
 // A part that's left empty lets every change through.
@@ -71,6 +72,27 @@ pub proof fn hides_only_what_was_asked(change: Change, filter: Filter) {
   // "What matters" hides a change just when all of its kinds are minor.
   claim Filter { kinds: kinds_that_matter() }.shows(change)
     == (any finding in change.findings { not finding.kind.is_minor })
+}
+
+// In any contract, "what matters" keeps a change to a digit or a negating word.
+pub proof fn what_matters_keeps(contract: Contract, at: Int) {
+  require 0 <= at < contract.changes.size
+
+  spec change = contract.changes[at]
+  spec is_shown = Filter { kinds: kinds_that_matter() }.shows(change)
+  claim if change.piece is some(piece)
+      and changes_running_text(contract.sentences, change.sentence, piece) {
+    is_shown
+  }
+
+  // This is the plainest case. It doesn't rest on where promises.stet takes a change to be.
+  claim if any c in change.tracked.removed.bytes + change.tracked.added.bytes { c.is_digit() } {
+    is_shown
+  }
+
+  if change.piece is some(piece) {
+    promises.finds_own_digits(contract.sentences, change.sentence, piece)
+  }
 }
 
 // Ticking a second kind or author never takes away a change that the first had found.

@@ -129,3 +129,35 @@ spec fn are_together(text: [u8], start: Int, end: Int, from: Int, to: Int, is_br
 spec fn are_spaces(text: [u8], from: Int, to: Int) -> Bool {
   every at in from..to { 0 <= at < text.size and text[at] is ' ' | '\t' }
 }
+
+pub proof fn finds_own_digits(sentences: [Sentence], sentence: Int, at: Int) {
+  require 0 <= sentence < sentences.size and 0 <= at < sentences[sentence].pieces.size
+  claim if sentences[sentence].pieces[at] is :edited(it)
+      and any c in it.removed.bytes + it.added.bytes { c.is_digit() } {
+    changes_running_text(sentences, sentence, at)
+  }
+
+  finds_digits_on(sentences, sentence, at, :before)
+  finds_digits_on(sentences, sentence, at, :after)
+}
+
+proof fn finds_digits_on(sentences: [Sentence], sentence: Int, at: Int, side: Side) {
+  require 0 <= sentence < sentences.size and 0 <= at < sentences[sentence].pieces.size
+
+  spec own = words_of(sentences[sentence].pieces[at], side)
+  spec start = start_of(sentences, sentence, at, side)
+  spec text = running_text(sentences, side)
+  claim every is_break: Bool {
+    if any c in own { c.is_digit() } {
+      changes_span(text.lower_ascii(), start, start + own.size, is_break)
+    }
+  }
+
+  pieces = sentences[sentence].pieces
+  prove pieces == pieces[..at] + [pieces[at]] + pieces[at + 1..]
+  prove sentences == sentences[..sentence] + [sentences[sentence]] + sentences[sentence + 1..]
+  prove start + own.size <= text.size and text[start..start + own.size] == own
+  if own.find_where(c => c.is_digit()) is some(digit) {
+    prove text.lower_ascii()[start + digit].is_digit()
+  }
+}

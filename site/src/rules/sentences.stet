@@ -40,7 +40,14 @@ pub fn Site.is_break(self) -> Bool {
 // `piece` is the change's position among the sentence's pieces.
 pub data Located { piece: Int, tracked: Edit, site: Site }
 
+pub spec fn edits_in(pieces: [Piece]) -> [Edit] {
+  pieces.flat_map(piece => if piece is :edited(it) { [it] } else { [] })
+}
+
 pub fn sites(sentence: [Piece]) -> List<Located> {
+  claim result.map(it => it.tracked) == edits_in(sentence)
+  claim every it in result { sentence.get(it.piece) == some(:edited(it.tracked)) }
+
   var found = List<Located>()
   for at, piece in sentence {
     :edited(change) = piece else continue

@@ -6,7 +6,7 @@ import ../rules/redline { Redline }
 import ../rules/tally
 import ./flags
 
-pub data Opened { name: Text = "", contract: Contract = Contract {}, left_out: Text = "" }
+pub data Opened { name: Text = "", contract: Contract = Contract(Redline {}), left_out: Text = "" }
 
 pub var opened = Opened {}
 pub var is_open = false
