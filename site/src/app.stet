@@ -4,12 +4,17 @@ import widgets/shortcuts
 import widgets/toasts
 import ./state/announcer { Announcer }
 import ./state/commands
+import ./state/flags
 import ./state/review
 import ./views/help { Help }
 import ./views/welcome { Welcome }
 import ./views/workspace { Workspace }
 
 const config = site.Config { base: "./" }
+
+// The page only ever saves a flag or a choice of keys, and neither has room for a contract's text.
+claim never uses Storage.set except [flags.save, commands.choose_key_style]
+claim never uses network
 
 view Page() {
   <div class="page" on.keydown={commands.press(event)}>

@@ -303,5 +303,10 @@ pub fn Contract.place_of(self, sentence: Sentence) -> Text {
 
 // Tells one contract from another without keeping its text.
 pub fn Contract.checksum(self) -> Text {
+  claim is_checksum(result)
+
   "{crc.crc32(0, @sentences.map(it => it.as_cut).join("\n"))}"
 }
+
+// Ten digits have no room for any of a contract's words.
+pub fn is_checksum(text: Str) -> Bool { text.size <= 10 and text.bytes.all(c => c.is_digit()) }

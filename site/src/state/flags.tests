@@ -1,5 +1,7 @@
-import test_tabs { css }
-import ../views/helpers { heard, open_pasted, open_sample }
+import test_tabs { BrowserTab, TabStorageArea, css }
+import ../readers/marked_text
+import ../rules/contract
+import ../views/helpers { drop_file, heard, open_pasted, open_sample }
 
 with test_tabs
 
@@ -34,4 +36,60 @@ test "flags belong to one contract, are shared by its tabs, and save none of its
   first.click("Open another")
   open_pasted(first, `Pets are {++not ++}welcome.`)
   expect first.attribute("Flag Paragraph 1", "aria-pressed") == "false"
+}
+
+// All that the browser holds for the page, with a contract's checksum blanked out.
+fn kept_by(tab: BrowserTab, blanked: Str) -> List<Text> {
+  stored = TabStorageArea.all.flat_map(area => {
+    tab.stored_keys(area).map(key => "{area.name} {key}: {tab.stored(area, key) else ""}")
+  })
+
+  (stored + [tab.address(), tab.title()]).map(it => it.replace(blanked, "#"))
+}
+
+// Opens a contract about `secret` in both ways, uses every feature, and says what's kept after
+// each.
+fn traces_of(secret: Str) -> List<List<Text>> {
+  marked =
+    "1.1 \"{secret}\" means \{~~{secret}~>{secret}s~~}\{>>@{secret}<<}.\n2.1 {secret} is due."
+  its_checksum = contract.Contract(marked_text.read(marked)).checksum()
+  tab = test_tabs.open_tab("/", browser: secret)
+  var traces = List<List<Text>>()
+  for step in 0..9 {
+    match step {
+      0 => tab.type(css("textarea"), marked)
+      1 => tab.click("Find its changes")
+      2 => for key in ["j", "f", "l", "m"] { tab.press(key) }
+      3 => for target in [helpers.choice(secret)[..], "Copy results", "Download results"] {
+        tab.click(target)
+      }
+      4 => tab.type(css("#search"), secret)
+      5 => for target in ["Open another", "Help and keys"] { tab.click(target) }
+      6 => tab.type(css("dialog select"), "Off")
+      7 => tab.reload()
+      else => drop_file(tab, "{secret}.txt", marked)
+    }
+
+    test_tabs.wait(5s)
+    traces.push(kept_by(tab, its_checksum))
+  }
+
+  expect tab.count(css(".result [aria-pressed=true]")) == 1
+  traces
+}
+
+test "what the browser keeps is the same for two contracts, but for their checksums" {
+  set_time_limit(120s)
+  traces = traces_of("Merger")
+  expect traces == traces_of("Severance")
+  expect traces[traces.size - 1].filter(it => it.starts_with("local"))
+    == [`local flags: {"by_checksum":{"#":[0]}}`, `local shortcuts: "off"`]
+}
+
+test "no field asks the browser to remember what's typed in it" {
+  fields = "textarea, input:not([type=checkbox], [type=file])"
+  tab = test_tabs.open_tab("/")
+  expect tab.attribute(css(fields), "autocomplete") == "off"
+  open_pasted(tab, `It is {--not --}due.`)
+  expect tab.attribute(css(fields), "autocomplete") == "off"
 }

@@ -32,7 +32,13 @@ pub view Filters() {
     </div>
     <label>
       "Words in the sentence"
-      <input id="search" type="search" value={review.search} on.input={review.search_for(value)}/>
+      <input
+        id="search"
+        type="search"
+        autocomplete="off"
+        value={review.search}
+        on.input={review.search_for(value)}
+      />
     </label>
     <button class="unfold" aria-expanded={@is_unfolded} on.click={@is_unfolded = not @is_unfolded}>
       <Icon name={if @is_unfolded { icons.chevron_up } else { icons.chevron_down }}/>

@@ -33,6 +33,7 @@ pub view WaysIn() {
       </uploads.FileButton>
       if opening.open_file.running { <p>"Reading…"</p> }
     </uploads.DropZone>
+    // With autocomplete on, a browser may save what's in a field, to restore or suggest it.
     <form class="sheet-of-paper way" on.submit={opening.open_pasted(@pasted)}>
       <h2 id="paste">"Paste marked text"</h2>
       <p id="marks">
@@ -43,6 +44,7 @@ pub view WaysIn() {
         aria-labelledby="paste"
         aria-describedby="marks"
         spellcheck="false"
+        autocomplete="off"
         value={edit @pasted}
       ></textarea>
       <button>"Find its changes"</button>
