@@ -12,7 +12,13 @@ type Flags { by_checksum: Map<Text, List<Int>> = Map() }
 
 Flags is Json
 
-live saved = storage.slot("flags", Flags {})
+// Another tab can take the flag from the result that's being read here.
+live saved = storage.slot(
+  "flags",
+  Flags {},
+  on.outside_change: if review.only_flagged { place.hold_current() },
+)
+
 live checksum = review.opened.contract.checksum()
 
 pub live flagged: List<Int> = @saved.value.by_checksum.get(@checksum) else []

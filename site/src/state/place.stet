@@ -32,6 +32,9 @@ pub fn enter(sentence: Int) {
 pub fn leave() { @has_focus = false }
 pub fn hold(sentence: Int?) { @held = sentence }
 
+// A tab in the background has lost the focus, but gives it back to the same result.
+pub fn hold_current() { @held = @current }
+
 pub fn forget() {
   @current = none
   @held = none
