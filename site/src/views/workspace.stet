@@ -1,4 +1,5 @@
 import ../state/announcer { announce }
+import ../state/commands
 import ../state/review
 import ./filters { Filters }
 import ./help { KeyHints }
@@ -13,6 +14,9 @@ pub view Workspace() {
 
     // The pause lets a screen reader echo the key first, and skips the counts for half a word.
     await sleep(400ms)
+
+    // A screen reader doesn't hear the page behind a dialog.
+    while commands.overlay is not none { await sleep(400ms) }
     announce("{review.counts} {review.reasons}")
   }
 

@@ -276,3 +276,12 @@ test "a result keeps the focus when another tab takes its flag away" {
   for step in steps { _ = check_step(step, tab, other, edit model) }
   expect tab.is_focused(css("h3", text: "1.1 Rent"))
 }
+
+test "a count that comes while a dialog is open is announced once it closes" {
+  set_time_limit(120s)
+  tab = open_lease()
+  for key in ["m", each("h", "ctrl+k")] { tab.press(key) }
+  expect heard(tab).starts_with("7 shown")
+  tab.press("escape")
+  expect heard(tab).starts_with("4 shown and 3 hidden")
+}
