@@ -35,3 +35,10 @@ pub fn open_lease() -> BrowserTab {
   drop_file(tab, "lease.txt", lines.join("\n"))
   tab
 }
+
+// Tells one element from another, without the counts that are in some of their names.
+pub fn focus_of(tab: BrowserTab) -> Text {
+  focused = css(":focus")
+  if tab.count(focused) == 0 { return "nothing" }
+  tab.attribute(focused, "id") else tab.attribute(focused, "data-choice") else tab.name_of(focused)
+}

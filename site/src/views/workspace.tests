@@ -2,7 +2,7 @@ import random
 import test_tabs { BrowserTab, css, open_tab, wait }
 import ../rules/kinds { Kind }
 import ../state/commands { Action }
-import ./helpers { choice, heard, open_pasted }
+import ./helpers { choice, focus_of, heard, open_pasted }
 
 with test_tabs
 
@@ -134,13 +134,6 @@ type Step =
   | search(Word?)
   | flag(Clause)
   | flag_in_other_tab(Clause)
-
-// Tells one element from another, without the counts that are in some of their names.
-fn focus_of(tab: BrowserTab) -> Text {
-  focused = css(":focus")
-  if tab.count(focused) == 0 { return "nothing" }
-  tab.attribute(focused, "id") else tab.attribute(focused, "data-choice") else tab.name_of(focused)
-}
 
 fn focused_result(tab: BrowserTab) -> Clause? {
   title = try tab.texts(css(".result:focus-within h3")).first()
