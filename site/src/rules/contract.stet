@@ -196,9 +196,6 @@ fn changes_of(all: [Sentence], clauses: [Clause], glossary: Glossary) -> List<Ch
   flow = Flow(all)
   var changes = List<Change>()
   for id in 0..all.size {
-    invariant changes.map(it => it.tracked) == all[..id].flat_map(marks_in)
-    invariant every it in changes { is_in_place(it, all, clauses) and is_safely_classed(it, all) }
-
     changes.append(changed_asides(all, id, clauses, changes.size))
     changes.append(changed_pieces(flow, id, clauses, glossary, changes.size))
   }

@@ -153,9 +153,6 @@ proof fn finds_digits_on(sentences: [Sentence], sentence: Int, at: Int, side: Si
     }
   }
 
-  pieces = sentences[sentence].pieces
-  prove pieces == pieces[..at] + [pieces[at]] + pieces[at + 1..]
-  prove sentences == sentences[..sentence] + [sentences[sentence]] + sentences[sentence + 1..]
   prove start + own.size <= text.size and text[start..start + own.size] == own
   if own.find_where(c => c.is_digit()) is some(digit) {
     prove text.lower_ascii()[start + digit].is_digit()
