@@ -23,6 +23,15 @@ test joining {
   "It ends.", "It is not due."     => (".", [:punctuation])
 }
 
+test "a break is judged by the paragraph below it, and not by a text box that's in that paragraph" {
+  docx = helpers.Format.docx
+  box = "<w:r><w:drawing><w:txbxContent>{docx.line(each("Draft", ""))}</w:txbxContent></w:drawing></w:r>"
+  lines = word_line("<w:rPr><w:del w:author='Cy'/></w:rPr>", "Seller shall")
+    + "<w:p>{box}{docx.inline(" not pay.")}</w:p>"
+  expect docx.contract(lines).changes.map(it => (it.description, it.is_minor()))
+    == [("Cy deleted a paragraph break between “shall” and “not”.", false)]
+}
+
 fn kinds_in(marked: Str) -> List<List<Kind>> {
   helpers.contract_in(marked).changes.map(change => change.findings.map(it => it.kind))
 }
