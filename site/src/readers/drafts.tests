@@ -46,6 +46,13 @@ pub fn Format.contract(self, draft: [Stretch]) -> Contract {
   })
 }
 
+// A text box, which is anchored just before the stretch at `at`.
+pub data TextBox { at: Int, inside: List<Stretch> }
+
+pub fn word_with_box(draft: [Stretch], box: TextBox) -> Contract {
+  Contract(word.read(word_parts(draft, box: box)) catch _ { panic("a draft's XML is well formed") })
+}
+
 // The part of a draft that a format can hold. Marked text has no pictures, or marks in marks.
 pub fn Format.fitted(self, draft: [Stretch]) -> List<Stretch> {
   draft.filter(it => self != :marked or (it.content != :picture and it.mark is not :struck(_, _)))
@@ -97,10 +104,22 @@ fn html_mark(name: Str, by: Author, style: Style, inside: Str) -> Text {
   "<{name} {signature}>{inside}</{name}>"
 }
 
-// A break's style says where the paragraph that it ends stands.
-fn word_parts(draft: [Stretch]) -> Map<Text, Text> {
+fn word_parts(draft: [Stretch], box: TextBox? = none) -> Map<Text, Text> {
+  anchor = box.map(it => {
+    (it.at, "<w:r><w:pict><w:txbxContent>{word_paragraphs(it.inside, none)}</w:txbxContent></w:pict></w:r>")
+  })
+
+  var parts = Map<Text, Text>()
+  parts["word/document.xml"] =
+    "<w:document><w:body>{word_paragraphs(draft, anchor)}</w:body></w:document>"
+  parts
+}
+
+// A break's style says where the paragraph that it ends stands. `extra` is a run and its position.
+fn word_paragraphs(draft: [Stretch], extra: (Int, Text)?) -> Text {
   var body = "", runs = ""
-  for stretch in draft {
+  for at, stretch in draft {
+    if extra is some((position, run)) and position == at { runs.add(run) }
     if stretch.content != :paragraph_break {
       runs.add(word_run(stretch))
       continue
@@ -115,9 +134,7 @@ fn word_parts(draft: [Stretch]) -> Map<Text, Text> {
     })
   }
 
-  var parts = Map<Text, Text>()
-  parts["word/document.xml"] = "<w:document><w:body>{body}<w:p>{runs}</w:p></w:body></w:document>"
-  parts
+  "{body}<w:p>{runs}</w:p>"
 }
 
 fn word_run(stretch: Stretch) -> Text {

@@ -97,18 +97,36 @@ type Slight = Content where it is :paragraph_break | :space | :comma
 type Part = word(Word) | slight(Slight, Mark)
 type Parts = List<Part> where it.size <= 7
 
+fn stretches_of(parts: Parts, style: drafts.Style) -> List<Stretch> {
+  parts.map(part => match part {
+    :word(content) => Stretch { content, mark: :kept, style }
+    :slight(content, mark) => Stretch { content, mark, style }
+  })
+}
+
 test "changes that are all minor leave every figure and negating word as it was" (
   parts: Parts,
   style: drafts.Style,
 ) {
   format = each(Format.docx, Format.html, Format.marked)
-  draft = format.fitted(parts.map(part => match part {
-    :word(content) => Stretch { content, mark: :kept, style }
-    :slight(content, mark) => Stretch { content, mark, style }
-  }))
-
+  draft = format.fitted(stretches_of(parts, style))
   if format.contract(draft).changes.all(it => it.is_minor()) {
     expect weighty_words(draft, it => it is :kept | :deleted(_)).map(it => it.word)
       == weighty_words(draft, it => it is :kept | :inserted(_)).map(it => it.word)
+  }
+}
+
+type BoxWords = List<Word> where it.size <= 2
+
+test "a text box has no say in how the changes around it are classed" (
+  parts: Parts,
+  words: BoxWords,
+) {
+  draft = stretches_of(parts, :plain)
+  inside = words.map(content => Stretch { content, mark: :kept, style: :plain })
+  without = Format.docx.contract(draft).changes.map(it => (it.description, it.findings))
+  for at in 0..draft.size {
+    boxed = drafts.word_with_box(draft, drafts.TextBox { at, inside })
+    expect boxed.changes.map(it => (it.description, it.findings)) == without
   }
 }
