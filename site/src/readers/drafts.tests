@@ -106,7 +106,10 @@ fn html_mark(name: Str, by: Author, style: Style, inside: Str) -> Text {
 
 fn word_parts(draft: [Stretch], box: TextBox? = none) -> Map<Text, Text> {
   anchor = box.map(it => {
-    (it.at, "<w:r><w:pict><w:txbxContent>{word_paragraphs(it.inside, none)}</w:txbxContent></w:pict></w:r>")
+    (
+      it.at,
+      "<w:r><w:pict><w:txbxContent>{word_paragraphs(it.inside, none)}</w:txbxContent></w:pict></w:r>",
+    )
   })
 
   var parts = Map<Text, Text>()

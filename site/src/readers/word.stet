@@ -176,10 +176,10 @@ fn Reader.add(edit self, take piece: Piece) {
 
 fn Reader.visit_paragraph(edit self, element: Element, marks: Marks) {
   // A text box has paragraphs in the middle of another.
-  outer = replace(edit @paragraph, Paragraph { tables: @tables })
-  is_nested = replace(edit @is_in_paragraph, true)
+  is_boxed = replace(edit @is_in_paragraph, true)
+  outer = replace(edit @paragraph, Paragraph { tables: @tables, is_boxed })
   @visit_children(element, marks)
-  @is_in_paragraph = is_nested
+  @is_in_paragraph = is_boxed
   if element.child("w:ppr") is some(properties) {
     break_marks = marked_by_properties(Marks {}, properties.child("w:rpr"))
     if break_marks != Marks {} {

@@ -19,6 +19,8 @@ pub data Sentence {
   pieces: List<Piece>,
   // A paragraph's break that isn't tracked comes after it.
   ends_line: Bool,
+  // A text box's words are no part of the running text around them.
+  is_boxed: Bool,
   // Both sides as they were cut, before any break was added, which saved flags are found by.
   as_cut: Text,
   // The changes that are in or after it but not in its text, such as a picture.
@@ -135,6 +137,7 @@ fn add_sentences(edit all: List<Sentence>, edit open_lists: Lists, clause: Claus
         clause: clause.id,
         pieces: with_breaks(pieces, breaks),
         ends_line: breaks.last() is some(:kept(_)),
+        is_boxed: block.paragraph.is_boxed,
         as_cut: "{text_of(pieces, :before)}\n{text_of(pieces, :after)}",
         asides: asides[at],
         item: positions[at].citation,
@@ -193,10 +196,11 @@ fn changes_of(all: [Sentence], clauses: [Clause], glossary: Glossary) -> List<Ch
   claim every change in result { is_in_place(change, all, clauses) }
   claim every change in result { is_safely_classed(change, all) }
 
-  flow = Flow(all)
+  (body, boxes) = (Flow(all, false), Flow(all, true))
   var changes = List<Change>()
   for id in 0..all.size {
     changes.append(changed_asides(all, id, clauses, changes.size))
+    flow = if all[id].is_boxed { boxes } else { body }
     changes.append(changed_pieces(flow, id, clauses, glossary, changes.size))
   }
 
@@ -235,7 +239,7 @@ fn changed_pieces(
   glossary: Glossary,
   first_id: Int,
 ) -> List<Change> {
-  require 0 <= id < flow.sentences.size
+  require 0 <= id < flow.sentences.size and flow.sentences[id].is_boxed == flow.is_boxed
   claim result.map(it => it.tracked) == edits_in(flow.sentences[id].pieces)
   claim every it in result { is_in_place(it, flow.sentences, clauses) }
   claim every it in result { is_safely_classed(it, flow.sentences) }

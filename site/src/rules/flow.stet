@@ -6,30 +6,41 @@ import ./redline { Edit, Side, text_of }
 import ./safeguard
 import ./sentences { Excerpt, Site, Span }
 
-pub type Flow { pub readonly sentences: [Sentence], before: Running, after: Running }
-  claim is_side_of(@before, @sentences, :before) and is_side_of(@after, @sentences, :after)
+// One flow runs past the text boxes, and another has only those.
+pub type Flow {
+  pub readonly sentences: [Sentence],
+  pub readonly is_boxed: Bool,
+  before: Running,
+  after: Running,
+}
+  claim is_side_of(@before, @sentences, @is_boxed, :before)
+  claim is_side_of(@after, @sentences, @is_boxed, :after)
 
 // One side's text, and where each sentence starts in it.
 data Running { text: Text, lower: Text, starts: List<Size> }
 
-spec fn is_side_of(it: Running, sentences: [Sentence], side: Side) -> Bool {
-  it.lower.bytes == running_text(sentences, side).lower_ascii()
+spec fn is_side_of(it: Running, sentences: [Sentence], is_boxed: Bool, side: Side) -> Bool {
+  it.lower.bytes == running_text(sentences, is_boxed, side).lower_ascii()
     and it.starts.size == sentences.size
-    and every at in 0..sentences.size { it.starts[at] == running_text(sentences[..at], side).size }
+    and every at in 0..sentences.size {
+      it.starts[at] == running_text(sentences[..at], is_boxed, side).size
+    }
 }
 
-pub fn Flow.new(sentences: [Sentence]) -> Flow {
-  claim result.sentences == sentences
+pub fn Flow.new(sentences: [Sentence], is_boxed: Bool) -> Flow {
+  claim result.sentences == sentences and result.is_boxed == is_boxed
 
-  Flow { sentences, before: running(sentences, :before), after: running(sentences, :after) }
+  (before, after) = (running(sentences, is_boxed, :before), running(sentences, is_boxed, :after))
+  Flow { sentences, is_boxed, before, after }
 }
 
-fn running(sentences: [Sentence], side: Side) -> Running {
-  claim is_side_of(result, sentences, side)
+fn running(sentences: [Sentence], is_boxed: Bool, side: Side) -> Running {
+  claim is_side_of(result, sentences, is_boxed, side)
 
   var text = "", starts = List<Size>()
   for sentence in sentences {
     starts.push(text.size)
+    if sentence.is_boxed != is_boxed { continue }
     text.add(text_of(sentence.pieces, side))
     if sentence.ends_line { text.add("\n") }
   }
@@ -40,6 +51,7 @@ fn running(sentences: [Sentence], side: Side) -> Running {
 // If a change touches a digit or a negating word, returns it with the words around it.
 pub fn Flow.guarded_site(self, sentence: Int, piece: Int) -> Site? {
   require 0 <= sentence < @sentences.size and 0 <= piece < @sentences[sentence].pieces.size
+  require @sentences[sentence].is_boxed == @is_boxed
   claim if changes_running_text(@sentences, sentence, piece) { result is not none }
 
   :edited(tracked) = @sentences[sentence].pieces[piece] else return none

@@ -115,9 +115,12 @@ fn without_blanks(paragraphs: [Paragraph]) -> List<Paragraph> {
     if paragraph.has_changed_text() or not wording(paragraph).is_empty() {
       filled.push(paragraph)
     } else if filled.is_empty() {
-      top.take_in(paragraph)
+      top.take_asides(paragraph)
+      top.take_breaks(paragraph)
     } else {
-      filled[filled.size - 1].take_in(paragraph)
+      filled[filled.size - 1].take_asides(paragraph)
+      above = filled.find_last_where(it => it.is_boxed == paragraph.is_boxed) else continue
+      filled[above].take_breaks(paragraph)
     }
   }
 

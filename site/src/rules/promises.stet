@@ -50,11 +50,12 @@ pub spec fn changes_running_text(sentences: [Sentence], sentence: Int, at: Int) 
   require 0 <= sentence < sentences.size and 0 <= at < sentences[sentence].pieces.size
 
   :edited(tracked) = sentences[sentence].pieces[at] else return false
+  is_boxed = sentences[sentence].is_boxed
   is_break = tracked.removed.has('\n') or tracked.added.has('\n')
   is_blank_line = (every c in tracked.removed.bytes + tracked.added.bytes { c == '\n' })
     and every side: Side {
       starts_line(
-        running_text(sentences, side).lower_ascii(),
+        running_text(sentences, is_boxed, side).lower_ascii(),
         start_of(sentences, sentence, at, side),
       )
     }
@@ -62,7 +63,7 @@ pub spec fn changes_running_text(sentences: [Sentence], sentence: Int, at: Int) 
   is_in_text = any side: Side {
     start = start_of(sentences, sentence, at, side)
     end = start + words_of(sentences[sentence].pieces[at], side).size
-    changes_span(running_text(sentences, side).lower_ascii(), start, end, is_break)
+    changes_span(running_text(sentences, is_boxed, side).lower_ascii(), start, end, is_break)
   }
 
   // Words that were inserted and then struck are on neither side.
@@ -71,10 +72,13 @@ pub spec fn changes_running_text(sentences: [Sentence], sentence: Int, at: Int) 
   not is_blank_line and (is_in_text or is_in_own_words)
 }
 
-pub spec fn running_text(sentences: [Sentence], side: Side) -> [u8] {
-  sentences.flat_map(
-    it => all_words_of(it.pieces, side) + if it.ends_line { "\n".bytes } else { [] }
-  )
+// The body runs on past a text box, whose words are read apart from it.
+pub spec fn running_text(sentences: [Sentence], is_boxed: Bool, side: Side) -> [u8] {
+  sentences.flat_map(it => if it.is_boxed == is_boxed { line_of(it, side) } else { [] })
+}
+
+spec fn line_of(sentence: Sentence, side: Side) -> [u8] {
+  all_words_of(sentence.pieces, side) + if sentence.ends_line { "\n".bytes } else { [] }
 }
 
 pub spec fn all_words_of(pieces: [Piece], side: Side) -> [u8] {
@@ -92,7 +96,7 @@ pub spec fn words_of(piece: Piece, side: Side) -> [u8] {
 pub spec fn start_of(sentences: [Sentence], sentence: Int, at: Int, side: Side) -> Int {
   require 0 <= sentence < sentences.size and 0 <= at < sentences[sentence].pieces.size
 
-  running_text(sentences[..sentence], side).size
+  running_text(sentences[..sentence], sentences[sentence].is_boxed, side).size
     + all_words_of(sentences[sentence].pieces[..at], side).size
 }
 
@@ -146,7 +150,7 @@ proof fn finds_digits_on(sentences: [Sentence], sentence: Int, at: Int, side: Si
 
   spec own = words_of(sentences[sentence].pieces[at], side)
   spec start = start_of(sentences, sentence, at, side)
-  spec text = running_text(sentences, side)
+  spec text = running_text(sentences, sentences[sentence].is_boxed, side)
   claim every is_break: Bool {
     if any c in own { c.is_digit() } {
       changes_span(text.lower_ascii(), start, start + own.size, is_break)

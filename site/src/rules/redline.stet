@@ -25,6 +25,8 @@ pub data Paragraph {
   is_heading: Bool = false,
   // It's part of a table of contents, or the heading of one.
   is_contents: Bool = false,
+  // It's in a text box, which is read just before the paragraph that holds it.
+  is_boxed: Bool = false,
   // The tables that it's in, outermost first. Each table has a number of its own.
   tables: List<Int> = [],
   nesting: Nesting? = none,
@@ -120,9 +122,12 @@ pub fn Paragraph.add_aside(edit self, piece: Piece) {
   if piece is :edited(tracked) { @asides.push(Aside { tracked, offset: length(@pieces) }) }
 }
 
-// Takes over the changes of a paragraph that comes after it, and has no text to be read with.
-pub fn Paragraph.take_in(edit self, blank: Paragraph) {
+// These two take over from a paragraph that comes after it, and has no text to be read with.
+pub fn Paragraph.take_asides(edit self, blank: Paragraph) {
   for aside in blank.asides { @add_aside(:edited(aside.tracked)) }
+}
+
+pub fn Paragraph.take_breaks(edit self, blank: Paragraph) {
   var ending = Paragraph { pieces: @breaks() }
   for piece in blank.breaks() { ending.add(piece) }
   @ending = ending.pieces
