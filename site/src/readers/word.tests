@@ -1,4 +1,6 @@
 import ../rules/contract { Contract }
+import ../rules/helpers { Format, places_in }
+import ../rules/reach
 import ../rules/tally
 
 fn run(text: Str) -> Text { "<w:r><w:t xml:space='preserve'>{text}</w:t></w:r>" }
@@ -49,6 +51,26 @@ test "a change in a footnote is found" {
     "<w:footnotes><w:p>{del("Ann", "Tax is extra.")}</w:p></w:footnotes>"
   contract = Contract(read(parts))
   expect contract.changes.map(it => contract.clauses[it.clause].name()) == ["Footnotes"]
+}
+
+fn with_part(lines: [Text], name: Str, inside: [Text]) -> Contract {
+  var parts = document(Format.docx.lines(lines))
+  parts["word/{name}.xml"] = "<w:part>{Format.docx.lines(inside)}</w:part>"
+  Contract(read(parts))
+}
+
+// Word saves an empty part for footnotes in any file that has a page header.
+test "a contract with no numbers keeps its paragraphs apart when the file has other parts" {
+  letter: List<Text> = ["Dear Bo,", `“Fees” means {~~rent~>tax~~}.`, "You shall pay the Fees."]
+  contract = with_part(letter, "footnotes", [""])
+  expect places_in(contract) == ["Paragraph 2"]
+  expect reach.reach_of("Fees", 1, contract).untouched.map(it => contract.place_of(it))
+    == ["Paragraph 3"]
+}
+
+test "a page's number doesn't start a clause" {
+  expect places_in(with_part(["1. Fees", "2. Term"], "footer1", ["2", `Draft {~~A~>B~~}`]))
+    == ["Page footer"]
 }
 
 test "comments and changes of formatting are counted" {
