@@ -73,6 +73,35 @@ test "a page's number doesn't start a clause" {
     == ["Page footer"]
 }
 
+table Line | text: Str {
+  sentence | `It is {++not ++}due.`
+  article  | `2. Term{++s++}`
+  section  | `Section 4.2 Note: it is {--not --}due.`
+  unmarked | `30 MAIN STREE{++T++}`
+  next     | `31 LIMIT{++S++}`
+  exhibit  | `EXHIBIT {++A++}`
+  capitals | `DRAF{++T++}`
+  numeral  | `I. PAYMEN{++T++}`
+  second   | `II. TER{++M++}`
+}
+
+type Lines = List<Line> where it.size <= 4
+
+test "another part changes no place in the body, and its own changes go by its name" (
+  in_body: Lines,
+  in_part: Lines,
+) {
+  (name, heading) = each(
+    ("footnotes", "Footnotes"),
+    ("endnotes", "Endnotes"),
+    ("header1", "Page header"),
+    ("footer2", "Page footer"),
+  )
+  (lines, inside) = (in_body.map(it => Text(it.text)), in_part.map(it => Text(it.text)))
+  expect places_in(with_part(lines, name, inside))
+    == places_in(helpers.typed(lines, Format.docx)) + inside.map(_ => Text(heading))
+}
+
 test "comments and changes of formatting are counted" {
   bold = "<w:r><w:rPr><w:b/><w:rPrChange w:author='Ann'><w:rPr/></w:rPrChange></w:rPr></w:r>"
   redline = read(document("<w:p>{bold}{bold}<w:r><w:commentReference w:id='0'/></w:r></w:p>"))
