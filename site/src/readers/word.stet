@@ -31,7 +31,7 @@ pub fn read(parts: Map<Text, Text>) -> Redline {
   reader.visit(elements.parse(parts.get(body) else fail Malformed {}), Marks {})
   for name, xml in parts {
     heading = heading_for(name) else continue
-    reader.redline.paragraphs.push(Paragraph { pieces: [:kept(heading)], is_heading: true })
+    reader.redline.paragraphs.push(Paragraph { pieces: [:kept(heading)], is_part_name: true })
     reader.visit(elements.parse(xml), Marks {})
   }
 

@@ -82,8 +82,9 @@ const preamble = "Preamble"
 
 pub fn clauses_of(paragraphs: [Paragraph]) -> List<Clause> {
   filled = without_blanks(paragraphs).flat_map(it => with_joined_head(it))
-  parts = parts_of(filled)
-  has_outline = parts.any(part => part is :head(_))
+  body_size = filled.find_where(it => it.is_part_name) else filled.size
+  parts = parts_of(filled[..body_size]) + filled[body_size..].map(part_past_body)
+  has_outline = parts[..body_size].any(part => part is :head(_))
   var clauses = List<Clause>(), annex = "", paragraph_count = 0
   for at, paragraph in filled {
     id = clauses.size
@@ -95,7 +96,7 @@ pub fn clauses_of(paragraphs: [Paragraph]) -> List<Clause> {
       article = if is_nested { article_over(number, clauses) else id } else { id }
       if label.level == :annex { annex = "{label.number}, " }
       clauses.push(Clause { id, article, number, title: label.title(), annex })
-    } else if not has_outline and role != :contents {
+    } else if not has_outline and role != :contents and at < body_size {
       paragraph_count += 1
       clauses.push(Clause { id, article: id, number: "Paragraph {paragraph_count}", title: "" })
     } else if clauses.is_empty() {
@@ -106,6 +107,12 @@ pub fn clauses_of(paragraphs: [Paragraph]) -> List<Clause> {
   }
 
   clauses
+}
+
+// A footnote or a page's footer has no clauses, whatever numbers are in it.
+fn part_past_body(paragraph: Paragraph) -> Part {
+  if not paragraph.is_part_name { return :other(:body) }
+  :head(Label { level: :heading, number: "", rest: wording(paragraph) })
 }
 
 // A blank paragraph leaves its changes to the one above, or at the very top, to the one below.

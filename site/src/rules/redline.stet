@@ -23,6 +23,8 @@ pub data Paragraph {
   // A number that the word processor supplies, and so isn't in the text.
   label: Text = "",
   is_heading: Bool = false,
+  // The body has ended, and this names what comes next, such as "Footnotes".
+  is_part_name: Bool = false,
   // It's part of a table of contents, or the heading of one.
   is_contents: Bool = false,
   // It's in a text box, which is read just before the paragraph that holds it.
