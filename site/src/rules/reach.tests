@@ -55,6 +55,29 @@ test "every item of a definition's list in HTML is part of the definition" {
   expect brought_up(whole) == [["2.1 Pay"], []]
 }
 
+test "a definition is found in each of the usual wordings" {
+  definition = each(
+    `“Fees”, with respect to any Order, means {~~rent~>tax~~}.`,
+    `“Fees” shall include {~~rent~>tax~~}.`,
+    `“Fees” and “Costs” have the meanings in the {~~Lease~>Order~~}.`,
+    `Fees shall mean {~~rent~>tax~~}.`,
+    `There is {~~rent~>tax~~}, hereinafter referred to as the “Fees”.`,
+    `There is {~~rent~>tax~~} (“the Fees”).`,
+  )
+  expect brought_up(contract_in("1.1 {definition}\n2.1 Pay. Buyer pays all Fees.")) == [["2.1 Pay"]]
+}
+
+test "a table can have a term in one cell and its meaning in the next" {
+  html = Format.html
+  whole = html.contract(
+    html.line("1.1 Terms. These apply.")
+      + html.grid([[html.line("“Fees”"), html.line(`means {~~rent~>tax~~};`)]])
+      + html.line("2.1 Pay. Buyer pays all Fees.")
+  )
+  expect brought_up(whole) == [["2.1 Pay"]]
+  expect whole.sentences[whole.changes[0].sentence].whole(:after) == "“Fees” means tax;"
+}
+
 type Listing = letters | digits | dotted | tags | automatic
 type Aside = nothing | remark | cells | inner_list | inner_definition
 type Asides = List<Aside> where 1 <= it.size <= 6
