@@ -78,6 +78,75 @@ test "a table can have a term in one cell and its meaning in the next" {
   expect whole.sentences[whole.changes[0].sentence].whole(:after) == "“Fees” means tax;"
 }
 
+table Term | text: Str {
+  one_word | "Fee"
+  two      | "Business Day"
+  linked   | "Statement of Work"
+}
+
+table Quotes | open: Str | close: Str {
+  bare       | ""        | ""
+  straight   | "\""      | "\""
+  curly      | "“"       | "”"
+  single     | "‘"       | "’"
+}
+
+table Verb    | text: Str {
+  means       | "means"
+  shall_mean  | "shall mean"
+  has_meaning | "has the meaning of"
+  will_have   | "shall have the meaning of"
+}
+
+table Qualifier | text: Str {
+  plain         | ""
+  short         | " of a party"
+  long          | ", when it is used of any party at any time,"
+  companions    | ", “Cost”, “Late Charge” and “Tax”"
+}
+
+// Each of these is a whole contract, whose only other clause uses the term.
+fn defining(term: Term, body: Str, format: Format) -> Contract {
+  format.contract(body + format.line("2.1 Pay. Buyer owes each {term.text} in full."))
+}
+
+test "however a term is said to mean something, a change to that brings up its uses" (
+  term: Term,
+  quotes: Quotes,
+  verb: Verb,
+  qualifier: Qualifier,
+  format: Format,
+) {
+  name = "{quotes.open}{term.text}{quotes.close}"
+  meaning = "{verb.text} the \{~~rent~>tax~~}."
+  between = if quotes == :bare { "" } else { qualifier.text }
+  opening = format.line("1.1 Terms. These apply.")
+  body = each(
+    format.line("1.1 {name}{between} {meaning}"),
+    opening + format.line("(a) {name}{between} {meaning}"),
+    opening + format.grid([[format.line(name), format.line(meaning)]]),
+  )
+  expect brought_up(defining(term, body, format)) == [["2.1 Pay"]]
+}
+
+test "however something is given a name, a change to it brings up the name's uses" (
+  term: Term,
+  quotes: Quotes,
+) {
+  if quotes == :bare { return }
+  name =
+    each("the {quotes.open}{term.text}{quotes.close}", "{quotes.open}the {term.text}{quotes.close}")
+  naming = each(
+    " ({name})",
+    " (hereinafter {name})",
+    ", hereinafter {name}",
+    ", called {name}",
+    ", which is referred to in this lease as {name}",
+  )
+  body = Format.html.line("1.1 Sums. There is a \{~~rent~>tax~~}{naming}.")
+  expect brought_up(defining(term, body, :html)) == [["2.1 Pay"]]
+}
+
 type Listing = letters | digits | dotted | tags | automatic
 type Aside = nothing | remark | cells | inner_list | inner_definition
 type Asides = List<Aside> where 1 <= it.size <= 6
