@@ -107,7 +107,8 @@ pub fn Contract.new(redline: Redline) -> Contract {
   var all = List<Sentence>(), open_lists = Lists()
   for clause in clauses { add_sentences(edit all, edit open_lists, clause) }
 
-  glossary = Glossary(all.flat_map(sentence => definitions_in(sentence.pieces)).map(it => it.term))
+  glossary =
+    Glossary(all.flat_map(it => definitions_in(it.pieces).map(found => found.term) + it.defines))
   for edit sentence in all { sentence.find_uses(glossary) }
   Contract { changes: changes_of(all, clauses, glossary), clauses, sentences: all, glossary }
 }
@@ -121,6 +122,21 @@ fn add_sentences(edit all: List<Sentence>, edit open_lists: Lists, clause: Claus
     runs_on = is_item or (all.last() is some(previous) and opens_list(previous.pieces))
     if not runs_on { defines = [] }
     parts = sentences.split(block.paragraph.pieces)
+
+    // A term that stands by itself above its meaning is read with it.
+    var term_above: LeadIn? = none
+    if edit all.last() is some(previous) {
+      named = terms_explained(previous.pieces, block.paragraph.pieces)
+      if not named.is_empty() {
+        defines = named
+        previous.defines = distinct(named + previous.defines)
+        term_above = LeadIn {
+          before: text_of(previous.pieces, :before),
+          after: text_of(previous.pieces, :after),
+        }
+      }
+    }
+
     formal =
       parts.map(pieces => definitions_in(pieces).filter(it => it.is_formal).map(it => it.term))
     positions =
@@ -141,12 +157,16 @@ fn add_sentences(edit all: List<Sentence>, edit open_lists: Lists, clause: Claus
         as_cut: "{text_of(pieces, :before)}\n{text_of(pieces, :after)}",
         asides: asides[at],
         item: positions[at].citation,
-        lead_in: positions[at].lead_in,
+        lead_in: if at == 0 and term_above is some(it) { it } else { positions[at].lead_in },
         defines: distinct(copy defines + positions[at].terms),
         is_caption,
       })
     }
   }
+}
+
+fn terms_explained(above: [Piece], below: [Piece]) -> List<Text> {
+  Side.all.flat_map(side => terms.explained_below(text_of(above, side), text_of(below, side)))
 }
 
 // A tracked break is read with the sentence that it comes after.

@@ -4,24 +4,28 @@ import ./sentences { Span }
 import ./tokens { Token, text_at }
 
 // A formal definition says what a term "means", and may run on past its sentence. Any other is a
-// name in parentheses, and its `scope` is the part of the sentence that it names.
+// name that's given in passing, and its `scope` is the part of the sentence that it names.
 pub data Definition { term: Text, is_formal: Bool, scope: Span }
 
 pub data Use { term: Text, span: Span }
 
-// Both are counts of tokens. Anything longer in quotes is a quotation.
+// These are counts of tokens. Anything longer in quotes is a quotation.
 const longest_term = 10
 const furthest_verb = 6
+const furthest_naming = 8
 
 pub fn definitions_in(sentence: Str) -> List<Definition> {
   all = tokens.split(sentence)
   whole = Span { start: 0, end: sentence.size }
+  quoted = quotations(all)
+  opens_with_term = quoted.first() is some((first, _)) and is_label(all[..first])
   var found = List<Definition>(), start = 0
-  for (open, close) in quotations(all) {
-    term = written(sentence, all[open + 1..close])
-    if is_explained(all[close + 1..]) {
+  for (open, close) in quoted {
+    term = without_article(written(sentence, all[open + 1..close]))
+    is_subject = opens_with_term and not all[..open].any(is_explaining)
+    if is_explained(all[close + 1..], is_subject) {
       found.push(Definition { term, is_formal: true, scope: whole })
-    } else if is_capitalized(term) and is_in_parentheses(all[..open]) {
+    } else if is_capitalized(term) and is_naming(all[..open]) {
       end = all[close].span.end
       found.push(Definition { term, is_formal: false, scope: Span { start, end } })
       start = end
@@ -33,6 +37,16 @@ pub fn definitions_in(sentence: Str) -> List<Definition> {
   }
 
   found
+}
+
+// The terms that stand by themselves in `above`, if `below` says what they mean. A table of
+// definitions has them so, and may leave out the verb.
+pub fn explained_below(above: Str, below: Str) -> List<Text> {
+  (head, rest) = (tokens.split(above), tokens.split(below))
+  is_quoted = quotations(head) == [(0, head.size - 1)]
+  goes_on = rest.first_where(it => it.sort != :mark) is some(first) and not first.is_capitalized
+  if not (find_verb(rest) == some(0) or (is_quoted and goes_on)) { return [] }
+  definitions_in("{above} means").filter(it => it.is_formal).map(it => it.term)
 }
 
 // The positions of each pair of quotation marks that's short enough to hold a term.
@@ -55,29 +69,73 @@ fn quotations(all: [Token]) -> List<(Int, Int)> {
   pairs
 }
 
-fn is_explained(rest: [Token]) -> Bool {
-  if text_at(rest, 0) is "includes" | "refers" | ":" { return true }
-  verb =
-    rest.find_where(it => it.text is "means" | "mean" | "meaning" | "defined") else return false
-
-  // In "by any means", the word is a noun.
-  verb < furthest_verb and not rest[..verb].any(token => token.text == "by")
+// Whether there's at most a clause's number or an item's label, and "the term".
+fn is_label(opening: [Token]) -> Bool {
+  after_label = opening.find_last_where(it => it.text is ")" | ".") else 0
+  opening[after_label..].all(it => it.sort != :word or it.text is "the" | "term" | "terms")
 }
 
-fn is_in_parentheses(earlier: [Token]) -> Bool {
+// A term that opens its sentence can be far from its verb, as in "“Debt”, of any person at any
+// time, means".
+fn is_explained(rest: [Token], is_subject: Bool) -> Bool {
+  if text_at(rest, 0) is "includes" | "refers" | ":" { return true }
+  if text_at(rest, 0) == "shall" and text_at(rest, 1) is "include" | "refer" { return true }
+  verb = rest.find_where(is_explaining) else return false
+
+  // In "by any means", the word is a noun.
+  is_noun = rest[max(verb - furthest_verb, 0)..verb].any(token => token.text == "by")
+  (is_subject or verb < furthest_verb) and not is_noun
+}
+
+fn is_explaining(token: Token) -> Bool {
+  token.text is "means" | "mean" | "meaning" | "meanings" | "defined"
+}
+
+// Whether a quotation that comes next is in parentheses, or after words such as "referred to as".
+fn is_naming(earlier: [Token]) -> Bool {
+  nearest = earlier[max(earlier.size - furthest_naming, 0)..]
   earlier.last_where(token => token.text is "(" | ")")?.text == some("(")
+    or nearest.any(token => token.text is "hereinafter" | "referred" | "called")
+}
+
+// Where "means", "shall mean" or "has the meaning" begins.
+fn find_verb(all: [Token]) -> Int? {
+  for at, token in all {
+    (verb, is_defining) = match token.text {
+      "means" => (at, true)
+      "mean" => (at, text_at(all, at - 1) == "shall")
+      "meaning" => (at - 2, text_at(all, at - 2) is "has" | "have")
+      else => continue
+    }
+
+    if is_defining {
+      return if text_at(all, verb - 1) == "shall" { verb - 1 } else { verb }
+    }
+  }
+
+  none
 }
 
 // Some contracts set a term in bold and leave out the quotes, as in "Business Day means".
 fn unquoted_term(sentence: Str, all: [Token]) -> Text? {
-  verb = try all.find_where(token => token.text == "means")
+  verb = try find_verb(all)
   label_end = all[..verb].find_last_where(token => token.text == ")") else 0
   words = all[label_end..verb].filter(token => token.sort == :word)
   if not (1 <= words.size <= longest_term) or words[0].text is "this" | "that" | "it" | "by" {
     return none
   }
 
-  if words.all(it => it.is_capitalized) { written(sentence, words) } else { none }
+  is_titled = words.all(it => it.is_capitalized or is_small(it))
+    and words[0].is_capitalized
+    and words[words.size - 1].is_capitalized
+  if is_titled { written(sentence, words) } else { none }
+}
+
+fn is_small(token: Token) -> Bool { token.text is "of" | "and" | "for" | "in" | "to" | "the" }
+
+// British drafters write (“the Seller”).
+fn without_article(take term: Text) -> Text {
+  if term.strip_prefix("the ") is some(rest) and is_capitalized(rest) { Text(rest) } else { term }
 }
 
 pub fn is_capitalized(text: Str) -> Bool {
@@ -132,8 +190,7 @@ fn key_of(phrase: [Token]) -> Text {
   var key = ""
   for token in phrase {
     // "Statement of Work" has to match in a clause that's all in capitals.
-    is_small = token.text is "of" | "and" | "for" | "in" | "to" | "the"
-    key.add(if token.is_capitalized and not is_small { " ^" } else { " " })
+    key.add(if token.is_capitalized and not is_small(token) { " ^" } else { " " })
     key.add(stem(token.text))
   }
 

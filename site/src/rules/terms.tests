@@ -8,6 +8,11 @@ expect defined(`(a) It is marked "Secret" by any means. This means you.`) == []
 expect defined(`(a) Base Rent means the sum.`) == ["Base Rent"]
 expect defined(`Bo’s 5" pipe (the ‘Buyer’s Pipe’)`) == ["Buyer’s Pipe"]
 expect defined(`This means you.`) == []
+expect defined(`“Fees” are to be sent to the bank by any electronic means.`) == []
+
+expect defined(
+  `“Goods” means all marked “Frail” in an order that is within the meaning of the Act.`
+) == ["Goods"]
 
 test "a name in parentheses covers only the words since the last one" {
   sentence = `Acme ("Buyer") pays Bolt ("Seller") today.`
