@@ -223,3 +223,16 @@ test "a definition goes on through words in lower case, and not through a new se
     contract_in("1.1 “Losses” means:\n(a) costs;\n(b) fees,\n{words}\n{label} \{~~rent~>tax~~}.")
   expect redefined(whole)[0].join(", ") == terms
 }
+
+test "the words after a definition's list are part of it" {
+  expect redefined(contract_in("1.1 “Losses” means:\n(a) costs,\nbut excludes \{~~fines~>tax~~}."))
+    == [["Losses"]]
+}
+
+test "a name covers what's said of it after its parentheses, and all that it takes together" {
+  expect redefined(contract_in(`Bo shall pay a fee (the “Break Fee”) of {~~$5~>$6~~}.`))
+    == [["Break Fee"]]
+  expect redefined(
+    contract_in(`{~~Ace~>Bo~~} and Cy (each a “Lender”, together the “Group”) lend.`)
+  ) == [["Lender", "Group"]]
+}
