@@ -236,3 +236,37 @@ test "a name covers what's said of it after its parentheses, and all that it tak
     contract_in(`{~~Ace~>Bo~~} and Cy (each a “Lender”, together the “Group”) lend.`)
   ) == [["Lender", "Group"]]
 }
+
+type Cuts = List<Bool> where it.size == 5
+
+test "a definition takes in its whole sentence, wherever that's broken into paragraphs" (
+  cuts: Cuts,
+  format: Format?,
+  has_numbers: Bool,
+) {
+  phrases = [
+    `all {~~costs~>sums~~} of these kinds:`,
+    `(a) {~~fees~>fines~~}; and`,
+    `(b) {~~rent~>tax~~},`,
+    `in each case {~~paid~>owed~~},`,
+    `but not {~~interest~>wages~~}.`,
+  ]
+  var text = "{if has_numbers { "1.1 " } else { "" }}“Losses” means"
+  for at, phrase in phrases { text.add("{if cuts[at] { "\n" } else { " " }}{phrase}") }
+  whole = helpers.typed(text.lines().map(it => Text(it)) + [`Bo {~~packs~>ships~~}.`], format)
+  expect redefined(whole).map(it => it.join(", ")) == List.filled(5, Text("Losses")) + [""]
+}
+
+test "every name in a pair of parentheses covers the words that it stands for" {
+  (naming, names) = each(
+    ("(the “Fee”)", "Fee"),
+    ("(the “Fee” or the “Charge”)", "Fee, Charge"),
+    ("(each a “Fee”, and collectively the “Charges”)", "Fee, Charges"),
+    ("(the “Fee”) and a tax (the “Tax”, and together with it the “Charges”)", "Fee, Charges"),
+  )
+  expect redefined(contract_in("Bo pays \{~~rent~>hire~~} {naming}."))[0].join(", ") == names
+
+  link = each("of", "equal to", "in the amount of", "in an amount of", "not to exceed", "ending at")
+  later = redefined(contract_in("Bo pays rent {naming} {link} \{~~five~>six~~}."))[0]
+  expect later.has(if names == "Fee" { "Fee" } else { names.cut_last(' ').1 else "" })
+}
