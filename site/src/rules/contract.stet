@@ -5,7 +5,7 @@ import ./describe { describe, describe_aside }
 import ./flow { Flow }
 import ./kinds { Kind }
 import ./lists { Citation, LeadIn, Lists }
-import ./outline { Clause }
+import ./outline { Block, Clause }
 import ./phrases
 import ./promises { changes_running_text }
 import ./redline { Aside, Edit, Piece, Redline, Side, text_of }
@@ -113,30 +113,22 @@ pub fn Contract.new(redline: Redline) -> Contract {
   Contract { changes: changes_of(all, clauses, glossary), clauses, sentences: all, glossary }
 }
 
-// A formal definition lasts to the end of its paragraph and through any typed items that follow,
-// unless another begins first. Whatever comes between, it also takes in every item of its list.
+// A formal definition lasts to the end of its paragraph, and through any typed items or words in
+// lower case that follow, unless another begins first. Whatever comes between, it also takes in
+// every item of its list.
 fn add_sentences(edit all: List<Sentence>, edit open_lists: Lists, clause: Clause) {
   var defines = List<Text>()
   for block in clause.blocks {
     is_item = Side.all.any(side => not block.item(side).is_empty())
     runs_on = is_item or (all.last() is some(previous) and opens_list(previous.pieces))
     if not runs_on { defines = [] }
-    parts = sentences.split(block.paragraph.pieces)
-
-    // A term that stands by itself above its meaning is read with it.
     var term_above: LeadIn? = none
-    if edit all.last() is some(previous) {
-      named = terms_explained(previous.pieces, block.paragraph.pieces)
-      if not named.is_empty() {
-        defines = named
-        previous.defines = distinct(named + previous.defines)
-        term_above = LeadIn {
-          before: text_of(previous.pieces, :before),
-          after: text_of(previous.pieces, :after),
-        }
-      }
+    if all.find_last_where(it => it.can_go_on_in(block)) is some(above) {
+      term_above = all[above].define_by(block)
+      if term_above is not none or block.goes_on() { defines = all[above].defines }
     }
 
+    parts = sentences.split(block.paragraph.pieces)
     formal =
       parts.map(pieces => definitions_in(pieces).filter(it => it.is_formal).map(it => it.term))
     positions =
@@ -165,8 +157,21 @@ fn add_sentences(edit all: List<Sentence>, edit open_lists: Lists, clause: Claus
   }
 }
 
-fn terms_explained(above: [Piece], below: [Piece]) -> List<Text> {
-  Side.all.flat_map(side => terms.explained_below(text_of(above, side), text_of(below, side)))
+// A blank line or a text box can come between a sentence and the paragraph that carries it on.
+fn Sentence.can_go_on_in(self, block: Block) -> Bool {
+  @is_boxed == block.paragraph.is_boxed
+    and Side.all.any(side => not text_of(@pieces, side).is_blank())
+}
+
+// If this is a term by itself and `below` has its meaning, returns it to be read with that.
+fn Sentence.define_by(edit self, below: Block) -> LeadIn? {
+  own = LeadIn { before: text_of(@pieces, :before), after: text_of(@pieces, :after) }
+  named = Side.all.flat_map(
+    side => terms.explained_below(own.on(side), text_of(below.paragraph.pieces, side))
+  )
+  if named.is_empty() { return none }
+  @defines = distinct(named + @defines)
+  own
 }
 
 // A tracked break is read with the sentence that it comes after.

@@ -35,6 +35,15 @@ pub fn Block.run_in_label(self, side: Side) -> Text? {
   label.run_in()?.label
 }
 
+// Whether it's no item, and begins in lower case, as "but excludes taxes" does after a list.
+pub fn Block.goes_on(self) -> Bool {
+  @role == :body
+    and @paragraph.nesting is none
+    and Side.all.any(
+      side => @item(side).is_empty() and @text(side).trim().get(0) is some('a'..='z')
+    )
+}
+
 // Its label as an item in a list, such as "(a)", or "".
 pub fn Block.item(self, side: Side) -> Text {
   if @role is not :body | :item_in_digits { return "" }

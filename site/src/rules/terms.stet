@@ -1,5 +1,6 @@
 // Finds where a contract defines its terms, and where it uses them.
 import unicode
+import ./figures { word_set }
 import ./sentences { Span }
 import ./tokens { Token, text_at }
 
@@ -19,16 +20,21 @@ pub fn definitions_in(sentence: Str) -> List<Definition> {
   whole = Span { start: 0, end: sentence.size }
   quoted = quotations(all)
   opens_with_term = quoted.first() is some((first, _)) and is_label(all[..first])
-  var found = List<Definition>(), start = 0
+  var found = List<Definition>(), start = 0, last_name: Int? = none
   for (open, close) in quoted {
     term = without_article(written(sentence, all[open + 1..close]))
     is_subject = opens_with_term and not all[..open].any(is_explaining)
     if is_explained(all[close + 1..], is_subject) {
       found.push(Definition { term, is_formal: true, scope: whole })
     } else if is_capitalized(term) and is_naming(all[..open]) {
-      end = all[close].span.end
-      found.push(Definition { term, is_formal: false, scope: Span { start, end } })
-      start = end
+      if last_name is some(last) and not shares_parentheses(all, last, open) {
+        start = all[last].span.end
+      }
+
+      from = if is_gathering(all[..open]) { 0 } else { start }
+      end = if is_measured(all[close..]) { sentence.size } else { all[close].span.end }
+      found.push(Definition { term, is_formal: false, scope: Span { start: from, end } })
+      last_name = close
     }
   }
 
@@ -94,8 +100,34 @@ fn is_explaining(token: Token) -> Bool {
 // Whether a quotation that comes next is in parentheses, or after words such as "referred to as".
 fn is_naming(earlier: [Token]) -> Bool {
   nearest = earlier[max(earlier.size - furthest_naming, 0)..]
-  earlier.last_where(token => token.text is "(" | ")")?.text == some("(")
+  open_parenthesis(earlier) is not none
     or nearest.any(token => token.text is "hereinafter" | "referred" | "called")
+}
+
+// Whether the tokens at `first` and `second` are in one pair, as in (the “Company” or “Acme”).
+fn shares_parentheses(all: [Token], first: Int, second: Int) -> Bool {
+  open_parenthesis(all[..second]) is some(at) and at < first
+}
+
+fn open_parenthesis(earlier: [Token]) -> Int? {
+  at = try earlier.find_last_where(token => token.text is "(" | ")")
+  if earlier[at].text == "(" { at } else { none }
+}
+
+// A name such as (together, the “Parties”) stands for all that has come before it.
+fn is_gathering(earlier: [Token]) -> Bool {
+  inside = earlier[open_parenthesis(earlier) else max(earlier.size - furthest_naming, 0)..]
+  inside.any(token => token.text is "together" | "collectively")
+}
+
+const measuring = word_set("""
+  of equal amount amounting exceed exceeding beginning commencing starting ending expiring
+  """)
+
+// Whether the sentence goes on to say how much was named, as in: a fee (the “Fee”) of $5.
+fn is_measured(rest: [Token]) -> Bool {
+  end = rest.find_where(token => token.text == ")") else 0
+  rest[end + 1..min(end + 4, rest.size)].any(token => measuring.has(token.text))
 }
 
 // Where "means", "shall mean" or "has the meaning" begins.
