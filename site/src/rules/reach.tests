@@ -270,3 +270,10 @@ test "every name in a pair of parentheses covers the words that it stands for" {
   later = redefined(contract_in("Bo pays rent {naming} {link} \{~~five~>six~~}."))[0]
   expect later.has(if names == "Fee" { "Fee" } else { names.cut_last(' ').1 else "" })
 }
+
+test reached {
+  "1.1 “Bonus” means \{~~cash~>stock~~}.\n2.1 Pay. All Bonuses are paid in June."   => ["Bonus: 2.1 Pay / "]
+  "1.1 “personal data” means \{~~names~>all~~}.\n2.1 Use. Personal data is secret." => ["personal data: 2.1 Use / "]
+  "1.1 “Fees” means \{~~rent~>tax~~}.\n2.1 FEES ARE FINAL."                         => ["Fees: 2.1 FEES ARE FINAL / "]
+  "1.1 “Fees” means \{~~rent~>tax~~}.\n2.1 Bo pays the Fees;"                       => ["Fees: 2.1 Bo pays the Fees; / "]
+}
