@@ -277,3 +277,42 @@ test reached {
   "1.1 “Fees” means \{~~rent~>tax~~}.\n2.1 FEES ARE FINAL."                         => ["Fees: 2.1 FEES ARE FINAL / "]
   "1.1 “Fees” means \{~~rent~>tax~~}.\n2.1 Bo pays the Fees;"                       => ["Fees: 2.1 Bo pays the Fees; / "]
 }
+
+table Noun | one: Str       | many: Str {
+  fee      | "Fee"          | "Fees"
+  loss     | "Loss"         | "Losses"
+  party    | "Party"        | "Parties"
+  day      | "Business Day" | "Business Days"
+  lease    | "Lease"        | "Leases"
+  tax      | "Tax"          | "Taxes"
+  virus    | "Virus"        | "Viruses"
+  gas      | "Gas"          | "Gases"
+  cookie   | "Cookie"       | "Cookies"
+  use      | "Use"          | "Uses"
+  us       | "US"           | "US"
+  license  | "License"      | "Licenses"
+  licensee | "Licensee"     | "Licensees"
+  lower    | "data subject" | "data subjects"
+}
+
+test "a term's use is found in any number, case and kind of clause, and no other word's is" (
+  defined: Noun,
+  other: Noun,
+  is_defined_as_many: Bool,
+  is_used_as_many: Bool,
+) {
+  noun = each(defined, other)
+  word = if is_used_as_many { noun.many } else { noun.one }
+  (first, rest) = (word[..1].upper_ascii(), word[1..])
+  line = each(
+    "2.1 Pay. Bo pays for the {word} in full.",
+    "2.1 {first}{rest} will do.",
+    "2.1 Bo pays for the {word}",
+    "2.1 the {word}; and",
+    "2.1 The {word};",
+    "2.1 {word.upper_ascii()} SHALL BE FINAL.",
+  )
+  term = if is_defined_as_many { defined.many } else { defined.one }
+  whole = contract_in("1.1 “{term}” means \{~~rent~>hire~~}.\n{line}")
+  expect brought_up(whole)[0].size == if noun == defined { 1 } else { 0 }
+}
