@@ -198,7 +198,7 @@ fn asides_by_sentence(asides: [Aside], parts: [List<Piece>]) -> List<List<Edit>>
 }
 
 fn ends_in_title(sentence: [Piece], clause: Clause) -> Bool {
-  not clause.title.is_empty()
+  outline.is_only_caption(clause.title)
     and text_of(sentence, :after).trim().trim_suffix(".").ends_with(clause.title)
 }
 

@@ -464,6 +464,15 @@ fn title_of(text: Str) -> Text {
   if is_sentence { "" } else { caption.trim_suffix(".") }
 }
 
+// A short clause is named by all of its words, so a title can also be a sentence or a piece of one.
+pub fn is_only_caption(title: Str) -> Bool {
+  words = title.words().list()
+  is_capitalized(title)
+    and title[title.size - 1] is not ';' | ','
+    and not words.any(word => verbs.has(word.upper_ascii()))
+    and (words.size <= 2 or words.all(word => word[0] is not 'a'..='z' or is_small_word(word)))
+}
+
 pub fn is_small_word(word: Str) -> Bool {
   word is "a" | "and" | "by" | "for" | "in" | "of" | "on" | "or" | "the" | "to" | "with" | "&"
 }

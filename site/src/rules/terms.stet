@@ -190,7 +190,7 @@ pub fn Glossary.new(terms: [Text]) -> Glossary {
     phrase = tokens.split(term)
     if phrase.is_empty() { continue }
     _ = glossary.terms.get_or_insert(key_of(phrase), term)
-    glossary.first_words.add(key_of(phrase[..1]))
+    glossary.first_words.add(stem(phrase[0].text))
   }
 
   glossary
@@ -205,9 +205,11 @@ pub fn Glossary.name_of(self, term: Str) -> Text {
 pub fn Glossary.uses_in(self, all: [Token]) -> List<Use> {
   var found = List<Use>(), free_from = 0
   for at, first in all {
-    if at < free_from or not @first_words.has(key_of(all[at..at + 1])) { continue }
+    if at < free_from or not @first_words.has(stem(first.text)) { continue }
     for end in reverse at + 1..=min(at + longest_term, all.size) {
-      term = @terms.get(key_of(all[at..end])) else continue
+      // A term that's defined in lower case gets capitals at the start of a sentence.
+      key = key_of(all[at..end])
+      term = @terms.get(key) else @terms.get(key.replace(" ^", " ")) else continue
       found.push(Use { term, span: Span { start: first.span.start, end: all[end - 1].span.end } })
       free_from = end
       break
@@ -231,7 +233,10 @@ fn key_of(phrase: [Token]) -> Text {
 
 // This only has to give a word and its plural the same answer, as with "loss" and "losses".
 fn stem(word: Str) -> Text {
-  if word.strip_suffix("ies") is some(start) { return "{start}y" }
-  singular = if word.ends_with("ss") { word } else { word.trim_suffix("s") }
-  singular.trim_suffix("e")
+  if (word.strip_suffix("ies") else word.strip_suffix("ie")) is some(start) { return "{start}y" }
+  keeps_its_s = word.ends_with("ss") or word is "gas" | "bias" | "alias" | "lens"
+  root = (if keeps_its_s { word } else { word.trim_suffix("s") }).trim_suffix("e")
+
+  // "Bonus" has lost its s, as "SKUs" has to, so "bonuses" loses it too.
+  if root.size > 2 and root.ends_with("us") { root.trim_suffix("s") } else { root }
 }
