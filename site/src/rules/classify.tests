@@ -148,3 +148,20 @@ test "an ordinal before anything else is only wording" {
   thing = each("class mail", "party", "business plan", "of them in a day")
   expect kinds_of("It is the \{~~first~>{ordinal(rank, "-")}~~} {thing}.") == [:other]
 }
+
+test "a changed deadline is found among the dates" {
+  marked = each(
+    `Bo shall pay $5,000 {~~thirty (30)~>sixty (60)~~} days after delivery.`,
+    `On {~~March~>April~~} 1, 2027 $500 is due.`,
+    `It is due by {~~5~>3~~} p.m. on Friday.`,
+    `It is due on {~~01.03.2027~>01.04.2027~~}.`,
+    `Terms are net {~~30~>60~~}.`,
+    `Rent is due on the {~~twentieth~>tenth~~} of each month.`,
+  )
+  expect kinds_of(marked).has(:date)
+}
+
+test "a changed quantity or price is found among the amounts" {
+  marked = each(`Bo shall deliver {~~2000~>2100~~} units.`, `{~~12.50~>15.00~~} each`)
+  expect kinds_of(marked).has(:amount)
+}
