@@ -165,3 +165,51 @@ test "a changed quantity or price is found among the amounts" {
   marked = each(`Bo shall deliver {~~2000~>2100~~} units.`, `{~~12.50~>15.00~~} each`)
   expect kinds_of(marked).has(:amount)
 }
+
+table Price | before: Str         | after: Str {
+  sign      | "$5,000"            | "$6,000"
+  scaled    | "€2 million"        | "€3 million"
+  code      | "500 USD"           | "600 USD"
+  both      | "five dollars ($5)" | "six dollars ($6)"
+  share     | "5%"                | "7%"
+  like_year | "1950 tons"         | "2050 tons"
+  decimal   | "12.50 apiece"      | "15.00 apiece"
+}
+
+table Deadline | before: Str              | after: Str {
+  digits       | "30 days"                | "60 days"
+  both         | "ten (10) Business Days" | "ten (12) Business Days"
+  unit         | "two weeks"              | "two months"
+  repeating    | "monthly"                | "annually"
+  month        | "March 1, 2027"          | "April 1, 2027"
+  year         | "1 March 2027"           | "1 March 2028"
+  dotted       | "1.3.2027"               | "1.4.2027"
+  hour         | "5 p.m."                 | "3 p.m."
+  half_of_day  | "5:00 PM"                | "5:00 AM"
+  run_together | "5pm"                    | "3pm"
+  o_clock      | "five o’clock"           | "four o’clock"
+  net          | "net 30"                 | "net 45"
+  of_month     | "the first of June"      | "the ninth of June"
+  in_month     | "June first"             | "June second"
+}
+
+test "an amount is still an amount beside a date, and the date is still a date" {
+  (price, deadline) = (each(Price.all), each(Deadline.all))
+  (is_price_first, is_price_changed) = (each(true, false), each(true, false))
+  (gap, close) = each((" ", ""), (" (", ")"), (" - ", ""), (", ", ""), (" by ", ""))
+  sum = if is_price_changed { exchanged(price.before, price.after, true) } else { price.before }
+  time = if is_price_changed {
+    deadline.before
+  } else {
+    exchanged(deadline.before, deadline.after, true)
+  }
+
+  (first, second) = if is_price_first { (sum, time) } else { (time, sum) }
+  kinds = kinds_of("{first}{gap}{second}{close} is due.")
+  expect kinds.has(if is_price_changed { Kind.amount } else { Kind.date })
+}
+
+// A price that only stands beside a date, or is a rate, doesn't become one.
+expect kinds_of(`Pay {~~$5~>$6~~} thirty (30) days later.`) == [:amount, :number]
+expect kinds_of(`Pay {~~$5~>$6~~} per month.`) == [:amount, :number]
+expect kinds_of(`It ends in {~~2027~>2028~~}.`) == [:date, :number]
