@@ -213,3 +213,5 @@ test "an amount is still an amount beside a date, and the date is still a date" 
 expect kinds_of(`Pay {~~$5~>$6~~} thirty (30) days later.`) == [:amount, :number]
 expect kinds_of(`Pay {~~$5~>$6~~} per month.`) == [:amount, :number]
 expect kinds_of(`It ends in {~~2027~>2028~~}.`) == [:date, :number]
+expect kinds_of(`It is {~~one~>a~~} third of each month’s rent.`) == [:amount, :number]
+expect kinds_of(`It ends on May 3rd, {~~2027~>2028~~}.`) == [:date, :number]

@@ -44,7 +44,9 @@ const qualifiers = word_set("""
 // These can come between an ordinal and its unit, as the qualifiers can.
 const ordinal_links = word_set("""
   full fiscal contract lease banking trading successive and or ( ) -
+  of each every the next following
   """)
+const year_openers = word_set("in until through during since before after year fiscal")
 const reference_words = word_set("""
   § section sections clause clauses article articles paragraph paragraphs
   exhibit exhibits schedule schedules annex appendix
@@ -67,12 +69,18 @@ pub fn numbers(tokens: [Token]) -> List<Mention> {
   found
 }
 
-// Whether it's an ordinal before a unit of time, alone or as in "fifth and twenty-fifth days".
+// Whether it's an ordinal beside a month or before a unit of time, alone or as in "fifth and
+// twenty-fifth days" and "tenth of each month".
 fn counts_time(tokens: [Token], at: Int) -> Bool {
   if not ordinal_words.has(tokens[at].text) { return false }
+  if at > 0 and is_month(tokens, at - 1) { return true }
+
+  // "One third of each month's rent" is a share.
+  count = text_at(tokens, if text_at(tokens, at - 1) == "-" { at - 2 } else { at - 1 })
+  if count is "a" | "one" and text_at(tokens, at + 1) == "of" { return false }
   for next in at + 1..tokens.size {
     text = tokens[next].text
-    if time_units.has(text) or text == "anniversaries" {
+    if time_units.has(text) or text == "anniversaries" or is_month(tokens, next) {
       return tokens[next - 1].text is not "and" | "or" | "("
     }
 
@@ -96,14 +104,7 @@ pub fn find(tokens: [Token]) -> List<Mention> {
   while at < tokens.size {
     if (reference_at(tokens, at) else figure_at(tokens, at)) is some((kind, end)) {
       found.push(Mention(kind, tokens[at..end]))
-
-      // The amount "$5 (first year)" has a date inside it.
-      for inside in at..end {
-        if kind == :amount and counts_time(tokens, inside) {
-          found.push(Mention(:date, tokens[inside..inside + 1]))
-        }
-      }
-
+      found.append(other_readings(tokens, at, end, kind))
       at = end
     } else {
       at += 1
@@ -113,11 +114,80 @@ pub fn find(tokens: [Token]) -> List<Mention> {
   found
 }
 
+// An amount and a date run together in "$5 thirty days later", and 2000 may be a year or a
+// quantity. Each is found under both kinds, since a filter mustn't hide it.
+fn other_readings(tokens: [Token], start: Int, end: Int, kind: Kind) -> List<Mention> {
+  if kind == :reference {
+    // A cell that says "12.50 each" begins as a clause does.
+    is_price = tokens[start].text.count(".") == 1
+      and tokens.get(end) is some(next)
+      and next.sort == :word
+      and not next.is_capitalized
+    return if is_price { [Mention(:amount, tokens[start..end])] } else { [] }
+  }
+
+  var dates = List<Mention>()
+  for at in start..end {
+    if date_around(tokens, at) is some((from, to)) { dates.push(Mention(:date, tokens[from..to])) }
+  }
+
+  if kind == :amount { return dates }
+  tokens[start..end]
+    .filter(it => it.sort == :number and not dates.any(date => date.span.overlaps(it.span)))
+    .map(it => Mention { kind: :amount, span: it.span })
+}
+
+// If the token at `at` shows that there's a date or a period, returns the range of that.
+fn date_around(tokens: [Token], at: Int) -> (Int, Int)? {
+  text = tokens[at].text
+  if tokens[at].sort == :number {
+    is_date = if is_year(text) {
+      is_only_year(tokens, at) and year_openers.has(text_at(tokens, at - 1))
+    } else {
+      is_date_in_digits(text)
+    }
+
+    return if is_date { (at, at + 1) } else { none }
+  }
+
+  if part_at(tokens, at) is not some(:time | :month) { return none }
+  var from = at, to = at + 1
+  while from > 0 and is_counting(tokens, from - 1) { from -= 1 }
+
+  // "$5 per month" is a rate.
+  if text_at(tokens, from - 1) == "per" { return none }
+  if text == "net" { return (at, at + 2) }
+  if is_month(tokens, at) {
+    day = text_at(tokens, to).trim_end_chars(ascii_set("stndrh"))
+    if day.to_int() is some(1..=31) { to += 1 }
+    year = if text_at(tokens, to) == "," { to + 1 } else { to }
+    if is_only_year(tokens, year) { to = year + 1 }
+  }
+
+  (from, to)
+}
+
+// Before a plural, as in "2000 units", it may be a quantity.
+fn is_only_year(tokens: [Token], at: Int) -> Bool {
+  next = text_at(tokens, at + 1)
+  is_year(text_at(tokens, at)) and not (next.size > 3 and next.ends_with("s") and next != "unless")
+}
+
+// Whether it can be part of the "thirty (30) business" before "days", and isn't a sum of money.
+fn is_counting(tokens: [Token], at: Int) -> Bool {
+  is_sum = text_at(tokens, at - 1) is "$" | "€" | "£" | "¥"
+    or tokens[at].text is "thousand" | "million" | "billion"
+  part_at(tokens, at) is some(:number | :qualifier | :glue)
+    and tokens[at].text != "per"
+    and not is_sum
+}
+
 // Reads "Section 4.2(a)", "Exhibit B", or the number that a clause begins with.
 fn reference_at(tokens: [Token], at: Int) -> (Kind, Int)? {
   next = try tokens.get(at + 1)
   if at == 0
       and tokens[0].sort == :number
+      and not is_date_in_digits(tokens[0].text)
       and (part_at(tokens, 1) is none or counts_time(tokens, 1)) {
     if tokens[0].text.has('.') or next.text == "." { return (:reference, 1) }
   }
@@ -162,9 +232,33 @@ fn part_at(tokens: [Token], at: Int) -> Part? {
   if is_number(tokens[at]) { return :number }
   if money_words.has(text) { return :money }
   if time_units.has(text) or time_words.has(text) or counts_time(tokens, at) { return :time }
+  if is_in_clock_time(tokens, at) or is_net_terms(tokens, at) { return :time }
   if is_month(tokens, at) { return :month }
   if qualifiers.has(text) { return :qualifier }
   if text is "(" | ")" | "-" | "per" { :glue } else { none }
+}
+
+const clock_words: List<List<Str>> = [
+  ["a", ".", "m"],
+  ["p", ".", "m"],
+  ["o", "'", "clock"],
+  ["am"],
+  ["pm"],
+]
+
+// Whether it's in the "p.m." of "5 p.m.".
+fn is_in_clock_time(tokens: [Token], at: Int) -> Bool {
+  any start in max(at - 2, 1)..=at {
+    is_number(tokens[start - 1]) and clock_words.any(words => {
+      at < start + words.size
+        and every i in 0..words.size { text_at(tokens, start + i) == words[i] }
+    })
+  }
+}
+
+// "Net 30" gives thirty days to pay.
+fn is_net_terms(tokens: [Token], at: Int) -> Bool {
+  tokens[at].text == "net" and text_at(tokens, at + 1).to_int() is some(1..=180)
 }
 
 fn is_year(text: Str) -> Bool { text.to_int() is some(1900..=2199) }
@@ -179,4 +273,6 @@ fn is_date_in_digits(text: Str) -> Bool {
     or text.count("/") == 2
     or text.count("-") == 2
     or text.has(':')
+    or (text.count(".") == 2 and text.split('.').any(part => is_year(part)))
+    or (text[0].is_digit() and (text.ends_with("am") or text.ends_with("pm")))
 }
