@@ -1,4 +1,5 @@
 import ./helpers { Format, Stroke, contract_in, pieces_from }
+import ./narrowing
 
 // Each change, as its place and its kinds.
 fn summary(marked: Str) -> List<Text> {
@@ -74,4 +75,19 @@ test "saved flags still mark the same sentences around articles, attachments and
   )
   expect contract.checksum() == "1876530868"
   expect contract.changes.map(it => it.sentence) == [0, 3, 5, 7, 9, 13]
+}
+
+fn found_by(words: Str, contract: Contract) -> Int {
+  narrowing.Filter { search: search_form(words) }.count_in(contract.changes)
+}
+
+test "a search finds an item by the words that open its list" {
+  expect found_by("shall not", contract_in("Seller shall not:\n(a) \{~~sell~>lend~~} it.")) == 1
+}
+
+test "a search for the old words finds every change in their sentence" {
+  expect found_by(
+    "30",
+    Format.html.contract("It has <del>30</del><ins><del>45</del>60</ins> days."),
+  ) == 3
 }
