@@ -1,3 +1,4 @@
+import ../readers/drafts
 import ./helpers { Format, Stroke, contract_in, pieces_from }
 import ./narrowing
 
@@ -90,4 +91,15 @@ test "a search for the old words finds every change in their sentence" {
     "30",
     Format.html.contract("It has <del>30</del><ins><del>45</del>60</ins> days."),
   ) == 3
+}
+
+test "every change is found by its whole sentence, as that's read on either side" (
+  draft: List<drafts.Stretch>,
+  side: Side,
+) {
+  contract = drafts.Format.docx.contract(draft)
+  for change in contract.changes {
+    search = search_form(contract.sentences[change.sentence].whole(side))
+    expect narrowing.Filter { search }.shows(change)
+  }
 }
