@@ -53,7 +53,7 @@ pub data Change {
   tracked: Edit,
   findings: List<Finding>,
   description: Text,
-  // Both sides of its sentence, in the form that a search is compared with.
+  // Both sides of its sentence as they're read, in the form that a search is compared with.
   searchable: Text,
 }
 
@@ -250,7 +250,7 @@ fn changed_asides(all: [Sentence], id: Int, clauses: [Clause], first_id: Int) ->
       tracked,
       description: describe_aside(tracked),
       findings: [Finding { kind: :other }],
-      searchable: searchable(text_of(sentence.pieces, :before), text_of(sentence.pieces, :after)),
+      searchable: sentence.searchable(),
     })
   }
 
@@ -273,6 +273,8 @@ fn changed_pieces(
   is_under_duty = Side.all.any(side => phrases.is_binding(tokens.split(sentence.lead_in.on(side))))
   var changes = List<Change>()
   for Located { piece, tracked, site } in sentences.sites(sentence.pieces) {
+    // Words that were inserted and then struck are on neither side.
+    struck = if tracked.proposed_by is none { "" } else { "\n{search_form(site.before.sentence)}" }
     setting = Setting {
       defines: terms_defined(site, sentence, glossary),
       is_under_duty,
@@ -289,14 +291,14 @@ fn changed_pieces(
       tracked,
       description: describe(tracked, site, setting.guarded_site, findings),
       findings,
-      searchable: searchable(site.before.sentence, site.after.sentence),
+      searchable: "{sentence.searchable()}{struck}",
     })
   }
 
   changes
 }
 
-fn searchable(before: Str, after: Str) -> Text { "{search_form(before)}\n{search_form(after)}" }
+fn Sentence.searchable(self) -> Text { Side.all.map(side => search_form(@whole(side))).join("\n") }
 
 fn terms_defined(site: Site, sentence: Sentence, glossary: Glossary) -> List<Text> {
   named = terms_around(site.before) + terms_around(site.after) + copy sentence.defines
