@@ -43,6 +43,9 @@ fn contents(entry: Entry) -> List<u8> {
 // Reads the directory at the end of the archive. The offsets are from section 4.3 of PKWARE's
 // APPNOTE.
 fn entries(archive: [u8]) -> List<Entry>? {
+  // A directory can list the same bytes over and over, which mustn't fill the tab's memory.
+  claim if result is some(all) { all.sum(entry => entry.packed.size) <= archive.size }
+
   end = try directory_end(archive)
   var found = List<Entry>(), at = Int(try archive.le32(end + 16))
   for _ in 0..Int(try archive.le16(end + 10)) {
