@@ -47,17 +47,22 @@ fn entries(archive: [u8]) -> List<Entry>? {
   claim if result is some(all) { all.sum(entry => entry.packed.size) <= archive.size }
 
   end = try directory_end(archive)
-  var found = List<Entry>(), at = Int(try archive.le32(end + 16))
+  var found = List<Entry>(), at = Int(try archive.le32(end + 16)), unclaimed = archive.size
   for _ in 0..Int(try archive.le16(end + 10)) {
+    invariant 0 <= unclaimed and found.sum(entry => entry.packed.size) + unclaimed == archive.size
+
     name = try slice(archive, at + 46, try archive.le16(at + 28))
     header = Int(try archive.le32(at + 42))
     start = header + 30 + (try archive.le16(header + 26)) + (try archive.le16(header + 28))
+    packed = try slice(archive, start, try archive.le32(at + 20))
+    if packed.size > unclaimed { return none }
+    unclaimed -= packed.size
     found.push(Entry {
       name: name.utf8_lossy(),
       is_deflated: (try archive.le16(at + 10)) != 0,
       checksum: try archive.le32(at + 16),
       size: try archive.le32(at + 24),
-      packed: try slice(archive, start, try archive.le32(at + 20)),
+      packed,
     })
 
     at += 46 + name.size + (try archive.le16(at + 30)) + (try archive.le16(at + 32))
