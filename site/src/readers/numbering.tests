@@ -44,3 +44,30 @@ expect labels([styled("Article"), styled("Section"), styled("Loop"), ""])
 expect labels([at(0), at(0, list: 2), at(0, list: 2)]) == ["Article IV", "Article I", "Article II"]
 expect labels([at(2), at(2), at(2)], deleted: 1) == ["(a)", "(b)", "(b)"]
 expect labels([at(99), at(0, list: 0)]) == ["", ""]
+
+// Each of `restarts` is a level's lvlRestart, if it has one. A list that's
+// made from a list style has its levels in another definition, which only the style's name links.
+fn labels_in(depths: [Int], restarts: [Int?], is_from_style: Bool) -> List<Text> {
+  var levels = ""
+  for depth, restart in restarts {
+    setting = restart.map(it => "<w:lvlRestart w:val='{it}'/>") else ""
+    levels.add("<w:lvl w:ilvl='{depth}'>{setting}<w:lvlText w:val='(%{depth + 1})'/></w:lvl>")
+  }
+
+  xml = """
+    <w:numbering>
+    <w:abstractNum w:abstractNumId="1"><w:numStyleLink w:val="Firm"/></w:abstractNum>
+    <w:abstractNum w:abstractNumId="2"><w:styleLink w:val="Firm"/>{levels}</w:abstractNum>
+    <w:num w:numId="1"><w:abstractNumId w:val="{if is_from_style { 1 } else { 2 }}"/></w:num>
+    </w:numbering>
+    """
+  var numbering = Numbering(elements.parse(xml), Element {}), found = List<Text>()
+  for depth in depths {
+    found.push(numbering.next(elements.parse("<w:pPr>{at(depth)}</w:pPr>"), false))
+  }
+
+  found
+}
+
+expect labels_in([0, 1, 0], [none, none, none], true) == ["(1)", "(1)", "(2)"]
+expect labels_in([0, 1, 0, 1], [none, 0, none], false) == ["(1)", "(1)", "(2)", "(2)"]
