@@ -71,3 +71,23 @@ fn labels_in(depths: [Int], restarts: [Int?], is_from_style: Bool) -> List<Text>
 
 expect labels_in([0, 1, 0], [none, none, none], true) == ["(1)", "(1)", "(2)"]
 expect labels_in([0, 1, 0, 1], [none, 0, none], false) == ["(1)", "(1)", "(2)", "(2)"]
+
+type Depth = Int where 0 <= it <= 2
+
+// By section 17.9 of ECMA-376, a level starts again after any above it, or with lvlRestart, only
+// after that many of the top levels.
+test "a paragraph's number counts its level since that last started again" (
+  depths: List<Depth>,
+  restarts: (Depth?, Depth?),
+  is_from_style: Bool,
+) {
+  settings: List<Int?> = [none, restarts.0.map(it => min(it, 1)), restarts.1.map(it => Int(it))]
+  plain = depths.map(it => Int(it))
+  expected = List.filled_by(plain.size, position => {
+    depth = plain[position]
+    start = plain[..position].find_last_where(it => it < (settings[depth] else depth)) else 0
+    "({plain[start..=position].count(it => it == depth)})"
+  })
+
+  expect labels_in(plain, settings, is_from_style) == expected
+}
