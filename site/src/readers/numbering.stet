@@ -21,15 +21,18 @@ pub fn Numbering.new(take definitions: Element, take styles: Element) -> Numberi
 pub fn Numbering.next(edit self, properties: Element, is_deleted: Bool) -> Text {
   Nesting { list: id, depth } = @nesting_of(properties) else return ""
   list = find(@definitions, "w:num", "w:numid", id) else return ""
-  scheme_id = list.property("w:abstractnumid") else return ""
-  scheme = find(@definitions, "w:abstractnum", "w:abstractnumid", scheme_id) else return ""
+  scheme = scheme_of(list, @definitions) else return ""
+  scheme_id = scheme.get("w:abstractnumid") else return ""
   levels = List.filled_by(level_count, at => level_of(list, scheme, at))
 
   var counts = copy @counters.get(scheme_id) else List<Int?>.filled(level_count, none)
   is_restarted = levels[depth].restarts and not @begun.has("{id} {depth}")
   if is_restarted { counts[depth] = none }
   counts[depth] = counts[depth].map(last => last + 1) else levels[depth].start
-  for deeper in depth + 1..level_count { counts[deeper] = none }
+  for deeper in depth + 1..level_count {
+    if depth < levels[deeper].restarted_by { counts[deeper] = none }
+  }
+
   label = label_for(levels, counts, depth)
   if not is_deleted {
     @counters[scheme_id] = counts
@@ -37,6 +40,14 @@ pub fn Numbering.next(edit self, properties: Element, is_deleted: Bool) -> Text 
   }
 
   label
+}
+
+// A list that's made from a list style only names the style, and another scheme has its levels.
+fn scheme_of(list: Element, definitions: Element) -> read Element? {
+  id = try list.property("w:abstractnumid")
+  scheme = try find(definitions, "w:abstractnum", "w:abstractnumid", id)
+  style = scheme.property("w:numstylelink") else return scheme
+  definitions.children.first_where(it => it.property("w:stylelink") == some(style))
 }
 
 // A paragraph's list and depth come from itself, its style, or a style that that's based on.
@@ -68,7 +79,15 @@ fn find(parent: Element, name: Str, attribute: Str, value: Str) -> read Element?
 }
 
 // A pattern is like "%1.%2". A legal level shows every part in digits, as "2.01" is in Article II.
-data Level { start: Int, restarts: Bool, format: Text, pattern: Text, is_legal: Bool }
+data Level {
+  start: Int,
+  restarts: Bool,
+  // Its count starts again after a paragraph in one of this many top levels.
+  restarted_by: Int,
+  format: Text,
+  pattern: Text,
+  is_legal: Bool,
+}
 
 const blank = Element {}
 
@@ -81,6 +100,7 @@ fn level_of(list: Element, scheme: Element, depth: Int) -> Level {
   Level {
     start: u16.of(start) else 1,
     restarts: restart is not none,
+    restarted_by: level.property("w:lvlrestart")?.to_int() else depth,
     format: level.property("w:numfmt") else "decimal",
     pattern: level.property("w:lvltext") else "",
     is_legal: level.child("w:islgl") is not none,
