@@ -157,6 +157,14 @@ test "a changed field code, number or grid is mentioned" {
       + "which this page doesn’t read."
 }
 
+// Word for the web saves the body as document2.xml.
+test "the body is read whatever number is in its name" (number: u8?) {
+  name = "word/document{number.map(it => "{it}") else ""}.xml"
+  var parts = Map<Text, Text>()
+  parts[name] = "<w:document><w:body><w:p>{ins("Ann", run("Draft"))}</w:p></w:body></w:document>"
+  expect needs_part(name) and changes_in(parts) == ["Ann inserted all of this."]
+}
+
 expect read(Map()) fails Malformed {}
 expect read(document("<w:p><w:r></w:p>")) fails Malformed {}
 expect read(document("<a>".repeat(5000) + "</a>".repeat(5000))) fails Malformed {}
