@@ -13,12 +13,17 @@ const extras: List<(Str, Str)> = [
   ("word/footer", "Page footer"),
 ]
 
-const body = "word/document.xml"
 const lists = "word/numbering.xml"
 const styles = "word/styles.xml"
 
 pub fn needs_part(name: Str) -> Bool {
-  name == body or name == lists or name == styles or heading_for(name) is not none
+  is_body(name) or name == lists or name == styles or heading_for(name) is not none
+}
+
+// Word for the web can put a number in the name.
+fn is_body(part: Str) -> Bool {
+  part.strip_prefix("word/document")?.strip_suffix(".xml") is some(number)
+    and number.bytes.all(c => c.is_digit())
 }
 
 fn heading_for(part: Str) -> Str? { extras.first_where(it => part.starts_with(it.0))?.1 }
@@ -28,7 +33,8 @@ pub fn read(parts: Map<Text, Text>) -> Redline {
   numbers =
     Numbering(elements.parse(parts.get(lists) else ""), elements.parse(parts.get(styles) else ""))
   var reader = Reader { numbers }
-  reader.visit(elements.parse(parts.get(body) else fail Malformed {}), Marks {})
+  body = parts.keys().filter(name => is_body(name)).min_by(name => name.size) else fail Malformed {}
+  reader.visit(elements.parse(parts[body]), Marks {})
   for name, xml in parts {
     heading = heading_for(name) else continue
     reader.redline.paragraphs.push(Paragraph { pieces: [:kept(heading)], is_part_name: true })

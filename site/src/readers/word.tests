@@ -12,7 +12,8 @@ fn del(author: Str, text: Str) -> Text {
 
 fn document(inside: Str) -> Map<Text, Text> {
   var parts = Map<Text, Text>()
-  parts[body] = "<?xml version='1.0'?>\n<w:document><w:body>{inside}</w:body></w:document>"
+  parts["word/document.xml"] =
+    "<?xml version='1.0'?>\n<w:document><w:body>{inside}</w:body></w:document>"
   parts
 }
 
