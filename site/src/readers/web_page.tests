@@ -40,3 +40,5 @@ expect recognizes("a <INS>b</INS>")
 expect not recognizes(`Write {++</ins>++} here.`)
 expect recognizes(`<style>:root{--ink: red}</style><del>a</del><script>for(;;){++i}</script>`)
 expect not recognizes(`<style></style>{--a--} <del>b</del> <style>`)
+
+expect Contract(read("<p>It is <ins data-author=''>not </ins>due.")).authors() == ["Unnamed author"]
