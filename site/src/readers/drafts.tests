@@ -7,6 +7,8 @@ import ./word
 pub table Author | full_name: Str {
   ann            | "Ann"
   bo             | "Bo & Søn"
+  nameless       | ""
+  blank          | " "
 }
 
 // `struck` was inserted by its first author, and deleted by its second.
@@ -53,9 +55,18 @@ pub fn word_with_box(draft: [Stretch], box: TextBox) -> Contract {
   Contract(word.read(word_parts(draft, box: box)) catch _ { panic("a draft's XML is well formed") })
 }
 
-// The part of a draft that a format can hold. Marked text has no pictures, or marks in marks.
+// The part of a draft that a format can hold. Marked text has no pictures, or marks in marks, and
+// a change with no name takes that of the one after it.
 pub fn Format.fitted(self, draft: [Stretch]) -> List<Stretch> {
-  draft.filter(it => self != :marked or (it.content != :picture and it.mark is not :struck(_, _)))
+  draft.filter(it => self != :marked or (it.content != :picture and is_plainly_signed(it.mark)))
+}
+
+fn is_plainly_signed(mark: Mark) -> Bool {
+  match mark {
+    :kept => true
+    :inserted(by) | :deleted(by) => not by.full_name.is_blank()
+    :struck(_, _) => false
+  }
 }
 
 fn escaped(text: Str) -> Text { text.replace("&", "&amp;").replace("<", "&lt;") }

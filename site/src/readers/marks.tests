@@ -1,6 +1,6 @@
 // The proved total starts from the list of changes, so a mark has to get that far to be counted.
 import ../rules/redline { Edit }
-import ./drafts { Format, Stretch }
+import ./drafts { Author, Format, Stretch }
 
 // One marked character. These can be compared however the marks have been joined or cut.
 data Letter { letter: Char, author: Text, proposed_by: Text? }
@@ -13,15 +13,20 @@ fn letters(edits: [Edit], part: fn(Edit) -> Text) -> List<Letter> {
   })
 }
 
+// A screen reader needs something to call each author.
+fn spoken(by: Author) -> Text {
+  if by is :nameless | :blank { "Unnamed author" } else { by.full_name }
+}
+
 fn marks_in(draft: [Stretch]) -> List<Edit> {
   draft.filter_map(it => match it.mark {
     :kept => none
-    :inserted(by) => Edit { author: by.full_name, added: it.content.text }
-    :deleted(by) => Edit { author: by.full_name, removed: it.content.text }
+    :inserted(by) => Edit { author: spoken(by), added: it.content.text }
+    :deleted(by) => Edit { author: spoken(by), removed: it.content.text }
     :struck(first, by) => Edit {
-      author: by.full_name,
+      author: spoken(by),
       removed: it.content.text,
-      proposed_by: first.full_name,
+      proposed_by: spoken(first),
     }
   })
 }
