@@ -48,3 +48,4 @@ test "wrapped lines are joined, but an item or a clause starts a paragraph" {
 expect read("one\ntwo \{++three") fails BrokenMark { line: 2, .. }
 expect read(`{--a {--b--}`) fails BrokenMark { line: 1, .. }
 expect read(`{~~no arrow~~}`) fails BrokenMark { line: 1, .. }
+expect read("Pay \{++now++}.\nIt is \{-not--} due.") fails BrokenMark { line: 2, .. }
