@@ -49,3 +49,11 @@ expect read("one\ntwo \{++three") fails BrokenMark { line: 2, .. }
 expect read(`{--a {--b--}`) fails BrokenMark { line: 1, .. }
 expect read(`{~~no arrow~~}`) fails BrokenMark { line: 1, .. }
 expect read("Pay \{++now++}.\nIt is \{-not--} due.") fails BrokenMark { line: 2, .. }
+
+test "a mark that has lost any one of its signs is refused, wherever it stands" {
+  mark = each(`{++a++}`, `{--a--}`, `{~~a~>b~~}`, `{>>a<<}`)
+  at = each(0..mark.size)
+  if mark[at] is 'a' | 'b' { return }
+  (above, below) = (each("", `{++c++}`, "It is.\n"), each("", `{--d--}`, `{++e++} due.`))
+  expect read("{above}{mark[..at]}{mark[at + 1..]}{below}") fails BrokenMark { .. }
+}
