@@ -4,8 +4,9 @@ import ../rules/outline
 import ../rules/redline { Edit, Paragraph, Piece, Redline, Side, text_of, unknown_author }
 import ./web_page
 
-// A mark that isn't closed, or that has another inside it. To guess at one could hide a change.
-pub data BrokenMark { line: Int, opener: Text }
+// A mark that isn't opened or isn't closed, or that has another inside it. To guess at one could
+// hide a change. `signs` is the end that it does have.
+pub data BrokenMark { line: Int, signs: Text }
 
 table Mark  | opener: Str | closer: Str {
   insertion | `{++`       | `++}`
@@ -15,13 +16,12 @@ table Mark  | opener: Str | closer: Str {
 }
 
 pub fn read(source: Str) -> Redline {
-  wrapped = source.replace("\r\n", "\n").replace("\r", "\n")
-  text = unwrapped(wrapped)
+  text = unwrapped(source.replace("\r\n", "\n").replace("\r", "\n"))
   var pieces = List<Piece>(), comments = 0, at = 0
   while next_mark(text, at) is some((start, mark)) {
-    if at < start { pieces.push(:kept(text[at..start])) }
-    inside = contents(text[start + mark.opener.size..], mark)
-      else fail BrokenMark { line: wrapped[..start].count("\n") + 1, opener: mark.opener }
+    if at < start { pieces.push(unmarked(text[..start], at)) }
+    inside =
+      contents(text[start + mark.opener.size..], mark) else fail broken(text[..start], mark.opener)
     match mark {
       :insertion => pieces.push(:edited(Edit { added: inside }))
       :deletion => pieces.push(:edited(Edit { removed: inside }))
@@ -37,10 +37,25 @@ pub fn read(source: Str) -> Redline {
     at = start + mark.opener.size + inside.size + mark.closer.size
   }
 
-  pieces.push(:kept(text[at..]))
+  pieces.push(unmarked(text, at))
   html_marks =
     pieces.sum(piece => if piece is :kept(kept) { web_page.count_marks(kept) } else { 0 })
   Redline { paragraphs: split_lines(pieces).map(it => joined(it)), comments, html_marks }
+}
+
+// The text from `start` on, in which no mark opens.
+fn unmarked(text: Str, start: Int) -> Piece {
+  for mark in Mark.all {
+    if text[start..].find_bytes(mark.closer) is some(at) {
+      fail broken(text[..start + at], mark.closer)
+    }
+  }
+
+  :kept(text[start..])
+}
+
+fn broken(earlier: Str, signs: Str) -> BrokenMark {
+  BrokenMark { line: earlier.count("\n") + earlier.count(wrap) + 1, signs }
 }
 
 const wrap = "\r"

@@ -72,14 +72,20 @@ pub data Marks { inserted_by: Text? = none, deleted_by: Text? = none }
 
 pub fn Marks.piece(self, text: Str) -> Piece {
   if @deleted_by is some(author) {
-    return :edited(Edit { author: named(author), removed: text, proposed_by: @inserted_by.map(named) })
+    return :edited(Edit {
+      author: named(author),
+      removed: text,
+      proposed_by: @inserted_by.map(named),
+    })
   }
 
   author = @inserted_by else return :kept(text)
   :edited(Edit { author: named(author), added: text })
 }
 
-fn named(author: Text) -> Text { if author.is_blank() { unknown_author } else { author } }
+fn named(author: Text) -> Text {
+  if author.is_blank() { unknown_author } else { author }
+}
 
 pub fn Piece.on(self, side: Side) -> Str {
   match self {

@@ -60,7 +60,7 @@ fn open_text(name: Str, text: Str) {
   if web_page.recognizes(text) { return accept(name, web_page.read(text)) }
   redline = marked_text.read(text) catch broken {
     return refuse(
-      "The mark {broken.opener} on line {broken.line} is incomplete, so a change could be missed."
+      "The mark {broken.signs} on line {broken.line} is incomplete, so a change could be missed."
     )
   }
 
