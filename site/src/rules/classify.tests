@@ -89,6 +89,21 @@ test "a sentence whose changes are all minor keeps its digits and negations" (
   }
 }
 
+// The claims would let any other word be set aside, so long as it wasn't called cosmetic.
+test "a sentence whose changes are all minor keeps every word" (strokes: List<Stroke>) {
+  for sentence in pieces_from(strokes).chunks(each(2, 5)) {
+    findings = sentences.sites(sentence).flat_map(it => classify(it.site, Glossary([]), Setting {}))
+    if findings.all(it => it.kind.is_minor) {
+      expect words_on(sentence, :before) == words_on(sentence, :after)
+    }
+  }
+}
+
+fn words_on(sentence: [redline.Piece], side: redline.Side) -> List<Text> {
+  text = text_of(sentence, side).lower_ascii().replace("’", " ").replace("$", " $ ")
+  text.split_in(ascii_set(" .,")).map(word => Text(word)).filter(word => not word.is_empty())
+}
+
 type Rank = Int where 1 <= it <= 99
 
 // This spells ordinals without the list that the code knows them by.
