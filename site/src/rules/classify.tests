@@ -188,6 +188,7 @@ table Price | before: Str         | after: Str {
   both      | "five dollars ($5)" | "six dollars ($6)"
   share     | "5%"                | "7%"
   like_year | "1950 tons"         | "2050 tons"
+  weight    | "net 50 tons"       | "net 60 tons"
   decimal   | "12.50 apiece"      | "15.00 apiece"
 }
 

@@ -156,7 +156,7 @@ fn date_around(tokens: [Token], at: Int) -> (Int, Int)? {
 
   // "$5 per month" is a rate.
   if text_at(tokens, from - 1) == "per" { return none }
-  if text == "net" { return (at, at + 2) }
+  if text == "net" { return (at, if may_be_quantity(tokens, at + 1) { at + 1 } else { at + 2 }) }
   if is_month(tokens, at) {
     day = text_at(tokens, to).trim_end_chars(ascii_set("stndrh"))
     if day.to_int() is some(1..=31) { to += 1 }
@@ -167,10 +167,14 @@ fn date_around(tokens: [Token], at: Int) -> (Int, Int)? {
   (from, to)
 }
 
-// Before a plural, as in "2000 units", it may be a quantity.
 fn is_only_year(tokens: [Token], at: Int) -> Bool {
+  is_year(text_at(tokens, at)) and not may_be_quantity(tokens, at)
+}
+
+// Whether a number comes before a plural, as in "2000 units".
+fn may_be_quantity(tokens: [Token], at: Int) -> Bool {
   next = text_at(tokens, at + 1)
-  is_year(text_at(tokens, at)) and not (next.size > 3 and next.ends_with("s") and next != "unless")
+  next.size > 3 and next.ends_with("s") and next != "unless"
 }
 
 // Whether it can be part of the "thirty (30) business" before "days", and isn't a sum of money.
