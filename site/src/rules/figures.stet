@@ -156,7 +156,10 @@ fn date_around(tokens: [Token], at: Int) -> (Int, Int)? {
 
   // "$5 per month" is a rate.
   if text_at(tokens, from - 1) == "per" { return none }
-  if text == "net" { return (at, if may_be_quantity(tokens, at + 1) { at + 1 } else { at + 2 }) }
+  if text == "net" {
+    return (at, if may_be_quantity(tokens, at + 1) { at + 1 } else { at + 2 })
+  }
+
   if is_month(tokens, at) {
     day = text_at(tokens, to).trim_end_chars(ascii_set("stndrh"))
     if day.to_int() is some(1..=31) { to += 1 }

@@ -6,7 +6,7 @@ pub data Reach { untouched: List<Sentence>, touched: List<Sentence> }
 
 // `defined_in` is the sentence with the change, which is left out.
 pub fn reach_of(term: Str, defined_in: Int, contract: Contract) -> Reach {
-  // No use of the term is missed.
+  // No use that was found is left out.
   claim every it in contract.sentences {
     if it.uses.has(term) and it.id != defined_in {
       result.untouched.has(it) or result.touched.has(it)
