@@ -8,6 +8,14 @@ expect defined(`(a) It is marked "Secret" by any means. This means you.`) == []
 expect defined(`(a) Base Rent means the sum.`) == ["Base Rent"]
 expect defined(`Bo’s 5" pipe (the ‘Buyer’s Pipe’)`) == ["Buyer’s Pipe"]
 expect defined(`This means you.`) == []
+
+test "a name inside a definition doesn't hide the term that's being defined" {
+  term = each("Fees", "“Fees”", "Service Fees")
+  naming = each(" (the “Base”)", ", called the “Base”", " (together, the “Base”)")
+  found = defined("1.1 {term} means rent{naming} and tax.")
+  expect found.size == 2 and found.has("Base") and found.any(it => it.ends_with("Fees"))
+}
+
 expect defined(`“Fees” are to be sent to the bank by any electronic means.`) == []
 
 expect defined(
