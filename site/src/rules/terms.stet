@@ -38,7 +38,7 @@ pub fn definitions_in(sentence: Str) -> List<Definition> {
     }
   }
 
-  if found.is_empty() and unquoted_term(sentence, all) is some(term) {
+  if not found.any(it => it.is_formal) and unquoted_term(sentence, all) is some(term) {
     found.push(Definition { term, is_formal: true, scope: whole })
   }
 
