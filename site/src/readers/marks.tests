@@ -63,18 +63,10 @@ test "every mark in marked text is listed, with its words and its author" (draft
   expect_every_mark(:marked, Format.marked.fitted(draft))
 }
 
-// Pictures weren't read when the first flags were saved, and nor were the marks on HTML's breaks.
-test "a picture or a marked break moves no saved flag" (draft: List<Stretch>) {
+test "a picture moves no saved flag" (draft: List<Stretch>) {
   format = each(Format.docx, Format.html)
-  as_once_read = draft.filter(it => it.content != :picture).map(it => {
-    if format == :html and it.content == :paragraph_break {
-      Stretch { ..it, mark: :kept }
-    } else {
-      it
-    }
-  })
-
-  (now, then) = (format.contract(draft), format.contract(as_once_read))
+  (now, then) =
+    (format.contract(draft), format.contract(draft.filter(it => it.content != :picture)))
   if then.changes.is_empty() { return }
   expect now.checksum() == then.checksum()
   expect now.sentences.size == then.sentences.size

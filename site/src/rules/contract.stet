@@ -21,8 +21,6 @@ pub data Sentence {
   ends_line: Bool,
   // A text box's words are no part of the running text around them.
   is_boxed: Bool,
-  // Both sides as they were cut, before any break was added, which saved flags are found by.
-  as_cut: Text,
   // The changes that are in or after it but not in its text, such as a picture.
   asides: List<Edit>,
   // An item in a list has its citation, and the words that open the lists above it, which make it
@@ -146,7 +144,6 @@ fn add_sentences(edit all: List<Sentence>, edit open_lists: Lists, clause: Claus
         pieces: with_breaks(pieces, breaks),
         ends_line: breaks.last() is some(:kept(_)),
         is_boxed: block.paragraph.is_boxed,
-        as_cut: "{text_of(pieces, :before)}\n{text_of(pieces, :after)}",
         asides: asides[at],
         item: positions[at].citation,
         lead_in: if at == 0 and term_above is some(it) { it } else { positions[at].lead_in },
@@ -329,11 +326,13 @@ pub fn Contract.place_of(self, sentence: Sentence) -> Text {
   @clauses[sentence.clause].name(item: sentence.item.path, item_number: sentence.item.number)
 }
 
-// Tells one contract from another without keeping its text.
+// Tells one contract from another without keeping its text. A flag is saved as a sentence's
+// position under this, so the sizes make it differ too if the same words are cut in other places.
 pub fn Contract.checksum(self) -> Text {
   claim is_checksum(result)
 
-  "{crc.crc32(0, @sentences.map(it => it.as_cut).join("\n"))}"
+  texts = @sentences.flat_map(it => Side.all.map(side => text_of(it.pieces, side)))
+  "{crc.crc32(0, texts.map(text => "{text.size}:{text}").join(""))}"
 }
 
 // Ten digits have no room for any of a contract's words.

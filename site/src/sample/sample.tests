@@ -13,4 +13,4 @@ test "the house style is all set aside, and nothing that was negotiated is" {
 }
 
 // Flags that were saved on the sample are found by this.
-expect Contract(redline()).checksum() == "171337522"
+expect Contract(redline()).checksum() == "2594184325"

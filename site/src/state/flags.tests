@@ -38,6 +38,14 @@ test "flags belong to one contract, are shared by its tabs, and save none of its
   expect first.attribute("Flag Paragraph 1", "aria-pressed") == "false"
 }
 
+test "a flag from when sentences were cut differently marks none of today's" {
+  tab = test_tabs.open_tab("/")
+  tab.store(:local, "flags", `{"by_checksum":{"2952614272":[1]}}`)
+  tab.reload()
+  open_pasted(tab, `Bo waives Cal. Code {~~1~>2~~}. Cy pays {~~$5~>$6~~}.`)
+  expect tab.count(css(".result [aria-pressed=true]")) == 0
+}
+
 // All that the browser holds for the page, with a contract's checksum blanked out.
 fn kept_by(tab: BrowserTab, blanked: Str) -> List<Text> {
   stored = TabStorageArea.all.flat_map(area => {
