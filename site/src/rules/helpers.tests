@@ -110,3 +110,8 @@ pub fn Format.contract(self, body: Str, numbering: Str = "") -> Contract {
 pub fn typed(lines: [Text], format: Format?) -> Contract {
   if format is some(it) { it.contract(it.lines(lines)) } else { contract_in(lines.join("\n")) }
 }
+
+// The whole sentence that each change is read with.
+pub fn readings(contract: Contract, side: redline.Side = :after) -> List<Text> {
+  contract.changes.map(change => contract.sentences[change.sentence].whole(side))
+}

@@ -1,10 +1,6 @@
 import ./contract { Contract }
-import ./helpers { Format, contract_in, offered, places_in, typed, word_line }
+import ./helpers { Format, contract_in, offered, places_in, readings, typed, word_line }
 import ./redline { Side }
-
-fn readings(contract: Contract, side: Side = :after) -> List<Text> {
-  contract.changes.map(change => contract.sentences[change.sentence].whole(side))
-}
 
 // Word's levels are 3.1, (a), (i), (A) and a bullet.
 const numbering = """

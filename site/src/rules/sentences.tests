@@ -1,4 +1,4 @@
-import ./helpers { Stroke, pieces_from, pieces_in }
+import ./helpers { Stroke, contract_in, pieces_from, pieces_in, readings }
 
 // Each sentence, as "before | after".
 fn cut(marked: Str) -> List<Text> {
@@ -15,6 +15,15 @@ expect cut(`He said “stop.” Then it ended.`).size == 2
 
 test "numbers and abbreviations don't end a sentence" {
   expect cut("4. Acme, Inc. (Acme) pays U.S. Dollars by 5 p.m. Monday under No. 7.").size == 1
+}
+
+test "a citation or a measure is read with the start of its sentence" {
+  lines = [
+    `2.1 Release. Buyer does not waive Cal. Civ. Code § {~~1542~>1543~~}.`,
+    `2.2 Load. Seller shall not load max. {~~5~>6~~} tons. It packs them.`,
+  ]
+  expect readings(contract_in(lines.join("\n")))
+    == ["Buyer does not waive Cal. Civ. Code § 1543.", "Seller shall not load max. 6 tons."]
 }
 
 test "a new sentence stands alone, whichever side its space is on" {
