@@ -26,6 +26,27 @@ test "a citation or a measure is read with the start of its sentence" {
     == ["Buyer does not waive Cal. Civ. Code § 1543.", "Seller shall not load max. 6 tons."]
 }
 
+// These are written as contracts have them, and not taken from the list that the code goes by.
+const usual: List<Str> = [
+  "Cal. Civ. Proc.", "Treas. Reg.", "Fed. R. Evid.", "Del. Code Ann.", "Tex. Bus. & Com.",
+  "N.Y. Gen. Oblig.", "Mass. Gen.", "Fla. Stat.", "Rev. Rul.", "Pub. L. No.", "F.Supp.", "9th Cir.",
+  "Cal.App.", "et seq.", "Pty. Ltd.", "PTE. LTD.", "Bros.", "Mfg. Co.", "Int’l.", "Ass'n.", "Inc.",
+  "max.", "min./max.", "approx.", "5 sq. ft.", "5lbs.", "12 in.", "9 oz.", "U.S.", "J.",
+]
+
+test "no usual abbreviation ends a sentence, whatever is around it" {
+  short = each(usual)
+  lead = each(" ", "\u{a0}", "\t", " (", " “", "—", " Exhibit ", " Schedule ")
+  if short == "J." and lead is " Exhibit " | " Schedule " { return }
+  written = each(Text(short), "\{++{short}++}", "\{--{short}--}", "{short})")
+  expect cut("Bo does not waive{lead}{written} {each("Code", "§ 5", "5")}. It ends.").size == 2
+}
+
+test "a word that's only spelled like an abbreviation still ends its sentence" {
+  word = each("bus", "ill", "mass", "in", "local", "climax", "Buyer’s", "Tax", "Cap", "5a")
+  expect cut("It is the {word}. It ends.").size == 2
+}
+
 test "a new sentence stands alone, whichever side its space is on" {
   marked = each(`It is. {++So be it. ++}It was.`, `It is.{++ So be it.++} It was.`)
   expect cut(marked) == ["It is. | It is.", " | So be it.", "It was. | It was."]
