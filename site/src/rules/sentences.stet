@@ -1,4 +1,5 @@
 // Cuts a paragraph into sentences that are whole both before and after their changes.
+import ./figures { word_set }
 import ./redline { Edit, Piece, Side, text_of }
 
 // A range of bytes in a text.
@@ -112,26 +113,60 @@ fn Cursor.can_cut(self) -> Bool {
 }
 
 const closers: List<Str> = [")", "]", "\"", "”", "'", "’"]
-const abbreviations = """
-  inc ltd co corp no nos sec art para ex mr mrs ms dr st vs etc approx cf al
-  jan feb mar apr jun jul aug sep sept oct nov dec
-  """
+
+// A word starts after any of these.
+const openers: List<Str> = [" ", "\t", "\n", "\u{a0}", "—", "(", "[", "\"", "“", "‘"]
+
+// README.md lists these. The second lot are also ordinary words, so they need their capital.
+const abbreviations = word_set("""
+  no nos sec secs art arts para paras ex exh sch ch cl pt pp vol subd subch cf al seq vs etc viz
+  civ crim proc evid admin treas reg regs stat stats supp cir ct dist rul oblig constr
+  ala ariz cal calif colo conn fla ga ind kan ky md mich minn mo mont neb nev okla tenn tex va vt
+  wis wyo inc ltd co cos corp pty pte pvt bhd sdn bros mfg assn ass'n assoc intl int'l natl nat'l
+  dept dep't govt gov't mr mrs ms messrs dr jr sr st ave blvd rd ste
+  max min approx avg est incl excl qty wt lb lbs oz kg ft yd yds mi sq cu gal qt doz pcs
+  hr hrs mins wk wks mos yr yrs jan feb mar apr jun jul aug sep sept oct nov dec
+  """)
+const capitalized_abbreviations = word_set("""
+  ann app bus com comp cons const fam fed fin gen ins lab pen prob prof prop pub res rev sup
+  ark del ill la mass miss ore pa wash
+  """)
 
 fn ends_sentence(text: Str) -> Bool {
   // A paragraph's first word is likelier to be its number, as in "4. Fees", than a sentence.
-  (earlier, some(last_word)) = text.trim().cut_last(' ') else return false
-  var word = last_word
-  while closers.first_where(closer => word.ends_with(closer)) is some(closer) {
-    word = word.trim_suffix(closer)
+  text.trim().find_in(ascii_set(" \n")) is not none and ends_in_stop(text)
+}
+
+// Whether its last mark is one that ends a sentence, as an abbreviation's period doesn't.
+pub fn ends_in_stop(text: Str) -> Bool {
+  var rest = text.trim_end()
+  while closers.first_where(closer => rest.ends_with(closer)) is some(closer) {
+    rest = rest.trim_suffix(closer)
   }
 
-  if word.ends_with("?") or word.ends_with("!") { return true }
-  stem = (word.strip_suffix(".") else return false).lower_ascii()
-  if ["Exhibit", "Schedule", "Annex", "Appendix"].any(name => earlier.ends_with(name)) {
-    return true
+  if rest.ends_with("?") or rest.ends_with("!") { return true }
+  var earlier = rest.strip_suffix(".") else return false
+  end = earlier.size
+  while not earlier.is_empty() and not openers.any(it => earlier.ends_with(it)) {
+    _ = earlier.next_back()
   }
 
-  not ends_in_initial(stem) and not abbreviations.words().any(short => short == stem)
+  word = rest[earlier.size..end]
+  if is_abbreviation(word, earlier.trim_end()) { return false }
+  is_named =
+    ["Exhibit", "Schedule", "Annex", "Appendix"].any(it => earlier.trim_end().ends_with(it))
+  (is_named and word.size == 1) or not ends_in_initial(word.lower_ascii())
+}
+
+// One can be the last part of a word, as in "F.Supp.", "min./max." and "5lbs.".
+fn is_abbreviation(word: Str, earlier: Str) -> Bool {
+  written = word.split_in(ascii_set("./'0123456789")).last() else word
+  name = word.replace("’", "'").lower_ascii()
+  last_part = written.lower_ascii()
+  abbreviations.has(name)
+    or abbreviations.has(last_part)
+    or (capitalized_abbreviations.has(last_part) and written != last_part)
+    or (name == "in" and earlier.bytes.last() is some('0'..='9'))
 }
 
 // This finds the "J" of "J. Smith", and the last letter of "U.S." or "p.m.".
