@@ -1,4 +1,5 @@
 import ../rules/contract { Contract }
+import ../rules/helpers
 
 test "changes are read with their authors, under their headings" {
   contract = Contract(read("""
@@ -28,6 +29,12 @@ test "a marked paragraph or row counts once, even if it's empty" {
   expect said("<p>One.</p><ins><p></p></ins>") == ["inserted a paragraph break."]
   expect said("<del><table><tr><td></td><td></td></table></del>") == ["deleted a paragraph break."]
   expect said("<p>One.<ins></ins><del><b></b></del></p>") == []
+}
+
+test "indentation around a marked paragraph is no change, and a section ends a paragraph" {
+  expect said("<p>One.</p>\n<ins>\n  <p>Two.</p>\n</ins>") == ["inserted all of this."]
+  contract = Contract(read("<section>It ends</section><section>Bo <ins>ships</ins>.</section>"))
+  expect helpers.readings(contract) == ["Bo ships."]
 }
 
 expect said("<img><ins><p><img></p></ins><del><hr></del>")
