@@ -37,6 +37,40 @@ test "indentation around a marked paragraph is no change, and a section ends a p
   expect helpers.readings(contract) == ["Bo ships."]
 }
 
+table Markup | tags: Str {
+  paragraph  | "<p>|It is due.|</p>"
+  empty      | "<p>|</p>"
+  section    | "<section>|It ends|</section>"
+  nested     | "<div>|<!-- note -->|<h2>|Fees|</h2>|<p>|Bo pays.|</p>|</div>"
+  list       | "<ol>|<li>|pack;|</li>|<li>|<p>|ship.|</p>|</li>|</ol>"
+  row        | "<table>|<tbody>|<tr>|<td>|5|</td>|<td>|</td>|</tr>|</tbody>|</table>"
+  picture    | "<p>|<img>|</p>"
+}
+
+type Marking = kept | ins | del
+
+fn heard_in(source: Str) -> List<(Text, Text)> {
+  contract = Contract(read(source))
+  contract.changes.map(it => (it.description, contract.sentences[it.sentence].whole(:after)))
+}
+
+test "HTML has the same changes however it's indented" (parts: List<(Markup, Marking)>) {
+  source = parts
+    .map(((it, mark)) => if mark == :kept {
+      Text(it.tags)
+    } else {
+      "<{mark.name}>|{it.tags}|</{mark.name}>"
+    })
+    .join("|")
+  flat = heard_in(source.replace("|", ""))
+  expect heard_in(source.replace("|", each("\n", "\n    ", "\r\n\t"))) == flat
+  expect heard_in(source.replace("section", "div").replace("|", "")) == flat
+}
+
+// A marked space that's inside a paragraph is still a change, and one that's outside isn't.
+expect said("<p><ins> </ins>One<del>\n</del>two.<ins> </ins></p>").size == 3
+expect said("<p>One.</p><ins> <p>Two.</p> </ins>").size == 1
+
 expect said("<img><ins><p><img></p></ins><del><hr></del>")
   == ["inserted a picture.", "deleted a line across the page."]
 
