@@ -23,8 +23,11 @@ pub fn count_marks(source: Str) -> Int {
 
 pub fn read(source: Str) -> Redline {
   var reader = Reader {}, tables = List<Int>(), lists = List<Int>(), is_code = false
-  for at, token in html.tokens(source) {
+  tokens = html.tokens(source)
+  indentation = indentation_in(tokens)
+  for at, token in tokens {
     match token {
+      :text(_) if indentation.has(at) and not reader.marks.is_empty() => {}
       :start(tag) if tag.name is "ins" | "del" => reader.open(tag)
       :end(name) if name is "ins" | "del" => reader.close(name)
       :start(tag) if tag.name == "table" => tables.push(at)
@@ -61,6 +64,48 @@ pub fn read(source: Str) -> Redline {
 
   reader.earlier.push(reader.paragraph)
   Redline { paragraphs: reader.earlier }
+}
+
+// What some blank space has beside it, apart from the tags that show nothing.
+type Neighbor = paragraph_start | paragraph_end | content
+
+// The positions of the blank texts that only lay out the source. Those are the ones outside
+// paragraphs, and any line break beside a paragraph's tag.
+fn indentation_in(tokens: [html.Token]) -> Set<Int> {
+  var found = Set<Int>(), blanks = List<(Int, Bool)>(), previous = Neighbor.content
+  for at, token in tokens {
+    if token is :text(text) and text.is_blank() {
+      blanks.push((at, text.has('\n')))
+      continue
+    }
+
+    next = neighbor_of(token) else continue
+    is_outside = previous == :paragraph_end or next == :paragraph_start
+    for (blank, breaks_line) in blanks {
+      if is_outside or (breaks_line and (previous != :content or next != :content)) {
+        found.add(blank)
+      }
+    }
+
+    blanks.clear()
+    previous = next
+  }
+
+  if previous == :paragraph_end {
+    for (blank, _) in blanks { found.add(blank) }
+  }
+
+  found
+}
+
+fn neighbor_of(token: html.Token) -> Neighbor? {
+  match token {
+    :start(tag) if tag.name == "br" or aside_for(tag.name) is not none => :content
+    :start(tag) if is_block(tag.name) => :paragraph_start
+    :end(name) if is_block(name) => :paragraph_end
+    :text(_) => :content
+    else => none
+  }
 }
 
 data OpenMark { name: Text, author: Text, is_empty: Bool = true }
@@ -127,5 +172,6 @@ fn author_of(tag: Tag) -> Text {
 fn is_heading(name: Str) -> Bool { name is "h1" | "h2" | "h3" | "h4" | "h5" | "h6" }
 
 fn is_block(name: Str) -> Bool {
-  is_heading(name) or name is "p" | "div" | "li" | "br" | "td" | "th" | "dt" | "dd" | "blockquote"
+  is_heading(name)
+    or name is "p" | "div" | "section" | "li" | "br" | "td" | "th" | "dt" | "dd" | "blockquote"
 }
