@@ -32,6 +32,15 @@ test "the copy and the download have just what's shown" with test_tabs {
   expect tab.downloads().map(file => file.text()) == [expected]
 }
 
+test "the copy and the download say that a sentence has a hidden change" with test_tabs {
+  tab = open_tab("/")
+  open_pasted(tab, `2.3 Notice. Buyer reports in {~~5~>6~~} days{++,++} by post.`)
+  for button in ["Only what matters", "Copy results", "Download results"] { tab.click(button) }
+  ending = "After: Buyer reports in 6 days, by post.\nThe filters hide 1 change in this sentence.\n"
+  expect tab.copied() is some(copied) and copied.ends_with(ending)
+  expect tab.downloads().map(file => file.text().ends_with(ending)) == [true]
+}
+
 test "an inner item is read in full, on the page and in the copy" with test_tabs {
   tab = open_tab("/")
   open_pasted(
