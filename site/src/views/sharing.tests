@@ -1,5 +1,5 @@
 import test_tabs { css, open_tab }
-import ./helpers { open_pasted }
+import ./helpers { choice, open_pasted }
 
 test "the copy and the download have just what's shown" with test_tabs {
   tab = open_tab("/")
@@ -39,6 +39,31 @@ test "the copy and the download say that a sentence has a hidden change" with te
   ending = "After: Buyer reports in 6 days, by post.\nThe filters hide 1 change in this sentence.\n"
   expect tab.copied() is some(copied) and copied.ends_with(ending)
   expect tab.downloads().map(file => file.text().ends_with(ending)) == [true]
+}
+
+test "under any filter, the copy explains each result as the page does" with test_tabs {
+  set_time_limit(120s)
+  tab = open_tab("/")
+  open_pasted(
+    tab,
+    [
+      `1.1 Ann pays {~~$5~>$6~~}{>>@Ann<<} (the "Rent") in {~~June~>July~~}{>>@Bo<<}.`,
+      `2.1 Late. Bo{~~'~>’~~}{>>@Bo<<}s Rent is due.`,
+      `2.2 Pets. Cats{++,++}{>>@Ann<<} and {~~2~>3~~}{>>@Bo<<} dogs {~~may~>can~~}{>>@Ann<<} stay.`,
+    ].join("\n"),
+  )
+  for filter in [
+    "Only what matters",
+    choice("Bo")[..],
+    "Swap shown and hidden",
+    choice("Ann")[..],
+  ] {
+    tab.click(filter)
+    tab.click("Copy results")
+    copied = (tab.copied() else "").lines().map(line => Text(line))
+    expect copied.filter(line => line.starts_with("The filters")) == tab.texts(css(".aside"))
+    expect copied.count(line => line.contains("” is used in ")) == tab.count(css(".untouched .use"))
+  }
 }
 
 test "an inner item is read in full, on the page and in the copy" with test_tabs {
