@@ -4,6 +4,7 @@ import ./mismatches
 import ./narrowing { Group }
 import ./reach
 import ./redline { Side, text_of }
+import ./tally
 
 pub fn write(heading: [Text], groups: [Group], flagged: [Int], contract: Contract) -> Text {
   entries = groups.map(group => entry(group, flagged.has(group.sentence), contract))
@@ -22,7 +23,8 @@ fn entry(group: Group, is_flagged: Bool, contract: Contract) -> Text {
   lines.push("Before: {whole(sentence, :before)}")
   lines.push("After: {whole(sentence, :after)}")
   lines += mismatches.warnings(text_of(sentence.pieces, :after))
-  for term in reach.redefined_by(group.changes) {
+  if tally.hidden_from(group, contract) is some(line) { lines.push(line) }
+  for term in reach.redefined_by(contract.changes_in(sentence.id)) {
     for use in reach.reach_of(term, sentence.id, contract).untouched {
       lines.push(
         "“{term}” is used in {contract.place_of(use)}, which is untouched: {whole(use, :after)}"

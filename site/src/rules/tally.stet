@@ -2,7 +2,7 @@
 import ./contract { Change, Contract }
 import ./describe { listed }
 import ./kinds { Kind }
-import ./narrowing { Filter, Split }
+import ./narrowing { Filter, Group, Split }
 import ./redline { Redline, Side, text_of }
 
 const words_a_minute = 160
@@ -10,6 +10,13 @@ const words_a_minute = 160
 pub fn counts(split: Split) -> Text {
   shown = split.shown.size.with_commas()
   "{shown} shown and {split.hidden.size.with_commas()} hidden, of {split.total.with_noun("change", "changes")}."
+}
+
+// Without this, a result's Before and After would differ in ways that nothing explains.
+pub fn hidden_from(group: Group, contract: Contract) -> Text? {
+  hidden = contract.changes.count(it => it.sentence == group.sentence) - group.changes.size
+  if hidden == 0 { return none }
+  "The filters hide {hidden.with_noun("change", "changes")} in this sentence."
 }
 
 // `typed` is the search as the person wrote it.

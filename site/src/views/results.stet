@@ -1,6 +1,7 @@
 import icons { Icon }
 import ../rules/narrowing { Group }
 import ../rules/reach
+import ../rules/tally
 import ../state/commands
 import ../state/flags
 import ../state/place
@@ -20,7 +21,7 @@ pub view Results() {
 view Result(group: Group) {
   live sentence = review.opened.contract.sentences[group.sentence]
   live all_changes = review.opened.contract.changes_in(group.sentence)
-  live hidden = @all_changes.size - group.changes.size
+  live hidden = tally.hidden_from(group, review.opened.contract)
 
   // A dialog only borrows the focus.
   fn leave() {
@@ -37,12 +38,7 @@ view Result(group: Group) {
         <BeforeAndAfter sentence={@sentence} shown={group.changes}/>
       }
     </div>
-    // Otherwise the two sentences would differ in ways that nothing explains.
-    if @hidden > 0 {
-      <p class="aside muted">
-        "The filters hide {@hidden.with_noun("change", "changes")} in this sentence."
-      </p>
-    }
+    if @hidden is some(line) { <p class="aside muted">{line}</p> }
     for term in reach.redefined_by(@all_changes) {
       <Ripple term={term} defined_in={group.sentence}/>
     }
