@@ -66,6 +66,52 @@ test "under any filter, the copy explains each result as the page does" with tes
   }
 }
 
+test "a use is untouched unless its own sentence has a change that matters" with test_tabs {
+  tab = open_tab("/")
+  open_pasted(
+    tab,
+    [
+      `1.1 “Losses” means {~~costs~>fines~~}.`,
+      `2.1 Indemnity. Seller pays Buyer{~~'~>’~~}s Losses.`,
+      `2.2 Cap. Losses are capped. The cap is {~~$5~>$6~~}.`,
+      `2.3 Notice. Buyer reports Losses in {~~5~>6~~} days{++,++} by post.`,
+    ].join("\n"),
+  )
+  untouched: List<Text> = [
+    "2.1 Indemnity: Seller pays Buyer’s Losses.",
+    "2.2 Cap: Losses are capped.",
+  ]
+  expect tab.texts(css(".untouched .use")) == untouched
+  tab.click("Only what matters")
+  expect tab.texts(css(".untouched .use")) == untouched
+
+  tab.click("Download results")
+  expect tab.downloads()[0].text() == """
+    Pasted contract
+    3 shown and 2 hidden, of 5 changes.
+    Narrowed to: what matters.
+
+    1.1 Losses
+    Unnamed author changed “costs” to “fines”. Definition.
+    Before: 1.1 “Losses” means costs.
+    After: 1.1 “Losses” means fines.
+    “Losses” is used in 2.1 Indemnity, in an untouched sentence: Seller pays Buyer’s Losses.
+    “Losses” is used in 2.2 Cap, in an untouched sentence: Losses are capped.
+
+    2.2 Cap
+    Unnamed author changed “$5” to “$6”. Amount. Altered number.
+    Before: The cap is $5.
+    After: The cap is $6.
+
+    2.3 Notice
+    Unnamed author changed “5 days” to “6 days”. Date or deadline. Altered number.
+    Before: Buyer reports Losses in 5 days by post.
+    After: Buyer reports Losses in 6 days, by post.
+    The filters hide 1 change in this sentence.
+
+    """
+}
+
 test "an inner item is read in full, on the page and in the copy" with test_tabs {
   tab = open_tab("/")
   open_pasted(
