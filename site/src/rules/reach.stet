@@ -1,5 +1,6 @@
 // Finds the clauses whose meaning moves with a changed definition.
 import ./contract { Contract, Sentence }
+import ./narrowing { Filter, kinds_that_matter }
 
 // The sentences that use a term. Nothing in a redline points to those in untouched clauses.
 pub data Reach { untouched: List<Sentence>, touched: List<Sentence> }
@@ -10,6 +11,15 @@ pub fn reach_of(term: Str, defined_in: Int, contract: Contract) -> Reach {
   claim every it in contract.sentences {
     if it.uses.has(term) and it.id != defined_in {
       result.untouched.has(it) or result.touched.has(it)
+    }
+  }
+
+  // She hears each one, either in the untouched list or as a result of "Only what matters".
+  claim every it in contract.sentences {
+    if it.uses.has(term) and it.id != defined_in {
+      result.untouched.has(it) or any change in contract.changes {
+        change.sentence == it.id and Filter { kinds: kinds_that_matter() }.shows(change)
+      }
     }
   }
 
