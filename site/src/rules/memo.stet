@@ -27,7 +27,7 @@ fn entry(group: Group, is_flagged: Bool, contract: Contract) -> Text {
   for term in reach.redefined_by(contract.changes_in(sentence.id)) {
     for use in reach.reach_of(term, sentence.id, contract).untouched {
       lines.push(
-        "“{term}” is used in {contract.place_of(use)}, which is untouched: {whole(use, :after)}"
+        "“{term}” is used in {contract.place_of(use)}, in an untouched sentence: {whole(use, :after)}"
       )
     }
   }

@@ -1,41 +1,45 @@
-// Finds the clauses whose meaning moves with a changed definition.
+// Finds the sentences whose meaning moves with a changed definition.
 import ./contract { Contract, Sentence }
 import ./narrowing { Filter, kinds_that_matter }
+import ./redline { Side }
 
-// The sentences that use a term. Nothing in a redline points to those in untouched clauses.
+// The sentences that use a term. An untouched one has no change that matters, so nothing else
+// would bring it up.
 pub data Reach { untouched: List<Sentence>, touched: List<Sentence> }
 
-// `defined_in` is the sentence with the change, which is left out.
+// `defined_in` is the sentence with the change, which is left out with all that it's read with.
 pub fn reach_of(term: Str, defined_in: Int, contract: Contract) -> Reach {
   // No use that was found is left out.
   claim every it in contract.sentences {
-    if it.uses.has(term) and it.id != defined_in {
+    if it.uses.has(term) and not is_read_with(it, defined_in, contract) {
       result.untouched.has(it) or result.touched.has(it)
     }
   }
 
   // She hears each one, either in the untouched list or as a result of "Only what matters".
   claim every it in contract.sentences {
-    if it.uses.has(term) and it.id != defined_in {
+    if it.uses.has(term) and not is_read_with(it, defined_in, contract) {
       result.untouched.has(it) or any change in contract.changes {
         change.sentence == it.id and Filter { kinds: kinds_that_matter() }.shows(change)
       }
     }
   }
 
-  // A clause is listed as untouched just when none of its sentences has a change.
+  // A use is listed as untouched just when its own sentence has no change that matters.
   claim every it in result.untouched {
-    it.uses.has(term) and every change in contract.changes { change.clause != it.clause }
+    it.uses.has(term)
+      and every change in contract.changes { change.sentence != it.id or change.is_minor() }
   }
 
   claim every it in result.touched {
-    it.uses.has(term) and any change in contract.changes { change.clause == it.clause }
+    it.uses.has(term)
+      and any change in contract.changes { change.sentence == it.id and not change.is_minor() }
   }
 
   var reach = Reach { untouched: [], touched: [] }
   for sentence in contract.sentences {
-    if not sentence.uses.has(term) or sentence.id == defined_in { continue }
-    if contract.changes.any(change => change.clause == sentence.clause) {
+    if not sentence.uses.has(term) or is_read_with(sentence, defined_in, contract) { continue }
+    if contract.changes.any(change => change.sentence == sentence.id and not change.is_minor()) {
       reach.touched.push(sentence)
     } else {
       reach.untouched.push(sentence)
@@ -45,7 +49,15 @@ pub fn reach_of(term: Str, defined_in: Int, contract: Contract) -> Reach {
   reach
 }
 
-pub fn clause_count(sentences: [Sentence]) -> Int { Set.of(sentences.map(it => it.clause)).size }
+// Whether it's the result's own sentence, or opens that one's list, as "“Losses” means:" does.
+fn is_read_with(sentence: Sentence, result_id: Int, contract: Contract) -> Bool {
+  if sentence.id == result_id { return true }
+  item = contract.sentences[result_id]
+  sentence.clause == item.clause and Side.all.any(side => {
+    opening = sentence.whole(side)
+    not opening.is_empty() and item.whole(side).starts_with("{opening} ")
+  })
+}
 
 // The terms whose definitions these changes alter.
 pub fn redefined_by(changes: [contract.Change]) -> List<Text> {

@@ -19,8 +19,15 @@ test "a changed definition reaches the uses of its term, and nothing that only l
     2.1 Due Date. Each Fee is due monthly.
     2.2 Costs. Legal fees and Late Fees are extra.
     2.3 Tax. The Fees bear tax. It is \{~~high~>low~~}.
+    2.4 Duty. The Fees bear \{~~high~>low~~} duty.
     """)
-    == ["Fees: 2.1 Due Date / 2.3 Tax"]
+    == ["Fees: 2.1 Due Date, 2.3 Tax / 2.4 Duty"]
+}
+
+test "a definition's opening words aren't listed for its items, but another definition is" {
+  item = each(`{~~(a) rent.~>(a) tax.~~}`, `{--(a) rent.--}`)
+  expect reached("1.1 “Fees” means:\n{item}\n(b) Fees on Fees.\n9.1 “Fees” means:\n(a) hire.")
+    == ["Fees: 1.1(b) Fees, 9.1 Fees / "]
 }
 
 test "a renamed term reaches the clauses that still use its old name" {
@@ -35,7 +42,7 @@ test "a deleted definition reaches the clauses that it strands" {
 
 expect reached("1.1 \{~~\"~>“~~}Fees\" means rent.\n2.1 Buyer shall pay the Fees.") == []
 
-// For each change, the untouched clauses that it brings up.
+// For each change, the untouched uses that it brings up.
 fn brought_up(whole: Contract) -> List<List<Text>> {
   whole.changes.map(change => {
     redefined_by([change])

@@ -10,15 +10,16 @@ test "a changed definition brings up the untouched clauses that use it" {
   tab.type(css("#clause"), "1.13 Spoilage Event (1)")
   expect tab.texts(css("h4")) == ["Where “Spoilage Event” is used"]
   expect tab.texts(css(".ripple summary"))
-    == ["2 untouched clauses", "2 clauses with changes of their own"]
+    == ["3 untouched sentences", "1 sentence with a change that matters"]
   expect tab.texts(css(".untouched .use")) == [
+    "3.5 Spoilage: After a Spoilage Event, Supplier shall:",
     "3.6 Rejection: Customer may refuse any Goods that have been through a Spoilage Event.",
     "8.5 Repeated Spoilage: Customer may terminate at once after a third Spoilage Event in any year.",
   ]
   expect tab.is_visible("The filters hide 4 changes in this sentence.")
 
   tab.press_in(css(".touched summary"), "enter")
-  expect tab.texts(css(".touched .use b")) == ["3.5 Spoilage:", "7.4 Cap:"]
+  expect tab.texts(css(".touched .use b")) == ["7.4 Cap:"]
 }
 
 test "an item in a list is read with the words that open the list" {

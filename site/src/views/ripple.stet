@@ -1,6 +1,6 @@
-// Shows the clauses that use a term whose definition has changed.
+// Shows the sentences that use a term whose definition has changed.
 import ../rules/contract { Sentence }
-import ../rules/reach { clause_count, reach_of }
+import ../rules/reach { reach_of }
 import ../state/review
 
 // A longer list starts closed, so that it doesn't bury the next result.
@@ -12,11 +12,11 @@ pub view Ripple(term: Str, defined_in: Int) {
   <div class="ripple">
     <h4>"Where “{term}” is used"</h4>
     if @found.untouched.is_empty() {
-      <p class="muted">"No untouched clause uses it."</p>
+      <p class="muted">"No untouched sentence uses it."</p>
     } else {
       <details class="untouched" open={@found.untouched.size <= most_to_start_open}>
         <summary>
-          {clause_count(@found.untouched).with_noun("untouched clause", "untouched clauses")}
+          {@found.untouched.size.with_noun("untouched sentence", "untouched sentences")}
         </summary>
         <Uses sentences={@found.untouched}/>
       </details>
@@ -24,8 +24,8 @@ pub view Ripple(term: Str, defined_in: Int) {
     if not @found.touched.is_empty() {
       <details class="touched">
         <summary>
-          {clause_count(@found.touched)
-            .with_noun("clause with changes of its own", "clauses with changes of their own")}
+          {@found.touched.size
+            .with_noun("sentence with a change that matters", "sentences with changes that matter")}
         </summary>
         <Uses sentences={@found.touched}/>
       </details>

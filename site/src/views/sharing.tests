@@ -25,7 +25,7 @@ test "the copy and the download have just what's shown" with test_tabs {
     Ann changed “$900” to “$950”. Amount. Altered number. Definition.
     Before: 1.1 "Rent" means $900.
     After: 1.1 "Rent" means $950.
-    “Rent” is used in 2.1 Payment, which is untouched: Bo shall pay the Rent.
+    “Rent” is used in 2.1 Payment, in an untouched sentence: Bo shall pay the Rent.
 
     """
   expect tab.copied() == some(expected) and tab.is_visible("Copied 1 change.")
