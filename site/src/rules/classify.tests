@@ -231,3 +231,12 @@ expect kinds_of(`Pay {~~$5~>$6~~} per month.`) == [:amount, :number]
 expect kinds_of(`It ends in {~~2027~>2028~~}.`) == [:date, :number]
 expect kinds_of(`It is {~~one~>a~~} third of each month’s rent.`) == [:amount, :number]
 expect kinds_of(`It ends on May 3rd, {~~2027~>2028~~}.`) == [:date, :number]
+
+test "the words that govern a figure take its kind" {
+  contract = helpers.contract_in(
+    `2.1 Terms. Buyer pays {~~before~>after~~} March 1. It orders at {~~least~>most~~} $500 of goods. `
+      + `It ships {~~prior to~>before~~} June 1. It packs {~~before~>after~~} launch.`
+  )
+  expect contract.changes.map(change => change.findings.map(it => it.kind))
+    == [[:date], [:amount], [:stock_phrase], [:other]]
+}
