@@ -240,3 +240,31 @@ test "the words that govern a figure take its kind" {
   expect contract.changes.map(change => change.findings.map(it => it.kind))
     == [[:date], [:amount], [:stock_phrase], [:other]]
 }
+
+const governing: List<Str> = [
+  "before", "after", "within", "by", "until", "at least", "at most", "up to", "more than",
+  "less than", "the greater of", "the lesser of", "no later than", "later than", "on or before",
+]
+
+test "any change to the words that govern a figure is found with that figure, and only then" {
+  (gone, come) = (each(governing), each("by", "at most", "later than", "before", "about", ""))
+  if gone == come { return }
+  change = each(exchanged(gone, come, true), exchanged(come, gone, false))
+  (figure, kinds) = each(
+    ("March 1", [true, false]),
+    ("the fifth Business Day", [true, false]),
+    ("a year", [true, false]),
+    ("US$500", [false, true]),
+    ("(a) five percent", [false, true]),
+    ("2000 units", [true, true]),
+    ("launch on March 1", [false, false]),
+    ("Section 4", [false, false]),
+  )
+  found = kinds_of("It is {change} {figure}.")
+  expect [found.has(:date), found.has(:amount)] == kinds
+}
+
+expect kinds_of(`It is due {++on or ++}before March 1.`) == [:date]
+expect kinds_of(`It is {--no --}more than $5.`) == [:amount, :dropped_negation]
+expect kinds_of(`It is {~~paid~>due~~} by March 1.`) == [:other]
+expect kinds_of(`It is due{++,++} within 5 days.`) == [:punctuation]
