@@ -137,7 +137,9 @@ fn nearby(excerpt: Excerpt, glossary: Glossary, negation: Kind) -> List<(Touch, 
 
 fn mentions(sentence: Str, glossary: Glossary, negation: Kind) -> List<Mention> {
   all = tokens.split(sentence)
-  figures.find(all)
+  found = figures.find(all)
+  phrases.governing_words(all, found)
+    + found
     + figures.numbers(all)
     + phrases.negations(all, negation)
     + phrases.obligations(all)

@@ -1,4 +1,4 @@
-// Knows the words that make an obligation, the words that negate, and lawyers' stock phrases.
+// Knows the words that make an obligation, negate or govern a figure, and lawyers' stock phrases.
 import ./figures { Mention }
 import ./safeguard
 import ./tokens { Token, text_at }
@@ -21,6 +21,13 @@ const qualifying = phrase_set("""
   reasonable endeavours, good faith, sole discretion, reasonable discretion, reasonable, reasonably,
   unreasonably, promptly, immediately, material, materially, only, sole, solely, exclusive, gross,
   consent, written, in writing, subject to, provided that, indemnify, defend, hold harmless
+  """)
+
+// These say which side of a figure is meant. README.md lists them.
+const governing = phrase_set("""
+  before, after, within, by, until, from, through, prior to, subsequent to, on or, at least,
+  at most, up to, over, under, above, below, in excess of, more than, less than, greater than,
+  fewer than, later than, earlier than, greater of, lesser of, later of, earlier of
   """)
 
 const longest_phrase = 3
@@ -56,6 +63,34 @@ pub fn obligations(all: [Token]) -> List<Mention> {
   }
 
   found
+}
+
+// The governing words just before each amount or date, such as "no later than", with its kind.
+pub fn governing_words(all: [Token], found: [Mention]) -> List<Mention> {
+  var mentions = List<Mention>(), free_from = 0
+  for at in 0..all.size {
+    if at < free_from { continue }
+    var end = end_of_phrase(all, if all[at].text is "no" | "not" { at + 1 } else { at }, governing)
+      else continue
+    while end_of_phrase(all, end, governing) is some(further) { end = further }
+    free_from = end
+    next = all.get(past_fillers(all, end)) else continue
+    for figure in found {
+      if figure.kind != :reference and figure.span.start == next.span.start {
+        mentions.push(Mention(figure.kind, all[at..end]))
+      }
+    }
+  }
+
+  mentions
+}
+
+// Skips what comes before the figure in "the next day", "US$5" and "(a) $5".
+fn past_fillers(all: [Token], start: Int) -> Int {
+  var at = start
+  if text_at(all, at) == "(" and text_at(all, at + 1) is "a" | "i" | "x" { at += 3 }
+  while text_at(all, at) is "the" | "a" | "an" | "next" | "following" | "us" { at += 1 }
+  at
 }
 
 fn end_of_phrase(all: [Token], at: Int, phrases: Set<Text>) -> Int? {
