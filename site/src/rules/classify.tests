@@ -35,6 +35,9 @@ expect kinds_of(`It ends on {~~March 31~>May 31~~}.`) == [:date]
 expect kinds_of(`It lasts {~~three~>five~~} years.`) == [:date, :number]
 expect kinds_of(`See Section 9.{~~1~>2~~}.`) == [:number, :reference]
 
+expect kinds_of(`Bo reads Addendum {~~1~>2~~}.`) == [:number, :reference]
+expect kinds_of(`Bo reads Attachment {~~A~>B~~}.`) == [:reference]
+
 expect kinds_of(`It is no{~~t~>w~~} due.`) == [:dropped_negation]
 expect kinds_of(`It is{++n’t++} due.`) == [:added_negation]
 expect kinds_of(`The license is {--ir--}revocable.`) == [:dropped_negation]
