@@ -271,3 +271,13 @@ expect kinds_of(`It is due {++on or ++}before March 1.`) == [:date]
 expect kinds_of(`It is {--no --}more than $5.`) == [:amount, :dropped_negation]
 expect kinds_of(`It is {~~paid~>due~~} by March 1.`) == [:other]
 expect kinds_of(`It is due{++,++} within 5 days.`) == [:punctuation]
+
+test "whatever names an exhibit in the outline is a cross-reference, and can end a sentence" {
+  word = each("Exhibit", "Schedule", "Annex", "Appendix", "Attachment", "Addendum")
+  (gone, come) = each(("A", "B"), ("1", "2"), ("IV", "V"))
+  contract =
+    helpers.contract_in("{word} {gone}\nBo reads {word} {exchanged(gone, come, false)}. It ends.")
+  expect helpers.places_in(contract) == ["{word} {gone}"]
+  expect contract.changes[0].findings.map(it => it.kind).filter(it => it != :number) == [:reference]
+  expect helpers.readings(contract) == ["Bo reads {word} {come}."]
+}
