@@ -73,8 +73,8 @@ test "saved flags still mark the same sentences around articles, attachments and
     headings.map(it => "{line}\n{it}\nPRICES\n").join("")
       + "5.01 Conduct. (a) See Attachment A. Bo shall not:\n1. sell \{~~it~>them~~}."
   )
-  expect contract.checksum() == "2964114878"
-  expect contract.changes.map(it => it.sentence) == [0, 3, 5, 7, 9, 13]
+  expect contract.checksum() == "1529952882"
+  expect contract.changes.map(it => it.sentence) == [0, 3, 5, 7, 9, 14]
 }
 
 type Token = drafts.Content where it is :t | :paragraph_break | :sentence

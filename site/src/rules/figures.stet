@@ -49,7 +49,7 @@ const ordinal_links = word_set("""
 const year_openers = word_set("in until through during since before after year fiscal")
 const reference_words = word_set("""
   § section sections clause clauses article articles paragraph paragraphs
-  exhibit exhibits schedule schedules annex appendix
+  exhibit exhibits schedule schedules annex appendix attachment attachments addendum addenda
   """)
 
 // The part that a token can play in a figure. A qualifier or glue only counts before another part.

@@ -132,6 +132,11 @@ const capitalized_abbreviations = word_set("""
   ark del ill la mass miss ore pa wash
   """)
 
+// The letter after one of these is no initial.
+const exhibit_names: List<Str> = [
+  "Exhibit", "Schedule", "Annex", "Appendix", "Attachment", "Addendum",
+]
+
 fn ends_sentence(text: Str) -> Bool {
   // A paragraph's first word is likelier to be its number, as in "4. Fees", than a sentence.
   text.trim().find_in(ascii_set(" \n")) is not none and ends_in_stop(text)
@@ -153,8 +158,7 @@ pub fn ends_in_stop(text: Str) -> Bool {
 
   word = rest[earlier.size..end]
   if is_abbreviation(word, earlier.trim_end()) { return false }
-  is_named =
-    ["Exhibit", "Schedule", "Annex", "Appendix"].any(it => earlier.trim_end().ends_with(it))
+  is_named = exhibit_names.any(name => earlier.trim_end().ends_with(name))
   (is_named and word.size == 1) or not ends_in_initial(word.lower_ascii())
 }
 
