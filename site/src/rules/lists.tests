@@ -406,6 +406,17 @@ test "3.1.1 in lower case after opening words begins a list" (format: Format?) {
   expect offered(contract) == ["3.1 Limits (1)", "3.2.1 Price (1)"]
 }
 
+test "so does 3.1" (format: Format?) {
+  lines: List<Text> = [
+    `3. Limits. Seller shall not:`,
+    `3.1 sell the goods; or`,
+    `3.2 {~~lend~>give~~} them.`,
+  ]
+  contract = typed(lines, format)
+  expect places_in(contract) == ["3.2 Limits"]
+  expect readings(contract) == ["Seller shall not: 3.2 give them."]
+}
+
 test "so does 1., and the headings after it are still headings" (format: Format?) {
   lines: List<Text> = [
     `OFFER`,
