@@ -515,6 +515,39 @@ test "items in digits start no clause, and are read with every list that they're
   expect contract.changes.all(it => it.has(:obligation))
 }
 
+test "a list in two parts is cited and read just as one in three is" (
+  steps: Steps,
+  format: Format?,
+  has_capitals: Bool,
+) {
+  var counts = List<Int>(), lines: List<Text> = ["3.7 Limits. Seller shall not:"]
+  depths = depths_of(steps)
+  for at, depth in depths {
+    if depth == counts.size { counts.push(1) } else { counts[depth] += 1 }
+    counts.truncate(depth + 1)
+    verb = if has_capitals and counts[depth] > 1 { "Sell" } else { "sell" }
+    ending = if (depths.get(at + 1) else 0) > depth { ", except:" } else { ";" }
+    lines.push("3.7.{counts.map(it => "{it}").join(".")} {verb} \{~~no~>lot~~}{ending}")
+  }
+
+  lines.push(`4.1 Terms. It is {--not --}due.`)
+  (three, two) = (
+    typed(lines, format),
+    typed(lines.map(it => it.replace("3.7.", "3.").replace("3.7 L", "3. L")), format),
+  )
+  expect places_in(two) == places_in(three).map(it => it.replace("3.7.", "3."))
+  expect readings(two) == readings(three).map(it => it.replace("3.7.", "3."))
+}
+
+test "a figure such as 2.1 begins no list that would take in the clauses after it" {
+  format = each(Format.docx, Format.html)
+  cells = format.grid([[format.line("{each("2.1", "99.1")} \{~~hours~>days~~}")]])
+  in_table = format.contract(format.line("2.7 Levels. They are:") + cells + format.line("2.8 Tax."))
+  expect places_in(in_table) == ["2.7 Levels"]
+  expect in_table.clauses.size == 2
+  expect clause_numbers(["2.7 Levels. They are:", "2.1 hours", "2.8 Tax."]).last() == some("2.8")
+}
+
 fn clause_numbers(lines: [Text]) -> List<Text> {
   contract_in(lines.join("\n")).clauses.map(it => it.number)
 }
