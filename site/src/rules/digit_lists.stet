@@ -1,4 +1,5 @@
-// Tells the items of a list that's numbered "1." or "3.1.1" from clauses, which look much the same.
+// Tells the items of a list that's numbered "1.", "3.1" or "3.1.1" from clauses, which look much the
+// same.
 import unicode
 import ./lists
 import ./outline
@@ -6,18 +7,20 @@ import ./redline { Paragraph, Side, text_of }
 
 // The lists in digits that have begun in the current clause.
 pub type DigitLists {
+  // That clause's number, if it has one.
+  clause: Text,
   // The highest of "1.", "2." and so on.
   highest: Int = 0,
   // The "3.1" of each list that began with 3.1.1.
   stems: List<Text> = [],
 }
 
-pub fn DigitLists.new() -> DigitLists { DigitLists {} }
+pub fn DigitLists.new(clause: Str) -> DigitLists { DigitLists { clause } }
 
-// Returns "2" for "2.", and "3.1.2" for that with or without a last period. "3.1" is never an item.
+// Returns "2" for "2.", and "3.1.2" for that with or without a last period.
 pub fn number_in(word: Str) -> Str? {
   number = word.trim_suffix(".")
-  is_item = word.has('.') and number.count(".") != 1 and outline.is_clause_number(number)
+  is_item = word.has('.') and outline.is_clause_number(number)
   if is_item { number } else { none }
 }
 
@@ -46,9 +49,17 @@ pub fn DigitLists.add(
 
   stem = number.cut_last('.').0
   if @stems.has(stem) { return true }
+  if not stem.has('.') and @is_figure(stem, is_held) { return false }
   if not (begins_list or @stems.any(it => is_between_items(paragraphs[at..], it))) { return false }
   @stems.push(stem)
   true
+}
+
+// A number in two parts may be the 2.1 of "2.1 hours". It is if it's in another clause's table, or
+// if a clause such as 2.7 has already passed it.
+fn DigitLists.is_figure(self, stem: Str, is_held: Bool) -> Bool {
+  if @clause == stem or @clause == "{stem}.0" { return false }
+  is_held or @clause.starts_with("{stem}.")
 }
 
 fn first_word(paragraph: Paragraph) -> (Text, Text) {

@@ -560,7 +560,7 @@ test "any other numbered paragraph is still a clause" {
   expect clause_numbers(["3.1 Bo shall not:", "3.1.1 Sell;", "3.1.2 lend."]).size == 3
   expect clause_numbers(["3.1 Bo shall not:", "That is so.", "3.1.1 sell."]) == ["3.1", "3.1.1"]
   expect clause_numbers(["3.1 Payment terms", "3.1.1 pay."]) == ["3.1", "3.1.1"]
-  expect clause_numbers(["3. Bo shall not:", "3.1 sell."]) == ["3", "3.1"]
+  expect clause_numbers(["3. Bo shall not:", "3.1 Sell."]) == ["3", "3.1"]
   expect clause_numbers(["3.1 Bo shall not:", "3.1.1 sell.", "3.1.1.1 Tax.", "3.2 Law."])
     == ["3.1", "3.1.1.1", "3.2"]
 }

@@ -169,7 +169,7 @@ fn parts_of(paragraphs: [Paragraph]) -> List<Part> {
 
   // A heading at the very top is the contract's title, which belongs to its preamble.
   top = paragraphs.find_where(it => not it.is_contents)
-  var parts = List<Part>(), progress = Progress {}, in_digits = DigitLists(), head: Int? = none
+  var parts = List<Part>(), progress = Progress {}, in_digits = DigitLists(""), head: Int? = none
   for at, paragraph in paragraphs {
     progress.enter(paragraph.tables, numbers[at])
     is_held = progress.held_table is not none
@@ -188,7 +188,7 @@ fn parts_of(paragraphs: [Paragraph]) -> List<Part> {
 
     if start is some(label) {
       progress.begin(label)
-      in_digits = DigitLists()
+      in_digits = DigitLists(label.number)
       head = at
       parts.push(:head(label))
     } else {
