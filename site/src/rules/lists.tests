@@ -622,3 +622,15 @@ test "a styled heading keeps its caption as its name when an item is run in" {
     + format.line(`(b) Cy {~~goes~>pays~~}.`)
   expect places_in(format.contract(body)) == ["(b) Conduct of business."]
 }
+
+test "an (i) straight after an (a) is an item" {
+  expect heard([
+    `4.1 Conduct.`,
+    `(a) (i) Seller shall {~~pack~>load~~}; and`,
+    `(ii) Buyer shall {~~pay~>ship~~}.`,
+  ])
+    == [
+      "4.1(a)(i) Conduct | (a) (i) Seller shall load; and",
+      "4.1(a)(ii) Conduct | (ii) Buyer shall ship.",
+    ]
+}
