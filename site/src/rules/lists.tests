@@ -634,3 +634,35 @@ test "an (i) straight after an (a) is an item" {
       "4.1(a)(ii) Conduct | (ii) Buyer shall ship.",
     ]
 }
+
+test "an item is cited the same, and read with no other's words, on the line of the label above" (
+  steps: Steps,
+  format: Format?,
+  is_run_in: Bool,
+) {
+  items = drawn_items(steps, labels)
+  var text = if is_run_in { "3.1 Limits. " } else { "3.1 Limits. Bo shall not:\n" }
+  for item in items {
+    has_inner = item.marked.ends_with(":")
+    text.add(if has_inner { "{item.marked.cut(' ').0} " } else { "{item.marked}\n" })
+  }
+
+  contract = typed(text.lines().map(it => Text(it)), format)
+  expect places_in(contract)
+    == items.filter(it => not it.marked.ends_with(":")).map(it => "3.1{it.path} Limits")
+  for reading in readings(contract) {
+    expect reading.count("sell") == 1 and reading.starts_with("Bo shall not: (") != is_run_in
+  }
+}
+
+test "a second label may be an (i) after (h), or be running text, or come after Word's own" {
+  expect heard(["3.1 Acts.", "(h) (i) Bo packs;", `(ii) Cy {~~goes~>pays~~}.`])
+    == ["3.1(h)(ii) Acts | (ii) Cy pays."]
+  expect heard(["3.1 Acts.", `(a) (i) Bo packs, and (ii) Cy {~~goes~>pays~~}.`])
+    == ["3.1(a) Acts | (a) (i) Bo packs, and (ii) Cy pays."]
+  body =
+    numbered(0, "Bo shall:") + numbered(1, "(i) pack;") + Format.docx.line(`(ii) {++not ++}go.`)
+  contract = Format.docx.contract(body, numbering: numbering)
+  expect (places_in(contract)[0][..], readings(contract)[0][..])
+    == ("3.1(a)(ii)", "Bo shall: (ii) not go.")
+}
