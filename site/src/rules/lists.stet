@@ -87,12 +87,14 @@ fn Trail.add(
 
   if block.role == :head { @stack = Stack {} }
   var standing = Standing {}
-  if block.run_in_label(side) is some(first) {
-    standing = @stack.add_run_in(first, sentences.map(it => text_of(it, side)), terms)
+  run_in = block.run_in_labels(side)
+  if not run_in.is_empty() {
+    standing = @stack.add_run_in(run_in, sentences.map(it => text_of(it, side)), terms)
   } else if is_item {
     // A list that starts afresh in a table is still under whatever the table is under.
     if @outside is some(outside) and @stack.would_start_afresh(label, nesting) { @stack = outside }
     @stack.add_item(label, nesting, words, terms)
+    @stack.add_inner(block.inner_labels(side))
     standing = @stack.standing()
   } else if @stack.add_to_bare_label(words) {
     standing = @stack.standing()
@@ -200,14 +202,16 @@ fn Citation.add(edit self, item: Item) {
 }
 
 // Reads a head as if its item began a paragraph. The head needs no lead-in, being whole already.
-fn Stack.add_run_in(edit self, label: Str, sentences: [Text], terms: [Text]) -> Standing {
+fn Stack.add_run_in(edit self, labels: [Text], sentences: [Text], terms: [Text]) -> Standing {
+  label = labels[0]
   all = sentences.map(it => " {it.replace("\u{a0}", " ").words().list().join(" ")} ")
   start = all.find_where(it => it.contains(" {label} ")) else return Standing {}
   (caption, rest) = all[start].cut_text(" {label} ")
   if not caption.is_blank() { @add_text(caption.trim(), true, terms) }
   words = all[start + 1..].last_where(it => not it.is_blank()) else "{label} {rest else ""}"
   @add_item(label, none, words.trim(), terms)
-  Standing { citation: Citation { path: label }, start }
+  @add_inner(labels[1..])
+  Standing { citation: Citation { path: labels.join("") }, start }
 }
 
 fn Stack.add_text(edit self, words: Str, may_be_caption: Bool, terms: [Text]) {
@@ -246,6 +250,15 @@ fn Stack.add_item(edit self, label: Str, nesting: Nesting?, words: Str, terms: [
   }
 
   self = Stack { open: replace(edit @open, []) }
+}
+
+// Each label begins a list inside the last item, and takes over that item's words.
+fn Stack.add_inner(edit self, labels: [Text]) {
+  for label in labels {
+    edit outer = @open[@open.size - 1].latest
+    (words, terms) = (replace(edit outer.words, ""), replace(edit outer.terms, []))
+    @start_list(Item { label, count: counts_of(label)[0], nesting: none, words, terms })
+  }
 }
 
 fn Stack.would_start_afresh(self, label: Str, nesting: Nesting?) -> Bool {

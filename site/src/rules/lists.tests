@@ -660,9 +660,10 @@ test "a second label may be an (i) after (h), or be running text, or come after 
     == ["3.1(h)(ii) Acts | (ii) Cy pays."]
   expect heard(["3.1 Acts.", `(a) (i) Bo packs, and (ii) Cy {~~goes~>pays~~}.`])
     == ["3.1(a) Acts | (a) (i) Bo packs, and (ii) Cy pays."]
-  body =
-    numbered(0, "Bo shall:") + numbered(1, "(i) pack;") + Format.docx.line(`(ii) {++not ++}go.`)
+  body = numbered(0, "Bo shall not:")
+    + numbered(1, "(i) pack;")
+    + Format.docx.line(`(ii) {++ever ++}go.`)
   contract = Format.docx.contract(body, numbering: numbering)
   expect (places_in(contract)[0][..], readings(contract)[0][..])
-    == ("3.1(a)(ii)", "Bo shall: (ii) not go.")
+    == ("3.1(a)(ii)", "Bo shall not: (ii) ever go.")
 }

@@ -27,12 +27,18 @@ fn Block.text(self, side: Side) -> Text {
   "{@paragraph.label} {text_of(@paragraph.pieces, side)}".replace("\u{a0}", " ")
 }
 
-// The label of the item that a head goes on to after its number or caption.
-pub fn Block.run_in_label(self, side: Side) -> Text? {
-  if @role != :head { return none }
+// The labels of the item that a head goes on to after its number or caption.
+pub fn Block.run_in_labels(self, side: Side) -> List<Text> {
+  if @role != :head { return [] }
   text = @text(side)
   label = label_of(text) else Label { level: :heading, number: "", rest: text }
-  label.run_in()?.label
+  label.run_in()?.labels else []
+}
+
+// The labels that come straight after its own, as the "(i)" of "(a) (i) Seller" does.
+pub fn Block.inner_labels(self, side: Side) -> List<Text> {
+  if @item(side).is_empty() { return [] }
+  run_in.first_labels(@text(side).words().list()[1..])
 }
 
 // Whether it's no item, and begins in lower case, as "but excludes taxes" does after a list.

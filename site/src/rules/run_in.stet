@@ -4,16 +4,28 @@ import ./outline
 import ./phrases
 import ./tokens
 
-// The caption is "" if the label comes straight after the clause's number.
-pub data RunIn { caption: Text, label: Text }
+// The caption is "" if the labels come straight after the clause's number.
+pub data RunIn { caption: Text, labels: List<Text> }
 
 // `text` is what follows the clause's number.
 pub fn find(text: Str) -> RunIn? {
   words = text.words().list()
   at = try words.find_where(word => label_after(word) is not none)
-  run_in = RunIn { caption: words[..at].join(" "), label: words[at] }
-  is_running_text = goes_on_to(try label_after(run_in.label), words[at..])
-  if run_in.follows_caption() and not is_running_text { run_in } else { none }
+  run_in = RunIn { caption: words[..at].join(" "), labels: first_labels(words[at..]) }
+  if not run_in.labels.is_empty() and run_in.follows_caption() { run_in } else { none }
+}
+
+// The lists that these words begin, as "(a) (i) Seller" begins two. One that they go on with is
+// only running text.
+pub fn first_labels(words: [Str]) -> List<Text> {
+  var labels = List<Text>()
+  for at, word in words {
+    second = label_after(word) else break
+    if goes_on_to(second, words[at..]) { break }
+    labels.push(word)
+  }
+
+  labels
 }
 
 // Returns "(b)" for "(a)", and none for a word that isn't a list's first label.
@@ -42,7 +54,7 @@ fn RunIn.follows_caption(self) -> Bool {
   }
 
   // The labels of "One (1) Year" and "OPTION (A)" are part of their captions.
-  is_titled and (@caption.ends_with(".") or @caption.ends_with(":") or @label is "(a)" | "(i)")
+  is_titled and (@caption.ends_with(".") or @caption.ends_with(":") or @labels[0] is "(a)" | "(i)")
 }
 
 // A label after one of these is only mentioned, as in "subject to clause (b)" and "two (2) days".
