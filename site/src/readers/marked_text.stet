@@ -55,21 +55,22 @@ fn unmarked(text: Str, start: Int) -> Piece {
 }
 
 fn broken(earlier: Str, signs: Str) -> BrokenMark {
-  BrokenMark { line: earlier.count("\n") + earlier.count(wrap) + 1, signs }
+  BrokenMark {
+    line: earlier.count("\n") + earlier.count(wrap) - earlier.count(long_end) + 1,
+    signs,
+  }
 }
 
 const wrap = "\r"
+const long_end = "\r\n"
 
 // Text from an e-mail has line breaks in the middle of its sentences. Each of those becomes a
-// `wrap`, and later a space, so everything stays at the same offset.
+// `wrap`, and later a space. One that could as well end a paragraph becomes a `long_end`.
 fn unwrapped(text: Str) -> Text {
   lines = text.split('\n').list()
   var marked = ""
   for at, line in lines {
-    if at > 0 {
-      marked.add(if runs_on(lines[at - 1].trim(), line.trim()) { wrap } else { "\n" })
-    }
-
+    if at > 0 { marked.add(break_between(lines[at - 1].trim(), line.trim())) }
     marked.add(line)
   }
 
@@ -91,19 +92,23 @@ fn joined(paragraph: Paragraph) -> Paragraph {
     })
   })
 
-  Paragraph { pieces, last_line }
+  // Plain text has no other way to show that a colon or a semicolon ends a paragraph.
+  is_line = paragraph.is_line and outline.wording(paragraph).bytes.last() is not some(':' | ';')
+  Paragraph { pieces, last_line, is_line }
 }
 
 const shortest_wrapped_line = 40
 
-fn runs_on(line: Str, next: Str) -> Bool {
+fn break_between(line: Str, next: Str) -> Str {
+  if line.size < shortest_wrapped_line { return "\n" }
   opening = next.trim_start_chars(ascii_set(`{+-~`))
-  if line.size < shortest_wrapped_line or opening.is_empty() or outline.is_numbered(opening) {
-    return false
-  }
-
+  if opening.is_empty() or outline.is_numbered(opening) { return long_end }
   last_word = line.cut_last(' ').1 else line
-  opening[0] is 'a'..='z' or last_word.bytes.all(c => c is 'a'..='z' | ',')
+  if opening[0] is 'a'..='z' or last_word.bytes.all(c => c is 'a'..='z' | ',') {
+    wrap
+  } else {
+    long_end
+  }
 }
 
 fn next_mark(text: Str, from: Int) -> (Int, Mark)? {
@@ -158,7 +163,9 @@ fn split_lines(pieces: [Piece]) -> List<Paragraph> {
 
 fn add_lines(edit paragraphs: List<Paragraph>, text: Str, to_piece: fn(Str) -> Piece) {
   for line in text.split_inclusive('\n') {
-    paragraphs[paragraphs.size - 1].add(to_piece(line))
+    edit paragraph = paragraphs[paragraphs.size - 1]
+    paragraph.add(to_piece(line.replace(long_end, "\n")))
+    paragraph.is_line = line.ends_with(long_end)
     if line.ends_with("\n") { paragraphs.push(Paragraph {}) }
   }
 }

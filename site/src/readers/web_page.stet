@@ -34,10 +34,13 @@ pub fn read(source: Str) -> Redline {
       :end("table") => _ = tables.pop()
       :start(tag) if tag.name is "ol" | "ul" => lists.push(at)
       :end("ol" | "ul") => _ = lists.pop()
-      :start(tag) if is_block(tag.name) =>
-        reader.start(Paragraph { is_heading: is_heading(tag.name) }, is_visible: tag.name == "br")
+      :start(tag) if is_block(tag.name) => reader.start(
+        Paragraph { is_heading: is_heading(tag.name) },
+        tag.name,
+        is_visible: tag.name == "br",
+      )
       :end(name) if is_block(name) =>
-        reader.start(Paragraph {}, is_visible: reader.is_in_empty_mark())
+        reader.start(Paragraph {}, name, is_visible: reader.is_in_empty_mark())
       :text(text) if not is_code => {
         // A paragraph stands where its first words do.
         edit paragraph = reader.paragraph
@@ -144,9 +147,11 @@ fn Reader.piece(edit self, text: Str) -> Piece {
   marks.piece(text)
 }
 
-// Ends the paragraph. One break is often made of several tags, so a marked one that ends a blank
-// paragraph only counts if it `is_visible` by itself.
-fn Reader.start(edit self, take next: Paragraph, is_visible: Bool = false) {
+// Ends the paragraph at `tag`. One break is often made of several tags, so a marked one that ends a
+// blank paragraph only counts if it `is_visible` by itself.
+fn Reader.start(edit self, take next: Paragraph, tag: Str, is_visible: Bool) {
+  @paragraph.is_line = tag == "br" and @marks.is_empty()
+  @paragraph.ends_cell = tag is "li" | "td" | "th" | "dt" | "dd"
   if not @marks.is_empty() {
     ending: List<Piece> = if is_visible or not @paragraph.is_blank() { [@piece("\n")] } else { [] }
     @paragraph.ending = ending

@@ -80,6 +80,10 @@ fn Reader.visit(edit self, element: Element, marks: Marks) {
     "w:tbl" => @visit_table(element, marks)
     "w:tr" => @visit_part(element, marked_by_properties(marks, element.child("w:trpr")), empty_row)
     "w:tc" => @visit_cell(element, marks)
+    "w:txbxcontent" | "w:footnote" | "w:endnote" => {
+      @visit_children(element, marks)
+      @end_cell()
+    }
     "w:r" => @visit_run(element, marks)
     "m:ctrlpr" => @add_aside(marked_by_properties(Marks {}, element).piece("[part of an equation]"))
     "w:t" | "w:deltext" | "m:t" => @add(marks.piece(element.text))
@@ -117,8 +121,18 @@ const empty_row = "[an empty row of a table]"
 // A cell that only shares its row's mark is left to the row.
 fn Reader.visit_cell(edit self, cell: Element, marks: Marks) {
   own = marked_by_properties(marks, cell.child("w:tcpr"))
-  if own == marks { return @visit_children(cell, own) }
-  @visit_part(cell, own, "[an empty cell of a table]")
+  if own == marks {
+    @visit_children(cell, own)
+  } else {
+    @visit_part(cell, own, "[an empty cell of a table]")
+  }
+
+  @end_cell()
+}
+
+fn Reader.end_cell(edit self) {
+  edit paragraphs = @redline.paragraphs
+  if not paragraphs.is_empty() { paragraphs[paragraphs.size - 1].ends_cell = true }
 }
 
 // If it's marked and has no words, it's listed as `name`.

@@ -54,6 +54,12 @@ pub fn classify(site: Site, glossary: Glossary, setting: Setting) -> List<Findin
 
 fn minor_kind(site: Site, glossary: Glossary, setting: Setting) -> Kind? {
   if setting.guarded_site is not none or safeguard.touches_digit_or_negation(site) { return none }
+
+  // A break is punctuation, whatever words it joins or parts.
+  if site.is_break() and not keeps_tokens(site) {
+    return if setting.defines.is_empty() { :punctuation } else { none }
+  }
+
   if not keeps(site, text => glossary.uses_in(tokens.split(text)).map(it => it.term)) {
     return none
   }

@@ -210,7 +210,8 @@ pub fn definitions_in(sentence: [Piece]) -> List<Definition> {
 
 fn Sentence.find_uses(edit self, glossary: Glossary) {
   if @is_caption { return }
-  @uses = glossary.uses_in(tokens.split(text_of(@pieces, :after))).map(it => it.term)
+  words = tokens.split(text_of(@pieces, :after).replace("\n", " "))
+  @uses = glossary.uses_in(words).map(it => it.term)
 }
 
 fn changes_of(all: [Sentence], clauses: [Clause], glossary: Glossary) -> List<Change> {

@@ -63,7 +63,8 @@ test "saved flags still mark the same sentences" {
 
 test "saved flags still mark the same sentences in wrapped text" {
   line = "The buyer shall pay each invoice in full and"
-  expect contract_in("{line}\nii. smile, {line}\n30 DAYS\n{line}\n(a) go").checksum() == "974694048"
+  expect contract_in("{line}\nii. smile, {line}\n30 DAYS\n{line}\n(a) go").checksum()
+    == "1012290063"
 }
 
 test "saved flags still mark the same sentences around articles, attachments and lists" {

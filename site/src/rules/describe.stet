@@ -15,7 +15,7 @@ pub fn describe(tracked: Edit, site: Site, wider: Site?, findings: [Finding]) ->
   "{tracked.author} {deed(site, findings)}{if site.is_break() { between(wider) } else { "" }}."
 }
 
-// The sentence stops at a paragraph's break, so it doesn't show what the break joins or parts.
+// The sentence may stop at a paragraph's break, and so not show what the break joins or parts.
 fn between(wider: Site?) -> Text {
   Site { before, after } = wider else return ""
   Excerpt { sentence, span } = if after.changed().has('\n') { after } else { before }
@@ -50,6 +50,7 @@ fn is_whole(excerpt: Excerpt) -> Bool {
 // other is in the way, so that nobody is credited with someone else's.
 fn in_context(site: Site, findings: [Finding]) -> (Text, Text) {
   (removed, added) = (site.before.changed(), site.after.changed())
+  if site.is_break() { return (removed, added) }
   var candidates = findings
     .filter(it => it.before.size == 1 and it.after.size == 1)
     .map(it => (it.before[0], it.after[0]))

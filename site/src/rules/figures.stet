@@ -47,7 +47,7 @@ const ordinal_links = word_set("""
   of each every the next following
   """)
 const year_openers = word_set("in until through during since before after year fiscal")
-const reference_words = word_set("""
+pub const reference_words = word_set("""
   § section sections clause clauses article articles paragraph paragraphs
   exhibit exhibits schedule schedules annex appendix attachment attachments addendum addenda
   """)

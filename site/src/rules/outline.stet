@@ -3,6 +3,7 @@ import ./digit_lists { DigitLists }
 import ./figures { is_roman, word_set }
 import ./redline { Paragraph, Side, is_deleted, text_of }
 import ./run_in
+import ./run_on { Link }
 import ./terms { is_capitalized }
 
 // `article` is the id of the top-level clause that this one is under, or else its own.
@@ -76,10 +77,10 @@ pub fn Clause.name(self, item: Str = "", item_number: Text? = none) -> Text {
 }
 
 // An annex is an exhibit or a schedule, in which the numbers may start again.
-type Level = annex | heading | article | section | item
+pub type Level = annex | heading | article | section | item
 
 // A figure has no caption or sentence after its number, as with "97.5" and "2.5 hours".
-data Label {
+pub data Label {
   level: Level,
   number: Text,
   rest: Text,
@@ -96,9 +97,11 @@ const longest_title = 8
 const preamble = "Preamble"
 
 pub fn clauses_of(paragraphs: [Paragraph]) -> List<Clause> {
-  filled = without_blanks(paragraphs).flat_map(it => with_joined_head(it))
+  var filled = without_blanks(paragraphs).flat_map(it => with_joined_head(it))
+  links = run_on.links_of(filled)
   body_size = filled.find_where(it => it.is_part_name) else filled.size
-  parts = parts_of(filled[..body_size]) + filled[body_size..].map(part_past_body)
+  var parts = parts_of(filled[..body_size], links) + filled[body_size..].map(part_past_body)
+  join_run_ons(edit filled, edit parts, links)
   has_outline = parts[..body_size].any(part => part is :head(_))
   var clauses = List<Clause>(), annex = "", paragraph_count = 0
   for at, paragraph in filled {
@@ -122,6 +125,28 @@ pub fn clauses_of(paragraphs: [Paragraph]) -> List<Clause> {
   }
 
   clauses
+}
+
+// Moves the words of each paragraph that only carries on a sentence up to where that began.
+fn join_run_ons(edit paragraphs: [Paragraph], edit parts: [Part], links: [Link]) {
+  for is_boxed in [false, true] {
+    var start = 0
+    for at in 0..paragraphs.size {
+      if paragraphs[at].is_boxed != is_boxed { continue }
+      if links[at] == :apart or parts[at] != :other(:body) {
+        start = at
+        continue
+      }
+
+      below = replace(edit paragraphs[at], Paragraph {})
+      paragraphs[start].run_into(below)
+
+      // "2.1 Seller shall" is no title if its sentence goes on.
+      if edit parts[start] is :head(label) and has_verb(label.rest) {
+        label.rest.add(" {wording(below)}")
+      }
+    }
+  }
 }
 
 // A footnote or a page's footer has no clauses, whatever numbers are in it.
@@ -170,7 +195,7 @@ fn article_over(number: Str, earlier: [Clause]) -> Int? {
   if is_clause_number(latest.number) or latest.number == preamble { none } else { latest.id }
 }
 
-fn parts_of(paragraphs: [Paragraph]) -> List<Part> {
+fn parts_of(paragraphs: [Paragraph], links: [Link]) -> List<Part> {
   numbers = paragraphs.map(it => if it.is_contents { none } else { number_of(it) })
 
   // A heading at the very top is the contract's title, which belongs to its preamble.
@@ -178,6 +203,11 @@ fn parts_of(paragraphs: [Paragraph]) -> List<Part> {
   var parts = List<Part>(), progress = Progress {}, in_digits = DigitLists(""), head: Int? = none
   for at, paragraph in paragraphs {
     progress.enter(paragraph.tables, numbers[at])
+    if links[at] == :mid_sentence {
+      parts.push(:other(:body))
+      continue
+    }
+
     is_held = progress.held_table is not none
     if not paragraph.is_contents and in_digits.add(paragraphs, at, head, is_held) {
       parts.push(:other(:item_in_digits))
@@ -230,7 +260,9 @@ fn is_title_of(head: Paragraph, line: Paragraph) -> Bool {
     and line.tables == head.tables
 }
 
-fn is_in_capitals(text: Str) -> Bool { text == text.upper_ascii() and text != text.lower_ascii() }
+pub fn is_in_capitals(text: Str) -> Bool {
+  text == text.upper_ascii() and text != text.lower_ascii()
+}
 
 // What the paragraphs so far say about the next one.
 type Progress {
@@ -341,6 +373,8 @@ const verbs = word_set("""
   IS ARE HAS HAVE DOES DO SHALL WILL MAY MUST CAN APPLIES APPLY SURVIVES GOVERNS STATES SETS
   """)
 
+fn has_verb(text: Str) -> Bool { text.words().any(word => verbs.has(word.upper_ascii())) }
+
 fn Label.article(self) -> Int? {
   if @level is :article | :section { @number.cut('.').0.to_int() } else { none }
 }
@@ -368,7 +402,9 @@ pub fn wording(paragraph: Paragraph) -> Text {
   text.replace("\u{a0}", " ").trim()
 }
 
-fn number_of(paragraph: Paragraph) -> Label? { label_of("{paragraph.label} {wording(paragraph)}") }
+pub fn number_of(paragraph: Paragraph) -> Label? {
+  label_of("{paragraph.label} {wording(paragraph)}")
+}
 
 fn heading_of(paragraph: Paragraph, needs_style: Bool) -> Label? {
   text = wording(paragraph)
@@ -377,16 +413,18 @@ fn heading_of(paragraph: Paragraph, needs_style: Bool) -> Label? {
   if is_heading { Label { level: :heading, number: "", rest: text } } else { none }
 }
 
-fn label_of(text: Str) -> Label? { numbered_label(text) else worded_label(text) }
+pub fn label_of(text: Str) -> Label? { numbered_label(text) else worded_label(text) }
 
-// This decides where plain text is cut into paragraphs, which saved flags depend on. So any new
-// form of label has to go in `worded_label`.
+// Plain text never joins such a line to the one above as it's read, and leaves that to run_on.stet.
 pub fn is_numbered(text: Str) -> Bool { numbered_label(text) is not none }
 
 fn numbered_label(text: Str) -> Label? {
   words = text.words().list()
   first = try words.first()
-  if is_item(first) { return Label { level: :item, number: first, rest: "" } }
+  if is_item(first) {
+    return Label { level: :item, number: first, rest: rest_of(words[1..]) }
+  }
+
   keyword = first.lower_ascii()
   is_annex = keyword is "exhibit" | "schedule" | "annex" | "appendix"
   has_keyword = is_annex or keyword is "article" | "section" | "clause"
@@ -475,7 +513,7 @@ pub fn is_only_caption(title: Str) -> Bool {
   words = title.words().list()
   is_capitalized(title)
     and title[title.size - 1] is not ';' | ','
-    and not words.any(word => verbs.has(word.upper_ascii()))
+    and not has_verb(title)
     and (words.size <= 2 or words.all(word => word[0] is not 'a'..='z' or is_small_word(word)))
 }
 

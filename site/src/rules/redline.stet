@@ -35,9 +35,12 @@ pub data Paragraph {
   // If it was put together from wrapped lines, this is the last of them.
   last_line: Text = "",
   asides: List<Aside> = [],
-  // The breaks after its pieces, where they aren't the usual one. Like an aside, a tracked break
-  // here has no say in how sentences are cut.
+  // The breaks after its pieces, where they aren't the usual one.
   ending: List<Piece>? = none,
+  // What ends it is only a <br>, or the end of a line that's long enough to have wrapped.
+  is_line: Bool = false,
+  // It's the last in a cell, a text box, a footnote or an item of an HTML list.
+  ends_cell: Bool = false,
 }
 
 // A change that's no part of a paragraph's text, such as a picture, whose `tracked` then has
@@ -128,6 +131,26 @@ pub fn Paragraph.breaks(self) -> List<Piece> {
   if is_tracked { [] } else { [:kept("\n")] }
 }
 
+// Whether a sentence could go on past its end. It can't past an ordinary break or a blank line.
+pub fn Paragraph.may_run_on(self) -> Bool {
+  untracked = @breaks().sum(piece => if piece is :kept(text) { text.size } else { 0 })
+  not @ends_cell and untracked <= if @is_line { 1 } else { 0 }
+}
+
+// Makes one paragraph of the two. A tracked break stays between them, and any other is a space.
+pub fn Paragraph.run_into(edit self, below: Paragraph) {
+  for piece in @breaks() {
+    @add(if piece is :kept(_) { :kept(" ") } else { piece })
+  }
+
+  for aside in below.asides {
+    @asides.push(Aside { ..aside, offset: length(@pieces) + aside.offset })
+  }
+
+  @pieces.extend(below.pieces)
+  @ending = below.breaks()
+}
+
 // What isn't tracked is left out.
 pub fn Paragraph.add_aside(edit self, piece: Piece) {
   if piece is :edited(tracked) { @asides.push(Aside { tracked, offset: length(@pieces) }) }
@@ -142,6 +165,8 @@ pub fn Paragraph.take_breaks(edit self, blank: Paragraph) {
   var ending = Paragraph { pieces: @breaks() }
   for piece in blank.breaks() { ending.add(piece) }
   @ending = ending.pieces
+  @is_line = @is_line or blank.is_line
+  @ends_cell = @ends_cell or blank.ends_cell
 }
 
 // Joins the piece to the last one where it can, since Word splits text at every change of font.

@@ -83,7 +83,9 @@ pub fn split(paragraph: [Piece]) -> List<List<Piece>> {
 
     before.advance(piece.on(:before))
     after.advance(piece.on(:after))
-    current.add(piece)
+
+    // Two changes that meet here were in different paragraphs, and each still counts.
+    if piece is :kept(_) { current.add(piece) } else { current.pieces.push(piece) }
   }
 
   if not current.pieces.is_empty() { sentences.push(current.pieces) }

@@ -48,7 +48,7 @@ pub fn definitions_in(sentence: Str) -> List<Definition> {
 // The terms that stand by themselves in `above`, if `below` says what they mean. A table of
 // definitions has them so, and may leave out the verb.
 pub fn explained_below(above: Str, below: Str) -> List<Text> {
-  (head, rest) = (tokens.split(above), tokens.split(below))
+  (head, rest) = (tokens.split(above.trim()), tokens.split(below))
   is_quoted = quotations(head) == [(0, head.size - 1)]
   goes_on = rest.first_where(it => it.sort != :mark) is some(first) and not first.is_capitalized
   if not (find_verb(rest) == some(0) or (is_quoted and goes_on)) { return [] }
