@@ -163,3 +163,21 @@ test "a break within a sentence is still punctuation, and hides no use of a term
   expect contract.changes[1].description == "Unnamed author deleted a paragraph break."
   expect contract.sentences[contract.changes[0].sentence].uses == ["Late Fees"]
 }
+
+test "a sentence that's made into a list, or out of one, keeps its start on both sides" {
+  (open, close) = each((`{++`, `++}`), (`{--`, `--}`))
+  middle = each("", "(a) pack; or\n")
+  label = if middle.is_empty() { "(a)" } else { "(b)" }
+  contract =
+    contract_in("2.1 Sale. Bo shall not{open}:\n{middle}{label}{close} sell \{~~bolts~>nuts~~}.")
+  for side in Side.all {
+    expect readings(contract, side: side).last() is some(it) and it.starts_with("Bo shall not")
+  }
+}
+
+test "new paragraphs between an unfinished line and a clause stay apart" {
+  contract = Format.html.contract(
+    "<p>1.1 It is due<ins>.<br>“Fees” means rent.<br>Bo pays.</ins><br>1.2 Tax."
+  )
+  expect contract.changes.map(it => it.has(:definition)) == [false, true, false]
+}
