@@ -59,6 +59,8 @@ type Trail {
   layout: List<Int> = [],
   // In one of those others, this keeps the clause's lists until it ends.
   outside: Stack? = none,
+  // The last words on this side have no break after them, since that's on the other side.
+  is_mid_line: Bool = false,
 }
 
 fn Trail.add(
@@ -74,7 +76,12 @@ fn Trail.add(
   // A head with no words of its own stands for the last line of the paragraph above.
   if block.role == :head and sentences.is_empty() { @stack = Stack {} }
   texts = texts_on(sentences, side)
-  (label, nesting) = (block.item(side), block.paragraph.nesting)
+
+  // Words that a change has made into an item went on from its opening words before that too.
+  label = block.item(if @is_mid_line and block.item(side).is_empty() { :after } else { side })
+  nesting = block.paragraph.nesting
+  written = text_of(block.paragraph.pieces + block.paragraph.breaks(), side)
+  if not written.is_empty() { @is_mid_line = not written.ends_with("\n") }
   is_item = block.role != :head and (not label.is_empty() or nesting is not none)
   words = texts.last() else {
     // What isn't on this side is left out of its lists, though it's told where it would stand.

@@ -61,12 +61,19 @@ fn link_to(edit links: [Link], paragraphs: [Paragraph], line: Line, side: Side) 
     return
   }
 
-  for at in line.at + 1..=last {
-    if paragraphs[at].is_boxed != below.is_boxed or links[at] == :mid_sentence { continue }
+  // A paragraph's number goes by one side, so only that side's words can show it to be mentioned.
+  may_mention = not is_heading and next == outline.wording(below)
+  if links[last] != :mid_sentence {
+    links[last] = link_of(paragraphs, if may_mention { line.text } else { "" })
+  }
 
-    // A paragraph's number goes by one side, so only that side's words can show it to be mentioned.
-    is_direct = at == last and not is_heading and next == outline.wording(below)
-    links[at] = link_of(paragraphs[..at + 1], if is_direct { line.text } else { "" })
+  if links[last] != :mid_sentence { return }
+
+  // A clause or an item that's deleted from the middle of a sentence doesn't part it.
+  is_closed_up = side == :after and not line.has_break
+  for at in line.at + 1..last {
+    if paragraphs[at].is_boxed != below.is_boxed or links[at] == :mid_sentence { continue }
+    links[at] = if is_closed_up { :mid_sentence } else { link_of(paragraphs[..at + 1], "") }
   }
 }
 
