@@ -667,3 +667,16 @@ test "a second label may be an (i) after (h), or be running text, or come after 
   expect (places_in(contract)[0][..], readings(contract)[0][..])
     == ("3.1(a)(ii)", "Bo shall not: (ii) ever go.")
 }
+
+test "4.2(a) is item (a) of clause 4.2, and 4.2(b) is its next" (format: Format?) {
+  lines: List<Text> = [
+    `4.1 Conduct. Seller shall not:`,
+    `(a) sell.`,
+    `4.2(a) Buyer reads Addendum {~~1~>2~~}.`,
+    `4.2(b) Buyer {~~pays~>ships~~}.`,
+  ]
+  contract = typed(lines, format)
+  expect places_in(contract) == ["4.2(a)", "4.2(b)"]
+  expect offered(contract) == ["4.2 (2)"]
+  expect readings(contract) == ["4.2(a) Buyer reads Addendum 2.", "4.2(b) Buyer ships."]
+}
