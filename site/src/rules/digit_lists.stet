@@ -34,6 +34,12 @@ pub fn DigitLists.add(
   is_held: Bool,
 ) -> Bool {
   (first, rest) = first_word(paragraphs[at])
+
+  // 3.1.2(a) goes on with the list that 3.1.2 would.
+  if outline.label_of(first) is some(label) and not label.path.is_empty() {
+    return @stems.has(label.number.cut_last('.').0)
+  }
+
   number = number_in(first) else return false
   is_lower = rest.char_list().first() is some(c) and unicode.is_lower(c)
   begins_list =

@@ -192,10 +192,13 @@ fn is_counting(tokens: [Token], at: Int) -> Bool {
 // Reads "Section 4.2(a)", "Exhibit B", or the number that a clause begins with.
 fn reference_at(tokens: [Token], at: Int) -> (Kind, Int)? {
   next = try tokens.get(at + 1)
+  has_label = next.text == "("
+    and next.span.meets(tokens[at].span)
+    and text_at(tokens, at + 2).bytes is ['a'..='z']
   if at == 0
       and tokens[0].sort == :number
       and not is_date_in_digits(tokens[0].text)
-      and (part_at(tokens, 1) is none or counts_time(tokens, 1)) {
+      and (part_at(tokens, 1) is none or counts_time(tokens, 1) or has_label) {
     if tokens[0].text.has('.') or next.text == "." { return (:reference, 1) }
   }
 

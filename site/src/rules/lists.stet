@@ -82,7 +82,7 @@ fn Trail.add(
   nesting = block.paragraph.nesting
   written = text_of(block.paragraph.pieces + block.paragraph.breaks(), side)
   if not written.is_empty() { @is_mid_line = not written.ends_with("\n") }
-  is_item = block.role != :head and (not label.is_empty() or nesting is not none)
+  is_item = not label.is_empty() or (block.role != :head and nesting is not none)
   words = texts.last() else {
     // What isn't on this side is left out of its lists, though it's told where it would stand.
     if block.role == :head and @stack.gap == :nothing { @stack.gap = :text }
@@ -100,7 +100,13 @@ fn Trail.add(
   } else if is_item {
     // A list that starts afresh in a table is still under whatever the table is under.
     if @outside is some(outside) and @stack.would_start_afresh(label, nesting) { @stack = outside }
-    @stack.add_item(label, nesting, words, terms)
+    path = block.path(side)
+    if path.is_empty() {
+      @stack.add_item(label, nesting, words, terms)
+    } else {
+      @stack.add_path(path, words, terms)
+    }
+
     @stack.add_inner(block.inner_labels(side))
     standing = @stack.standing()
   } else if @stack.add_to_bare_label(words) {
@@ -245,15 +251,37 @@ fn Stack.add_to_bare_label(edit self, words: Str) -> Bool {
 
 fn Stack.add_item(edit self, label: Str, nesting: Nesting?, words: Str, terms: [Text]) {
   counts = counts_of(label)
-  if @list_for(counts, nesting) is some((at, count)) {
+  found = @list_for(counts, nesting)
+  @put(Item { label, count: found?.1 else counts[0], nesting, words, terms }, found?.0)
+}
+
+// A path such as (a)(ii) says just which lists its item is in.
+fn Stack.add_path(edit self, path: [Text], words: Str, terms: [Text]) {
+  var at = @open.size - @lists().size, shared = 0
+  while shared < path.size - 1 and @open.get(at)?.latest.label == some(path[shared]) {
+    at += 1
+    shared += 1
+  }
+
+  if shared > 0 and @gap == :text { @gap = :nothing }
+  (label, counts) = (path[shared], counts_of(path[shared]))
+  count =
+    counts.first_where(it => some(it.style) == @open.get(at)?.latest.count.style) else counts[0]
+  @put(Item { label, count, nesting: none, words, terms }, if at < @open.size { at } else { none })
+  @add_inner(path[shared + 1..])
+}
+
+// Puts the item on an open list, or else starts a list with it.
+fn Stack.put(edit self, take item: Item, list: Int?) {
+  if list is some(at) {
     @open.truncate(at + 1)
-    @open[at].latest = Item { label, count, nesting, words, terms }
+    @open[at].latest = item
     if @gap == :introduction {
       @open[at].opener = @opener
       @open[at].terms = @terms
     }
   } else {
-    @start_list(Item { label, count: counts[0], nesting, words, terms })
+    @start_list(item)
   }
 
   self = Stack { open: replace(edit @open, []) }

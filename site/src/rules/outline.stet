@@ -19,8 +19,9 @@ pub data Clause {
 
 pub data Block { paragraph: Paragraph, role: Role }
 
-// A head starts its clause, and may leave its title to the next paragraph.
-pub type Role = head | title | item_in_digits | body | contents
+// A head starts its clause, and may leave its title to the next paragraph. An item in full repeats
+// its clause's number, as "4.2(b)" does.
+pub type Role = head | title | item_in_digits | item_in_full | body | contents
 
 pub const bullet = "•"
 
@@ -34,6 +35,17 @@ pub fn Block.run_in_labels(self, side: Side) -> List<Text> {
   text = @text(side)
   label = label_of(text) else Label { level: :heading, number: "", rest: text }
   label.run_in()?.labels else []
+}
+
+// The labels of an item that's written in full, as "4.2(a)(i)" is, apart from its clause's number.
+pub fn Block.path(self, side: Side) -> List<Text> {
+  if @role is not :head | :item_in_digits | :item_in_full { return [] }
+  label = label_of(@text(side)) else return []
+  if @role == :item_in_digits and not label.path.is_empty() {
+    [label.number] + label.path
+  } else {
+    label.path
+  }
 }
 
 // The labels that come straight after its own, as the "(i)" of "(a) (i) Seller" does.
@@ -53,6 +65,7 @@ pub fn Block.goes_on(self) -> Bool {
 
 // Its label as an item in a list, such as "(a)", or "".
 pub fn Block.item(self, side: Side) -> Text {
+  if @path(side).last() is some(label) { return label }
   if @role is not :body | :item_in_digits { return "" }
   text = @text(side)
   first = text.trim_start().cut_in(ascii_set(" \t\r\n")).0
@@ -88,6 +101,8 @@ pub data Label {
   // It's a Roman numeral with no "Article" before it.
   is_numeral: Bool = false,
   title_below: Text? = none,
+  // The "(a)" and "(i)" of "4.2(a)(i)".
+  path: List<Text> = [],
 }
 
 // The part that a paragraph plays, with its label if it's a head.
@@ -214,6 +229,13 @@ fn parts_of(paragraphs: [Paragraph], links: [Link]) -> List<Part> {
       continue
     }
 
+    if numbers[at] is some(label)
+        and not label.path.is_empty()
+        and label.number == progress.number {
+      parts.push(:other(:item_in_full))
+      continue
+    }
+
     start: Label? = match numbers[at] {
       _ if paragraph.is_contents or is_held => none
       some(label) if label.level == :item => none
@@ -272,6 +294,7 @@ type Progress {
   figures_table: Int? = none,
   is_in_annex: Bool = false,
   is_under_heading: Bool = false,
+  number: Text = "",
   // The 3 of clause 3.1.
   article: Int = 0,
   // The value of the latest article's number that's in Roman numerals or in words.
@@ -296,6 +319,7 @@ fn Progress.enter(edit self, tables: [Int], number: Label?) {
 }
 
 fn Progress.begin(edit self, label: Label) {
+  @number = label.number
   @is_under_heading = label.level == :heading
   if @is_under_heading { return }
   if not label.is_figure {
@@ -386,11 +410,12 @@ fn Label.worded(self) -> Int? {
 }
 
 fn Label.run_in(self) -> run_in.RunIn? {
-  if @level == :annex { none } else { run_in.find(@rest) }
+  if @level == :annex or not @path.is_empty() { none } else { run_in.find(@rest) }
 }
 
 fn Label.title(self) -> Text {
   if @title_below is some(title) { return title }
+  if not @path.is_empty() { return "" }
   text = @run_in().map(it => Text(it.caption.trim_suffix(":"))) else @rest
   if @level == :heading { text } else { title_of(text) }
 }
@@ -425,6 +450,7 @@ fn numbered_label(text: Str) -> Label? {
     return Label { level: :item, number: first, rest: rest_of(words[1..]) }
   }
 
+  if label_in_full(words) is some(label) { return label }
   keyword = first.lower_ascii()
   is_annex = keyword is "exhibit" | "schedule" | "annex" | "appendix"
   has_keyword = is_annex or keyword is "article" | "section" | "clause"
@@ -442,6 +468,15 @@ fn numbered_label(text: Str) -> Label? {
   if not is_clause_number(number) and not (has_keyword and is_roman(number)) { return none }
   is_figure = not has_keyword and rest == rest.lower_ascii()
   Label { level: if number.has('.') { :section } else { :article }, number, rest, is_figure }
+}
+
+// Reads "4.2(a)". With no period, the number may be that of "401(k)".
+fn label_in_full(words: [Str]) -> Label? {
+  parts = words[0].trim_suffix(".").split('(').list()
+  (number, path) = (parts[0], parts[1..].map(it => "({it}"))
+  is_label = number.has('.') and is_clause_number(number) and path.all(it => is_item(it))
+  if path.is_empty() or not is_label { return none }
+  Label { level: :section, number, rest: rest_of(words[1..]), path }
 }
 
 // Reads "II. PAYMENT", "Article Two", "Attachment 1" or "Addendum A".

@@ -134,7 +134,12 @@ fn is_only_mentioned(label: Label, line: Str, paragraphs: [Paragraph]) -> Bool {
   if label.level == :item or ends_item(line) { return false }
   text = outline.wording(paragraphs[paragraphs.size - 1])
   if not text[0].is_digit() { return prepositions.has(last_word) }
-  is_lower(label.rest) and not is_in_step(label.number, paragraphs[..paragraphs.size - 1])
+  earlier = paragraphs[..paragraphs.size - 1]
+  if label.path.is_empty() {
+    return is_lower(label.rest) and not is_in_step(label.number, earlier)
+  }
+
+  prepositions.has(last_word) or (is_lower(label.rest) and label.number != latest_number(earlier))
 }
 
 // Whether it could begin a list under the latest number above, or comes next after that.
