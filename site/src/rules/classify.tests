@@ -1,3 +1,4 @@
+import ./contract { Contract }
 import ./helpers { Stroke, pieces_from, site_in }
 import ./redline { text_of }
 
@@ -240,8 +241,7 @@ test "the words that govern a figure take its kind" {
     `2.1 Terms. Buyer pays {~~before~>after~~} March 1. It orders at {~~least~>most~~} $500 of goods. `
       + `It ships {~~prior to~>before~~} June 1. It packs {~~before~>after~~} launch.`
   )
-  expect contract.changes.map(change => change.findings.map(it => it.kind))
-    == [[:date], [:amount], [:stock_phrase], [:other]]
+  expect kinds_in(contract) == [[:date], [:amount], [:stock_phrase], [:other]]
 }
 
 const governing: List<Str> = [
@@ -280,4 +280,16 @@ test "whatever names an exhibit in the outline is a cross-reference, and can end
   expect helpers.places_in(contract) == ["{word} {gone}"]
   expect contract.changes[0].findings.map(it => it.kind).filter(it => it != :number) == [:reference]
   expect helpers.readings(contract) == ["Bo reads {word} {come}."]
+}
+
+fn kinds_in(contract: Contract) -> List<List<Kind>> {
+  contract.changes.map(change => change.findings.map(it => it.kind))
+}
+
+test "a word that loses its capital matters, even if no definition is in sight" {
+  lines = [
+    `2.1 Use. Buyer tells its {~~Affiliates~>affiliates~~}.`,
+    `2.2 Web. {~~the~>The~~} list is on the {~~Internet~>internet~~}.`,
+  ]
+  expect kinds_in(helpers.contract_in(lines.join("\n"))) == [[:other], [:cosmetic], [:cosmetic]]
 }
