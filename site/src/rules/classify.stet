@@ -1,4 +1,5 @@
 // Says what a change touches.
+import ./capitals
 import ./figures { Mention }
 import ./kinds { Kind }
 import ./phrases
@@ -17,6 +18,7 @@ pub data Setting {
   defines: List<Text> = [],
   // The change is in a list whose opening words bind someone, such as "Supplier shall:".
   is_under_duty: Bool = false,
+  is_in_caption: Bool = false,
   // If it touches a digit or a negating word in the contract's running text, this is its site
   // there.
   guarded_site: Site? = none,
@@ -64,6 +66,8 @@ fn minor_kind(site: Site, glossary: Glossary, setting: Setting) -> Kind? {
     return none
   }
 
+  has_same_words = keeps_words(site)
+  if has_same_words and not setting.is_in_caption and alters_capital(site) { return none }
   if keeps_tokens(site) { return :cosmetic }
 
   gone = tokens.affected(site.before, site.after.changed())
@@ -72,11 +76,19 @@ fn minor_kind(site: Site, glossary: Glossary, setting: Setting) -> Kind? {
 
   // Even a comma in a definition reaches every clause that uses the term.
   if not setting.defines.is_empty() { return none }
-  keeps_words = keeps(site, text => token_texts(text).filter(it => not is_punctuation(it)))
-  if keeps_words { :punctuation } else { none }
+  if has_same_words { :punctuation } else { none }
 }
 
 fn keeps_tokens(site: Site) -> Bool { keeps(site, token_texts) }
+
+fn keeps_words(site: Site) -> Bool {
+  keeps(site, text => token_texts(text).filter(it => not is_punctuation(it)))
+}
+
+fn alters_capital(site: Site) -> Bool {
+  capitals.is_altered(site.before, site.after.changed())
+    or capitals.is_altered(site.after, site.before.changed())
+}
 
 // Whether `reading` is the same with and without the change, on both sides of its neighbors.
 fn keeps(site: Site, reading: fn(Str) -> List<Text>) -> Bool {

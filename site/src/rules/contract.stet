@@ -31,6 +31,8 @@ pub data Sentence {
   defines: List<Text>,
   // It's only the number and title of a clause, at the clause's head or in a table of contents.
   is_caption: Bool,
+  // On each side, how many of its bytes come before the end of its clause's caption.
+  caption_sizes: List<Int>,
   // The defined terms that are in it once its changes are accepted.
   uses: List<Text> = [],
 }
@@ -132,6 +134,7 @@ fn add_sentences(edit all: List<Sentence>, edit open_lists: Lists, clause: Claus
     positions =
       open_lists.add(block, parts, formal.last_where(it => not it.is_empty()) else defines)
     asides = asides_by_sentence(block.paragraph.asides, parts)
+    var caption_sizes = Side.all.map(side => block.caption_size(side))
     for at, pieces in parts {
       if not formal[at].is_empty() { defines = formal[at] }
       breaks = if at == parts.size - 1 { block.paragraph.breaks() } else { [] }
@@ -149,7 +152,10 @@ fn add_sentences(edit all: List<Sentence>, edit open_lists: Lists, clause: Claus
         lead_in: if at == 0 and term_above is some(it) { it } else { positions[at].lead_in },
         defines: distinct(copy defines + positions[at].terms),
         is_caption,
+        caption_sizes,
       })
+
+      for side in Side.all { caption_sizes[Int(side)] -= text_of(pieces, side).size }
     }
   }
 }
@@ -276,6 +282,7 @@ fn changed_pieces(
     setting = Setting {
       defines: terms_defined(site, sentence, glossary),
       is_under_duty,
+      is_in_caption: sentence.is_in_caption(site),
       guarded_site: flow.guarded_site(id, piece),
     }
 
@@ -294,6 +301,11 @@ fn changed_pieces(
   }
 
   changes
+}
+
+fn Sentence.is_in_caption(self, site: Site) -> Bool {
+  site.before.span.end <= @caption_sizes[Int(Side.before)]
+    or site.after.span.end <= @caption_sizes[Int(Side.after)]
 }
 
 fn Sentence.searchable(self) -> Text { Side.all.map(side => search_form(@whole(side))).join("\n") }

@@ -54,6 +54,20 @@ pub fn Block.inner_labels(self, side: Side) -> List<Text> {
   run_in.first_labels(@text(side).words().list()[1..])
 }
 
+// How many bytes at the start of its text are a number and a caption.
+pub fn Block.caption_size(self, side: Side) -> Int {
+  text = text_of(@paragraph.pieces, side)
+  is_heading = (@paragraph.is_heading and is_short(text))
+    or (@role == :body and looks_like_heading(text.trim()))
+  if @role is :title | :contents or (is_heading and not has_verb(text)) { return text.size }
+  if @role != :head { return 0 }
+  title = label_of(@text(side))?.title() else Text(@text(side).trim())
+  if not is_only_caption(title) { return 0 }
+  var rest = text[..]
+  for word in title.words() { rest = rest.cut_text(word).1 else return 0 }
+  text.size - rest.trim_start_chars(ascii_set(".:")).size
+}
+
 // Whether it's no item, and begins in lower case, as "but excludes taxes" does after a list.
 pub fn Block.goes_on(self) -> Bool {
   @role == :body
@@ -275,15 +289,15 @@ fn take_title(edit parts: [Part], paragraphs: [Paragraph]) {
 fn is_title_of(head: Paragraph, line: Paragraph) -> Bool {
   text = wording(line)
   is_listed = line.nesting is not none or number_of(line)?.level == some(:item)
-  is_in_capitals(text)
-    and is_short(text)
-    and not text.ends_with(".")
-    and not is_listed
-    and line.tables == head.tables
+  looks_like_heading(text) and not is_listed and line.tables == head.tables
 }
 
 pub fn is_in_capitals(text: Str) -> Bool {
   text == text.upper_ascii() and text != text.lower_ascii()
+}
+
+pub fn looks_like_heading(text: Str) -> Bool {
+  is_in_capitals(text) and is_short(text) and not text.ends_with(".")
 }
 
 // What the paragraphs so far say about the next one.

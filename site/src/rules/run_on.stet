@@ -117,10 +117,7 @@ fn link_of(paragraphs: [Paragraph], line: Str) -> Link {
   side: Side = if redline.is_deleted(paragraph.pieces) { :before } else { :after }
   if not Block { paragraph, role: :body }.item(side).is_empty() { return :apart }
   if label is not none { return :unless_clause }
-  is_shouted = outline.is_in_capitals(text)
-    and outline.is_short(text)
-    and not text.ends_with(".")
-    and not outline.is_in_capitals(line)
+  is_shouted = outline.looks_like_heading(text) and not outline.is_in_capitals(line)
   if is_shouted or (paragraph.is_heading and not is_lower(text)) { :apart } else { :mid_sentence }
 }
 

@@ -36,8 +36,8 @@ view Guide() {
     </p>
     <h3>"What is set aside"</h3>
     <p>
-      "“Only what matters” hides three kinds of change. Cosmetic ones alter only spacing, capitals or the style "
-      "of a quote or dash. Stock phrases are swaps such as “prior to” for “before”. The third is punctuation "
+      "“Only what matters” hides three kinds of change. Cosmetic ones alter only spacing, the style of a quote "
+      "or dash, or a capital that can’t make a defined term. Stock phrases are swaps such as “prior to” for “before”. The third is punctuation "
       "outside a definition. A comma can still matter, so hear those if you have time."
     </p>
     <p>
