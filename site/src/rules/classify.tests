@@ -333,3 +333,12 @@ expect kinds_of(`It tells Bo{~~, Affiliates~> affiliates~~}.`) == [:other]
 expect kinds_of(`It shall tell its {~~A~>a~~}ffiliates.`) == [:obligation]
 expect kinds_of(`It packs{~~. We~>; we~~} ship.`) == [:punctuation]
 expect kinds_of(`It is on {~~Acme’s Website~>ACME’S website~~}.`) == [:cosmetic]
+
+test "a cross-reference's punctuation and capitals matter, but not the length of its dash" {
+  marked = `2.3 End. Sections 4(a){~~, ~>-~~}(d) survive. Sections 5(a){~~-~>–~~}(c) end. `
+    + `See Section 6.1({~~a~>A~~}).`
+  contract = helpers.contract_in(marked)
+  expect kinds_in(contract) == [[:reference], [:cosmetic], [:reference]]
+  expect contract.changes[0].description
+    == "Unnamed author changed “Sections 4(a), (d)” to “Sections 4(a)-(d)”."
+}
