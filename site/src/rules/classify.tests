@@ -342,3 +342,36 @@ test "a cross-reference's punctuation and capitals matter, but not the length of
   expect contract.changes[0].description
     == "Unnamed author changed “Sections 4(a), (d)” to “Sections 4(a)-(d)”."
 }
+
+table Cited  | start: Str              | label: Str {
+  section    | "Section 4(a)"          | "(d)"
+  third      | "Sections 2, 3 or 4(a)" | "(d)"
+  inner      | "§ 4(a)(i)"             | "(iv)"
+  unnamed    | "4.1(a)"                | "(d)"
+  unnumbered | "clauses (a)"           | "(d)"
+  sub        | "subsections (a)"       | "(d)"
+  exhibits   | "Exhibits B"            | "d"
+  articles   | "Articles II"           | "iv"
+}
+
+test "whatever changes between a reference's labels is Cross-reference, but for spaces and dashes" {
+  cited = each(Cited.all)
+  joints: List<Str> = [", ", ",", "-", " – ", "; ", ", and ", " and "]
+  (gone, come) = (each(joints), each(joints))
+  if gone == come { return }
+  is_same = gone.trim().replace("–", "-") == come.trim().replace("–", "-")
+  change = "\{~~{gone}~>{come}~~}"
+  expect kinds_of("It is in {cited.start}{change}{cited.label}.")
+    == [if is_same { Kind.cosmetic } else { Kind.reference }]
+}
+
+test "a label's capitals are Cross-reference, and the punctuation after the last label isn't" {
+  cited = each(Cited.all)
+  capitals = exchanged(cited.label, cited.label.upper_ascii(), each(true, false))
+  expect kinds_of("It shall obey {cited.start}, {capitals}.") == [:reference]
+  expect kinds_of("It shall obey {cited.start}-{cited.label}\{++,++} and pay.") == [:punctuation]
+}
+
+expect kinds_of(`It is in Sections 4{~~, ~>-~~}7.`).has(:reference)
+expect kinds_of(`It is in Sections 4, 5{++,++} and 7.`) == [:reference]
+expect kinds_of(`It shall (a) pack{++,++} (b) ship.`) == [:punctuation]
