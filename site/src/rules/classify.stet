@@ -4,6 +4,7 @@ import ./figures { Mention }
 import ./kinds { Kind }
 import ./phrases
 import ./promises { changes_digit_or_negation }
+import ./references
 import ./safeguard
 import ./sentences { Excerpt, Site, Span }
 import ./terms { Glossary }
@@ -66,6 +67,7 @@ fn minor_kind(site: Site, glossary: Glossary, setting: Setting) -> Kind? {
     return none
   }
 
+  if alters_reference(site) { return none }
   has_same_words = keeps_words(site)
   if has_same_words and not setting.is_in_caption and alters_capital(site) { return none }
   if keeps_tokens(site) { return :cosmetic }
@@ -88,6 +90,11 @@ fn keeps_words(site: Site) -> Bool {
 fn alters_capital(site: Site) -> Bool {
   capitals.is_altered(site.before, site.after.changed())
     or capitals.is_altered(site.after, site.before.changed())
+}
+
+fn alters_reference(site: Site) -> Bool {
+  references.is_altered(site.before, site.after.changed())
+    or references.is_altered(site.after, site.before.changed())
 }
 
 // Whether `reading` is the same with and without the change, on both sides of its neighbors.
@@ -114,11 +121,17 @@ fn substance(site: Site, glossary: Glossary, setting: Setting) -> List<Finding> 
   before = touches(site.before, site.after.changed(), glossary, :dropped_negation)
   after = touches(site.after, site.before.changed(), glossary, :added_negation)
     + setting.defines.map(term => Touch { kind: :definition, text: term })
-  is_reworded = rewords_duty(site.before, setting) or rewords_duty(site.after, setting)
+  is_relabeled = alters_reference(site)
+  is_reworded = (rewords_duty(site.before, setting) or rewords_duty(site.after, setting))
+    and not (is_relabeled and keeps_words(site))
   var findings = List<Finding>()
   for kind in Kind.all {
     if kind.is_minor { continue }
-    (gone, come) = (texts_of(kind, before), texts_of(kind, after))
+    (gone, come) = if kind == :reference and is_relabeled {
+      (references.around(site.before), references.around(site.after))
+    } else {
+      (texts_of(kind, before), texts_of(kind, after))
+    }
 
     // A number that was only retyped still shows up as an amount, a date or a reference.
     if kind == :number and gone == come { continue }

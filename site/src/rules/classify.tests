@@ -354,15 +354,21 @@ table Cited  | start: Str              | label: Str {
   articles   | "Articles II"           | "iv"
 }
 
-test "whatever changes between a reference's labels is Cross-reference, but for spaces and dashes" {
+test "any change to the marks between a reference's labels is Cross-reference, but for a dash's length" {
   cited = each(Cited.all)
   joints: List<Str> = [", ", ",", "-", " – ", "; ", ", and ", " and "]
   (gone, come) = (each(joints), each(joints))
   if gone == come { return }
-  is_same = gone.trim().replace("–", "-") == come.trim().replace("–", "-")
-  change = "\{~~{gone}~>{come}~~}"
-  expect kinds_of("It is in {cited.start}{change}{cited.label}.")
-    == [if is_same { Kind.cosmetic } else { Kind.reference }]
+  (before, after) = (gone.replace("–", "-"), come.replace("–", "-"))
+  kind: Kind = if before.trim() == after.trim() {
+    :cosmetic
+  } else if before.trim_chars(ascii_set(" and")) == after.trim_chars(ascii_set(" and")) {
+    :other
+  } else {
+    :reference
+  }
+
+  expect kinds_of("It is in {cited.start}\{~~{gone}~>{come}~~}{cited.label}.") == [kind]
 }
 
 test "a label's capitals are Cross-reference, and the punctuation after the last label isn't" {
