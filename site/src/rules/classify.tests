@@ -314,6 +314,7 @@ table Spot      | text: Str                           | is_style: Bool {
   in_full       | "4.2(a) @ are told."                | true
   run_in        | "2.1 Those Told: (a) @ too."        | true
   caption       | "2.1 Notice to Late @. Bo pays."    | true
+  item_caption  | "Bo pays.\n(a) Late @. Cy pays."    | true
   keyword       | "Section 2.1. Notice to @."         | true
   title         | "ARTICLE II\nNOTICE TO @"           | true
 }

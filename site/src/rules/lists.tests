@@ -727,6 +727,7 @@ test "a wrapped line that only carries on a sentence with 4.2(a) starts nothing"
     ("in Section", "4.2(a) of the Lease"),
     ("in Section", "4.2(a). Bo signs it"),
     ("set out in", "4.2(a) Bo’s Lease"),
+    ("said to breach", "4.1(a) above"),
     ("in 4.1(c) and", "4.2(a) as well"),
     ("in Sections 4.1(c),", "4.2(a), and 5"),
   )
@@ -754,3 +755,9 @@ test "a label in full is no item in another clause's table, or with no period in
 
 expect contract_in(`4.{~~2~>3~~}(a) Bo pays.`).changes[0].findings.map(it => it.kind)
   == [:number, :reference]
+
+test "a renumbered 4.2(b) is an item after a long line too" {
+  label = each(`4.2({~~c~>b~~})`, `{~~4.2(c)~>4.2(b)~~}`)
+  contract = contract_in("4.2(a) Bo sells the goods to anybody at all; and\n{label} Cy pays.")
+  expect places_in(contract) == ["4.2(b)"]
+}

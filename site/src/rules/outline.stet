@@ -243,9 +243,7 @@ fn parts_of(paragraphs: [Paragraph], links: [Link]) -> List<Part> {
       continue
     }
 
-    if numbers[at] is some(label)
-        and not label.path.is_empty()
-        and label.number == progress.number {
+    if numbers[at] is some(it) and not it.path.is_empty() and it.number == progress.number {
       parts.push(:other(:item_in_full))
       continue
     }
@@ -254,7 +252,7 @@ fn parts_of(paragraphs: [Paragraph], links: [Link]) -> List<Part> {
       _ if paragraph.is_contents or is_held => none
       some(label) if label.level == :item => none
       some(label) if top == at and label.number.upper_ascii() == "ADDENDUM TO" => none
-      some(label) if progress.admits(label, paragraphs[at..], numbers[at + 1..]) => label
+      some(label) if progress.admits(label, paragraphs[at..], numbers[at + 1..]) => copy label
       else => if top == at { none } else { heading_of(paragraph, progress.is_numbered) }
     }
 
