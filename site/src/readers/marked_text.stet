@@ -103,6 +103,9 @@ fn break_between(line: Str, next: Str) -> Str {
   if line.size < shortest_wrapped_line { return "\n" }
   opening = next.trim_start_chars(ascii_set(`{+-~`))
   if opening.is_empty() or outline.is_numbered(opening) { return long_end }
+
+  // A number with a change in it can't be told from a figure until the marks have been read.
+  if opening[0].is_digit() and next.cut(' ').0.has('{') { return long_end }
   last_word = line.cut_last(' ').1 else line
   if opening[0] is 'a'..='z' or last_word.bytes.all(c => c is 'a'..='z' | ',') {
     wrap

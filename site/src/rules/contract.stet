@@ -31,7 +31,7 @@ pub data Sentence {
   defines: List<Text>,
   // It's only the number and title of a clause, at the clause's head or in a table of contents.
   is_caption: Bool,
-  // On each side, how many of its bytes come before the end of its clause's caption.
+  // On each side, how many of its bytes come before the end of its paragraph's caption.
   caption_sizes: List<Int>,
   // The defined terms that are in it once its changes are accepted.
   uses: List<Text> = [],

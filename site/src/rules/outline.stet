@@ -60,12 +60,22 @@ pub fn Block.caption_size(self, side: Side) -> Int {
   is_heading = (@paragraph.is_heading and is_short(text))
     or (@role == :body and looks_like_heading(text.trim()))
   if @role is :title | :contents or (is_heading and not has_verb(text)) { return text.size }
-  if @role != :head { return 0 }
-  title = label_of(@text(side))?.title() else Text(@text(side).trim())
+  title = @title(side)
   if not is_only_caption(title) { return 0 }
   var rest = text[..]
   for word in title.words() { rest = rest.cut_text(word).1 else return 0 }
   text.size - rest.trim_start_chars(ascii_set(".:")).size
+}
+
+// An item has one only if a sentence comes after it, since "(a) All Affiliates." may be all of it.
+fn Block.title(self, side: Side) -> Text {
+  text = @text(side).trim()
+  if @item(side).is_empty() {
+    return if @role == :head { label_of(text)?.title() else text } else { "" }
+  }
+
+  (opening, some(_)) = (text.cut(' ').1 else "").cut_text(". ") else return ""
+  opening.trim()
 }
 
 // Whether it's no item, and begins in lower case, as "but excludes taxes" does after a list.

@@ -131,6 +131,7 @@ fn is_only_mentioned(label: Label, line: Str, paragraphs: [Paragraph]) -> Bool {
   if label.level == :item or ends_item(line) { return false }
   text = outline.wording(paragraphs[paragraphs.size - 1])
   if not text[0].is_digit() { return prepositions.has(last_word) }
+  if label.rest.cut_in(ascii_set(" .,;")).0 is "of" | "above" | "below" | "hereof" { return true }
   earlier = paragraphs[..paragraphs.size - 1]
   if label.path.is_empty() {
     return is_lower(label.rest) and not is_in_step(label.number, earlier)
