@@ -1,4 +1,5 @@
 // Says what a change touches.
+import unicode
 import ./capitals
 import ./figures { Mention }
 import ./kinds { Kind }
@@ -19,6 +20,9 @@ pub data Setting {
   defines: List<Text> = [],
   // The change is in a list whose opening words bind someone, such as "Supplier shall:".
   is_under_duty: Bool = false,
+  // Its own sentence does so, perhaps further off than its site goes.
+  binds_before: Bool = false,
+  binds_after: Bool = false,
   is_in_caption: Bool = false,
   // If it touches a digit or a negating word in the contract's running text, this is its site
   // there.
@@ -68,8 +72,7 @@ fn minor_kind(site: Site, glossary: Glossary, setting: Setting) -> Kind? {
   }
 
   if alters_reference(site) { return none }
-  has_same_words = keeps_words(site)
-  if has_same_words and not setting.is_in_caption and alters_capital(site) { return none }
+  if not setting.is_in_caption and alters_capital(site) { return none }
   if keeps_tokens(site) { return :cosmetic }
 
   gone = tokens.affected(site.before, site.after.changed())
@@ -78,7 +81,7 @@ fn minor_kind(site: Site, glossary: Glossary, setting: Setting) -> Kind? {
 
   // Even a comma in a definition reaches every clause that uses the term.
   if not setting.defines.is_empty() { return none }
-  if has_same_words { :punctuation } else { none }
+  if keeps_words(site) { :punctuation } else { none }
 }
 
 fn keeps_tokens(site: Site) -> Bool { keeps(site, token_texts) }
@@ -88,8 +91,10 @@ fn keeps_words(site: Site) -> Bool {
 }
 
 fn alters_capital(site: Site) -> Bool {
-  capitals.is_altered(site.before, site.after.changed())
-    or capitals.is_altered(site.after, site.before.changed())
+  (gone, come) = (site.before.changed(), site.after.changed())
+  "{gone}{come}".char_list().any(c => unicode.is_upper(c))
+    and keeps_words(site)
+    and (capitals.is_altered(site.before, come) or capitals.is_altered(site.after, gone))
 }
 
 fn alters_reference(site: Site) -> Bool {
@@ -122,7 +127,8 @@ fn substance(site: Site, glossary: Glossary, setting: Setting) -> List<Finding> 
   after = touches(site.after, site.before.changed(), glossary, :added_negation)
     + setting.defines.map(term => Touch { kind: :definition, text: term })
   is_relabeled = alters_reference(site)
-  is_reworded = (rewords_duty(site.before, setting) or rewords_duty(site.after, setting))
+  is_reworded = (rewords_duty(site.before, setting.is_under_duty or setting.binds_before)
+      or rewords_duty(site.after, setting.is_under_duty or setting.binds_after))
     and not (is_relabeled and keeps_words(site))
   var findings = List<Finding>()
   for kind in Kind.all {
@@ -178,9 +184,9 @@ fn mentions(sentence: Str, glossary: Glossary, negation: Kind) -> List<Mention> 
 }
 
 // Whether the sentence binds someone, and the change alters a word that isn't part of a figure.
-fn rewords_duty(excerpt: Excerpt, setting: Setting) -> Bool {
+fn rewords_duty(excerpt: Excerpt, is_bound: Bool) -> Bool {
   all = tokens.split(excerpt.sentence)
-  if not setting.is_under_duty and not phrases.is_binding(all) { return false }
+  if not is_bound and not phrases.is_binding(all) { return false }
   found = figures.find(all)
   changed_tokens(excerpt).any(token => {
     token.sort == :word and not found.any(figure => figure.span.overlaps(token.span))

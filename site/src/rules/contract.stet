@@ -274,19 +274,30 @@ fn changed_pieces(
   claim every it in result { is_safely_classed(it, flow.sentences) }
 
   sentence = flow.sentences[id]
+  located = sentences.sites(sentence.pieces)
+  if located.is_empty() { return [] }
   is_under_duty = Side.all.any(side => phrases.is_binding(tokens.split(sentence.lead_in.on(side))))
+  (before, after) =
+    (Gist(text_of(sentence.pieces, :before)), Gist(text_of(sentence.pieces, :after)))
+  searchable = sentence.searchable()
   var changes = List<Change>()
-  for Located { piece, tracked, site } in sentences.sites(sentence.pieces) {
+  for Located { piece, tracked, site } in located {
     // Words that were inserted and then struck are on neither side.
-    struck = if tracked.proposed_by is none { "" } else { "\n{search_form(site.before.sentence)}" }
+    is_struck = tracked.proposed_by is not none
+    struck = if is_struck { "\n{search_form(site.before.sentence)}" } else { "" }
+    earlier = if is_struck { Gist(site.before.sentence) } else { copy before }
+    named = earlier.terms_at(site.before) + after.terms_at(site.after) + copy sentence.defines
     setting = Setting {
-      defines: terms_defined(site, sentence, glossary),
+      defines: distinct(named.map(term => glossary.name_of(term))),
       is_under_duty,
+      binds_before: earlier.is_binding,
+      binds_after: after.is_binding,
       is_in_caption: sentence.is_in_caption(site),
       guarded_site: flow.guarded_site(id, piece),
     }
 
-    findings = classify.classify(site, glossary, setting)
+    near = site.close_up()
+    findings = classify.classify(near, glossary, setting)
     changes.push(Change {
       id: first_id + changes.size,
       sentence: id,
@@ -294,9 +305,9 @@ fn changed_pieces(
       clause: sentence.clause,
       article: clauses[sentence.clause].article,
       tracked,
-      description: describe(tracked, site, setting.guarded_site, findings),
+      description: describe(tracked, near, setting.guarded_site, findings),
       findings,
-      searchable: "{sentence.searchable()}{struck}",
+      searchable: "{searchable}{struck}",
     })
   }
 
@@ -310,15 +321,18 @@ fn Sentence.is_in_caption(self, site: Site) -> Bool {
 
 fn Sentence.searchable(self) -> Text { Side.all.map(side => search_form(@whole(side))).join("\n") }
 
-fn terms_defined(site: Site, sentence: Sentence, glossary: Glossary) -> List<Text> {
-  named = terms_around(site.before) + terms_around(site.after) + copy sentence.defines
-  distinct(named.map(term => glossary.name_of(term)))
+// What one side of a sentence says as a whole, which is worked out once for all of its changes.
+data Gist { is_binding: Bool, definitions: List<Definition> }
+
+fn Gist.new(text: Str) -> Gist {
+  Gist {
+    is_binding: phrases.is_binding(tokens.split(text)),
+    definitions: terms.definitions_in(text),
+  }
 }
 
-fn terms_around(excerpt: Excerpt) -> List<Text> {
-  terms.definitions_in(excerpt.sentence)
-    .filter(it => it.scope.meets(excerpt.span))
-    .map(it => it.term)
+fn Gist.terms_at(self, excerpt: Excerpt) -> List<Text> {
+  @definitions.filter(it => it.scope.meets(excerpt.span)).map(it => it.term)
 }
 
 // This ignores case, spacing and the style of quotes.

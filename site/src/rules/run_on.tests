@@ -1,5 +1,6 @@
 import ./contract { Contract }
 import ./helpers { Format, contract_in, places_in, readings, word_line }
+import ./kinds { Kind }
 import ./redline { Side }
 
 const deleted_break = "<w:rPr><w:del/></w:rPr>"
@@ -180,4 +181,11 @@ test "new paragraphs between an unfinished line and a clause stay apart" {
     "<p>1.1 It is due<ins>.<br>“Fees” means rent.<br>Bo pays.</ins><br>1.2 Tax."
   )
   expect contract.changes.map(it => it.has(:definition)) == [false, true, false]
+}
+
+test "a change far into a long run of lines is still under the duty and the name that begin it" {
+  lines = `steel bolts for <del>Ann</del><ins>Cy</ins><br>`.repeat(100)
+  contract = Format.html.contract("<p>“Goods” means what Bo shall sell, which is<br>{lines}")
+  expect contract.changes.map(it => it.findings.map(found => found.kind))
+    == List.filled(100, List<Kind>() + [Kind.obligation, Kind.definition])
 }

@@ -32,6 +32,19 @@ pub fn Excerpt.replaced_by(self, text: Str) -> Excerpt {
 // A change where it stands in its sentence.
 pub data Site { before: Excerpt, after: Excerpt }
 
+// This many bytes hold any phrase that a change can be part of.
+const margin = 400
+
+// A sentence can run on for hundreds of lines, and is too slow to read in full for each change.
+pub fn Site.close_up(self) -> Site {
+  Site { before: @before.close_up(), after: @after.close_up() }
+}
+
+fn Excerpt.close_up(self) -> Excerpt {
+  (left, right) = (@sentence[..@span.start], @sentence[@span.end..])
+  Excerpt(left.last_bytes(margin), @changed(), right.first_bytes(margin))
+}
+
 // Whether it changes a paragraph's break, and nothing but blank space with it.
 pub fn Site.is_break(self) -> Bool {
   changed = "{@before.changed()}{@after.changed()}"
