@@ -43,6 +43,7 @@ const whole_sentences: List<Str> = [
   "Buyer does not waive Cal. Civ. Code § 1542 or Treas. Reg. 9@.",
   "No Party pays more than 2.5 million Dollars; Seller does not: Sell, Lend or Give@.",
   "Seller is not bound by Section 4.7 of the Lease, by clause (b) or by Exhibit B@.",
+  "Seller does not breach Sec. 4.9 (Tax), Treas. Reg. 1.61 (Pay) or Order No. 7.5 (Fees)@.",
   "SELLER IS NOT LIABLE FOR ANY LOSS, FOR 30 DAYS OR FOR LONGER@.",
 ]
 
@@ -132,6 +133,8 @@ test "a clause, a heading or an item is read as it is after an ordinary paragrap
     ("1.1.1 the Goods", `1.1.2 the {++Late ++}Fees`),
     ("2.1 Payment terms", `Bo {++never ++}pays.`),
     ("Limits on Liability and Remedies", `Bo {++never ++}pays.`),
+    ("Bo pays by the Schedule", `1.2 Tax{++es++}. They are due.`),
+    ("Bo pays by the Schedule", `ARTICLE II FEE{++S++}`),
     ("Payment Schedule", `2. Bolt{++s++}`),
     ("Reserved.", `Bo {++never ++}pays.`),
     ("“Fees” means rent;", `“Tax” means {++all ++}duty.`),
