@@ -124,20 +124,30 @@ fn link_of(paragraphs: [Paragraph], line: Str) -> Link {
 // A line that ends in one of these can be followed by "Exhibit A." in mid-sentence.
 const prepositions = word_set("as at by for from in of on per see than the to under with within")
 
+const citing = word_set("Sec. Secs. Para. Paras. No. Nos. Reg. Regs. Ch. Cl.")
+
 // Whether the last paragraph's number or label only carries on the sentence of `line`.
 fn is_only_mentioned(label: Label, line: Str, paragraphs: [Paragraph]) -> Bool {
-  last_word = (line.words().list().last() else return false).lower_ascii()
-  if reference_words.has(last_word) { return true }
-  if label.level == :item or ends_item(line) { return false }
-  text = outline.wording(paragraphs[paragraphs.size - 1])
-  if not text[0].is_digit() { return prepositions.has(last_word) }
+  last_word = line.words().list().last() else return false
+  follows_name = reference_words.has(last_word.lower_ascii()) or citing.has(last_word)
+  follows_preposition = prepositions.has(last_word.lower_ascii())
+  if label.level == :item { return follows_name }
+  if ends_item(line) { return false }
+  (earlier, text) =
+    (paragraphs[..paragraphs.size - 1], outline.wording(paragraphs[paragraphs.size - 1]))
+  if not text[0].is_digit() { return follows_preposition }
   if label.rest.cut_in(ascii_set(" .,;")).0 is "of" | "above" | "below" | "hereof" { return true }
-  earlier = paragraphs[..paragraphs.size - 1]
-  if label.path.is_empty() {
-    return is_lower(label.rest) and not is_in_step(label.number, earlier)
+  goes_on = is_lower(label.rest)
+  if not label.path.is_empty() {
+    return follows_name
+      or follows_preposition
+      or (goes_on and label.number != latest_number(earlier))
   }
 
-  prepositions.has(last_word) or (is_lower(label.rest) and label.number != latest_number(earlier))
+  // After "Schedule", "2.2 Pay" is still a clause if that's the next number.
+  has_caption = terms.is_capitalized(label.rest) and not text.starts_with("{label.number}.")
+  (follows_name and not has_caption)
+    or ((follows_name or goes_on) and not is_in_step(label.number, earlier))
 }
 
 // Whether it could begin a list under the latest number above, or comes next after that.
