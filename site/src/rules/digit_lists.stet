@@ -1,5 +1,5 @@
-// Tells the items of a list that's numbered "1.", "3.1" or "3.1.1" from clauses, which look much the
-// same.
+// Tells the items of a list that's numbered "1.", "3.1" or "3.1.1" from clauses, which look much
+// the same.
 import unicode
 import ./lists
 import ./outline

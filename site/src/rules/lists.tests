@@ -1,4 +1,3 @@
-import ./contract { Contract }
 import ./helpers { Format, contract_in, offered, places_in, readings, typed, word_line }
 import ./redline { Side }
 

@@ -218,8 +218,8 @@ fn without_blanks(paragraphs: [Paragraph]) -> List<Paragraph> {
   filled
 }
 
-// Plain text can have joined "ATTACHMENT 1" to a long line above it. The words stay
-// there, so a paragraph with no words is added to carry the label.
+// Plain text can have joined "ATTACHMENT 1" to a long line above it. The words stay there, so a
+// paragraph with no words is added to carry the label.
 fn with_joined_head(paragraph: Paragraph) -> List<Paragraph> {
   line = paragraph.last_line.replace("\u{a0}", " ").trim()
   label = worded_label(line) else return [paragraph]

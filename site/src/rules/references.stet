@@ -27,7 +27,9 @@ fn beside(excerpt: Excerpt) -> List<Reference> {
     if at < free_from { continue }
     free_from = end_of_reference(all, at) else continue
     span = Span { start: all[at].span.start, end: all[free_from - 1].span.end }
-    if span.meets(excerpt.span) { found.push(Reference { span, form: form_of(all[at..free_from]) }) }
+    if span.meets(excerpt.span) {
+      found.push(Reference { span, form: form_of(all[at..free_from]) })
+    }
   }
 
   found
@@ -36,7 +38,11 @@ fn beside(excerpt: Excerpt) -> List<Reference> {
 fn form_of(phrase: [Token]) -> List<Text> {
   phrase
     .filter(it => not is_name(it.text) and not is_linking_word(it.text))
-    .map(it => if it.sort == :mark { it.text } else { Text(if it.is_capitalized { "A" } else { "a" }) })
+    .map(it => if it.sort == :mark {
+      it.text
+    } else {
+      Text(if it.is_capitalized { "A" } else { "a" })
+    })
 }
 
 fn is_name(word: Str) -> Bool { reference_words.has(word.trim_prefix("sub")) }
@@ -46,7 +52,8 @@ fn is_linking_word(word: Str) -> Bool { word is "and" | "or" | "through" | "to" 
 // It begins with a word such as "Section", or with a number and a label, as "4.1(a)" does.
 fn end_of_reference(all: [Token], at: Int) -> Int? {
   name = all[at].text
-  has_label = all[at].sort == :number and all.get(at + 1) is some(next) and next.span.meets(all[at].span)
+  has_label =
+    all[at].sort == :number and all.get(at + 1) is some(next) and next.span.meets(all[at].span)
   var end = try if is_name(name) {
     end_of_label(all, at + 1, true)
   } else if has_label {

@@ -124,6 +124,7 @@ fn link_of(paragraphs: [Paragraph], line: Str) -> Link {
 // A line that ends in one of these can be followed by "Exhibit A." in mid-sentence.
 const prepositions = word_set("as at by for from in of on per see than the to under with within")
 
+// These come before a number, and with their capital, they hardly ever end a sentence.
 const citing = word_set("Sec. Secs. Para. Paras. No. Nos. Reg. Regs. Ch. Cl.")
 
 // Whether the last paragraph's number or label only carries on the sentence of `line`.

@@ -37,8 +37,9 @@ view Guide() {
     <h3>"What is set aside"</h3>
     <p>
       "“Only what matters” hides three kinds of change. Cosmetic ones alter only spacing, the style of a quote "
-      "or dash, or a capital that can’t make a defined term. Stock phrases are swaps such as “prior to” for “before”. The third is punctuation "
-      "outside a definition. A comma can still matter, so hear those if you have time."
+      "or dash, or a capital such as the one that begins a sentence. Stock phrases are swaps such as “prior to” "
+      "for “before”. The third is punctuation outside a definition or a cross-reference. A comma can still "
+      "matter, so hear those if you have time."
     </p>
     <p>
       "A change to a digit or a negating word is never one of those. Nor is a change that the page "

@@ -24,8 +24,10 @@ pub view Ripple(term: Str, defined_in: Int) {
     if not @found.touched.is_empty() {
       <details class="touched">
         <summary>
-          {@found.touched.size
-            .with_noun("sentence with a change that matters", "sentences with changes that matter")}
+          {@found.touched.size.with_noun(
+            "sentence with a change that matters",
+            "sentences with changes that matter",
+          )}
         </summary>
         <Uses sentences={@found.touched}/>
       </details>
