@@ -519,23 +519,23 @@ test "a list in two parts is cited and read just as one in three is" (
   format: Format?,
   has_capitals: Bool,
 ) {
-  var counts = List<Int>(), lines: List<Text> = ["3.7 Limits. Seller shall not:"]
+  var counts = List<Int>(), lines: List<Text> = ["3.99 Limits. Seller shall not:"]
   depths = depths_of(steps)
   for at, depth in depths {
     if depth == counts.size { counts.push(1) } else { counts[depth] += 1 }
     counts.truncate(depth + 1)
     verb = if has_capitals and counts[depth] > 1 { "Sell" } else { "sell" }
     ending = if (depths.get(at + 1) else 0) > depth { ", except:" } else { ";" }
-    lines.push("3.7.{counts.map(it => "{it}").join(".")} {verb} \{~~no~>lot~~}{ending}")
+    lines.push("3.99.{counts.map(it => "{it}").join(".")} {verb} \{~~no~>lot~~}{ending}")
   }
 
   lines.push(`4.1 Terms. It is {--not --}due.`)
   (three, two) = (
     typed(lines, format),
-    typed(lines.map(it => it.replace("3.7.", "3.").replace("3.7 L", "3. L")), format),
+    typed(lines.map(it => it.replace("3.99.", "3.").replace("3.99 L", "3. L")), format),
   )
-  expect places_in(two) == places_in(three).map(it => it.replace("3.7.", "3."))
-  expect readings(two) == readings(three).map(it => it.replace("3.7.", "3."))
+  expect places_in(two) == places_in(three).map(it => it.replace("3.99.", "3."))
+  expect readings(two) == readings(three).map(it => it.replace("3.99.", "3."))
 }
 
 test "a figure such as 2.1 begins no list that would take in the clauses after it" {
