@@ -5,6 +5,8 @@ import ./redline { Edit, Piece, Side, text_of }
 // A range of bytes in a text.
 pub data Span { start: Size, end: Size }
 
+pub fn Span.of(self, text: Str) -> Str { text[@start..@end] }
+
 // Whether the two share a byte, or one is empty and lies inside the other.
 pub fn Span.overlaps(self, other: Span) -> Bool { @start < other.end and other.start < @end }
 
