@@ -34,14 +34,8 @@ fn piece_of(removed: Str, added: Str) -> Piece {
 data Gap { gone: Span, come: Span }
 
 fn gaps_between(before: Str, after: Str) -> List<Gap> {
-  (ours, theirs) = (units_in(before), units_in(after))
-  steps = diff.items(ours.map(it => it.of(before)), theirs.map(it => it.of(after)))
-  shared = steps.filter_map(step => {
-    if step is :same(i, j) { (ours[i], theirs[j]) } else { none }
-  })
-
   var gaps = List<Gap>(), from: Size = 0, to: Size = 0
-  for (our, their) in shared + [(end_of(before), end_of(after))] {
+  for (our, their) in shared_units(before, after) + [(end_of(before), end_of(after))] {
     between = Gap {
       gone: Span { start: from, end: our.start },
       come: Span { start: to, end: their.start },
@@ -60,6 +54,44 @@ fn gaps_between(before: Str, after: Str) -> List<Gap> {
   }
 
   gaps
+}
+
+// Where each unit that the passages share is in one and in the other.
+fn shared_units(before: Str, after: Str) -> List<(Span, Span)> {
+  (ours, theirs) = (units_in(before), units_in(after))
+  (our_texts, their_texts) = (ours.map(it => it.of(before)), theirs.map(it => it.of(after)))
+  var our_kept = List<Int>(), their_kept = List<Int>()
+  for step in diff.items(our_texts, their_texts) {
+    :same(our, their) = step else continue
+    our_kept.push(our)
+    their_kept.push(their)
+  }
+
+  slide_to_sentences(edit our_kept, our_texts)
+  slide_to_sentences(edit their_kept, their_texts)
+  List.filled_by(our_kept.size, at => (ours[our_kept[at]], theirs[their_kept[at]]))
+}
+
+// Where sentences begin or end alike, a diff may leave out "not sell. Seller shall" when it could
+// as well leave out "Seller shall not sell.". `kept` has the positions of the units that stay.
+fn slide_to_sentences(edit kept: [Int], units: [Str]) {
+  for at in 0..=kept.size {
+    (start, end) = (if at == 0 { 0 } else { kept[at - 1] + 1 }, kept.get(at) else units.size)
+    gap = units[start..end]
+    head = gap[..(gap.find(".") else continue) + 1]
+    tail = gap[(gap.find_last(".") else continue) + 1..]
+    if tail.is_empty() { continue }
+    if are_kept(tail, start - tail.size, kept[..at].last_items(tail.size), units) {
+      for edit it in kept[at - tail.size..at] { it += gap.size }
+    } else if are_kept(head, end, kept[at..].first_items(head.size), units) {
+      for edit it in kept[at..at + head.size] { it -= gap.size }
+    }
+  }
+}
+
+// Whether `kept` is just the units from `start` on, and those are `wanted`.
+fn are_kept(wanted: [Str], start: Int, kept: [Int], units: [Str]) -> Bool {
+  kept == List.filled_by(wanted.size, at => start + at) and units[start..].starts_with(wanted)
 }
 
 fn end_of(text: Str) -> Span { Span { start: text.size, end: text.size } }

@@ -23,6 +23,22 @@ test "neighboring words make one difference" {
   expect shown("red and blue", "tan and gray") == "[red>tan] and [blue>gray]"
 }
 
+test "a sentence that comes or goes is one difference, though it begins and ends as others do" {
+  all: List<Text> = ["Bo shall pack it. ", "Bo shall not sell it. ", "Bo shall ship it. "]
+  at = each(0..3)
+  (left, right) = (all[..at].join(""), all[at + 1..].join(""))
+  (long, short) = ("One is. {left}{all[at]}{right}Cy pays.", "Two is. {left}{right}Cy waits.")
+  expect shown(long, short).contains("{left}[{all[at]}")
+  expect shown(short, long).contains(">{all[at]}")
+}
+
+test "a gap slides either way to a sentence's edge" {
+  units = "a b . a c b . a d .".words().list()
+  var kept: List<Int> = each([0, 1, 2, 3, 8, 9].list(), [0, 5, 6, 7, 8, 9].list())
+  slide_to_sentences(edit kept, units)
+  expect kept == [0, 1, 2, 7, 8, 9]
+}
+
 test "no word is cut" {
   (before, after) = each(
     ("carrier's", "carrier’s"),
