@@ -58,4 +58,5 @@ h1, h2, h3, h4, p { margin: 0 }
 .kind-dropped_negation, .kind-added_negation { --hue: 20; --chroma: 0.13 }
 .kind-obligation { --hue: 260; --chroma: 0.11 }
 .kind-definition, .kind-term, .kind-reference { --hue: 315; --chroma: 0.12 }
+.kind-moved { --hue: 230; --chroma: 0.06 }
 .kind-other { --hue: 135; --chroma: 0.09 }

@@ -1,21 +1,25 @@
 // Turns a redline into clauses, sentences and classified changes.
 import crc
 import ./classify { Finding, Setting }
+import ./comparison { Difference }
 import ./describe { describe, describe_aside }
 import ./flow { Flow }
 import ./kinds { Kind }
 import ./lists { Citation, LeadIn, Lists }
+import ./moves
 import ./outline { Block, Clause }
 import ./phrases
 import ./promises { changes_running_text }
 import ./redline { Aside, Edit, Piece, Redline, Side, text_of }
-import ./sentences { Excerpt, Located, Site, edits_in }
+import ./sentences { Located, Site, Span, edits_in }
 import ./terms { Definition, Glossary }
 import ./tokens
 
 pub data Sentence {
   key id: Int,
   clause: Int,
+  // The id of its paragraph's first sentence.
+  paragraph: Int,
   pieces: List<Piece>,
   // A paragraph's break that isn't tracked comes after it.
   ends_line: Bool,
@@ -55,6 +59,8 @@ pub data Change {
   description: Text,
   // Both sides of its sentence as they're read, in the form that a search is compared with.
   searchable: Text,
+  // If it stands for a passage that was moved or retyped, this is what differs in that.
+  differences: List<Difference> = [],
 }
 
 pub fn Change.has(self, kind: Kind) -> Bool { @findings.any(finding => finding.kind == kind) }
@@ -110,7 +116,8 @@ pub fn Contract.new(redline: Redline) -> Contract {
   glossary =
     Glossary(all.flat_map(it => definitions_in(it.pieces).map(found => found.term) + it.defines))
   for edit sentence in all { sentence.find_uses(glossary) }
-  Contract { changes: changes_of(all, clauses, glossary), clauses, sentences: all, glossary }
+  changes = moves.retold(changes_of(all, clauses, glossary), all, glossary)
+  Contract { changes, clauses, sentences: all, glossary }
 }
 
 // A formal definition lasts to the end of its paragraph, and through any typed items or words in
@@ -144,6 +151,7 @@ fn add_sentences(edit all: List<Sentence>, edit open_lists: Lists, clause: Claus
       all.push(Sentence {
         id: all.size,
         clause: clause.id,
+        paragraph: all.size - at,
         pieces: with_breaks(pieces, breaks),
         ends_line: breaks.last() is some(:kept(_)),
         is_boxed: block.paragraph.is_boxed,
@@ -276,7 +284,7 @@ fn changed_pieces(
   sentence = flow.sentences[id]
   located = sentences.sites(sentence.pieces)
   if located.is_empty() { return [] }
-  is_under_duty = Side.all.any(side => phrases.is_binding(tokens.split(sentence.lead_in.on(side))))
+  is_under_duty = Side.all.any(side => sentence.is_under_duty(side))
   (before, after) =
     (Gist(text_of(sentence.pieces, :before)), Gist(text_of(sentence.pieces, :after)))
   searchable = sentence.searchable()
@@ -286,7 +294,8 @@ fn changed_pieces(
     is_struck = tracked.proposed_by is not none
     struck = if is_struck { "\n{search_form(site.before.sentence)}" } else { "" }
     earlier = if is_struck { Gist(site.before.sentence) } else { copy before }
-    named = earlier.terms_at(site.before) + after.terms_at(site.after) + copy sentence.defines
+    named =
+      earlier.terms_at(site.before.span) + after.terms_at(site.after.span) + copy sentence.defines
     setting = Setting {
       defines: distinct(named.map(term => glossary.name_of(term))),
       is_under_duty,
@@ -314,6 +323,10 @@ fn changed_pieces(
   changes
 }
 
+pub fn Sentence.is_under_duty(self, side: Side) -> Bool {
+  phrases.is_binding(tokens.split(@lead_in.on(side)))
+}
+
 fn Sentence.is_in_caption(self, site: Site) -> Bool {
   site.before.span.end <= @caption_sizes[Int(Side.before)]
     or site.after.span.end <= @caption_sizes[Int(Side.after)]
@@ -322,17 +335,17 @@ fn Sentence.is_in_caption(self, site: Site) -> Bool {
 fn Sentence.searchable(self) -> Text { Side.all.map(side => search_form(@whole(side))).join("\n") }
 
 // What one side of a sentence says as a whole, which is worked out once for all of its changes.
-data Gist { is_binding: Bool, definitions: List<Definition> }
+pub data Gist { is_binding: Bool, definitions: List<Definition> }
 
-fn Gist.new(text: Str) -> Gist {
+pub fn Gist.new(text: Str) -> Gist {
   Gist {
     is_binding: phrases.is_binding(tokens.split(text)),
     definitions: terms.definitions_in(text),
   }
 }
 
-fn Gist.terms_at(self, excerpt: Excerpt) -> List<Text> {
-  @definitions.filter(it => it.scope.meets(excerpt.span)).map(it => it.term)
+pub fn Gist.terms_at(self, span: Span) -> List<Text> {
+  @definitions.filter(it => it.scope.meets(span)).map(it => it.term)
 }
 
 // This ignores case, spacing and the style of quotes.

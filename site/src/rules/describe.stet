@@ -15,6 +15,28 @@ pub fn describe(tracked: Edit, site: Site, wider: Site?, findings: [Finding]) ->
   "{tracked.author} {deed(site, findings)}{if site.is_break() { between(wider) } else { "" }}."
 }
 
+// A difference between two passages has no author.
+pub fn describe_difference(site: Site, wider: Site?, findings: [Finding]) -> Text {
+  said = deed(site, findings)
+  detail = if site.is_break() { between(wider) } else { inner_mark(site) }
+  "{said[..1].upper_ascii()}{said[1..]}{detail}."
+}
+
+// A difference takes in whole words, so this names a mark if that's all that differs in them.
+fn inner_mark(site: Site) -> Text {
+  (gone, come) = (site.before.changed(), site.after.changed())
+  start = gone.common_prefix(come).size
+  end = gone[start..].common_suffix(come[start..]).size
+  if start + end == 0 { return "" }
+  (removed, added) = (gone[start..gone.size - end], come[start..come.size - end])
+  match (name_of(removed), name_of(added)) {
+    (some(one), some(other)) => ", by changing {one} to {other}"
+    (some(name), none) if added.is_empty() => ", by deleting {name}"
+    (none, some(name)) if removed.is_empty() => ", by inserting {name}"
+    else => ""
+  }
+}
+
 // The sentence may stop at a paragraph's break, and so not show what the break joins or parts.
 fn between(wider: Site?) -> Text {
   Site { before, after } = wider else return ""

@@ -115,3 +115,6 @@ pub fn typed(lines: [Text], format: Format?) -> Contract {
 pub fn readings(contract: Contract, side: redline.Side = :after) -> List<Text> {
   contract.changes.map(change => contract.sentences[change.sentence].whole(side))
 }
+
+// A sentence with a negation, an amount and a deadline, to move and retype.
+pub const settle = "Supplier shall not settle any claim without consent, and shall pay $5,000 within 10 days of a request."

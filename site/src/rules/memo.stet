@@ -1,4 +1,5 @@
 // Writes the shown results as plain text, for an e-mail or a braille notetaker.
+import ./classify { Finding }
 import ./contract { Contract, Sentence }
 import ./mismatches
 import ./narrowing { Group }
@@ -17,7 +18,8 @@ fn entry(group: Group, is_flagged: Bool, contract: Contract) -> Text {
     "{contract.place_of(sentence)}{if is_flagged { " (flagged)" } else { "" }}",
   ]
   for change in group.changes {
-    lines.push("{change.description} {change.findings.map(it => "{it.kind.label}.").join(" ")}")
+    lines.push(with_kinds(change.description, change.findings))
+    lines += change.differences.map(it => with_kinds(it.description, it.findings))
   }
 
   lines.push("Before: {whole(sentence, :before)}")
@@ -33,6 +35,10 @@ fn entry(group: Group, is_flagged: Bool, contract: Contract) -> Text {
   }
 
   lines.join("\n")
+}
+
+fn with_kinds(description: Str, findings: [Finding]) -> Text {
+  "{description} {findings.map(it => "{it.kind.label}.").join(" ")}"
 }
 
 fn whole(sentence: Sentence, side: Side) -> Text {

@@ -65,7 +65,10 @@ pub fn left_out(redline: Redline) -> Text {
 
 // Estimates how long the changes and their sentences take to hear.
 pub fn minutes_to_hear(changes: [Change], contract: Contract) -> Int {
-  var words = changes.sum(change => word_count(change.description))
+  var words = changes.sum(change => {
+    word_count(change.description) + change.differences.sum(it => word_count(it.description))
+  })
+
   for group in narrowing.by_sentence(changes) {
     words += Side.all.sum(
       side => word_count(text_of(contract.sentences[group.sentence].pieces, side))

@@ -1,6 +1,7 @@
 .changes { display: grid; gap: 0.35rem }
-.change { line-height: 1.7 }
-.deed { margin-inline-end: 0.25rem }
+.change, .difference { line-height: 1.7 }
+.differences { margin: 0; padding-inline-start: 1.5rem }
+.deed, .wording { margin-inline-end: 0.25rem }
 
 .kind {
   position: relative;

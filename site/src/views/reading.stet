@@ -1,5 +1,6 @@
 // The parts of a result that are read: what changed, and the sentence before and after.
 import icons { Icon }
+import ../rules/classify { Finding }
 import ../rules/contract { Change, Sentence }
 import ../rules/mismatches
 import ../rules/redline { Side, text_of }
@@ -9,16 +10,30 @@ pub view ChangeList(changes: [Change]) {
     for change in changes {
       <p class="change">
         <span class="deed">{change.description}</span>
-        for finding in change.findings key finding.kind {
-          " "
-          <span class="kind kind-{finding.kind.name}">
-            // The period makes a screen reader pause between kinds.
-            {finding.kind.label} <span class="pause">"."</span>
-          </span>
-        }
+        <Kinds findings={change.findings}/>
       </p>
+      if not change.differences.is_empty() {
+        <ul class="differences">
+          for at, difference in change.differences key at {
+            <li class="difference">
+              <span class="wording">{difference.description}</span>
+              <Kinds findings={difference.findings}/>
+            </li>
+          }
+        </ul>
+      }
     }
   </div>
+}
+
+view Kinds(findings: [Finding]) {
+  for finding in findings key finding.kind {
+    " "
+    <span class="kind kind-{finding.kind.name}">
+      // The period makes a screen reader pause between kinds.
+      {finding.kind.label} <span class="pause">"."</span>
+    </span>
+  }
 }
 
 // Only the changes in `shown` are highlighted.
