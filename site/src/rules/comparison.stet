@@ -12,7 +12,7 @@ import ./terms { Glossary }
 
 pub data Difference { edit_made: Edit, findings: List<Finding>, description: Text }
 
-pub fn differences_in(pair: Pair, all: [Sentence], glossary: Glossary) -> List<Difference> {
+pub fn differences_in(pair: Pair, all: [Sentence], glossary: Glossary, may_define: Bool) -> List<Difference> {
   located = sentences.sites(differences.marked(pair.deleted.text(), pair.inserted.text()))
   if located.is_empty() { return [] }
   (source, target) = (Half(pair.deleted, :before, all), Half(pair.inserted, :after, all))
@@ -22,8 +22,9 @@ pub fn differences_in(pair: Pair, all: [Sentence], glossary: Glossary) -> List<D
     near = Site { before: before.excerpt, after: after.excerpt }.close_up()
     is_guarded = source.is_guarded(site.before.span, near.is_break())
       or target.is_guarded(site.after.span, near.is_break())
+    named = if may_define { before.defines + after.defines } else { [] }
     setting = Setting {
-      defines: distinct((before.defines + after.defines).map(term => glossary.name_of(term))),
+      defines: distinct(named.map(term => glossary.name_of(term))),
       is_under_duty: source.is_under_duty or target.is_under_duty,
       binds_before: before.is_binding,
       binds_after: after.is_binding,

@@ -61,6 +61,8 @@ pub data Change {
   searchable: Text,
   // If it stands for a passage that was moved or retyped, this is what differs in that.
   differences: List<Difference> = [],
+  // The change that stands for that passage on the other side, unless this one does for both.
+  other_half: Int? = none,
 }
 
 pub fn Change.has(self, kind: Kind) -> Bool { @findings.any(finding => finding.kind == kind) }
@@ -116,7 +118,7 @@ pub fn Contract.new(redline: Redline) -> Contract {
   glossary =
     Glossary(all.flat_map(it => definitions_in(it.pieces).map(found => found.term) + it.defines))
   for edit sentence in all { sentence.find_uses(glossary) }
-  changes = moves.retold(changes_of(all, clauses, glossary), all, glossary)
+  changes = moves.retold(changes_of(all, clauses, glossary), all, clauses, glossary)
   Contract { changes, clauses, sentences: all, glossary }
 }
 
@@ -362,8 +364,10 @@ pub fn Contract.changes_in(self, sentence_id: Int) -> List<Change> {
 }
 
 // Where a sentence is, such as "4.2(a) Late Payment".
-pub fn Contract.place_of(self, sentence: Sentence) -> Text {
-  @clauses[sentence.clause].name(item: sentence.item.path, item_number: sentence.item.number)
+pub fn Contract.place_of(self, sentence: Sentence) -> Text { sentence.place_among(@clauses) }
+
+pub fn Sentence.place_among(self, clauses: [Clause]) -> Text {
+  clauses[@clause].name(item: @item.path, item_number: @item.number)
 }
 
 // Tells one contract from another without keeping its text. A flag is saved as a sentence's

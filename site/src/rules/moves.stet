@@ -3,23 +3,67 @@ import ./classify { Finding }
 import ./comparison { Difference, differences_in }
 import ./contract { Change, Sentence }
 import ./kinds { Kind }
-import ./passages
+import ./outline { Clause }
+import ./passages { Pair }
+import ./redline { Side }
 import ./terms { Glossary }
 
 // What's said of a change that stands for such a passage.
-data Retelling { description: Text, differences: List<Difference> }
+data Retelling { description: Text, differences: List<Difference>, other_half: Int? }
 
-pub fn retold(changes: [Change], all: [Sentence], glossary: Glossary) -> List<Change> {
+pub fn retold(
+  changes: [Change],
+  all: [Sentence],
+  clauses: [Clause],
+  glossary: Glossary,
+) -> List<Change> {
+  retellings = retellings_of(changes, all, clauses, glossary)
+  changes.map(change => if retellings.get(change.id) is some(it) { it.of(change) } else { change })
+}
+
+// Each is under its change's id.
+fn retellings_of(
+  changes: [Change],
+  all: [Sentence],
+  clauses: [Clause],
+  glossary: Glossary,
+) -> Map<Int, Retelling> {
   ids = Map.of(changes, it => ((it.sentence, it.piece), it.id))
   var retellings = Map<Int, Retelling>()
   for pair in passages.pairs_in(all) {
     gone = changes[ids[(pair.deleted.sentence, some(pair.deleted.piece))]]
-    differences = differences_in(pair, all, glossary)
-    description = "{gone.tracked.author} retyped this, {extent(differences.size)}."
-    retellings[gone.id] = Retelling { description, differences }
+    come = changes[ids[(pair.inserted.sentence, some(pair.inserted.piece))]]
+
+    // Words that are moved into a definition or out of one make a Definition of that half alone.
+    may_define = not pair.is_moved() or (gone.has(:definition) and come.has(:definition))
+    differences = differences_in(pair, all, glossary, may_define)
+    for side in Side.all {
+      (own, other) = if side == :before { (gone.id, come.id) } else { (come.id, gone.id) }
+      elsewhere = all[changes[other].sentence].place_among(clauses)
+      deed = Deed(pair, side, elsewhere)
+      retellings[own] = Retelling {
+        description: deed.line(gone.tracked.author, come.tracked.author, differences.size),
+        differences,
+        other_half: if other == own { none } else { other },
+      }
+    }
   }
 
-  changes.map(change => if retellings.get(change.id) is some(it) { it.of(change) } else { change })
+  retellings
+}
+
+// What was done, as it's told at one half. `whither` is "", or such as " to 9.1 Costs".
+data Deed { verb: Text, whither: Text = "" }
+
+fn Deed.new(pair: Pair, side: Side, elsewhere: Str) -> Deed {
+  if not pair.is_moved() { return Deed { verb: "retyped" } }
+  Deed { verb: "moved", whither: " {if side == :before { "to" } else { "here from" }} {elsewhere}" }
+}
+
+fn Deed.line(self, deleted_by: Str, inserted_by: Str, differences: Int) -> Text {
+  rest = "{@whither}, {extent(differences)}."
+  if deleted_by == inserted_by { return "{deleted_by} {@verb} this{rest}" }
+  "This was {@verb}{rest} {deleted_by} deleted it, and {inserted_by} inserted it."
 }
 
 fn extent(differences: Int) -> Text {
@@ -32,6 +76,7 @@ fn Retelling.of(self, change: Change) -> Change {
     ..change,
     description: @description,
     differences: @differences,
+    other_half: @other_half,
     findings: if change.is_minor() { change.findings } else { @findings_for(change) },
   }
 }

@@ -28,12 +28,18 @@ pub fn Pair.is_moved(self) -> Bool { @deleted.kept_before != @inserted.kept_befo
 
 pub fn pairs_in(all: [Sentence]) -> List<Pair> {
   (deleted, inserted) = (passages_on(:before, all), passages_on(:after, all))
-  var pairs = List<Pair>()
-  for gone in deleted {
-    come = inserted.first_where(it => it.sentence == gone.sentence and it.piece == gone.piece)
+  (gone, come) =
+    (deleted.filter(it => not it.is_in_replacement), inserted.filter(it => not it.is_in_replacement))
+  var pairs = likeness
+    .pairs(gone.map(it => Text(it.text())), come.map(it => Text(it.text())))
+    .map(((i, j)) => Pair { deleted: gone[i], inserted: come[j] })
+
+  // A replacement is only compared with itself.
+  for one in deleted {
+    other = inserted.first_where(it => it.sentence == one.sentence and it.piece == one.piece)
       else continue
-    if likeness.are_alike(gone.text(), come.text()) {
-      pairs.push(Pair { deleted: gone, inserted: come })
+    if likeness.are_alike(one.text(), other.text()) {
+      pairs.push(Pair { deleted: one, inserted: other })
     }
   }
 
