@@ -27,7 +27,7 @@ fn is_style(word: Token, sentence: Str) -> Bool {
 }
 
 // Whether a sentence or an item begins after `opening`.
-fn is_start(opening: Str) -> Bool {
+pub fn is_start(opening: Str) -> Bool {
   if ends_in_stop(opening) { return true }
 
   // The 30 of "30 Days" is no clause's number, and nor is the name in "Schedule A Products".

@@ -2,6 +2,8 @@
 import ./classify { Finding }
 import ./comparison { Difference, differences_in }
 import ./contract { Change, Sentence }
+import ./describe { listed }
+import ./governing
 import ./kinds { Kind }
 import ./outline { Clause }
 import ./passages { Pair }
@@ -9,7 +11,12 @@ import ./redline { Side }
 import ./terms { Glossary }
 
 // What's said of a change that stands for such a passage.
-data Retelling { description: Text, differences: List<Difference>, other_half: Int? }
+data Retelling {
+  description: Text,
+  differences: List<Difference>,
+  other_half: Int?,
+  keeps_own_kinds: Bool,
+}
 
 pub fn retold(
   changes: [Change],
@@ -40,11 +47,17 @@ fn retellings_of(
     for side in Side.all {
       (own, other) = if side == :before { (gone.id, come.id) } else { (come.id, gone.id) }
       elsewhere = all[changes[other].sentence].place_among(clauses)
-      deed = Deed(pair, side, elsewhere)
+      deed = if pair.is_moved() {
+        move(pair, side, elsewhere, all)
+      } else {
+        Deed { verb: "retyped" }
+      }
+
       retellings[own] = Retelling {
         description: deed.line(gone.tracked.author, come.tracked.author, differences.size),
         differences,
         other_half: if other == own { none } else { other },
+        keeps_own_kinds: not deed.doubts.is_empty(),
       }
     }
   }
@@ -52,18 +65,56 @@ fn retellings_of(
   retellings
 }
 
-// What was done, as it's told at one half. `whither` is "", or such as " to 9.1 Costs".
-data Deed { verb: Text, whither: Text = "" }
+// What was done, as it's told at one half.
+data Deed {
+  verb: Text,
+  // The passage, if it's only part of a sentence.
+  quoted: Text? = none,
+  // For a move, words such as " to 9.1 Costs".
+  whither: Text = "",
+  // The reasons why a move may have changed what the words govern.
+  doubts: List<Text> = [],
+}
 
-fn Deed.new(pair: Pair, side: Side, elsewhere: Str) -> Deed {
-  if not pair.is_moved() { return Deed { verb: "retyped" } }
-  Deed { verb: "moved", whither: " {if side == :before { "to" } else { "here from" }} {elsewhere}" }
+fn move(pair: Pair, side: Side, elsewhere: Str, all: [Sentence]) -> Deed {
+  (own, other) = if side == :before {
+    (pair.deleted, pair.inserted)
+  } else {
+    (pair.inserted, pair.deleted)
+  }
+
+  var deed = Deed {
+    verb: "moved",
+    whither: " {if side == :before { "to" } else { "here from" }} {elsewhere}",
+  }
+
+  if not governing.is_whole(own) {
+    deed.quoted = "“{own.text().words().list().join(" ")}”"
+    deed.doubts.push("it’s only part of a sentence")
+  } else if not governing.is_whole(other) {
+    deed.doubts.push("it’s only part of a sentence there")
+  }
+
+  if governing.opening_words_differ(pair, all) {
+    deed.doubts.push("the lists’ opening words differ")
+  }
+
+  deed
 }
 
 fn Deed.line(self, deleted_by: Str, inserted_by: Str, differences: Int) -> Text {
   rest = "{@whither}, {extent(differences)}."
-  if deleted_by == inserted_by { return "{deleted_by} {@verb} this{rest}" }
-  "This was {@verb}{rest} {deleted_by} deleted it, and {inserted_by} inserted it."
+  done = if deleted_by == inserted_by {
+    "{deleted_by} {@verb} {@quoted else "this"}{rest}"
+  } else {
+    "{@quoted else "This"} was {@verb}{rest} {deleted_by} deleted it, and {inserted_by} inserted it."
+  }
+
+  if @doubts.is_empty() {
+    done
+  } else {
+    "{done} It may govern something else now, since {listed(@doubts)}."
+  }
 }
 
 fn extent(differences: Int) -> Text {
@@ -82,7 +133,7 @@ fn Retelling.of(self, change: Change) -> Change {
 }
 
 fn Retelling.findings_for(self, change: Change) -> List<Finding> {
-  own = change.findings.filter(it => it.kind == :definition)
+  own = change.findings.filter(it => @keeps_own_kinds or it.kind == :definition)
   found = own + @differences.flat_map(it => it.findings)
   var findings = List<Finding>()
   for kind in Kind.all {

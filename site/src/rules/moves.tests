@@ -202,3 +202,83 @@ test "only the half that's in a definition is Definition, and it lists the term'
   uses = reach.reach_of("Losses", contract.changes[0].sentence, contract).untouched
   expect uses.map(it => contract.place_of(it)) == ["1.1 Losses", "5.1 Cover"]
 }
+
+const doubt = "It may govern something else now, since"
+
+test "an item that's moved under other opening words keeps its own kinds, and says why" {
+  item = "(b) sell the goods to any buyer in the state of Ohio."
+  limits: List<Text> = ["3.1 Limits. Seller shall not:", "(a) lend the goods; or", cut(item)]
+  why = "word for word. {doubt} the lists’ opening words differ. obligation moved"
+  expect heard(limits + ["3.2 Rights. Seller may:", "(a) store the goods; or", put(item)])
+    == ["Ann moved this to 3.2(b) Rights, {why}", "Ann moved this here from 3.1(b) Limits, {why}"]
+  expect heard(limits + ["3.2 Seller shall not:", "(a) store the goods; or", put(item)])[0]
+    == "Ann moved this to 3.2(b), word for word. moved"
+  expect heard(limits + ["3.2 Rights. It is so.", put(item[4..])])[0]
+    .contains("opening words differ")
+}
+
+test "part of a sentence is quoted when it's moved, and keeps its own kinds" {
+  due = "not later than 30 days after the date of the invoice"
+  lines = [
+    "2.1 Price. Buyer shall pay{cut(" {due}")}.",
+    "2.2 Refunds. Seller shall refund{put(" {due}")}.",
+  ]
+  why = "word for word. {doubt} it’s only part of a sentence."
+  expect heard(lines) == [
+    "Ann moved “{due}” to 2.2 Refunds, {why} date number dropped_negation obligation moved",
+    "Ann moved “{due}” here from 2.1 Price, {why} date number added_negation obligation moved",
+  ]
+}
+
+test "a whole sentence keeps its own kinds too if it becomes part of one" {
+  contract = contract_in(
+    "8.1 Claims. {by("Ann", cut(settle))}\n9.1 Costs. If Buyer asks, {by("Bo", put(settle))}"
+  )
+  authors =
+    "word for word. Ann deleted it, and Bo inserted it. {doubt} it’s only part of a sentence"
+  expect contract.changes.map(it => it.description) == [
+    "This was moved to 9.1 Costs, {authors} there.",
+    "“{settle}” was moved here from 8.1 Claims, {authors}.",
+  ]
+  expect shown(contract, [:amount]) == 2
+}
+
+fn is_doubted(left: Str, right: Str) -> Bool {
+  lines = ["1.1 Fees. It is due. {cut(settle)}", "2.1 Use. It is so.", "{left}{put(settle)}{right}"]
+  heard(lines)[0].contains(doubt)
+}
+
+test "a number, a label or a caption leaves a sentence whole" {
+  left = each(
+    "",
+    "“",
+    "8.1 ",
+    "8.1\u{a0}",
+    "Section 8.1 ",
+    "(a) ",
+    "• ",
+    "8.1(a) ",
+    "8.1 Claims. ",
+    "Claims. ",
+    "8.1 Claims and Costs: ",
+    "8.1 Claims – ",
+    "8.1 Claims. (a) ",
+    "(a) Claims. ",
+    "It is. Go on. ",
+  )
+  expect not is_doubted(left, each("", " It is cold."))
+}
+
+test "any other word in its sentence doesn't" {
+  expect is_doubted(
+    each("8.1 No ", "If so, ", "(a) unless ", "8.1 Bo agrees: ", "See Acme Inc. ", "Un"),
+    "",
+  )
+  expect is_doubted("", " unless Buyer agrees.")
+}
+
+test "a passage that's retyped in mid-sentence has only the kinds of its differences" {
+  due = "not later than 30 days after the date of the invoice"
+  expect heard(["Buyer pays {retyped(due, due.replace("invoice", "order"))}."])[0]
+    == "Ann retyped this, with 1 difference. moved other"
+}

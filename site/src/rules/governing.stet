@@ -1,0 +1,38 @@
+// Tells whether a move may have changed what its words govern.
+import unicode
+import ./capitals
+import ./contract { Sentence }
+import ./likeness { has_words, is_word_part }
+import ./outline
+import ./passages { Pair, Passage }
+import ./phrases
+import ./tokens
+
+// Whether the sentences that it's in have no other words, apart from a number, label or caption.
+pub fn is_whole(passage: Passage) -> Bool {
+  (paragraph, span) = (passage.excerpt.sentence, passage.excerpt.span)
+  start = span.start + unicode.split_prefix_where(passage.text(), c => not is_word_part(c)).0.size
+  end = span.end - unicode.split_suffix_where(passage.text(), c => not is_word_part(c)).1.size
+  around = passage.sentence_spans().filter(it => it.start < end and start < it.end)
+  opening = paragraph[min(around[0].start, span.start)..span.start]
+  is_only_label(opening) and not has_words(paragraph[end..around[around.size - 1].end])
+}
+
+fn is_only_label(opening: Str) -> Bool {
+  text = opening.replace("\u{a0}", " ").trim()
+  if not has_words(text) or capitals.is_start(text) { return true }
+  head = [":", "-", "–", "—"].filter_map(it => text.strip_suffix(it)).first() else return false
+  caption = outline.label_of(head)?.rest else head.trim()
+  caption.is_empty()
+    or (outline.is_only_caption(caption) and not phrases.is_binding(tokens.split(caption)))
+}
+
+pub fn opening_words_differ(pair: Pair, all: [Sentence]) -> Bool {
+  wording(all[pair.deleted.sentence].lead_in.before)
+    != wording(all[pair.inserted.sentence].lead_in.after)
+}
+
+// This leaves out a clause's number, and what's cosmetic.
+fn wording(lead_in: Str) -> List<(Text, Bool)> {
+  tokens.split(outline.label_of(lead_in)?.rest else lead_in).map(it => (it.text, it.is_capitalized))
+}
