@@ -11,6 +11,7 @@ pub table Action | letter: Str | label: Str {
   next           | "j"         | "Next result"
   previous       | "k"         | "Previous result"
   flag           | "f"         | "Flag this result, or remove its flag"
+  other_half | "v" | "Go to the other half of a moved or retyped passage"
   what_matters   | "m"         | "Only what matters, on or off"
   amounts        | "a"         | "Only amounts"
   dates          | "d"         | "Only dates and deadlines"
@@ -69,6 +70,7 @@ pub fn run(id: Action) {
     :next => place.next()
     :previous => place.previous()
     :flag => flags.toggle(place.focused else return announce("Go to a result first."))
+    :other_half => place.cross_from(place.focused else return announce("Go to a result first."))
     :what_matters => review.toggle_what_matters()
     :amounts => review.choose_kinds([:amount])
     :dates => review.choose_kinds([:date])

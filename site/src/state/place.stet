@@ -64,6 +64,23 @@ pub fn resume() {
   go_to(nearest?.sentence, "There are no results.")
 }
 
+// Goes to the other half of the first pair that's shown in a result.
+pub fn cross_from(sentence: Int) {
+  halves = review.split.shown.filter_map(it => if it.sentence == sentence { it.other_half } else { none })
+  go_to_half(halves.first() else return announce("This result has no other half."))
+}
+
+// `id` is that of the change to go to.
+pub fn go_to_half(id: Int) {
+  sentence = review.opened.contract.changes[id].sentence
+  name = review.opened.contract.place_of(review.opened.contract.sentences[sentence])
+  shown = review.split.shown.first_where(it => it.id == id)
+
+  // The focus may be there already, and then a screen reader would say nothing.
+  if shown is not none and @focused == sentence { announce("Both halves are in this result.") }
+  go_to(shown?.sentence, "The other half, in {name}, is hidden by the filters.")
+}
+
 fn go_to(sentence: Int?, otherwise: Str) {
   id = sentence else return announce(otherwise)
   @current = id

@@ -34,6 +34,11 @@ view Guide() {
       "Each result is a level 3 heading, so your heading keys step through them. "
       "Browse mode keeps single letters for itself, so choose Alt and Shift if you want the shortcuts there."
     </p>
+    <h3>"Moved or retyped"</h3>
+    <p>
+      "Such a passage is read by what differs in it, and has the kinds of those differences. So an amount "
+      "that only moved isn’t found by “Only amounts”. Each half has a button that goes to the other."
+    </p>
     <h3>"What is set aside"</h3>
     <p>
       "“Only what matters” hides three kinds of change. Cosmetic ones alter only spacing, the style of a quote "

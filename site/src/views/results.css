@@ -11,5 +11,5 @@ button[aria-pressed="true"] :global(svg) { fill: currentColor }
 
 /* This keeps the focus from going under the overview, when that sticks to the top. */
 @media screen and (width >= 56rem) and (height >= 44rem) {
-  h3, button, .result :global(summary) { scroll-margin-block-start: 12rem }
+  h3, .result :global(:is(button, summary)) { scroll-margin-block-start: 12rem }
 }

@@ -112,7 +112,7 @@ fn Model.run(edit self, command: Action, focused: Clause?) {
     :show_all => self = Model { flags: @flags }
     :swap => @is_swapped = not @is_swapped
     :flag => if focused is some(clause) { toggle(edit @flags, clause) }
-    :next | :previous | :count | :search | :filters | :resume | :help => {}
+    :next | :previous | :other_half | :count | :search | :filters | :resume | :help => {}
   }
 }
 
