@@ -11,7 +11,7 @@ pub table Action | letter: Str | label: Str {
   next           | "j"         | "Next result"
   previous       | "k"         | "Previous result"
   flag           | "f"         | "Flag this result, or remove its flag"
-  other_half | "v" | "Go to the other half of a moved or retyped passage"
+  other_half     | "v"         | "Go to the other half of a moved or retyped passage"
   what_matters   | "m"         | "Only what matters, on or off"
   amounts        | "a"         | "Only amounts"
   dates          | "d"         | "Only dates and deadlines"

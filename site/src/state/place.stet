@@ -74,11 +74,11 @@ pub fn cross_from(sentence: Int) {
 pub fn go_to_half(id: Int) {
   sentence = review.opened.contract.changes[id].sentence
   name = review.opened.contract.place_of(review.opened.contract.sentences[sentence])
-  shown = review.split.shown.first_where(it => it.id == id)
+  is_shown = review.split.shown.any(it => it.id == id)
 
   // The focus may be there already, and then a screen reader would say nothing.
-  if shown is not none and @focused == sentence { announce("Both halves are in this result.") }
-  go_to(shown?.sentence, "The other half, in {name}, is hidden by the filters.")
+  if is_shown and @focused == sentence { announce("Both halves are in this result.") }
+  go_to(if is_shown { sentence } else { none }, "The other half, in {name}, is hidden by the filters.")
 }
 
 fn go_to(sentence: Int?, otherwise: Str) {
