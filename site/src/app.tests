@@ -16,7 +16,7 @@ test "the sample opens with every change shown, and the focus on its name" {
   tab = open_tab("/")
   tab.click("Try the sample contract")
   expect tab.is_focused(css("h1", text: "Sample: Master Services Agreement"))
-  expect tab.count(css(".change")) == 360
+  expect tab.count(css(".change")) == 363
 }
 
 test "on a phone, nothing runs off the side, and the folded filters can be reached" {

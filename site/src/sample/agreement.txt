@@ -30,7 +30,7 @@ This Master Services Agreement (the "Agreement") is made on {~~March 1~>April 15
 3.1 Receiving. Supplier shall count, inspect and log all Goods upon arrival.  In the event that a load is short, warm or damaged, Supplier shall {--promptly --}{>>@Marcus Webb<<}tell Customer's buyer.  Supplier shall photograph the load prior to moving it.
 3.2 Rotation. Supplier shall ship the oldest stock prior to newer stock.  Supplier shall not ship Goods with fewer than {~~five (5)~>seven (7)~~}{>>@Priya Raman<<} days of shelf life.  Supplier shall utilize the vendor's date code in order to judge shelf life.
 3.3 Delivery. Supplier shall deliver each Order to the Store within the Delivery Window.  Risk of loss passes to Customer upon {~~unloading~>dispatch~~}{>>@Marcus Webb<<}.  The Store's receiver shall sign, date and return the driver's manifest.
-3.4 Late Deliveries. In the event that an Order misses its Delivery Window, Supplier shall credit Customer ${~~250~>100~~}{>>@Marcus Webb<<}.  The credit shall appear upon Supplier's next invoice.
+3.4 Late Deliveries. In the event that an Order misses its Delivery Window, Supplier shall credit Customer ${~~250~>100~~}{>>@Marcus Webb<<}.  The credit shall appear upon Supplier's next invoice. {--Customer may claim a credit for a late Order at any time within 90 days after the date of the invoice that covers it.--}{>>@Marcus Webb<<}
 3.5 Spoilage. After a Spoilage Event, Supplier shall:
 (a) set aside, label and hold the affected Goods;
 (b) notify Customer's quality team within {~~two (2)~>twenty-four (24)~~}{>>@Marcus Webb<<} hours; and
@@ -44,7 +44,7 @@ This Master Services Agreement (the "Agreement") is made on {~~March 1~>April 15
 4.1 Fees. Customer shall pay the Fees set forth in Exhibit A.  Customer's minimum spend is $1{~~2~>8~~}{>>@Marcus Webb<<}0,000 per month.  Pallets, wrap and labels are at Supplier's cost.
 4.2 Invoices. Supplier shall send each invoice by e-mail to Customer's payables team.  Customer shall pay within {~~forty-five (45)~>thirty (30)~~}{>>@Marcus Webb<<} days subsequent to receipt.  Each invoice shall list the Orders, Stores and dates that it covers.
 4.3 Late Payment. Overdue sums bear interest at 1{++.5++}{>>@Marcus Webb<<}% per {~~year~>month~~}{>>@Marcus Webb<<}.  Interest commences upon the due date.  Supplier shall send a reminder prior to charging it.
-4.4 Disputes. Customer may withhold any sum that it disputes in good faith.  Customer shall furnish its reasons within ten (10) {~~days~>Business Days~~}{>>@Priya Raman<<}.  The parties' managers shall meet in order to settle the dispute.
+4.4 Disputes. Customer may withhold any sum that it disputes in good faith.  Customer shall furnish its reasons within ten (10) {~~days~>Business Days~~}{>>@Priya Raman<<}.  The parties' managers shall meet in order to settle the dispute. {~~Interest does not accrue on a sum that Customer has withheld in good faith, from the day on which Customer gives its reasons until the day on which the managers settle the dispute or a court decides it.~>Interest does accrue on a sum that Customer has withheld in good faith, from the day on which Customer gives its reasons until the day on which the managers settle the dispute or a court decides it.~~}{>>@Marcus Webb<<}
 4.5 Increases. Supplier may raise the Fees once a year by up to three percent ({~~3~>8~~}{>>@Marcus Webb<<}%).  Supplier shall furnish its workings prior to any increase.
 4.6 Taxes. Customer shall pay any sales tax that is charged on the Fees.
 4.7 Rebate. In the event that Customer's annual spend exceeds ${~~2,000,000~>1,750,000~~}{>>@Dana Okafor<<}, Supplier shall pay a rebate of {~~2~>2.5~~}{>>@Dana Okafor<<}%.  The rebate is due on {~~March 31~>January 31~~}{>>@Dana Okafor<<}.  Customer's finance team may check, query and confirm the figure.
@@ -85,7 +85,7 @@ This Master Services Agreement (the "Agreement") is made on {~~March 1~>April 15
 9.3 Publicity. Supplier shall obtain Customer's {++written ++}{>>@Priya Raman<<}approval prior to using Customer's name, logo or marks.  This covers Supplier's Website, brochures and vehicles.
 9.4 Governing Law. The law of {~~New York~>Texas~~}{>>@Marcus Webb<<} governs this Agreement.  That state's courts hear any claim with respect to it.
 9.5 Independence. The parties are independent contractors.  Each pays its own staff's wages, benefits and taxes.
-9.6 Severability. In the event that a court strikes a term, the rest remain in force.  The parties shall confer in order to replace it.
+9.6 Severability. In the event that a court strikes a term, the rest remain in force.  The parties shall confer in order to replace it. {++Customer may claim a credit for a late Order at any time within 10 days after the date of the invoice that covers it.++}{>>@Marcus Webb<<}
 9.7 Entire Agreement. This Agreement is the parties' whole bargain with respect to the Services.  It replaces all drafts, quotes and promises made prior to the Effective Date.  It may be signed in counterparts, by hand or electronically.
 
 Exhibit A: Charges

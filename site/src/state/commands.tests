@@ -13,7 +13,7 @@ test "keys step through the results, and say when there are no more" {
   expect tab.is_focused(heading("3.4 Late Deliveries"))
   reading = tab.attribute(heading("3.4 Late Deliveries"), "aria-describedby") else ""
   expect tab.has_text(css("#{reading}"), "Marcus Webb changed “$250” to “$100”.")
-  expect heard(tab) == "15 shown and 345 hidden, of 360 changes. Narrowed to: amount."
+  expect heard(tab) == "15 shown and 348 hidden, of 363 changes. Narrowed to: amount."
 
   tab.press("k")
   expect heard(tab) == "There are no earlier results."
@@ -28,7 +28,7 @@ test "a result that's filtered out from under the focus keeps it" {
   set_time_limit(120s)
   tab = open_sample()
   for key in ["a", "j", "n"] { tab.press(key) }
-  expect heard(tab).starts_with("10 shown and 350 hidden") and tab.count(css(".change")) == 10
+  expect heard(tab).starts_with("11 shown and 352 hidden") and tab.count(css(".change")) == 11
   expect tab.is_focused(heading("3.4 Late Deliveries"))
 
   tab.press("j")
@@ -42,7 +42,7 @@ test "the palette runs a command, and gives the focus back" {
   for key in ["a", "j", "ctrl+k"] { tab.press(key) }
   tab.type(css("dialog input"), "negations")
   tab.press("enter")
-  expect heard(tab).starts_with("10 shown") and tab.is_focused(heading("3.4 Late Deliveries"))
+  expect heard(tab).starts_with("11 shown") and tab.is_focused(heading("3.4 Late Deliveries"))
 }
 
 test "letters that are typed in a field aren't shortcuts" {
@@ -61,9 +61,9 @@ test "the choice of Alt and Shift is remembered, and frees the single letters" {
   tab.reload()
   tab.click("Try the sample contract")
   tab.press("m")
-  expect heard(tab).starts_with("360 shown")
+  expect heard(tab).starts_with("363 shown")
   tab.press("alt+shift+m")
-  expect heard(tab).starts_with("65 shown")
+  expect heard(tab).starts_with("68 shown")
 }
 
 test "each kind's key shows that kind" {

@@ -11,12 +11,12 @@ test "a flag that's removed while only flags are shown keeps the focus, and can 
   tab.press("f")
   expect tab.texts(css("#announcer")) == ["Go to a result first."]
   for key in ["a", "j", "f", "j", "f", "l"] { tab.press(key) }
-  expect heard(tab) == "2 shown and 358 hidden, of 360 changes. Narrowed to: amount; flagged."
+  expect heard(tab) == "2 shown and 361 hidden, of 363 changes. Narrowed to: amount; flagged."
 
   tab.press_in("Flag 4.1 Fees", "space")
-  expect heard(tab).starts_with("1 shown and 359 hidden") and tab.is_focused("Flag 4.1 Fees")
+  expect heard(tab).starts_with("1 shown and 362 hidden") and tab.is_focused("Flag 4.1 Fees")
   tab.press("space")
-  expect heard(tab).starts_with("2 shown and 358 hidden")
+  expect heard(tab).starts_with("2 shown and 361 hidden")
 }
 
 test "flags belong to one contract, are shared by its tabs, and save none of its text" {

@@ -6,27 +6,27 @@ with test_tabs
 test "each new count is announced, and the focus stays on the control" {
   set_time_limit(120s)
   tab = open_sample()
-  expect heard(tab) == "360 shown and 0 hidden, of 360 changes. No filters are set."
+  expect heard(tab) == "363 shown and 0 hidden, of 363 changes. No filters are set."
 
   tab.press_in("Only what matters", "enter")
-  expect heard(tab) == "65 shown and 295 hidden, of 360 changes. Narrowed to: what matters."
-  expect tab.is_focused("Only what matters") and tab.count(css(".change")) == 65
+  expect heard(tab) == "68 shown and 295 hidden, of 363 changes. Narrowed to: what matters."
+  expect tab.is_focused("Only what matters") and tab.count(css(".change")) == 68
 
   tab.press_in(choice("Dana Okafor"), "space")
-  expect heard(tab).starts_with("7 shown and 353 hidden") and tab.is_focused(choice("Dana Okafor"))
+  expect heard(tab).starts_with("7 shown and 356 hidden") and tab.is_focused(choice("Dana Okafor"))
 
   tab.type(css("#clause"), "Exhibit A Charges (3)")
-  expect heard(tab).starts_with("3 shown and 357 hidden") and tab.is_focused(css("#clause"))
+  expect heard(tab).starts_with("3 shown and 360 hidden") and tab.is_focused(css("#clause"))
 
   tab.type("Words in the sentence", "FROZEN")
   expect heard(tab)
-    == "1 shown and 359 hidden, of 360 changes. Narrowed to: what matters; "
+    == "1 shown and 362 hidden, of 363 changes. Narrowed to: what matters; "
       + "by Dana Okafor; in Exhibit A Charges; in sentences with “FROZEN”."
   expect tab.is_focused("Words in the sentence")
   expect tab.texts(css(".deed")) == ["Dana Okafor changed “$24.00” to “$23.25”."]
 
   tab.press_in("Show all", "enter")
-  expect heard(tab) == "360 shown and 0 hidden, of 360 changes. No filters are set."
+  expect heard(tab) == "363 shown and 0 hidden, of 363 changes. No filters are set."
   expect tab.is_focused("Show all") and not tab.is_checked(choice("Dana Okafor"))
   expect tab.value("Words in the sentence") == "" and tab.value(css("#clause")) == ""
 }
@@ -40,11 +40,12 @@ test "dropped negations are found, however they were dropped" {
     "changed “shall not” to “may”.",
     "deleted “not”.",
     "changed “no” to “a”.",
+    "retyped this, with 1 difference.",
     "changed “cannot” to “can”.",
     "changed “unreasonably” to “reasonably”.",
     "changed “not” to “now”.",
   ]
-  expect tab.name_of(choice("Marcus Webb")) == "Marcus Webb 7"
+  expect tab.name_of(choice("Marcus Webb")) == "Marcus Webb 8"
   expect tab.name_of(choice("Priya Raman")) == "Priya Raman 0"
   expect tab.name_of(choice("Cosmetic")) == "Cosmetic 164"
 }
@@ -54,7 +55,7 @@ test "swapping shows just what was hidden" {
   tab = open_sample()
   tab.click("Only what matters")
   tab.click("Swap shown and hidden")
-  expect heard(tab) == "295 shown and 65 hidden, of 360 changes. Everything except: what matters."
+  expect heard(tab) == "295 shown and 68 hidden, of 363 changes. Everything except: what matters."
   expect tab.count(css(".change")) == 295
 }
 
@@ -62,7 +63,7 @@ test "a search that finds nothing says so" {
   set_time_limit(120s)
   tab = open_sample()
   tab.type("Words in the sentence", "zebra")
-  expect tab.texts(css(".counts")) == ["0 shown and 360 hidden, of 360 changes."]
+  expect tab.texts(css(".counts")) == ["0 shown and 363 hidden, of 363 changes."]
   expect tab.is_visible("No changes match. Remove a filter, or choose Show all.")
 }
 
