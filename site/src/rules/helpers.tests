@@ -1,3 +1,4 @@
+import random
 import ../readers/marked_text
 import ../readers/web_page
 import ../readers/word
@@ -118,3 +119,15 @@ pub fn readings(contract: Contract, side: redline.Side = :after) -> List<Text> {
 
 // A sentence with a negation, an amount and a deadline, to move and retype.
 pub const settle = "Supplier shall not settle any claim without consent, and shall pay $5,000 within 10 days of a request."
+
+// Each clause up to `count` loses a paragraph of 80 words. The later clauses get them in the
+// opposite order, with one word altered.
+pub fn many_moves(count: Int) -> Text {
+  var dice = random.new(8)
+  words = "the buyer seller shall not pay any goods within days of a claim and to notice".words().list()
+  all = List.filled_by(count, _ => List.filled_by(39, _ => words[dice.below(words.size)]).join(" "))
+  List.filled_by(2 * count, at => {
+    (mark, own, word) = if at < count { ("--", at, "north") } else { ("++", 2 * count - 1 - at, "south") }
+    "{at / 20 + 1}.{at % 20 + 1} Terms. It is so.\n\{{mark}Each {all[own]} {word} {all[own]}.{mark}}"
+  }).join("\n")
+}

@@ -282,3 +282,13 @@ test "a passage that's retyped in mid-sentence has only the kinds of its differe
   expect heard(["Buyer pays {retyped(due, due.replace("invoice", "order"))}."])[0]
     == "Ann retyped this, with 1 difference. moved other"
 }
+
+test "each of 200 moved paragraphs finds its other half, and its one difference" {
+  set_time_limit(120s)
+  changes = contract_in(helpers.many_moves(200)).changes
+  expect changes.size == 400
+  for change in changes {
+    expect change.other_half == 399 - change.id
+    expect change.differences.map(it => it.description) == ["Changed “north” to “south”."]
+  }
+}

@@ -131,3 +131,10 @@ test "halves by two authors can share a result, and be narrowed apart" {
   tab.press("v")
   expect heard(tab) == "The other half, in 8.1 Claims, is hidden by the filters."
 }
+
+test "a contract with 200 moved paragraphs opens" {
+  set_time_limit(120s)
+  tab = open_tab("/")
+  helpers.drop_file(tab, "moves.txt", wording.many_moves(200))
+  expect heard(tab).starts_with("400 shown") and tab.count(css(".difference")) == 400
+}
