@@ -67,31 +67,47 @@ fn shared_units(before: Str, after: Str) -> List<(Span, Span)> {
     their_kept.push(their)
   }
 
-  slide_to_sentences(edit our_kept, our_texts)
-  slide_to_sentences(edit their_kept, their_texts)
+  tidy(edit our_kept, our_texts, their_kept)
+  tidy(edit their_kept, their_texts, our_kept)
   List.filled_by(our_kept.size, at => (ours[our_kept[at]], theirs[their_kept[at]]))
 }
 
-// Where sentences begin or end alike, a diff may leave out "not sell. Seller shall" when it could
-// as well leave out "Seller shall not sell.". `kept` has the positions of the units that stay.
-fn slide_to_sentences(edit kept: [Int], units: [Str]) {
+// Where words repeat, a diff can put a gap in several places. This picks one that keeps a sentence
+// whole, as "not sell. Seller shall" doesn't, or else one that joins the gap to another. `kept` has
+// the positions of the units that stay, and `others` has theirs in the other passage.
+fn tidy(edit kept: [Int], units: [Str], others: [Int]) {
   for at in 0..=kept.size {
-    (start, end) = (if at == 0 { 0 } else { kept[at - 1] + 1 }, kept.get(at) else units.size)
-    gap = units[start..end]
-    head = gap[..(gap.find(".") else continue) + 1]
-    tail = gap[(gap.find_last(".") else continue) + 1..]
-    if tail.is_empty() { continue }
-    if are_kept(tail, start - tail.size, kept[..at].last_items(tail.size), units) {
-      for edit it in kept[at - tail.size..at] { it += gap.size }
-    } else if are_kept(head, end, kept[at..].first_items(head.size), units) {
-      for edit it in kept[at..at + head.size] { it -= gap.size }
+    gap = units[start_of_gap(kept, at)..(kept.get(at) else units.size)]
+    if gap.is_empty() or gap.last() == some(".") { continue }
+    if gap.find(".") is some(first) and gap.find_last(".") is some(last) {
+      _ = slide(edit kept, at, last + 1 - gap.size, units) or slide(edit kept, at, first + 1, units)
+    } else if not has_gap(others, at) {
+      var earlier = at - 1
+      while earlier >= 0 and not has_gap(kept, earlier) and not has_gap(others, earlier) {
+        earlier -= 1
+      }
+
+      if earlier >= 0 { _ = slide(edit kept, at, earlier - at, units) }
     }
   }
 }
 
-// Whether `kept` is just the units from `start` on, and those are `wanted`.
-fn are_kept(wanted: [Str], start: Int, kept: [Int], units: [Str]) -> Bool {
-  kept == List.filled_by(wanted.size, at => start + at) and units[start..].starts_with(wanted)
+// The gap at `at` is what comes just before `kept[at]`.
+fn start_of_gap(kept: [Int], at: Int) -> Int {
+  if at == 0 { 0 } else { kept[at - 1] + 1 }
+}
+
+fn has_gap(kept: [Int], at: Int) -> Bool { at < kept.size and start_of_gap(kept, at) < kept[at] }
+
+// Moves a gap past `by` kept units, to the left if that's negative. Returns false, and leaves it,
+// if those would then read differently.
+fn slide(edit kept: [Int], at: Int, by: Int, units: [Str]) -> Bool {
+  size = (kept.get(at) else units.size) - start_of_gap(kept, at)
+  (from, to, shift) = if by < 0 { (at + by, at, size) } else { (at, at + by, -size) }
+  if from < 0 or to > kept.size or kept[to - 1] - kept[from] != to - 1 - from { return false }
+  if kept[from..to].any(it => units[it] != units[it + shift]) { return false }
+  for edit it in kept[from..to] { it += shift }
+  true
 }
 
 fn end_of(text: Str) -> Span { Span { start: text.size, end: text.size } }

@@ -35,9 +35,22 @@ test "a sentence that comes or goes is one difference, though it begins and ends
 test "a gap slides either way to a sentence's edge" {
   units = "a b . a c b . a d .".words().list()
   var kept: List<Int> = each([0, 1, 2, 3, 8, 9].list(), [0, 5, 6, 7, 8, 9].list())
-  slide_to_sentences(edit kept, units)
+  tidy(edit kept, units, List.filled_by(kept.size, at => at))
   expect kept == [0, 1, 2, 7, 8, 9]
 }
+
+test "one altered word is one difference, even among words that repeat" (
+  picks: List<Bool>,
+  spot: u8,
+) {
+  var words = picks.map(it => Text(if it { "had" } else { "that" })) + ["had"]
+  before = words.join(" ")
+  words[Int(spot) % words.size] = "zebra"
+  expect marked(before, words.join(" ")).count(it => it is :edited(_)) == 1
+  expect marked(words.join(" "), before).count(it => it is :edited(_)) == 1
+}
+
+expect shown("so that that is it", "or this that is so") == "[so that>or this] that is [it>so]"
 
 test "no word is cut" {
   (before, after) = each(
