@@ -10,9 +10,25 @@ import ./safeguard
 import ./sentences { Excerpt, Located, Site, Span, edits_in }
 import ./terms { Glossary }
 
-pub data Difference { edit_made: Edit, findings: List<Finding>, description: Text }
+pub data Difference { tracked: Edit, findings: List<Finding>, description: Text }
 
-pub fn differences_in(pair: Pair, all: [Sentence], glossary: Glossary, may_define: Bool) -> List<Difference> {
+pub fn differences_in(
+  pair: Pair,
+  all: [Sentence],
+  glossary: Glossary,
+  may_define: Bool,
+) -> List<Difference> {
+  // The differences are complete: they're the marks of a text that reads as the old passage with
+  // all of them rejected, and as the new one with all of them accepted.
+  claim if differences.marked(pair.deleted.text(), pair.inserted.text()) returns pieces {
+    result.map(it => it.tracked) == edits_in(pieces)
+      and all_words_of(pieces, :before) == pair.deleted.text().bytes
+      and all_words_of(pieces, :after) == pair.inserted.text().bytes
+  }
+
+  // So there's always one if the passages differ at all.
+  claim if result.is_empty() { pair.deleted.text() == pair.inserted.text() }
+
   located = sentences.sites(differences.marked(pair.deleted.text(), pair.inserted.text()))
   if located.is_empty() { return [] }
   (source, target) = (Half(pair.deleted, :before, all), Half(pair.inserted, :after, all))
@@ -34,7 +50,7 @@ pub fn differences_in(pair: Pair, all: [Sentence], glossary: Glossary, may_defin
 
     findings = classify.classify(near, glossary, setting)
     description = describe_difference(near, setting.guarded_site, findings)
-    found.push(Difference { edit_made: tracked, findings, description })
+    found.push(Difference { tracked, findings, description })
   }
 
   found
@@ -72,8 +88,9 @@ data Spot { excerpt: Excerpt, defines: List<Text>, is_binding: Bool, is_in_capti
 fn Half.spot(self, inner: Span) -> Spot {
   span = @in_paragraph(inner)
   first_word = span.end - span.of(@paragraph).trim_start().size
-  first = @sentences.find_last_where(it => it.0.start <= min(first_word, max(span.start, span.end - 1)))
-    else 0
+  first = @sentences.find_last_where(
+    it => it.0.start <= min(first_word, max(span.start, span.end - 1))
+  ) else 0
   last = @sentences.find_last_where(it => it.0.start < span.end) else 0
   around = @sentences[first..max(first, last) + 1]
   (start, end) = (min(around[0].0.start, span.start), around[around.size - 1].0.end)

@@ -124,10 +124,18 @@ pub const settle = "Supplier shall not settle any claim without consent, and sha
 // opposite order, with one word altered.
 pub fn many_moves(count: Int) -> Text {
   var dice = random.new(8)
-  words = "the buyer seller shall not pay any goods within days of a claim and to notice".words().list()
+  words =
+    "the buyer seller shall not pay any goods within days of a claim and to notice".words().list()
   all = List.filled_by(count, _ => List.filled_by(39, _ => words[dice.below(words.size)]).join(" "))
-  List.filled_by(2 * count, at => {
-    (mark, own, word) = if at < count { ("--", at, "north") } else { ("++", 2 * count - 1 - at, "south") }
-    "{at / 20 + 1}.{at % 20 + 1} Terms. It is so.\n\{{mark}Each {all[own]} {word} {all[own]}.{mark}}"
-  }).join("\n")
+  List
+    .filled_by(2 * count, at => {
+      (mark, own, word) = if at < count {
+        ("--", at, "north")
+      } else {
+        ("++", 2 * count - 1 - at, "south")
+      }
+
+      "{at / 20 + 1}.{at % 20 + 1} Terms. It is so.\n\{{mark}Each {all[own]} {word} {all[own]}.{mark}}"
+    })
+    .join("\n")
 }

@@ -10,7 +10,7 @@ pub table Kind     | label: Str              | is_minor: Bool {
   definition       | "Definition"            | false
   term             | "Use of a defined term" | false
   reference        | "Cross-reference"       | false
-  moved | "Moved or retyped" | false
+  moved            | "Moved or retyped"      | false
   other            | "Other wording"         | false
   stock_phrase     | "Stock phrase"          | true
   punctuation      | "Punctuation"           | true

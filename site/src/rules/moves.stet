@@ -24,8 +24,20 @@ pub fn retold(
   clauses: [Clause],
   glossary: Glossary,
 ) -> List<Change> {
+  claim result.size == changes.size
+  claim every at in 0..changes.size { is_same_change(changes[at], result[at]) }
+
   retellings = retellings_of(changes, all, clauses, glossary)
   changes.map(change => if retellings.get(change.id) is some(it) { it.of(change) } else { change })
+}
+
+// It's the same mark in the same place, and it's no less likely to be shown by what matters.
+spec fn is_same_change(earlier: Change, later: Change) -> Bool {
+  later.tracked == earlier.tracked
+    and (later.id, later.sentence, later.piece) == (earlier.id, earlier.sentence, earlier.piece)
+    and (later.clause, later.article) == (earlier.clause, earlier.article)
+    and (later.findings == earlier.findings
+      or (later.findings.size > 0 and every it in later.findings { not it.kind.is_minor }))
 }
 
 // Each is under its change's id.
@@ -118,11 +130,29 @@ fn Deed.line(self, deleted_by: Str, inserted_by: Str, differences: Int) -> Text 
 }
 
 fn extent(differences: Int) -> Text {
+  claim (result == "word for word") == (differences == 0)
+
   if differences == 0 { return "word for word" }
   "with {differences.with_noun("difference", "differences")}"
 }
 
 fn Retelling.of(self, change: Change) -> Change {
+  claim result.differences == @differences
+  claim if change.is_minor() { result.findings == change.findings }
+
+  // Any other has the new kind, those of its differences that matter, and those that it keeps.
+  claim if not change.is_minor() {
+    every kind: Kind {
+      result.has(kind)
+        == (not kind.is_minor
+          and (kind == :moved
+            or (any it in @differences {
+              any finding in it.findings { finding.kind == kind }
+            })
+            or (change.has(kind) and (kind == :definition or @keeps_own_kinds))))
+    }
+  }
+
   Change {
     ..change,
     description: @description,
@@ -134,19 +164,21 @@ fn Retelling.of(self, change: Change) -> Change {
 
 fn Retelling.findings_for(self, change: Change) -> List<Finding> {
   own = change.findings.filter(it => @keeps_own_kinds or it.kind == :definition)
-  found = own + @differences.flat_map(it => it.findings)
-  var findings = List<Finding>()
-  for kind in Kind.all {
-    if kind.is_minor { continue }
-    alike = found.filter(it => it.kind == kind)
-    if kind == :moved or not alike.is_empty() {
-      findings.push(Finding {
-        kind,
-        before: alike.flat_map(it => it.before),
-        after: alike.flat_map(it => it.after),
-      })
-    }
+  merged([Finding { kind: :moved }].list() + own + @differences.flat_map(it => it.findings))
+}
+
+// One finding for each kind that matters among these.
+fn merged(all: [Finding]) -> List<Finding> {
+  claim every it in result {
+    not it.kind.is_minor and any one in all { one.kind == it.kind }
   }
 
-  findings
+  claim every one in all {
+    one.kind.is_minor or any it in result { it.kind == one.kind }
+  }
+
+  Kind.all.filter(kind => not kind.is_minor and all.any(it => it.kind == kind)).map(kind => {
+    alike = all.filter(it => it.kind == kind)
+    Finding { kind, before: alike.flat_map(it => it.before), after: alike.flat_map(it => it.after) }
+  })
 }

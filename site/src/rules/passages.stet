@@ -28,10 +28,11 @@ pub fn Pair.is_moved(self) -> Bool { @deleted.kept_before != @inserted.kept_befo
 
 pub fn pairs_in(all: [Sentence]) -> List<Pair> {
   (deleted, inserted) = (passages_on(:before, all), passages_on(:after, all))
-  (gone, come) =
-    (deleted.filter(it => not it.is_in_replacement), inserted.filter(it => not it.is_in_replacement))
-  var pairs = likeness
-    .pairs(gone.map(it => Text(it.text())), come.map(it => Text(it.text())))
+  (gone, come) = (
+    deleted.filter(it => not it.is_in_replacement),
+    inserted.filter(it => not it.is_in_replacement),
+  )
+  var pairs = likeness.pairs(gone.map(it => Text(it.text())), come.map(it => Text(it.text())))
     .map(((i, j)) => Pair { deleted: gone[i], inserted: come[j] })
 
   // A replacement is only compared with itself.
@@ -65,7 +66,10 @@ fn passages_on(side: Side, all: [Sentence]) -> List<Passage> {
           if not unicode.trim(own).is_empty() { can_go_on = false }
         } else if not own.is_empty() {
           is_in_replacement = Side.all.all(it => not piece.on(it).is_empty())
-          if is_in_replacement or not can_go_on { runs.push(Run { is_in_replacement, kept_before }) }
+          if is_in_replacement or not can_go_on {
+            runs.push(Run { is_in_replacement, kept_before })
+          }
+
           runs[runs.size - 1].parts.push(Part { sentence: sentence.id, piece: at, span })
           can_go_on = not is_in_replacement
         }

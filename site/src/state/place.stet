@@ -66,7 +66,8 @@ pub fn resume() {
 
 // Goes to the other half of the first pair that's shown in a result.
 pub fn cross_from(sentence: Int) {
-  halves = review.split.shown.filter_map(it => if it.sentence == sentence { it.other_half } else { none })
+  halves =
+    review.split.shown.filter_map(it => if it.sentence == sentence { it.other_half } else { none })
   go_to_half(halves.first() else return announce("This result has no other half."))
 }
 
@@ -78,7 +79,10 @@ pub fn go_to_half(id: Int) {
 
   // The focus may be there already, and then a screen reader would say nothing.
   if is_shown and @focused == sentence { announce("Both halves are in this result.") }
-  go_to(if is_shown { sentence } else { none }, "The other half, in {name}, is hidden by the filters.")
+  go_to(
+    if is_shown { sentence } else { none },
+    "The other half, in {name}, is hidden by the filters.",
+  )
 }
 
 fn go_to(sentence: Int?, otherwise: Str) {
