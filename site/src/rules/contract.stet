@@ -366,6 +366,10 @@ pub fn Contract.changes_in(self, sentence_id: Int) -> List<Change> {
 // Where a sentence is, such as "4.2(a) Late Payment".
 pub fn Contract.place_of(self, sentence: Sentence) -> Text { sentence.place_among(@clauses) }
 
+pub fn Contract.place_of_change(self, id: Int) -> Text {
+  @place_of(@sentences[@changes[id].sentence])
+}
+
 pub fn Sentence.place_among(self, clauses: [Clause]) -> Text {
   clauses[@clause].name(item: @item.path, item_number: @item.number)
 }

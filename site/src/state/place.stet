@@ -64,25 +64,21 @@ pub fn resume() {
   go_to(nearest?.sentence, "There are no results.")
 }
 
-// Goes to the other half of the first pair that's shown in a result.
+// Goes to the other half of a result's first pair. One that's shown comes before one that's hidden.
 pub fn cross_from(sentence: Int) {
-  halves =
-    review.split.shown.filter_map(it => if it.sentence == sentence { it.other_half } else { none })
+  shown = review.split.shown.filter(it => it.sentence == sentence)
+  halves = (shown + review.opened.contract.changes_in(sentence)).filter_map(it => it.other_half)
   go_to_half(halves.first() else return announce("This result has no other half."))
 }
 
 // `id` is that of the change to go to.
 pub fn go_to_half(id: Int) {
-  sentence = review.opened.contract.changes[id].sentence
-  name = review.opened.contract.place_of(review.opened.contract.sentences[sentence])
-  is_shown = review.split.shown.any(it => it.id == id)
+  sentence = review.split.shown.first_where(it => it.id == id)?.sentence
 
   // The focus may be there already, and then a screen reader would say nothing.
-  if is_shown and @focused == sentence { announce("Both halves are in this result.") }
-  go_to(
-    if is_shown { sentence } else { none },
-    "The other half, in {name}, is hidden by the filters.",
-  )
+  if sentence is not none and sentence == @focused { announce("Both halves are in this result.") }
+  name = review.opened.contract.place_of_change(id)
+  go_to(sentence, "The other half, in {name}, is hidden by the filters.")
 }
 
 fn go_to(sentence: Int?, otherwise: Str) {

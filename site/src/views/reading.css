@@ -1,7 +1,6 @@
 .changes { display: grid; gap: 0.35rem }
 .change, .difference { line-height: 1.7 }
 .differences { margin: 0; padding-inline-start: 1.5rem }
-.other-half { justify-self: start; white-space: normal; text-align: start }
 .deed, .wording { margin-inline-end: 0.25rem }
 
 .kind {

@@ -4,8 +4,6 @@ import ../rules/classify { Finding }
 import ../rules/contract { Change, Sentence }
 import ../rules/mismatches
 import ../rules/redline { Side, text_of }
-import ../state/place
-import ../state/review
 
 pub view ChangeList(changes: [Change]) {
   <div class="changes">
@@ -24,18 +22,8 @@ pub view ChangeList(changes: [Change]) {
           }
         </ul>
       }
-      if change.other_half is some(id) { <OtherHalf id={id}/> }
     }
   </div>
-}
-
-view OtherHalf(id: Int) {
-  live contract = review.opened.contract
-  live name = @contract.place_of(@contract.sentences[@contract.changes[id].sentence])
-
-  <button class="link other-half" on.click={place.go_to_half(id)}>
-    "Go to the other half, in {@name}"
-  </button>
 }
 
 view Kinds(findings: [Finding]) {

@@ -138,3 +138,16 @@ test "a contract with 200 moved paragraphs opens" {
   helpers.drop_file(tab, "moves.txt", wording.many_moves(200))
   expect heard(tab).starts_with("400 shown") and tab.count(css(".difference")) == 400
 }
+
+test "a half's button keeps the focus when the half is filtered out" {
+  set_time_limit(120s)
+  tab = opened([
+    "8.1 Claims. Notice is given. \{--{settle}--}",
+    "9.1 Costs. Costs are \{~~$5~>$6~~}, and \{++{settle}++}",
+  ])
+  button = each("Go to the other half, in 9.1 Costs", "Go to the other half, in 8.1 Claims")
+  tab.press_in(button, "t")
+  expect heard(tab).starts_with("0 shown") and tab.is_focused(button)
+  tab.press("v")
+  expect heard(tab).ends_with("is hidden by the filters.") and tab.is_focused(button)
+}

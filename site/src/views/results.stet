@@ -38,11 +38,26 @@ view Result(group: Group) {
         <BeforeAndAfter sentence={@sentence} shown={group.changes}/>
       }
     </div>
+    for change in @all_changes {
+      other = change.other_half else continue
+      <OtherHalf id={other} is_wanted={group.changes.any(it => it.id == change.id)}/>
+    }
     if @hidden is some(line) { <p class="aside muted">{line}</p> }
     for term in reach.redefined_by(@all_changes) {
       <Ripple term={term} defined_in={group.sentence}/>
     }
   </li>
+}
+
+// The button stays once it has had the focus, which a filter would otherwise take away with it.
+view OtherHalf(id: Int, is_wanted: Bool) {
+  var was_visited = false
+
+  if is_wanted or @was_visited {
+    <button class="link other-half" on.focus={@was_visited = true} on.click={place.go_to_half(id)}>
+      "Go to the other half, in {review.opened.contract.place_of_change(id)}"
+    </button>
+  }
 }
 
 view Heading(sentence: Int, name: Str) {
