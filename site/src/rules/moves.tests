@@ -2,6 +2,7 @@ import ./contract { Contract }
 import ./helpers { Format, contract_in, settle, typed }
 import ./narrowing { Filter, kinds_that_matter }
 import ./reach
+import ./redline
 
 fn names(findings: [Finding]) -> Text { findings.map(it => it.kind.name).join(" ") }
 
@@ -291,4 +292,53 @@ test "each of 200 moved paragraphs finds its other half, and its one difference"
     expect change.other_half == 399 - change.id
     expect change.differences.map(it => it.description) == ["Changed “north” to “south”."]
   }
+}
+
+// Makes the differences in `text`, in order, and says whether that can give `wanted`.
+fn can_give(text: Str, differences: [Difference], wanted: Str) -> Bool {
+  first = differences.first() else return text == wanted
+  any at in 0..=text.common_prefix(wanted).size {
+    text.is_boundary(at)
+      and text[at..].strip_prefix(first.tracked.removed) is some(rest)
+      and wanted[at..].strip_prefix(first.tracked.added) is some(wanted_rest)
+      and can_give(rest, differences[1..], wanted_rest)
+  }
+}
+
+type Strokes = List<helpers.Stroke> where it.size <= 5
+
+test "whatever rides along is listed, and is never minor if it has a digit or a negation" (
+  first: Strokes,
+  middle: Strokes,
+  last: Strokes,
+  is_moved: Bool,
+) {
+  (before, after) =
+    (with_strokes(first, middle, last, :before), with_strokes(first, middle, last, :after))
+  contract = contract_in(
+    if is_moved {
+      "8.1 Claims. It is so. {cut(before)}\n\n9.1 Costs. It is due. {put(after)}"
+    } else {
+      "8.1 Claims. It is so. {retyped(before, after)}"
+    }
+  )
+
+  expect contract.changes.size == if is_moved { 2 } else { 1 }
+  for change in contract.changes {
+    expect can_give(before.trim(), change.differences, after.trim())
+    expect change.description.contains("word for word") == (before.trim() == after.trim())
+    for difference in change.differences {
+      words = "{difference.tracked.removed} {difference.tracked.added}".lower_ascii()
+      if words.bytes.any(c => c.is_digit()) or words.words().any(it => it is "no" | "not") {
+        expect difference.findings.all(it => not it.kind.is_minor and change.has(it.kind))
+      }
+    }
+  }
+}
+
+// It's long enough to stay alike, whatever the strokes are.
+fn with_strokes(first: Strokes, middle: Strokes, last: Strokes, side: Side) -> Text {
+  [first, middle, last]
+    .map(it => redline.text_of(helpers.pieces_from(it), side))
+    .join("{settle} {yard} {settle} {yard}")
 }
