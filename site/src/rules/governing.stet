@@ -27,9 +27,11 @@ fn is_only_label(opening: Str) -> Bool {
     or (outline.is_only_caption(caption) and not phrases.is_binding(tokens.split(caption)))
 }
 
+// A retyped passage can change lists too, unless its halves share a sentence.
 pub fn opening_words_differ(pair: Pair, all: [Sentence]) -> Bool {
-  wording(all[pair.deleted.sentence].lead_in.before)
-    != wording(all[pair.inserted.sentence].lead_in.after)
+  (source, target) = (all[pair.deleted.sentence], all[pair.inserted.sentence])
+  (pair.is_moved() or source.id != target.id)
+    and wording(source.lead_in.before) != wording(target.lead_in.after)
 }
 
 // This leaves out a clause's number, and what's cosmetic.

@@ -59,10 +59,14 @@ fn retellings_of(
     for side in Side.all {
       (own, other) = if side == :before { (gone.id, come.id) } else { (come.id, gone.id) }
       elsewhere = all[changes[other].sentence].place_among(clauses)
-      deed = if pair.is_moved() {
-        move(pair, side, elsewhere, all)
+      var deed = if pair.is_moved() {
+        move(pair, side, elsewhere)
       } else {
         Deed { verb: "retyped" }
+      }
+
+      if governing.opening_words_differ(pair, all) {
+        deed.doubts.push("the lists’ opening words differ")
       }
 
       retellings[own] = Retelling {
@@ -84,11 +88,11 @@ data Deed {
   quoted: Text? = none,
   // For a move, words such as " to 9.1 Costs".
   whither: Text = "",
-  // The reasons why a move may have changed what the words govern.
+  // The reasons why the words may now govern something else.
   doubts: List<Text> = [],
 }
 
-fn move(pair: Pair, side: Side, elsewhere: Str, all: [Sentence]) -> Deed {
+fn move(pair: Pair, side: Side, elsewhere: Str) -> Deed {
   (own, other) = if side == :before {
     (pair.deleted, pair.inserted)
   } else {
@@ -105,10 +109,6 @@ fn move(pair: Pair, side: Side, elsewhere: Str, all: [Sentence]) -> Deed {
     deed.doubts.push("it’s only part of a sentence")
   } else if not governing.is_whole(other) {
     deed.doubts.push("it’s only part of a sentence there")
-  }
-
-  if governing.opening_words_differ(pair, all) {
-    deed.doubts.push("the lists’ opening words differ")
   }
 
   deed

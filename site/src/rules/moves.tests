@@ -218,6 +218,18 @@ test "an item that's moved under other opening words keeps its own kinds, and sa
     .contains("opening words differ")
 }
 
+test "so does one that's retyped into a new list, but not one that stays where it is" {
+  item = "(b) sell the goods to any buyer in the state of Ohio."
+  above: List<Text> = ["3.1 Limits. Seller shall not:", "(a) lend it; or", cut(item)]
+  expect heard(above + [put("3.2 Rights. Seller may:"), put("(a) store it; or"), put(item)]).last()
+    == "Ann retyped this, word for word. {doubt} the lists’ opening words differ. obligation moved"
+  expect heard(above + [put(item)]).last() == "Ann retyped this, word for word. moved"
+
+  reworded = "3.1 Limits. Seller {retyped("shall", "must")} not:"
+  expect heard([reworded, retyped(item, item.replace("Ohio", "Iowa"))])[1]
+    == "Ann retyped this, with 1 difference. obligation moved"
+}
+
 test "part of a sentence is quoted when it's moved, and keeps its own kinds" {
   due = "not later than 30 days after the date of the invoice"
   lines = [
