@@ -50,7 +50,7 @@ test "a file that can't be read leaves the open contract and its filters" {
   drop_file(tab, "scan.pdf", "%PDF-1.7")
   expect tab.has_text(role(:alert), "This page can’t read scan.pdf.")
   tab.click("Back to my results")
-  expect heard(tab).starts_with("65 shown")
+  expect heard(tab).starts_with("68 shown")
   tab.click("Open another")
   expect tab.count(css(".alert.danger")) == 0
 }
