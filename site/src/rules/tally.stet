@@ -6,6 +6,8 @@ import ./narrowing { Filter, Group, Split }
 import ./redline { Redline, Side, text_of }
 
 const words_a_minute = 160
+const unfiltered = "No filters are set."
+const only_swapped = "Shown and hidden are swapped, with no other filter."
 
 pub fn counts(split: Split) -> Text {
   shown = split.shown.size.with_commas()
@@ -27,7 +29,7 @@ pub fn reasons(filter: Filter, typed: Str, contract: Contract) -> Text {
   if filter.clause is some(id) { parts.push("in {contract.clauses[id].name()}") }
   if not filter.search.is_empty() { parts.push("in sentences with “{typed.trim()}”") }
   if filter.sentences is not none { parts.push("flagged") }
-  if parts.is_empty() { return "No filters are set." }
+  if parts.is_empty() { return if filter.is_inverted { only_swapped } else { unfiltered } }
   "{if filter.is_inverted { "Everything except" } else { "Narrowed to" }}: {parts.join("; ")}."
 }
 

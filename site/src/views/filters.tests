@@ -59,6 +59,13 @@ test "swapping shows just what was hidden" {
   expect tab.count(css(".change")) == 295
 }
 
+test "a swap with no other filter says why everything is hidden" {
+  tab = helpers.open_lease()
+  tab.click("Swap shown and hidden")
+  expect heard(tab)
+    == "0 shown and 5 hidden, of 5 changes. Shown and hidden are swapped, with no other filter."
+}
+
 test "a search that finds nothing says so" {
   set_time_limit(120s)
   tab = open_sample()
