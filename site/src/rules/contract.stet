@@ -379,9 +379,15 @@ pub fn Sentence.place_among(self, clauses: [Clause]) -> Text {
 pub fn Contract.checksum(self) -> Text {
   claim is_checksum(result)
 
-  texts = @sentences.flat_map(it => Side.all.map(side => text_of(it.pieces, side)))
-  "{crc.crc32(0, texts.map(text => "{text.size}:{text}").join(""))}"
+  "{crc.crc32(0, with_sizes(@texts()))}"
 }
+
+// Each sentence before and after, which is all that two files need to share to be one contract.
+pub fn Contract.texts(self) -> List<Text> {
+  @sentences.flat_map(it => Side.all.map(side => text_of(it.pieces, side)))
+}
+
+pub fn with_sizes(texts: [Text]) -> Text { texts.map(text => "{text.size}:{text}").join("") }
 
 // Ten digits have no room for any of a contract's words.
 pub fn is_checksum(text: Str) -> Bool { text.size <= 10 and text.bytes.all(c => c.is_digit()) }

@@ -1,5 +1,7 @@
 // What a change can touch. A minor kind is one that "what matters" sets aside. A change that fits
 // no kind is `other`, which isn't minor, so the page only sets aside what it has recognized.
+import json { Json }
+
 pub table Kind     | label: Str              | is_minor: Bool {
   amount           | "Amount"                | false
   date             | "Date or deadline"      | false
@@ -16,3 +18,5 @@ pub table Kind     | label: Str              | is_minor: Bool {
   punctuation      | "Punctuation"           | true
   cosmetic         | "Cosmetic"              | true
 }
+
+pub Kind is Json

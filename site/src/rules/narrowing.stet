@@ -18,6 +18,16 @@ pub data Filter {
   is_inverted: Bool = false,
 }
 
+// The filters as their controls have them, with the search as it was typed.
+pub data Choices {
+  kinds: List<Kind> = [],
+  authors: List<Text> = [],
+  clause: Int? = none,
+  search: Text = "",
+  only_flagged: Bool = false,
+  is_inverted: Bool = false,
+}
+
 pub fn kinds_that_matter() -> List<Kind> {
   claim every kind: Kind { result.has(kind) == not kind.is_minor }
 

@@ -29,7 +29,10 @@ pub fn reasons(filter: Filter, typed: Str, contract: Contract) -> Text {
   if filter.clause is some(id) { parts.push("in {contract.clauses[id].name()}") }
   if not filter.search.is_empty() { parts.push("in sentences with “{typed.trim()}”") }
   if filter.sentences is not none { parts.push("flagged") }
-  if parts.is_empty() { return if filter.is_inverted { only_swapped } else { unfiltered } }
+  if parts.is_empty() {
+    return if filter.is_inverted { only_swapped } else { unfiltered }
+  }
+
   "{if filter.is_inverted { "Everything except" } else { "Narrowed to" }}: {parts.join("; ")}."
 }
 

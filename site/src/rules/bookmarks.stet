@@ -1,0 +1,105 @@
+// Turns the filters and the place into what can be saved, with no contract text in it, and back.
+import json { Json }
+import sha256
+import ./contract { Contract, with_sizes }
+import ./kinds { Kind }
+import ./narrowing { Choices, kinds_that_matter }
+import ./spelling { Spelling, Word }
+
+// The place is the sentence whose result last had the focus.
+pub data Sitting { choices: Choices = Choices {}, place: Int? = none }
+
+// Two files can be one contract and have other authors or clauses, so a position in a list of those
+// could come back as another choice. They're saved by fingerprints of their names.
+pub data Bookmark {
+  // This tells apart two contracts that share a checksum by chance.
+  contract: Fingerprint,
+  kinds: SavedKinds,
+  authors: List<Fingerprint>,
+  clause: Fingerprint?,
+  search: Spelling,
+  only_flagged: Bool,
+  is_inverted: Bool,
+  place: Int?,
+}
+
+pub type Fingerprint = Int
+
+// "What matters" isn't saved as a list, which would hide any kind that the page learns later.
+pub type SavedKinds = what_matters | ticked(List<Kind>)
+
+pub Bookmark is Json { is_saved = true }
+
+// What it takes to write or read a contract's bookmark. This is never saved.
+pub type Codebook {
+  secret: [u8; 32],
+  words: List<Word>,
+  authors: List<Text>,
+  clauses: List<Offered>,
+  sentence_count: Int,
+}
+
+// A clause that has changes. Names can repeat, so `identity` also says where it starts.
+data Offered { id: Int, identity: Text }
+
+pub fn Codebook.new(contract: Contract) -> Codebook {
+  texts = contract.texts()
+  changed = Set.of(contract.changes.flat_map(it => [it.clause, it.article]))
+  Codebook {
+    secret: sha256.sha256(with_sizes(texts)),
+    words: spelling.words_in(texts),
+    authors: contract.authors(),
+    clauses: contract.clauses.filter(it => changed.has(it.id)).map(clause => {
+      start = contract.sentences.partition_point(it => it.clause < clause.id)
+      Offered { id: clause.id, identity: "{start}:{clause.name()}" }
+    }),
+    sentence_count: contract.sentences.size,
+  }
+}
+
+// Without the contract, nobody can try likely names against this.
+pub fn Codebook.fingerprint(self, name: Str) -> Fingerprint {
+  digest = sha256.hmac_bytes(@secret, name)
+  Int((digest.be64(0) else panic("a digest has 32 bytes")) >> 16)
+}
+
+pub fn Codebook.write(self, sitting: Sitting) -> Bookmark {
+  choices = sitting.choices
+  clause = @clauses.first_where(it => choices.clause == it.id)
+  Bookmark {
+    contract: @fingerprint(""),
+    kinds: if choices.kinds == kinds_that_matter() {
+      :what_matters
+    } else {
+      :ticked(choices.kinds)
+    },
+    authors: choices.authors.map(name => @fingerprint(name)),
+    clause: clause.map(it => @fingerprint(it.identity)),
+    search: spelling.spell(choices.search.char_list(), @words),
+    only_flagged: choices.only_flagged,
+    is_inverted: choices.is_inverted,
+    place: sitting.place,
+  }
+}
+
+// Gives none if the bookmark is another contract's, or is damaged.
+pub fn Codebook.read(self, saved: Bookmark) -> Sitting? {
+  if saved.contract != @fingerprint("") { return none }
+  if saved.place is some(at) and not (0 <= at < @sentence_count) { return none }
+  choices = Choices {
+    kinds: if saved.kinds is :ticked(kinds) { kinds } else { kinds_that_matter() },
+    authors: @authors.filter(name => saved.authors.has(@fingerprint(name))),
+    clause: @clauses.first_where(it => saved.clause == @fingerprint(it.identity))?.id,
+    search: Text.from_chars(try saved.search.read(@words)),
+    only_flagged: saved.only_flagged,
+    is_inverted: saved.is_inverted,
+  }
+
+  // Leaving a filter off shows more, but under a swap it would hide more.
+  has_lost_filter = (choices.authors.is_empty() and not saved.authors.is_empty())
+    or (choices.clause is none and saved.clause is not none)
+  Sitting {
+    choices: if has_lost_filter and saved.is_inverted { Choices {} } else { choices },
+    place: saved.place,
+  }
+}
