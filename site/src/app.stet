@@ -6,14 +6,16 @@ import ./state/announcer { Announcer }
 import ./state/commands
 import ./state/flags
 import ./state/review
+import ./state/sittings
 import ./views/help { Help }
 import ./views/welcome { Welcome }
 import ./views/workspace { Workspace }
 
 const config = site.Config { base: "./" }
 
-// The page only ever saves a flag or a choice of keys, and neither has room for a contract's text.
-claim never uses Storage.set except [flags.save, commands.choose_key_style]
+// The page only ever saves a flag, a choice of keys or a bookmark, and none holds a contract's
+// text.
+claim never uses Storage.set except [flags.save, commands.choose_key_style, sittings.save]
 claim never uses network
 
 view Page() {

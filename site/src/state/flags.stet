@@ -19,7 +19,7 @@ live saved = storage.slot(
   on.outside_change: if review.only_flagged { place.hold_current() },
 )
 
-live checksum = review.opened.contract.checksum()
+pub live checksum = review.opened.contract.checksum()
 
 pub live flagged: List<Int> = @saved.value.by_checksum.get(@checksum) else []
 

@@ -1,5 +1,6 @@
 import test_tabs { BrowserTab, TabStorageArea, css }
 import ../readers/marked_text
+import ../rules/bookmarks { Codebook }
 import ../rules/contract
 import ../views/helpers { drop_file, heard, open_pasted, open_sample }
 
@@ -46,13 +47,15 @@ test "a flag from when sentences were cut differently marks none of today's" {
   expect tab.count(css(".result [aria-pressed=true]")) == 0
 }
 
-// All that the browser holds for the page, with a contract's checksum blanked out.
-fn kept_by(tab: BrowserTab, blanked: Str) -> List<Text> {
+// All that the browser holds for the page, with a contract's checksum and fingerprints blanked out.
+fn kept_by(tab: BrowserTab, blanked: [Text]) -> List<Text> {
   stored = TabStorageArea.all.flat_map(area => {
     tab.stored_keys(area).map(key => "{area.name} {key}: {tab.stored(area, key) else ""}")
   })
 
-  (stored + [tab.address(), tab.title()]).map(it => it.replace(blanked, "#"))
+  var kept = stored + [tab.address(), tab.title()]
+  for number in blanked { kept = kept.map(it => it.replace(number, "#")) }
+  kept
 }
 
 // Opens a contract about `secret` in both ways, uses every feature, and says what's kept after
@@ -60,7 +63,8 @@ fn kept_by(tab: BrowserTab, blanked: Str) -> List<Text> {
 fn traces_of(secret: Str) -> List<List<Text>> {
   marked =
     "1.1 \"{secret}\" means \{~~{secret}~>{secret}s~~}\{>>@{secret}<<}.\n2.1 {secret} is due."
-  its_checksum = contract.Contract(marked_text.read(marked)).checksum()
+  opened = contract.Contract(marked_text.read(marked))
+  its_numbers = [opened.checksum()] + ["", secret].map(it => "{Codebook(opened).fingerprint(it)}")
   tab = test_tabs.open_tab("/", browser: secret)
   var traces = List<List<Text>>()
   for step in 0..9 {
@@ -79,19 +83,22 @@ fn traces_of(secret: Str) -> List<List<Text>> {
     }
 
     test_tabs.wait(5s)
-    traces.push(kept_by(tab, its_checksum))
+    traces.push(kept_by(tab, its_numbers))
   }
 
   expect tab.count(css(".result [aria-pressed=true]")) == 1
   traces
 }
 
-test "what the browser keeps is the same for two contracts, but for their checksums" {
+test "what the browser keeps is the same for two contracts, but for checksums and fingerprints" {
   set_time_limit(120s)
   traces = traces_of("Merger")
   expect traces == traces_of("Severance")
+  bookmark = `local bookmark/#: {"contract":#,"kinds":"what_matters","authors":[#],`
+    + `"search":{"parts":[{"of_word":[1,1,1]}],"capitals":[0]},`
+    + `"only_flagged":true,"is_inverted":false,"place":0}`
   expect traces[traces.size - 1].filter(it => it.starts_with("local"))
-    == [`local flags: {"by_checksum":{"#":[0]}}`, `local shortcuts: "off"`]
+    == [bookmark, `local flags: {"by_checksum":{"#":[0]}}`, `local shortcuts: "off"`]
 }
 
 test "no field asks the browser to remember what's typed in it" {

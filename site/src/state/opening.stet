@@ -8,8 +8,8 @@ import ../rules/redline { Redline }
 import ../rules/tally
 import ../sample/sample
 import ./announcer { announce }
-import ./place
 import ./review
+import ./sittings
 
 // Why the last contract couldn't be opened, or "".
 pub var problem = ""
@@ -73,8 +73,8 @@ fn accept(name: Str, redline: Redline) {
   }
 
   @problem = ""
-  place.forget()
   review.open(name, redline)
+  sittings.pick_up()
 }
 
 fn refuse(reason: Str) {

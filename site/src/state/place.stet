@@ -4,7 +4,7 @@ import ./announcer { announce }
 import ./review
 
 // The sentence whose result last had the focus, and whether it still does.
-var current: Int? = none
+pub var current: Int? = none
 var has_focus = false
 
 // A result that stays on the page even if it's filtered out, because the focus is in it.
@@ -35,8 +35,10 @@ pub fn hold(sentence: Int?) { @held = sentence }
 // A tab in the background has lost the focus, but gives it back to the same result.
 pub fn hold_current() { @held = @current }
 
-pub fn forget() {
-  @current = none
+// For a contract that has just been opened, and so has the focus on its heading.
+pub fn start_at(sentence: Int?) {
+  @current = sentence
+  @has_focus = false
   @held = none
   @stepped_to = none
 }

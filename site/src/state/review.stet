@@ -1,7 +1,7 @@
 // The contract that's open, and how it's narrowed.
 import ../rules/contract { Contract, search_form }
 import ../rules/kinds { Kind }
-import ../rules/narrowing { Filter, kinds_that_matter }
+import ../rules/narrowing { Choices, Filter, kinds_that_matter }
 import ../rules/redline { Redline }
 import ../rules/tally
 import ./flags
@@ -10,14 +10,18 @@ pub data Opened { name: Text = "", contract: Contract = Contract(Redline {}), le
 
 pub var opened = Opened {}
 pub var is_open = false
-pub var search = ""
-var chosen = Filter {}
-pub var only_flagged = false
+pub var chosen = Choices {}
+
+pub live search = @chosen.search
+pub live only_flagged = @chosen.only_flagged
 
 pub live filter = Filter {
-  ..@chosen,
+  kinds: @chosen.kinds,
+  authors: @chosen.authors,
+  clause: @chosen.clause,
   search: search_form(@search),
   sentences: if @only_flagged { flags.flagged } else { none },
+  is_inverted: @chosen.is_inverted,
 }
 
 pub live split = narrowing.narrow(@opened.contract.changes, @filter)
@@ -36,11 +40,8 @@ pub fn open(name: Str, redline: Redline) {
 pub fn put_aside() { @is_open = false }
 pub fn take_up() { @is_open = true }
 
-pub fn clear_filters() {
-  @chosen = Filter {}
-  @search = ""
-  @only_flagged = false
-}
+pub fn choose(choices: Choices) { @chosen = choices }
+pub fn clear_filters() { choose(Choices {}) }
 
 pub fn toggle_what_matters() {
   choose_kinds(if @shows_what_matters { [] } else { kinds_that_matter() })
@@ -61,6 +62,6 @@ pub fn toggle_author(author: Str) {
 }
 
 pub fn toggle_inverted() { @chosen.is_inverted = not @chosen.is_inverted }
-pub fn toggle_only_flagged() { @only_flagged = not @only_flagged }
+pub fn toggle_only_flagged() { @chosen.only_flagged = not @chosen.only_flagged }
 pub fn choose_clause(id: Int?) { @chosen.clause = id }
-pub fn search_for(text: Str) { @search = text }
+pub fn search_for(text: Str) { @chosen.search = text }

@@ -34,6 +34,12 @@ view Guide() {
       "Each result is a level 3 heading, so your heading keys step through them. "
       "Browse mode keeps single letters for itself, so choose Alt and Shift if you want the shortcuts there."
     </p>
+    <h3>"Coming back"</h3>
+    <p>
+      "The page picks up where you left off. Open a contract again in this browser, and your filters, "
+      "your flags and your place among the results come back, with nothing to press. “Show all” clears "
+      "the filters and keeps your place."
+    </p>
     <h3>"Moved or retyped"</h3>
     <p>
       "Such a passage is read by what differs in it, and has the kinds of those differences. So an amount "

@@ -1,6 +1,7 @@
 import ../state/announcer { announce }
 import ../state/commands
 import ../state/review
+import ../state/sittings
 import ./filters { Filters }
 import ./help { KeyHints }
 import ./overview { Overview }
@@ -17,7 +18,7 @@ pub view Workspace() {
 
     // A screen reader doesn't hear the page behind a dialog.
     while commands.overlay is not none { await sleep(400ms) }
-    announce("{review.counts} {review.reasons}")
+    announce(([review.counts, review.reasons] + sittings.take_news()).join(" "))
   }
 
   <main class="workspace">
