@@ -13,8 +13,7 @@ import ./views/workspace { Workspace }
 
 const config = site.Config { base: "./" }
 
-// The page only ever saves a flag, a choice of keys or a bookmark, and none holds a contract's
-// text.
+// The page only saves a flag, a choice of keys or a bookmark, and none holds a contract's text.
 claim never uses Storage.set except [flags.save, commands.choose_key_style, sittings.save]
 claim never uses network
 

@@ -113,3 +113,116 @@ test "two tabs keep their own filters, and a third gets the last that changed" {
   expect heard(open_supply())
     == "1 shown and 4 hidden, of 5 changes. Narrowed to: date or deadline. {picked_up}"
 }
+
+test "the filters and the place come from one tab, and not one from each" {
+  (first, second) = (open_supply(), open_supply())
+  press_each(first, "jj")
+  second.press("a")
+  expect heard(open_supply()).ends_with("Narrowed to: amount. {picked_up}")
+  first.press("j")
+  expect is_at(first, "3.1 Goods")
+  expect heard(open_supply()) == "{unfiltered} {picked_up} Your place is 3.1 Goods."
+  second.press("j")
+  expect is_at(second, "2.1 Price")
+}
+
+test "a tab that changes neither doesn't undo the one that did" {
+  (first, second) = (open_supply(), open_supply())
+  press_each(first, "j")
+  press_each(second, "dj")
+
+  // The focus leaves the result and comes back, as it does when she returns to the tab.
+  first.hide()
+  first.show()
+  press_each(first, "grefc")
+  for target in ["Open another", "Back to my results"] { first.click(target) }
+  expect heard(first) == unfiltered
+  first.close()
+  expect heard(open_supply())
+    .ends_with("Narrowed to: date or deadline. {picked_up} Your place is 2.2 Time.")
+}
+
+test "a search comes back as it was typed, whether or not it finds anything" {
+  (typed, shown) = each((" each CRATE", 1), ("$10", 1), ("sel", 2), ("Zebra’s é", 0))
+  tab = open_supply()
+  tab.type(css("#search"), typed)
+  expect reopen(tab)
+    == "{shown} shown and {5 - shown} hidden, of 5 changes. "
+      + "Narrowed to: in sentences with “{typed.trim()}”. {picked_up}"
+  expect tab.value(css("#search")) == typed
+}
+
+fn changed_by(first: Str, second: Str) -> Text {
+  supply.replace(`$200~~}`, "$200~~}\{>>@{first}<<}").replace(`30~~}`, "30~~}\{>>@{second}<<}")
+}
+
+test "an author comes back by name, and is left off a file that doesn't have them" {
+  tab = open_tab("/")
+  open_pasted(tab, changed_by("Ann", "Bo"))
+  tab.click(choice("Bo"))
+  expect reopen(tab, marked: changed_by("Ann", "Cy")) == unfiltered
+  expect reopen(tab, marked: changed_by("Bo", "Cy"))
+    == "1 shown and 4 hidden, of 5 changes. Narrowed to: by Bo. {picked_up}"
+  expect tab.is_checked(choice("Bo")) and tab.texts(css("h3")) == ["2.1 Price"]
+}
+
+test "a contract that opens with only the swap says why everything is hidden" {
+  tab = open_supply()
+  tab.press("x")
+  expect reopen(tab)
+    == "0 shown and 5 hidden, of 5 changes. "
+      + "Shown and hidden are swapped, with no other filter. {picked_up}"
+}
+
+test "a key that's pressed at once doesn't lose the news, which is said just once" {
+  tab = open_supply()
+  press_each(tab, "aj")
+  tab.reload()
+  drop_file(tab, "supply.txt", supply)
+  expect test_tabs.becomes_true(300ms, () => tab.is_visible("supply.txt"))
+  press_each(tab, each("xx", "f", "h"))
+  tab.press("escape")
+  narrowed = "2 shown and 3 hidden, of 5 changes. Narrowed to: amount."
+  expect heard(tab) == "{narrowed} {picked_up} Your place is 2.1 Price."
+  for target in ["Open another", "Back to my results"] { tab.click(target) }
+  expect heard(tab) == narrowed
+  expect tab.count(css(".result [aria-pressed=true]")) == 0
+}
+
+test "a browser that can't save says nothing, and brings back no older choice" {
+  tab = open_supply()
+  tab.press("d")
+  tab.set_storage_full(true)
+  press_each(tab, "mjj")
+  expect heard(tab) == "4 shown and 1 hidden, of 5 changes. Narrowed to: what matters."
+  expect is_at(tab, "2.2 Time") and not tab.screen().contains("save")
+
+  // A flag that can't be saved is still worth an interruption.
+  tab.press("f")
+  expect tab.screen().contains("save")
+  expect reopen(tab) == unfiltered
+}
+
+test "a bookmark that can't be read is ignored, and is replaced" {
+  tab = open_supply()
+  tab.press("d")
+  tab.store(:local, tab.stored_keys(:local)[0], `{"place":`)
+  expect reopen(tab) == unfiltered
+  tab.press("a")
+  expect reopen(tab).ends_with("Narrowed to: amount. {picked_up}")
+}
+
+test "flags and a choice of keys from before there were bookmarks still come back" {
+  tab = open_tab("/")
+  tab.store(:local, "flags", `{"by_checksum":{"244557750":[9]}}`)
+  tab.store(:local, "shortcuts", `"chords"`)
+  expect reopen(tab) == unfiltered
+  tab.press("alt+shift+l")
+  expect tab.texts(css("h3")) == ["4.1 Law"]
+}
+
+test "the help says that the page picks up" {
+  tab = open_supply()
+  tab.press("h")
+  expect tab.has_text(css("dialog"), "The page picks up where you left off.")
+}

@@ -278,3 +278,40 @@ test "a count that comes while a dialog is open is announced once it closes" {
   tab.press("escape")
   expect heard(tab).starts_with("4 shown and 3 hidden")
 }
+
+// Everything that the filters' controls show.
+fn controls_of(tab: BrowserTab) -> List<Text> {
+  boxes = Kind.all.map(it => choice(it.label))
+    + Author.all.map(it => choice(it.written))
+    + [Text(Control.only_flagged.label), Text(Control.swap.label)]
+  boxes.filter(it => tab.is_checked(it)) + [tab.value(css("#clause")), tab.value(css("#search"))]
+}
+
+test "after any step, the contract opens again with the same filters and place" {
+  set_time_limit(300s)
+  var steps = every_step().filter(it => it is not :flag_in_other_tab(_) | :palette(_))
+  var dice = random.new(4), model = Model {}, last_focused: Clause? = none
+  dice.shuffle(edit steps)
+  tab = open_lease()
+  for step in steps {
+    // These skip to the nearest result first, and then take the focus away from it.
+    if step is :key_in_result(:search | :filters) {
+      shown = model.shown().map(it => it.clause)
+      from_here = shown.first_where(it => Int(it) >= Int(last_focused else :price))
+      last_focused = from_here else shown.last() else last_focused
+    }
+
+    _ = take_step(step, tab, tab, edit model)
+    last_focused = focused_result(tab) else last_focused
+    controls = controls_of(tab)
+    for button in ["Open another", "Find its changes"] { tab.press_in(button, "enter") }
+    said = heard(tab)
+    expect said.starts_with(model.counts())
+    expect said.cut_text("Your place is ").1 == last_focused.map(it => "{it.title}.")
+    expect controls_of(tab) == controls
+    expect tab.texts(css(".deed")) == model.shown().map(it => Text(it.deed))
+    if model.found() == 0 and dice.below(3) > 0 {
+      _ = take_step(:key(:show_all), tab, tab, edit model)
+    }
+  }
+}
