@@ -84,13 +84,13 @@ pub fn Codebook.write(self, sitting: Sitting) -> Bookmark {
 
 // Gives none if the bookmark is another contract's, or is damaged.
 pub fn Codebook.read(self, saved: Bookmark) -> Sitting? {
-  if saved.contract != @fingerprint("") { return none }
+  if saved.contract != @fingerprint("") or not saved.search.fits(@words) { return none }
   if saved.place is some(at) and not (0 <= at < @sentence_count) { return none }
   choices = Choices {
     kinds: if saved.kinds is :ticked(kinds) { kinds } else { kinds_that_matter() },
     authors: @authors.filter(name => saved.authors.has(@fingerprint(name))),
     clause: @clauses.first_where(it => saved.clause == @fingerprint(it.identity))?.id,
-    search: Text.from_chars(try saved.search.read(@words)),
+    search: Text.from_chars(saved.search.read(@words)),
     only_flagged: saved.only_flagged,
     is_inverted: saved.is_inverted,
   }
@@ -102,4 +102,52 @@ pub fn Codebook.read(self, saved: Bookmark) -> Sitting? {
     choices: if has_lost_filter and saved.is_inverted { Choices {} } else { choices },
     place: saved.place,
   }
+}
+
+// What was chosen in one file, `then`, is never read as a different choice in another, `now`.
+pub proof fn is_never_another_choice(left: Sitting, then: Codebook, now: Codebook) {
+  spec saved = then.write(left)
+  spec back = now.read(saved) else Sitting {}
+  claim if now.fingerprint("") != then.fingerprint("") { back == Sitting {} }
+  claim back.place is none or back.place == left.place
+
+  spec (chosen, got) = (left.choices, back.choices)
+  claim got == Choices {}
+    or (got.kinds == chosen.kinds
+      and got.only_flagged == chosen.only_flagged
+      and got.is_inverted == chosen.is_inverted)
+  claim if now.words == then.words and got != Choices {} {
+    got.search.char_list() == chosen.search.char_list()
+  }
+
+  claim every name in got.authors {
+    any other in chosen.authors { now.fingerprint(name) == then.fingerprint(other) }
+  }
+
+  claim if got.clause is some(id) {
+    any one in now.clauses {
+      one.id == id and any other in then.clauses {
+        chosen.clause == other.id
+          and now.fingerprint(one.identity) == then.fingerprint(other.identity)
+      }
+    }
+  }
+}
+
+// In the same file, nothing that the controls offer is lost.
+pub proof fn loses_nothing(left: Sitting, book: Codebook) {
+  require every name in left.choices.authors { book.authors.has(name) }
+  require if left.choices.clause is some(id) {
+    any it in book.clauses { it.id == id }
+  }
+
+  require if left.place is some(at) { 0 <= at < book.sentence_count }
+
+  spec back = book.read(book.write(left)) else Sitting {}
+  spec (chosen, got) = (left.choices, back.choices)
+  claim back.place == left.place
+  claim got.kinds == chosen.kinds and got.search.char_list() == chosen.search.char_list()
+  claim got.only_flagged == chosen.only_flagged and got.is_inverted == chosen.is_inverted
+  claim every name in chosen.authors { got.authors.has(name) }
+  claim (got.clause is none) == (chosen.clause is none)
 }

@@ -32,23 +32,57 @@ fn lowered(c: Char) -> Char {
 }
 
 pub fn spell(typed: [Char], words: [Word]) -> Spelling {
+  claim result.fits(words) and result.read(words) == typed
+
+  // No character that's saved is in any of the contract's words.
+  claim every part in result.parts { is_free_of(part, words) }
+
   lower = typed.map(lowered)
   var parts = List<Part>(), done = 0
   while done < lower.size {
+    invariant done <= lower.size and parts.flat_map(it => it.read(words)) == lower[..done]
+
     (part, size) = longest_part(lower[done..], words)
     parts.push(part)
     done += size
   }
 
-  capitals = List.filled_by(typed.size, at => at).filter(at => typed[at] != lower[at])
+  var capitals = List<Int>()
+  for at, c in typed {
+    invariant every i: Int { capitals.has(i) == (0 <= i < at and typed[i] != lower[i]) }
+
+    if c != lower[at] { capitals.push(at) }
+  }
+
   Spelling { parts, capitals }
+}
+
+spec fn is_free_of(part: Part, words: [Word]) -> Bool {
+  if part is :absent(c) {
+    every word in words { not word.has(c) }
+  }
 }
 
 // Returns the part that spells the most of the start of `rest`, and how much that is.
 fn longest_part(rest: [Char], words: [Word]) -> (Part, Int) {
+  require not rest.is_empty()
+  claim 1 <= result.1 <= rest.size and result.0.read(words) == rest[..result.1]
+  claim result.0.fits(words) and is_free_of(result.0, words)
+
   var best = Part.absent(rest[0]), most = 0
   for at, word in words {
+    invariant if best is :absent(c) {
+      most == 0 and c == rest[0] and every other in words[..at] { not other.has(c) }
+    }
+
     for start in 0..word.size {
+      invariant if best is :absent(c) {
+        most == 0
+          and c == rest[0]
+          and not word[..start].has(c)
+          and every other in words[..at] { not other.has(c) }
+      }
+
       size = word[start..].common_prefix(rest).size
       if size > most {
         best = :of_word(at, start, word.size - start - size)
@@ -60,24 +94,28 @@ fn longest_part(rest: [Char], words: [Word]) -> (Part, Int) {
   (best, max(most, 1))
 }
 
-// Gives none if a part isn't among these words.
-pub fn Spelling.read(self, words: [Word]) -> List<Char>? {
-  var lower = List<Char>()
-  for part in @parts { lower.append(try part.read(words)) }
-  List.filled_by(lower.size, at => if @capitals.has(at) {
-    unicode.upper_char(lower[at])
-  } else {
-    lower[at]
+// One that's damaged may have a part that isn't among the words.
+pub fn Spelling.fits(self, words: [Word]) -> Bool { @parts.all(it => it.fits(words)) }
+
+fn Part.fits(self, words: [Word]) -> Bool {
+  :of_word(at, cut_before, cut_after) = self else return true
+  at < words.size and cut_before + cut_after <= words[at].size
+}
+
+pub fn Spelling.read(self, words: [Word]) -> List<Char> {
+  require @fits(words)
+
+  lower = @parts.flat_map(it => it.read(words))
+  List.filled_by(lower.size, at => {
+    if @capitals.has(at) { unicode.upper_char(lower[at]) } else { lower[at] }
   })
 }
 
-fn Part.read(self, words: [Word]) -> List<Char>? {
+fn Part.read(self, words: [Word]) -> List<Char> {
+  require @fits(words)
+
   match self {
     :absent(c) => [c]
-    :of_word(at, cut_before, cut_after) => {
-      word = try words.get(at)
-      if cut_before + cut_after > word.size { return none }
-      word[cut_before..word.size - cut_after]
-    }
+    :of_word(at, cut_before, cut_after) => words[at][cut_before..words[at].size - cut_after]
   }
 }

@@ -16,12 +16,12 @@ expect spelled("СЛИяние") == `{"parts":[{"of_word":[9,0,0]}],"capitals":[
 
 test "a search reads back as it was typed" {
   typed = each(" the  FEE ", "été", "$1,0", "zebra", "İZMİR", "ẞ ǅ ς", "\t\u{a0}’", "合併 🙂")
-  expect spell(typed.char_list(), known()).read(known()) == some(typed.char_list())
+  expect spell(typed.char_list(), known()).read(known()) == typed.char_list()
 }
 
 test "any search reads back, from any words" (typed: Text, texts: List<Text>) {
   words = words_in(texts)
-  expect spell(typed.char_list(), words).read(words) == some(typed.char_list())
+  expect spell(typed.char_list(), words).read(words) == typed.char_list()
 }
 
 test "only the spaces are saved of a search for a contract's own text" (text: Text) {
@@ -31,5 +31,5 @@ test "only the spaces are saved of a search for a contract's own text" (text: Te
 
 test "a part that isn't among the words can't be read" {
   part = each(Part.of_word(10, 0, 0), Part.of_word(0, 2, 2))
-  expect Spelling { parts: [part] }.read(known()) is none
+  expect not Spelling { parts: [part] }.fits(known())
 }

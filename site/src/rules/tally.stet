@@ -23,6 +23,9 @@ pub fn hidden_from(group: Group, contract: Contract) -> Text? {
 
 // `typed` is the search as the person wrote it.
 pub fn reasons(filter: Filter, typed: Str, contract: Contract) -> Text {
+  // It never says that there's no filter while one could be hiding a change.
+  claim (result == unfiltered) == (filter == Filter {})
+
   var parts = List<Text>()
   if not filter.kinds.is_empty() { parts.push(kinds_named(filter.kinds)) }
   if not filter.authors.is_empty() { parts.push("by {listed(filter.authors, conjunction: "or")}") }
