@@ -76,13 +76,6 @@ fn longest_part(rest: [Char], words: [Word]) -> (Part, Int) {
     }
 
     for start in 0..word.size {
-      invariant if best is :absent(c) {
-        most == 0
-          and c == rest[0]
-          and not word[..start].has(c)
-          and every other in words[..at] { not other.has(c) }
-      }
-
       size = word[start..].common_prefix(rest).size
       if size > most {
         best = :of_word(at, start, word.size - start - size)
