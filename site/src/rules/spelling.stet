@@ -75,7 +75,10 @@ fn longest_part(rest: [Char], words: [Word]) -> (Part, Int) {
       most == 0 and c == rest[0] and every other in words[..at] { not other.has(c) }
     }
 
+    // Most words can be passed over at once, which matters if a whole paragraph was pasted.
+    if word.size <= most { continue }
     for start in 0..word.size {
+      if word[start] != rest[0] { continue }
       size = word[start..].common_prefix(rest).size
       if size > most {
         best = :of_word(at, start, word.size - start - size)
