@@ -4,7 +4,7 @@ import sha256
 import ./contract { Contract, with_sizes }
 import ./kinds { Kind }
 import ./narrowing { Choices, kinds_that_matter }
-import ./spelling { Spelling, Word }
+import ./spelling { Part, Spelling, Word }
 
 // The place is the sentence whose result last had the focus.
 pub data Sitting { choices: Choices = Choices {}, place: Int? = none }
@@ -63,6 +63,21 @@ pub fn Codebook.fingerprint(self, name: Str) -> Fingerprint {
   Int((digest.be64(0) else panic("a digest has 32 bytes")) >> 16)
 }
 
+// A character that's in none of the words can still be the contract's, as in a name that was
+// inserted and then struck. This hides each from anyone who doesn't have the contract.
+fn Codebook.masked(self, search: Spelling) -> Spelling {
+  parts = List.filled_by(search.parts.size, at => {
+    :absent(code) = search.parts[at] else return search.parts[at]
+    Part.absent(code ^ u32.wrap(@fingerprint("mask {at}")))
+  })
+
+  Spelling { ..search, parts }
+}
+
+proof fn masking_twice_undoes_it(book: Codebook, search: Spelling) {
+  claim book.masked(book.masked(search)) == search
+}
+
 pub fn Codebook.write(self, sitting: Sitting) -> Bookmark {
   choices = sitting.choices
   clause = @clauses.first_where(it => choices.clause == it.id)
@@ -75,7 +90,7 @@ pub fn Codebook.write(self, sitting: Sitting) -> Bookmark {
     },
     authors: choices.authors.map(name => @fingerprint(name)),
     clause: clause.map(it => @fingerprint(it.identity)),
-    search: spelling.spell(choices.search.char_list(), @words),
+    search: @masked(spelling.spell(choices.search.char_list(), @words)),
     only_flagged: choices.only_flagged,
     is_inverted: choices.is_inverted,
     place: sitting.place,
@@ -84,13 +99,14 @@ pub fn Codebook.write(self, sitting: Sitting) -> Bookmark {
 
 // Gives none if the bookmark is another contract's, or is damaged.
 pub fn Codebook.read(self, saved: Bookmark) -> Sitting? {
-  if saved.contract != @fingerprint("") or not saved.search.fits(@words) { return none }
+  search = @masked(saved.search)
+  if saved.contract != @fingerprint("") or not search.fits(@words) { return none }
   if saved.place is some(at) and not (0 <= at < @sentence_count) { return none }
   choices = Choices {
     kinds: if saved.kinds is :ticked(kinds) { kinds } else { kinds_that_matter() },
     authors: @authors.filter(name => saved.authors.has(@fingerprint(name))),
     clause: @clauses.first_where(it => saved.clause == @fingerprint(it.identity))?.id,
-    search: Text.from_chars(saved.search.read(@words)),
+    search: Text.from_chars(search.read(@words)),
     only_flagged: saved.only_flagged,
     is_inverted: saved.is_inverted,
   }
@@ -116,7 +132,7 @@ pub proof fn is_never_another_choice(left: Sitting, then: Codebook, now: Codeboo
     or (got.kinds == chosen.kinds
       and got.only_flagged == chosen.only_flagged
       and got.is_inverted == chosen.is_inverted)
-  claim if now.words == then.words and got != Choices {} {
+  claim if now.words == then.words and now.secret == then.secret and got != Choices {} {
     got.search.char_list() == chosen.search.char_list()
   }
 
@@ -150,4 +166,6 @@ pub proof fn loses_nothing(left: Sitting, book: Codebook) {
   claim got.only_flagged == chosen.only_flagged and got.is_inverted == chosen.is_inverted
   claim every name in chosen.authors { got.authors.has(name) }
   claim (got.clause is none) == (chosen.clause is none)
+
+  masking_twice_undoes_it(book, spelling.spell(chosen.search.char_list(), book.words))
 }

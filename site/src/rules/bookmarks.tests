@@ -112,3 +112,14 @@ test "a damaged bookmark brings back nothing" {
   expect book.read(Bookmark { ..saved, place: each(-1, 5) }) is none
   expect book.read(Bookmark { ..saved, search: Spelling { parts: [:of_word(99, 0, 0)] } }) is none
 }
+
+test "a search for words that were inserted and then struck saves none of their characters" {
+  contract = Format.html.contract(
+    `<p>Pay <ins data-author="Ann"><del data-author="Bo">合合</del></ins> now.`
+  )
+  expect contract.changes[0].searchable.contains("合合")
+  (book, choices) = (Codebook(contract), Choices { search: "合合" })
+  parts = book.write(Sitting { choices }).search.parts
+  expect parts[0] != parts[1] and not parts.has(:absent(u32('合')))
+  expect carried(choices, book, book) == choices
+}

@@ -5,8 +5,8 @@ import unicode
 pub type Part =
   // What's left of the word at that position, without so many characters at each end.
   | of_word(word: Size, cut_before: Size, cut_after: Size)
-  // A space, or another character that none of the words has.
-  | absent(Char)
+  // The code of a space, or of another character that none of the words has.
+  | absent(u32)
 
 // The parts are in lower case, and `capitals` has the positions of the characters that weren't.
 pub data Spelling { parts: List<Part> = [], capitals: List<Int> = [] }
@@ -34,7 +34,7 @@ fn lowered(c: Char) -> Char {
 pub fn spell(typed: [Char], words: [Word]) -> Spelling {
   claim result.fits(words) and result.read(words) == typed
 
-  // No character that's saved is in any of the contract's words.
+  // No character is given by its code if it's in any of the words.
   claim every part in result.parts { is_free_of(part, words) }
 
   lower = typed.map(lowered)
@@ -58,7 +58,7 @@ pub fn spell(typed: [Char], words: [Word]) -> Spelling {
 }
 
 spec fn is_free_of(part: Part, words: [Word]) -> Bool {
-  if part is :absent(c) {
+  if part is :absent(code) and Char.of(code) is some(c) {
     every word in words { not word.has(c) }
   }
 }
@@ -69,10 +69,10 @@ fn longest_part(rest: [Char], words: [Word]) -> (Part, Int) {
   claim 1 <= result.1 <= rest.size and result.0.read(words) == rest[..result.1]
   claim result.0.fits(words) and is_free_of(result.0, words)
 
-  var best = Part.absent(rest[0]), most = 0
+  var best = Part.absent(u32(rest[0])), most = 0
   for at, word in words {
-    invariant if best is :absent(c) {
-      most == 0 and c == rest[0] and every other in words[..at] { not other.has(c) }
+    invariant if best is :absent(code) {
+      most == 0 and code == u32(rest[0]) and every other in words[..at] { not other.has(rest[0]) }
     }
 
     // Most words can be passed over at once, which matters if a whole paragraph was pasted.
@@ -94,8 +94,11 @@ fn longest_part(rest: [Char], words: [Word]) -> (Part, Int) {
 pub fn Spelling.fits(self, words: [Word]) -> Bool { @parts.all(it => it.fits(words)) }
 
 fn Part.fits(self, words: [Word]) -> Bool {
-  :of_word(at, cut_before, cut_after) = self else return true
-  at < words.size and cut_before + cut_after <= words[at].size
+  match self {
+    :absent(code) => Char.of(code) is not none
+    :of_word(at, cut_before, cut_after) =>
+      at < words.size and cut_before + cut_after <= words[at].size
+  }
 }
 
 pub fn Spelling.read(self, words: [Word]) -> List<Char> {
@@ -111,7 +114,7 @@ fn Part.read(self, words: [Word]) -> List<Char> {
   require @fits(words)
 
   match self {
-    :absent(c) => [c]
+    :absent(code) => [Char.of(code) else panic("it fits")]
     :of_word(at, cut_before, cut_after) => words[at][cut_before..words[at].size - cut_after]
   }
 }
