@@ -150,3 +150,43 @@ test "narrowing to definitions finds a later item of an HTML list, and the claus
   expect tab.texts(css(".deed")) == ["Unnamed author changed “fees” to “fines”."]
   expect tab.texts(css(".untouched .use")) == ["2.1 Pay: Seller pays Losses."]
 }
+
+const goods = [
+  `3. Goods`,
+  `3.1 Limits. Seller shall {~~ship~>lend~~}.`,
+  `3.1.1 Steel. Seller shall pay {~~$5~>$6~~}.`,
+  `3.1.2 Copper. Seller shall pay {~~$7~>$8~~}.`,
+  `3.10 Tin. Seller shall pay {~~$1~>$2~~}.`,
+  `Exhibit A`,
+  `3.1.1 Zinc. It costs {~~$3~>$4~~}.`,
+].join("\n")
+
+test "narrowing to a clause finds the changes in its subclauses, and does when it's reopened" {
+  tab = test_tabs.open_tab("/")
+  helpers.open_pasted(tab, goods)
+  expect tab.texts(css("#clause option"))[1..4]
+    == ["3 Goods (4)", "3.1 Limits (3)", "3.1.1 Steel (1)"]
+  for (option, shown) in [("3.1.1 Steel (1)", 1), ("3 Goods (4)", 4), ("3.1 Limits (3)", 3)] {
+    tab.type(css("#clause"), option)
+    expect heard(tab).starts_with("{shown} shown and {5 - shown} hidden")
+  }
+
+  tab.reload()
+  helpers.open_pasted(tab, goods)
+  expect heard(tab).starts_with("3 shown and 2 hidden, of 5 changes. Narrowed to: in 3.1 Limits.")
+  tab.click("Swap shown and hidden")
+  expect tab.texts(css("h3")) == ["3.10 Tin", "Exhibit A, 3.1.1 Zinc"]
+}
+
+test "a clause can be chosen, and comes back, if only its subclauses have changes" {
+  tab = test_tabs.open_tab("/")
+  unchanged = goods.replace(`{~~ship~>lend~~}`, "ship")
+  helpers.open_pasted(tab, unchanged)
+  expect tab.texts(css("#clause option")).has("3.1 Limits (2)")
+  tab.type(css("#clause"), "3.1 Limits (2)")
+  expect heard(tab).starts_with("2 shown and 2 hidden")
+
+  tab.reload()
+  helpers.open_pasted(tab, unchanged)
+  expect heard(tab).starts_with("2 shown and 2 hidden, of 4 changes. Narrowed to: in 3.1 Limits.")
+}
