@@ -1,4 +1,4 @@
-import ./helpers { contract_in }
+import ./helpers { Format, contract_in, typed }
 
 fn changes() -> List<Change> {
   contract_in(
@@ -70,4 +70,71 @@ test "a search finds the sentences that have its words together, before or after
 
   filter = Filter { search: contract.search_form(search.map(it => it.typed).join(" ")) }
   expect narrow(contract_in(marked.join("\n")).changes, filter).shown.map(it => it.id) == expected
+}
+
+// Two exhibits can have one name, or names that look like a clause and its subclause.
+table Exhibit | text: Str {
+  letter      | "Exhibit A"
+  number      | "Schedule 1"
+  dotted      | "Schedule 1.1"
+}
+
+// Each step begins a clause. Skipping ahead takes 3.1 to 3.10, and skipping inward to 3.1.1.1.
+type Step = next | skip_ahead | inward | skip_inward | outward | exhibit(Exhibit)
+type Steps = List<(Step, Bool)> where it.size <= 14
+
+// `part` counts the exhibits so far. An exhibit's own name has no numbers.
+data Drawn { part: Int, numbers: List<Int>, head: Text, is_changed: Bool }
+
+fn drawn_clauses(steps: Steps, has_keyword: Bool) -> List<Drawn> {
+  var drawn = List<Drawn>(), part = 0, numbers = List<Int>()
+  for (step, is_changed) in steps {
+    match step {
+      :exhibit(it) => {
+        part += 1
+        numbers = []
+        drawn.push(Drawn { part, numbers, head: it.text, is_changed })
+        continue
+      }
+      :skip_inward => numbers.extend([1, 1])
+      _ if step == :inward or numbers.is_empty() => numbers.push(1)
+      else => {
+        if step == :outward and numbers.size > 1 { _ = numbers.pop() }
+        numbers[numbers.size - 1] += if step == :skip_ahead and numbers.size > 1 { 9 } else { 1 }
+      }
+    }
+
+    head = if has_keyword and numbers.size == 1 {
+      "Article {"I II III IV V VI VII VIII IX X XI XII XIII XIV".words().list()[numbers[0] - 1]}"
+    } else {
+      "{numbers.map(it => "{it}").join(".")}. Terms"
+    }
+
+    drawn.push(Drawn { part, numbers, head, is_changed })
+  }
+
+  drawn
+}
+
+test "choosing a clause shows just the changes in it and in its subclauses" (
+  steps: Steps,
+  has_keyword: Bool,
+  format: Format?,
+) {
+  drawn = drawn_clauses(steps, has_keyword)
+  lines = drawn.flat_map(it => [
+    it.head,
+    Text(if it.is_changed { `It is {--not --}due.` } else { "It is due." }),
+  ])
+  whole = typed(lines, format)
+  expect whole.clauses.size == drawn.size
+  for id, chosen in drawn {
+    expected = List.filled_by(drawn.size, at => at).filter(at => {
+      Drawn { part, numbers, is_changed, .. } = drawn[at]
+      depth = min(chosen.numbers.size, numbers.size)
+      is_changed and part == chosen.part and numbers[..depth] == chosen.numbers
+    })
+
+    expect narrow(whole.changes, Filter { clause: id }).shown.map(it => it.clause) == expected
+  }
 }
