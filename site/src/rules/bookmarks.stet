@@ -39,12 +39,13 @@ pub type Codebook {
   sentence_count: Int,
 }
 
-// A clause that has changes. Names can repeat, so `identity` also says where it starts.
+// A clause with changes in it or under it. Names can repeat, so `identity` also says where it
+// starts.
 data Offered { id: Int, identity: Text }
 
 pub fn Codebook.new(contract: Contract) -> Codebook {
   texts = contract.texts()
-  changed = Set.of(contract.changes.flat_map(it => [it.clause, it.article]))
+  changed = Set.of(contract.changes.flat_map(it => it.within + [it.clause]))
   Codebook {
     secret: sha256.sha256(with_sizes(texts)),
     words: spelling.words_in(texts),

@@ -53,7 +53,8 @@ pub data Change {
   // Its position among the sentence's pieces, which an aside doesn't have.
   piece: Int?,
   clause: Int,
-  article: Int,
+  // The clauses that its own is under.
+  within: List<Int>,
   tracked: Edit,
   findings: List<Finding>,
   description: Text,
@@ -83,7 +84,7 @@ pub type Contract {
 
 spec fn marks_in(sentence: Sentence) -> [Edit] { sentence.asides + edits_in(sentence.pieces) }
 
-// A change goes by the sentence that it's in, that sentence's clause, and that clause's article.
+// A change goes by the sentence that it's in, that sentence's clause, and those over that.
 spec fn is_in_place(change: Change, all: [Sentence], clauses: [Clause]) -> Bool {
   sentence = all.get(change.sentence) else return false
   clause = clauses.get(sentence.clause) else return false
@@ -92,7 +93,7 @@ spec fn is_in_place(change: Change, all: [Sentence], clauses: [Clause]) -> Bool 
     none => sentence.asides.has(change.tracked)
   }
 
-  is_there and change.clause == sentence.clause and change.article == clause.article
+  is_there and change.clause == sentence.clause and change.within == clause.within
 }
 
 // It has a kind. No kind is minor if it's an aside, or if it touches a digit or a negating word,
@@ -260,7 +261,7 @@ fn changed_asides(all: [Sentence], id: Int, clauses: [Clause], first_id: Int) ->
       sentence: id,
       piece: none,
       clause: sentence.clause,
-      article: clauses[sentence.clause].article,
+      within: clauses[sentence.clause].within,
       tracked,
       description: describe_aside(tracked),
       findings: [Finding { kind: :other }],
@@ -314,7 +315,7 @@ fn changed_pieces(
       sentence: id,
       piece,
       clause: sentence.clause,
-      article: clauses[sentence.clause].article,
+      within: clauses[sentence.clause].within,
       tracked,
       description: describe(tracked, near, setting.guarded_site, findings),
       findings,

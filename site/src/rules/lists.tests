@@ -402,7 +402,7 @@ test "3.1.1 in lower case after opening words begins a list" (format: Format?) {
   expect places_in(contract) == ["3.1.2 Limits", "3.2.1 Price"]
   expect readings(contract) == ["Seller shall not: 3.1.2 give them.", "It is $6."]
   expect contract.changes[0].has(:obligation)
-  expect offered(contract) == ["3.1 Limits (1)", "3.2.1 Price (1)"]
+  expect offered(contract) == ["3.1 Limits (1)", "3.2 Terms (1)", "3.2.1 Price (1)"]
 }
 
 test "so does 3.1" (format: Format?) {

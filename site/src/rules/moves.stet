@@ -35,7 +35,7 @@ pub fn retold(
 spec fn is_same_change(earlier: Change, later: Change) -> Bool {
   later.tracked == earlier.tracked
     and (later.id, later.sentence, later.piece) == (earlier.id, earlier.sentence, earlier.piece)
-    and (later.clause, later.article) == (earlier.clause, earlier.article)
+    and (later.clause, later.within) == (earlier.clause, earlier.within)
     and (later.findings == earlier.findings
       or (later.findings.size > 0 and every it in later.findings { not it.kind.is_minor }))
 }

@@ -8,7 +8,7 @@ import ./requests { asks_for, finds }
 pub data Filter {
   kinds: List<Kind> = [],
   authors: List<Text> = [],
-  // An article takes in the clauses under it.
+  // A clause takes in the clauses under it.
   clause: Int? = none,
   // This is in the form that `contract.search_form` gives.
   search: Text = "",
@@ -39,7 +39,7 @@ pub fn Filter.shows(self, change: Change) -> Bool {
 
   matches = (@kinds.is_empty() or change.findings.any(finding => @kinds.has(finding.kind)))
     and (@authors.is_empty() or @authors.has(change.tracked.author))
-    and (@clause is none or @clause == change.clause or @clause == change.article)
+    and (@clause.map(id => id == change.clause or change.within.has(id)) else true)
     and (@search.is_empty() or change.searchable.contains(@search))
     and (@sentences.map(ids => ids.has(change.sentence)) else true)
   matches != @is_inverted

@@ -6,10 +6,10 @@ import ./run_in
 import ./run_on { Link }
 import ./terms { is_capitalized }
 
-// `article` is the id of the top-level clause that this one is under, or else its own.
 pub data Clause {
   key id: Int,
-  article: Int,
+  // The ids of all the clauses that it's under, in order.
+  within: List<Int> = [],
   number: Text,
   title: Text,
   // What goes before a number that's within it, such as "Exhibit A, ", or "".
@@ -142,7 +142,7 @@ pub fn clauses_of(paragraphs: [Paragraph]) -> List<Clause> {
   var parts = parts_of(filled[..body_size], links) + filled[body_size..].map(part_past_body)
   join_run_ons(edit filled, edit parts, links)
   has_outline = parts[..body_size].any(part => part is :head(_))
-  var clauses = List<Clause>(), annex = "", paragraph_count = 0
+  var clauses = List<Clause>(), annex = "", exhibit: Int? = none, paragraph_count = 0
   for at, paragraph in filled {
     id = clauses.size
     role: Role = if parts[at] is :other(it) { it } else { :head }
@@ -150,14 +150,18 @@ pub fn clauses_of(paragraphs: [Paragraph]) -> List<Clause> {
     if parts[at] is :head(label) {
       is_nested = label.level == :section or (label.level == :article and not annex.is_empty())
       number = if is_nested { "{annex}{label.number}" } else { label.number }
-      article = if is_nested { article_over(number, clauses) else id } else { id }
-      if label.level == :annex { annex = "{label.number}, " }
-      clauses.push(Clause { id, article, number, title: label.title(), annex })
+      within: List<Int> = if is_nested { clauses_over(label, exhibit, clauses) } else { [] }
+      if label.level == :annex {
+        annex = "{label.number}, "
+        exhibit = id
+      }
+
+      clauses.push(Clause { id, within, number, title: label.title(), annex })
     } else if not has_outline and role != :contents and at < body_size {
       paragraph_count += 1
-      clauses.push(Clause { id, article: id, number: "Paragraph {paragraph_count}", title: "" })
+      clauses.push(Clause { id, number: "Paragraph {paragraph_count}", title: "" })
     } else if clauses.is_empty() {
-      clauses.push(Clause { id, article: id, number: preamble, title: "" })
+      clauses.push(Clause { id, number: preamble, title: "" })
     }
 
     clauses[clauses.size - 1].blocks.push(Block { paragraph, role })
@@ -227,10 +231,29 @@ fn with_joined_head(paragraph: Paragraph) -> List<Paragraph> {
   if ends_sentence { [paragraph] } else { [paragraph, Paragraph { label: line }] }
 }
 
-// 9.2 belongs under 9, or failing that under the latest article that isn't numbered in digits.
-fn article_over(number: Str, earlier: [Clause]) -> Int? {
-  if earlier.last_where(it => it.number == number.cut('.').0) is some(it) { return it.article }
-  latest = try earlier.last_where(it => it.article == it.id)
+// 9.2.1 belongs under the latest 9 and 9.2, and whatever those are under. An exhibit's numbers are
+// its own, so in one, nothing before its name counts.
+fn clauses_over(label: Label, exhibit: Int?, earlier: [Clause]) -> List<Int> {
+  (own, parts) = (earlier[(exhibit else 0)..], label.number.split('.').list())
+  var over = List.filled_by(parts.size - 1, at => {
+    stem = parts[..at + 1].join(".")
+    own.last_where(it => it.bare_number() == stem)?.id
+  })
+
+  if over.first() is not some(some(_)) { over.push(article_over(label, own)) }
+  over.push(exhibit)
+  ids = over.filter_map(it => it).flat_map(id => earlier[id].within + [id])
+  Map.of(ids, id => (id, true)).keys().sorted()
+}
+
+fn Clause.bare_number(self) -> Str { @number.trim_prefix(@annex) }
+
+// With no 9 above it, 9.2 belongs under the latest article, unless that's numbered in digits.
+fn article_over(label: Label, earlier: [Clause]) -> Int? {
+  latest = try earlier.last_where(it => {
+    it.within.is_empty() or (label.level == :section and not is_clause_number(it.bare_number()))
+  })
+
   if is_clause_number(latest.number) or latest.number == preamble { none } else { latest.id }
 }
 

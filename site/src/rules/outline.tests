@@ -21,15 +21,15 @@ test "clauses are found by their numbers, and nest under articles and exhibits" 
     Exhibit A: Prices
     1. Bolts
     """)
-  expect clauses.map(it => "{it.name()} in {it.article}") == [
-    "Preamble in 0",
-    "1 Definitions in 1",
-    "1.1 Goods in 1",
-    "II Price and Payment in 3",
-    "2.1 Late Payment in 3",
-    "2.2 in 3",
-    "Exhibit A Prices in 6",
-    "Exhibit A, 1 Bolts in 6",
+  expect clauses.map(it => (it.name(), it.within)) == [
+    ("Preamble", []),
+    ("1 Definitions", []),
+    ("1.1 Goods", [1]),
+    ("II Price and Payment", []),
+    ("2.1 Late Payment", [3]),
+    ("2.2", [3]),
+    ("Exhibit A Prices", []),
+    ("Exhibit A, 1 Bolts", [6]),
   ]
   expect clauses[4].blocks.map(it => it.item(:after)) == ["", "(a)", "(iv)", "", ""]
 }
@@ -39,10 +39,21 @@ test "a renumbered clause has its new number, and a deleted one keeps its old" {
     == ["4.2 Audit", "4.2 Tax"]
 }
 
-expect clauses_in("We agree.\n1.1 Pay.\n2.1 Ship.").map(it => it.article) == [0, 1, 2]
+expect clauses_in("We agree.\n1.1 Pay.\n2.1 Ship.").map(it => it.within) == [[], [], []]
 
-expect clauses_in("9. Notices\n9.1 Write to\nACME, OHIO\n9.2 Ring.").map(it => it.article)
-  == [0, 0, 0]
+expect clauses_in("9. Notices\n9.1 Write to\nACME, OHIO\n9.2 Ring.").map(it => it.within)
+  == [[], [0], [0]]
+
+test "a subclause is still under its clause after a deleted one, or a list with capitals" {
+  expect clauses_in("3.1 Acts.\n\{--3.2 Tax.--}\n3.1.1 Steel.")[2].within == [0]
+  expect clauses_in("3.1 Acts.\n2. Sell.\n3. Lend.\n3.1.1 Steel.")[3].within.has(0)
+}
+
+test "an exhibit takes in its numbered clauses past a heading" {
+  html = Format.html
+  body = html.line("Exhibit A") + html.heading("Prices") + html.lines(["1. Zinc", "1.1 Bars"])
+  expect html.contract(body).clauses.map(it => it.within) == [[], [], [0, 1], [0, 1, 2]]
+}
 
 expect names_in("We agree.\nPAYMENT\nYou pay.") == ["Preamble", "PAYMENT"]
 expect names_in("We agree.\n\nYou pay.") == ["Paragraph 1", "Paragraph 2"]
@@ -183,7 +194,7 @@ test "a line in capitals stays in its clause" {
     ].join("\n")
   )
   expect places_in(contract) == ["3.3 Disclaimer", "4 TERM"]
-  expect contract.changes.map(it => contract.clauses[it.article].name()) == ["3 Warranty", "4 TERM"]
+  expect offered(contract) == ["3 Warranty (1)", "3.3 Disclaimer (1)", "4 TERM (1)"]
 }
 
 table Host | text: Str              | place: Str {
@@ -256,7 +267,7 @@ test "a number, an exhibit's name or a heading style still starts a clause" {
     "9 Notices", "9.1 Write", "ACME, OHIO", "9.2 Ring", "10 TERM", "12 LAW", "13 TAX", "14 FEES",
     "SCHEDULE OF FEES", "SCHEDULE OF, 1 BOLTS",
   ]
-  expect format.contract(body).clauses[..4].map(it => it.article) == [0, 0, 2, 0]
+  expect format.contract(body).clauses[..4].map(it => it.within) == [[], [0], [], [0]]
 }
 
 test "an address or a table of figures doesn't cost a contract its headings in capitals" {

@@ -43,7 +43,7 @@ spec fn passes_clause(filter: Filter, change: Change) -> Bool {
 }
 
 spec fn is_in(clause: Int, change: Change) -> Bool {
-  change.clause == clause or change.article == clause
+  change.clause == clause or any over in change.within { over == clause }
 }
 
 spec fn passes_words(filter: Filter, change: Change) -> Bool {
