@@ -1,3 +1,4 @@
+import crc
 import test_tabs { becomes_true, css, open_tab, role }
 import ../views/helpers { drop_file, heard }
 
@@ -84,4 +85,75 @@ test "a damaged Word file is refused, and not read in part" {
   damaged[(lease.find_bytes("word/document.xml") else 0) + 200] ^= 1
   drop_file(tab, "lease.docx", damaged)
   expect becomes_true(10s, () => tab.is_visible("lease.docx is damaged, or isn’t a Word document."))
+}
+
+// A Word file whose one part is stored as it is. Only the fields that the page reads are filled in.
+fn word_file(body: Str) -> List<u8> {
+  (name, xml) = ("word/document.xml", "<w:document><w:body>{body}</w:body></w:document>")
+  var file = concat([zip.signature, [u8(0); 26], xml])
+  directory = file.size
+  file.grow_by(16, 0)
+  for field in [crc.crc32(0, xml), u32(xml.size), u32(xml.size), u32(name.size)] {
+    file.put_le32(field)
+  }
+
+  file.grow_by(14, 0)
+  file.extend(name)
+  for field in [0x06054b50, 0, 0x10001, 0, u32(directory)] { file.put_le32(field) }
+  file
+}
+
+const struck_html = "<p>1.1 Pay. <del>Buyer</del><ins>Tenant</ins> shall <s>not </s>pay in <s>1</s><s>0</s><u>30</u> days.</p>"
+
+const struck_word = """
+  <w:p><w:r><w:t>1.1 Pay. </w:t></w:r><w:del><w:r><w:delText>Buyer</w:delText></w:r></w:del>
+  <w:ins><w:r><w:t>Tenant</w:t></w:r></w:ins><w:r><w:t> shall </w:t></w:r>
+  <w:r><w:rPr><w:strike/></w:rPr><w:t>not </w:t></w:r><w:r><w:t>pay in </w:t></w:r>
+  <w:r><w:rPr><w:strike/></w:rPr><w:t>1</w:t></w:r><w:r><w:rPr><w:strike/></w:rPr><w:t>0</w:t></w:r>
+  <w:r><w:rPr><w:u w:val="single"/></w:rPr><w:t>30</w:t></w:r><w:r><w:t> days.</w:t></w:r></w:p>
+  """
+
+const two_struck =
+  "Check this: 2 passages are struck through without being tracked, and are read as if they stood."
+
+test "struck words get a warning as the file opens, on the page and in the results" {
+  file = each(concat([struck_html]), word_file(struck_word))
+  tab = open_tab("/")
+  drop_file(tab, "lease", file)
+  expect becomes_true(10s, () => tab.is_visible("Results"))
+  expect heard(tab) == "1 shown and 0 hidden, of 1 change. No filters are set. {two_struck}"
+
+  tab.press("d")
+  expect heard(tab) == "0 shown and 1 hidden, of 1 change. Narrowed to: date or deadline."
+  expect tab.is_visible(two_struck)
+  for button in ["Copy results", "Download results"] { tab.click(button) }
+  expect tab.copied() is some(copied) and copied.contains("\n{two_struck}\n")
+  expect tab.downloads()[0].text().contains("\n{two_struck}\n")
+}
+
+test "the warning comes last when a contract is picked up, and doesn't follow her to another" {
+  tab = open_tab("/")
+  drop_file(tab, "lease.html", struck_html)
+  expect heard(tab).ends_with(two_struck)
+  tab.press("j")
+  tab.click("Open another")
+  drop_file(tab, "lease.html", struck_html)
+  expect heard(tab).ends_with("Picked up where you left off. Your place is 1.1 Pay. {two_struck}")
+
+  tab.click("Open another")
+  helpers.open_pasted(
+    tab,
+    "<p>1.1 Pay. <del><s>Buyer</s></del><ins>Tenant</ins> shall pay in <u>30</u> days.</p>",
+  )
+  expect heard(tab) == "1 shown and 0 hidden, of 1 change. No filters are set."
+  expect not tab.screen().contains("struck through")
+}
+
+test "a file that's only marked by hand is refused with the warning" {
+  tab = open_tab("/")
+  drop_file(tab, "lease.html", "<p>Buyer shall <s>not </s>pay.</p>")
+  expect tab.texts(role(:alert)) == [
+    "lease.html has no tracked insertions or deletions. "
+      + "Check this: 1 passage is struck through without being tracked, and is read as if it stood.",
+  ]
 }
