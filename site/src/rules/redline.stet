@@ -62,6 +62,8 @@ pub data Redline {
   field_changes: Int = 0,
   // The <ins> and <del> in a file that's read as marked text.
   html_marks: Int = 0,
+  // These are struck through without being tracked, and so are read as if they stood.
+  struck_passages: Int = 0,
 }
 
 pub fn Redline.has_changes(self) -> Bool {
