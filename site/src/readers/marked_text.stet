@@ -40,7 +40,12 @@ pub fn read(source: Str) -> Redline {
   pieces.push(unmarked(text, at))
   html_marks =
     pieces.sum(piece => if piece is :kept(kept) { web_page.count_marks(kept) } else { 0 })
-  Redline { paragraphs: split_lines(pieces).map(it => joined(it)), comments, html_marks }
+
+  // A web page is read here too, if it has these marks or has no <ins> or <del>.
+  accepted = text_of(pieces, :after)
+  struck_passages = if accepted.contains("</") { web_page.read(accepted).struck_passages } else { 0 }
+  paragraphs = split_lines(pieces).map(it => joined(it))
+  Redline { paragraphs, comments, html_marks, struck_passages }
 }
 
 // The text from `start` on, in which no mark opens.

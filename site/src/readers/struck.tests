@@ -93,3 +93,46 @@ test "each passage that's struck outside a deletion is counted, and the changes 
   plain = drawn(paragraphs.map(runs => runs.map(it => Run { ..it, look: :plain })), format)
   expect Contract(redline).changes == Contract(plain).changes
 }
+
+fn in_html(body: Str) -> Int { redline_of(body, :html).struck_passages }
+
+test in_html {
+  "<p class='cut'>a<br>b<p>c<p class='cut'>d"          => 2
+  "<div class='cut'><p>a<p>b</div>c"                   => 2
+  "<ol><li class='cut'>a<ol><li>b</ol><li>c</ol>"      => 2
+  "<table><tr class='cut'><td>a<td>b<tr><td>c</table>" => 2
+  "<p><s>a<p>b"                                        => 2
+  "</s></span><p><s>a</s>, <s>b</s>"                   => 2
+  "<s><script>a</script></s><img class='cut'>b"        => 0
+}
+
+fn in_word(body: Str) -> Int { redline_of(body, :docx).struck_passages }
+
+const struck_run = "<w:r><w:rPr><w:strike/></w:rPr><w:t>not</w:t></w:r>"
+const plain_run = "<w:r><w:t>pay</w:t></w:r>"
+
+test "Word strikes words by their paragraph's style, and not by its mark" {
+  expect in_word("<w:p><w:pPr><w:pStyle w:val='RedCut'/></w:pPr>{plain_run}</w:p>") == 1
+  expect in_word("<w:p><w:pPr><w:pStyle w:val='Loop'/></w:pPr>{plain_run}</w:p>") == 0
+  expect in_word("<w:p><w:pPr><w:rPr><w:strike/></w:rPr></w:pPr>{plain_run}</w:p>") == 0
+}
+
+test "struck words count in a footnote, an equation and a text box, but not in a deleted row" {
+  paragraph = "<w:p>{struck_run}</w:p>"
+  expect redline_of("", :docx, footnotes: paragraph).struck_passages == 1
+
+  digit = "<w:rPr><w:strike/></w:rPr><m:t>5</m:t>"
+  expect in_word("<w:p><m:r>{each(digit, "<w:ins>{digit}</w:ins>")}</m:r></w:p>") == 1
+
+  box = "<w:r><mc:Choice>{paragraph}</mc:Choice><mc:Fallback>{paragraph}</mc:Fallback></w:r>"
+  expect in_word("<w:p>{struck_run}{box}{struck_run}</w:p>") == 2
+  expect in_word("<w:tr><w:trPr><w:del/></w:trPr><w:tc>{paragraph}</w:tc></w:tr>") == 0
+}
+
+fn in_marked_text(source: Str) -> Int { marked_text.read(source).struck_passages }
+
+test in_marked_text {
+  `<p>Bo shall <s>not </s>pay {++now++}.</p>` => 1
+  `<p>Bo shall {--<s>not </s>--}pay.</p>`     => 0
+  `Mark it with <s> {++now++}.`               => 0
+}

@@ -1,6 +1,7 @@
 // Reads HTML whose changes are in <ins> and <del>. Only its text is kept, so nothing in it can run.
 import html { Tag }
 import ../rules/redline { Marks, Nesting, Paragraph, Piece, Redline, unknown_author }
+import ./struck { Passages }
 
 // Marked text can mention a tag in passing, so it's never taken for a web page. But a style sheet's
 // `{--ink: red}` doesn't make marked text of one.
@@ -24,7 +25,7 @@ pub fn count_marks(source: Str) -> Int {
 pub fn read(source: Str) -> Redline {
   var reader = Reader {}, tables = List<Int>(), lists = List<Int>(), is_code = false
   tokens = html.tokens(source)
-  indentation = indentation_in(tokens)
+  (indentation, struck_texts) = (indentation_in(tokens), struck.texts_in(tokens))
   for at, token in tokens {
     match token {
       :text(_) if indentation.has(at) and not reader.marks.is_empty() => {}
@@ -51,6 +52,7 @@ pub fn read(source: Str) -> Redline {
         }
 
         piece = reader.piece(text.replace("\n", " "))
+        reader.struck.add(piece, struck_texts.has(at))
         reader.paragraph.add(piece)
       }
       :start(tag) => {
@@ -66,7 +68,7 @@ pub fn read(source: Str) -> Redline {
   }
 
   reader.earlier.push(reader.paragraph)
-  Redline { paragraphs: reader.earlier }
+  Redline { paragraphs: reader.earlier, struck_passages: reader.struck.count }
 }
 
 // What some blank space has beside it, apart from the tags that show nothing.
@@ -118,6 +120,7 @@ type Reader {
   paragraph: Paragraph = Paragraph {},
   // These are outermost first.
   marks: List<OpenMark> = [],
+  struck: Passages = Passages {},
 }
 
 fn Reader.open(edit self, tag: Tag) {
@@ -150,6 +153,7 @@ fn Reader.piece(edit self, text: Str) -> Piece {
 // Ends the paragraph at `tag`. One break is often made of several tags, so a marked one that ends a
 // blank paragraph only counts if it `is_visible` by itself.
 fn Reader.start(edit self, take next: Paragraph, tag: Str, is_visible: Bool) {
+  if tag != "br" { @struck.is_open = false }
   @paragraph.is_line = tag == "br" and @marks.is_empty()
   @paragraph.ends_cell = tag is "li" | "td" | "th" | "dt" | "dd"
   if not @marks.is_empty() {

@@ -4,6 +4,7 @@ import ../rules/redline { Marks, Paragraph, Piece, Redline, text_of, unknown_aut
 import ../rules/tokens
 import ./elements { Element, Malformed }
 import ./numbering { Numbering }
+import ./struck { Passages, WordStyles }
 
 // Changes can hide outside the body, so these parts are read too, each under a heading.
 const extras: List<(Str, Str)> = [
@@ -30,9 +31,12 @@ fn heading_for(part: Str) -> Str? { extras.first_where(it => part.starts_with(it
 
 // `parts` has each part's XML by its name in the file.
 pub fn read(parts: Map<Text, Text>) -> Redline {
-  numbers =
-    Numbering(elements.parse(parts.get(lists) else ""), elements.parse(parts.get(styles) else ""))
-  var reader = Reader { numbers }
+  all_styles = elements.parse(parts.get(styles) else "")
+  var reader = Reader {
+    styles: WordStyles(all_styles),
+    numbers: Numbering(elements.parse(parts.get(lists) else ""), all_styles),
+  }
+
   body = parts.keys().filter(name => is_body(name)).min_by(name => name.size) else fail Malformed {}
   reader.visit(elements.parse(parts[body]), Marks {})
   for name, xml in parts {
@@ -41,6 +45,7 @@ pub fn read(parts: Map<Text, Text>) -> Redline {
     reader.visit(elements.parse(xml), Marks {})
   }
 
+  reader.redline.struck_passages = reader.struck.count
   reader.redline
 }
 
@@ -63,6 +68,7 @@ fn marked_by_properties(marks: Marks, properties: read Element?) -> Marks {
 
 type Reader {
   numbers: Numbering,
+  styles: WordStyles,
   redline: Redline = Redline {},
   paragraph: Paragraph = Paragraph {},
   // The codes of the fields that are open, outermost first. A field can span paragraphs.
@@ -72,7 +78,12 @@ type Reader {
   is_in_paragraph: Bool = false,
   // This rises whenever a mark is read, which shows whether an element gave any.
   marks_read: Int = 0,
+  struck: Passages = Passages {},
+  look: Look = Look {},
 }
+
+// The formatting of the paragraph and the run that are being read.
+data Look { paragraph_style: Text = "", is_struck: Bool = false }
 
 fn Reader.visit(edit self, element: Element, marks: Marks) {
   match element.name {
@@ -85,6 +96,11 @@ fn Reader.visit(edit self, element: Element, marks: Marks) {
       @end_cell()
     }
     "w:r" => @visit_run(element, marks)
+    "m:r" => {
+      // In an equation, a mark goes inside its run.
+      @start_run(element.child("w:ins") else element)
+      @visit_children(element, marks)
+    }
     "m:ctrlpr" => @add_aside(marked_by_properties(Marks {}, element).piece("[part of an equation]"))
     "w:t" | "w:deltext" | "m:t" => @add(marks.piece(element.text))
     "w:tab" | "w:br" | "w:cr" => @add(marks.piece(" "))
@@ -142,7 +158,12 @@ fn Reader.visit_part(edit self, part: Element, marks: Marks, name: Str) {
   if @marks_read == earlier { @add_aside(marks.piece(name)) }
 }
 
+fn Reader.start_run(edit self, run: Element) {
+  @look.is_struck = @styles.strikes(run.child("w:rpr"), @look.paragraph_style)
+}
+
 fn Reader.visit_run(edit self, run: Element, marks: Marks) {
+  @start_run(run)
   for child in run.children {
     earlier = @marks_read
     @visit(child, marks)
@@ -191,6 +212,7 @@ fn Reader.add(edit self, take piece: Piece) {
   if not @is_in_paragraph { return @add_aside(piece) }
   if piece is :edited(_) and not piece.is_empty() { @marks_read += 1 }
   if @fields.any(code => code.trim().starts_with(contents_code)) { @paragraph.is_contents = true }
+  @struck.add(piece, @look.is_struck)
   @paragraph.add(piece)
 }
 
@@ -198,8 +220,13 @@ fn Reader.visit_paragraph(edit self, element: Element, marks: Marks) {
   // A text box has paragraphs in the middle of another.
   is_boxed = replace(edit @is_in_paragraph, true)
   outer = replace(edit @paragraph, Paragraph { tables: @tables, is_boxed })
+  style = element.child("w:ppr")?.property("w:pstyle") else ""
+  outer_look = replace(edit @look, Look { paragraph_style: style })
+  was_in_passage = replace(edit @struck.is_open, false)
   @visit_children(element, marks)
   @is_in_paragraph = is_boxed
+  @look = outer_look
+  @struck.is_open = was_in_passage
   if element.child("w:ppr") is some(properties) {
     break_marks = marked_by_properties(Marks {}, properties.child("w:rpr"))
     if break_marks != Marks {} {
@@ -211,7 +238,6 @@ fn Reader.visit_paragraph(edit self, element: Element, marks: Marks) {
       break_marks.deleted_by is not none and text_of(@paragraph.pieces, :after).is_blank()
     @paragraph.label = @numbers.next(properties, is_deleted)
     if not @paragraph.label.is_empty() { @paragraph.nesting = @numbers.nesting_of(properties) }
-    style = properties.property("w:pstyle") else ""
     @paragraph.is_heading = style.starts_with("Heading")
     if style.starts_with(contents_code) { @paragraph.is_contents = true }
   }

@@ -71,6 +71,17 @@ pub fn left_out(redline: Redline) -> Text {
   if parts.is_empty() { "" } else { "It also has {listed(parts)}, which this page doesn’t read." }
 }
 
+// Warns of the words that are struck through by hand, or returns "".
+pub fn warning(redline: Redline) -> Text {
+  claim result.is_empty() == (redline.struck_passages == 0)
+
+  count = redline.struck_passages
+  if count == 0 { return "" }
+  reading = if count == 1 { "is read as if it stood" } else { "are read as if they stood" }
+  passages = count.with_noun("passage is", "passages are")
+  "Check this: {passages} struck through without being tracked, and {reading}."
+}
+
 // Estimates how long the changes and their sentences take to hear.
 pub fn minutes_to_hear(changes: [Change], contract: Contract) -> Int {
   var words = changes.sum(change => {

@@ -69,7 +69,8 @@ fn open_text(name: Str, text: Str) {
 
 fn accept(name: Str, redline: Redline) {
   if not redline.has_changes() {
-    return refuse("{name} has no tracked insertions or deletions. {tally.left_out(redline)}".trim())
+    notes = "{tally.left_out(redline)} {tally.warning(redline)}".trim()
+    return refuse("{name} has no tracked insertions or deletions. {notes}".trim())
   }
 
   @problem = ""

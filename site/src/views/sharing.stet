@@ -7,7 +7,13 @@ import ../state/flags
 import ../state/review
 
 fn memo_text() -> Text {
-  heading = [review.opened.name, review.counts, review.reasons, review.opened.left_out]
+  heading = [
+    review.opened.name,
+    review.counts,
+    review.reasons,
+    review.opened.left_out,
+    review.opened.warning,
+  ]
   memo.write(heading, review.groups, flags.flagged, review.opened.contract)
 }
 

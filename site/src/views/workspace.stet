@@ -1,3 +1,4 @@
+import icons { Icon }
 import ../state/announcer { announce }
 import ../state/commands
 import ../state/review
@@ -18,12 +19,16 @@ pub view Workspace() {
 
     // A screen reader doesn't hear the page behind a dialog.
     while commands.overlay is not none { await sleep(400ms) }
-    announce(([review.counts, review.reasons] + sittings.take_news()).join(" "))
+    news = sittings.take_news() + review.take_warning()
+    announce(([review.counts, review.reasons] + news).join(" "))
   }
 
   <main class="workspace">
     <header>
       <h1 tabindex="-1" autofocus>{review.opened.name}</h1>
+      if not review.opened.warning.is_empty() {
+        <p class="alert warning"><Icon name={icons.triangle_alert}/>{review.opened.warning}</p>
+      }
       if not review.opened.left_out.is_empty() { <p>{review.opened.left_out}</p> }
       <KeyHints/>
     </header>
