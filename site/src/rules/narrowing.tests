@@ -138,3 +138,20 @@ test "choosing a clause shows just the changes in it and in its subclauses" (
     expect narrow(whole.changes, Filter { clause: id }).shown.map(it => it.clause) == expected
   }
 }
+
+test "a deadline is found among the dates when words come before its unit" {
+  all = contract_in(
+    [
+      `1.1 Close. Buyer shall pay within {~~5~>60~~} trading days.`,
+      `1.2 Cure. Buyer has {~~thirty (30)~>ninety (90)~~} additional days to cure.`,
+      `1.3 Renewal. It renews for {~~two~>five~~} successive years.`,
+      `1.4 Reply. Buyer replies within {~~24~>48~~} hrs of a call.`,
+      `1.5 Goods. Seller ships in {~~10~>20~~} to 30 days.`,
+      `1.6 Term. It lasts {~~one~>three~~} hundred and twenty days.`,
+      `1.7 Rent. Rent is {~~$5~>$6~~} per month.`,
+      `1.8 Load. Seller ships {~~40~>50~~} crates.`,
+    ].join("\n")
+  ).changes
+  expect narrow(all, Filter { kinds: [:date] }).shown.map(it => it.id) == [0, 1, 2, 3, 4, 5]
+  expect narrow(all, Filter { kinds: [:amount] }).shown.map(it => it.id) == [6, 7]
+}
