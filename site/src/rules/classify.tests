@@ -382,3 +382,78 @@ test "a label's capitals are Cross-reference, and the punctuation after the last
 expect kinds_of(`It is in Sections 4{~~, ~>-~~}7.`).has(:reference)
 expect kinds_of(`It is in Sections 4, 5{++,++} and 7.`) == [:reference]
 expect kinds_of(`It shall (a) pack{++,++} (b) ship.`) == [:punctuation]
+
+// The figure goes in place of the @. It's doubtful if the page can't know what it counts.
+table Stretch | text: Str                               | is_doubtful: Bool {
+  bare        | "@"                                     | false
+  known       | "@ additional"                          | false
+  several     | "@ full consecutive Trading"            | false
+  range       | "@ to 300"                              | false
+  both_ways   | "@ to ninety (90) clear"                | false
+  hundreds    | "@ hundred and twenty"                  | false
+  unknown     | "@ Settlement"                          | true
+  longest     | "@ U.S. Government Securities Business" | true
+  choice      | "@, 60 or 90"                           | true
+  limits      | "@ nor more than sixty (60)"            | true
+  open_ended  | "@ (or more)"                           | true
+  fraction    | "@ and a half"                          | true
+}
+
+table Count | before: Str   | after: Str {
+  digits    | "5"           | "60"
+  words     | "two"         | "twenty-five"
+  both      | "thirty (30)" | "thirty (40)"
+  decimal   | "1.5"         | "2.5"
+}
+
+const units: List<Str> = ["minutes", "hrs", "hrs.", "Days", "wks", "months", "quarters", "yrs"]
+
+test "a figure is a date whatever words come before its unit, and an amount too if it's doubtful" (
+  count: Count,
+  stretch: Stretch,
+  is_tight: Bool,
+) {
+  period =
+    "{stretch.text.replace("@", exchanged(count.before, count.after, is_tight))} {each(units)}"
+  kinds = kinds_of("It is due within {period} of a call.")
+  expect kinds == if stretch.is_doubtful { [:amount, :date, :number] } else { [:date, :number] }
+
+  // A sum just before it doesn't hide it, and doesn't become a date.
+  expect kinds_of("It is $5,000 {period} later.").has(:date)
+  unchanged = "{stretch.text.replace("@", count.before)} days"
+  expect kinds_of("It is \{~~$5~>$6~~} {unchanged} later.") == [:amount, :number]
+}
+
+test "a sum, a rate or a quantity in another phrase is only an amount" (count: Count) {
+  marked = each(
+    "$@ per month",
+    "@% next year",
+    "@ million dollars this year",
+    "@ per hr",
+    "@ crates a month",
+    "@ crates each month",
+    "@ crates/month",
+    "@ crates within 30 days",
+    "@ crates, payable 30 days later",
+    "@ crates that Buyer has ordered this month",
+  )
+  change = exchanged(count.before, count.after, false)
+  expect kinds_of("It is {marked.replace("@", change)}.") == [:amount, :number]
+}
+
+test "a sum is only an amount when a unit of time comes after it" {
+  currency = each("$", "€ ", "USD ")
+  rest = each("next month", "million this year", "payable monthly", "per 24 hrs")
+  expect kinds_of("It is {currency}\{~~5~>6~~} {rest}.") == [:amount, :number]
+}
+
+// Each of these could be a count of something else.
+expect kinds_of(`It has {~~5~>6~~} HR managers.`) == [:amount, :date, :number]
+expect kinds_of(`It has {~~5~>6~~} additional day passes.`) == [:amount, :date, :number]
+
+expect kinds_of(`It is due in {~~24~>48~~}hrs.`) == [:date, :number]
+expect kinds_of(`{~~1.5~>2.5~~} trading days`).has(:date)
+expect kinds_of(`It is due in 5 {~~trading~>banking~~} days.`) == [:date]
+expect kinds_of(`It is due {~~within~>after~~} 5 trading days.`) == [:date]
+expect kinds_of(`It shall ship 40 {~~crates~>boxes~~} next month.`) == [:obligation]
+expect kinds_of(`It tells {~~HR~>Legal~~}.`) == [:other]
