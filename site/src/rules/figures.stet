@@ -46,6 +46,21 @@ const ordinal_links = word_set("""
   full fiscal contract lease banking trading successive and or ( ) -
   of each every the next following
   """)
+
+// These are units of time only after a figure.
+const short_units = word_set("min mins hr hrs wk wks mo mos yr yrs")
+
+// Between a figure and its unit, these leave no doubt, and nor do the qualifiers.
+const period_links = word_set("""
+  additional further successive full clear trading banking fiscal contract lease ( ) -
+  """)
+
+// These begin a rate or another phrase, so a unit of time after one isn't the figure's.
+const phrase_openers =
+  word_set("per a an each every the of in within for on at by after before / ; :")
+
+const most_unknown_words = 4
+
 const year_openers = word_set("in until through during since before after year fiscal")
 pub const reference_words = word_set("""
   § section sections clause clauses article articles paragraph paragraphs
@@ -102,16 +117,75 @@ pub fn is_month(tokens: [Token], at: Int) -> Bool {
 pub fn find(tokens: [Token]) -> List<Mention> {
   var found = List<Mention>(), at = 0
   while at < tokens.size {
-    if (reference_at(tokens, at) else figure_at(tokens, at)) is some((kind, end)) {
+    (kind, end) = reference_at(tokens, at) else figure_at(tokens, at) else {
+      at += 1
+      continue
+    }
+
+    if kind == :amount and period_from(tokens, at) is some(period) and not period.is_doubtful {
+      found.push(Mention(:date, tokens[at..period.end]))
+      at = period.end
+    } else {
       found.push(Mention(kind, tokens[at..end]))
       found.append(other_readings(tokens, at, end, kind))
       at = end
-    } else {
-      at += 1
     }
   }
 
   found
+}
+
+// A figure with its unit of time. It's doubtful if it could be counting something else, as in
+// "40 crates next month" and "5 HR managers".
+data Period { end: Int, is_doubtful: Bool }
+
+fn period_from(tokens: [Token], start: Int) -> Period? {
+  if text_at(tokens, start - 1) == "per" { return none }
+  var unknown_words = 0, is_doubtful = false
+  for at in start..tokens.size {
+    // The unit may be joined to its figure, as in "24hrs".
+    unit = tokens[at].text.trim_start_chars(ascii_set("0123456789.,-"))
+    if time_units.has(unit) or short_units.has(unit) {
+      return Period { end: at + 1, is_doubtful: is_doubtful or not unit.ends_with("s") }
+    }
+
+    if is_period_link(tokens, at) { continue }
+    if tokens[at].sort == :word { unknown_words += 1 }
+    if unknown_words > most_unknown_words or cuts_off_unit(tokens, at) { return none }
+    is_doubtful = true
+  }
+
+  none
+}
+
+fn is_period_link(tokens: [Token], at: Int) -> Bool {
+  match tokens[at].text {
+    "to" => tokens.get(at + 1) is some(next) and is_number(next)
+    "and" => text_at(tokens, at - 1) is "hundred" | "thousand"
+    text => is_number(tokens[at]) or qualifiers.has(text) or period_links.has(text)
+  }
+}
+
+// The comma of "30, 60 or 90 days" doesn't, and nor does the "a" of "two and a half years".
+fn cuts_off_unit(tokens: [Token], at: Int) -> Bool {
+  match tokens[at].text {
+    "," => not is_number(tokens[at - 1]) and tokens[at - 1].text != ")"
+    "a" | "an" => text_at(tokens, at - 1) != "half" and text_at(tokens, at + 1) != "half"
+    text => phrase_openers.has(text) or money_words.has(text)
+  }
+}
+
+// The part of an amount that may be counting a unit of time that comes after it.
+fn count_of_time(tokens: [Token], start: Int, end: Int) -> List<Mention> {
+  var from = start
+  if tokens[start..end].any(it => money_words.has(it.text)) {
+    // A sum keeps its currency and its number, and whatever else isn't counting.
+    from = end
+    while from > start + 2 and is_counting(tokens, from - 1) { from -= 1 }
+  }
+
+  is_count = tokens[from..end].any(is_number) and period_from(tokens, from) is not none
+  if is_count { [Mention(:date, tokens[from..end])] } else { [] }
 }
 
 // An amount and a date run together in "$5 thirty days later", and 2000 may be a year or a
@@ -123,7 +197,8 @@ fn other_readings(tokens: [Token], start: Int, end: Int, kind: Kind) -> List<Men
       and tokens.get(end) is some(next)
       and next.sort == :word
       and not next.is_capitalized
-    return if is_price { [Mention(:amount, tokens[start..end])] } else { [] }
+    if not is_price { return [] }
+    return count_of_time(tokens, start, end) + [Mention(:amount, tokens[start..end])]
   }
 
   var dates = List<Mention>()
@@ -131,7 +206,7 @@ fn other_readings(tokens: [Token], start: Int, end: Int, kind: Kind) -> List<Men
     if date_around(tokens, at) is some((from, to)) { dates.push(Mention(:date, tokens[from..to])) }
   }
 
-  if kind == :amount { return dates }
+  if kind == :amount { return dates + count_of_time(tokens, start, end) }
   tokens[start..end]
     .filter(it => it.sort == :number and not dates.any(date => date.span.overlaps(it.span)))
     .map(it => Mention { kind: :amount, span: it.span })
