@@ -323,3 +323,35 @@ test "a term's use is found in any number, case and kind of clause, and no other
   whole = contract_in("1.1 “{term}” means \{~~rent~>hire~~}.\n{line}")
   expect brought_up(whole)[0].size == if noun == defined { 1 } else { 0 }
 }
+
+test "a name that ends a list's opening words covers its items" (format: Format?) {
+  lines: List<Text> = [
+    `1.1 Sale. Seller shall sell the following (the “Assets”):`,
+    `(a) the plant{++ and the brand++};`,
+    `(b) the stock.`,
+    `2.1 Title. Seller owns the Assets.`,
+    `8.1 Default. Lender may end this on any of the following (each, an “Event of Default”):`,
+    `(a) a missed payment; or`,
+    `(b) a statement that is:`,
+    `(i) false; or`,
+    `(ii) {~~fraudulent~>mistaken~~}.`,
+    `8.2 Cure. Borrower reports each Event of Default.`,
+  ]
+  whole = helpers.typed(lines, format)
+  expect redefined(whole) == [["Assets"], ["Event of Default"]]
+  expect brought_up(whole) == [["2.1 Title"], ["8.2 Cure"]]
+}
+
+test "a name that ends the last item covers the others, if it takes them together" {
+  (naming, uses) = each(("collectively, the", "2.1 Title"), ("the", ""))
+  whole = contract_in(
+    [
+      `1.1 Sale. Seller shall sell:`,
+      `(a) the plant{++ and the brand++}; and`,
+      "(b) the stock ({naming} “Assets”).",
+      `2.1 Title. Seller owns the Assets.`,
+    ].join("\n")
+  )
+  expect whole.changes[0].has(:definition) == not uses.is_empty()
+  expect brought_up(whole)[0].join(", ") == uses
+}
