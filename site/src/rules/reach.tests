@@ -355,3 +355,105 @@ test "a name that ends the last item covers the others, if it takes them togethe
   expect whole.changes[0].has(:definition) == not uses.is_empty()
   expect brought_up(whole)[0].join(", ") == uses
 }
+
+// Where a list gets its name, and how it's worded there.
+table Naming   | is_last: Bool | text: Str {
+  colon        | false         | " (the “Assets”):"
+  dash         | false         | " (each, an \"Asset\" under Section 2(a))—"
+  two_names    | false         | " (each a “Thing”, and together the “Assets”):"
+  stop         | false         | " (the “Assets”)."
+  collectively | true          | " (collectively, the “Assets”)."
+  together     | true          | " (together, the ‘Assets’); and"
+}
+
+type Inner = Int where 0 <= it <= 3
+
+// Each item has an inner list of the size given, and may have something else before it.
+type Items = List<(Inner, Aside)> where 1 <= it.size <= 6
+
+test "a change in any item of a named list brings up the name's uses, and no other does" (
+  naming: Naming,
+  listing: Listing,
+  items: Items,
+  has_numbers: Bool,
+) {
+  format = if listing == :automatic { Format.docx } else { Format.html }
+  (opening, closing) = if naming.is_last { (":", naming.text) } else { (naming.text, ".") }
+  var list = ""
+  for at, (inner, aside) in items {
+    if at > 0 and aside == :remark { list.add(format.line("That is so in all cases.")) }
+    if at > 0 and aside == :cells { list.add(format.grid([[format.line("Name")]])) }
+    ending = if at == items.size - 1 { closing } else { ";" }
+    list.add(listing.item(at, "the \{~~fees~>fines~~}{if inner > 0 { " of:" } else { ending }}"))
+    for label in 1..=inner {
+      end = if label == inner { ending } else { ";" }
+      list.add(format.line("({"i".repeat(label)}) \{~~old~>new~~} ones{end}"))
+    }
+  }
+
+  // After a period, numbers such as "1." start clauses, and so are no list.
+  if naming == :stop and listing is :digits | :dotted { return }
+  whole = format.contract(
+    format.line("{if has_numbers { "1.1" } else { "" }} Bo sells the following{opening}")
+      + (if listing == :tags { "<ol>{list}</ol>" } else { list })
+      + format.lines([`Buyer {~~packs~>ships~~} these:`, `(a) {~~bolts~>nuts~~}.`])
+      + format.line("{if has_numbers { "2.1" } else { "" }} Seller owns the Assets."),
+    numbering: numbering,
+  )
+  use = whole.place_of(whole.sentences[whole.sentences.size - 1])
+  for at, uses in brought_up(whole) {
+    expect uses == if at < whole.changes.size - 2 { [use] } else { [] }
+  }
+}
+
+// The terms that each change redefines, where a slash starts a paragraph and an @ is a change.
+fn named(text: Str) -> List<Text> {
+  marked = text.replace(" / ", "\n").replace("@", `{~~rent~>tax~~}`)
+  redefined(contract_in("1.1 Sale. {marked}")).map(it => it.join(", "))
+}
+
+test "any other name covers no list" {
+  text = each(
+    "Bo sells these (the “Assets”) to Cy: / (a) @.",
+    "Bo sells a mill (the “Assets”). / (a) Cy pays @.",
+    "Bo sells: / (a) @; / (b) stock (together, the “Assets”); and / (c) @.",
+    "Bo sells: / (a) @; / (b) stock (together, the “Assets”) to Cy.",
+    "Bo sells: / (a) @; / (b) stock (together, the “Assets”). It is dry.",
+    "Bo sells these (the “Assets”): / (a) stock, / to Cy. Cy pays @: / (a) @.",
+    "Bo sells these (the “Assets”): / (a) stock, / to Cy. / (a) Cy pays @.",
+  )
+  expect named(text).all(it => it.is_empty())
+}
+
+test named {
+  "Bo sells: / (a) @; / (b) these (the “Stock”): / (i) @, / if dry; / (c) @."      => ["", "Stock", ""]
+  "Bo sells: / (a) @; / (b) these (together, the “Stock”): / (i) @."               => ["", "Stock"]
+  "Bo sells: / (a) these: / (i) @; / (ii) bolts (together, the “Stock”); / (b) @." => ["Stock", ""]
+  "Bo sells: / (a) @. / Cy takes: / (b) @; / (c) debts (together, the “Debts”)."   => ["", "Debts"]
+  "Bo sells: / (a) @; / (b) stock (together, the “Assets”). / Cy takes: / (c) @."  => ["Assets", ""]
+  "Bo sells: / (a) @, / and also: / (b) stock (together, the “Assets”)."           => ["Assets"]
+  "Bo sells these (the “Assets”): / (a) stock, / but not: / (i) @."                => ["Assets"]
+  "(a) Bo sells these (the “Assets”): / (i) @. / (b) Cy pays @."                   => ["Assets", ""]
+  "(a) @; / (b) stock (together, the “Assets”)."                                   => ["Assets"]
+}
+
+test "an item that comes or goes is covered, even where the name moves to another" {
+  expect named(
+    `Bo sells: / {--(a) mills;--} / {++(a) land;++} / (b) stock (together, the “Assets”).`
+  ) == ["Assets", "Assets"]
+  expect named(`Bo sells: / (a) @; / (b) stock (together, the “Assets”). / {--(c) land.--}`)[0]
+    == "Assets"
+}
+
+test "a name in a cell beside its label covers the list under it" {
+  html = Format.html
+  rows: List<List<Text>> = [["(a)", "these (the “Stock”):"], ["(i)", `{~~bolts~>nuts~~}.`]]
+  grid = html.grid(rows.map(cells => cells.map(it => html.line(it))))
+  expect redefined(html.contract(html.line("1.1 Bo sells:") + grid)) == [["Stock"]]
+}
+
+test "the item that names a list is still listed as a use of another term" {
+  expect reached(
+    "1.1 Bo sells:\n(a) \{~~a~>the~~} mill (the “Mill”);\n(b) the Mill’s tools (together, the “Assets”)."
+  ) == ["Mill: 1.1(b) / ", "Assets:  / "]
+}
