@@ -5,6 +5,7 @@ import ./comparison { Difference }
 import ./describe { describe, describe_aside }
 import ./flow { Flow }
 import ./kinds { Kind }
+import ./list_names { Term }
 import ./lists { Citation, LeadIn, Lists }
 import ./moves
 import ./outline { Block, Clause }
@@ -33,6 +34,8 @@ pub data Sentence {
   lead_in: LeadIn,
   // The terms whose formal definitions this is part of.
   defines: List<Text>,
+  // The names that the lists that it's in were given in parentheses.
+  list_names: List<Term>,
   // It's only the number and title of a clause, at the clause's head or in a table of contents.
   is_caption: Bool,
   // On each side, how many of its bytes come before the end of its paragraph's caption.
@@ -46,6 +49,9 @@ pub fn Sentence.whole(self, side: Side) -> Text {
   text = text_of(@pieces, side)
   if text.is_blank() { "" } else { "{@lead_in.on(side)} {text}".words().list().join(" ") }
 }
+
+// The terms whose meanings all of it is part of.
+pub fn Sentence.terms(self) -> List<Text> { @defines + @list_names.map(it => it.name) }
 
 pub data Change {
   key id: Int,
@@ -115,6 +121,7 @@ pub fn Contract.new(redline: Redline) -> Contract {
   clauses = outline.clauses_of(redline.paragraphs)
   var all = List<Sentence>(), open_lists = Lists()
   for clause in clauses { add_sentences(edit all, edit open_lists, clause) }
+  for (id, name) in open_lists.gathered() { all[id].list_names.push(name) }
 
   glossary =
     Glossary(all.flat_map(it => definitions_in(it.pieces).map(found => found.term) + it.defines))
@@ -141,8 +148,8 @@ fn add_sentences(edit all: List<Sentence>, edit open_lists: Lists, clause: Claus
     parts = sentences.split(block.paragraph.pieces)
     formal =
       parts.map(pieces => definitions_in(pieces).filter(it => it.is_formal).map(it => it.term))
-    positions =
-      open_lists.add(block, parts, formal.last_where(it => not it.is_empty()) else defines)
+    last_terms = formal.last_where(it => not it.is_empty()) else copy defines
+    positions = open_lists.add(block, parts, all.size, last_terms)
     asides = asides_by_sentence(block.paragraph.asides, parts)
     var caption_sizes = Side.all.map(side => block.caption_size(side))
     for at, pieces in parts {
@@ -151,6 +158,7 @@ fn add_sentences(edit all: List<Sentence>, edit open_lists: Lists, clause: Claus
       is_first = all.last()?.clause != some(clause.id)
       is_caption = block.role is :contents | :title
         or (is_first and formal[at].is_empty() and ends_in_title(pieces, clause))
+      listed_terms = positions[at].terms.filter(it => it.is_formal()).map(it => it.name)
       all.push(Sentence {
         id: all.size,
         clause: clause.id,
@@ -161,7 +169,8 @@ fn add_sentences(edit all: List<Sentence>, edit open_lists: Lists, clause: Claus
         asides: asides[at],
         item: positions[at].citation,
         lead_in: if at == 0 and term_above is some(it) { it } else { positions[at].lead_in },
-        defines: distinct(copy defines + positions[at].terms),
+        defines: distinct(copy defines + listed_terms),
+        list_names: positions[at].terms.filter(it => not it.is_formal()),
         is_caption,
         caption_sizes,
       })
@@ -297,8 +306,7 @@ fn changed_pieces(
     is_struck = tracked.proposed_by is not none
     struck = if is_struck { "\n{search_form(site.before.sentence)}" } else { "" }
     earlier = if is_struck { Gist(site.before.sentence) } else { copy before }
-    named =
-      earlier.terms_at(site.before.span) + after.terms_at(site.after.span) + copy sentence.defines
+    named = earlier.terms_at(site.before.span) + after.terms_at(site.after.span) + sentence.terms()
     setting = Setting {
       defines: distinct(named.map(term => glossary.name_of(term))),
       is_under_duty,

@@ -1,9 +1,11 @@
 // Works out which lists an item is in, and so what it's cited as and what's read before it.
 import ./figures { is_roman }
+import ./list_names { Entry, Term }
 import ./outline { Block }
 import ./phrases
 import ./redline { Nesting, Piece, Side, is_deleted, text_of }
 import ./sentences { split }
+import ./terms { closing_of }
 import ./tokens
 
 // The words that open each list above an item, outermost first.
@@ -17,7 +19,7 @@ pub fn LeadIn.on(self, side: Side) -> Str {
 pub data Citation { number: Text? = none, path: Text = "" }
 
 // `terms` are those whose definitions its lists belong to. Every field is empty outside a list.
-pub data Position { citation: Citation, lead_in: LeadIn, terms: List<Text> }
+pub data Position { citation: Citation, lead_in: LeadIn, terms: List<Term> }
 
 // Each side is followed by itself, since a change can add or strike the words that open a list.
 pub type Lists { before: Trail = Trail {}, after: Trail = Trail {} }
@@ -25,15 +27,17 @@ pub type Lists { before: Trail = Trail {}, after: Trail = Trail {} }
 pub fn Lists.new() -> Lists { Lists {} }
 
 // Takes the contract's next block, along with the sentences that it's cut into, and places each.
-// `terms` are those that it's defining as it ends.
+// `first` is the id of the first, and `defines` has the terms that it's defining as it ends.
 pub fn Lists.add(
   edit self,
   block: Block,
   sentences: [List<Piece>],
-  terms: [Text],
+  first: Int,
+  defines: [Text],
 ) -> List<Position> {
-  before = @before.add(block, sentences, terms, :before)
-  after = @after.add(block, sentences, terms, :after)
+  formal = defines.map(name => Term { name })
+  before = @before.add(block, sentences, first, formal, :before)
+  after = @after.add(block, sentences, first, formal, :after)
   lead_in = LeadIn { before: before.lead_in, after: after.lead_in }
   is_block_deleted = is_deleted(block.paragraph.pieces)
   List.filled_by(sentences.size, at => {
@@ -45,11 +49,16 @@ pub fn Lists.add(
   })
 }
 
+// Once every block is in, this pairs each sentence with any name that it gets from its list's end.
+pub fn Lists.gathered(self) -> List<(Int, Term)> {
+  list_names.gathered(@before.entries) + list_names.gathered(@after.entries)
+}
+
 // Where a block is on one side. The sentences before `start` are a head's, and not its item's.
 data Standing {
   citation: Citation = Citation {},
   lead_in: Text = "",
-  terms: List<Text> = [],
+  terms: List<Term> = [],
   start: Int = 0,
 }
 
@@ -61,13 +70,16 @@ type Trail {
   outside: Stack? = none,
   // The last words on this side have no break after them, since that's on the other side.
   is_mid_line: Bool = false,
+  entries: List<Entry> = [],
+  lists_begun: Int = 0,
 }
 
 fn Trail.add(
   edit self,
   block: Block,
   sentences: [List<Piece>],
-  terms: [Text],
+  first: Int,
+  formal: [Term],
   side: Side,
 ) -> Standing {
   if block.role == :contents { return Standing {} }
@@ -93,10 +105,12 @@ fn Trail.add(
   }
 
   if block.role == :head { @stack = Stack {} }
-  var standing = Standing {}
+  last = first + (sentences.find_last_where(it => not text_of(it, side).is_blank()) else 0)
+  terms = formal + names_ending(words, last)
+  var standing: Standing? = none
   run_in = block.run_in_labels(side)
   if not run_in.is_empty() {
-    standing = @stack.add_run_in(run_in, sentences.map(it => text_of(it, side)), terms)
+    standing = @stack.add_run_in(run_in, sentences.map(it => text_of(it, side)), first, terms)
   } else if is_item {
     // A list that starts afresh in a table is still under whatever the table is under.
     if @outside is some(outside) and @stack.would_start_afresh(label, nesting) { @stack = outside }
@@ -109,18 +123,34 @@ fn Trail.add(
 
     @stack.add_inner(block.inner_labels(side))
     standing = @stack.standing()
-  } else if @stack.add_to_bare_label(words) {
+  } else if @stack.add_to_bare_label(words, terms) {
     standing = @stack.standing()
   } else {
     may_be_caption = block.role == :head and texts.size == 1
-
-    // With words such as "but excludes:", the definition above goes on.
-    goes_on = texts[0][0] is 'a'..='z' and @stack.gap == :nothing
-    @add_text(words, may_be_caption, if goes_on { @stack.terms_above() + terms } else { terms })
+    @add_text(words, may_be_caption, @stack.terms_after(texts, may_be_caption, terms))
   }
 
   @stack.running += running_labels(texts)
-  standing
+  item = standing else return Standing {}
+  gathering = (closing_of(words)?.gathering else []).map(name => Term { name, named_in: last })
+  @enter(List.filled_by(sentences.size - item.start, at => first + item.start + at), gathering)
+  item
+}
+
+// The names in the parentheses that end `words`, which are in that sentence.
+fn names_ending(words: Str, sentence: Int) -> List<Term> {
+  (closing_of(words)?.names else []).map(name => Term { name, named_in: sentence })
+}
+
+// Records the item that was just added.
+fn Trail.enter(edit self, sentences: [Int], gathering: [Term]) {
+  for edit list in @stack.open {
+    if list.id is not none { continue }
+    list.id = @lists_begun
+    @lists_begun += 1
+  }
+
+  @entries.push(Entry { sentences, lists: @stack.lists().filter_map(it => it.id), gathering })
 }
 
 fn texts_on(sentences: [List<Piece>], side: Side) -> List<Text> {
@@ -133,7 +163,7 @@ fn running_labels(texts: [Text]) -> List<Count> {
   found.filter(it => outline.is_item("({it})")).flat_map(it => counts_of(it))
 }
 
-fn Trail.add_text(edit self, words: Str, may_be_caption: Bool, terms: [Text]) {
+fn Trail.add_text(edit self, words: Str, may_be_caption: Bool, terms: [Term]) {
   outside = @outside else return @stack.add_text(words, may_be_caption, terms)
   if introduces(words) or @stack.open == outside.open {
     @stack = outside
@@ -163,7 +193,7 @@ type Stack {
   gap: Gap = :nothing,
   opener: Text = "",
   // The terms that the text since the last item was defining as it ended.
-  terms: List<Text> = [],
+  terms: List<Term> = [],
   // The labels that have been in running text since the last item began.
   running: List<Count> = [],
 }
@@ -172,18 +202,20 @@ type Stack {
 type Gap = nothing | introduction | text
 
 data OpenList {
+  // It gets one with its first item, and another if a new sentence opens the rest of it.
+  id: Int? = none,
   is_inner: Bool,
   // The text that introduced it, apart from any item that it's under.
   opener: Text,
   // The terms that the text above it was defining.
-  terms: List<Text>,
+  terms: List<Term>,
   // The labels that were in running text just above it.
   running: List<Count>,
   latest: Item,
 }
 
 // `words` is the item's last sentence, and `terms` are those that it's defining there.
-data Item { label: Text, count: Count, nesting: Nesting?, words: Text, terms: List<Text> }
+data Item { label: Text, count: Count, nesting: Nesting?, words: Text, terms: List<Term> }
 
 // The lists that the last item is in, outermost first.
 fn Stack.lists(self) -> [OpenList] {
@@ -191,9 +223,23 @@ fn Stack.lists(self) -> [OpenList] {
 }
 
 // The terms whose definitions the last item is under.
-fn Stack.terms_above(self) -> List<Text> {
+fn Stack.terms_above(self) -> List<Term> {
   parts = @lists().flat_map(list => [list.terms, list.latest.terms])
   parts[..max(parts.size - 1, 0)].flat_map(it => it)
+}
+
+// The terms that a paragraph which is no item hands on to a list below. `own` are those it gives.
+fn Stack.terms_after(self, texts: [Text], may_be_caption: Bool, own: [Term]) -> List<Term> {
+  // With words such as "but excludes:", the definition above goes on. A name ends with its
+  // sentence.
+  goes_on = texts[0][0] is 'a'..='z' and @gap == :nothing
+  above = @terms_above().filter(it => goes_on and (it.is_formal() or texts.size == 1))
+
+  // A name only reaches a list that these words open.
+  last = texts[texts.size - 1]
+  words = closing_of(last)?.rest else last
+  opens = not words.is_empty() and (introduces(words) or is_unfinished(words, may_be_caption))
+  (above + own).filter(it => opens or it.is_formal())
 }
 
 fn Stack.standing(self) -> Standing {
@@ -215,19 +261,29 @@ fn Citation.add(edit self, item: Item) {
 }
 
 // Reads a head as if its item began a paragraph. The head needs no lead-in, being whole already.
-fn Stack.add_run_in(edit self, labels: [Text], sentences: [Text], terms: [Text]) -> Standing {
+fn Stack.add_run_in(
+  edit self,
+  labels: [Text],
+  sentences: [Text],
+  first: Int,
+  terms: [Term],
+) -> Standing? {
   label = labels[0]
   all = sentences.map(it => " {it.replace("\u{a0}", " ").words().list().join(" ")} ")
-  start = all.find_where(it => it.contains(" {label} ")) else return Standing {}
+  start = all.find_where(it => it.contains(" {label} ")) else return none
   (caption, rest) = all[start].cut_text(" {label} ")
-  if not caption.is_blank() { @add_text(caption.trim(), true, terms) }
+  if not caption.is_blank() {
+    formal = terms.filter(it => it.is_formal())
+    @add_text(caption.trim(), true, formal + names_ending(caption, first + start))
+  }
+
   words = all[start + 1..].last_where(it => not it.is_blank()) else "{label} {rest else ""}"
   @add_item(label, none, words.trim(), terms)
   @add_inner(labels[1..])
   Standing { citation: Citation { path: labels.join("") }, start }
 }
 
-fn Stack.add_text(edit self, words: Str, may_be_caption: Bool, terms: [Text]) {
+fn Stack.add_text(edit self, words: Str, may_be_caption: Bool, terms: [Term]) {
   if introduces(words) {
     @gap = :introduction
     @opener = words
@@ -241,22 +297,23 @@ fn Stack.add_text(edit self, words: Str, may_be_caption: Bool, terms: [Text]) {
 }
 
 // A label can have a cell or a line to itself, but "(1)" alone is likelier to be a figure.
-fn Stack.add_to_bare_label(edit self, words: Str) -> Bool {
+fn Stack.add_to_bare_label(edit self, words: Str, terms: [Term]) -> Bool {
   if @open.is_empty() or @gap != :nothing { return false }
   edit item = @open[@open.size - 1].latest
   if item.words != item.label or item.count.style == :digits { return false }
   item.words.add(" {words}")
+  item.terms.extend(terms.filter(it => not it.is_formal()))
   true
 }
 
-fn Stack.add_item(edit self, label: Str, nesting: Nesting?, words: Str, terms: [Text]) {
+fn Stack.add_item(edit self, label: Str, nesting: Nesting?, words: Str, terms: [Term]) {
   counts = counts_of(label)
   found = @list_for(counts, nesting)
   @put(Item { label, count: found?.1 else counts[0], nesting, words, terms }, found?.0)
 }
 
 // A path such as (a)(ii) says just which lists its item is in.
-fn Stack.add_path(edit self, path: [Text], words: Str, terms: [Text]) {
+fn Stack.add_path(edit self, path: [Text], words: Str, terms: [Term]) {
   var at = @open.size - @lists().size, shared = 0
   while shared < path.size - 1 and @open.get(at)?.latest.label == some(path[shared]) {
     at += 1
@@ -279,6 +336,7 @@ fn Stack.put(edit self, take item: Item, list: Int?) {
     if @gap == :introduction {
       @open[at].opener = @opener
       @open[at].terms = @terms
+      if @opener.get(0) is not some('a'..='z') { @open[at].id = none }
     }
   } else {
     @start_list(item)

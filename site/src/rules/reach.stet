@@ -7,18 +7,19 @@ import ./redline { Side }
 // would bring it up.
 pub data Reach { untouched: List<Sentence>, touched: List<Sentence> }
 
-// `defined_in` is the sentence with the change, which is left out with all that it's read with.
+// `defined_in` is the sentence with the change, which is left out with all that opens or names its
+// list.
 pub fn reach_of(term: Str, defined_in: Int, contract: Contract) -> Reach {
   // No use that was found is left out.
   claim every it in contract.sentences {
-    if it.uses.has(term) and not is_read_with(it, defined_in, contract) {
+    if it.uses.has(term) and not is_own(it, term, defined_in, contract) {
       result.untouched.has(it) or result.touched.has(it)
     }
   }
 
   // She hears each one, either in the untouched list or as a result of "Only what matters".
   claim every it in contract.sentences {
-    if it.uses.has(term) and not is_read_with(it, defined_in, contract) {
+    if it.uses.has(term) and not is_own(it, term, defined_in, contract) {
       result.untouched.has(it) or any change in contract.changes {
         change.sentence == it.id and Filter { kinds: kinds_that_matter() }.shows(change)
       }
@@ -38,7 +39,7 @@ pub fn reach_of(term: Str, defined_in: Int, contract: Contract) -> Reach {
 
   var reach = Reach { untouched: [], touched: [] }
   for sentence in contract.sentences {
-    if not sentence.uses.has(term) or is_read_with(sentence, defined_in, contract) { continue }
+    if not sentence.uses.has(term) or is_own(sentence, term, defined_in, contract) { continue }
     if contract.changes.any(change => change.sentence == sentence.id and not change.is_minor()) {
       reach.touched.push(sentence)
     } else {
@@ -49,10 +50,13 @@ pub fn reach_of(term: Str, defined_in: Int, contract: Contract) -> Reach {
   reach
 }
 
-// Whether it's the result's own sentence, or opens that one's list, as "“Losses” means:" does.
-fn is_read_with(sentence: Sentence, result_id: Int, contract: Contract) -> Bool {
+// Whether it's the result's own sentence, opens that one's list as "“Losses” means:" does, or gives
+// that list the name `term`.
+fn is_own(sentence: Sentence, term: Str, result_id: Int, contract: Contract) -> Bool {
   if sentence.id == result_id { return true }
   item = contract.sentences[result_id]
+  names = item.list_names.filter(it => it.named_in == sentence.id)
+  if names.any(it => contract.glossary.name_of(it.name) == term) { return true }
   sentence.clause == item.clause and Side.all.any(side => {
     opening = sentence.whole(side)
     not opening.is_empty() and item.whole(side).starts_with("{opening} ")

@@ -454,6 +454,12 @@ test "a name in a cell beside its label covers the list under it" {
 
 test "the item that names a list is still listed as a use of another term" {
   expect reached(
-    "1.1 Bo sells:\n(a) \{~~a~>the~~} mill (the “Mill”);\n(b) the Mill’s tools (together, the “Assets”)."
-  ) == ["Mill: 1.1(b) / ", "Assets:  / "]
+    "1.1 Sale. Bo sells:\n(a) \{~~a~>the~~} mill (the “Mill”);\n(b) the Mill’s tools (together, the “Assets”)."
+  ) == ["Mill: 1.1(b) Sale / ", "Assets:  / "]
+}
+
+test "a name covers a list that begins on its own line" {
+  expect named("Bo sells these (the “Assets”): (a) @; and (b) @.") == ["Assets", "Assets"]
+  expect redefined(contract_in("1.1 Goods (the “Assets”): (a) bolts;\n(b) \{~~pins~>nuts~~}."))
+    == [["Assets"]]
 }

@@ -32,7 +32,7 @@ pub fn definitions_in(sentence: Str) -> List<Definition> {
       }
 
       from = if is_gathering(all[..open]) { 0 } else { start }
-      end = if is_measured(all[close..]) { sentence.size } else { all[close].span.end }
+      end = if is_continued(all[close..]) { sentence.size } else { all[close].span.end }
       found.push(Definition { term, is_formal: false, scope: Span { start: from, end } })
       last_name = close
     }
@@ -117,17 +117,52 @@ fn open_parenthesis(earlier: [Token]) -> Int? {
 // A name such as (together, the “Parties”) stands for all that has come before it.
 fn is_gathering(earlier: [Token]) -> Bool {
   inside = earlier[open_parenthesis(earlier) else max(earlier.size - furthest_naming, 0)..]
-  inside.any(token => token.text is "together" | "collectively")
+  inside.any(is_gathering_word)
 }
+
+fn is_gathering_word(token: Token) -> Bool { token.text is "together" | "collectively" }
 
 const measuring = word_set("""
   of equal amount amounting exceed exceeding beginning commencing starting ending expiring
   """)
 
-// Whether the sentence goes on to say how much was named, as in: a fee (the “Fee”) of $5.
-fn is_measured(rest: [Token]) -> Bool {
+// Whether the sentence goes on to say how much was named, as in: a fee (the “Fee”) of $5. It may
+// also go on to list it, with a colon and a label.
+fn is_continued(rest: [Token]) -> Bool {
   end = rest.find_where(token => token.text == ")") else 0
-  rest[end + 1..min(end + 4, rest.size)].any(token => measuring.has(token.text))
+  next = rest[end + 1..min(end + 4, rest.size)]
+  next.any(token => measuring.has(token.text))
+    or next.map(token => token.text[..]) is [":" | "-", "(", "a" | "i" | "1"]
+}
+
+// The parentheses that end a sentence. `rest` is the sentence without them, and `gathering` has
+// those of their names that come with "together" or "collectively".
+pub data Closing { rest: Text, names: List<Text>, gathering: List<Text> }
+
+pub fn closing_of(sentence: Str) -> Closing? {
+  (_, some(ending)) = sentence.cut_last(')') else return none
+  if tokens.split(ending).any(it => it.sort != :mark and it.text is not "and" | "or") {
+    return none
+  }
+
+  var start = sentence.size - ending.size - 1, depth = 1
+  while depth > 0 {
+    start -= 1
+    if start < 0 { return none }
+    if sentence[start] == ')' { depth += 1 }
+    if sentence[start] == '(' { depth -= 1 }
+  }
+
+  inside = sentence[start..sentence.size - ending.size]
+  found = definitions_in(inside)
+  word = tokens.split(inside).first_where(is_gathering_word)
+  gathering =
+    found.filter(it => word is some(first) and (found.size == 1 or first.span.end <= it.scope.end))
+  Closing {
+    rest: "{sentence[..start].trim_end()}{ending}",
+    names: found.map(it => it.term),
+    gathering: gathering.map(it => it.term),
+  }
 }
 
 // Where "means", "shall mean" or "has the meaning" begins.
