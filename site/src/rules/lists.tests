@@ -760,3 +760,21 @@ test "a renumbered 4.2(b) is an item after a long line too" {
   contract = contract_in("4.2(a) Bo sells the goods to anybody at all; and\n{label} Cy pays.")
   expect places_in(contract) == ["4.2(b)"]
 }
+
+test "the words that finish a sentence after its list are read with its opening words" (
+  format: Format?,
+) {
+  lines: List<Text> = [
+    `3.1 Limits. Seller shall not:`,
+    `(a) sell the goods; or`,
+    `(b) ship them,`,
+    `to any {~~minor~>rival~~}. Notice goes by {~~post~>hand~~}.`,
+    `Records are kept in {~~Ohio~>Utah~~}.`,
+  ]
+  contract = typed(lines, format)
+  expect readings(contract)
+    == ["Seller shall not: to any rival.", "Notice goes by hand.", "Records are kept in Utah."]
+  expect readings(contract, side: :before)[0] == "Seller shall not: to any minor."
+  expect contract.changes.map(it => it.has(:obligation)) == [true, false, false]
+  expect places_in(contract)[0] == "3.1 Limits"
+}
