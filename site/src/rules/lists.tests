@@ -778,3 +778,89 @@ test "the words that finish a sentence after its list are read with its opening 
   expect contract.changes.map(it => it.has(:obligation)) == [true, false, false]
   expect places_in(contract)[0] == "3.1 Limits"
 }
+
+table Ending   | text: Str       | is_finished: Bool {
+  comma        | ","             | false
+  semicolon    | "; or"          | false
+  bare         | ""              | false
+  aside        | " (if dry)"     | false
+  abbreviation | " to Acme Inc." | false
+  stop         | "."             | true
+  quoted       | " as “dry.”"    | true
+}
+
+type Listed = typed | automatic | tags | cells
+
+test "words in lower case after any unfinished item get the outermost list's words, and no others do" (
+  steps: Steps,
+  listed: Listed,
+  ending: Ending,
+  interruption: Interruption,
+  is_lower: Bool,
+) {
+  format = if listed == :tags { Format.html } else { Format.docx }
+  (items, depths) = (drawn_items(steps, labels), depths_of(steps))
+  var list = ""
+  for at, item in items {
+    (label, rest) = item.marked.cut(' ')
+    words = if at == items.size - 1 { "ship them{ending.text}" } else { Text(rest else "") }
+    list.add(match listed {
+      :typed => format.line("{label} {words}")
+      :automatic => numbered(depths[at] + 1, words)
+      :cells => "<w:tr><w:tc>{format.line(label)}</w:tc><w:tc>{format.line(words)}</w:tc></w:tr>"
+      :tags => (if at == 0 or depths[at] > depths[at - 1] { "<ul>" } else { "" })
+        + "<li>{format.inline(words)}"
+        + "</ul>".repeat(max(depths[at] - (depths.get(at + 1) else -1), 0))
+    })
+  }
+
+  opening = if is_lower { "to" } else { "To" }
+  body = format.line("3.1 Limits. Seller shall not:")
+    + (if listed == :cells { "<w:tbl>{list}</w:tbl>" } else { list })
+    + (if interruption == :cells {
+      format.grid([[format.line("Name"), format.line("hosting")]])
+    } else {
+      interruption_in(format, interruption)
+    })
+    + format.line("{opening} any \{~~minor~>rival~~}. It goes by \{~~post~>hand~~}.")
+  contract = format.contract(body, numbering: numbering)
+  goes_on = is_lower and not ending.is_finished and interruption != :remark
+  at = contract.changes.size - 2
+  expect readings(contract)[at..]
+    == ["{if goes_on { "Seller shall not: " } else { "" }}{opening} any rival.", "It goes by hand."]
+  expect contract.changes[at].has(:obligation) == goes_on
+  expect places_in(contract)[at] == "3.1 Limits"
+}
+
+const unfinished_list: List<Text> = ["3.1 Limits. Bo shall not:", "(a) sell; or", "(b) ship,"]
+
+test "those words may take several paragraphs, but end with their sentence or their clause" {
+  last = `to any {~~minor~>rival~~}.`
+  expect heard(unfinished_list + ["in Ohio,", last]) == ["3.1 Limits | Bo shall not: to any rival."]
+  expect heard(unfinished_list + [each("in Ohio.", "in Ohio. Cy sells"), last])
+    == ["3.1 Limits | to any rival."]
+  expect heard(unfinished_list + ["3.2 SALES", last]) == ["3.2 SALES | to any rival."]
+}
+
+test "each side of those words has the opening words that it has" {
+  lines: List<Text> = [`3.1 Limits. Bo shall{++ not++}:`, "(a) sell,", `to any {~~minor~>rival~~}.`]
+  expect heard(lines, side: :before)[1] == "3.1 Limits | Bo shall: to any minor."
+  expect heard(lines)[1] == "3.1 Limits | Bo shall not: to any rival."
+}
+
+test "those words pass over an outer list that has no opening words" {
+  rest: List<Text> = ["(i) sell; or", "(ii) ship,", `to any {~~minor~>rival~~}.`]
+  top = each("3.1 Acts.\n(a) Bo shall not:", "3.1 Acts. (a) Bo shall not:")
+  expect heard([Text(top)] + rest) == ["3.1 Acts | (a) Bo shall not: to any rival."]
+}
+
+test "a table's cell doesn't finish the item above it, and a text box doesn't cut off what does" {
+  word = Format.docx
+  last = word.line(`to any {~~minor~>rival~~}.`)
+  expect readings(word.contract(word.lines(unfinished_list) + word.grid([[last]])))
+    == ["to any rival."]
+
+  box = "<w:p><w:r><w:txbxContent>{word.line("It is a draft.")}</w:txbxContent></w:r>"
+  expect readings(word.contract(word.lines(unfinished_list) + last.replace("<w:p>", box)))
+    == ["Bo shall not: to any rival."]
+}

@@ -463,3 +463,8 @@ test "a name covers a list that begins on its own line" {
   expect redefined(contract_in("1.1 Goods (the “Assets”): (a) bolts;\n(b) \{~~pins~>nuts~~}."))
     == [["Assets"]]
 }
+
+test "the words that finish a named list's sentence are classed as its items are" {
+  expect named("Bo sells these (the “Assets”): / (a) mills, / if free of @. Cy pays @.")
+    == ["Assets", ""]
+}
