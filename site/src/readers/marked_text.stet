@@ -43,7 +43,12 @@ pub fn read(source: Str) -> Redline {
 
   // A web page is read here too, if it has these marks or has no <ins> or <del>.
   accepted = text_of(pieces, :after)
-  struck_passages = if accepted.contains("</") { web_page.read(accepted).struck_passages } else { 0 }
+  struck_passages = if accepted.contains("</") {
+    web_page.read(accepted).struck_passages
+  } else {
+    0
+  }
+
   paragraphs = split_lines(pieces).map(it => joined(it))
   Redline { paragraphs, comments, html_marks, struck_passages }
 }

@@ -1,10 +1,11 @@
 // Works out which lists an item is in, and so what it's cited as and what's read before it.
+import unicode
 import ./figures { is_roman }
 import ./list_names { Entry, Term }
 import ./outline { Block }
 import ./phrases
-import ./redline { Nesting, Piece, Side, is_deleted, text_of }
-import ./sentences { split }
+import ./redline { Nesting, Paragraph, Piece, Side, is_deleted, text_of }
+import ./sentences { ends_in_stop, split }
 import ./terms { closing_of }
 import ./tokens
 
@@ -36,11 +37,13 @@ pub fn Lists.add(
   defines: [Text],
 ) -> List<Position> {
   formal = defines.map(name => Term { name })
-  before = @before.add(block, sentences, first, formal, :before)
-  after = @after.add(block, sentences, first, formal, :after)
-  lead_in = LeadIn { before: before.lead_in, after: after.lead_in }
+  block_before = @before.add(block, sentences, first, formal, :before)
+  block_after = @after.add(block, sentences, first, formal, :after)
   is_block_deleted = is_deleted(block.paragraph.pieces)
   List.filled_by(sentences.size, at => {
+    (before, after) = (block_before.of_sentence(at), block_after.of_sentence(at))
+    lead_in = LeadIn { before: before.lead_in, after: after.lead_in }
+
     // A head can lose its item and keep its caption.
     is_gone = is_block_deleted or (block.role == :head and is_deleted(sentences[at]))
     cited = if is_gone { before } else { after }
@@ -60,7 +63,16 @@ data Standing {
   lead_in: Text = "",
   terms: List<Term> = [],
   start: Int = 0,
+  // If it only finishes a sentence after a list, this is the sentence that does.
+  only: Int? = none,
 }
+
+fn Standing.of_sentence(self, at: Int) -> Standing {
+  if @only is none or @only == at { self } else { Standing {} }
+}
+
+// A sentence that its list has left unfinished, and where the last item was.
+data Unfinished { lead_in: Text, terms: List<Term>, tables: List<Int>, is_boxed: Bool }
 
 type Trail {
   stack: Stack = Stack {},
@@ -70,6 +82,7 @@ type Trail {
   outside: Stack? = none,
   // The last words on this side have no break after them, since that's on the other side.
   is_mid_line: Bool = false,
+  unfinished: Unfinished? = none,
   entries: List<Entry> = [],
   lists_begun: Int = 0,
 }
@@ -86,7 +99,7 @@ fn Trail.add(
   @follow_tables(block)
 
   // A head with no words of its own stands for the last line of the paragraph above.
-  if block.role == :head and sentences.is_empty() { @stack = Stack {} }
+  if block.role == :head and sentences.is_empty() { @begin_clause() }
   texts = texts_on(sentences, side)
 
   // Words that a change has made into an item went on from its opening words before that too.
@@ -104,7 +117,7 @@ fn Trail.add(
     return Standing { ..trial.standing(), terms: [] }
   }
 
-  if block.role == :head { @stack = Stack {} }
+  if block.role == :head { @begin_clause() }
   last = first + (sentences.find_last_where(it => not text_of(it, side).is_blank()) else 0)
   terms = formal + names_ending(words, last)
   var standing: Standing? = none
@@ -131,10 +144,36 @@ fn Trail.add(
   }
 
   @stack.running += running_labels(texts)
-  item = standing else return Standing {}
+  item = standing else return @finish_sentence(block.paragraph, sentences, side)
+  @unfinished = if ends_in_stop(words) { none } else { @stack.unfinished_at(block.paragraph) }
   gathering = (closing_of(words)?.gathering else []).map(name => Term { name, named_in: last })
   @enter(List.filled_by(sentences.size - item.start, at => first + item.start + at), gathering)
   item
+}
+
+fn Trail.begin_clause(edit self) {
+  @stack = Stack {}
+  @unfinished = none
+}
+
+// Takes a paragraph that's no item. If it goes on in lower case from an unfinished one, its first
+// sentence gets the list's opening words.
+fn Trail.finish_sentence(
+  edit self,
+  paragraph: Paragraph,
+  sentences: [List<Piece>],
+  side: Side,
+) -> Standing {
+  Unfinished { lead_in, terms, tables, is_boxed } = copy @unfinished else return Standing {}
+  text = text_of(paragraph.pieces, side)
+
+  // A text box, a table, a line in capitals or a page number is passed over.
+  is_apart = paragraph.is_boxed != is_boxed or paragraph.tables.any(id => not tables.has(id))
+  if is_apart or text == text.upper_ascii() { return Standing {} }
+  goes_on = unicode.trim(text).char_list().first() is some(c) and unicode.is_lower(c)
+  if not goes_on or texts_on(sentences, side).size > 1 or ends_in_stop(text) { @unfinished = none }
+  if not goes_on { return Standing {} }
+  Standing { lead_in, terms, only: sentences.find_where(it => not text_of(it, side).is_blank()) }
 }
 
 // The names in the parentheses that end `words`, which are in that sentence.
@@ -237,8 +276,7 @@ fn Stack.terms_after(self, texts: [Text], may_be_caption: Bool, own: [Term]) -> 
 
   // A name only reaches a list that these words open.
   last = texts[texts.size - 1]
-  words = closing_of(last)?.rest else last
-  opens = not words.is_empty() and (introduces(words) or is_unfinished(words, may_be_caption))
+  opens = opens_list(closing_of(last)?.rest else last, may_be_caption)
   (above + own).filter(it => opens or it.is_formal())
 }
 
@@ -249,6 +287,26 @@ fn Stack.standing(self) -> Standing {
   for list in lists { citation.add(list.latest) }
   lead_in = parts[..parts.size - 1].join(" ").words().list().join(" ")
   Standing { citation, lead_in, terms: @terms_above() }
+}
+
+// Nothing shows which list the rest of the sentence belongs to, so it's given to the outermost that
+// has opening words.
+fn Stack.unfinished_at(self, item: Paragraph) -> Unfinished? {
+  lists = @lists()
+  for at, list in lists {
+    (words, terms) = if not list.opener.is_empty() {
+      (list.opener, list.terms)
+    } else if at + 1 < lists.size and opens_list(list.latest.words, true) {
+      (list.latest.words, list.latest.terms)
+    } else {
+      continue
+    }
+
+    lead_in = words.words().list().join(" ")
+    return Unfinished { lead_in, terms, tables: item.tables, is_boxed: item.is_boxed }
+  }
+
+  none
 }
 
 fn Citation.add(edit self, item: Item) {
@@ -446,7 +504,11 @@ fn is_within(inner: Nesting?, outer: Nesting?) -> Bool {
 pub fn ends_in_opening_words(paragraph: [Piece], side: Side, is_head: Bool) -> Bool {
   texts = texts_on(split(paragraph), side)
   words = texts.last() else return false
-  introduces(words) or is_unfinished(words, is_head and texts.size == 1)
+  opens_list(words, is_head and texts.size == 1)
+}
+
+fn opens_list(words: Str, may_be_caption: Bool) -> Bool {
+  not words.is_empty() and (introduces(words) or is_unfinished(words, may_be_caption))
 }
 
 fn introduces(words: Str) -> Bool {
