@@ -169,3 +169,28 @@ test "the body is read whatever number is in its name" (number: u8?) {
 expect read(Map()) fails Malformed {}
 expect read(document("<w:p><w:r></w:p>")) fails Malformed {}
 expect read(document("<a>".repeat(5000) + "</a>".repeat(5000))) fails Malformed {}
+
+fn marked_paragraph(marks: Str, runs: Str = "") -> Text {
+  "<w:p><w:pPr><w:rPr>{marks}</w:rPr></w:pPr>{runs}</w:p>"
+}
+
+fn fees_with(row: Str) -> Contract {
+  word = Format.docx
+  cells = "<w:tc>{word.line("Hosting")}</w:tc><w:tc>{word.line("$5")}</w:tc>"
+  word.contract(
+    word.line("1.1 Fees. The fees are:") + "<w:tbl><w:tr>{cells}</w:tr><w:tr>{row}</w:tr></w:tbl>"
+  )
+}
+
+fn with_kinds(contract: Contract) -> List<Text> {
+  contract.changes.map(
+    change => "{change.description} {change.findings.map(it => it.kind.name).join(" ")}"
+  )
+}
+
+test "an empty row is one change that matters, though its cells' paragraph marks are tracked" {
+  mark = "<w:ins w:author='Ann'/>"
+  cell = "<w:tc>{marked_paragraph(mark)}</w:tc>"
+  expect with_kinds(fees_with("<w:trPr>{mark}</w:trPr>{cell}{cell}"))
+    == ["Ann inserted an empty row of a table. other"]
+}
