@@ -194,3 +194,42 @@ test "an empty row is one change that matters, though its cells' paragraph marks
   expect with_kinds(fees_with("<w:trPr>{mark}</w:trPr>{cell}{cell}"))
     == ["Ann inserted an empty row of a table. other"]
 }
+
+// For each cell, whether each of its paragraphs' marks is tracked.
+type Cell = List<Bool> where 1 <= it.size <= 3
+type Cells = List<Cell> where 1 <= it.size <= 4
+
+test "an empty row or cell has the same changes whichever of its paragraph marks are tracked" (
+  cells: Cells,
+  is_row: Bool,
+) {
+  (inserted, deleted) = ("<w:ins w:author='Ann'/>", "<w:del w:author='Bo'/>")
+  marks = each(inserted, deleted, "{inserted}{deleted}")
+  of_cell = marks.replace("w:ins", "w:cellIns").replace("w:del", "w:cellDel")
+  both = [marks, ""].map(own => {
+    row = cells.map(cell => {
+      paragraphs = cell.map(is_tracked => marked_paragraph(if is_tracked { own } else { "" }))
+      "<w:tc><w:tcPr>{if is_row { "" } else { of_cell }}</w:tcPr>{paragraphs.join("")}</w:tc>"
+    })
+
+    fees_with("<w:trPr>{if is_row { marks } else { "" }}</w:trPr>{row.join("")}")
+  })
+
+  (tracked, plain) = (both[0], both[1])
+  expect tracked.changes == plain.changes
+  expect tracked.changes.size == if is_row { 1 } else { cells.size }
+  expect tracked.changes.all(it => it.has(:other))
+}
+
+test "another author's paragraph break in an empty row is listed beside the row" {
+  (ann, bo) = ("<w:ins w:author='Ann'/>", "<w:ins w:author='Bo'/>")
+  row = "<w:trPr>{ann}</w:trPr><w:tc>{marked_paragraph(bo)}{marked_paragraph(ann)}</w:tc>"
+  expect fees_with(row).changes.map(it => it.description).sorted()
+    == ["Ann inserted an empty row of a table.", "Bo inserted a paragraph break."]
+}
+
+test "an inserted shape isn't hidden by the tracked mark of its empty text box" {
+  box = "<w:txbxContent>{marked_paragraph("<w:ins w:author='Ann'/>")}</w:txbxContent>"
+  shape = ins("Ann", "<w:r><w:drawing>{box}</w:drawing></w:r>")
+  expect changes_in(document("<w:p>{run("Sign.")}{shape}</w:p>")).has("Ann inserted a picture.")
+}
