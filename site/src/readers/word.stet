@@ -76,7 +76,7 @@ type Reader {
   tables: List<Int> = [],
   table_count: Int = 0,
   is_in_paragraph: Bool = false,
-  // This rises whenever a mark is read, which shows whether an element gave any.
+  // This rises with each mark but a paragraph's break, which shows whether an element was empty.
   marks_read: Int = 0,
   struck: Passages = Passages {},
   look: Look = Look {},
@@ -153,9 +153,17 @@ fn Reader.end_cell(edit self) {
 
 // If it's marked and has no words, it's listed as `name`.
 fn Reader.visit_part(edit self, part: Element, marks: Marks, name: Str) {
-  earlier = @marks_read
+  (earlier, first) = (@marks_read, @redline.paragraphs.size)
   @visit_children(part, marks)
-  if @marks_read == earlier { @add_aside(marks.piece(name)) }
+  if @marks_read != earlier or marks == Marks {} { return }
+
+  // Word marks the breaks of its paragraphs along with it, and those are no changes of their own.
+  shared = [marks, Marks { ..marks, inserted_by: none }, Marks { ..marks, deleted_by: none }]
+  for edit paragraph in @redline.paragraphs[first..] {
+    paragraph.pieces.retain(piece => shared.all(it => piece != it.piece("\n")))
+  }
+
+  @add_aside(marks.piece(name))
 }
 
 fn Reader.start_run(edit self, run: Element) {
@@ -229,11 +237,7 @@ fn Reader.visit_paragraph(edit self, element: Element, marks: Marks) {
   @struck.is_open = was_in_passage
   if element.child("w:ppr") is some(properties) {
     break_marks = marked_by_properties(Marks {}, properties.child("w:rpr"))
-    if break_marks != Marks {} {
-      @paragraph.add(break_marks.piece("\n"))
-      @marks_read += 1
-    }
-
+    if break_marks != Marks {} { @paragraph.add(break_marks.piece("\n")) }
     is_deleted =
       break_marks.deleted_by is not none and text_of(@paragraph.pieces, :after).is_blank()
     @paragraph.label = @numbers.next(properties, is_deleted)
