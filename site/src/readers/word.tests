@@ -233,3 +233,10 @@ test "an inserted shape isn't hidden by the tracked mark of its empty text box" 
   shape = ins("Ann", "<w:r><w:drawing>{box}</w:drawing></w:r>")
   expect changes_in(document("<w:p>{run("Sign.")}{shape}</w:p>")).has("Ann inserted a picture.")
 }
+
+const page_break = "<w:r><w:br w:type='page'/></w:r>"
+
+test "a page break is called that, and is cosmetic" {
+  body = "<w:p>{run("1.1 Pay. Buyer shall pay.")}{ins("Ann", page_break)}</w:p>"
+  expect with_kinds(Format.docx.contract(body)) == ["Ann inserted a page break. cosmetic"]
+}
