@@ -240,3 +240,41 @@ test "a page break is called that, and is cosmetic" {
   body = "<w:p>{run("1.1 Pay. Buyer shall pay.")}{ins("Ann", page_break)}</w:p>"
   expect with_kinds(Format.docx.contract(body)) == ["Ann inserted a page break. cosmetic"]
 }
+
+test "wherever a page break is, it's named, and has the kinds and the flags that a space would" {
+  (left, right) =
+    each(("It ends.", ""), ("", ""), ("It is", " due."), ("Pay 10", "00."), ("re", "sign"))
+  (outer, inner) = each(("ins", "ins"), ("del", "del"), ("ins", "del"), ("moveTo", "moveTo"))
+  is_with_paragraph = each(false, true)
+  both = [page_break, run(" ")].map(inside => {
+    change = "<w:{outer}><w:{inner}>{inside}</w:{inner}></w:{outer}>"
+    body = if is_with_paragraph {
+      marked_paragraph("<w:{outer}/><w:{inner}/>", runs: "{run(left)}{change}")
+        + "<w:p>{run(right)}</w:p>"
+    } else {
+      "<w:p>{run(left)}{change}{run(right)}</w:p>"
+    }
+
+    Format.docx.contract(Format.docx.line("1.1 Pay. Bo pays.") + body)
+  })
+
+  (paged, spaced) = (both[0], both[1])
+  expect with_kinds(paged) == with_kinds(spaced)
+    .map(it => it.replace("a space", "a page break").replace("blank space", "a page break"))
+  expect paged.changes.size == 1 and paged.changes[0].description.contains("a page break")
+  expect paged.checksum() == spaced.checksum()
+}
+
+fn said_of(change: Str, around: (Str, Str) = ("It is", "due.")) -> List<Text> {
+  changes_in(document("<w:p>{run(around.0)}{change}{run(around.1)}</w:p>"))
+}
+
+test "a page break is told from a space that it replaces, and from a line's break" {
+  exchange = del("Ann", " ") + ins("Ann", page_break)
+  expect said_of(exchange) == ["Ann changed a space to a page break."]
+  expect said_of(exchange, around: ("Pay in 5", "days."))
+    == ["Ann changed “5 days” to “5 days”, by changing a space to a page break."]
+  expect said_of(ins("Ann", "<w:r><w:br/></w:r>"), around: ("It ends.", ""))
+    == ["Ann inserted a space."]
+  expect changes_in(document(ins("Ann", page_break))) == ["Ann inserted a page break."]
+}
