@@ -103,6 +103,7 @@ fn Reader.visit(edit self, element: Element, marks: Marks) {
     }
     "m:ctrlpr" => @add_aside(marked_by_properties(Marks {}, element).piece("[part of an equation]"))
     "w:t" | "w:deltext" | "m:t" => @add(marks.piece(element.text))
+    "w:br" if element.get("w:type") == some("page") => @add(marks.page_break())
     "w:tab" | "w:br" | "w:cr" => @add(marks.piece(" "))
     "w:nobreakhyphen" => @add(marks.piece("-"))
     "w:sym" => @add(marks.piece("[symbol {element.get("w:char") else ""}]"))

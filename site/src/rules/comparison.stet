@@ -49,7 +49,7 @@ pub fn differences_in(
     }
 
     findings = classify.classify(near, glossary, setting)
-    description = describe_difference(near, setting.guarded_site, findings)
+    description = describe_difference(tracked, near, setting.guarded_site, findings)
     found.push(Difference { tracked, findings, description })
   }
 

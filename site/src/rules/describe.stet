@@ -9,15 +9,17 @@ import ./tokens
 // `wider` is its site with the words past its sentence's edge.
 pub fn describe(tracked: Edit, site: Site, wider: Site?, findings: [Finding]) -> Text {
   if tracked.proposed_by is some(proposer) {
-    return "{tracked.author} deleted {spoken(tracked.removed)}, which {proposer} had inserted."
+    gone = spoken(tracked.removed, tracked.removes_page_break)
+    return "{tracked.author} deleted {gone}, which {proposer} had inserted."
   }
 
-  "{tracked.author} {deed(site, findings)}{if site.is_break() { between(wider) } else { "" }}."
+  said = deed(tracked, site, findings)
+  "{tracked.author} {said}{if site.is_break() { between(wider) } else { "" }}."
 }
 
 // A difference between two passages has no author.
-pub fn describe_difference(site: Site, wider: Site?, findings: [Finding]) -> Text {
-  said = deed(site, findings)
+pub fn describe_difference(tracked: Edit, site: Site, wider: Site?, findings: [Finding]) -> Text {
+  said = deed(tracked, site, findings)
   detail = if site.is_break() { between(wider) } else { inner_mark(site) }
   "{said[..1].upper_ascii()}{said[1..]}{detail}."
 }
@@ -49,19 +51,20 @@ fn between(wider: Site?) -> Text {
 // An aside is only ever inserted or deleted, and a name in brackets stands for what has no words.
 pub fn describe_aside(tracked: Edit) -> Text {
   text = "{tracked.removed}{tracked.added}"
-  thing = text.strip_prefix("[")?.strip_suffix("]").map(name => Text(name)) else spoken(text)
+  thing = text.strip_prefix("[")?.strip_suffix("]").map(name => Text(name)) else spoken(text, tracked.removes_page_break or tracked.adds_page_break)
   history = tracked.proposed_by.map(proposer => ", which {proposer} had inserted") else ""
   "{tracked.author} {if tracked.added.is_empty() { "deleted" } else { "inserted" }} {thing}{history}."
 }
 
-fn deed(site: Site, findings: [Finding]) -> Text {
+fn deed(tracked: Edit, site: Site, findings: [Finding]) -> Text {
   Site { before, after } = site
   if is_whole(after) and before.sentence.is_blank() { return "inserted all of this" }
   if is_whole(before) and after.sentence.is_blank() { return "deleted all of this" }
   (gone, come) = in_context(site, findings)
-  if gone.is_empty() { return "inserted {spoken(come)}" }
-  if come.is_empty() { return "deleted {spoken(gone)}" }
-  "changed {spoken(gone)} to {spoken(come)}{unheard(site, gone, come)}"
+  (from, to) = (spoken(gone, tracked.removes_page_break), spoken(come, tracked.adds_page_break))
+  if gone.is_empty() { return "inserted {to}" }
+  if come.is_empty() { return "deleted {from}" }
+  "changed {from} to {to}{unheard(tracked, site, gone, come)}"
 }
 
 fn is_whole(excerpt: Excerpt) -> Bool {
@@ -99,7 +102,7 @@ fn whole_words(excerpt: Excerpt, alternative: Str) -> Text {
 }
 
 // Spells out the difference between two phrases that may sound the same.
-fn unheard(site: Site, gone: Str, come: Str) -> Text {
+fn unheard(tracked: Edit, site: Site, gone: Str, come: Str) -> Text {
   (removed, added) = (site.before.changed(), site.after.changed())
   if gone != come and unicode.equals_no_case(gone, come) {
     return if added == unicode.lower(added) {
@@ -109,14 +112,22 @@ fn unheard(site: Site, gone: Str, come: Str) -> Text {
     }
   }
 
-  if added.is_empty() and name_of(removed) is some(name) { return ", by deleting {name}" }
-  if removed.is_empty() and name_of(added) is some(name) { return ", by inserting {name}" }
-  ""
+  match (called(removed, tracked.removes_page_break), called(added, tracked.adds_page_break)) {
+    (some(name), _) if added.is_empty() => ", by deleting {name}"
+    (_, some(name)) if removed.is_empty() => ", by inserting {name}"
+    (some(one), some(other)) if one != other and gone == come and not gone.is_blank() => ", by changing {one} to {other}"
+    else => ""
+  }
 }
 
-fn spoken(text: Str) -> Text {
-  if (name_of(text) else name_of(text.trim())) is some(name) { return name }
+fn spoken(text: Str, has_page_break: Bool) -> Text {
+  if (called(text, has_page_break) else name_of(text.trim())) is some(name) { return name }
   if text.is_blank() { "blank space" } else { "“{text.trim()}”" }
+}
+
+// Word usually ends a paragraph at a page break, so that name covers any blank space with it.
+fn called(text: Str, has_page_break: Bool) -> Str? {
+  if has_page_break and text.is_blank() { "a page break" } else { name_of(text) }
 }
 
 table name_of(mark: Str) -> Str? {

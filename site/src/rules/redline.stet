@@ -11,6 +11,9 @@ pub data Edit {
   added: Text = "",
   // This names whoever had inserted the removed words, if they were themselves a tracked change.
   proposed_by: Text? = none,
+  // A page break is a space in the text, so these say that there's one among the words.
+  removes_page_break: Bool = false,
+  adds_page_break: Bool = false,
 }
 
 pub type Piece = kept(Text) | edited(Edit)
@@ -86,6 +89,12 @@ pub fn Marks.piece(self, text: Str) -> Piece {
 
   author = @inserted_by else return :kept(text)
   :edited(Edit { author: named(author), added: text })
+}
+
+pub fn Marks.page_break(self) -> Piece {
+  :edited(it) = @piece(" ") else return :kept(" ")
+  is_added = it.removed.is_empty()
+  :edited(Edit { ..it, removes_page_break: not is_added, adds_page_break: is_added })
 }
 
 fn named(author: Text) -> Text {
@@ -194,6 +203,8 @@ fn Piece.absorb(edit self, next: Piece) -> Bool {
     if change.author != other.author or change.proposed_by != other.proposed_by { return false }
     change.removed.add(other.removed)
     change.added.add(other.added)
+    change.removes_page_break = change.removes_page_break or other.removes_page_break
+    change.adds_page_break = change.adds_page_break or other.adds_page_break
     return true
   }
 
