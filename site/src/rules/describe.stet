@@ -51,7 +51,8 @@ fn between(wider: Site?) -> Text {
 // An aside is only ever inserted or deleted, and a name in brackets stands for what has no words.
 pub fn describe_aside(tracked: Edit) -> Text {
   text = "{tracked.removed}{tracked.added}"
-  thing = text.strip_prefix("[")?.strip_suffix("]").map(name => Text(name)) else spoken(text, tracked.removes_page_break or tracked.adds_page_break)
+  thing = text.strip_prefix("[")?.strip_suffix("]").map(name => Text(name))
+    else spoken(text, tracked.removes_page_break or tracked.adds_page_break)
   history = tracked.proposed_by.map(proposer => ", which {proposer} had inserted") else ""
   "{tracked.author} {if tracked.added.is_empty() { "deleted" } else { "inserted" }} {thing}{history}."
 }
@@ -115,7 +116,8 @@ fn unheard(tracked: Edit, site: Site, gone: Str, come: Str) -> Text {
   match (called(removed, tracked.removes_page_break), called(added, tracked.adds_page_break)) {
     (some(name), _) if added.is_empty() => ", by deleting {name}"
     (_, some(name)) if removed.is_empty() => ", by inserting {name}"
-    (some(one), some(other)) if one != other and gone == come and not gone.is_blank() => ", by changing {one} to {other}"
+    (some(one), some(other)) if one != other and gone == come and not gone.is_blank() =>
+      ", by changing {one} to {other}"
     else => ""
   }
 }
