@@ -457,3 +457,5 @@ expect kinds_of(`It is due in 5 {~~trading~>banking~~} days.`) == [:date]
 expect kinds_of(`It is due {~~within~>after~~} 5 trading days.`) == [:date]
 expect kinds_of(`It shall ship 40 {~~crates~>boxes~~} next month.`) == [:obligation]
 expect kinds_of(`It tells {~~HR~>Legal~~}.`) == [:other]
+expect kinds_of(`It is {~~5~>6~~}, 7, 8, 9 or 10 days.`) == [:amount, :date, :number]
+expect kinds_of(`It is {~~4~>5~~}, 6, 7, 8, 9 or 10 days.`) == [:amount, :number]

@@ -150,7 +150,9 @@ fn period_from(tokens: [Token], start: Int) -> Period? {
     }
 
     if is_period_link(tokens, at) { continue }
-    if tokens[at].sort == :word { unknown_words += 1 }
+
+    // A comma counts too, or each figure of a long row would be followed to its end.
+    if tokens[at].sort == :word or tokens[at].text == "," { unknown_words += 1 }
     if unknown_words > most_unknown_words or cuts_off_unit(tokens, at) { return none }
     is_doubtful = true
   }
