@@ -190,3 +190,29 @@ test "a clause can be chosen, and comes back, if only its subclauses have change
   helpers.open_pasted(tab, unchanged)
   expect heard(tab).starts_with("2 shown and 2 hidden, of 4 changes. Narrowed to: in 3.1 Limits.")
 }
+
+test "the keys find a worded deadline, a named list's item and the end of a list's sentence" {
+  tab = test_tabs.open_tab("/")
+  lines = [
+    `1.1 Sale. Seller sells:`,
+    `(a) the plant{++ and the brand++}; and`,
+    `(b) the stock (collectively, the “Assets”).`,
+    `2.1 Title. Seller has the Assets.`,
+    `2.2 Close. It closes in {~~5~>60~~} trading days.`,
+    `3.1 Limits. Seller shall not:`,
+    `(a) sell the goods; or`,
+    `(b) ship them,`,
+    `to any {~~minor~>rival~~}. Notice goes by {~~post~>hand~~}.`,
+  ]
+  helpers.open_pasted(tab, lines.join("\n"))
+  tab.press("t")
+  expect tab.texts(css(".use")) == ["2.1 Title: Seller has the Assets."]
+  tab.press("d")
+  expect tab.texts(css(".change")) == [
+    "Unnamed author changed “5 trading days” to “60 trading days”. Date or deadline. Altered number.",
+  ]
+  tab.press("o")
+  expect tab.texts(css("h3")) == ["3.1 Limits"]
+  expect tab.texts(css(".spoken"))
+    == ["Before: Seller shall not: to any minor.", "After: Seller shall not: to any rival."]
+}
