@@ -1,5 +1,7 @@
 # Reviews
 
+Bugs 1, 10, 11 and 14 have since been fixed, as has the "hundred and twenty days" of 12, and struck-through text now gets a warning. The owner has decided that the other bugs stay as limits, and that the other questions are settled as the page behaves today.
+
 ## 2027-01-08, at 8e86626
 
 I drove the released page in Chromium, with marked text, HTML and Word files that I generated. I had no screen reader, and no file that Word wrote.
