@@ -19,6 +19,13 @@ pub fn open_pasted(tab: BrowserTab, marked: Str) {
   tab.click("Find its changes")
 }
 
+// A new tab, with these paragraphs pasted in.
+pub fn opened(lines: [Text]) -> BrowserTab {
+  tab = open_tab("/")
+  open_pasted(tab, lines.join("\n"))
+  tab
+}
+
 pub fn drop_file(tab: BrowserTab, name: Str, contents: [u8]) {
   tab.add_file(name, "application/octet-stream", contents)
   tab.drop_files(css(".drop-zone"), [name])

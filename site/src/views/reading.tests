@@ -1,14 +1,8 @@
 import test_tabs { BrowserTab, css, open_tab }
 import ../rules/helpers as wording { settle }
-import ./helpers { choice, heard, open_pasted }
+import ./helpers { choice, heard, open_pasted, opened }
 
 with test_tabs
-
-fn opened(lines: [Text]) -> BrowserTab {
-  tab = open_tab("/")
-  open_pasted(tab, lines.join("\n"))
-  tab
-}
 
 fn by(author: Str, mark: Str) -> Text { "{mark}\{>>@{author}<<}" }
 
