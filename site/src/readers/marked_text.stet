@@ -1,6 +1,7 @@
 // Reads plain text whose changes are in CriticMarkup: {++added++}, {--removed--} and
 // {~~old~>new~~}. A comment such as {>>@Ann Lee<<} names the author of the changes just before it.
 import ../rules/outline
+import ../rules/prose { begins_with_a_to_z }
 import ../rules/redline { Edit, Paragraph, Piece, Redline, Side, text_of, unknown_author }
 import ./web_page
 
@@ -117,7 +118,7 @@ fn break_between(line: Str, next: Str) -> Str {
   // A number with a change in it can't be told from a figure until the marks have been read.
   if opening[0].is_digit() and next.cut(' ').0.has('{') { return long_end }
   last_word = line.cut_last(' ').1 else line
-  if opening[0] is 'a'..='z' or last_word.bytes.all(c => c is 'a'..='z' | ',') {
+  if begins_with_a_to_z(opening) or last_word.bytes.all(c => c is 'a'..='z' | ',') {
     wrap
   } else {
     long_end

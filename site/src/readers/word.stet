@@ -1,5 +1,5 @@
 // Reads the tracked changes in the XML parts of a Word file.
-import ../rules/figures { word_set }
+import ../rules/prose { word_set }
 import ../rules/redline { Marks, Paragraph, Piece, Redline, text_of, unknown_author }
 import ../rules/tokens
 import ./elements { Element, Malformed }

@@ -1,5 +1,6 @@
 // Tells a first capital that could make a term of a word from one that's only style.
 import ./outline
+import ./prose { with_plain_spaces }
 import ./run_in
 import ./sentences { Excerpt, ends_in_stop }
 import ./tokens { Token }
@@ -22,7 +23,7 @@ fn is_style(word: Token, sentence: Str) -> Bool {
 
   // The "s" of "Buyer's" begins no word.
   if word.text == "s" and earlier.ends_with("'") { return true }
-  opening = earlier.replace("\u{a0}", " ").replace("“", "").replace("‘", "")
+  opening = with_plain_spaces(earlier).replace("“", "").replace("‘", "")
   word.text is "internet" | "website" or is_start(opening.trim_end_chars(ascii_set(" \t\n([\"'")))
 }
 

@@ -11,6 +11,7 @@ import ./moves
 import ./outline { Block, Clause }
 import ./phrases
 import ./promises { changes_running_text }
+import ./prose { single_spaced }
 import ./redline { Aside, Edit, Piece, Redline, Side, text_of }
 import ./sentences { Located, Site, Span, edits_in }
 import ./terms { Definition, Glossary }
@@ -47,7 +48,7 @@ pub data Sentence {
 // The sentence as it's read aloud, or "" if it doesn't exist on that side.
 pub fn Sentence.whole(self, side: Side) -> Text {
   text = text_of(@pieces, side)
-  if text.is_blank() { "" } else { "{@lead_in.on(side)} {text}".words().list().join(" ") }
+  if text.is_blank() { "" } else { single_spaced("{@lead_in.on(side)} {text}") }
 }
 
 // The terms whose meanings all of it is part of.

@@ -1,8 +1,8 @@
 // Tells the items of a list that's numbered "1.", "3.1" or "3.1.1" from clauses, which look much
 // the same.
-import unicode
 import ./lists
 import ./outline
+import ./prose { begins_in_any_lower_case }
 import ./redline { Paragraph, Side, text_of }
 
 // The lists in digits that have begun in the current clause.
@@ -41,7 +41,7 @@ pub fn DigitLists.add(
   }
 
   number = number_in(first) else return false
-  is_lower = rest.char_list().first() is some(c) and unicode.is_lower(c)
+  is_lower = begins_in_any_lower_case(rest)
   begins_list =
     (number == "1" or number.ends_with(".1")) and is_lower and follows_opening(paragraphs, at, head)
 

@@ -1,5 +1,6 @@
 // Finds the amounts, dates and cross-references in a sentence, each as a whole phrase.
 import ./kinds { Kind }
+import ./prose { word_set }
 import ./sentences { Span }
 import ./tokens { Token, text_at }
 
@@ -10,8 +11,6 @@ pub fn Mention.new(kind: Kind, phrase: [Token]) -> Mention {
   end = phrase[phrase.size - 1].span.end
   Mention { kind, span: Span { start: phrase[0].span.start, end } }
 }
-
-pub fn word_set(words: Str) -> Set<Text> { Set.of(words.words().list().map(word => Text(word))) }
 
 const number_words = word_set("""
   zero one two three four five six seven eight nine ten eleven twelve thirteen fourteen fifteen

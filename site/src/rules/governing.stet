@@ -6,6 +6,7 @@ import ./likeness { has_words, is_word_part }
 import ./outline
 import ./passages { Pair, Passage }
 import ./phrases
+import ./prose { with_plain_spaces }
 import ./tokens
 
 // Whether the sentences that it's in have no other words, apart from a number, label or caption.
@@ -19,7 +20,7 @@ pub fn is_whole(passage: Passage) -> Bool {
 }
 
 fn is_only_label(opening: Str) -> Bool {
-  text = opening.replace("\u{a0}", " ").trim()
+  text = with_plain_spaces(opening).trim()
   if not has_words(text) or capitals.is_start(text) { return true }
   head = [":", "-", "–", "—"].filter_map(it => text.strip_suffix(it)).first() else return false
   caption = outline.label_of(head)?.rest else head.trim()

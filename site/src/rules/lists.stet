@@ -4,6 +4,9 @@ import ./figures { is_roman }
 import ./list_names { Entry, Term }
 import ./outline { Block }
 import ./phrases
+import ./prose {
+  begins_in_any_lower_case, begins_with_a_to_z, has_no_lower_case, single_spaced, with_plain_spaces,
+}
 import ./redline { Nesting, Paragraph, Piece, Side, is_deleted, text_of }
 import ./sentences { ends_in_stop, split }
 import ./terms { closing_of }
@@ -169,8 +172,8 @@ fn Trail.finish_sentence(
 
   // A text box, a table, a line in capitals or a page number is passed over.
   is_apart = paragraph.is_boxed != is_boxed or paragraph.tables.any(id => not tables.has(id))
-  if is_apart or text == text.upper_ascii() { return Standing {} }
-  goes_on = unicode.trim(text).char_list().first() is some(c) and unicode.is_lower(c)
+  if is_apart or has_no_lower_case(text) { return Standing {} }
+  goes_on = begins_in_any_lower_case(unicode.trim(text))
   if not goes_on or texts_on(sentences, side).size > 1 or ends_in_stop(text) { @unfinished = none }
   if not goes_on { return Standing {} }
   Standing { lead_in, terms, only: sentences.find_where(it => not text_of(it, side).is_blank()) }
@@ -271,7 +274,7 @@ fn Stack.terms_above(self) -> List<Term> {
 fn Stack.terms_after(self, texts: [Text], may_be_caption: Bool, own: [Term]) -> List<Term> {
   // With words such as "but excludes:", the definition above goes on. A name ends with its
   // sentence.
-  goes_on = texts[0][0] is 'a'..='z' and @gap == :nothing
+  goes_on = begins_with_a_to_z(texts[0]) and @gap == :nothing
   above = @terms_above().filter(it => goes_on and (it.is_formal() or texts.size == 1))
 
   // A name only reaches a list that these words open.
@@ -285,7 +288,7 @@ fn Stack.standing(self) -> Standing {
   parts = lists.flat_map(list => [list.opener, list.latest.words])
   var citation = Citation {}
   for list in lists { citation.add(list.latest) }
-  lead_in = parts[..parts.size - 1].join(" ").words().list().join(" ")
+  lead_in = single_spaced(parts[..parts.size - 1].join(" "))
   Standing { citation, lead_in, terms: @terms_above() }
 }
 
@@ -302,7 +305,7 @@ fn Stack.unfinished_at(self, item: Paragraph) -> Unfinished? {
       continue
     }
 
-    lead_in = words.words().list().join(" ")
+    lead_in = single_spaced(words)
     return Unfinished { lead_in, terms, tables: item.tables, is_boxed: item.is_boxed }
   }
 
@@ -327,7 +330,7 @@ fn Stack.add_run_in(
   terms: [Term],
 ) -> Standing? {
   label = labels[0]
-  all = sentences.map(it => " {it.replace("\u{a0}", " ").words().list().join(" ")} ")
+  all = sentences.map(it => " {single_spaced(with_plain_spaces(it))} ")
   start = all.find_where(it => it.contains(" {label} ")) else return none
   (caption, rest) = all[start].cut_text(" {label} ")
   if not caption.is_blank() {
@@ -346,7 +349,7 @@ fn Stack.add_text(edit self, words: Str, may_be_caption: Bool, terms: [Term]) {
     @gap = :introduction
     @opener = words
     @terms = terms
-  } else if words != words.upper_ascii() {
+  } else if not has_no_lower_case(words) {
     // A line in capitals, or a page number, is passed over.
     @gap = :text
     @opener = if is_unfinished(words, may_be_caption) { words } else { "" }
@@ -394,7 +397,7 @@ fn Stack.put(edit self, take item: Item, list: Int?) {
     if @gap == :introduction {
       @open[at].opener = @opener
       @open[at].terms = @terms
-      if @opener.get(0) is not some('a'..='z') { @open[at].id = none }
+      if not begins_with_a_to_z(@opener) { @open[at].id = none }
     }
   } else {
     @start_list(item)

@@ -7,6 +7,7 @@ import ./governing
 import ./kinds { Kind }
 import ./outline { Clause }
 import ./passages { Pair }
+import ./prose { single_spaced }
 import ./redline { Side }
 import ./terms { Glossary }
 
@@ -105,7 +106,7 @@ fn move(pair: Pair, side: Side, elsewhere: Str) -> Deed {
   }
 
   if not governing.is_whole(own) {
-    deed.quoted = "“{own.text().words().list().join(" ")}”"
+    deed.quoted = "“{single_spaced(own.text())}”"
     deed.doubts.push("it’s only part of a sentence")
   } else if not governing.is_whole(other) {
     deed.doubts.push("it’s only part of a sentence there")

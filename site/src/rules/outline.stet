@@ -1,10 +1,14 @@
 // Works out a contract's clauses from its numbers and headings.
 import ./digit_lists { DigitLists }
-import ./figures { is_roman, word_set }
+import ./figures { is_roman }
+import ./prose {
+  begins_with_a_to_z, has_no_lower_case, is_capitalized, is_in_capitals, with_plain_spaces,
+  word_set,
+}
 import ./redline { Paragraph, Side, is_deleted, text_of }
 import ./run_in
 import ./run_on { Link }
-import ./terms { is_capitalized }
+import ./terms
 
 pub data Clause {
   key id: Int,
@@ -26,7 +30,7 @@ pub type Role = head | title | item_in_digits | item_in_full | body | contents
 pub const bullet = "•"
 
 fn Block.text(self, side: Side) -> Text {
-  "{@paragraph.label} {text_of(@paragraph.pieces, side)}".replace("\u{a0}", " ")
+  with_plain_spaces("{@paragraph.label} {text_of(@paragraph.pieces, side)}")
 }
 
 // The labels of the item that a head goes on to after its number or caption.
@@ -82,9 +86,7 @@ fn Block.title(self, side: Side) -> Text {
 pub fn Block.goes_on(self) -> Bool {
   @role == :body
     and @paragraph.nesting is none
-    and Side.all.any(
-      side => @item(side).is_empty() and @text(side).trim().get(0) is some('a'..='z')
-    )
+    and Side.all.any(side => @item(side).is_empty() and begins_with_a_to_z(@text(side).trim()))
 }
 
 // Its label as an item in a list, such as "(a)", or "".
@@ -225,7 +227,7 @@ fn without_blanks(paragraphs: [Paragraph]) -> List<Paragraph> {
 // Plain text can have joined "ATTACHMENT 1" to a long line above it. The words stay there, so a
 // paragraph with no words is added to carry the label.
 fn with_joined_head(paragraph: Paragraph) -> List<Paragraph> {
-  line = paragraph.last_line.replace("\u{a0}", " ").trim()
+  line = with_plain_spaces(paragraph.last_line).trim()
   label = worded_label(line) else return [paragraph]
   ends_sentence = not label.is_numeral and line[line.size - 1] is '.' | ',' | ';' | ':'
   if ends_sentence { [paragraph] } else { [paragraph, Paragraph { label: line }] }
@@ -323,10 +325,6 @@ fn is_title_of(head: Paragraph, line: Paragraph) -> Bool {
   looks_like_heading(text) and not is_listed and line.tables == head.tables
 }
 
-pub fn is_in_capitals(text: Str) -> Bool {
-  text == text.upper_ascii() and text != text.lower_ascii()
-}
-
 pub fn looks_like_heading(text: Str) -> Bool {
   is_in_capitals(text) and is_short(text) and not text.ends_with(".")
 }
@@ -385,7 +383,7 @@ fn Progress.admits(self, label: Label, paragraphs: [Paragraph], later: [Label?])
   if label.is_numeral { return @admits_numeral(label, paragraphs, later) }
   paragraph = paragraphs[0]
   text = wording(paragraph)
-  if paragraph.is_heading or not paragraph.label.is_empty() or text != text.upper_ascii() {
+  if paragraph.is_heading or not paragraph.label.is_empty() or not has_no_lower_case(text) {
     return true
   }
 
@@ -469,7 +467,7 @@ fn Label.title(self) -> Text {
 pub fn wording(paragraph: Paragraph) -> Text {
   after = text_of(paragraph.pieces, :after)
   text = if after.is_blank() { text_of(paragraph.pieces, :before) } else { after }
-  text.replace("\u{a0}", " ").trim()
+  with_plain_spaces(text).trim()
 }
 
 pub fn number_of(paragraph: Paragraph) -> Label? {
@@ -478,7 +476,7 @@ pub fn number_of(paragraph: Paragraph) -> Label? {
 
 fn heading_of(paragraph: Paragraph, needs_style: Bool) -> Label? {
   text = wording(paragraph)
-  is_shouted = is_capitalized(text) and text == text.upper_ascii() and is_short(text)
+  is_shouted = is_capitalized(text) and has_no_lower_case(text) and is_short(text)
   is_heading = not text.is_empty() and (paragraph.is_heading or (is_shouted and not needs_style))
   if is_heading { Label { level: :heading, number: "", rest: text } } else { none }
 }
@@ -504,8 +502,8 @@ fn numbered_label(text: Str) -> Label? {
   rest = rest_of(words[if has_keyword { 2 } else { 1 }..])
 
   // "Section 4 applies" and "30 Main Street" only look like the start of a clause.
-  if not written.has('.') and not has_keyword and rest != rest.upper_ascii() { return none }
-  if has_keyword and rest.get(0) is some('a'..='z') { return none }
+  if not written.has('.') and not has_keyword and not has_no_lower_case(rest) { return none }
+  if has_keyword and begins_with_a_to_z(rest) { return none }
   if is_annex {
     return Label { level: :annex, number: "{first} {number}", rest }
   }
@@ -540,7 +538,7 @@ fn worded_label(text: Str) -> Label? {
   if keyword is not "article" | "attachment" | "addendum" { return none }
   number = (try words.get(1)).trim_end_chars(ascii_set(".:"))
   rest = rest_of(words[2..])
-  if rest.get(0) is some('a'..='z') { return none }
+  if begins_with_a_to_z(rest) { return none }
   if keyword != "article" {
     return Label { level: :annex, number: "{first} {number}", rest }
   }
@@ -594,7 +592,7 @@ pub fn is_only_caption(title: Str) -> Bool {
   is_capitalized(title)
     and title[title.size - 1] is not ';' | ','
     and not has_verb(title)
-    and (words.size <= 2 or words.all(word => word[0] is not 'a'..='z' or is_small_word(word)))
+    and (words.size <= 2 or words.all(word => not begins_with_a_to_z(word) or is_small_word(word)))
 }
 
 pub fn is_small_word(word: Str) -> Bool {

@@ -1,7 +1,8 @@
 // Tells where a sentence runs on past a tracked break, a <br> or the end of a long line.
-import ./figures { reference_words, word_set }
+import ./figures { reference_words }
 import ./outline { Block, Label }
 import ./phrases
+import ./prose { begins_with_a_to_z, is_capitalized, is_in_capitals, with_plain_spaces, word_set }
 import ./redline { Paragraph, Side, text_of }
 import ./sentences { ends_in_stop }
 import ./terms
@@ -45,7 +46,7 @@ fn line_after(take above: Line?, paragraph: Paragraph, at: Int, side: Side) -> L
 }
 
 fn words_on(paragraph: Paragraph, side: Side) -> Text {
-  text_of(paragraph.pieces, side).replace("\u{a0}", " ").trim()
+  with_plain_spaces(text_of(paragraph.pieces, side)).trim()
 }
 
 // If the last paragraph goes on from `line`, links it, and any between that this side doesn't have.
@@ -54,10 +55,10 @@ fn link_to(edit links: [Link], paragraphs: [Paragraph], line: Line, side: Side) 
   (above, below) = (paragraphs[line.at], paragraphs[last])
   next = words_on(below, side)
   if next.is_empty() or above.tables != below.tables or above.is_contents { return }
-  if ends_in_stop(line.text) and not is_lower(next) { return }
+  if ends_in_stop(line.text) and not begins_with_a_to_z(next) { return }
   is_heading = links[line.at] != :mid_sentence and is_only_heading(above, line.text, next)
   if line.has_break
-      and ((is_heading and not is_lower(next)) or starts_definition(line.text, next)) {
+      and ((is_heading and not begins_with_a_to_z(next)) or starts_definition(line.text, next)) {
     return
   }
 
@@ -77,8 +78,6 @@ fn link_to(edit links: [Link], paragraphs: [Paragraph], line: Line, side: Side) 
   }
 }
 
-fn is_lower(text: Str) -> Bool { text.get(0) is some('a'..='z') }
-
 // A definition in a run of them is like an item, and a term on a line of its own is like a label.
 fn starts_definition(line: Str, next: Str) -> Bool {
   not terms.explained_below(line, next).is_empty()
@@ -96,12 +95,13 @@ fn is_only_heading(paragraph: Paragraph, line: Str, next: Str) -> Bool {
   text = label?.rest else line
   if text.is_empty() or (paragraph.is_heading and outline.is_short(text)) { return true }
   if not outline.is_only_caption(text) or text.contains(". ") or ends_item(text) { return false }
-  if outline.is_in_capitals(next) and (text.has(',') or not outline.is_short(text)) { return false }
+  if is_in_capitals(next) and (text.has(',') or not outline.is_short(text)) { return false }
   all = tokens.split(text)
   not outline.is_small_word(all[all.size - 1].text)
     and not phrases.is_binding(all)
     and phrases.negations(all, :added_negation).is_empty()
-    and (label is not none or text.words().all(it => not is_lower(it) or outline.is_small_word(it)))
+    and (label is not none
+      or text.words().all(it => not begins_with_a_to_z(it) or outline.is_small_word(it)))
 }
 
 // What the last paragraph does with the unfinished `line` above it.
@@ -117,8 +117,12 @@ fn link_of(paragraphs: [Paragraph], line: Str) -> Link {
   side: Side = if redline.is_deleted(paragraph.pieces) { :before } else { :after }
   if not Block { paragraph, role: :body }.item(side).is_empty() { return :apart }
   if label is not none { return :unless_clause }
-  is_shouted = outline.looks_like_heading(text) and not outline.is_in_capitals(line)
-  if is_shouted or (paragraph.is_heading and not is_lower(text)) { :apart } else { :mid_sentence }
+  is_shouted = outline.looks_like_heading(text) and not is_in_capitals(line)
+  if is_shouted or (paragraph.is_heading and not begins_with_a_to_z(text)) {
+    :apart
+  } else {
+    :mid_sentence
+  }
 }
 
 // A line that ends in one of these can be followed by "Exhibit A." in mid-sentence.
@@ -138,7 +142,7 @@ fn is_only_mentioned(label: Label, line: Str, paragraphs: [Paragraph]) -> Bool {
     (paragraphs[..paragraphs.size - 1], outline.wording(paragraphs[paragraphs.size - 1]))
   if not text[0].is_digit() { return follows_preposition }
   if label.rest.cut_in(ascii_set(" .,;")).0 is "of" | "above" | "below" | "hereof" { return true }
-  goes_on = is_lower(label.rest)
+  goes_on = begins_with_a_to_z(label.rest)
   if not label.path.is_empty() {
     return follows_name
       or follows_preposition
@@ -146,7 +150,7 @@ fn is_only_mentioned(label: Label, line: Str, paragraphs: [Paragraph]) -> Bool {
   }
 
   // After "Schedule", "2.2 Pay" is still a clause if that's the next number.
-  has_caption = terms.is_capitalized(label.rest) and not text.starts_with("{label.number}.")
+  has_caption = is_capitalized(label.rest) and not text.starts_with("{label.number}.")
   (follows_name and not has_caption)
     or ((follows_name or goes_on) and not is_in_step(label.number, earlier))
 }

@@ -1,5 +1,5 @@
 // Cuts a paragraph into sentences that are whole both before and after their changes.
-import ./figures { word_set }
+import ./prose { begins_with_a_to_z, word_set }
 import ./redline { Edit, Piece, Side, text_of }
 
 // A range of bytes in a text.
@@ -126,7 +126,7 @@ fn Cursor.can_cut(self) -> Bool {
   if not @has_words or not @has_more() { return true }
   (left, right) = (@text[..@at].trim_end(), @text[@at..].trim_start())
   has_gap = left.size + right.size < @text.size
-  has_gap and right[0] is not 'a'..='z' and ends_sentence(left)
+  has_gap and not begins_with_a_to_z(right) and ends_sentence(left)
 }
 
 const closers: List<Str> = [")", "]", "\"", "”", "'", "’"]

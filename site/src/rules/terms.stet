@@ -1,6 +1,5 @@
 // Finds where a contract defines its terms, and where it uses them.
-import unicode
-import ./figures { word_set }
+import ./prose { is_capitalized, single_spaced, word_set }
 import ./sentences { Span }
 import ./tokens { Token, text_at }
 
@@ -205,15 +204,10 @@ fn without_article(take term: Text) -> Text {
   if term.strip_prefix("the ") is some(rest) and is_capitalized(rest) { Text(rest) } else { term }
 }
 
-pub fn is_capitalized(text: Str) -> Bool {
-  var rest = text
-  rest.next_char() is some(first) and unicode.is_upper(first)
-}
-
 // American drafters put a comma or a period inside the quotes, and it's no part of the term.
 fn written(sentence: Str, phrase: [Token]) -> Text {
   text = sentence[phrase[0].span.start..phrase[phrase.size - 1].span.end]
-  text.trim_suffix(",").trim_suffix(".").words().list().join(" ")
+  single_spaced(text.trim_suffix(",").trim_suffix("."))
 }
 
 // The defined terms, each under a key that its plural shares.
