@@ -1,6 +1,7 @@
 // Finds the amounts, dates and cross-references in a sentence, each as a whole phrase.
 import ./kinds { Kind }
 import ./prose { word_set }
+import ./references { reference_words }
 import ./sentences { Span }
 import ./tokens { Token, text_at }
 
@@ -61,10 +62,6 @@ const phrase_openers =
 const most_unknown_words = 4
 
 const year_openers = word_set("in until through during since before after year fiscal")
-pub const reference_words = word_set("""
-  § section sections clause clauses article articles paragraph paragraphs
-  exhibit exhibits schedule schedules annex appendix attachment attachments addendum addenda
-  """)
 
 // The part that a token can play in a figure. A qualifier or glue only counts before another part.
 type Part = number | money | time | month | qualifier | glue

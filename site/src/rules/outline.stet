@@ -1,5 +1,6 @@
 // Works out a contract's clauses from its numbers and headings.
 import ./digit_lists { DigitLists }
+import ./exhibits { Exhibit }
 import ./figures { is_roman }
 import ./prose {
   begins_with_a_to_z, has_no_lower_case, is_capitalized, is_in_capitals, with_plain_spaces,
@@ -483,6 +484,7 @@ fn heading_of(paragraph: Paragraph, needs_style: Bool) -> Label? {
 
 pub fn label_of(text: Str) -> Label? { numbered_label(text) else worded_label(text) }
 
+// An exhibit that `is_joinable` has a worded label, and so isn't one of these.
 // Plain text never joins such a line to the one above as it's read, and leaves that to run_on.stet.
 pub fn is_numbered(text: Str) -> Bool { numbered_label(text) is not none }
 
@@ -495,7 +497,7 @@ fn numbered_label(text: Str) -> Label? {
 
   if label_in_full(words) is some(label) { return label }
   keyword = first.lower_ascii()
-  is_annex = keyword is "exhibit" | "schedule" | "annex" | "appendix"
+  is_annex = Exhibit.from_name(keyword)?.is_joinable == some(false)
   has_keyword = is_annex or keyword is "article" | "section" | "clause"
   written = try words.get(if has_keyword { 1 } else { 0 })
   number = written.trim_end_chars(ascii_set(".:"))
@@ -535,7 +537,7 @@ fn worded_label(text: Str) -> Label? {
   }
 
   keyword = first.lower_ascii()
-  if keyword is not "article" | "attachment" | "addendum" { return none }
+  if keyword != "article" and Exhibit.from_name(keyword)?.is_joinable != some(true) { return none }
   number = (try words.get(1)).trim_end_chars(ascii_set(".:"))
   rest = rest_of(words[2..])
   if begins_with_a_to_z(rest) { return none }

@@ -1,8 +1,14 @@
 // Reads a cross-reference through all of its labels, as in "Sections 4(a), (d) and 5", since the
 // marks between them say which provisions are meant.
-import ./figures { is_roman, reference_words }
+import ./exhibits
+import ./figures { is_roman }
+import ./prose { word_set }
 import ./sentences { Excerpt, Span }
 import ./tokens { Token, text_at }
+
+pub const reference_words = word_set("""
+  § section sections clause clauses article articles paragraph paragraphs {exhibits.citing_words()}
+  """)
 
 // `form` has its marks, and says which of its labels have capitals.
 data Reference { span: Span, form: List<Text> }

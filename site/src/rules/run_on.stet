@@ -1,9 +1,9 @@
 // Tells where a sentence runs on past a tracked break, a <br> or the end of a long line.
-import ./figures { reference_words }
 import ./outline { Block, Label }
 import ./phrases
 import ./prose { begins_with_a_to_z, is_capitalized, is_in_capitals, with_plain_spaces, word_set }
 import ./redline { Paragraph, Side, text_of }
+import ./references { reference_words }
 import ./sentences { ends_in_stop }
 import ./terms
 import ./tokens

@@ -1,4 +1,5 @@
 // Cuts a paragraph into sentences that are whole both before and after their changes.
+import ./exhibits
 import ./prose { begins_with_a_to_z, word_set }
 import ./redline { Edit, Piece, Side, text_of }
 
@@ -149,11 +150,6 @@ const capitalized_abbreviations = word_set("""
   ark del ill la mass miss ore pa wash
   """)
 
-// The letter after one of these is no initial.
-const exhibit_names: List<Str> = [
-  "Exhibit", "Schedule", "Annex", "Appendix", "Attachment", "Addendum",
-]
-
 fn ends_sentence(text: Str) -> Bool {
   // A paragraph's first word is likelier to be its number, as in "4. Fees", than a sentence.
   text.trim().find_in(ascii_set(" \n")) is not none and ends_in_stop(text)
@@ -175,8 +171,10 @@ pub fn ends_in_stop(text: Str) -> Bool {
 
   word = rest[earlier.size..end]
   if is_abbreviation(word, earlier.trim_end()) { return false }
-  is_named = exhibit_names.any(name => earlier.trim_end().ends_with(name))
-  (is_named and word.size == 1) or not ends_in_initial(word.lower_ascii())
+
+  // The letter of "Exhibit A." is no initial.
+  is_named = word.size == 1 and exhibits.ends_in_name(earlier.trim_end())
+  is_named or not ends_in_initial(word.lower_ascii())
 }
 
 // One can be the last part of a word, as in "F.Supp.", "min./max." and "5lbs.".
