@@ -1,5 +1,6 @@
 // Turns a redline into clauses, sentences and classified changes.
 import crc
+import ./captions
 import ./classify { Finding, Setting }
 import ./comparison { Difference }
 import ./describe { describe, describe_aside }
@@ -222,7 +223,7 @@ fn asides_by_sentence(asides: [Aside], parts: [List<Piece>]) -> List<List<Edit>>
 }
 
 fn ends_in_title(sentence: [Piece], clause: Clause) -> Bool {
-  outline.is_only_caption(clause.title)
+  captions.is_only_caption(clause.title)
     and text_of(sentence, :after).trim().trim_suffix(".").ends_with(clause.title)
 }
 

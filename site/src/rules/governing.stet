@@ -1,6 +1,7 @@
 // Tells whether a move may have changed what its words govern.
 import unicode
 import ./capitals
+import ./captions
 import ./contract { Sentence }
 import ./likeness { has_words, is_word_part }
 import ./outline
@@ -25,7 +26,7 @@ fn is_only_label(opening: Str) -> Bool {
   head = [":", "-", "–", "—"].filter_map(it => text.strip_suffix(it)).first() else return false
   caption = outline.label_of(head)?.rest else head.trim()
   caption.is_empty()
-    or (outline.is_only_caption(caption) and not phrases.is_binding(tokens.split(caption)))
+    or (captions.is_only_caption(caption) and not phrases.is_binding(tokens.split(caption)))
 }
 
 // A retyped passage can change lists too, unless its halves share a sentence.

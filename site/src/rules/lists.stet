@@ -1,5 +1,6 @@
 // Works out which lists an item is in, and so what it's cited as and what's read before it.
 import unicode
+import ./captions
 import ./figures { is_roman }
 import ./list_names { Entry, Term }
 import ./outline { Block }
@@ -522,7 +523,7 @@ fn introduces(words: Str) -> Bool {
 
 // It breaks off, as "Seller shall not" does. So does "3.1 Payment terms", which is only a caption.
 fn is_unfinished(words: Str, may_be_caption: Bool) -> Bool {
-  if may_be_caption and outline.is_short(words) and not phrases.is_binding(tokens.split(words)) {
+  if may_be_caption and captions.is_short(words) and not phrases.is_binding(tokens.split(words)) {
     return false
   }
 

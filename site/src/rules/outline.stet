@@ -1,15 +1,14 @@
 // Works out a contract's clauses from its numbers and headings.
+import ./captions { has_verb, is_only_caption, is_short, looks_like_heading, title_of }
 import ./digit_lists { DigitLists }
 import ./exhibits { Exhibit }
 import ./figures { is_roman }
 import ./prose {
   begins_with_a_to_z, has_no_lower_case, is_capitalized, is_in_capitals, with_plain_spaces,
-  word_set,
 }
 import ./redline { Paragraph, Side, is_deleted, text_of }
 import ./run_in
 import ./run_on { Link }
-import ./terms
 
 pub data Clause {
   key id: Int,
@@ -135,7 +134,6 @@ pub data Label {
 // The part that a paragraph plays, with its label if it's a head.
 type Part = head(Label) | other(Role)
 
-const longest_title = 8
 const preamble = "Preamble"
 
 pub fn clauses_of(paragraphs: [Paragraph]) -> List<Clause> {
@@ -326,10 +324,6 @@ fn is_title_of(head: Paragraph, line: Paragraph) -> Bool {
   looks_like_heading(text) and not is_listed and line.tables == head.tables
 }
 
-pub fn looks_like_heading(text: Str) -> Bool {
-  is_in_capitals(text) and is_short(text) and not text.ends_with(".")
-}
-
 // What the paragraphs so far say about the next one.
 type Progress {
   // A numbered clause or an exhibit has begun.
@@ -390,9 +384,7 @@ fn Progress.admits(self, label: Label, paragraphs: [Paragraph], later: [Label?])
 
   words = text.words().list()
   if words[0].to_int() is some(number) {
-    if text.ends_with(".") and text.cut_text(". ").0.words().any(word => verbs.has(word)) {
-      return false
-    }
+    if text.ends_with(".") and has_verb(text.cut_text(". ").0) { return false }
 
     if number - @article is 0 | 1 or (not @is_numbered and number < 10) { return true }
     for found in later {
@@ -409,7 +401,7 @@ fn Progress.admits(self, label: Label, paragraphs: [Paragraph], later: [Label?])
   not (text.ends_with(".")
     and is_capitalized(keyword)
     and not (name.ends_with(".") or name.ends_with(":"))
-    and (verbs.has(next_word.trim_suffix(".")) or next_word is "OF" | "ABOVE" | "BELOW" | "HEREOF"))
+    and (has_verb(next_word.trim_suffix(".")) or next_word is "OF" | "ABOVE" | "BELOW" | "HEREOF"))
 }
 
 // A numeral needs a caption, and mustn't be one that Word gives to an item in an inner list.
@@ -435,13 +427,6 @@ fn Progress.admits_numeral(self, label: Label, paragraphs: [Paragraph], later: [
 
 // "I." could also be an initial, or a list's ninth letter.
 fn Label.may_be_letter(self) -> Bool { @is_numeral and @number.size == 1 }
-
-// These tell a sentence from a caption.
-const verbs = word_set("""
-  IS ARE HAS HAVE DOES DO SHALL WILL MAY MUST CAN APPLIES APPLY SURVIVES GOVERNS STATES SETS
-  """)
-
-fn has_verb(text: Str) -> Bool { text.words().any(word => verbs.has(word.upper_ascii())) }
 
 fn Label.article(self) -> Int? {
   if @level is :article | :section { @number.cut('.').0.to_int() } else { none }
@@ -531,8 +516,8 @@ fn worded_label(text: Str) -> Label? {
   if first.strip_suffix(".") is some(number) and numerals.has(number) {
     rest = rest_of(words[1..])
     caption = run_in.find(rest)?.caption else rest.cut_text(". ").0.cut(':').0
-    is_sentence = rest.ends_with(".") and caption.words().any(word => verbs.has(word))
-    if is_sentence or not (rest.is_empty() or is_in_capitals(caption)) { return none }
+    if not (rest.is_empty() or is_in_capitals(caption)) { return none }
+    if rest.ends_with(".") and has_verb(caption) { return none }
     return Label { level: :article, number, rest, is_numeral: true }
   }
 
@@ -575,30 +560,3 @@ pub fn is_item(word: Str) -> Bool {
   inside = (word.strip_suffix(")") else return false).trim_prefix("(")
   1 <= inside.size <= 2 or is_roman(inside)
 }
-
-// Returns the caption that a clause begins with, or the term that it defines, or "".
-fn title_of(text: Str) -> Text {
-  caption = text.cut_text(". ").0
-  if terms.definitions_in(caption).first_where(it => it.is_formal) is some(it) { return it.term }
-  if not is_short(caption) { return "" }
-  words = caption.words().list()
-  is_sentence = words.size > 2
-    and (caption.size < text.size or text.ends_with(".") or text.ends_with(":"))
-    and words.any(word => not is_capitalized(word) and not is_small_word(word))
-  if is_sentence { "" } else { caption.trim_suffix(".") }
-}
-
-// A short clause is named by all of its words, so a title can also be a sentence or a piece of one.
-pub fn is_only_caption(title: Str) -> Bool {
-  words = title.words().list()
-  is_capitalized(title)
-    and title[title.size - 1] is not ';' | ','
-    and not has_verb(title)
-    and (words.size <= 2 or words.all(word => not begins_with_a_to_z(word) or is_small_word(word)))
-}
-
-pub fn is_small_word(word: Str) -> Bool {
-  word is "a" | "and" | "by" | "for" | "in" | "of" | "on" | "or" | "the" | "to" | "with" | "&"
-}
-
-pub fn is_short(text: Str) -> Bool { text.words().list().size <= longest_title }

@@ -1,7 +1,8 @@
 // Finds an item that's run in with its clause's head, as in "5.01 Conduct. (a) Seller shall not:".
+import ./captions
 import ./outline
 import ./phrases
-import ./prose { begins_with_a_to_z, word_set }
+import ./prose { word_set }
 import ./tokens
 
 // The caption is "" if the labels come straight after the clause's number.
@@ -46,10 +47,9 @@ table second_of(first: Str) -> Str? {
 
 fn RunIn.follows_caption(self) -> Bool {
   if @caption.is_empty() { return true }
-  is_titled =
-    @caption.words().all(word => not begins_with_a_to_z(word) or outline.is_small_word(word))
+  is_titled = captions.is_in_title_case(@caption)
   if @caption.ends_with(".") and not is_titled {
-    return outline.is_short(@caption)
+    return captions.is_short(@caption)
       and not @caption.contains(". ")
       and not phrases.is_binding(tokens.split(@caption))
   }

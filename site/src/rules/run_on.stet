@@ -1,4 +1,5 @@
 // Tells where a sentence runs on past a tracked break, a <br> or the end of a long line.
+import ./captions
 import ./outline { Block, Label }
 import ./phrases
 import ./prose { begins_with_a_to_z, is_capitalized, is_in_capitals, with_plain_spaces, word_set }
@@ -93,15 +94,14 @@ fn ends_item(line: Str) -> Bool { [":", ";", "; and", "; or"].any(end => line.en
 fn is_only_heading(paragraph: Paragraph, line: Str, next: Str) -> Bool {
   label = outline.label_of("{paragraph.label} {line}")
   text = label?.rest else line
-  if text.is_empty() or (paragraph.is_heading and outline.is_short(text)) { return true }
-  if not outline.is_only_caption(text) or text.contains(". ") or ends_item(text) { return false }
-  if is_in_capitals(next) and (text.has(',') or not outline.is_short(text)) { return false }
+  if text.is_empty() or (paragraph.is_heading and captions.is_short(text)) { return true }
+  if not captions.is_only_caption(text) or text.contains(". ") or ends_item(text) { return false }
+  if is_in_capitals(next) and (text.has(',') or not captions.is_short(text)) { return false }
   all = tokens.split(text)
-  not outline.is_small_word(all[all.size - 1].text)
+  not captions.is_small_word(all[all.size - 1].text)
     and not phrases.is_binding(all)
     and phrases.negations(all, :added_negation).is_empty()
-    and (label is not none
-      or text.words().all(it => not begins_with_a_to_z(it) or outline.is_small_word(it)))
+    and (label is not none or captions.is_in_title_case(text))
 }
 
 // What the last paragraph does with the unfinished `line` above it.
@@ -117,7 +117,7 @@ fn link_of(paragraphs: [Paragraph], line: Str) -> Link {
   side: Side = if redline.is_deleted(paragraph.pieces) { :before } else { :after }
   if not Block { paragraph, role: :body }.item(side).is_empty() { return :apart }
   if label is not none { return :unless_clause }
-  is_shouted = outline.looks_like_heading(text) and not is_in_capitals(line)
+  is_shouted = captions.looks_like_heading(text) and not is_in_capitals(line)
   if is_shouted or (paragraph.is_heading and not begins_with_a_to_z(text)) {
     :apart
   } else {
