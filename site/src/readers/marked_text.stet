@@ -1,6 +1,6 @@
 // Reads plain text whose changes are in CriticMarkup: {++added++}, {--removed--} and
 // {~~old~>new~~}. A comment such as {>>@Ann Lee<<} names the author of the changes just before it.
-import ../rules/outline
+import ../rules/labels
 import ../rules/prose { begins_with_a_to_z }
 import ../rules/redline { Edit, Paragraph, Piece, Redline, Side, text_of, unknown_author }
 import ./web_page
@@ -104,7 +104,7 @@ fn joined(paragraph: Paragraph) -> Paragraph {
   })
 
   // Plain text has no other way to show that a colon or a semicolon ends a paragraph.
-  is_line = paragraph.is_line and outline.wording(paragraph).bytes.last() is not some(':' | ';')
+  is_line = paragraph.is_line and paragraph.wording().bytes.last() is not some(':' | ';')
   Paragraph { pieces, last_line, is_line }
 }
 
@@ -113,7 +113,7 @@ const shortest_wrapped_line = 40
 fn break_between(line: Str, next: Str) -> Str {
   if line.size < shortest_wrapped_line { return "\n" }
   opening = next.trim_start_chars(ascii_set(`{+-~`))
-  if opening.is_empty() or outline.is_numbered(opening) { return long_end }
+  if opening.is_empty() or labels.has_unjoinable_label(opening) { return long_end }
 
   // A number with a change in it can't be told from a figure until the marks have been read.
   if opening[0].is_digit() and next.cut(' ').0.has('{') { return long_end }

@@ -1,5 +1,5 @@
 // Tells a first capital that could make a term of a word from one that's only style.
-import ./outline
+import ./labels
 import ./prose { with_plain_spaces }
 import ./run_in
 import ./sentences { Excerpt, ends_in_stop }
@@ -32,12 +32,12 @@ pub fn is_start(opening: Str) -> Bool {
   if ends_in_stop(opening) { return true }
 
   // The 30 of "30 Days" is no clause's number, and nor is the name in "Schedule A Products".
-  rest = match outline.label_of(opening) {
+  rest = match labels.label_of(opening) {
     some(label) if label.level != :annex and opening.to_int() is none => label.rest
     else => Text(opening)
   }
 
   words = rest.words().list()
-  words.all(word => outline.is_item(word))
-    or (outline.is_item(words[words.size - 1]) and run_in.find(rest) is not none)
+  words.all(word => labels.is_item(word))
+    or (labels.is_item(words[words.size - 1]) and run_in.find(rest) is not none)
 }

@@ -1,7 +1,7 @@
 // Tells the items of a list that's numbered "1.", "3.1" or "3.1.1" from clauses, which look much
 // the same.
+import ./labels
 import ./lists
-import ./outline
 import ./prose { begins_in_any_lower_case }
 import ./redline { Paragraph, Side, text_of }
 
@@ -20,7 +20,7 @@ pub fn DigitLists.new(clause: Str) -> DigitLists { DigitLists { clause } }
 // Returns "2" for "2.", and "3.1.2" for that with or without a last period.
 pub fn number_in(word: Str) -> Str? {
   number = word.trim_suffix(".")
-  is_item = word.has('.') and outline.is_clause_number(number)
+  is_item = word.has('.') and labels.is_clause_number(number)
   if is_item { number } else { none }
 }
 
@@ -36,7 +36,7 @@ pub fn DigitLists.add(
   (first, rest) = first_word(paragraphs[at])
 
   // 3.1.2(a) goes on with the list that 3.1.2 would.
-  if outline.label_of(first) is some(label) and not label.path.is_empty() {
+  if labels.label_of(first) is some(label) and not label.path.is_empty() {
     return @stems.has(label.number.cut_last('.').0)
   }
 
@@ -69,7 +69,7 @@ fn DigitLists.is_figure(self, stem: Str, is_held: Bool) -> Bool {
 }
 
 fn first_word(paragraph: Paragraph) -> (Text, Text) {
-  text = "{paragraph.label} {outline.wording(paragraph)}"
+  text = "{paragraph.label} {paragraph.wording()}"
   (first, rest) = text.trim_start().cut_in(ascii_set(" \t\r\n"))
   (Text(first), Text((rest else "").trim_start()))
 }

@@ -1,5 +1,5 @@
 // The words that name an exhibit. The outline and a cross-reference know them whatever their
-// capitals, and only a cross-reference knows the plurals that are here. outline.stet says what
+// capitals, and only a cross-reference knows the plurals that are here. labels.stet says what
 // `is_joinable` is for.
 pub table Exhibit | written: Str | plural: Str?  | is_joinable: Bool {
   exhibit         | "Exhibit"    | "exhibits"    | false

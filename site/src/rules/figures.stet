@@ -1,5 +1,6 @@
 // Finds the amounts, dates and cross-references in a sentence, each as a whole phrase.
 import ./kinds { Kind }
+import ./labels { is_roman }
 import ./prose { word_set }
 import ./references { reference_words }
 import ./sentences { Span }
@@ -283,10 +284,6 @@ fn reference_at(tokens: [Token], at: Int) -> (Kind, Int)? {
   var end = at + 2
   while text_at(tokens, end) == "(" and text_at(tokens, end + 2) == ")" { end += 3 }
   (:reference, end)
-}
-
-pub fn is_roman(word: Str) -> Bool {
-  not word.is_empty() and word.lower_ascii().bytes.all(c => c is 'i' | 'v' | 'x')
 }
 
 fn figure_at(tokens: [Token], start: Int) -> (Kind, Int)? {

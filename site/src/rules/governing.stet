@@ -3,8 +3,8 @@ import unicode
 import ./capitals
 import ./captions
 import ./contract { Sentence }
+import ./labels
 import ./likeness { has_words, is_word_part }
-import ./outline
 import ./passages { Pair, Passage }
 import ./phrases
 import ./prose { with_plain_spaces }
@@ -24,7 +24,7 @@ fn is_only_label(opening: Str) -> Bool {
   text = with_plain_spaces(opening).trim()
   if not has_words(text) or capitals.is_start(text) { return true }
   head = [":", "-", "–", "—"].filter_map(it => text.strip_suffix(it)).first() else return false
-  caption = outline.label_of(head)?.rest else head.trim()
+  caption = labels.label_of(head)?.rest else head.trim()
   caption.is_empty()
     or (captions.is_only_caption(caption) and not phrases.is_binding(tokens.split(caption)))
 }
@@ -38,5 +38,5 @@ pub fn opening_words_differ(pair: Pair, all: [Sentence]) -> Bool {
 
 // This leaves out a clause's number, and what's cosmetic.
 fn wording(lead_in: Str) -> List<(Text, Bool)> {
-  tokens.split(outline.label_of(lead_in)?.rest else lead_in).map(it => (it.text, it.is_capitalized))
+  tokens.split(labels.label_of(lead_in)?.rest else lead_in).map(it => (it.text, it.is_capitalized))
 }

@@ -1,7 +1,7 @@
 // Works out which lists an item is in, and so what it's cited as and what's read before it.
 import unicode
 import ./captions
-import ./figures { is_roman }
+import ./labels { bullet, is_roman }
 import ./list_names { Entry, Term }
 import ./outline { Block }
 import ./phrases
@@ -203,7 +203,7 @@ fn texts_on(sentences: [List<Piece>], side: Side) -> List<Text> {
 // The labels in the midst of some text, as in "Seller shall (a) pack and (b) ship".
 fn running_labels(texts: [Text]) -> List<Count> {
   found = texts.flat_map(text => text.split('(').list()[1..].map(it => it.cut(')').0))
-  found.filter(it => outline.is_item("({it})")).flat_map(it => counts_of(it))
+  found.filter(it => labels.is_item("({it})")).flat_map(it => counts_of(it))
 }
 
 fn Trail.add_text(edit self, words: Str, may_be_caption: Bool, terms: [Term]) {
@@ -318,7 +318,7 @@ fn Citation.add(edit self, item: Item) {
     :dotted(_) => self = Citation { number: Text(item.label.trim_suffix(".")) }
     // As it's written, item 2. of clause 3.1 would be taken for clause 3.12.
     :digits if item.count.has_period => @path.add("({item.count.ordinal})")
-    else => if item.label != outline.bullet { @path.add(item.label) }
+    else => if item.label != bullet { @path.add(item.label) }
   }
 }
 

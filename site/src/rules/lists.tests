@@ -54,7 +54,7 @@ type Interruption = nothing | remark | capitals | cells
 type Steps = List<(Move, Interruption)> where it.size <= 16
 type Writing = typed(Format) | unnumbered | automatic | tags
 
-const labels: List<Text> = [
+const label_styles: List<Text> = [
   "a b c d e f g h i j k l m n o p q",
   "i ii iii iv v vi vii viii ix x xi xii xiii xiv xv xvi xvii",
   "A B C D E F G H I J K L M N O P",
@@ -70,7 +70,7 @@ fn interruption_in(format: Format, interruption: Interruption) -> Text {
 }
 
 // The depth of each item, starting with one at the top.
-fn depths_of(steps: Steps, deepest: Int = labels.size - 1) -> List<Int> {
+fn depths_of(steps: Steps, deepest: Int = label_styles.size - 1) -> List<Int> {
   var depths: List<Int> = [0]
   for at, (move, _) in steps {
     change = match move {
@@ -110,7 +110,8 @@ test "every item is read with all the lists that it's in, and no others" (
 
     if depth == counts.size { counts.push(0) } else { counts[depth] += 1 }
     counts.truncate(depth + 1)
-    path = List.filled_by(depth + 1, level => "({labels[level].words().list()[counts[level]]})")
+    path =
+      List.filled_by(depth + 1, level => "({label_styles[level].words().list()[counts[level]]})")
     next = depths.get(at + 1) else 0
     label = if writing is :automatic | :tags { "" } else { "{path[depth]} " }
     ending = if next > depth { ", except:" } else { ";" }
@@ -323,7 +324,7 @@ fn drawn_items(steps: Steps, levels: [Text]) -> List<Drawn> {
 const digit_labels = "1 2 3 4 5 6 7 8 9 10 11 12 13 14 15 16 17"
 
 fn levels_from(is_in_digits: Bool) -> List<Text> {
-  if is_in_digits { [digit_labels, labels[1], labels[2]] } else { labels }
+  if is_in_digits { [digit_labels, label_styles[1], label_styles[2]] } else { label_styles }
 }
 
 test "a list is cited and read the same when it begins on its clause's line" (
@@ -472,7 +473,7 @@ fn Digits.names(self, counts: [Int]) -> (Text, Text) {
       citation.add(".{count + 1}")
       label = citation
     } else {
-      label = "({labels[level].words().list()[count]})"
+      label = "({label_styles[level].words().list()[count]})"
       citation.add(label)
     }
   }
@@ -639,7 +640,7 @@ test "an item is cited the same, and read with no other's words, on the line of 
   format: Format?,
   is_run_in: Bool,
 ) {
-  items = drawn_items(steps, labels)
+  items = drawn_items(steps, label_styles)
   var text = if is_run_in { "3.1 Limits. " } else { "3.1 Limits. Bo shall not:\n" }
   for item in items {
     has_inner = item.marked.ends_with(":")
@@ -687,7 +688,7 @@ test "a list is cited and read the same when its labels are written out in full"
   opening: Opening,
   format: Format?,
 ) {
-  items = drawn_items(steps, labels)
+  items = drawn_items(steps, label_styles)
   (top, caption, lead_in) = match opening {
     :nothing => ("4.1 Acts. Bo packs.", "", "")
     :clause => ("4.2 Limits. Bo shall not:", " Limits", "Bo shall not: ")
@@ -799,7 +800,7 @@ test "words in lower case after any unfinished item get the outermost list's wor
   is_lower: Bool,
 ) {
   format = if listed == :tags { Format.html } else { Format.docx }
-  (items, depths) = (drawn_items(steps, labels), depths_of(steps))
+  (items, depths) = (drawn_items(steps, label_styles), depths_of(steps))
   var list = ""
   for at, item in items {
     (label, rest) = item.marked.cut(' ')

@@ -1,8 +1,7 @@
 // Works out a contract's clauses from its numbers and headings.
-import ./captions { has_verb, is_only_caption, is_short, looks_like_heading, title_of }
+import ./captions { has_verb, is_only_caption, is_short, looks_like_heading }
 import ./digit_lists { DigitLists }
-import ./exhibits { Exhibit }
-import ./figures { is_roman }
+import ./labels { Label, is_clause_number, is_item, is_roman, label_of, number_of }
 import ./prose {
   begins_with_a_to_z, has_no_lower_case, is_capitalized, is_in_capitals, with_plain_spaces,
 }
@@ -26,8 +25,6 @@ pub data Block { paragraph: Paragraph, role: Role }
 // A head starts its clause, and may leave its title to the next paragraph. An item in full repeats
 // its clause's number, as "4.2(b)" does.
 pub type Role = head | title | item_in_digits | item_in_full | body | contents
-
-pub const bullet = "•"
 
 fn Block.text(self, side: Side) -> Text {
   with_plain_spaces("{@paragraph.label} {text_of(@paragraph.pieces, side)}")
@@ -115,22 +112,6 @@ pub fn Clause.name(self, item: Str = "", item_number: Text? = none) -> Text {
   "{number}{item} {@title}".trim()
 }
 
-// An annex is an exhibit or a schedule, in which the numbers may start again.
-pub type Level = annex | heading | article | section | item
-
-// A figure has no caption or sentence after its number, as with "97.5" and "2.5 hours".
-pub data Label {
-  level: Level,
-  number: Text,
-  rest: Text,
-  is_figure: Bool = false,
-  // It's a Roman numeral with no "Article" before it.
-  is_numeral: Bool = false,
-  title_below: Text? = none,
-  // The "(a)" and "(i)" of "4.2(a)(i)".
-  path: List<Text> = [],
-}
-
 // The part that a paragraph plays, with its label if it's a head.
 type Part = head(Label) | other(Role)
 
@@ -187,7 +168,7 @@ fn join_run_ons(edit paragraphs: [Paragraph], edit parts: [Part], links: [Link])
 
       // "2.1 Seller shall" is no title if its sentence goes on.
       if edit parts[start] is :head(label) and has_verb(label.rest) {
-        label.rest.add(" {wording(below)}")
+        label.rest.add(" {below.wording()}")
       }
     }
   }
@@ -196,14 +177,14 @@ fn join_run_ons(edit paragraphs: [Paragraph], edit parts: [Part], links: [Link])
 // A footnote or a page's footer has no clauses, whatever numbers are in it.
 fn part_past_body(paragraph: Paragraph) -> Part {
   if not paragraph.is_part_name { return :other(:body) }
-  :head(Label { level: :heading, number: "", rest: wording(paragraph) })
+  :head(Label { level: :heading, number: "", rest: paragraph.wording() })
 }
 
 // A blank paragraph leaves its changes to the one above, or at the very top, to the one below.
 fn without_blanks(paragraphs: [Paragraph]) -> List<Paragraph> {
   var filled = List<Paragraph>(), top = Paragraph {}
   for paragraph in paragraphs {
-    if paragraph.has_changed_text() or not wording(paragraph).is_empty() {
+    if paragraph.has_changed_text() or not paragraph.wording().is_empty() {
       filled.push(paragraph)
     } else if filled.is_empty() {
       top.take_asides(paragraph)
@@ -227,7 +208,7 @@ fn without_blanks(paragraphs: [Paragraph]) -> List<Paragraph> {
 // paragraph with no words is added to carry the label.
 fn with_joined_head(paragraph: Paragraph) -> List<Paragraph> {
   line = with_plain_spaces(paragraph.last_line).trim()
-  label = worded_label(line) else return [paragraph]
+  label = labels.joinable_label(line.words().list()) else return [paragraph]
   ends_sentence = not label.is_numeral and line[line.size - 1] is '.' | ',' | ';' | ':'
   if ends_sentence { [paragraph] } else { [paragraph, Paragraph { label: line }] }
 }
@@ -310,7 +291,7 @@ fn take_title(edit parts: [Part], paragraphs: [Paragraph]) {
   if label.level is not :article | :annex or not label.rest.is_empty() { return }
   for at in 1..parts.size {
     if parts[at] != :other(:body) or not is_title_of(paragraphs[0], paragraphs[at]) { return }
-    parts[0] = :head(Label { ..label, title_below: wording(paragraphs[at]) })
+    parts[0] = :head(Label { ..label, title_below: paragraphs[at].wording() })
     parts[at] = :other(:title)
 
     // A title that was struck out may have been replaced.
@@ -319,7 +300,7 @@ fn take_title(edit parts: [Part], paragraphs: [Paragraph]) {
 }
 
 fn is_title_of(head: Paragraph, line: Paragraph) -> Bool {
-  text = wording(line)
+  text = line.wording()
   is_listed = line.nesting is not none or number_of(line)?.level == some(:item)
   looks_like_heading(text) and not is_listed and line.tables == head.tables
 }
@@ -377,7 +358,7 @@ fn Progress.begin(edit self, label: Label) {
 fn Progress.admits(self, label: Label, paragraphs: [Paragraph], later: [Label?]) -> Bool {
   if label.is_numeral { return @admits_numeral(label, paragraphs, later) }
   paragraph = paragraphs[0]
-  text = wording(paragraph)
+  text = paragraph.wording()
   if paragraph.is_heading or not paragraph.label.is_empty() or not has_no_lower_case(text) {
     return true
   }
@@ -425,138 +406,9 @@ fn Progress.admits_numeral(self, label: Label, paragraphs: [Paragraph], later: [
   false
 }
 
-// "I." could also be an initial, or a list's ninth letter.
-fn Label.may_be_letter(self) -> Bool { @is_numeral and @number.size == 1 }
-
-fn Label.article(self) -> Int? {
-  if @level is :article | :section { @number.cut('.').0.to_int() } else { none }
-}
-
-// The value of a number such as "II" or "Two".
-fn Label.worded(self) -> Int? {
-  name = @number.upper_ascii()
-  (numerals.find(name) else number_names.find(name)).map(at => at + 1)
-}
-
-fn Label.run_in(self) -> run_in.RunIn? {
-  if @level == :annex or not @path.is_empty() { none } else { run_in.find(@rest) }
-}
-
-fn Label.title(self) -> Text {
-  if @title_below is some(title) { return title }
-  if not @path.is_empty() { return "" }
-  text = @run_in().map(it => Text(it.caption.trim_suffix(":"))) else @rest
-  if @level == :heading { text } else { title_of(text) }
-}
-
-// A clause goes by its new number, unless it has been deleted.
-pub fn wording(paragraph: Paragraph) -> Text {
-  after = text_of(paragraph.pieces, :after)
-  text = if after.is_blank() { text_of(paragraph.pieces, :before) } else { after }
-  with_plain_spaces(text).trim()
-}
-
-pub fn number_of(paragraph: Paragraph) -> Label? {
-  label_of("{paragraph.label} {wording(paragraph)}")
-}
-
 fn heading_of(paragraph: Paragraph, needs_style: Bool) -> Label? {
-  text = wording(paragraph)
+  text = paragraph.wording()
   is_shouted = is_capitalized(text) and has_no_lower_case(text) and is_short(text)
   is_heading = not text.is_empty() and (paragraph.is_heading or (is_shouted and not needs_style))
   if is_heading { Label { level: :heading, number: "", rest: text } } else { none }
-}
-
-pub fn label_of(text: Str) -> Label? { numbered_label(text) else worded_label(text) }
-
-// An exhibit that `is_joinable` has a worded label, and so isn't one of these.
-// Plain text never joins such a line to the one above as it's read, and leaves that to run_on.stet.
-pub fn is_numbered(text: Str) -> Bool { numbered_label(text) is not none }
-
-fn numbered_label(text: Str) -> Label? {
-  words = text.words().list()
-  first = try words.first()
-  if is_item(first) {
-    return Label { level: :item, number: first, rest: rest_of(words[1..]) }
-  }
-
-  if label_in_full(words) is some(label) { return label }
-  keyword = first.lower_ascii()
-  is_annex = Exhibit.from_name(keyword)?.is_joinable == some(false)
-  has_keyword = is_annex or keyword is "article" | "section" | "clause"
-  written = try words.get(if has_keyword { 1 } else { 0 })
-  number = written.trim_end_chars(ascii_set(".:"))
-  rest = rest_of(words[if has_keyword { 2 } else { 1 }..])
-
-  // "Section 4 applies" and "30 Main Street" only look like the start of a clause.
-  if not written.has('.') and not has_keyword and not has_no_lower_case(rest) { return none }
-  if has_keyword and begins_with_a_to_z(rest) { return none }
-  if is_annex {
-    return Label { level: :annex, number: "{first} {number}", rest }
-  }
-
-  if not is_clause_number(number) and not (has_keyword and is_roman(number)) { return none }
-  is_figure = not has_keyword and rest == rest.lower_ascii()
-  Label { level: if number.has('.') { :section } else { :article }, number, rest, is_figure }
-}
-
-// Reads "4.2(a)". With no period, the number may be that of "401(k)".
-fn label_in_full(words: [Str]) -> Label? {
-  parts = words[0].trim_suffix(".").split('(').list()
-  (number, path) = (parts[0], parts[1..].map(it => "({it}"))
-  is_label = number.has('.') and is_clause_number(number) and path.all(it => is_item(it))
-  if path.is_empty() or not is_label { return none }
-  Label { level: :section, number, rest: rest_of(words[1..]), path }
-}
-
-// Reads "II. PAYMENT", "Article Two", "Attachment 1" or "Addendum A".
-fn worded_label(text: Str) -> Label? {
-  words = text.words().list()
-  first = try words.first()
-  if first.strip_suffix(".") is some(number) and numerals.has(number) {
-    rest = rest_of(words[1..])
-    caption = run_in.find(rest)?.caption else rest.cut_text(". ").0.cut(':').0
-    if not (rest.is_empty() or is_in_capitals(caption)) { return none }
-    if rest.ends_with(".") and has_verb(caption) { return none }
-    return Label { level: :article, number, rest, is_numeral: true }
-  }
-
-  keyword = first.lower_ascii()
-  if keyword != "article" and Exhibit.from_name(keyword)?.is_joinable != some(true) { return none }
-  number = (try words.get(1)).trim_end_chars(ascii_set(".:"))
-  rest = rest_of(words[2..])
-  if begins_with_a_to_z(rest) { return none }
-  if keyword != "article" {
-    return Label { level: :annex, number: "{first} {number}", rest }
-  }
-
-  label = Label { level: :article, number, rest }
-  if label.worded() is none { none } else { label }
-}
-
-fn rest_of(words: [Str]) -> Text { words.filter(word => word is not "-" | "–" | "—").join(" ") }
-
-// These are in order, from I to XCIX and from one to twenty.
-const numerals = numerals_in_order()
-
-const number_names: List<Text> = [
-  "ONE", "TWO", "THREE", "FOUR", "FIVE", "SIX", "SEVEN", "EIGHT", "NINE", "TEN", "ELEVEN", "TWELVE",
-  "THIRTEEN", "FOURTEEN", "FIFTEEN", "SIXTEEN", "SEVENTEEN", "EIGHTEEN", "NINETEEN", "TWENTY",
-]
-
-fn numerals_in_order() -> List<Text> {
-  tens = ["", "X", "XX", "XXX", "XL", "L", "LX", "LXX", "LXXX", "XC"]
-  ones = ["", "I", "II", "III", "IV", "V", "VI", "VII", "VIII", "IX"]
-  List.filled_by(99, at => "{tens[(at + 1) / 10]}{ones[(at + 1) % 10]}")
-}
-
-pub fn is_clause_number(text: Str) -> Bool {
-  text.split('.').all(part => part.size <= 3 and part.parse_digits(10) is not none)
-}
-
-pub fn is_item(word: Str) -> Bool {
-  if word == bullet { return true }
-  if word.strip_suffix(".") is some(letter) { return letter.size == 1 and letter[0] is 'a'..='z' }
-  inside = (word.strip_suffix(")") else return false).trim_prefix("(")
-  1 <= inside.size <= 2 or is_roman(inside)
 }

@@ -1,6 +1,7 @@
 // A contract with its tracked changes, as a reader hands it over, before anything is classified.
 
 import ./promises { all_words_of }
+import ./prose { with_plain_spaces }
 
 pub const unknown_author = "Unnamed author"
 
@@ -129,6 +130,12 @@ pub fn is_deleted(pieces: [Piece]) -> Bool {
 
 pub fn Paragraph.is_blank(self) -> Bool {
   @pieces.all(piece => Side.all.all(side => piece.on(side).is_blank()))
+}
+
+// Its new words, or its old ones if it has been deleted. A clause's number and title go by these.
+pub fn Paragraph.wording(self) -> Text {
+  after = text_of(@pieces, :after)
+  with_plain_spaces(if after.is_blank() { text_of(@pieces, :before) } else { after }).trim()
 }
 
 pub fn Paragraph.has_changed_text(self) -> Bool { @pieces.any(piece => piece is :edited(_)) }

@@ -1,7 +1,7 @@
 // Reads a cross-reference through all of its labels, as in "Sections 4(a), (d) and 5", since the
 // marks between them say which provisions are meant.
 import ./exhibits
-import ./figures { is_roman }
+import ./labels { is_roman }
 import ./prose { word_set }
 import ./sentences { Excerpt, Span }
 import ./tokens { Token, text_at }

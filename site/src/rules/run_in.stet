@@ -1,6 +1,6 @@
 // Finds an item that's run in with its clause's head, as in "5.01 Conduct. (a) Seller shall not:".
 import ./captions
-import ./outline
+import ./labels { is_item }
 import ./phrases
 import ./prose { word_set }
 import ./tokens
@@ -31,7 +31,7 @@ pub fn first_labels(words: [Str]) -> List<Text> {
 
 // Returns "(b)" for "(a)", and none for a word that isn't a list's first label.
 fn label_after(word: Str) -> Text? {
-  if not outline.is_item(word) { return none }
+  if not is_item(word) { return none }
   first = word.trim_prefix("(").trim_end_chars(ascii_set(".)"))
   word.replace(first, try second_of(first))
 }

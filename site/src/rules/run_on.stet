@@ -1,6 +1,7 @@
 // Tells where a sentence runs on past a tracked break, a <br> or the end of a long line.
 import ./captions
-import ./outline { Block, Label }
+import ./labels { Label }
+import ./outline { Block }
 import ./phrases
 import ./prose { begins_with_a_to_z, is_capitalized, is_in_capitals, with_plain_spaces, word_set }
 import ./redline { Paragraph, Side, text_of }
@@ -64,7 +65,7 @@ fn link_to(edit links: [Link], paragraphs: [Paragraph], line: Line, side: Side) 
   }
 
   // A paragraph's number goes by one side, so only that side's words can show it to be mentioned.
-  may_mention = not is_heading and next == outline.wording(below)
+  may_mention = not is_heading and next == below.wording()
   if links[last] != :mid_sentence {
     links[last] = link_of(paragraphs, if may_mention { line.text } else { "" })
   }
@@ -92,7 +93,7 @@ fn ends_item(line: Str) -> Bool { [":", ";", "; and", "; or"].any(end => line.en
 
 // To take a sentence's start for a heading could lose its "not", so any sign of one will do.
 fn is_only_heading(paragraph: Paragraph, line: Str, next: Str) -> Bool {
-  label = outline.label_of("{paragraph.label} {line}")
+  label = labels.label_of("{paragraph.label} {line}")
   text = label?.rest else line
   if text.is_empty() or (paragraph.is_heading and captions.is_short(text)) { return true }
   if not captions.is_only_caption(text) or text.contains(". ") or ends_item(text) { return false }
@@ -111,8 +112,8 @@ fn link_of(paragraphs: [Paragraph], line: Str) -> Link {
     return :apart
   }
 
-  text = outline.wording(paragraph)
-  label = outline.label_of(text)
+  text = paragraph.wording()
+  label = labels.label_of(text)
   if label is some(it) and is_only_mentioned(it, line, paragraphs) { return :mid_sentence }
   side: Side = if redline.is_deleted(paragraph.pieces) { :before } else { :after }
   if not Block { paragraph, role: :body }.item(side).is_empty() { return :apart }
@@ -138,8 +139,7 @@ fn is_only_mentioned(label: Label, line: Str, paragraphs: [Paragraph]) -> Bool {
   follows_preposition = prepositions.has(last_word.lower_ascii())
   if label.level == :item { return follows_name }
   if ends_item(line) { return false }
-  (earlier, text) =
-    (paragraphs[..paragraphs.size - 1], outline.wording(paragraphs[paragraphs.size - 1]))
+  (earlier, text) = (paragraphs[..paragraphs.size - 1], paragraphs[paragraphs.size - 1].wording())
   if not text[0].is_digit() { return follows_preposition }
   if label.rest.cut_in(ascii_set(" .,;")).0 is "of" | "above" | "below" | "hereof" { return true }
   goes_on = begins_with_a_to_z(label.rest)
@@ -161,12 +161,12 @@ fn is_in_step(number: Str, earlier: [Paragraph]) -> Bool {
   (stem, ordinal) = (number.trim_suffix(last_part), last_part.to_int() else return false)
   latest = latest_number(earlier)
   if ordinal > 1 { return "{latest}.".starts_with("{stem}{ordinal - 1}.") }
-  stem.is_empty() or stem == "{latest}." or not outline.is_clause_number(latest)
+  stem.is_empty() or stem == "{latest}." or not labels.is_clause_number(latest)
 }
 
 fn latest_number(paragraphs: [Paragraph]) -> Text {
   for _, paragraph in reverse paragraphs {
-    if outline.number_of(paragraph) is some(label) and label.level != :item { return label.number }
+    if labels.number_of(paragraph) is some(label) and label.level != :item { return label.number }
   }
 
   ""
