@@ -1,5 +1,6 @@
 // Turns a redline into clauses, sentences and classified changes.
 import crc
+import ./blocks { Block }
 import ./captions
 import ./classify { Finding, Setting }
 import ./comparison { Difference }
@@ -9,7 +10,7 @@ import ./kinds { Kind }
 import ./list_names { Term }
 import ./lists { Citation, LeadIn, Lists }
 import ./moves
-import ./outline { Block, Clause }
+import ./outline { Clause }
 import ./phrases
 import ./promises { changes_running_text }
 import ./prose { single_spaced }
@@ -138,7 +139,7 @@ pub fn Contract.new(redline: Redline) -> Contract {
 fn add_sentences(edit all: List<Sentence>, edit open_lists: Lists, clause: Clause) {
   var defines = List<Text>()
   for block in clause.blocks {
-    is_item = Side.all.any(side => not block.item(side).is_empty())
+    is_item = block.has_item_label()
     runs_on = is_item or (all.last() is some(previous) and opens_list(previous.pieces))
     if not runs_on { defines = [] }
     var term_above: LeadIn? = none

@@ -1,9 +1,9 @@
 // Works out which lists an item is in, and so what it's cited as and what's read before it.
 import unicode
+import ./blocks { Block }
 import ./captions
 import ./labels { bullet, is_roman }
 import ./list_names { Entry, Term }
-import ./outline { Block }
 import ./phrases
 import ./prose {
   begins_in_any_lower_case, begins_with_a_to_z, has_no_lower_case, single_spaced, with_plain_spaces,
@@ -107,7 +107,8 @@ fn Trail.add(
   texts = texts_on(sentences, side)
 
   // Words that a change has made into an item went on from its opening words before that too.
-  label = block.item(if @is_mid_line and block.item(side).is_empty() { :after } else { side })
+  start = block.start(side)
+  label = if @is_mid_line and start.item.is_empty() { block.start(:after).item } else { start.item }
   nesting = block.paragraph.nesting
   written = text_of(block.paragraph.pieces + block.paragraph.breaks(), side)
   if not written.is_empty() { @is_mid_line = not written.ends_with("\n") }
@@ -125,20 +126,20 @@ fn Trail.add(
   last = first + (sentences.find_last_where(it => not text_of(it, side).is_blank()) else 0)
   terms = formal + names_ending(words, last)
   var standing: Standing? = none
-  run_in = block.run_in_labels(side)
+  run_in = start.run_in
   if not run_in.is_empty() {
     standing = @stack.add_run_in(run_in, sentences.map(it => text_of(it, side)), first, terms)
   } else if is_item {
     // A list that starts afresh in a table is still under whatever the table is under.
     if @outside is some(outside) and @stack.would_start_afresh(label, nesting) { @stack = outside }
-    path = block.path(side)
+    path = start.path
     if path.is_empty() {
       @stack.add_item(label, nesting, words, terms)
     } else {
       @stack.add_path(path, words, terms)
     }
 
-    @stack.add_inner(block.inner_labels(side))
+    @stack.add_inner(start.inner)
     standing = @stack.standing()
   } else if @stack.add_to_bare_label(words, terms) {
     standing = @stack.standing()

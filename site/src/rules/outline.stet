@@ -1,12 +1,10 @@
 // Works out a contract's clauses from its numbers and headings.
-import ./captions { has_verb, is_only_caption, is_short, looks_like_heading }
+import ./blocks { Block, Role }
+import ./captions { has_verb, is_short, looks_like_heading }
 import ./digit_lists { DigitLists }
-import ./labels { Label, is_clause_number, is_item, is_roman, label_of, number_of }
-import ./prose {
-  begins_with_a_to_z, has_no_lower_case, is_capitalized, is_in_capitals, with_plain_spaces,
-}
-import ./redline { Paragraph, Side, is_deleted, text_of }
-import ./run_in
+import ./labels { Label, is_clause_number, number_of }
+import ./prose { has_no_lower_case, is_capitalized, with_plain_spaces }
+import ./redline { Paragraph, is_deleted }
 import ./run_on { Link }
 
 pub data Clause {
@@ -18,92 +16,6 @@ pub data Clause {
   // What goes before a number that's within it, such as "Exhibit A, ", or "".
   annex: Text = "",
   blocks: List<Block> = [],
-}
-
-pub data Block { paragraph: Paragraph, role: Role }
-
-// A head starts its clause, and may leave its title to the next paragraph. An item in full repeats
-// its clause's number, as "4.2(b)" does.
-pub type Role = head | title | item_in_digits | item_in_full | body | contents
-
-fn Block.text(self, side: Side) -> Text {
-  with_plain_spaces("{@paragraph.label} {text_of(@paragraph.pieces, side)}")
-}
-
-// The labels of the item that a head goes on to after its number or caption.
-pub fn Block.run_in_labels(self, side: Side) -> List<Text> {
-  if @role != :head { return [] }
-  text = @text(side)
-  label = label_of(text) else Label { level: :heading, number: "", rest: text }
-  label.run_in()?.labels else []
-}
-
-// The labels of an item that's written in full, as "4.2(a)(i)" is, apart from its clause's number.
-pub fn Block.path(self, side: Side) -> List<Text> {
-  if @role is not :head | :item_in_digits | :item_in_full { return [] }
-  label = label_of(@text(side)) else return []
-  if @role == :item_in_digits and not label.path.is_empty() {
-    [label.number] + label.path
-  } else {
-    label.path
-  }
-}
-
-// The labels that come straight after its own, as the "(i)" of "(a) (i) Seller" does.
-pub fn Block.inner_labels(self, side: Side) -> List<Text> {
-  if @item(side).is_empty() { return [] }
-  run_in.first_labels(@text(side).words().list()[1..])
-}
-
-// How many bytes at the start of its text are a number and a caption.
-pub fn Block.caption_size(self, side: Side) -> Int {
-  text = text_of(@paragraph.pieces, side)
-  is_heading = (@paragraph.is_heading and is_short(text))
-    or (@role == :body and looks_like_heading(text.trim()))
-  if @role is :title | :contents or (is_heading and not has_verb(text)) { return text.size }
-  title = @title(side)
-  if not is_only_caption(title) { return 0 }
-  var rest = text[..]
-  for word in title.words() { rest = rest.cut_text(word).1 else return 0 }
-  text.size - rest.trim_start_chars(ascii_set(".:")).size
-}
-
-// An item has one only if a sentence comes after it, since "(a) All Affiliates." may be all of it.
-fn Block.title(self, side: Side) -> Text {
-  text = @text(side).trim()
-  if @item(side).is_empty() {
-    return if @role == :head { label_of(text)?.title() else text } else { "" }
-  }
-
-  (opening, some(_)) = (text.cut(' ').1 else "").cut_text(". ") else return ""
-  opening.trim()
-}
-
-// Whether it's no item, and begins in lower case, as "but excludes taxes" does after a list.
-pub fn Block.goes_on(self) -> Bool {
-  @role == :body
-    and @paragraph.nesting is none
-    and Side.all.any(side => @item(side).is_empty() and begins_with_a_to_z(@text(side).trim()))
-}
-
-// Its label as an item in a list, such as "(a)", or "".
-pub fn Block.item(self, side: Side) -> Text {
-  if @path(side).last() is some(label) { return label }
-  if @role is not :body | :item_in_digits { return "" }
-  text = @text(side)
-  first = text.trim_start().cut_in(ascii_set(" \t\r\n")).0
-  if is_item(first) { return first }
-  if @role == :item_in_digits and digit_lists.number_in(first) is not none { return first }
-
-  // A typed "A." could be an initial, but one that Word supplies for an inner level can't.
-  letters = first.strip_suffix(".") else return ""
-  is_inner = not @paragraph.label.is_empty() and (@paragraph.nesting?.depth else 0) > 0
-  is_lettered = letters.lower_ascii().bytes.all(c => c is 'a'..='z')
-  if (is_roman(letters) and not is_capitalized(letters)) or (is_inner and is_lettered) {
-    first
-  } else {
-    ""
-  }
 }
 
 // An item such as 3.1.2 has a number of its own, which takes the place of the clause's.
@@ -146,7 +58,7 @@ pub fn clauses_of(paragraphs: [Paragraph]) -> List<Clause> {
       clauses.push(Clause { id, number: preamble, title: "" })
     }
 
-    clauses[clauses.size - 1].blocks.push(Block { paragraph, role })
+    clauses[clauses.size - 1].blocks.push(Block(paragraph, role))
   }
 
   clauses

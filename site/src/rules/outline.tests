@@ -31,7 +31,7 @@ test "clauses are found by their numbers, and nest under articles and exhibits" 
     ("Exhibit A Prices", []),
     ("Exhibit A, 1 Bolts", [6]),
   ]
-  expect clauses[4].blocks.map(it => it.item(:after)) == ["", "(a)", "(iv)", "", ""]
+  expect clauses[4].blocks.map(it => it.start(:after).item) == ["", "(a)", "(iv)", "", ""]
 }
 
 test "a renumbered clause has its new number, and a deleted one keeps its old" {

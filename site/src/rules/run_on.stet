@@ -1,7 +1,7 @@
 // Tells where a sentence runs on past a tracked break, a <br> or the end of a long line.
+import ./blocks { Start }
 import ./captions
 import ./labels { Label }
-import ./outline { Block }
 import ./phrases
 import ./prose { begins_with_a_to_z, is_capitalized, is_in_capitals, with_plain_spaces, word_set }
 import ./redline { Paragraph, Side, text_of }
@@ -116,7 +116,7 @@ fn link_of(paragraphs: [Paragraph], line: Str) -> Link {
   label = labels.label_of(text)
   if label is some(it) and is_only_mentioned(it, line, paragraphs) { return :mid_sentence }
   side: Side = if redline.is_deleted(paragraph.pieces) { :before } else { :after }
-  if not Block { paragraph, role: :body }.item(side).is_empty() { return :apart }
+  if not Start(paragraph, :body, side).item.is_empty() { return :apart }
   if label is not none { return :unless_clause }
   is_shouted = captions.looks_like_heading(text) and not is_in_capitals(line)
   if is_shouted or (paragraph.is_heading and not begins_with_a_to_z(text)) {
