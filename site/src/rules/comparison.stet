@@ -75,7 +75,7 @@ fn Half.new(passage: Passage, side: Side, all: [Sentence]) -> Half {
     lower: paragraph.lower_ascii(),
     start: passage.excerpt.span.start,
     sentences: passage.sentence_spans().map(span => (span, Gist(span.of(paragraph)))),
-    defines: home.terms(),
+    defines: home.defines.terms(),
     is_under_duty: home.is_under_duty(side),
     caption_size: all[home.paragraph].caption_sizes[Int(side)],
   }

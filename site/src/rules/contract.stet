@@ -4,10 +4,10 @@ import ./blocks { Block }
 import ./captions
 import ./classify { Finding, Setting }
 import ./comparison { Difference }
+import ./definitions { OpenDefinition, Scope }
 import ./describe { describe, describe_aside }
 import ./flow { Flow }
 import ./kinds { Kind }
-import ./list_names { Term }
 import ./lists { Citation, LeadIn, Lists }
 import ./moves
 import ./outline { Clause }
@@ -35,10 +35,7 @@ pub data Sentence {
   // whole.
   item: Citation,
   lead_in: LeadIn,
-  // The terms whose formal definitions this is part of.
-  defines: List<Text>,
-  // The names that the lists that it's in were given in parentheses.
-  list_names: List<Term>,
+  defines: Scope,
   // It's only the number and title of a clause, at the clause's head or in a table of contents.
   is_caption: Bool,
   // On each side, how many of its bytes come before the end of its paragraph's caption.
@@ -52,9 +49,6 @@ pub fn Sentence.whole(self, side: Side) -> Text {
   text = text_of(@pieces, side)
   if text.is_blank() { "" } else { single_spaced("{@lead_in.on(side)} {text}") }
 }
-
-// The terms whose meanings all of it is part of.
-pub fn Sentence.terms(self) -> List<Text> { @defines + @list_names.map(it => it.name) }
 
 pub data Change {
   key id: Int,
@@ -124,44 +118,28 @@ pub fn Contract.new(redline: Redline) -> Contract {
   clauses = outline.clauses_of(redline.paragraphs)
   var all = List<Sentence>(), open_lists = Lists()
   for clause in clauses { add_sentences(edit all, edit open_lists, clause) }
-  for (id, name) in open_lists.gathered() { all[id].list_names.push(name) }
+  for side in Side.all { definitions.gather(open_lists.items(side), edit all) }
 
-  glossary =
-    Glossary(all.flat_map(it => definitions_in(it.pieces).map(found => found.term) + it.defines))
+  glossary = Glossary(
+    all.flat_map(it => definitions.found_in(it.pieces).map(found => found.term) + it.defines.formal)
+  )
   for edit sentence in all { sentence.find_uses(glossary) }
   changes = moves.retold(changes_of(all, clauses, glossary), all, clauses, glossary)
   Contract { changes, clauses, sentences: all, glossary }
 }
 
-// A formal definition lasts to the end of its paragraph, and through any typed items or words in
-// lower case that follow, unless another begins first. Whatever comes between, it also takes in
-// every item of its list.
 fn add_sentences(edit all: List<Sentence>, edit open_lists: Lists, clause: Clause) {
-  var defines = List<Text>()
+  var definition = OpenDefinition()
   for block in clause.blocks {
-    is_item = block.has_item_label()
-    runs_on = is_item or (all.last() is some(previous) and opens_list(previous.pieces))
-    if not runs_on { defines = [] }
-    var term_above: LeadIn? = none
-    if all.find_last_where(it => it.can_go_on_in(block)) is some(above) {
-      term_above = all[above].define_by(block)
-      if term_above is not none or block.goes_on() { defines = all[above].defines }
-    }
-
     parts = sentences.split(block.paragraph.pieces)
-    formal =
-      parts.map(pieces => definitions_in(pieces).filter(it => it.is_formal).map(it => it.term))
-    last_terms = formal.last_where(it => not it.is_empty()) else copy defines
-    positions = open_lists.add(block, parts, all.size, last_terms)
+    term_above = definition.begin_paragraph(block, edit all)
+    positions = open_lists.add(block, parts, all.size, definition.add(parts))
     asides = asides_by_sentence(block.paragraph.asides, parts)
     var caption_sizes = Side.all.map(side => block.caption_size(side))
     for at, pieces in parts {
-      if not formal[at].is_empty() { defines = formal[at] }
       breaks = if at == parts.size - 1 { block.paragraph.breaks() } else { [] }
       is_first = all.last()?.clause != some(clause.id)
-      is_caption = block.role is :contents | :title
-        or (is_first and formal[at].is_empty() and ends_in_title(pieces, clause))
-      listed_terms = positions[at].terms.filter(it => it.is_formal()).map(it => it.name)
+      is_caption = block.role is :contents | :title or (is_first and is_title(pieces, clause))
       all.push(Sentence {
         id: all.size,
         clause: clause.id,
@@ -172,8 +150,7 @@ fn add_sentences(edit all: List<Sentence>, edit open_lists: Lists, clause: Claus
         asides: asides[at],
         item: positions[at].citation,
         lead_in: if at == 0 and term_above is some(it) { it } else { positions[at].lead_in },
-        defines: distinct(copy defines + listed_terms),
-        list_names: positions[at].terms.filter(it => not it.is_formal()),
+        defines: positions[at].scope,
         is_caption,
         caption_sizes,
       })
@@ -181,23 +158,6 @@ fn add_sentences(edit all: List<Sentence>, edit open_lists: Lists, clause: Claus
       for side in Side.all { caption_sizes[Int(side)] -= text_of(pieces, side).size }
     }
   }
-}
-
-// A blank line or a text box can come between a sentence and the paragraph that carries it on.
-fn Sentence.can_go_on_in(self, block: Block) -> Bool {
-  @is_boxed == block.paragraph.is_boxed
-    and Side.all.any(side => not text_of(@pieces, side).is_blank())
-}
-
-// If this is a term by itself and `below` has its meaning, returns it to be read with that.
-fn Sentence.define_by(edit self, below: Block) -> LeadIn? {
-  own = LeadIn { before: text_of(@pieces, :before), after: text_of(@pieces, :after) }
-  named = Side.all.flat_map(
-    side => terms.explained_below(own.on(side), text_of(below.paragraph.pieces, side))
-  )
-  if named.is_empty() { return none }
-  @defines = distinct(named + @defines)
-  own
 }
 
 // A tracked break is read with the sentence that it comes after.
@@ -223,18 +183,11 @@ fn asides_by_sentence(asides: [Aside], parts: [List<Piece>]) -> List<List<Edit>>
   dealt
 }
 
-fn ends_in_title(sentence: [Piece], clause: Clause) -> Bool {
+// A clause that's named by the term that it defines has no caption.
+fn is_title(sentence: [Piece], clause: Clause) -> Bool {
   captions.is_only_caption(clause.title)
     and text_of(sentence, :after).trim().trim_suffix(".").ends_with(clause.title)
-}
-
-fn opens_list(sentence: [Piece]) -> Bool {
-  Side.all.any(side => text_of(sentence, side).trim().ends_with(":"))
-}
-
-// Both sides count, so that a term that's renamed or deleted is still looked for.
-pub fn definitions_in(sentence: [Piece]) -> List<Definition> {
-  Side.all.flat_map(side => terms.definitions_in(text_of(sentence, side)))
+    and definitions.formal_terms_in(sentence).is_empty()
 }
 
 fn Sentence.find_uses(edit self, glossary: Glossary) {
@@ -309,7 +262,9 @@ fn changed_pieces(
     is_struck = tracked.proposed_by is not none
     struck = if is_struck { "\n{search_form(site.before.sentence)}" } else { "" }
     earlier = if is_struck { Gist(site.before.sentence) } else { copy before }
-    named = earlier.terms_at(site.before.span) + after.terms_at(site.after.span) + sentence.terms()
+    named = earlier.terms_at(site.before.span)
+      + after.terms_at(site.after.span)
+      + sentence.defines.terms()
     setting = Setting {
       defines: distinct(named.map(term => glossary.name_of(term))),
       is_under_duty,

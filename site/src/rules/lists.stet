@@ -2,8 +2,8 @@
 import unicode
 import ./blocks { Block }
 import ./captions
+import ./definitions { ListedItem, Scope }
 import ./labels { bullet, is_roman }
-import ./list_names { Entry, Term }
 import ./phrases
 import ./prose {
   begins_in_any_lower_case, begins_with_a_to_z, has_no_lower_case, single_spaced, with_plain_spaces,
@@ -23,8 +23,8 @@ pub fn LeadIn.on(self, side: Side) -> Str {
 // An item's path, such as "(a)(ii)", comes after its clause's number, or else one such as 3.1.2.
 pub data Citation { number: Text? = none, path: Text = "" }
 
-// `terms` are those whose definitions its lists belong to. Every field is empty outside a list.
-pub data Position { citation: Citation, lead_in: LeadIn, terms: List<Term> }
+// Outside a list, a sentence has no citation or lead-in, and only its paragraph's scope.
+pub data Position { citation: Citation, lead_in: LeadIn, scope: Scope }
 
 // Each side is followed by itself, since a change can add or strike the words that open a list.
 pub type Lists { before: Trail = Trail {}, after: Trail = Trail {} }
@@ -32,15 +32,15 @@ pub type Lists { before: Trail = Trail {}, after: Trail = Trail {} }
 pub fn Lists.new() -> Lists { Lists {} }
 
 // Takes the contract's next block, along with the sentences that it's cut into, and places each.
-// `first` is the id of the first, and `defines` has the terms that it's defining as it ends.
+// `first` is the id of the first, and `scopes` has what each gets from its paragraph.
 pub fn Lists.add(
   edit self,
   block: Block,
   sentences: [List<Piece>],
   first: Int,
-  defines: [Text],
+  scopes: [Scope],
 ) -> List<Position> {
-  formal = defines.map(name => Term { name })
+  formal = copy scopes.last() else Scope()
   block_before = @before.add(block, sentences, first, formal, :before)
   block_after = @after.add(block, sentences, first, formal, :after)
   is_block_deleted = is_deleted(block.paragraph.pieces)
@@ -52,20 +52,20 @@ pub fn Lists.add(
     is_gone = is_block_deleted or (block.role == :head and is_deleted(sentences[at]))
     cited = if is_gone { before } else { after }
     citation = if at < cited.start { Citation {} } else { cited.citation }
-    Position { citation, lead_in, terms: before.terms + after.terms }
+    Position { citation, lead_in, scope: scopes[at].within_lists(before.scope, after.scope) }
   })
 }
 
-// Once every block is in, this pairs each sentence with any name that it gets from its list's end.
-pub fn Lists.gathered(self) -> List<(Int, Term)> {
-  list_names.gathered(@before.entries) + list_names.gathered(@after.entries)
+// Each item that has been added on that side.
+pub fn Lists.items(self, side: Side) -> [ListedItem] {
+  if side == :before { @before.items } else { @after.items }
 }
 
 // Where a block is on one side. The sentences before `start` are a head's, and not its item's.
 data Standing {
   citation: Citation = Citation {},
   lead_in: Text = "",
-  terms: List<Term> = [],
+  scope: Scope = Scope(),
   start: Int = 0,
   // If it only finishes a sentence after a list, this is the sentence that does.
   only: Int? = none,
@@ -76,7 +76,7 @@ fn Standing.of_sentence(self, at: Int) -> Standing {
 }
 
 // A sentence that its list has left unfinished, and where the last item was.
-data Unfinished { lead_in: Text, terms: List<Term>, tables: List<Int>, is_boxed: Bool }
+data Unfinished { lead_in: Text, scope: Scope, tables: List<Int>, is_boxed: Bool }
 
 type Trail {
   stack: Stack = Stack {},
@@ -87,7 +87,7 @@ type Trail {
   // The last words on this side have no break after them, since that's on the other side.
   is_mid_line: Bool = false,
   unfinished: Unfinished? = none,
-  entries: List<Entry> = [],
+  items: List<ListedItem> = [],
   lists_begun: Int = 0,
 }
 
@@ -96,7 +96,7 @@ fn Trail.add(
   block: Block,
   sentences: [List<Piece>],
   first: Int,
-  formal: [Term],
+  formal: Scope,
   side: Side,
 ) -> Standing {
   if block.role == :contents { return Standing {} }
@@ -118,41 +118,41 @@ fn Trail.add(
     if block.role == :head and @stack.gap == :nothing { @stack.gap = :text }
     if not is_item { return Standing {} }
     var trial = copy @stack
-    trial.add_item(label, nesting, "", [])
-    return Standing { ..trial.standing(), terms: [] }
+    trial.add_item(label, nesting, "", Scope())
+    return Standing { ..trial.standing(), scope: Scope() }
   }
 
   if block.role == :head { @begin_clause() }
   last = first + (sentences.find_last_where(it => not text_of(it, side).is_blank()) else 0)
-  terms = formal + names_ending(words, last)
+  scope = formal.ending_in(words, last)
   var standing: Standing? = none
   run_in = start.run_in
   if not run_in.is_empty() {
-    standing = @stack.add_run_in(run_in, sentences.map(it => text_of(it, side)), first, terms)
+    standing = @stack.add_run_in(run_in, sentences.map(it => text_of(it, side)), first, scope)
   } else if is_item {
     // A list that starts afresh in a table is still under whatever the table is under.
     if @outside is some(outside) and @stack.would_start_afresh(label, nesting) { @stack = outside }
     path = start.path
     if path.is_empty() {
-      @stack.add_item(label, nesting, words, terms)
+      @stack.add_item(label, nesting, words, scope)
     } else {
-      @stack.add_path(path, words, terms)
+      @stack.add_path(path, words, scope)
     }
 
     @stack.add_inner(start.inner)
     standing = @stack.standing()
-  } else if @stack.add_to_bare_label(words, terms) {
+  } else if @stack.add_to_bare_label(words, scope) {
     standing = @stack.standing()
   } else {
     may_be_caption = block.role == :head and texts.size == 1
-    @add_text(words, may_be_caption, @stack.terms_after(texts, may_be_caption, terms))
+    @add_text(words, may_be_caption, @stack.scope_after(texts, may_be_caption, scope))
   }
 
   @stack.running += running_labels(texts)
   item = standing else return @finish_sentence(block.paragraph, sentences, side)
   @unfinished = if ends_in_stop(words) { none } else { @stack.unfinished_at(block.paragraph) }
-  gathering = (closing_of(words)?.gathering else []).map(name => Term { name, named_in: last })
-  @enter(List.filled_by(sentences.size - item.start, at => first + item.start + at), gathering)
+  ids = List.filled_by(sentences.size - item.start, at => first + item.start + at)
+  @items.push(ListedItem(ids, @list_ids(), words, last))
   item
 }
 
@@ -169,7 +169,7 @@ fn Trail.finish_sentence(
   sentences: [List<Piece>],
   side: Side,
 ) -> Standing {
-  Unfinished { lead_in, terms, tables, is_boxed } = copy @unfinished else return Standing {}
+  Unfinished { lead_in, scope, tables, is_boxed } = copy @unfinished else return Standing {}
   text = text_of(paragraph.pieces, side)
 
   // A text box, a table, a line in capitals or a page number is passed over.
@@ -178,23 +178,18 @@ fn Trail.finish_sentence(
   goes_on = begins_in_any_lower_case(unicode.trim(text))
   if not goes_on or texts_on(sentences, side).size > 1 or ends_in_stop(text) { @unfinished = none }
   if not goes_on { return Standing {} }
-  Standing { lead_in, terms, only: sentences.find_where(it => not text_of(it, side).is_blank()) }
+  Standing { lead_in, scope, only: sentences.find_where(it => not text_of(it, side).is_blank()) }
 }
 
-// The names in the parentheses that end `words`, which are in that sentence.
-fn names_ending(words: Str, sentence: Int) -> List<Term> {
-  (closing_of(words)?.names else []).map(name => Term { name, named_in: sentence })
-}
-
-// Records the item that was just added.
-fn Trail.enter(edit self, sentences: [Int], gathering: [Term]) {
+// The ids of the lists that the last item is in. Any that it has begun gets one now.
+fn Trail.list_ids(edit self) -> List<Int> {
   for edit list in @stack.open {
     if list.id is not none { continue }
     list.id = @lists_begun
     @lists_begun += 1
   }
 
-  @entries.push(Entry { sentences, lists: @stack.lists().filter_map(it => it.id), gathering })
+  @stack.lists().filter_map(it => it.id)
 }
 
 fn texts_on(sentences: [List<Piece>], side: Side) -> List<Text> {
@@ -207,8 +202,8 @@ fn running_labels(texts: [Text]) -> List<Count> {
   found.filter(it => labels.is_item("({it})")).flat_map(it => counts_of(it))
 }
 
-fn Trail.add_text(edit self, words: Str, may_be_caption: Bool, terms: [Term]) {
-  outside = @outside else return @stack.add_text(words, may_be_caption, terms)
+fn Trail.add_text(edit self, words: Str, may_be_caption: Bool, scope: Scope) {
+  outside = @outside else return @stack.add_text(words, may_be_caption, scope)
   if introduces(words) or @stack.open == outside.open {
     @stack = outside
     if introduces(words) { @stack.opener.add(" {words}") }
@@ -216,7 +211,7 @@ fn Trail.add_text(edit self, words: Str, may_be_caption: Bool, terms: [Term]) {
     @stack.gap = :text
   }
 
-  @stack.terms.extend(terms)
+  @stack.scope.add(scope)
 }
 
 fn Trail.follow_tables(edit self, block: Block) {
@@ -236,8 +231,8 @@ type Stack {
   open: List<OpenList> = [],
   gap: Gap = :nothing,
   opener: Text = "",
-  // The terms that the text since the last item was defining as it ended.
-  terms: List<Term> = [],
+  // What the text since the last item hands on to a list.
+  scope: Scope = Scope(),
   // The labels that have been in running text since the last item began.
   running: List<Count> = [],
 }
@@ -251,38 +246,39 @@ data OpenList {
   is_inner: Bool,
   // The text that introduced it, apart from any item that it's under.
   opener: Text,
-  // The terms that the text above it was defining.
-  terms: List<Term>,
+  // What the text above it handed on.
+  scope: Scope,
   // The labels that were in running text just above it.
   running: List<Count>,
   latest: Item,
 }
 
-// `words` is the item's last sentence, and `terms` are those that it's defining there.
-data Item { label: Text, count: Count, nesting: Nesting?, words: Text, terms: List<Term> }
+// `words` is the item's last sentence, and `scope` is what it hands on to an inner list.
+data Item { label: Text, count: Count, nesting: Nesting?, words: Text, scope: Scope }
 
 // The lists that the last item is in, outermost first.
 fn Stack.lists(self) -> [OpenList] {
   @open[@open.find_last_where(list => not list.is_inner) else 0..]
 }
 
-// The terms whose definitions the last item is under.
-fn Stack.terms_above(self) -> List<Term> {
-  parts = @lists().flat_map(list => [list.terms, list.latest.terms])
-  parts[..max(parts.size - 1, 0)].flat_map(it => it)
+// The definitions that the last item is under.
+fn Stack.scope_above(self) -> Scope {
+  var scope = Scope()
+  lists = @lists()
+  for at, list in lists {
+    scope.add(list.scope)
+    if at + 1 < lists.size { scope.add(list.latest.scope) }
+  }
+
+  scope
 }
 
-// The terms that a paragraph which is no item hands on to a list below. `own` are those it gives.
-fn Stack.terms_after(self, texts: [Text], may_be_caption: Bool, own: [Term]) -> List<Term> {
-  // With words such as "but excludes:", the definition above goes on. A name ends with its
-  // sentence.
-  goes_on = begins_with_a_to_z(texts[0]) and @gap == :nothing
-  above = @terms_above().filter(it => goes_on and (it.is_formal() or texts.size == 1))
-
-  // A name only reaches a list that these words open.
+// What a paragraph that's no item hands on to a list below.
+fn Stack.scope_after(self, texts: [Text], may_be_caption: Bool, own: Scope) -> Scope {
   last = texts[texts.size - 1]
   opens = opens_list(closing_of(last)?.rest else last, may_be_caption)
-  (above + own).filter(it => opens or it.is_formal())
+  above = if @gap == :nothing { @scope_above() } else { Scope() }
+  definitions.handed_on_by_text(own, above, texts, opens)
 }
 
 fn Stack.standing(self) -> Standing {
@@ -291,7 +287,7 @@ fn Stack.standing(self) -> Standing {
   var citation = Citation {}
   for list in lists { citation.add(list.latest) }
   lead_in = single_spaced(parts[..parts.size - 1].join(" "))
-  Standing { citation, lead_in, terms: @terms_above() }
+  Standing { citation, lead_in, scope: @scope_above() }
 }
 
 // Nothing shows which list the rest of the sentence belongs to, so it's given to the outermost that
@@ -299,16 +295,16 @@ fn Stack.standing(self) -> Standing {
 fn Stack.unfinished_at(self, item: Paragraph) -> Unfinished? {
   lists = @lists()
   for at, list in lists {
-    (words, terms) = if not list.opener.is_empty() {
-      (list.opener, list.terms)
+    (words, scope) = if not list.opener.is_empty() {
+      (list.opener, list.scope)
     } else if at + 1 < lists.size and opens_list(list.latest.words, true) {
-      (list.latest.words, list.latest.terms)
+      (list.latest.words, list.latest.scope)
     } else {
       continue
     }
 
     lead_in = single_spaced(words)
-    return Unfinished { lead_in, terms, tables: item.tables, is_boxed: item.is_boxed }
+    return Unfinished { lead_in, scope, tables: item.tables, is_boxed: item.is_boxed }
   }
 
   none
@@ -329,54 +325,53 @@ fn Stack.add_run_in(
   labels: [Text],
   sentences: [Text],
   first: Int,
-  terms: [Term],
+  scope: Scope,
 ) -> Standing? {
   label = labels[0]
   all = sentences.map(it => " {single_spaced(with_plain_spaces(it))} ")
   start = all.find_where(it => it.contains(" {label} ")) else return none
   (caption, rest) = all[start].cut_text(" {label} ")
   if not caption.is_blank() {
-    formal = terms.filter(it => it.is_formal())
-    @add_text(caption.trim(), true, formal + names_ending(caption, first + start))
+    @add_text(caption.trim(), true, scope.ending_in(caption, first + start))
   }
 
   words = all[start + 1..].last_where(it => not it.is_blank()) else "{label} {rest else ""}"
-  @add_item(label, none, words.trim(), terms)
+  @add_item(label, none, words.trim(), scope)
   @add_inner(labels[1..])
   Standing { citation: Citation { path: labels.join("") }, start }
 }
 
-fn Stack.add_text(edit self, words: Str, may_be_caption: Bool, terms: [Term]) {
+fn Stack.add_text(edit self, words: Str, may_be_caption: Bool, scope: Scope) {
   if introduces(words) {
     @gap = :introduction
     @opener = words
-    @terms = terms
+    @scope = scope
   } else if not has_no_lower_case(words) {
     // A line in capitals, or a page number, is passed over.
     @gap = :text
     @opener = if is_unfinished(words, may_be_caption) { words } else { "" }
-    @terms = terms
+    @scope = scope
   }
 }
 
 // A label can have a cell or a line to itself, but "(1)" alone is likelier to be a figure.
-fn Stack.add_to_bare_label(edit self, words: Str, terms: [Term]) -> Bool {
+fn Stack.add_to_bare_label(edit self, words: Str, scope: Scope) -> Bool {
   if @open.is_empty() or @gap != :nothing { return false }
   edit item = @open[@open.size - 1].latest
   if item.words != item.label or item.count.style == :digits { return false }
   item.words.add(" {words}")
-  item.terms.extend(terms.filter(it => not it.is_formal()))
+  item.scope.add_words_beside_label(scope)
   true
 }
 
-fn Stack.add_item(edit self, label: Str, nesting: Nesting?, words: Str, terms: [Term]) {
+fn Stack.add_item(edit self, label: Str, nesting: Nesting?, words: Str, scope: Scope) {
   counts = counts_of(label)
   found = @list_for(counts, nesting)
-  @put(Item { label, count: found?.1 else counts[0], nesting, words, terms }, found?.0)
+  @put(Item { label, count: found?.1 else counts[0], nesting, words, scope }, found?.0)
 }
 
 // A path such as (a)(ii) says just which lists its item is in.
-fn Stack.add_path(edit self, path: [Text], words: Str, terms: [Term]) {
+fn Stack.add_path(edit self, path: [Text], words: Str, scope: Scope) {
   var at = @open.size - @lists().size, shared = 0
   while shared < path.size - 1 and @open.get(at)?.latest.label == some(path[shared]) {
     at += 1
@@ -387,7 +382,7 @@ fn Stack.add_path(edit self, path: [Text], words: Str, terms: [Term]) {
   (label, counts) = (path[shared], counts_of(path[shared]))
   count =
     counts.first_where(it => some(it.style) == @open.get(at)?.latest.count.style) else counts[0]
-  @put(Item { label, count, nesting: none, words, terms }, if at < @open.size { at } else { none })
+  @put(Item { label, count, nesting: none, words, scope }, if at < @open.size { at } else { none })
   @add_inner(path[shared + 1..])
 }
 
@@ -398,7 +393,7 @@ fn Stack.put(edit self, take item: Item, list: Int?) {
     @open[at].latest = item
     if @gap == :introduction {
       @open[at].opener = @opener
-      @open[at].terms = @terms
+      @open[at].scope = @scope
       if not begins_with_a_to_z(@opener) { @open[at].id = none }
     }
   } else {
@@ -412,8 +407,8 @@ fn Stack.put(edit self, take item: Item, list: Int?) {
 fn Stack.add_inner(edit self, labels: [Text]) {
   for label in labels {
     edit outer = @open[@open.size - 1].latest
-    (words, terms) = (replace(edit outer.words, ""), replace(edit outer.terms, []))
-    @start_list(Item { label, count: counts_of(label)[0], nesting: none, words, terms })
+    (words, scope) = (replace(edit outer.words, ""), replace(edit outer.scope, Scope()))
+    @start_list(Item { label, count: counts_of(label)[0], nesting: none, words, scope })
   }
 }
 
@@ -483,7 +478,7 @@ fn Stack.start_list(edit self, take item: Item) {
   // A list that stands by itself ends any earlier one in its style.
   alike = @open.find_where(list => list.latest.count.style == item.count.style)
   if not is_inner and alike is some(at) { @open.truncate(at) }
-  @open.push(OpenList { is_inner, opener: @opener, terms: @terms, running: @running, latest: item })
+  @open.push(OpenList { is_inner, opener: @opener, scope: @scope, running: @running, latest: item })
 }
 
 // The part of a sentence that comes before its first label in a style, or "" if it has none.
@@ -522,7 +517,7 @@ fn introduces(words: Str) -> Bool {
       and ["-", "–", "—", " following.", " follows."].any(end => words.ends_with(end)))
 }
 
-// It breaks off, as "Seller shall not" does. So does "3.1 Payment terms", which is only a caption.
+// It breaks off, as "Seller shall not" does. So does "3.1 Payment scope", which is only a caption.
 fn is_unfinished(words: Str, may_be_caption: Bool) -> Bool {
   if may_be_caption and captions.is_short(words) and not phrases.is_binding(tokens.split(words)) {
     return false

@@ -55,8 +55,8 @@ pub fn reach_of(term: Str, defined_in: Int, contract: Contract) -> Reach {
 fn is_own(sentence: Sentence, term: Str, result_id: Int, contract: Contract) -> Bool {
   if sentence.id == result_id { return true }
   item = contract.sentences[result_id]
-  names = item.list_names.filter(it => it.named_in == sentence.id)
-  if names.any(it => contract.glossary.name_of(it.name) == term) { return true }
+  names = item.defines.names_given_in(sentence.id)
+  if names.any(name => contract.glossary.name_of(name) == term) { return true }
   sentence.clause == item.clause and Side.all.any(side => {
     opening = sentence.whole(side)
     not opening.is_empty() and item.whole(side).starts_with("{opening} ")
