@@ -1,7 +1,7 @@
 // Tells the items of a list that's numbered "1.", "3.1" or "3.1.1" from clauses, which look much
 // the same.
 import ./labels
-import ./lists
+import ./opening_words { ends_in_opening_words }
 import ./prose { begins_in_any_lower_case }
 import ./redline { Paragraph, Side, text_of }
 
@@ -80,7 +80,7 @@ fn follows_opening(paragraphs: [Paragraph], at: Int, head: Int?) -> Bool {
     if text_of(paragraphs[at].pieces, side).is_blank() { return false }
     above = paragraphs[..at].find_last_where(it => not text_of(it.pieces, side).is_blank())
       else return false
-    lists.ends_in_opening_words(paragraphs[above].pieces, side, head == above)
+    ends_in_opening_words(paragraphs[above].pieces, side, head == above)
   })
 }
 

@@ -1,17 +1,16 @@
 // Works out which lists an item is in, and so what it's cited as and what's read before it.
 import unicode
 import ./blocks { Block }
-import ./captions
+import ./counts { Count, counts_of, running_labels, words_before }
 import ./definitions { ListedItem, Scope }
-import ./labels { bullet, is_roman }
-import ./phrases
+import ./labels { bullet }
+import ./opening_words { introduces, is_unfinished, opens_list, texts_on }
 import ./prose {
   begins_in_any_lower_case, begins_with_a_to_z, has_no_lower_case, single_spaced, with_plain_spaces,
 }
 import ./redline { Nesting, Paragraph, Piece, Side, is_deleted, text_of }
-import ./sentences { ends_in_stop, split }
+import ./sentences { ends_in_stop }
 import ./terms { closing_of }
-import ./tokens
 
 // The words that open each list above an item, outermost first.
 pub data LeadIn { before: Text = "", after: Text = "" }
@@ -190,16 +189,6 @@ fn Trail.list_ids(edit self) -> List<Int> {
   }
 
   @stack.lists().filter_map(it => it.id)
-}
-
-fn texts_on(sentences: [List<Piece>], side: Side) -> List<Text> {
-  sentences.map(it => Text(text_of(it, side).trim())).filter(it => not it.is_empty())
-}
-
-// The labels in the midst of some text, as in "Seller shall (a) pack and (b) ship".
-fn running_labels(texts: [Text]) -> List<Count> {
-  found = texts.flat_map(text => text.split('(').list()[1..].map(it => it.cut(')').0))
-  found.filter(it => labels.is_item("({it})")).flat_map(it => counts_of(it))
 }
 
 fn Trail.add_text(edit self, words: Str, may_be_caption: Bool, scope: Scope) {
@@ -481,14 +470,6 @@ fn Stack.start_list(edit self, take item: Item) {
   @open.push(OpenList { is_inner, opener: @opener, scope: @scope, running: @running, latest: item })
 }
 
-// The part of a sentence that comes before its first label in a style, or "" if it has none.
-fn words_before(style: Style, sentence: Str) -> Text {
-  parts = sentence.split('(').list()
-  at = parts[1..].find_where(it => running_labels(["({it}"]).any(count => count.style == style))
-    else return ""
-  parts[..at + 1].join("(")
-}
-
 fn Stack.is_item_introducing(self) -> Bool {
   @open.last() is some(list) and introduces(list.latest.words)
 }
@@ -499,68 +480,4 @@ fn may_be_level(one: Nesting?, other: Nesting?) -> Bool {
 
 fn is_within(inner: Nesting?, outer: Nesting?) -> Bool {
   inner is some(low) and outer is some(high) and low.list == high.list and low.depth > high.depth
-}
-
-pub fn ends_in_opening_words(paragraph: [Piece], side: Side, is_head: Bool) -> Bool {
-  texts = texts_on(split(paragraph), side)
-  words = texts.last() else return false
-  opens_list(words, is_head and texts.size == 1)
-}
-
-fn opens_list(words: Str, may_be_caption: Bool) -> Bool {
-  not words.is_empty() and (introduces(words) or is_unfinished(words, may_be_caption))
-}
-
-fn introduces(words: Str) -> Bool {
-  words.ends_with(":")
-    or (words.words().list().size > 1
-      and ["-", "–", "—", " following.", " follows."].any(end => words.ends_with(end)))
-}
-
-// It breaks off, as "Seller shall not" does. So does "3.1 Payment scope", which is only a caption.
-fn is_unfinished(words: Str, may_be_caption: Bool) -> Bool {
-  if may_be_caption and captions.is_short(words) and not phrases.is_binding(tokens.split(words)) {
-    return false
-  }
-
-  words[words.size - 1] is 'a'..='z' | ','
-}
-
-// The style of 3.1.2 is `dotted("3.1")`.
-type Style = letters | capitals | roman | capital_roman | digits | dotted(Text) | unordered
-
-// An unordered item's ordinal is 0. The period tells "b." from "(b)".
-data Count { style: Style, ordinal: Int, has_period: Bool }
-
-// The ways to read a label, likeliest first. So "(i)" is the first in roman, or the ninth letter.
-fn counts_of(label: Str) -> List<Count> {
-  written = label.trim_prefix("(").trim_end_chars(ascii_set(".)"))
-  lower = written.lower_ascii()
-  has_period = label.ends_with(".")
-  var counts = List<Count>()
-  if is_roman(written) {
-    style: Style = if written == lower { :roman } else { :capital_roman }
-    counts.push(Count { style, ordinal: roman_value(lower), has_period })
-  }
-
-  // After z come aa and bb.
-  if lower.get(0) is some(letter) and letter is 'a'..='z' and lower.bytes.all(c => c == letter) {
-    style: Style = if written == lower { :letters } else { :capitals }
-    counts.push(Count { style, ordinal: 26 * (lower.size - 1) + Int(letter - 'a') + 1, has_period })
-  }
-
-  if written.parse_digits(10) is some(ordinal) {
-    counts.push(Count { style: :digits, ordinal, has_period })
-  }
-
-  if written.cut_last('.') is (stem, some(last)) and last.parse_digits(10) is some(ordinal) {
-    counts.push(Count { style: :dotted(stem), ordinal, has_period })
-  }
-
-  if counts.is_empty() { [Count { style: :unordered, ordinal: 0, has_period }] } else { counts }
-}
-
-fn roman_value(numeral: Str) -> Int {
-  sum = numeral.count("i") + 5 * numeral.count("v") + 10 * numeral.count("x")
-  if numeral.ends_with("iv") or numeral.ends_with("ix") { sum - 2 } else { sum }
 }
