@@ -1,12 +1,13 @@
 // Works out which lists an item is in, and so what it's cited as and what's read before it.
 import unicode
-import ./blocks { Block }
+import ./blocks { Block, Start }
 import ./counts { Count, counts_of, running_labels, words_before }
 import ./definitions { ListedItem, Scope }
 import ./labels { bullet }
-import ./opening_words { introduces, is_unfinished, opens_list, texts_on }
+import ./opening_words { introduces, is_unfinished, opens_list }
 import ./prose {
-  begins_in_any_lower_case, begins_with_a_to_z, has_no_lower_case, single_spaced, with_plain_spaces,
+  begins_in_any_lower_case, begins_with_a_to_z, has_no_lower_case, single_spaced, trimmed,
+  with_plain_spaces,
 }
 import ./redline { Nesting, Paragraph, Piece, Side, is_deleted, text_of }
 import ./sentences { ends_in_stop }
@@ -25,7 +26,7 @@ pub data Citation { number: Text? = none, path: Text = "" }
 // Outside a list, a sentence has no citation or lead-in, and only its paragraph's scope.
 pub data Position { citation: Citation, lead_in: LeadIn, scope: Scope }
 
-// Each side is followed by itself, since a change can add or strike the words that open a list.
+// Each side is followed by itself, since a change can add or delete the words that open a list.
 pub type Lists { before: Trail = Trail {}, after: Trail = Trail {} }
 
 pub fn Lists.new() -> Lists { Lists {} }
@@ -39,9 +40,8 @@ pub fn Lists.add(
   first: Int,
   scopes: [Scope],
 ) -> List<Position> {
-  formal = copy scopes.last() else Scope()
-  block_before = @before.add(block, sentences, first, formal, :before)
-  block_after = @after.add(block, sentences, first, formal, :after)
+  block_before = @before.add(block, Version(sentences, first, scopes, :before))
+  block_after = @after.add(block, Version(sentences, first, scopes, :after))
   is_block_deleted = is_deleted(block.paragraph.pieces)
   List.filled_by(sentences.size, at => {
     (before, after) = (block_before.of_sentence(at), block_after.of_sentence(at))
@@ -74,11 +74,37 @@ fn Standing.of_sentence(self, at: Int) -> Standing {
   if @only is none or @only == at { self } else { Standing {} }
 }
 
+// A block's sentences as one side has them.
+data Version {
+  side: Side,
+  // The text of each, which is blank if it's only on the other side.
+  sentences: List<Text>,
+  // Those that aren't empty, trimmed.
+  texts: List<Text>,
+  // The id of the first sentence, and of the last that has words.
+  first: Int,
+  last: Int,
+  // What it hands on to a list under it, if it's an item.
+  scope: Scope,
+}
+
+fn Version.new(all: [List<Piece>], first: Int, scopes: [Scope], side: Side) -> Version {
+  sentences = all.map(it => text_of(it, side))
+  texts = trimmed(sentences)
+  last = first + (sentences.find_last_where(it => not it.is_blank()) else 0)
+  scope = texts.last().map(words => scopes[scopes.size - 1].ending_in(words, last)) else Scope()
+  Version { side, sentences, texts, first, last, scope }
+}
+
+// Its last sentence, which is all of it that a later item is read with.
+fn Version.words(self) -> Str { @texts[@texts.size - 1] }
+
 // A sentence that its list has left unfinished, and where the last item was.
 data Unfinished { lead_in: Text, scope: Scope, tables: List<Int>, is_boxed: Bool }
 
+// The lists so far on one side.
 type Trail {
-  stack: Stack = Stack {},
+  stack: Stack = Stack(),
   // The tables that lay out the clause. Any other has lists of its own.
   layout: List<Int> = [],
   // In one of those others, this keeps the clause's lists until it ends.
@@ -90,117 +116,22 @@ type Trail {
   lists_begun: Int = 0,
 }
 
-fn Trail.add(
-  edit self,
-  block: Block,
-  sentences: [List<Piece>],
-  first: Int,
-  formal: Scope,
-  side: Side,
-) -> Standing {
+fn Trail.add(edit self, block: Block, version: Version) -> Standing {
   if block.role == :contents { return Standing {} }
   @follow_tables(block)
+  label = @label_of(block, version.side)
+  @follow_breaks(block.paragraph, version.side)
 
-  // A head with no words of its own stands for the last line of the paragraph above.
-  if block.role == :head and sentences.is_empty() { @begin_clause() }
-  texts = texts_on(sentences, side)
+  // A head with no words on either side stands for the last line of the paragraph above.
+  is_absent = version.texts.is_empty()
+  if block.role == :head and (not is_absent or version.sentences.is_empty()) { @begin_clause() }
+  if is_absent { return @pass_over(block, label) }
 
-  // Words that a change has made into an item went on from its opening words before that too.
-  start = block.start(side)
-  label = if @is_mid_line and start.item.is_empty() { block.start(:after).item } else { start.item }
-  nesting = block.paragraph.nesting
-  written = text_of(block.paragraph.pieces + block.paragraph.breaks(), side)
-  if not written.is_empty() { @is_mid_line = not written.ends_with("\n") }
-  is_item = not label.is_empty() or (block.role != :head and nesting is not none)
-  words = texts.last() else {
-    // What isn't on this side is left out of its lists, though it's told where it would stand.
-    if block.role == :head and @stack.gap == :nothing { @stack.gap = :text }
-    if not is_item { return Standing {} }
-    var trial = copy @stack
-    trial.add_item(label, nesting, "", Scope())
-    return Standing { ..trial.standing(), scope: Scope() }
-  }
-
-  if block.role == :head { @begin_clause() }
-  last = first + (sentences.find_last_where(it => not text_of(it, side).is_blank()) else 0)
-  scope = formal.ending_in(words, last)
-  var standing: Standing? = none
-  run_in = start.run_in
-  if not run_in.is_empty() {
-    standing = @stack.add_run_in(run_in, sentences.map(it => text_of(it, side)), first, scope)
-  } else if is_item {
-    // A list that starts afresh in a table is still under whatever the table is under.
-    if @outside is some(outside) and @stack.would_start_afresh(label, nesting) { @stack = outside }
-    path = start.path
-    if path.is_empty() {
-      @stack.add_item(label, nesting, words, scope)
-    } else {
-      @stack.add_path(path, words, scope)
-    }
-
-    @stack.add_inner(start.inner)
-    standing = @stack.standing()
-  } else if @stack.add_to_bare_label(words, scope) {
-    standing = @stack.standing()
-  } else {
-    may_be_caption = block.role == :head and texts.size == 1
-    @add_text(words, may_be_caption, @stack.scope_after(texts, may_be_caption, scope))
-  }
-
-  @stack.running += running_labels(texts)
-  item = standing else return @finish_sentence(block.paragraph, sentences, side)
-  @unfinished = if ends_in_stop(words) { none } else { @stack.unfinished_at(block.paragraph) }
-  ids = List.filled_by(sentences.size - item.start, at => first + item.start + at)
-  @items.push(ListedItem(ids, @list_ids(), words, last))
+  placed = @place(block, label, version)
+  @stack.add_running_labels(version.texts)
+  item = placed else return @finish_sentence(block.paragraph, version)
+  @remember(item, block.paragraph, version)
   item
-}
-
-fn Trail.begin_clause(edit self) {
-  @stack = Stack {}
-  @unfinished = none
-}
-
-// Takes a paragraph that's no item. If it goes on in lower case from an unfinished one, its first
-// sentence gets the list's opening words.
-fn Trail.finish_sentence(
-  edit self,
-  paragraph: Paragraph,
-  sentences: [List<Piece>],
-  side: Side,
-) -> Standing {
-  Unfinished { lead_in, scope, tables, is_boxed } = copy @unfinished else return Standing {}
-  text = text_of(paragraph.pieces, side)
-
-  // A text box, a table, a line in capitals or a page number is passed over.
-  is_apart = paragraph.is_boxed != is_boxed or paragraph.tables.any(id => not tables.has(id))
-  if is_apart or has_no_lower_case(text) { return Standing {} }
-  goes_on = begins_in_any_lower_case(unicode.trim(text))
-  if not goes_on or texts_on(sentences, side).size > 1 or ends_in_stop(text) { @unfinished = none }
-  if not goes_on { return Standing {} }
-  Standing { lead_in, scope, only: sentences.find_where(it => not text_of(it, side).is_blank()) }
-}
-
-// The ids of the lists that the last item is in. Any that it has begun gets one now.
-fn Trail.list_ids(edit self) -> List<Int> {
-  for edit list in @stack.open {
-    if list.id is not none { continue }
-    list.id = @lists_begun
-    @lists_begun += 1
-  }
-
-  @stack.lists().filter_map(it => it.id)
-}
-
-fn Trail.add_text(edit self, words: Str, may_be_caption: Bool, scope: Scope) {
-  outside = @outside else return @stack.add_text(words, may_be_caption, scope)
-  if introduces(words) or @stack.open == outside.open {
-    @stack = outside
-    if introduces(words) { @stack.opener.add(" {words}") }
-  } else {
-    @stack.gap = :text
-  }
-
-  @stack.scope.add(scope)
 }
 
 fn Trail.follow_tables(edit self, block: Block) {
@@ -208,15 +139,115 @@ fn Trail.follow_tables(edit self, block: Block) {
   if block.paragraph.tables.any(id => not @layout.has(id)) {
     if @outside is none { @outside = @stack }
   } else if @outside.take() is some(outside) {
-    // Words that introduced the table don't introduce an item that resumes after it.
     @stack = outside
-    if @stack.gap == :introduction { @stack.gap = :text }
+    @stack.pass_table()
   }
+}
+
+// Returns none if it's no item, and "" for one that has only a level, as an HTML item has.
+fn Trail.label_of(self, block: Block, side: Side) -> Text? {
+  // Words that a change has made into an item went on from its opening words before that too.
+  own = block.start(side).item
+  label = if @is_mid_line and own.is_empty() { block.start(:after).item } else { own }
+  has_level = block.role != :head and block.paragraph.nesting is not none
+  if has_level or not label.is_empty() { label } else { none }
+}
+
+fn Trail.follow_breaks(edit self, paragraph: Paragraph, side: Side) {
+  written = text_of(paragraph.pieces + paragraph.breaks(), side)
+  if not written.is_empty() { @is_mid_line = not written.ends_with("\n") }
+}
+
+fn Trail.begin_clause(edit self) {
+  @stack = Stack()
+  @unfinished = none
+}
+
+// What isn't on this side is left out of its lists, though it's told where it would stand.
+fn Trail.pass_over(edit self, block: Block, label: Text?) -> Standing {
+  if block.role == :head { @stack.pass_absent_head() }
+  item_label = label else return Standing {}
+  var trial = copy @stack
+  trial.add_item(item_label, block.paragraph.nesting, "", Scope())
+  Standing { ..trial.standing(), scope: Scope() }
+}
+
+// Adds the block to the lists, and returns where it stands if it's an item or has one run in.
+fn Trail.place(edit self, block: Block, label: Text?, version: Version) -> Standing? {
+  start = block.start(version.side)
+  if not start.run_in.is_empty() {
+    return @stack.add_run_in(start.run_in, version.sentences, version.first, version.scope)
+  }
+
+  if label is some(it) {
+    @add_item(it, start, block.paragraph.nesting, version)
+  } else if not @stack.add_to_bare_label(version.words(), version.scope) {
+    @add_text(version, block.role == :head and version.texts.size == 1)
+    return none
+  }
+
+  @stack.standing()
+}
+
+fn Trail.add_item(edit self, label: Str, start: Start, nesting: Nesting?, version: Version) {
+  // A list that starts afresh in a table is still under whatever the table is under.
+  if @outside is some(outside) and @stack.would_start_afresh(label, nesting) { @stack = outside }
+  if start.path.is_empty() {
+    @stack.add_item(label, nesting, version.words(), version.scope)
+  } else {
+    @stack.add_path(start.path, version.words(), version.scope)
+  }
+
+  @stack.add_inner(start.inner)
+}
+
+fn Trail.add_text(edit self, version: Version, may_be_caption: Bool) {
+  words = version.words()
+  opens = opens_list(closing_of(words)?.rest else words, may_be_caption)
+  scope =
+    definitions.handed_on_by_text(version.scope, @stack.scope_just_above(), version.texts, opens)
+  if @outside is some(outside) {
+    @stack.add_cell_text(words, scope, outside)
+  } else {
+    @stack.add_text(words, may_be_caption, scope)
+  }
+}
+
+// Keeps what later paragraphs may need of an item: its sentence to finish, or its list to name.
+fn Trail.remember(edit self, item: Standing, paragraph: Paragraph, version: Version) {
+  @unfinished = none
+  if not ends_in_stop(version.words()) and @stack.outermost_opening() is some((lead_in, scope)) {
+    @unfinished = Unfinished {
+      lead_in,
+      scope,
+      tables: paragraph.tables,
+      is_boxed: paragraph.is_boxed,
+    }
+  }
+
+  ids = List.filled_by(version.sentences.size - item.start, at => version.first + item.start + at)
+  lists = @stack.list_ids(edit @lists_begun)
+  @items.push(ListedItem(ids, lists, version.words(), version.last))
+}
+
+// Takes a paragraph that's no item. If it goes on in lower case from an unfinished one, its first
+// sentence gets the list's opening words.
+fn Trail.finish_sentence(edit self, paragraph: Paragraph, version: Version) -> Standing {
+  Unfinished { lead_in, scope, tables, is_boxed } = copy @unfinished else return Standing {}
+  text = text_of(paragraph.pieces, version.side)
+
+  // A text box, a table, a line in capitals or a page number is passed over.
+  is_apart = paragraph.is_boxed != is_boxed or paragraph.tables.any(id => not tables.has(id))
+  if is_apart or has_no_lower_case(text) { return Standing {} }
+  goes_on = begins_in_any_lower_case(unicode.trim(text))
+  if not goes_on or version.texts.size > 1 or ends_in_stop(text) { @unfinished = none }
+  if not goes_on { return Standing {} }
+  Standing { lead_in, scope, only: version.sentences.find_where(it => not it.is_blank()) }
 }
 
 // The lists that a later item could go on, outermost first. Text doesn't close them, since it may
 // only be more of an item.
-type Stack {
+pub type Stack {
   open: List<OpenList> = [],
   gap: Gap = :nothing,
   opener: Text = "",
@@ -245,6 +276,8 @@ data OpenList {
 // `words` is the item's last sentence, and `scope` is what it hands on to an inner list.
 data Item { label: Text, count: Count, nesting: Nesting?, words: Text, scope: Scope }
 
+pub fn Stack.new() -> Stack { Stack {} }
+
 // The lists that the last item is in, outermost first.
 fn Stack.lists(self) -> [OpenList] {
   @open[@open.find_last_where(list => not list.is_inner) else 0..]
@@ -262,12 +295,20 @@ fn Stack.scope_above(self) -> Scope {
   scope
 }
 
-// What a paragraph that's no item hands on to a list below.
-fn Stack.scope_after(self, texts: [Text], may_be_caption: Bool, own: Scope) -> Scope {
-  last = texts[texts.size - 1]
-  opens = opens_list(closing_of(last)?.rest else last, may_be_caption)
-  above = if @gap == :nothing { @scope_above() } else { Scope() }
-  definitions.handed_on_by_text(own, above, texts, opens)
+// The same, if nothing has come since that item.
+fn Stack.scope_just_above(self) -> Scope {
+  if @gap == :nothing { @scope_above() } else { Scope() }
+}
+
+// The ids of the lists that the last item is in. One that has none yet takes the next.
+fn Stack.list_ids(edit self, edit next_id: Int) -> List<Int> {
+  for edit list in @open {
+    if list.id is not none { continue }
+    list.id = next_id
+    next_id += 1
+  }
+
+  @lists().filter_map(it => it.id)
 }
 
 fn Stack.standing(self) -> Standing {
@@ -279,21 +320,15 @@ fn Stack.standing(self) -> Standing {
   Standing { citation, lead_in, scope: @scope_above() }
 }
 
-// Nothing shows which list the rest of the sentence belongs to, so it's given to the outermost that
-// has opening words.
-fn Stack.unfinished_at(self, item: Paragraph) -> Unfinished? {
+// Nothing shows which list the rest of the last item's sentence belongs to, so it's given to the
+// outermost that has opening words. This returns those, and what they hand on.
+fn Stack.outermost_opening(self) -> (Text, Scope)? {
   lists = @lists()
   for at, list in lists {
-    (words, scope) = if not list.opener.is_empty() {
-      (list.opener, list.scope)
-    } else if at + 1 < lists.size and opens_list(list.latest.words, true) {
-      (list.latest.words, list.latest.scope)
-    } else {
-      continue
+    if not list.opener.is_empty() { return (single_spaced(list.opener), list.scope) }
+    if at + 1 < lists.size and opens_list(list.latest.words, true) {
+      return (single_spaced(list.latest.words), list.latest.scope)
     }
-
-    lead_in = single_spaced(words)
-    return Unfinished { lead_in, scope, tables: item.tables, is_boxed: item.is_boxed }
   }
 
   none
@@ -341,6 +376,30 @@ fn Stack.add_text(edit self, words: Str, may_be_caption: Bool, scope: Scope) {
     @opener = if is_unfinished(words, may_be_caption) { words } else { "" }
     @scope = scope
   }
+}
+
+// `outside` is the stack as it was when the table began.
+fn Stack.add_cell_text(edit self, words: Str, scope: Scope, outside: Stack) {
+  if introduces(words) or @open == outside.open {
+    self = outside
+    if introduces(words) { @opener.add(" {words}") }
+  } else {
+    @gap = :text
+  }
+
+  @scope.add(scope)
+}
+
+fn Stack.add_running_labels(edit self, texts: [Text]) { @running += running_labels(texts) }
+
+// Words that introduced a table don't introduce an item that resumes after it.
+fn Stack.pass_table(edit self) {
+  if @gap == :introduction { @gap = :text }
+}
+
+// A head that's only on the other side starts no clause on this one, but still parts two lists.
+fn Stack.pass_absent_head(edit self) {
+  if @gap == :nothing { @gap = :text }
 }
 
 // A label can have a cell or a line to itself, but "(1)" alone is likelier to be a figure.

@@ -1,19 +1,15 @@
 // Tells the words that open a list, such as "Seller shall not:".
 import ./captions
 import ./phrases
+import ./prose { trimmed }
 import ./redline { Piece, Side, text_of }
 import ./sentences
 import ./tokens
 
 pub fn ends_in_opening_words(paragraph: [Piece], side: Side, is_head: Bool) -> Bool {
-  texts = texts_on(sentences.split(paragraph), side)
+  texts = trimmed(sentences.split(paragraph).map(it => text_of(it, side)))
   words = texts.last() else return false
   opens_list(words, is_head and texts.size == 1)
-}
-
-// The words of each of these sentences that has any on that side.
-pub fn texts_on(all: [List<Piece>], side: Side) -> List<Text> {
-  all.map(it => Text(text_of(it, side).trim())).filter(it => not it.is_empty())
 }
 
 pub fn opens_list(words: Str, may_be_caption: Bool) -> Bool {

@@ -10,6 +10,11 @@ pub fn with_plain_spaces(text: Str) -> Text { text.replace("\u{a0}", " ") }
 // It has one space between words, and none at its ends.
 pub fn single_spaced(text: Str) -> Text { text.words().list().join(" ") }
 
+// Trims each, and leaves out those that are then empty.
+pub fn trimmed(texts: [Text]) -> List<Text> {
+  texts.map(it => Text(it.trim())).filter(it => not it.is_empty())
+}
+
 // There are two tests for lower case, and "élan" passes only the second. The first decides where
 // sentences are cut, among other things, so to widen it would lose saved flags.
 pub fn begins_with_a_to_z(text: Str) -> Bool { text.get(0) is some('a'..='z') }
