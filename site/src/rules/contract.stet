@@ -8,7 +8,8 @@ import ./definitions { OpenDefinition, Scope }
 import ./describe { describe, describe_aside }
 import ./flow { Flow }
 import ./kinds { Kind }
-import ./lists { Citation, LeadIn, Lists }
+import ./list_stack { Citation }
+import ./lists { LeadIn, Lists }
 import ./moves
 import ./outline { Clause }
 import ./phrases
