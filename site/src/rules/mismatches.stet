@@ -1,6 +1,6 @@
 // Finds a number whose words and digits disagree, as in "sixty (30) days". It happens when someone
 // changes one half, and it's easy to miss by ear.
-import ./figures { ordinal_words }
+import ./figure_words { ordinal_words }
 import ./phrases
 import ./prose { word_set }
 import ./tokens { Token, text_at }

@@ -1,4 +1,5 @@
 // Knows the words that make an obligation, negate or govern a figure, and lawyers' stock phrases.
+import ./figure_words { is_month }
 import ./figures { Mention }
 import ./safeguard
 import ./tokens { Token, text_at }
@@ -56,7 +57,7 @@ pub fn is_binding(all: [Token]) -> Bool {
 pub fn obligations(all: [Token]) -> List<Mention> {
   var found = List<Mention>(), free_from = 0
   for at in 0..all.size {
-    if at < free_from or figures.is_month(all, at) { continue }
+    if at < free_from or is_month(all, at) { continue }
     end = end_of_phrase(all, at, binding) else end_of_phrase(all, at, qualifying) else continue
     free_from = if text_at(all, end) == "not" { end + 1 } else { end }
     found.push(Mention(:obligation, all[at..free_from]))
