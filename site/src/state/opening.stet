@@ -15,6 +15,9 @@ import ./sittings
 pub var problem = ""
 pub var attempts = 0
 
+// A contract has been opened, and its count hasn't been announced yet.
+var is_news_due = false
+
 pub fn open_sample() {
   open_file.stop()
   accept(sample.name, sample.redline())
@@ -76,6 +79,13 @@ fn accept(name: Str, redline: Redline) {
   @problem = ""
   review.open(name, redline)
   sittings.pick_up()
+  @is_news_due = true
+}
+
+// The sentences that go on the end of a contract's first count, and no later one.
+pub fn take_news() -> List<Text> {
+  if not replace(edit @is_news_due, false) { return [] }
+  (sittings.news() + [review.opened.warning]).filter(it => not it.is_empty())
 }
 
 fn refuse(reason: Str) {

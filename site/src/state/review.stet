@@ -16,7 +16,6 @@ pub data Opened {
 pub var opened = Opened {}
 pub var is_open = false
 pub var chosen = Choices {}
-var is_warning_due = false
 
 pub live search = @chosen.search
 pub live only_flagged = @chosen.only_flagged
@@ -40,13 +39,7 @@ pub fn open(name: Str, redline: Redline) {
   (left_out, warning) = (tally.left_out(redline), tally.warning(redline))
   @opened = Opened { name, contract: Contract(redline), left_out, warning }
   @is_open = true
-  @is_warning_due = not @opened.warning.is_empty()
   clear_filters()
-}
-
-// The warning goes on the end of a contract's first count, and no later one.
-pub fn take_warning() -> List<Text> {
-  if replace(edit @is_warning_due, false) { [@opened.warning] } else { [] }
 }
 
 // A contract that's put aside keeps its filters until another is opened.

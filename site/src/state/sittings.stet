@@ -14,8 +14,8 @@ live sitting = Sitting { choices: review.chosen, place: place.current }
 // What this tab opened with or last saved. Saving that again could undo another tab's change.
 var settled = Sitting {}
 
-// Something came back, and she hasn't been told yet.
-var has_news = false
+// Something came back when the contract was opened.
+var was_picked_up = false
 
 // This follows the filters and the place, and not the controls, so no change can skip it.
 task save_changes {
@@ -42,19 +42,18 @@ pub fn pick_up() {
   @settled = load() else Sitting {}
   review.choose(@settled.choices)
   place.start_at(@settled.place)
-  @has_news = review.filter != Filter {} or place.current is not none
+  @was_picked_up = review.filter != Filter {} or place.current is not none
 }
 
-// The sentences that go on the end of a contract's first count, and no later one.
-pub fn take_news() -> List<Text> {
-  if not @has_news { return [] }
-  @has_news = false
-  var news: List<Text> = ["Picked up where you left off."]
+// The sentences that say what came back. They name the place that she has now.
+pub fn news() -> List<Text> {
+  if not @was_picked_up { return [] }
+  var said: List<Text> = ["Picked up where you left off."]
   if place.current is some(at) {
-    news.push(
+    said.push(
       "Your place is {review.opened.contract.place_of(review.opened.contract.sentences[at])}."
     )
   }
 
-  news
+  said
 }

@@ -1,8 +1,8 @@
 import icons { Icon }
 import ../state/announcer { announce }
 import ../state/commands
+import ../state/opening
 import ../state/review
-import ../state/sittings
 import ./filters { Filters }
 import ./help { KeyHints }
 import ./overview { Overview }
@@ -19,7 +19,7 @@ pub view Workspace() {
 
     // A screen reader doesn't hear the page behind a dialog.
     while commands.overlay is not none { await sleep(400ms) }
-    news = sittings.take_news() + review.take_warning()
+    news = opening.take_news()
     announce(([review.counts, review.reasons] + news).join(" "))
   }
 
