@@ -9,7 +9,7 @@ import ./tokens
 // `wider` is its site with the words past its sentence's edge.
 pub fn describe(tracked: Edit, site: Site, wider: Site?, findings: [Finding]) -> Text {
   if tracked.proposed_by is some(proposer) {
-    gone = spoken(tracked.removed, tracked.removes_page_break)
+    gone = Words.removed_by(tracked).spoken()
     return "{tracked.author} deleted {gone}, which {proposer} had inserted."
   }
 
@@ -50,9 +50,9 @@ fn between(wider: Site?) -> Text {
 
 // An aside is only ever inserted or deleted, and a name in brackets stands for what has no words.
 pub fn describe_aside(tracked: Edit) -> Text {
-  text = "{tracked.removed}{tracked.added}"
-  thing = text.strip_prefix("[")?.strip_suffix("]").map(name => Text(name))
-    else spoken(text, tracked.removes_page_break or tracked.adds_page_break)
+  words = Words.of_both_sides(tracked)
+  thing =
+    words.text.strip_prefix("[")?.strip_suffix("]").map(name => Text(name)) else words.spoken()
   history = tracked.proposed_by.map(proposer => ", which {proposer} had inserted") else ""
   "{tracked.author} {if tracked.added.is_empty() { "deleted" } else { "inserted" }} {thing}{history}."
 }
@@ -62,10 +62,11 @@ fn deed(tracked: Edit, site: Site, findings: [Finding]) -> Text {
   if is_whole(after) and before.sentence.is_blank() { return "inserted all of this" }
   if is_whole(before) and after.sentence.is_blank() { return "deleted all of this" }
   (gone, come) = in_context(site, findings)
-  (from, to) = (spoken(gone, tracked.removes_page_break), spoken(come, tracked.adds_page_break))
+  (removed, added) = (Words.removed_by(tracked), Words.added_by(tracked))
+  (from, to) = (removed.widened_to(gone).spoken(), added.widened_to(come).spoken())
   if gone.is_empty() { return "inserted {to}" }
   if come.is_empty() { return "deleted {from}" }
-  "changed {from} to {to}{unheard(tracked, site, gone, come)}"
+  "changed {from} to {to}{unheard(removed, added, gone, come)}"
 }
 
 fn is_whole(excerpt: Excerpt) -> Bool {
@@ -103,33 +104,50 @@ fn whole_words(excerpt: Excerpt, alternative: Str) -> Text {
 }
 
 // Spells out the difference between two phrases that may sound the same.
-fn unheard(tracked: Edit, site: Site, gone: Str, come: Str) -> Text {
-  (removed, added) = (site.before.changed(), site.after.changed())
+fn unheard(removed: Words, added: Words, gone: Str, come: Str) -> Text {
   if gone != come and unicode.equals_no_case(gone, come) {
-    return if added == unicode.lower(added) {
+    return if added.text == unicode.lower(added.text) {
       ", in lower case"
     } else {
       ", with different capitals"
     }
   }
 
-  match (called(removed, tracked.removes_page_break), called(added, tracked.adds_page_break)) {
-    (some(name), _) if added.is_empty() => ", by deleting {name}"
-    (_, some(name)) if removed.is_empty() => ", by inserting {name}"
+  match (removed.name(), added.name()) {
+    (some(name), _) if added.text.is_empty() => ", by deleting {name}"
+    (_, some(name)) if removed.text.is_empty() => ", by inserting {name}"
     (some(one), some(other)) if one != other and gone == come and not gone.is_blank() =>
       ", by changing {one} to {other}"
     else => ""
   }
 }
 
-fn spoken(text: Str, has_page_break: Bool) -> Text {
-  if (called(text, has_page_break) else name_of(text.trim())) is some(name) { return name }
-  if text.is_blank() { "blank space" } else { "“{text.trim()}”" }
+// Some words to be said. A page break is only a space in their text.
+data Words { text: Text, has_page_break: Bool }
+
+fn Words.removed_by(tracked: Edit) -> Words {
+  Words { text: tracked.removed, has_page_break: tracked.removes_page_break }
+}
+
+fn Words.added_by(tracked: Edit) -> Words {
+  Words { text: tracked.added, has_page_break: tracked.adds_page_break }
+}
+
+fn Words.of_both_sides(tracked: Edit) -> Words {
+  has_page_break = tracked.removes_page_break or tracked.adds_page_break
+  Words { text: "{tracked.removed}{tracked.added}", has_page_break }
+}
+
+fn Words.widened_to(self, phrase: Str) -> Words { Words { ..self, text: phrase } }
+
+fn Words.spoken(self) -> Text {
+  if (@name() else name_of(@text.trim())) is some(name) { return name }
+  if @text.is_blank() { "blank space" } else { "“{@text.trim()}”" }
 }
 
 // Word usually ends a paragraph at a page break, so that name covers any blank space with it.
-fn called(text: Str, has_page_break: Bool) -> Str? {
-  if has_page_break and text.is_blank() { "a page break" } else { name_of(text) }
+fn Words.name(self) -> Str? {
+  if @has_page_break and @text.is_blank() { "a page break" } else { name_of(@text) }
 }
 
 table name_of(mark: Str) -> Str? {
