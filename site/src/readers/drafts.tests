@@ -11,8 +11,8 @@ pub table Author | full_name: Str {
   blank          | " "
 }
 
-// `struck` was inserted by its first author, and deleted by its second.
-pub type Mark = kept | inserted(Author) | deleted(Author) | struck(Author, Author)
+// `withdrawn` was inserted by its first author, and deleted by its second.
+pub type Mark = kept | inserted(Author) | deleted(Author) | withdrawn(Author, Author)
 
 pub table Content | text: Str {
   paragraph_break | "\n"
@@ -65,7 +65,7 @@ fn is_plainly_signed(mark: Mark) -> Bool {
   match mark {
     :kept => true
     :inserted(by) | :deleted(by) => not by.full_name.is_blank()
-    :struck(_, _) => false
+    :withdrawn(_, _) => false
   }
 }
 
@@ -77,8 +77,8 @@ fn in_text(stretch: Stretch) -> Text {
     :kept => text
     :inserted(by) if is_plain => "\{++{text}++}\{>>@{by.full_name}<<}"
     :inserted(by) => "\{~~~>{text}~~}\{>> @{by.full_name}: agreed <<}"
-    :deleted(by) | :struck(_, by) if is_plain => "\{--{text}--}\{>>@{by.full_name}<<}"
-    :deleted(by) | :struck(_, by) => "\{~~{text}~>~~}\{>>@{by.full_name}<<}"
+    :deleted(by) | :withdrawn(_, by) if is_plain => "\{--{text}--}\{>>@{by.full_name}<<}"
+    :deleted(by) | :withdrawn(_, by) => "\{~~{text}~>~~}\{>>@{by.full_name}<<}"
   }
 }
 
@@ -100,7 +100,7 @@ fn in_html(stretch: Stretch) -> Text {
     :kept => inside
     :inserted(by) => html_mark("ins", by, stretch.style, inside)
     :deleted(by) => html_mark("del", by, stretch.style, inside)
-    :struck(first, by) =>
+    :withdrawn(first, by) =>
       html_mark("ins", first, stretch.style, html_mark("del", by, stretch.style, inside))
   }
 }
@@ -176,7 +176,7 @@ fn word_marks(stretch: Stretch) -> List<(Text, Text)> {
     :kept => []
     :inserted(by) => [(ins, by)]
     :deleted(by) => [(del, by)]
-    :struck(first, by) => [(ins, first), (del, by)]
+    :withdrawn(first, by) => [(ins, first), (del, by)]
   }
 
   marks.map(((name, by)) => (Text(name), "w:author='{escaped(by.full_name)}'"))

@@ -23,7 +23,7 @@ fn marks_in(draft: [Stretch]) -> List<Edit> {
     :kept => none
     :inserted(by) => Edit { author: spoken(by), added: it.content.text }
     :deleted(by) => Edit { author: spoken(by), removed: it.content.text }
-    :struck(first, by) => Edit {
+    :withdrawn(first, by) => Edit {
       author: spoken(by),
       removed: it.content.text,
       proposed_by: spoken(first),

@@ -65,7 +65,7 @@ pub fn Codebook.fingerprint(self, name: Str) -> Fingerprint {
 }
 
 // A character that's in none of the words can still be the contract's, as in a name that was
-// inserted and then struck. This hides each from anyone who doesn't have the contract.
+// inserted and then deleted. This hides each from anyone who doesn't have the contract.
 fn Codebook.masked(self, search: Spelling) -> Spelling {
   parts = List.filled_by(search.parts.size, at => {
     :absent(code) = search.parts[at] else return search.parts[at]

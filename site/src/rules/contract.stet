@@ -259,10 +259,10 @@ fn changed_pieces(
   searchable = sentence.searchable()
   var changes = List<Change>()
   for Located { piece, tracked, site } in located {
-    // Words that were inserted and then struck are on neither side.
-    is_struck = tracked.proposed_by is not none
-    struck = if is_struck { "\n{search_form(site.before.sentence)}" } else { "" }
-    earlier = if is_struck { Gist(site.before.sentence) } else { copy before }
+    // Words that were inserted and then deleted are on neither side.
+    is_withdrawn = tracked.proposed_by is not none
+    withdrawn = if is_withdrawn { "\n{search_form(site.before.sentence)}" } else { "" }
+    earlier = if is_withdrawn { Gist(site.before.sentence) } else { copy before }
     named = earlier.terms_at(site.before.span)
       + after.terms_at(site.after.span)
       + sentence.defines.terms()
@@ -286,7 +286,7 @@ fn changed_pieces(
       tracked,
       description: describe(tracked, near, setting.guarded_site, findings),
       findings,
-      searchable: "{searchable}{struck}",
+      searchable: "{searchable}{withdrawn}",
     })
   }
 

@@ -87,7 +87,8 @@ fn Running.starts_line(self, span: Span) -> Bool {
   span.start == 0 or @lower[span.start - 1] == '\n'
 }
 
-// Words that were inserted and then struck are on neither side, so they're looked at by themselves.
+// Words that were inserted and then deleted are on neither side, so they're looked at by
+// themselves.
 fn holds_one(words: Str) -> Bool {
   safeguard.touches_in(words.lower_ascii(), Span { start: 0, end: words.size }, false)
 }

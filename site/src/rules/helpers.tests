@@ -30,13 +30,13 @@ table Scrap  | text: Str {
   shall      | " shall "
 }
 
-pub type Stroke = keep(Scrap) | insert(Scrap) | strike(Scrap) | exchange(Scrap, Scrap)
+pub type Stroke = keep(Scrap) | insert(Scrap) | delete(Scrap) | exchange(Scrap, Scrap)
 
 pub fn pieces_from(strokes: [Stroke]) -> List<Piece> {
   strokes.map(stroke => match stroke {
     :keep(scrap) => Piece.kept(scrap.text)
     :insert(scrap) => Piece.edited(redline.Edit { added: scrap.text })
-    :strike(scrap) => Piece.edited(redline.Edit { removed: scrap.text })
+    :delete(scrap) => Piece.edited(redline.Edit { removed: scrap.text })
     :exchange(gone, come) => Piece.edited(redline.Edit { removed: gone.text, added: come.text })
   })
 }

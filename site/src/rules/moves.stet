@@ -3,7 +3,7 @@ import ./classify { Finding }
 import ./comparison { Difference, differences_in }
 import ./contract { Change, Sentence }
 import ./describe { listed }
-import ./governing
+import ./move_doubts
 import ./kinds { Kind }
 import ./outline { Clause }
 import ./passages { Pair }
@@ -66,7 +66,7 @@ fn retellings_of(
         Deed { verb: "retyped" }
       }
 
-      if governing.opening_words_differ(pair, all) {
+      if move_doubts.opening_words_differ(pair, all) {
         deed.doubts.push("the lists’ opening words differ")
       }
 
@@ -105,10 +105,10 @@ fn move(pair: Pair, side: Side, elsewhere: Str) -> Deed {
     whither: " {if side == :before { "to" } else { "here from" }} {elsewhere}",
   }
 
-  if not governing.is_whole(own) {
+  if not move_doubts.is_whole(own) {
     deed.quoted = "“{single_spaced(own.text())}”"
     deed.doubts.push("it’s only part of a sentence")
-  } else if not governing.is_whole(other) {
+  } else if not move_doubts.is_whole(other) {
     deed.doubts.push("it’s only part of a sentence there")
   }
 

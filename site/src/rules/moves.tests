@@ -129,14 +129,14 @@ fn word_run(marks: [Str], text: Str) -> Text {
   run
 }
 
-// In Word, Ann moves the sentence, and Bo then strikes `struck` from it and types `typed_in`.
-fn moved_and_edited(struck: Str, typed_in: Str) -> Contract {
-  (left, right) = settle.cut_text(struck)
+// In Word, Ann moves the sentence, and Bo then deletes `withdrawn` from it and types `typed_in`.
+fn moved_and_edited(withdrawn: Str, typed_in: Str) -> Contract {
+  (left, right) = settle.cut_text(withdrawn)
   (from, to) = ("moveFrom w:author='Ann'", "moveTo w:author='Ann'")
   source = word_run([], "8.1 Claims. Notice is given. ") + word_run([from], settle)
   target = word_run([], "9.1 Costs. Costs are shared. ")
     + word_run([to], left)
-    + word_run([to, "del w:author='Bo'"], struck)
+    + word_run([to, "del w:author='Bo'"], withdrawn)
     + word_run(["ins w:author='Bo'"], typed_in)
     + word_run([to], right else "")
   Format.docx.contract("<w:p>{source}</w:p><w:p>{target}</w:p>")

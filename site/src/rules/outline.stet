@@ -206,7 +206,7 @@ fn take_title(edit parts: [Part], paragraphs: [Paragraph]) {
     parts[0] = :head(Label { ..label, title_below: paragraphs[at].wording() })
     parts[at] = :other(:title)
 
-    // A title that was struck out may have been replaced.
+    // A title that was deleted may have been replaced.
     if is_deleted(paragraphs[0].pieces) or not is_deleted(paragraphs[at].pieces) { return }
   }
 }

@@ -66,7 +66,7 @@ pub spec fn changes_running_text(sentences: [Sentence], sentence: Int, at: Int) 
     changes_span(running_text(sentences, is_boxed, side).lower_ascii(), start, end, is_break)
   }
 
-  // Words that were inserted and then struck are on neither side.
+  // Words that were inserted and then deleted are on neither side.
   is_in_own_words = tracked.proposed_by is not none
     and changes_span(tracked.removed.bytes.lower_ascii(), 0, tracked.removed.size, false)
   not is_blank_line and (is_in_text or is_in_own_words)

@@ -11,6 +11,7 @@ pub data Edit {
   removed: Text = "",
   added: Text = "",
   // This names whoever had inserted the removed words, if they were themselves a tracked change.
+  // Such words are called withdrawn. "Struck" is kept for words that are crossed out by hand.
   proposed_by: Text? = none,
   // A page break is a space in the text, so these say that there's one among the words.
   removes_page_break: Bool = false,
@@ -106,7 +107,7 @@ pub fn Piece.on(self, side: Side) -> Str {
   match self {
     :kept(text) => text
     :edited(change) if side == :after => change.added
-    // Words that one author inserted and another struck are on neither side.
+    // Words that one author inserted and another deleted are on neither side.
     :edited(change) => if change.proposed_by is none { change.removed } else { "" }
   }
 }

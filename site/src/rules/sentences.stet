@@ -70,8 +70,8 @@ pub fn sites(sentence: [Piece]) -> List<Located> {
     :edited(change) = piece else continue
 
     // Words that someone had inserted were only ever read among the other insertions.
-    struck_from: Side = if change.proposed_by is none { :before } else { :after }
-    before = excerpt(sentence, at, struck_from, change.removed)
+    removed_from: Side = if change.proposed_by is none { :before } else { :after }
+    before = excerpt(sentence, at, removed_from, change.removed)
     after = excerpt(sentence, at, :after, change.added)
     found.push(Located { piece: at, tracked: change, site: Site { before, after } })
   }

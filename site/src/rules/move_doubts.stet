@@ -1,4 +1,4 @@
-// Tells whether a move may have changed what its words govern.
+// Finds the reasons to doubt that a moved passage still says what it did.
 import unicode
 import ./capitals
 import ./captions
