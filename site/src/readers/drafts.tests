@@ -2,7 +2,7 @@
 import ../rules/contract { Contract }
 import ./marked_text
 import ./web_page
-import ./word
+import ./word_xml { marked_paragraph, paragraph, redline_with, tagged }
 
 pub table Author | full_name: Str {
   ann            | "Ann"
@@ -40,7 +40,7 @@ pub type Format = docx | html | marked
 
 pub fn Format.contract(self, draft: [Stretch]) -> Contract {
   Contract(match self {
-    :docx => word.read(word_parts(draft)) catch _ { panic("a draft's XML is well formed") }
+    :docx => redline_with(word_paragraphs(draft, none))
     :html => web_page.read("<p>{draft.map(in_html).join("")}</p>")
     :marked => marked_text.read(draft.map(in_text).join("")) catch _ {
       panic("a draft's marks are closed")
@@ -52,7 +52,9 @@ pub fn Format.contract(self, draft: [Stretch]) -> Contract {
 pub data TextBox { at: Int, inside: List<Stretch> }
 
 pub fn word_with_box(draft: [Stretch], box: TextBox) -> Contract {
-  Contract(word.read(word_parts(draft, box: box)) catch _ { panic("a draft's XML is well formed") })
+  anchor =
+    "<w:r><w:pict>{tagged("w:txbxContent", word_paragraphs(box.inside, none))}</w:pict></w:r>"
+  Contract(redline_with(word_paragraphs(draft, (box.at, anchor))))
 }
 
 // The part of a draft that a format can hold. Marked text has no pictures, or marks in marks, and
@@ -112,21 +114,7 @@ fn html_mark(name: Str, by: Author, style: Style, inside: Str) -> Text {
     :moved => "cite='mailto:{by.full_name.percent_encode()}'"
   }
 
-  "<{name} {signature}>{inside}</{name}>"
-}
-
-fn word_parts(draft: [Stretch], box: TextBox? = none) -> Map<Text, Text> {
-  anchor = box.map(it => {
-    (
-      it.at,
-      "<w:r><w:pict><w:txbxContent>{word_paragraphs(it.inside, none)}</w:txbxContent></w:pict></w:r>",
-    )
-  })
-
-  var parts = Map<Text, Text>()
-  parts["word/document.xml"] =
-    "<w:document><w:body>{word_paragraphs(draft, anchor)}</w:body></w:document>"
-  parts
+  tagged("{name} {signature}", inside)
 }
 
 // A break's style says where the paragraph that it ends stands. `extra` is a run and its position.
@@ -140,15 +128,15 @@ fn word_paragraphs(draft: [Stretch], extra: (Int, Text)?) -> Text {
     }
 
     marks = word_marks(stretch).map(it => "<{it.0} {it.1}/>").join("")
-    paragraph = "<w:p><w:pPr><w:rPr>{marks}</w:rPr></w:pPr>{replace(edit runs, "")}</w:p>"
+    ended = marked_paragraph(marks, runs: replace(edit runs, ""))
     body.add(match stretch.style {
-      :nested => "<w:sdt><w:sdtContent>{paragraph}</w:sdtContent></w:sdt>"
-      :boxed => "<w:tbl><w:tr><w:tc>{paragraph}</w:tc></w:tr></w:tbl>"
-      else => paragraph
+      :nested => "<w:sdt><w:sdtContent>{ended}</w:sdtContent></w:sdt>"
+      :boxed => "<w:tbl><w:tr><w:tc>{ended}</w:tc></w:tr></w:tbl>"
+      else => ended
     })
   }
 
-  "{body}<w:p>{runs}</w:p>"
+  body + paragraph(runs)
 }
 
 fn word_run(stretch: Stretch) -> Text {
@@ -165,7 +153,7 @@ fn word_run(stretch: Stretch) -> Text {
 
   var run = "<w:r><w:rPr><w:b/></w:rPr><w:lastRenderedPageBreak/>{inside}</w:r>"
   if stretch.style == :boxed { run = "<w:smartTag>{run}</w:smartTag>" }
-  for (mark, author) in word_marks(stretch).reversed() { run = "<{mark} {author}>{run}</{mark}>" }
+  for (mark, author) in word_marks(stretch).reversed() { run = tagged("{mark} {author}", run) }
   if stretch.style == :nested { "<w:hyperlink>{run}</w:hyperlink>" } else { run }
 }
 

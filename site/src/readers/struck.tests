@@ -3,7 +3,7 @@ import ../rules/helpers { Format }
 import ../rules/redline { Redline }
 import ./marked_text
 import ./web_page
-import ./word
+import ./word_xml { redline_with, run }
 
 // The words go in place of the @. `run` is a Word run's properties.
 table Look   | is_struck: Bool | html: Str                        | run: Str {
@@ -41,7 +41,7 @@ data Run { content: Content, look: Look, mark: Mark, is_look_outside: Bool }
 fn Run.written(self, format: Format) -> Text {
   text = @content.text
   if format == :docx {
-    return @mark.word.replace("@", "<w:r><w:rPr>{@look.run}</w:rPr><w:t>{text}</w:t></w:r>")
+    return @mark.word.replace("@", run(text, properties: @look.run))
   }
 
   (outer, inner) = if @is_look_outside {
@@ -64,11 +64,7 @@ fn redline_of(body: Str, format: Format, footnotes: Str = "") -> Redline {
     return web_page.read(`<style>.cut { text-decoration-line: line-through }</style>` + body)
   }
 
-  var parts = Map<Text, Text>()
-  parts["word/document.xml"] = "<w:document><w:body>{body}</w:body></w:document>"
-  parts["word/styles.xml"] = styles
-  parts["word/footnotes.xml"] = footnotes
-  word.read(parts) catch _ { panic("a test's XML is well formed") }
+  redline_with(body, others: [("styles", styles), ("footnotes", footnotes)])
 }
 
 fn drawn(paragraphs: [List<Run>], format: Format) -> Redline {
@@ -108,8 +104,8 @@ test in_html {
 
 fn in_word(body: Str) -> Int { redline_of(body, :docx).struck_passages }
 
-const struck_run = "<w:r><w:rPr><w:strike/></w:rPr><w:t>not</w:t></w:r>"
-const plain_run = "<w:r><w:t>pay</w:t></w:r>"
+const struck_run = run("not", properties: "<w:strike/>")
+const plain_run = run("pay")
 
 test "Word strikes words by their paragraph's style, and not by its mark" {
   expect in_word("<w:p><w:pPr><w:pStyle w:val='RedCut'/></w:pPr>{plain_run}</w:p>") == 1

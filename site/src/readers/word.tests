@@ -2,19 +2,12 @@ import ../rules/contract { Contract }
 import ../rules/helpers { Format, places_in }
 import ../rules/reach
 import ../rules/tally
+import ./word_xml { document, marked_paragraph, parts_with, redline_with, run }
 
-fn run(text: Str) -> Text { "<w:r><w:t xml:space='preserve'>{text}</w:t></w:r>" }
 fn ins(author: Str, inside: Str) -> Text { "<w:ins w:author='{author}'>{inside}</w:ins>" }
 
 fn del(author: Str, text: Str) -> Text {
   "<w:del w:author='{author}'><w:r><w:delText>{text}</w:delText></w:r></w:del>"
-}
-
-fn document(inside: Str) -> Map<Text, Text> {
-  var parts = Map<Text, Text>()
-  parts["word/document.xml"] =
-    "<?xml version='1.0'?>\n<w:document><w:body>{inside}</w:body></w:document>"
-  parts
 }
 
 fn changes_in(parts: Map<Text, Text>) -> List<Text> {
@@ -23,7 +16,7 @@ fn changes_in(parts: Map<Text, Text>) -> List<Text> {
 
 test "a second round of changes doesn't run the numbers together" {
   days = del("Ann", "30") + ins("Ann", del("Bo", "45")) + ins("Bo", run("6")) + ins("Bo", run("0"))
-  parts = document("<w:p>{run("R&amp;D has ")}{days}{run(" days.")}</w:p>")
+  parts = parts_with("<w:p>{run("R&amp;D has ")}{days}{run(" days.")}</w:p>")
   pieces = read(parts).paragraphs[0].pieces
   expect text_of(pieces, :before) == "R&D has 30 days."
   expect text_of(pieces, :after) == "R&D has 60 days."
@@ -34,20 +27,21 @@ test "a second round of changes doesn't run the numbers together" {
 test "moves, table rows and paragraph breaks are changes" {
   moved = "<w:p>{run("Pay")}<w:moveFrom w:author='Ann'>{run(" promptly")}</w:moveFrom></w:p>"
   row = "<w:tr><w:trPr><w:ins w:author='Bo'/></w:trPr><w:tc><w:p>{run("$5")}</w:p></w:tc></w:tr>"
-  joined = "<w:p><w:pPr><w:rPr><w:del w:author='Cy'/></w:rPr></w:pPr>{run("It ends.")}</w:p>"
-  expect changes_in(document("{moved}<w:tbl>{row}</w:tbl>{joined}"))
+  joined = marked_paragraph("<w:del w:author='Cy'/>", runs: run("It ends."))
+  expect changes_in(parts_with("{moved}<w:tbl>{row}</w:tbl>{joined}"))
     == ["Ann deleted “promptly”.", "Bo inserted all of this.", "Cy deleted a paragraph break."]
 }
 
 test "a change in a text box is counted once" {
   box = "<w:p>{ins("Ann", run("Draft"))}</w:p>"
   both = "<mc:Choice>{box}</mc:Choice><mc:Fallback>{box}</mc:Fallback>"
-  paragraphs = read(document("<w:p>{run("Sign ")}<w:r>{both}</w:r>{run("here")}</w:p>")).paragraphs
+  paragraphs =
+    read(parts_with("<w:p>{run("Sign ")}<w:r>{both}</w:r>{run("here")}</w:p>")).paragraphs
   expect paragraphs.map(it => text_of(it.pieces, :after)) == ["Draft", "Sign here"]
 }
 
 test "a change in a footnote is found" {
-  var parts = document("<w:p>{run("1. Price")}</w:p>")
+  var parts = parts_with("<w:p>{run("1. Price")}</w:p>")
   parts["word/footnotes.xml"] =
     "<w:footnotes><w:p>{del("Ann", "Tax is extra.")}</w:p></w:footnotes>"
   contract = Contract(read(parts))
@@ -55,9 +49,8 @@ test "a change in a footnote is found" {
 }
 
 fn with_part(lines: [Text], name: Str, inside: [Text]) -> Contract {
-  var parts = document(Format.docx.lines(lines))
-  parts["word/{name}.xml"] = "<w:part>{Format.docx.lines(inside)}</w:part>"
-  Contract(read(parts))
+  part = "<w:part>{Format.docx.lines(inside)}</w:part>"
+  Contract(redline_with(Format.docx.lines(lines), others: [(name, part)]))
 }
 
 // Word saves an empty part for footnotes in any file that has a page header.
@@ -105,7 +98,7 @@ test "another part changes no place in the body, and its own changes go by its n
 
 test "comments and changes of formatting are counted" {
   bold = "<w:r><w:rPr><w:b/><w:rPrChange w:author='Ann'><w:rPr/></w:rPrChange></w:rPr></w:r>"
-  redline = read(document("<w:p>{bold}{bold}<w:r><w:commentReference w:id='0'/></w:r></w:p>"))
+  redline = read(parts_with("<w:p>{bold}{bold}<w:r><w:commentReference w:id='0'/></w:r></w:p>"))
   expect (redline.format_changes, redline.comments) == (2, 1)
 }
 
@@ -113,7 +106,7 @@ test "a picture or a footnote is a change that matters, and is read with its sen
   (drawing, note) = ("<w:r><w:drawing/></w:r>", "<w:r><w:footnoteReference w:id='2'/></w:r>")
   contract = Contract(
     read(
-      document(
+      parts_with(
         "<w:p>{ins("Ann", drawing)}</w:p><w:p>{run("It is due.")}<w:del w:author='Bo'>{note}</w:del>"
           + "{run(" See the plan")}{drawing}{ins("Ann", "<w:del w:author='Cy'>{drawing}</w:del>")}"
           + "{run(". It ends.")}</w:p><w:p>{ins("Di", "<w:r><w:contentPart/></w:r>")}</w:p>"
@@ -134,7 +127,7 @@ test "a mark with no words, or outside any paragraph, is still a change" {
   new_cell = "<w:tc><w:tcPr><w:cellIns w:author='Bo'/></w:tcPr><w:p/></w:tc>"
   table = "<w:tbl><w:tr>{row}{cell}{cell}</w:tr><w:tr>{cell}{new_cell}</w:tr></w:tbl>"
   fraction = "<m:f><m:fPr><m:ctrlPr>{ins("Cy", "<w:rPr/>")}</m:ctrlPr></m:fPr></m:f>"
-  expect changes_in(document("{table}<w:p>{fraction}</w:p>{ins("Di", run("$5"))}")) == [
+  expect changes_in(parts_with("{table}<w:p>{fraction}</w:p>{ins("Di", run("$5"))}")) == [
     "Ann deleted an empty row of a table.",
     "Bo inserted an empty cell of a table.",
     "Cy inserted part of an equation.",
@@ -144,14 +137,14 @@ test "a mark with no words, or outside any paragraph, is still a change" {
 
 test "an inserted text box is listed by its words, and not as a picture too" {
   box = "<w:r><w:drawing><w:txbxContent><w:p>{run("Draft")}</w:p></w:txbxContent></w:drawing></w:r>"
-  expect changes_in(document("<w:p>{ins("Ann", box)}</w:p>")) == ["Ann inserted all of this."]
+  expect changes_in(parts_with("<w:p>{ins("Ann", box)}</w:p>")) == ["Ann inserted all of this."]
 }
 
 test "a changed field code, number or grid is mentioned" {
   code = "<w:r><w:fldChar w:fldCharType='begin'/><w:instrText>REF a</w:instrText></w:r>"
   number = "<w:pPr><w:numPr>{ins("Bo", "")}</w:numPr></w:pPr>"
   grid = "<w:tbl><w:tblGrid><w:tblGridChange/></w:tblGrid></w:tbl>"
-  redline = read(document("<w:p>{number}{code}{ins("Ann", code)}</w:p>{grid}"))
+  redline = read(parts_with("<w:p>{number}{code}{ins("Ann", code)}</w:p>{grid}"))
   expect not redline.has_changes()
   expect tally.left_out(redline)
     == "It also has 2 changes of formatting and 1 change to a hidden field code, "
@@ -162,17 +155,13 @@ test "a changed field code, number or grid is mentioned" {
 test "the body is read whatever number is in its name" (number: u8?) {
   name = "word/document{number.map(it => "{it}") else ""}.xml"
   var parts = Map<Text, Text>()
-  parts[name] = "<w:document><w:body><w:p>{ins("Ann", run("Draft"))}</w:p></w:body></w:document>"
+  parts[name] = document("<w:p>{ins("Ann", run("Draft"))}</w:p>")
   expect needs_part(name) and changes_in(parts) == ["Ann inserted all of this."]
 }
 
 expect read(Map()) fails Malformed {}
-expect read(document("<w:p><w:r></w:p>")) fails Malformed {}
-expect read(document("<a>".repeat(5000) + "</a>".repeat(5000))) fails Malformed {}
-
-fn marked_paragraph(marks: Str, runs: Str = "") -> Text {
-  "<w:p><w:pPr><w:rPr>{marks}</w:rPr></w:pPr>{runs}</w:p>"
-}
+expect read(parts_with("<w:p><w:r></w:p>")) fails Malformed {}
+expect read(parts_with("<a>".repeat(5000) + "</a>".repeat(5000))) fails Malformed {}
 
 fn fees_with(row: Str) -> Contract {
   word = Format.docx
@@ -231,7 +220,7 @@ test "another author's paragraph break in an empty row is listed beside the row"
 test "an inserted shape isn't hidden by the tracked mark of its empty text box" {
   box = "<w:txbxContent>{marked_paragraph("<w:ins w:author='Ann'/>")}</w:txbxContent>"
   shape = ins("Ann", "<w:r><w:drawing>{box}</w:drawing></w:r>")
-  expect changes_in(document("<w:p>{run("Sign.")}{shape}</w:p>")).has("Ann inserted a picture.")
+  expect changes_in(parts_with("<w:p>{run("Sign.")}{shape}</w:p>")).has("Ann inserted a picture.")
 }
 
 const page_break = "<w:r><w:br w:type='page'/></w:r>"
@@ -266,7 +255,7 @@ test "wherever a page break is, it's named, and has the kinds and the flags that
 }
 
 fn said_of(change: Str, around: (Str, Str) = ("It is", "due.")) -> List<Text> {
-  changes_in(document("<w:p>{run(around.0)}{change}{run(around.1)}</w:p>"))
+  changes_in(parts_with("<w:p>{run(around.0)}{change}{run(around.1)}</w:p>"))
 }
 
 test "a page break is told from a space that it replaces, and from a line's break" {
@@ -276,5 +265,5 @@ test "a page break is told from a space that it replaces, and from a line's brea
     == ["Ann changed “5 days” to “5 days”, by changing a space to a page break."]
   expect said_of(ins("Ann", "<w:r><w:br/></w:r>"), around: ("It ends.", ""))
     == ["Ann inserted a space."]
-  expect changes_in(document(ins("Ann", page_break))) == ["Ann inserted a page break."]
+  expect changes_in(parts_with(ins("Ann", page_break))) == ["Ann inserted a page break."]
 }

@@ -113,7 +113,7 @@ test "a damaged bookmark brings back nothing" {
   expect book.read(Bookmark { ..saved, search: Spelling { parts: [:of_word(99, 0, 0)] } }) is none
 }
 
-test "a search for words that were inserted and then struck saves none of their characters" {
+test "a search for words that were inserted and then deleted saves none of their characters" {
   contract = Format.html.contract(
     `<p>Pay <ins data-author="Ann"><del data-author="Bo">合合</del></ins> now.`
   )

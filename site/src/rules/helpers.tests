@@ -1,7 +1,7 @@
 import random
 import ../readers/marked_text
 import ../readers/web_page
-import ../readers/word
+import ../readers/word_xml { paragraph, redline_with, run, tagged }
 import ./contract { Contract }
 import ./narrowing { Filter }
 import ./redline { Piece }
@@ -62,15 +62,11 @@ pub type Format = docx | html
 pub fn Format.inline(self, marked: Str) -> Text {
   pieces_in(marked)
     .map(piece => match piece {
-      :kept(text) => @run(text)
-      :edited(it) if self == :html => "<del>{it.removed}</del><ins>{it.added}</ins>"
-      :edited(it) => "<w:del>{@run(it.removed)}</w:del><w:ins>{@run(it.added)}</w:ins>"
+      :kept(text) => if self == :html { text } else { run(text) }
+      :edited(it) if self == :html => tagged("del", it.removed) + tagged("ins", it.added)
+      :edited(it) => tagged("w:del", run(it.removed)) + tagged("w:ins", run(it.added))
     })
     .join("")
-}
-
-fn Format.run(self, text: Str) -> Text {
-  if self == :html { text } else { "<w:r><w:t>{text}</w:t></w:r>" }
 }
 
 pub fn Format.line(self, marked: Str) -> Text {
@@ -89,10 +85,8 @@ pub fn Format.grid(self, rows: [List<Text>]) -> Text {
   tagged(whole, rows.map(cells => tagged(row, cells.map(it => tagged(cell, it)).join(""))).join(""))
 }
 
-fn tagged(name: Str, inside: Str) -> Text { "<{name}>{inside}</{name}>" }
-
 pub fn word_line(properties: Str, marked: Str) -> Text {
-  "<w:p><w:pPr>{properties}</w:pPr>{Format.docx.inline(marked)}</w:p>"
+  paragraph(Format.docx.inline(marked), properties: properties)
 }
 
 pub fn styled_line(style: Str, marked: Str) -> Text {
@@ -101,10 +95,7 @@ pub fn styled_line(style: Str, marked: Str) -> Text {
 
 pub fn Format.contract(self, body: Str, numbering: Str = "") -> Contract {
   if self == :html { return Contract(web_page.read(body)) }
-  var parts = Map<Text, Text>()
-  parts["word/document.xml"] = tagged("w:document", tagged("w:body", body))
-  parts["word/numbering.xml"] = numbering
-  Contract(word.read(parts) catch _ { panic("a test's XML is well formed") })
+  Contract(redline_with(body, others: [("numbering", numbering)]))
 }
 
 // The same paragraphs as marked text, or typed in Word or HTML.

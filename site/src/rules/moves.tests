@@ -1,3 +1,4 @@
+import ../readers/word_xml { paragraph, run, tagged }
 import ./contract { Contract }
 import ./helpers { Format, contract_in, settle, typed }
 import ./narrowing { Filter, kinds_that_matter }
@@ -123,23 +124,24 @@ test "other changes, spaces and punctuation between the halves don't make a move
   expect heard([cut(yard), "So.", put(yard)])[0].starts_with("Ann moved this")
 }
 
-fn word_run(marks: [Str], text: Str) -> Text {
-  var run = "<w:r><w:t>{text}</w:t></w:r>"
-  for _, mark in reverse marks { run = "<w:{mark}>{run}</w:{mark.cut(' ').0}>" }
-  run
+// `marks` are outermost first.
+fn marked_run(marks: [Str], text: Str) -> Text {
+  var xml = run(text)
+  for _, mark in reverse marks { xml = tagged("w:{mark}", xml) }
+  xml
 }
 
 // In Word, Ann moves the sentence, and Bo then deletes `withdrawn` from it and types `typed_in`.
 fn moved_and_edited(withdrawn: Str, typed_in: Str) -> Contract {
   (left, right) = settle.cut_text(withdrawn)
   (from, to) = ("moveFrom w:author='Ann'", "moveTo w:author='Ann'")
-  source = word_run([], "8.1 Claims. Notice is given. ") + word_run([from], settle)
-  target = word_run([], "9.1 Costs. Costs are shared. ")
-    + word_run([to], left)
-    + word_run([to, "del w:author='Bo'"], withdrawn)
-    + word_run(["ins w:author='Bo'"], typed_in)
-    + word_run([to], right else "")
-  Format.docx.contract("<w:p>{source}</w:p><w:p>{target}</w:p>")
+  source = run("8.1 Claims. Notice is given. ") + marked_run([from], settle)
+  target = run("9.1 Costs. Costs are shared. ")
+    + marked_run([to], left)
+    + marked_run([to, "del w:author='Bo'"], withdrawn)
+    + marked_run(["ins w:author='Bo'"], typed_in)
+    + marked_run([to], right else "")
+  Format.docx.contract(paragraph(source) + paragraph(target))
 }
 
 test "where moved text was edited, its longest change stands for it" {

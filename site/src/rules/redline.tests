@@ -14,7 +14,7 @@ test "two authors' changes stay apart" {
   expect joined([:edited(ann), :edited(Edit { author: "Bo", added: "60" })]).size == 2
 }
 
-test "words that were inserted and then struck are on neither side" {
+test "words that were inserted and then deleted are on neither side" {
   pieces = joined([
     :edited(Edit { author: "Ann", removed: "30" }),
     :edited(Edit { author: "Bo", removed: "45", proposed_by: "Ann" }),

@@ -1,5 +1,5 @@
-import crc
 import test_tabs { becomes_true, css, open_tab, role }
+import ../readers/word_xml
 import ../views/helpers { drop_file, heard }
 
 with test_tabs
@@ -87,22 +87,6 @@ test "a damaged Word file is refused, and not read in part" {
   expect becomes_true(10s, () => tab.is_visible("lease.docx is damaged, or isn’t a Word document."))
 }
 
-// A Word file whose one part is stored as it is. Only the fields that the page reads are filled in.
-fn word_file(body: Str) -> List<u8> {
-  (name, xml) = ("word/document.xml", "<w:document><w:body>{body}</w:body></w:document>")
-  var file = concat([zip.signature, [u8(0); 26], xml])
-  directory = file.size
-  file.grow_by(16, 0)
-  for field in [crc.crc32(0, xml), u32(xml.size), u32(xml.size), u32(name.size)] {
-    file.put_le32(field)
-  }
-
-  file.grow_by(14, 0)
-  file.extend(name)
-  for field in [0x06054b50, 0, 0x10001, 0, u32(directory)] { file.put_le32(field) }
-  file
-}
-
 const struck_html = "<p>1.1 Pay. <del>Buyer</del><ins>Tenant</ins> shall <s>not </s>pay in <s>1</s><s>0</s><u>30</u> days.</p>"
 
 const struck_word = """
@@ -117,7 +101,7 @@ const two_struck =
   "Check this: 2 passages are struck through without being tracked, and are read as if they stood."
 
 test "struck words get a warning as the file opens, on the page and in the results" {
-  file = each(concat([struck_html]), word_file(struck_word))
+  file = each(concat([struck_html]), word_xml.file_with(struck_word))
   tab = open_tab("/")
   drop_file(tab, "lease", file)
   expect becomes_true(10s, () => tab.is_visible("Results"))
