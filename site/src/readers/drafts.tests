@@ -1,8 +1,7 @@
 // Writes a drawn run of marked text as each kind of file would have it.
 import ../rules/contract { Contract }
-import ./marked_text
-import ./web_page
-import ./word_xml { marked_paragraph, paragraph, redline_with, tagged }
+import ../rules/helpers { Format }
+import ./word_xml { marked_paragraph, paragraph, tagged }
 
 pub table Author | full_name: Str {
   ann            | "Ann"
@@ -36,15 +35,11 @@ pub type Style = plain | nested | moved | boxed
 
 pub data Stretch { content: Content, mark: Mark, style: Style }
 
-pub type Format = docx | html | marked
-
-pub fn Format.contract(self, draft: [Stretch]) -> Contract {
-  Contract(match self {
-    :docx => redline_with(word_paragraphs(draft, none))
-    :html => web_page.read("<p>{draft.map(in_html).join("")}</p>")
-    :marked => marked_text.read(draft.map(in_text).join("")) catch _ {
-      panic("a draft's marks are closed")
-    }
+pub fn contract_of(draft: [Stretch], format: Format) -> Contract {
+  format.contract(match format {
+    :docx => word_paragraphs(draft, none)
+    :html => tagged("p", draft.map(in_html).join(""))
+    :marked => draft.map(in_text).join("")
   })
 }
 
@@ -54,13 +49,13 @@ pub data TextBox { at: Int, inside: List<Stretch> }
 pub fn word_with_box(draft: [Stretch], box: TextBox) -> Contract {
   anchor =
     "<w:r><w:pict>{tagged("w:txbxContent", word_paragraphs(box.inside, none))}</w:pict></w:r>"
-  Contract(redline_with(word_paragraphs(draft, (box.at, anchor))))
+  Format.docx.contract(word_paragraphs(draft, (box.at, anchor)))
 }
 
 // The part of a draft that a format can hold. Marked text has no pictures, or marks in marks, and
 // a change with no name takes that of the one after it.
-pub fn Format.fitted(self, draft: [Stretch]) -> List<Stretch> {
-  draft.filter(it => self != :marked or (it.content != :picture and is_plainly_signed(it.mark)))
+pub fn fitted(draft: [Stretch], format: Format) -> List<Stretch> {
+  draft.filter(it => format != :marked or (it.content != :picture and is_plainly_signed(it.mark)))
 }
 
 fn is_plainly_signed(mark: Mark) -> Bool {

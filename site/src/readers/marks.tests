@@ -1,6 +1,7 @@
 // The proved total starts from the list of changes, so a mark has to get that far to be counted.
+import ../rules/helpers { Format }
 import ../rules/redline { Edit }
-import ./drafts { Author, Format, Stretch }
+import ./drafts { Author, Stretch, contract_of, fitted }
 
 // One marked character. These can be compared however the marks have been joined or cut.
 data Letter { letter: Char, author: Text, proposed_by: Text? }
@@ -39,7 +40,7 @@ fn unwrapped(text: Str, format: Format) -> Text {
 fn is_picture(change: Edit) -> Bool { "{change.removed}{change.added}" == "[a picture]" }
 
 fn expect_every_mark(format: Format, draft: [Stretch]) {
-  all = format.contract(draft).changes.map(it => it.tracked)
+  all = contract_of(draft, format).changes.map(it => it.tracked)
   expect all.filter(is_picture) == marks_in(draft).filter(is_picture)
 
   listed = all.filter(it => not is_picture(it))
@@ -60,13 +61,13 @@ test "every mark in HTML is listed, with its words and its author" (draft: List<
 }
 
 test "every mark in marked text is listed, with its words and its author" (draft: List<Stretch>) {
-  expect_every_mark(:marked, Format.marked.fitted(draft))
+  expect_every_mark(:marked, fitted(draft, :marked))
 }
 
 test "a picture moves no saved flag" (draft: List<Stretch>) {
   format = each(Format.docx, Format.html)
   (now, then) =
-    (format.contract(draft), format.contract(draft.filter(it => it.content != :picture)))
+    (contract_of(draft, format), contract_of(draft.filter(it => it.content != :picture), format))
   if then.changes.is_empty() { return }
   expect now.checksum() == then.checksum()
   expect now.sentences.size == then.sentences.size

@@ -1,5 +1,5 @@
 import ../rules/contract { Contract }
-import ../rules/helpers { Format }
+import ../rules/helpers { Format, Tagged }
 import ../rules/redline { Redline }
 import ./marked_text
 import ./web_page
@@ -75,7 +75,7 @@ fn drawn(paragraphs: [List<Run>], format: Format) -> Redline {
 
 test "each passage that's struck outside a deletion is counted, and the changes are as without it" (
   paragraphs: List<List<Run>>,
-  format: Format,
+  format: Tagged,
 ) {
   // Each run of struck words becomes one word of this sketch.
   sketch = paragraphs.map(runs => {

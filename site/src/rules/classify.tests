@@ -320,7 +320,7 @@ table Spot      | text: Str                           | is_style: Bool {
 }
 
 test "a first capital matters, except where a sentence, an item or a caption explains it" (
-  format: helpers.Format?,
+  format: helpers.Format,
 ) {
   spot = each(Spot.all)
   (upper, lower) = each(("AFFILIATES", "affiliates"), ("Équipes", "équipes"))

@@ -83,12 +83,12 @@ type Tokens = List<(Token, drafts.Mark)> where it.size <= 4
 
 test "contracts that share their flags have the same sentence at each position" (
   drawn: List<Tokens>,
-  format: drafts.Format,
+  format: Format,
 ) {
   var seen = Map<Text, List<List<Text>>>()
   for parts in drawn {
     draft = parts.map(((content, mark)) => drafts.Stretch { content, mark, style: :plain })
-    contract = format.contract(format.fitted(draft))
+    contract = drafts.contract_of(drafts.fitted(draft, format), format)
     texts = contract.sentences.map(it => Side.all.map(side => it.whole(side)))
     expect seen.get_or_insert(contract.checksum(), texts) == texts
   }
@@ -115,7 +115,7 @@ test "every change is found by its whole sentence, as that's read on either side
   draft: List<drafts.Stretch>,
   side: Side,
 ) {
-  contract = drafts.Format.docx.contract(draft)
+  contract = drafts.contract_of(draft, :docx)
   for change in contract.changes {
     search = search_form(contract.sentences[change.sentence].whole(side))
     expect narrowing.Filter { search }.shows(change)

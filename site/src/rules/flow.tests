@@ -1,11 +1,11 @@
-import ../readers/drafts { Content, Format, Mark, Stretch }
-import ./helpers { word_line }
+import ../readers/drafts { Content, Mark, Stretch, contract_of, fitted }
+import ./helpers { Format, word_line }
 import ./kinds { Kind }
 
 // What's said of the deleted break between two of Word's paragraphs.
 fn joining(first: Str, second: Str) -> (Text, List<Kind>) {
   lines = word_line("<w:rPr><w:del w:author='Cy'/></w:rPr>", first) + word_line("", second)
-  change = helpers.Format.docx.contract(lines).changes[0]
+  change = Format.docx.contract(lines).changes[0]
   (
     Text(change.description.trim_prefix("Cy deleted a paragraph break")),
     change.findings.map(it => it.kind),
@@ -24,7 +24,7 @@ test joining {
 }
 
 test "a break is judged by the paragraph below it, and not by a text box that's in that paragraph" {
-  docx = helpers.Format.docx
+  docx = Format.docx
   box = "<w:r><w:drawing><w:txbxContent>{docx.line(each("Draft", ""))}</w:txbxContent></w:drawing></w:r>"
   lines = word_line("<w:rPr><w:del w:author='Cy'/></w:rPr>", "Seller shall")
     + "<w:p>{box}{docx.inline(" not pay.")}</w:p>"
@@ -88,7 +88,7 @@ test "a break that moves a digit or a negating word is never minor" (
     + [Stretch { content: :paragraph_break, mark, style }]
     + below.map(content => Stretch { content, mark: :kept, style })
   if weighty_words(draft, it => it == :kept) != weighty_words(draft, _ => true) {
-    expect format.contract(draft).changes.map(it => it.is_minor()) == [false]
+    expect contract_of(draft, format).changes.map(it => it.is_minor()) == [false]
   }
 }
 
@@ -109,8 +109,8 @@ test "changes that are all minor leave every figure and negating word as it was"
   style: drafts.Style,
 ) {
   format = each(Format.docx, Format.html, Format.marked)
-  draft = format.fitted(stretches_of(parts, style))
-  if format.contract(draft).changes.all(it => it.is_minor()) {
+  draft = fitted(stretches_of(parts, style), format)
+  if contract_of(draft, format).changes.all(it => it.is_minor()) {
     expect weighty_words(draft, it => it is :kept | :deleted(_)).map(it => it.word)
       == weighty_words(draft, it => it is :kept | :inserted(_)).map(it => it.word)
   }
@@ -124,7 +124,7 @@ test "a text box has no say in how the changes around it are classed" (
 ) {
   draft = stretches_of(parts, :plain)
   inside = words.map(content => Stretch { content, mark: :kept, style: :plain })
-  without = Format.docx.contract(draft).changes.map(it => (it.description, it.findings))
+  without = contract_of(draft, :docx).changes.map(it => (it.description, it.findings))
   for at in 0..draft.size {
     boxed = drafts.word_with_box(draft, drafts.TextBox { at, inside })
     expect boxed.changes.map(it => (it.description, it.findings)) == without

@@ -56,10 +56,15 @@ pub fn offered(contract: Contract) -> List<Text> {
   })
 }
 
-// These write marked text as a file would have it, so that one case can be tried in both formats.
-pub type Format = docx | html
+pub type Format = docx | html | marked
 
+// These two can also have tables and headings.
+pub type Tagged = Format where it is not :marked
+
+// These write marked text as a file would have it, so that one case can be tried in both formats.
 pub fn Format.inline(self, marked: Str) -> Text {
+  require self != :marked
+
   pieces_in(marked)
     .map(piece => match piece {
       :kept(text) => if self == :html { text } else { run(text) }
@@ -94,13 +99,16 @@ pub fn styled_line(style: Str, marked: Str) -> Text {
 }
 
 pub fn Format.contract(self, body: Str, numbering: Str = "") -> Contract {
-  if self == :html { return Contract(web_page.read(body)) }
-  Contract(redline_with(body, others: [("numbering", numbering)]))
+  match self {
+    :docx => Contract(redline_with(body, others: [("numbering", numbering)]))
+    :html => Contract(web_page.read(body))
+    :marked => contract_in(body) catch _ { panic("a test's marks are closed") }
+  }
 }
 
 // The same paragraphs as marked text, or typed in Word or HTML.
-pub fn typed(lines: [Text], format: Format?) -> Contract {
-  if format is some(it) { it.contract(it.lines(lines)) } else { contract_in(lines.join("\n")) }
+pub fn typed(lines: [Text], format: Format) -> Contract {
+  format.contract(if format == :marked { lines.join("\n") } else { format.lines(lines) })
 }
 
 // The whole sentence that each change is read with.

@@ -1,4 +1,4 @@
-import ./helpers { Format, contract_in, offered, places_in, readings, typed, word_line }
+import ./helpers { Format, Tagged, contract_in, offered, places_in, readings, typed, word_line }
 import ./redline { Side }
 
 // Word's levels are 3.1, (a), (i), (A) and a bullet.
@@ -52,7 +52,7 @@ test "so is an inner item that Word numbers" {
 type Move = stay | inward | outward
 type Interruption = nothing | remark | capitals | cells
 type Steps = List<(Move, Interruption)> where it.size <= 16
-type Writing = typed(Format) | unnumbered | automatic | tags
+type Writing = typed(Tagged) | unnumbered | automatic | tags
 
 const label_styles: List<Text> = [
   "a b c d e f g h i j k l m n o p q",
@@ -263,7 +263,7 @@ test "a list after a finished sentence isn't put under an earlier item" {
   expect heard(lines)[0].ends_with(" | {label} Pay.")
 }
 
-test "an (a) on its clause's own line begins a list" (format: Format?) {
+test "an (a) on its clause's own line begins a list" (format: Format) {
   lines: List<Text> = [
     `Section 5.01 Conduct. (a) Seller shall not:`,
     `(i) sell {~~bolts~>nuts~~}; or`,
@@ -391,7 +391,7 @@ test "a caption with a colon opens the list on its line" {
     == ["5.1(b) Excluded Goods | 5.1 Excluded Goods: (b) nuts."]
 }
 
-test "3.1.1 in lower case after opening words begins a list" (format: Format?) {
+test "3.1.1 in lower case after opening words begins a list" (format: Format) {
   lines: List<Text> = [
     `3.1 Limits. Seller shall not:`,
     `3.1.1 sell the goods; or`,
@@ -406,7 +406,7 @@ test "3.1.1 in lower case after opening words begins a list" (format: Format?) {
   expect offered(contract) == ["3.1 Limits (1)", "3.2 Terms (1)", "3.2.1 Price (1)"]
 }
 
-test "so does 3.1" (format: Format?) {
+test "so does 3.1" (format: Format) {
   lines: List<Text> = [
     `3. Limits. Seller shall not:`,
     `3.1 sell the goods; or`,
@@ -417,7 +417,7 @@ test "so does 3.1" (format: Format?) {
   expect readings(contract) == ["Seller shall not: 3.2 give them."]
 }
 
-test "so does 1., and the headings after it are still headings" (format: Format?) {
+test "so does 1., and the headings after it are still headings" (format: Format) {
   lines: List<Text> = [
     `OFFER`,
     `SERVICES`,
@@ -484,7 +484,7 @@ fn Digits.names(self, counts: [Int]) -> (Text, Text) {
 test "items in digits start no clause, and are read with every list that they're in" (
   steps: Steps,
   digits: Digits,
-  format: Format,
+  format: Tagged,
   is_automatic: Bool,
   has_capitals: Bool,
 ) {
@@ -517,7 +517,7 @@ test "items in digits start no clause, and are read with every list that they're
 
 test "a list in two parts is cited and read just as one in three is" (
   steps: Steps,
-  format: Format?,
+  format: Format,
   has_capitals: Bool,
 ) {
   var counts = List<Int>(), lines: List<Text> = ["3.99 Limits. Seller shall not:"]
@@ -637,7 +637,7 @@ test "an (i) straight after an (a) is an item" {
 
 test "an item is cited the same, and read with no other's words, on the line of the label above" (
   steps: Steps,
-  format: Format?,
+  format: Format,
   is_run_in: Bool,
 ) {
   items = drawn_items(steps, label_styles)
@@ -668,7 +668,7 @@ test "a second label may be an (i) after (h), or be running text, or come after 
     == ("3.1(a)(ii)", "Bo shall not: (ii) ever go.")
 }
 
-test "4.2(a) is item (a) of clause 4.2, and 4.2(b) is its next" (format: Format?) {
+test "4.2(a) is item (a) of clause 4.2, and 4.2(b) is its next" (format: Format) {
   lines: List<Text> = [
     `4.1 Conduct. Seller shall not:`,
     `(a) sell.`,
@@ -686,7 +686,7 @@ type Opening = nothing | clause | list_in_digits
 test "a list is cited and read the same when its labels are written out in full" (
   steps: Steps,
   opening: Opening,
-  format: Format?,
+  format: Format,
 ) {
   items = drawn_items(steps, label_styles)
   (top, caption, lead_in) = match opening {
@@ -763,7 +763,7 @@ test "a renumbered 4.2(b) is an item after a long line too" {
 }
 
 test "the words that finish a sentence after its list are read with its opening words" (
-  format: Format?,
+  format: Format,
 ) {
   lines: List<Text> = [
     `3.1 Limits. Seller shall not:`,

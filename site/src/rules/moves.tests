@@ -16,9 +16,7 @@ fn read_out(contract: Contract) -> List<Text> {
 }
 
 // The same, for paragraphs in each format.
-fn heard(lines: [Text]) -> List<Text> {
-  read_out(typed(lines, each<Format?>(none, Format.docx, Format.html)))
-}
+fn heard(lines: [Text]) -> List<Text> { read_out(typed(lines, each(Format.all))) }
 
 fn shown(contract: Contract, kinds: List<Kind>) -> Int {
   Filter { kinds }.count_in(contract.changes)
@@ -102,7 +100,7 @@ test "a sentence that's moved word for word has no other kind" {
     "Ann moved this to 9.1 Costs, word for word. moved",
     "Ann moved this here from 8.1 Claims, word for word. moved",
   ]
-  expect typed(lines, none).changes.map(it => it.other_half) == [some(1), some(0)]
+  expect typed(lines, :marked).changes.map(it => it.other_half) == [some(1), some(0)]
 }
 
 test "a pair with no unchanged words between its halves is retyped, and both authors are named" {
@@ -188,7 +186,7 @@ test "a move needs two thirds of the words, and goes to the insertion that's mos
 test "a replacement is never paired with anything else" {
   other = "Nobody else has a key to any of the gates."
   lines = ["2.1 Yard. It is open. {retyped(yard, other)}", "2.2 Shed. It is shut. {put(yard)}"]
-  expect shown(typed(lines, none), [:moved]) == 0
+  expect shown(typed(lines, :marked), [:moved]) == 0
 }
 
 test "only the half that's in a definition is Definition, and it lists the term's uses" {

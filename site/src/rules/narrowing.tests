@@ -119,7 +119,7 @@ fn drawn_clauses(steps: Steps, has_keyword: Bool) -> List<Drawn> {
 test "choosing a clause shows just the changes in it and in its subclauses" (
   steps: Steps,
   has_keyword: Bool,
-  format: Format?,
+  format: Format,
 ) {
   drawn = drawn_clauses(steps, has_keyword)
   lines = drawn.flat_map(it => [

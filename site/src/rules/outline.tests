@@ -1,5 +1,5 @@
 import ../readers/marked_text
-import ./helpers { Format, contract_in, offered, places_in, styled_line, typed }
+import ./helpers { Format, Tagged, contract_in, offered, places_in, styled_line, typed }
 
 fn clauses_in(marked: Str) -> List<Clause> { clauses_of(marked_text.read(marked).paragraphs) }
 fn names_in(marked: Str) -> List<Text> { clauses_in(marked).map(it => it.name()) }
@@ -236,7 +236,7 @@ fn written(content: Content, format: Format) -> Text {
 }
 
 test "no table or line in capitals takes a change out of a numbered clause or an exhibit" (
-  format: Format,
+  format: Tagged,
   host: Host,
   contents: List<Content>,
   is_laid_out: Bool,
@@ -294,7 +294,7 @@ test "a table under an exhibit's subheading is still in the exhibit" {
   expect names_of(format, body) == ["Exhibit A", "Prices"]
 }
 
-test "a Roman numeral before a caption in capitals is an article's number" (format: Format?) {
+test "a Roman numeral before a caption in capitals is an article's number" (format: Format) {
   lines: List<Text> = [
     `SERVICES AGREEMENT`,
     `I. SERVICES`,
@@ -308,7 +308,7 @@ test "a Roman numeral before a caption in capitals is an article's number" (form
   expect offered(contract) == ["I SERVICES (1)", "1.1 Scope (1)", "II PAYMENT (2)", "2.1 Late (1)"]
 }
 
-test "articles in words and attachments start clauses, and take the title below" (format: Format?) {
+test "articles in words and attachments start clauses, and take the title below" (format: Format) {
   lines: List<Text> = [
     `ARTICLE I`,
     `SUPPLY`,
@@ -352,7 +352,7 @@ const word_names = """
   """
 
 test "every change is in the article or the attachment that it's under" (
-  format: Format?,
+  format: Format,
   counting: Counting,
   starts_late: Bool,
   articles: Parts,

@@ -1,4 +1,4 @@
-import ./helpers { Format, contract_in }
+import ./helpers { Format, Tagged, contract_in }
 
 // For each redefined term, the places that it reaches, as "term: untouched / touched".
 fn reached(marked: Str) -> List<Text> {
@@ -122,7 +122,7 @@ test "however a term is said to mean something, a change to that brings up its u
   quotes: Quotes,
   verb: Verb,
   qualifier: Qualifier,
-  format: Format,
+  format: Tagged,
 ) {
   name = "{quotes.open}{term.text}{quotes.close}"
   meaning = "{verb.text} the \{~~rent~>tax~~}."
@@ -248,7 +248,7 @@ type Cuts = List<Bool> where it.size == 5
 
 test "a definition takes in its whole sentence, wherever that's broken into paragraphs" (
   cuts: Cuts,
-  format: Format?,
+  format: Format,
   has_numbers: Bool,
 ) {
   phrases = [
@@ -324,7 +324,7 @@ test "a term's use is found in any number, case and kind of clause, and no other
   expect brought_up(whole)[0].size == if noun == defined { 1 } else { 0 }
 }
 
-test "a name that ends a list's opening words covers its items" (format: Format?) {
+test "a name that ends a list's opening words covers its items" (format: Format) {
   lines: List<Text> = [
     `1.1 Sale. Seller shall sell the following (the “Assets”):`,
     `(a) the plant{++ and the brand++};`,
