@@ -1,9 +1,9 @@
 import ../rules/tally
 
-fn pieces_in(source: Str) -> List<List<Piece>> { read(source).paragraphs.map(it => it.pieces) }
+fn paragraphs_in(source: Str) -> List<List<Piece>> { read(source).paragraphs.map(it => it.pieces) }
 
 test "each mark is read, with its author" {
-  expect pieces_in(`Pay {~~$5~>$6~~}{>>@Ann<<} {--now--}, {++net++}{>> @Bo Li <<}`) == [
+  expect paragraphs_in(`Pay {~~$5~>$6~~}{>>@Ann<<} {--now--}, {++net++}{>> @Bo Li <<}`) == [
     [
       :kept("Pay "),
       :edited(Edit { author: "Ann", removed: "$5", added: "$6" }),
@@ -16,7 +16,7 @@ test "each mark is read, with its author" {
 }
 
 test "one name signs a deletion and the insertion beside it" {
-  expect pieces_in(`{--a--}{++b++}{>>@Ann<<}`)
+  expect paragraphs_in(`{--a--}{++b++}{>>@Ann<<}`)
     == [[:edited(Edit { author: "Ann", removed: "a", added: "b" })]]
 }
 
@@ -33,15 +33,15 @@ test "HTML's marks among these aren't read, but they're mentioned" {
 }
 
 test "a change that runs over two lines is one in each, and keeps its line break" {
-  expect pieces_in("a\r\n\{++b\nc++}")
+  expect paragraphs_in("a\r\n\{++b\nc++}")
     == [[:kept("a")], [:edited(Edit { added: "b\n" })], [:edited(Edit { added: "c" })]]
 }
 
 test "wrapped lines are joined, but an item or a clause starts a paragraph" {
   line = "The buyer shall pay each invoice in full and"
-  expect pieces_in("{line}\n30 days later.\nSigned")
+  expect paragraphs_in("{line}\n30 days later.\nSigned")
     == [[:kept("{line} 30 days later.")], [:kept("Signed")]]
-  expect pieces_in("{line}\n\{++(b) smile++}").size == 2
+  expect paragraphs_in("{line}\n\{++(b) smile++}").size == 2
   expect read("{line}\nthen \{++") fails BrokenMark { line: 2, .. }
 }
 

@@ -14,25 +14,25 @@ test "changes are read with their authors, under their headings" {
     == ["Lease", "Rent", "It is €12 a day.", "It is not due."]
 }
 
-fn said(source: Str) -> List<Text> {
-  Contract(read(source)).changes.map(it => Text(it.description.trim_prefix("Unnamed author ")))
-}
+fn deeds_in_html(source: Str) -> List<Text> { helpers.deeds_in(Contract(read(source))) }
 
 test "a marked break is a change, and one in a number isn't minor" {
   changes = Contract(read("<p>Pay 10<ins><br></ins>000 now.")).changes
   expect changes.map(it => it.tracked.added) == ["\n"] and not changes[0].is_minor()
-  expect said("<p>It is<del></p><p></del> due.") == ["deleted a paragraph break."]
+  expect deeds_in_html("<p>It is<del></p><p></del> due.") == ["deleted a paragraph break."]
 }
 
 test "a marked paragraph or row counts once, even if it's empty" {
-  expect said("<p>One.</p><ins><div><p>Two.</p></div></ins><p>Three.") == ["inserted all of this."]
-  expect said("<p>One.</p><ins><p></p></ins>") == ["inserted a paragraph break."]
-  expect said("<del><table><tr><td></td><td></td></table></del>") == ["deleted a paragraph break."]
-  expect said("<p>One.<ins></ins><del><b></b></del></p>") == []
+  expect deeds_in_html("<p>One.</p><ins><div><p>Two.</p></div></ins><p>Three.")
+    == ["inserted all of this."]
+  expect deeds_in_html("<p>One.</p><ins><p></p></ins>") == ["inserted a paragraph break."]
+  expect deeds_in_html("<del><table><tr><td></td><td></td></table></del>")
+    == ["deleted a paragraph break."]
+  expect deeds_in_html("<p>One.<ins></ins><del><b></b></del></p>") == []
 }
 
 test "indentation around a marked paragraph is no change, and a section ends a paragraph" {
-  expect said("<p>One.</p>\n<ins>\n  <p>Two.</p>\n</ins>") == ["inserted all of this."]
+  expect deeds_in_html("<p>One.</p>\n<ins>\n  <p>Two.</p>\n</ins>") == ["inserted all of this."]
   contract = Contract(read("<section>It ends</section><section>Bo <ins>ships</ins>.</section>"))
   expect helpers.readings(contract) == ["Bo ships."]
 }
@@ -49,7 +49,7 @@ table Markup | tags: Str {
 
 type Marking = kept | ins | del
 
-fn heard_in(source: Str) -> List<(Text, Text)> {
+fn deeds_with_sentences(source: Str) -> List<(Text, Text)> {
   contract = Contract(read(source))
   contract.changes.map(it => (it.description, contract.sentences[it.sentence].whole(:after)))
 }
@@ -62,20 +62,20 @@ test "HTML has the same changes however it's indented" (parts: List<(Markup, Mar
       "<{mark.name}>|{it.tags}|</{mark.name}>"
     })
     .join("|")
-  flat = heard_in(source.replace("|", ""))
-  expect heard_in(source.replace("|", each("\n", "\n    ", "\r\n\t"))) == flat
-  expect heard_in(source.replace("section", "div").replace("|", "")) == flat
+  flat = deeds_with_sentences(source.replace("|", ""))
+  expect deeds_with_sentences(source.replace("|", each("\n", "\n    ", "\r\n\t"))) == flat
+  expect deeds_with_sentences(source.replace("section", "div").replace("|", "")) == flat
 }
 
 // A marked space that's inside a paragraph is still a change, and one that's outside isn't.
-expect said("<p><ins> </ins>One<del>\n</del>two.<ins> </ins></p>").size == 3
-expect said("<p>One.</p><ins> <p>Two.</p> </ins>").size == 1
+expect deeds_in_html("<p><ins> </ins>One<del>\n</del>two.<ins> </ins></p>").size == 3
+expect deeds_in_html("<p>One.</p><ins> <p>Two.</p> </ins>").size == 1
 
-expect said("<img><ins><p><img></p></ins><del><hr></del>")
+expect deeds_in_html("<img><ins><p><img></p></ins><del><hr></del>")
   == ["inserted a picture.", "deleted a line across the page."]
 
 // An end tag that closes nothing doesn't end another mark.
-expect said("<p>It is <ins>now</del> not</ins> due.") == ["inserted “now not”."]
+expect deeds_in_html("<p>It is <ins>now</del> not</ins> due.") == ["inserted “now not”."]
 
 expect recognizes("a <INS>b</INS>")
 expect not recognizes(`Write {++</ins>++} here.`)

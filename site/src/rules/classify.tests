@@ -1,5 +1,4 @@
-import ./contract { Contract }
-import ./helpers { Stroke, pieces_from, site_in }
+import ./helpers { Stroke, kinds_in, pieces_from, site_in }
 import ./redline { text_of }
 
 fn findings_in(marked: Str, setting: Setting = Setting {}) -> List<Finding> {
@@ -280,10 +279,6 @@ test "whatever names an exhibit in the outline is a cross-reference, and can end
   expect helpers.places_in(contract) == ["{word} {gone}"]
   expect contract.changes[0].findings.map(it => it.kind).filter(it => it != :number) == [:reference]
   expect helpers.readings(contract) == ["Bo reads {word} {come}."]
-}
-
-fn kinds_in(contract: Contract) -> List<List<Kind>> {
-  contract.changes.map(change => change.findings.map(it => it.kind))
 }
 
 test "a word that loses its capital matters, even if no definition is in sight" {

@@ -1,5 +1,5 @@
 import ../readers/drafts { Content, Mark, Stretch, contract_of, fitted }
-import ./helpers { Format, word_line }
+import ./helpers { Format, contract_in, kinds_in, word_line }
 import ./kinds { Kind }
 
 // What's said of the deleted break between two of Word's paragraphs.
@@ -32,17 +32,13 @@ test "a break is judged by the paragraph below it, and not by a text box that's 
     == [("Cy deleted a paragraph break between “shall” and “not”.", false)]
 }
 
-fn kinds_in(marked: Str) -> List<List<Kind>> {
-  helpers.contract_in(marked).changes.map(change => change.findings.map(it => it.kind))
-}
-
 // A comma borders the figure in the paragraph above only where the break between them is tracked.
-expect kinds_in("Pay 10\{--\n--}\{++,++} net.") == [[:other], [:other]]
-expect kinds_in("Pay 10\n\{++,++} net.") == [[:punctuation]]
+expect kinds_in(contract_in("Pay 10\{--\n--}\{++,++} net.")) == [[:other], [:other]]
+expect kinds_in(contract_in("Pay 10\n\{++,++} net.")) == [[:punctuation]]
 
 // A blank line joins nothing, whichever of its two breaks is the marked one.
-expect kinds_in("It ends.\n\{++\n++}2.1 Fees.") == [[:punctuation]]
-expect kinds_in("It ends.\{++\n++}\n2.1 Fees.") == [[:punctuation]]
+expect kinds_in(contract_in("It ends.\n\{++\n++}2.1 Fees.")) == [[:punctuation]]
+expect kinds_in(contract_in("It ends.\{++\n++}\n2.1 Fees.")) == [[:punctuation]]
 
 data Weighty { word: Text, begins_line: Bool, ends_line: Bool }
 

@@ -3,6 +3,7 @@ import ../readers/marked_text
 import ../readers/web_page
 import ../readers/word_xml { paragraph, redline_with, run, tagged }
 import ./contract { Contract }
+import ./kinds { Kind }
 import ./narrowing { Filter }
 import ./redline { Piece }
 import ./sentences { Site }
@@ -42,6 +43,18 @@ pub fn pieces_from(strokes: [Stroke]) -> List<Piece> {
 }
 
 pub fn contract_in(marked: Str) -> Contract { Contract(marked_text.read(marked)) }
+
+// Gives a mark its author.
+pub fn by(author: Str, mark: Str) -> Text { "{mark}\{>>@{author}<<}" }
+
+// What's said of each change, without the name of an unnamed author.
+pub fn deeds_in(contract: Contract) -> List<Text> {
+  contract.changes.map(it => Text(it.description.trim_prefix("Unnamed author ")))
+}
+
+pub fn kinds_in(contract: Contract) -> List<List<Kind>> {
+  contract.changes.map(change => change.findings.map(it => it.kind))
+}
 
 // The heading of each change's result.
 pub fn places_in(contract: Contract) -> List<Text> {
@@ -88,6 +101,11 @@ pub fn Format.heading(self, marked: Str) -> Text {
 pub fn Format.grid(self, rows: [List<Text>]) -> Text {
   (whole, row, cell) = if self == :html { ("table", "tr", "td") } else { ("w:tbl", "w:tr", "w:tc") }
   tagged(whole, rows.map(cells => tagged(row, cells.map(it => tagged(cell, it)).join(""))).join(""))
+}
+
+// Each cell is one line of marked text.
+pub fn Format.grid_of_lines(self, rows: [List<Text>]) -> Text {
+  @grid(rows.map(cells => cells.map(it => @line(it))))
 }
 
 pub fn word_line(properties: Str, marked: Str) -> Text {

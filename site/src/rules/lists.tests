@@ -137,16 +137,16 @@ test "every item is read with all the lists that it's in, and no others" (
 }
 
 // Each changed sentence, as "place | after".
-fn heard(lines: [Text], side: Side = :after) -> List<Text> {
+fn cited_readings(lines: [Text], side: Side = :after) -> List<Text> {
   contract = contract_in(lines.join("\n"))
   wholes = readings(contract, side: side)
   List.filled_by(wholes.size, at => "{places_in(contract)[at]} | {wholes[at]}")
 }
 
 test "(i) after (h) is the next letter, unless (h) introduces it" {
-  expect heard(["3.1 Bo shall not:", "(h) sell;", `(i) {~~lend~>rent~~};`])
+  expect cited_readings(["3.1 Bo shall not:", "(h) sell;", `(i) {~~lend~>rent~~};`])
     == ["3.1(i) | 3.1 Bo shall not: (i) rent;"]
-  expect heard([
+  expect cited_readings([
     "3.1 Bo shall not:",
     "(h) sell, except:",
     `(i) {~~a~>b~~};`,
@@ -175,14 +175,15 @@ test "each side is read with the opening words that it has" {
     `{++(a) lend, except to:++}`,
     `(i) {~~Ann~>Cy~~}.`,
   ]
-  expect heard(lines, side: :before)[2]
+  expect cited_readings(lines, side: :before)[2]
     == "3.1(a)(i) Limits | Bo shall not: (a) sell, except to: (i) Ann."
-  expect heard(lines)[2] == "3.1(a)(i) Limits | Bo shall not: (a) lend, except to: (i) Cy."
+  expect cited_readings(lines)[2] == "3.1(a)(i) Limits | Bo shall not: (a) lend, except to: (i) Cy."
 }
 
 test "a deleted item keeps its old path" {
   lines: List<Text> = ["3.1 Bo shall not:", "(a) sell;", `{--(b) lend to:--}`, `{--(i) Ann.--}`]
-  expect heard(lines, side: :before)[1] == "3.1(b)(i) | 3.1 Bo shall not: (b) lend to: (i) Ann."
+  expect cited_readings(lines, side: :before)[1]
+    == "3.1(b)(i) | 3.1 Bo shall not: (b) lend to: (i) Ann."
 }
 
 test "a new list doesn't take the last one's opening words" {
@@ -194,18 +195,18 @@ test "a new list doesn't take the last one's opening words" {
     "Ann shall:",
     "{label} \{~~go~>pay~~}.",
   ]
-  expect heard(lines) == ["3.1{label} | Ann shall: {label} pay."]
+  expect cited_readings(lines) == ["3.1{label} | Ann shall: {label} pay."]
 }
 
 test "a list ends with its clause, and a caption or a finished sentence opens none" {
   between = each("3.2 Payment terms", "3.2 Payment terms. They are these.")
   lines: List<Text> = ["3.1 Bo shall not:", "(a) sell.", between, `(b) {~~Go~>Pay~~}.`]
-  expect heard(lines)[0].ends_with(" | (b) Pay.")
+  expect cited_readings(lines)[0].ends_with(" | (b) Pay.")
 }
 
 test "opening words need no colon" {
   opener = each("Bo shall not", "Bo shall not—", "Bo shall not do the following.")
-  expect heard(["3.1 Limits. {opener}", "(a) sell except to", `(i) {~~Ann~>Cy~~}.`])
+  expect cited_readings(["3.1 Limits. {opener}", "(a) sell except to", `(i) {~~Ann~>Cy~~}.`])
     == ["3.1(a)(i) Limits | {opener} (a) sell except to (i) Cy."]
 }
 
@@ -220,7 +221,7 @@ test "other styles of label nest too, and a bullet isn't cited" {
     `• {~~Iowa~>Utah~~}.`,
     `b. {~~go~>lend~~}.`,
   ]
-  expect heard(lines) == [
+  expect cited_readings(lines) == [
     "3.1a.ii.(a) | 3.1 Bo shall not: a. sell to: ii. Cy, for: (a) use in: • Utah.",
     "3.1b. | 3.1 Bo shall not: b. lend.",
   ]
@@ -233,7 +234,7 @@ test "a list in a table is read with the words above the table" {
     ["(a)", "sell, except to:"],
     ["(i)", `{~~Ann~>Cy~~}.`],
   ]
-  grid = format.grid(rows.map(cells => cells.map(it => format.line(it))))
+  grid = format.grid_of_lines(rows)
   contract = format.contract(format.line("3.1 Bo shall not:") + grid)
   expect places_in(contract) == ["3.1(a)(i)"]
   expect readings(contract) == ["3.1 Bo shall not: (a) sell, except to: Cy."]
@@ -247,7 +248,7 @@ test "a list goes on past other cells, and each row may start its own" {
     [`(ii) {~~Cy~>Di~~};`, "Note"],
     [`(a) {~~go~>lend~~}.`, "Note"],
   ]
-  grid = format.grid(rows.map(cells => cells.map(it => format.line(it))))
+  grid = format.grid_of_lines(rows)
   expect readings(format.contract(format.line("3.1 Limits. Bo shall not:") + grid))
     == ["Bo shall not: (a) sell, except to: (ii) Di;", "Bo shall not: (a) lend."]
 }
@@ -260,7 +261,7 @@ test "a list after a finished sentence isn't put under an earlier item" {
     "Ann has rights.",
     "{label} \{~~Go~>Pay~~}.",
   ]
-  expect heard(lines)[0].ends_with(" | {label} Pay.")
+  expect cited_readings(lines)[0].ends_with(" | {label} Pay.")
 }
 
 test "an (a) on its clause's own line begins a list" (format: Format) {
@@ -282,7 +283,7 @@ test "an (a) on its clause's own line begins a list" (format: Format) {
 }
 
 test "a paragraph that goes on to (b) is running text" {
-  expect heard([
+  expect cited_readings([
     `5.02 Access. (a) Seller gives {~~full~>some~~} access.`,
     `(b) Buyer pays.`,
     `5.03 Cost. (a) Seller packs. (b) Buyer {~~ships~>collects~~}.`,
@@ -353,16 +354,19 @@ test "an item that takes up the labels of running text isn't put under the item 
   lines = ["3.1 Cost. ({names[0]}) Ann packs. ({names[1]}) Bo shall not:"]
     + inner
     + ["({names[2]}) Cy \{~~goes~>pays~~}."]
-  expect heard(lines).last() == some("3.1({names[2]}) Cost | ({names[2]}) Cy pays.")
+  expect cited_readings(lines).last() == some("3.1({names[2]}) Cost | ({names[2]}) Cy pays.")
 }
 
 test "a change in the caption isn't cited under the item, and a deleted item keeps its path" {
-  expect heard([`5.1 {~~Acts~>Conduct~~}. (a) Bo {~~packs~>ships~~}. It is {++not ++}free.`]) == [
-    "5.1 Conduct | 5.1 Conduct.",
-    "5.1(a) Conduct | (a) Bo ships.",
-    "5.1(a) Conduct | It is not free.",
-  ]
-  expect heard([`5.1 Conduct. {--(a) Bo packs.--}`], side: :before)
+  expect cited_readings([
+    `5.1 {~~Acts~>Conduct~~}. (a) Bo {~~packs~>ships~~}. It is {++not ++}free.`,
+  ])
+    == [
+      "5.1 Conduct | 5.1 Conduct.",
+      "5.1(a) Conduct | (a) Bo ships.",
+      "5.1(a) Conduct | It is not free.",
+    ]
+  expect cited_readings([`5.1 Conduct. {--(a) Bo packs.--}`], side: :before)
     == ["5.1(a) Conduct | (a) Bo packs."]
 }
 
@@ -374,7 +378,7 @@ test "a label that's only mentioned doesn't make running text" {
     ("(1)", "for two (2) days", "(2)"),
   )
   lines: List<Text> = ["5.1 Acts.\u{a0}{first}\tBo shall not, {mention}:", `(i) {~~go~>sell~~}.`]
-  expect heard(lines + ["{second} Cy \{~~goes~>pays~~}."]) == [
+  expect cited_readings(lines + ["{second} Cy \{~~goes~>pays~~}."]) == [
     "5.1{first}(i) Acts | {first} Bo shall not, {mention}: (i) sell.",
     "5.1{second} Acts | {second} Cy pays.",
   ]
@@ -387,7 +391,7 @@ test "a label that's within a caption or after a sentence isn't an item" {
 }
 
 test "a caption with a colon opens the list on its line" {
-  expect heard(["5.1 Excluded Goods: (a) bolts;", `(b) {~~pins~>nuts~~}.`])
+  expect cited_readings(["5.1 Excluded Goods: (a) bolts;", `(b) {~~pins~>nuts~~}.`])
     == ["5.1(b) Excluded Goods | 5.1 Excluded Goods: (b) nuts."]
 }
 
@@ -433,7 +437,7 @@ test "so does 1., and the headings after it are still headings" (format: Format)
 }
 
 test "numbered paragraphs with captions are still clauses after opening words" {
-  expect heard([
+  expect cited_readings([
     `The parties agree as follows:`,
     `1. Price. It is {~~$5~>$6~~}.`,
     `2. Term. It is {~~two~>three~~} years.`,
@@ -572,7 +576,7 @@ test "a deeper number between two items doesn't end their list" {
     `3.1.1.1 {~~Ann~>Cy~~};`,
     `3.1.2 {~~Give~>Lend~~}.`,
   ]
-  expect heard(lines) == [
+  expect cited_readings(lines) == [
     "3.1.1.1 Limits | Bo shall not: 3.1.1 sell, except to: 3.1.1.1 Cy;",
     "3.1.2 Limits | Bo shall not: 3.1.2 Lend.",
   ]
@@ -589,14 +593,14 @@ test "a list in digits outlasts the loss of its first item" {
     "\{--{first} sell;--}",
     "{second} \{~~go~>lend~~}.",
   ]
-  expect heard(lines).last() is some(it)
+  expect cited_readings(lines).last() is some(it)
     and it.starts_with("{place} Limits | Bo shall not ")
     and it.ends_with(" lend.")
     and not it.contains("sell")
 }
 
 test "an item's own number keeps its exhibit's name" {
-  expect heard(["Exhibit A", "3.1 Limits. Bo shall not:", `3.1.1. {~~go~>sell~~}.`])
+  expect cited_readings(["Exhibit A", "3.1 Limits. Bo shall not:", `3.1.1. {~~go~>sell~~}.`])
     == ["Exhibit A, 3.1.1 Limits | Bo shall not: 3.1.1. sell."]
 }
 
@@ -609,9 +613,9 @@ test "in a table, Word's 2. stays beside its 1., even with a capital" {
 
 test "an item that takes up from running text is read with the words before its labels" {
   inner: List<Text> = ["(i) Ann;", `(b) {~~go~>lend~~}.`]
-  expect heard(["3.1 Limits. Bo shall not: (a) sell, except to:"] + inner)
+  expect cited_readings(["3.1 Limits. Bo shall not: (a) sell, except to:"] + inner)
     == ["3.1(b) Limits | Bo shall not: (b) lend."]
-  expect heard(["3.1 Limits. Bo shall not:", "3.1.1 in Ohio (a) sell, except to:"] + inner)
+  expect cited_readings(["3.1 Limits. Bo shall not:", "3.1.1 in Ohio (a) sell, except to:"] + inner)
     == ["3.1.1(b) Limits | Bo shall not: 3.1.1 in Ohio (b) lend."]
 }
 
@@ -624,7 +628,7 @@ test "a styled heading keeps its caption as its name when an item is run in" {
 }
 
 test "an (i) straight after an (a) is an item" {
-  expect heard([
+  expect cited_readings([
     `4.1 Conduct.`,
     `(a) (i) Seller shall {~~pack~>load~~}; and`,
     `(ii) Buyer shall {~~pay~>ship~~}.`,
@@ -656,9 +660,9 @@ test "an item is cited the same, and read with no other's words, on the line of 
 }
 
 test "a second label may be an (i) after (h), or be running text, or come after Word's own" {
-  expect heard(["3.1 Acts.", "(h) (i) Bo packs;", `(ii) Cy {~~goes~>pays~~}.`])
+  expect cited_readings(["3.1 Acts.", "(h) (i) Bo packs;", `(ii) Cy {~~goes~>pays~~}.`])
     == ["3.1(h)(ii) Acts | (ii) Cy pays."]
-  expect heard(["3.1 Acts.", `(a) (i) Bo packs, and (ii) Cy {~~goes~>pays~~}.`])
+  expect cited_readings(["3.1 Acts.", `(a) (i) Bo packs, and (ii) Cy {~~goes~>pays~~}.`])
     == ["3.1(a) Acts | (a) (i) Bo packs, and (ii) Cy pays."]
   body = numbered(0, "Bo shall not:")
     + numbered(1, "(i) pack;")
@@ -707,7 +711,7 @@ test "a list is cited and read the same when its labels are written out in full"
 }
 
 test "a label in full and a short one go on the same list" {
-  expect heard([
+  expect cited_readings([
     "4.2(h) Bo shall not:",
     `(i) {~~go~>sell~~}.`,
     `4.2(i) (A) Cy {~~goes~>pays~~};`,
@@ -743,7 +747,7 @@ test "a wrapped line that only carries on a sentence with 4.2(a) starts nothing"
 test "4.2(b) is still an item after a long line that breaks off" {
   ending = each(";", "; or", ", or", "")
   lines = ["4.2(a) sell the goods to anybody outside the state{ending}", `4.2(b) {~~go~>lend~~}.`]
-  expect heard(lines) == ["4.2(b) | 4.2(b) lend."]
+  expect cited_readings(lines) == ["4.2(b) | 4.2(b) lend."]
 }
 
 test "a label in full is no item in another clause's table, or with no period in it" {
@@ -837,22 +841,23 @@ const unfinished_list: List<Text> = ["3.1 Limits. Bo shall not:", "(a) sell; or"
 
 test "those words may take several paragraphs, but end with their sentence or their clause" {
   last = `to any {~~minor~>rival~~}.`
-  expect heard(unfinished_list + ["in Ohio,", last]) == ["3.1 Limits | Bo shall not: to any rival."]
-  expect heard(unfinished_list + [each("in Ohio.", "in Ohio. Cy sells"), last])
+  expect cited_readings(unfinished_list + ["in Ohio,", last])
+    == ["3.1 Limits | Bo shall not: to any rival."]
+  expect cited_readings(unfinished_list + [each("in Ohio.", "in Ohio. Cy sells"), last])
     == ["3.1 Limits | to any rival."]
-  expect heard(unfinished_list + ["3.2 SALES", last]) == ["3.2 SALES | to any rival."]
+  expect cited_readings(unfinished_list + ["3.2 SALES", last]) == ["3.2 SALES | to any rival."]
 }
 
 test "each side of those words has the opening words that it has" {
   lines: List<Text> = [`3.1 Limits. Bo shall{++ not++}:`, "(a) sell,", `to any {~~minor~>rival~~}.`]
-  expect heard(lines, side: :before)[1] == "3.1 Limits | Bo shall: to any minor."
-  expect heard(lines)[1] == "3.1 Limits | Bo shall not: to any rival."
+  expect cited_readings(lines, side: :before)[1] == "3.1 Limits | Bo shall: to any minor."
+  expect cited_readings(lines)[1] == "3.1 Limits | Bo shall not: to any rival."
 }
 
 test "those words pass over an outer list that has no opening words" {
   rest: List<Text> = ["(i) sell; or", "(ii) ship,", `to any {~~minor~>rival~~}.`]
   top = each("3.1 Acts.\n(a) Bo shall not:", "3.1 Acts. (a) Bo shall not:")
-  expect heard([Text(top)] + rest) == ["3.1 Acts | (a) Bo shall not: to any rival."]
+  expect cited_readings([Text(top)] + rest) == ["3.1 Acts | (a) Bo shall not: to any rival."]
 }
 
 test "a table's cell doesn't finish the item above it, and a text box doesn't cut off what does" {

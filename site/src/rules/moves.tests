@@ -1,6 +1,6 @@
 import ../readers/word_xml { paragraph, run, tagged }
 import ./contract { Contract }
-import ./helpers { Format, contract_in, settle, typed }
+import ./helpers { Format, by, contract_in, settle, typed }
 import ./narrowing { Filter, kinds_that_matter }
 import ./reach
 import ./redline
@@ -15,8 +15,8 @@ fn read_out(contract: Contract) -> List<Text> {
   })
 }
 
-// The same, for paragraphs in each format.
-fn heard(lines: [Text]) -> List<Text> { read_out(typed(lines, each(Format.all))) }
+// The same, for these paragraphs in each format.
+fn retellings(lines: [Text]) -> List<Text> { read_out(typed(lines, each(Format.all))) }
 
 fn shown(contract: Contract, kinds: List<Kind>) -> Int {
   Filter { kinds }.count_in(contract.changes)
@@ -26,7 +26,7 @@ fn retyped(before: Str, after: Str) -> Text { "\{~~{before}~>{after}~~}" }
 
 test "a retyped sentence is read by its differences, and has their kinds" {
   altered = settle.replace(" not", "").replace("10", "30")
-  expect heard(["8.1 Claims. {retyped(settle, altered)}"]) == [
+  expect retellings(["8.1 Claims. {retyped(settle, altered)}"]) == [
     "Ann retyped this, with 2 differences. date number dropped_negation obligation moved",
     "- Deleted “not”. dropped_negation obligation",
     "- Changed “10 days” to “30 days”. date number",
@@ -34,20 +34,21 @@ test "a retyped sentence is read by its differences, and has their kinds" {
 }
 
 test "a sentence that's retyped as it was is still shown, if it has a digit" {
-  expect heard([retyped(settle, "{settle} ")]) == ["Ann retyped this, word for word. moved"]
+  expect retellings([retyped(settle, "{settle} ")]) == ["Ann retyped this, word for word. moved"]
 }
 
 test "a replacement that isn't alike, or is short, is read as any other" {
-  expect heard([retyped("It is due in June or in July.", "It is paid by hand or by post.")])[0]
+  expect retellings([retyped("It is due in June or in July.", "It is paid by hand or by post.")])[0]
     .starts_with("Ann changed “It is due")
-  expect heard([retyped("Bo keeps all crates in the yard.", "Bo keeps all crates in the shed.")])[0]
-    .starts_with("Ann changed “Bo keeps")
+  expect retellings([
+    retyped("Bo keeps all crates in the yard.", "Bo keeps all crates in the shed."),
+  ])[0].starts_with("Ann changed “Bo keeps")
 }
 
 test "a change that's minor anyway keeps just its own kinds" {
   crates = "The carrier's crates stay in the north yard."
   marked = "2.1 Yard. {retyped(crates, crates.replace("'", "’"))}"
-  expect heard([marked]) == [
+  expect retellings([marked]) == [
     "Ann retyped this, with 1 difference. cosmetic",
     "- Changed “carrier's” to “carrier’s”, by changing a straight apostrophe to a curly apostrophe. cosmetic",
   ]
@@ -56,10 +57,10 @@ test "a change that's minor anyway keeps just its own kinds" {
 
 test "a difference is read with the unchanged words around its passage" {
   rest = "days after the date on which the goods are delivered"
-  expect heard(["Buyer pays within 1{retyped("0 {rest}", "5 {rest}")}."])[1]
+  expect retellings(["Buyer pays within 1{retyped("0 {rest}", "5 {rest}")}."])[1]
     == "- Changed “10 days” to “15 days”. date number"
   rest_of_duty = "the goods to any buyer in the state"
-  expect heard([
+  expect retellings([
     "Seller shall not:",
     "(a) {retyped("sell {rest_of_duty}", "lend {rest_of_duty}")}.",
   ])[1] == "- Changed “sell” to “lend”. obligation"
@@ -67,27 +68,26 @@ test "a difference is read with the unchanged words around its passage" {
 
 test "a difference goes by its own sentence, and not by the rest of its passage" {
   before = "Seller shall pack the goods. The crates stay in the north yard. It is cold."
-  expect heard([retyped(before, before.replace("north", "south"))])[1..]
+  expect retellings([retyped(before, before.replace("north", "south"))])[1..]
     == ["- Changed “north” to “south”. other"]
-  expect heard([retyped(before, "{before} Bo may go.")])[1..]
+  expect retellings([retyped(before, "{before} Bo may go.")])[1..]
     == ["- Inserted “Bo may go.”. obligation"]
 }
 
 test "a mark that's all that differs in a figure is named" {
   cold = "Frozen meals are kept at or below -10 degrees at all times."
-  expect heard([retyped(cold, cold.replace("-", ""))])[1]
+  expect retellings([retyped(cold, cold.replace("-", ""))])[1]
     == "- Changed “-10” to “10”, by deleting a hyphen. amount number"
 }
 
 test "a retyped definition is still a definition" {
   fines = "fines that a court imposes on either party, up to $5"
-  expect heard(["1.1 “Losses” means {retyped(fines, fines.replace(",", ""))}."])
+  expect retellings(["1.1 “Losses” means {retyped(fines, fines.replace(",", ""))}."])
     == ["Ann retyped this, with 1 difference. definition moved", "- Deleted a comma. definition"]
 }
 
 fn cut(text: Str) -> Text { "\{--{text}--}" }
 fn put(text: Str) -> Text { "\{++{text}++}" }
-fn by(author: Str, mark: Str) -> Text { "{mark}\{>>@{author}<<}" }
 
 const yard = "The carrier keeps all crates in the north yard."
 
@@ -96,7 +96,7 @@ test "a sentence that's moved word for word has no other kind" {
     "8.1 Claims. Notice is given. {cut(settle)}",
     "9.1 Costs. Costs are shared. {put(settle)}",
   ]
-  expect heard(lines) == [
+  expect retellings(lines) == [
     "Ann moved this to 9.1 Costs, word for word. moved",
     "Ann moved this here from 8.1 Claims, word for word. moved",
   ]
@@ -117,9 +117,9 @@ test "a pair with no unchanged words between its halves is retyped, and both aut
 }
 
 test "other changes, spaces and punctuation between the halves don't make a move of them" {
-  expect heard([cut(yard), "— {put("So.")}", put(yard)])[0]
+  expect retellings([cut(yard), "— {put("So.")}", put(yard)])[0]
     == "Ann retyped this, word for word. moved"
-  expect heard([cut(yard), "So.", put(yard)])[0].starts_with("Ann moved this")
+  expect retellings([cut(yard), "So.", put(yard)])[0].starts_with("Ann moved this")
 }
 
 // `marks` are outermost first.
@@ -170,13 +170,13 @@ test "a passage goes on past a space and a sentence's end, but not past its para
 test "a move needs two thirds of the words, and goes to the insertion that's most alike" {
   (source, shed) = ("2.1 Yard. It is open. {cut(yard)}", "2.2 Shed. It is shut. ")
   near = "{shed}{put("The carrier keeps all crates in its south shed.")}"
-  expect heard([source, near])[..2] == [
+  expect retellings([source, near])[..2] == [
     "Ann moved this to 2.2 Shed, with 1 difference. moved other",
     "- Changed “the north yard” to “its south shed”. other",
   ]
-  expect heard([source, "{shed}{put("The carrier keeps all crates at its south shed.")}"])
+  expect retellings([source, "{shed}{put("The carrier keeps all crates at its south shed.")}"])
     == ["Ann deleted all of this. other", "Ann inserted all of this. other"]
-  expect heard([source, near, "2.3 Gate. It is new. {put(yard)}"]) == [
+  expect retellings([source, near, "2.3 Gate. It is new. {put(yard)}"]) == [
     "Ann moved this to 2.3 Gate, word for word. moved",
     "Ann inserted all of this. other",
     "Ann moved this here from 2.1 Yard, word for word. moved",
@@ -210,23 +210,24 @@ test "an item that's moved under other opening words keeps its own kinds, and sa
   item = "(b) sell the goods to any buyer in the state of Ohio."
   limits: List<Text> = ["3.1 Limits. Seller shall not:", "(a) lend the goods; or", cut(item)]
   why = "word for word. {doubt} the lists’ opening words differ. obligation moved"
-  expect heard(limits + ["3.2 Rights. Seller may:", "(a) store the goods; or", put(item)])
+  expect retellings(limits + ["3.2 Rights. Seller may:", "(a) store the goods; or", put(item)])
     == ["Ann moved this to 3.2(b) Rights, {why}", "Ann moved this here from 3.1(b) Limits, {why}"]
-  expect heard(limits + ["3.2 Seller shall not:", "(a) store the goods; or", put(item)])[0]
+  expect retellings(limits + ["3.2 Seller shall not:", "(a) store the goods; or", put(item)])[0]
     == "Ann moved this to 3.2(b), word for word. moved"
-  expect heard(limits + ["3.2 Rights. It is so.", put(item[4..])])[0]
+  expect retellings(limits + ["3.2 Rights. It is so.", put(item[4..])])[0]
     .contains("opening words differ")
 }
 
 test "so does one that's retyped into a new list, but not one that stays where it is" {
   item = "(b) sell the goods to any buyer in the state of Ohio."
   above: List<Text> = ["3.1 Limits. Seller shall not:", "(a) lend it; or", cut(item)]
-  expect heard(above + [put("3.2 Rights. Seller may:"), put("(a) store it; or"), put(item)]).last()
+  expect retellings(above + [put("3.2 Rights. Seller may:"), put("(a) store it; or"), put(item)])
+      .last()
     == "Ann retyped this, word for word. {doubt} the lists’ opening words differ. obligation moved"
-  expect heard(above + [put(item)]).last() == "Ann retyped this, word for word. moved"
+  expect retellings(above + [put(item)]).last() == "Ann retyped this, word for word. moved"
 
   reworded = "3.1 Limits. Seller {retyped("shall", "must")} not:"
-  expect heard([reworded, retyped(item, item.replace("Ohio", "Iowa"))])[1]
+  expect retellings([reworded, retyped(item, item.replace("Ohio", "Iowa"))])[1]
     == "Ann retyped this, with 1 difference. obligation moved"
 }
 
@@ -237,7 +238,7 @@ test "part of a sentence is quoted when it's moved, and keeps its own kinds" {
     "2.2 Refunds. Seller shall refund{put(" {due}")}.",
   ]
   why = "word for word. {doubt} it’s only part of a sentence."
-  expect heard(lines) == [
+  expect retellings(lines) == [
     "Ann moved “{due}” to 2.2 Refunds, {why} date number dropped_negation obligation moved",
     "Ann moved “{due}” here from 2.1 Price, {why} date number added_negation obligation moved",
   ]
@@ -258,7 +259,7 @@ test "a whole sentence keeps its own kinds too if it becomes part of one" {
 
 fn is_doubted(left: Str, right: Str) -> Bool {
   lines = ["1.1 Fees. It is due. {cut(settle)}", "2.1 Use. It is so.", "{left}{put(settle)}{right}"]
-  heard(lines)[0].contains(doubt)
+  retellings(lines)[0].contains(doubt)
 }
 
 test "a number, a label or a caption leaves a sentence whole" {
@@ -292,7 +293,7 @@ test "any other word in its sentence doesn't" {
 
 test "a passage that's retyped in mid-sentence has only the kinds of its differences" {
   due = "not later than 30 days after the date of the invoice"
-  expect heard(["Buyer pays {retyped(due, due.replace("invoice", "order"))}."])[0]
+  expect retellings(["Buyer pays {retyped(due, due.replace("invoice", "order"))}."])[0]
     == "Ann retyped this, with 1 difference. moved other"
 }
 

@@ -157,15 +157,11 @@ test "a clause keeps its number when it holds another field, or the end of the c
   expect places_in(Format.docx.contract(contents + clause)) == ["1.1 Price"]
 }
 
-fn grid_of(format: Format, rows: [List<Text>]) -> Text {
-  format.grid(rows.map(cells => cells.map(it => format.line(it))))
-}
-
 test "a table belongs to the clause that it stands in" {
   format = each(Format.docx, Format.html)
   contract = format.contract(
     format.lines(["2. Service", "2.7 Levels. Seller shall meet these levels."])
-      + grid_of(format, [
+      + format.grid_of_lines([
         ["SLA", "Target"],
         ["On time", `{~~99.5~>97.5~~}`],
         ["Reply", "2.5 hours"],
@@ -179,7 +175,7 @@ test "a table belongs to the clause that it stands in" {
 test "a contract that's laid out in a table keeps its clauses" {
   format = each(Format.docx, Format.html)
   cells: List<Text> = [`1.1 Rent. It is {~~$5~>$6~~}.`, `1.2 Term. It is {~~two~>three~~} years.`]
-  expect places_in(format.contract(grid_of(format, [cells]))) == ["1.1 Rent", "1.2 Term"]
+  expect places_in(format.contract(format.grid_of_lines([cells]))) == ["1.1 Rent", "1.2 Term"]
 }
 
 test "a line in capitals stays in its clause" {
@@ -227,7 +223,7 @@ fn written(content: Content, format: Format) -> Text {
         .map(cell => match cell {
           :plain(line) => format.line(line.text)
           :styled(line) => format.heading(line.text)
-          :nested(line) => grid_of(format, [[line.text]])
+          :nested(line) => format.grid_of_lines([[line.text]])
         })
         .chunks(2)
         .map(row => row.map(it => it))
@@ -273,24 +269,25 @@ test "a number, an exhibit's name or a heading style still starts a clause" {
 test "an address or a table of figures doesn't cost a contract its headings in capitals" {
   format = each(Format.docx, Format.html)
   body = format.lines(["We agree.", "100 MAIN STREET", "PAYMENT"])
-    + grid_of(format, [["Reply", "2.5 hours"]])
+    + format.grid_of_lines([["Reply", "2.5 hours"]])
     + format.line("TERM")
   expect names_of(format, body).last() == some("TERM")
 }
 
 test "a layout may go on in a second table, but a table of figures belongs to the last clause" {
   format = each(Format.docx, Format.html)
-  body = grid_of(format, [["1.1 Rent."]])
-    + grid_of(format, [["2.1 Term."], ["2.2", "It ends."]])
-    + grid_of(format, [["97.5", "3.1 Uptime"]])
+  body = format.grid_of_lines([["1.1 Rent."]])
+    + format.grid_of_lines([["2.1 Term."], ["2.2", "It ends."]])
+    + format.grid_of_lines([["97.5", "3.1 Uptime"]])
     + format.line("SOLD AS IS")
   expect names_of(format, body) == ["1.1 Rent", "2.1 Term", "2.2"]
 }
 
 test "a table under an exhibit's subheading is still in the exhibit" {
   format = each(Format.docx, Format.html)
-  body =
-    format.line("Exhibit A") + format.heading("Prices") + grid_of(format, [["1. Bolts", "9.5"]])
+  body = format.line("Exhibit A")
+    + format.heading("Prices")
+    + format.grid_of_lines([["1. Bolts", "9.5"]])
   expect names_of(format, body) == ["Exhibit A", "Prices"]
 }
 
@@ -423,7 +420,8 @@ test "the line below is a title only if it's short, in capitals and nothing else
 
 test "a table's first cell or a styled heading isn't an exhibit's title" {
   format = each(Format.docx, Format.html)
-  expect names_of(format, format.line("EXHIBIT A") + grid_of(format, [["ITEM"]])) == ["EXHIBIT A"]
+  expect names_of(format, format.line("EXHIBIT A") + format.grid_of_lines([["ITEM"]]))
+    == ["EXHIBIT A"]
   expect names_of(format, format.line("EXHIBIT A") + format.heading("FEES"))
     == ["EXHIBIT A", "FEES"]
 }

@@ -448,7 +448,7 @@ test "an item that comes or goes is covered, even where the name moves to anothe
 test "a name in a cell beside its label covers the list under it" {
   html = Format.html
   rows: List<List<Text>> = [["(a)", "these (the “Stock”):"], ["(i)", `{~~bolts~>nuts~~}.`]]
-  grid = html.grid(rows.map(cells => cells.map(it => html.line(it))))
+  grid = html.grid_of_lines(rows)
   expect redefined(html.contract(html.line("1.1 Bo sells:") + grid)) == [["Stock"]]
 }
 

@@ -1,9 +1,7 @@
 import test_tabs { css }
-import ../views/helpers { heard, open_sample }
+import ../views/helpers { heading, heard, open_sample }
 
 with test_tabs
-
-fn heading(text: Str) -> Text { css("h3", text: text) }
 
 test "keys step through the results, and say when there are no more" {
   set_time_limit(120s)

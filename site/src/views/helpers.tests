@@ -8,6 +8,9 @@ pub fn open_sample() -> BrowserTab {
 
 pub fn choice(label: Str) -> Text { css("input[data-choice='{label}']") }
 
+// A result's heading.
+pub fn heading(text: Str) -> Text { css("h3", text: text) }
+
 // What a screen reader was last told, once the page has settled.
 pub fn heard(tab: BrowserTab) -> Text {
   wait(1s)

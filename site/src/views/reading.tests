@@ -1,10 +1,8 @@
 import test_tabs { BrowserTab, css, open_tab }
-import ../rules/helpers as wording { settle }
-import ./helpers { choice, heard, open_pasted, opened }
+import ../rules/helpers as wording { by, settle }
+import ./helpers { choice, heading, heard, open_pasted, opened }
 
 with test_tabs
-
-fn by(author: Str, mark: Str) -> Text { "{mark}\{>>@{author}<<}" }
 
 // How many changes are shown after each key.
 fn shown_after(tab: BrowserTab, keys: Str) -> List<Int> {
@@ -35,8 +33,6 @@ test "a retyped sentence lists its differences, on the page and in the download"
   expect tab.downloads()[0].text().ends_with("\n8.1 Claims\n{lines.join("\n")}\n")
   expect shown_after(tab, "nda") == [1, 1, 0]
 }
-
-fn heading(text: Str) -> Text { css("h3", text: text) }
 
 fn open_move() -> BrowserTab {
   opened([

@@ -205,7 +205,7 @@ fn expect_page_to_match(tab: BrowserTab, model: Model) {
   expect tab.texts(css("#clause option"))[1..] == Clause.all.map(it => model.option(it))
 }
 
-fn open_lease() -> BrowserTab {
+fn paste_known_lease() -> BrowserTab {
   tab = open_tab("/")
   tab.paste(css("textarea"), lease.join("\n"))
   tab.press_in("Find its changes", "enter")
@@ -245,7 +245,7 @@ test "after each step the counts are right, a new one is announced, and the focu
   set_time_limit(300s)
   var steps = every_step(), dice = random.new(each(1, 2, 3))
   dice.shuffle(edit steps)
-  (other, tab) = (open_lease(), open_lease())
+  (other, tab) = (paste_known_lease(), paste_known_lease())
   var model = Model {}, new_counts = 0
   for step in steps {
     if check_step(step, tab, other, edit model) { new_counts += 1 }
@@ -261,7 +261,7 @@ test "after each step the counts are right, a new one is announced, and the focu
 
 test "a result keeps the focus when another tab takes its flag away" {
   set_time_limit(120s)
-  (other, tab) = (open_lease(), open_lease())
+  (other, tab) = (paste_known_lease(), paste_known_lease())
   var model = Model {}
   steps: List<Step> = [
     :flag(:rent), :flag(:pets), :key(:only_flagged), :key(:previous), :flag_in_other_tab(:rent),
@@ -272,7 +272,7 @@ test "a result keeps the focus when another tab takes its flag away" {
 
 test "a count that comes while a dialog is open is announced once it closes" {
   set_time_limit(120s)
-  tab = open_lease()
+  tab = paste_known_lease()
   for key in ["m", each("h", "ctrl+k")] { tab.press(key) }
   expect heard(tab).starts_with("7 shown")
   tab.press("escape")
@@ -292,7 +292,7 @@ test "after any step, the contract opens again with the same filters and place" 
   var steps = every_step().filter(it => it is not :flag_in_other_tab(_) | :palette(_))
   var dice = random.new(4), model = Model {}, last_focused: Clause? = none
   dice.shuffle(edit steps)
-  tab = open_lease()
+  tab = paste_known_lease()
   for step in steps {
     // These skip to the nearest result first, and then take the focus away from it.
     if step is :key_in_result(:search | :filters) {
