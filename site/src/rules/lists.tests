@@ -1,20 +1,9 @@
+import ./drawn_lists {
+  Interruption, Steps, cited_readings, draw, drawn_items, interruption_in, label_styles, numbered,
+  numbering,
+}
 import ./helpers { Format, Tagged, contract_in, offered, places_in, readings, typed, word_line }
 import ./redline { Side }
-
-// Word's levels are 3.1, (a), (i), (A) and a bullet.
-const numbering = """
-  <w:numbering><w:abstractNum w:abstractNumId="0">
-  <w:lvl w:ilvl="0"><w:start w:val="3"/><w:lvlText w:val="%1.1"/></w:lvl>
-  <w:lvl w:ilvl="1"><w:numFmt w:val="lowerLetter"/><w:lvlText w:val="(%2)"/></w:lvl>
-  <w:lvl w:ilvl="2"><w:numFmt w:val="lowerRoman"/><w:lvlText w:val="(%3)"/></w:lvl>
-  <w:lvl w:ilvl="3"><w:numFmt w:val="upperLetter"/><w:lvlText w:val="(%4)"/></w:lvl>
-  <w:lvl w:ilvl="4"><w:numFmt w:val="bullet"/></w:lvl>
-  </w:abstractNum><w:num w:numId="1"><w:abstractNumId w:val="0"/></w:num></w:numbering>
-  """
-
-fn numbered(depth: Int, marked: Str) -> Text {
-  word_line("<w:numPr><w:ilvl w:val='{depth}'/><w:numId w:val='1'/></w:numPr>", marked)
-}
 
 test "an inner item is read with the words that open each list, and cited by its path" {
   contract = contract_in(
@@ -47,43 +36,7 @@ test "so is an inner item that Word numbers" {
   ]
 }
 
-// Each step writes one item, a level further in or out or at the same one, with or without
-// something else before it.
-type Move = stay | inward | outward
-type Interruption = nothing | remark | capitals | cells
-type Steps = List<(Move, Interruption)> where it.size <= 16
 type Writing = typed(Tagged) | unnumbered | automatic | tags
-
-const label_styles: List<Text> = [
-  "a b c d e f g h i j k l m n o p q",
-  "i ii iii iv v vi vii viii ix x xi xii xiii xiv xv xvi xvii",
-  "A B C D E F G H I J K L M N O P",
-]
-
-fn interruption_in(format: Format, interruption: Interruption) -> Text {
-  match interruption {
-    :nothing => ""
-    :remark => format.line("That is so in all cases.")
-    :capitals => format.line("READ THIS WITH CARE.")
-    :cells => format.grid([[format.line("Name:"), format.line("(1) 99.5")]])
-  }
-}
-
-// The depth of each item, starting with one at the top.
-fn depths_of(steps: Steps, deepest: Int = label_styles.size - 1) -> List<Int> {
-  var depths: List<Int> = [0]
-  for at, (move, _) in steps {
-    change = match move {
-      :stay => 0
-      :inward => 1
-      :outward => -1
-    }
-
-    depths.push((depths[at] + change).clamp(0, deepest))
-  }
-
-  depths
-}
 
 test "every item is read with all the lists that it's in, and no others" (
   steps: Steps,
@@ -95,12 +48,11 @@ test "every item is read with all the lists that it's in, and no others" (
     else => Format.docx
   }
 
-  depths = depths_of(steps)
+  items = drawn_items(steps, label_styles, is_typed: writing is not :automatic | :tags)
   var body = format.line(
     if writing == :unnumbered { "Seller shall not:" } else { "3.1 Limits. Seller shall not:" }
   )
-  var counts = List<Int>(), above = List<Text>(), paths = List<Text>(), wholes = List<Text>()
-  for at, depth in depths {
+  for at, item in items {
     interruption = if at > 0 and writing != :tags { steps[at - 1].1 } else { :nothing }
 
     // Where no clause has a number, capitals are a heading, which starts a clause.
@@ -108,39 +60,21 @@ test "every item is read with all the lists that it's in, and no others" (
       body.add(interruption_in(format, interruption))
     }
 
-    if depth == counts.size { counts.push(0) } else { counts[depth] += 1 }
-    counts.truncate(depth + 1)
-    path =
-      List.filled_by(depth + 1, level => "({label_styles[level].words().list()[counts[level]]})")
-    next = depths.get(at + 1) else 0
-    label = if writing is :automatic | :tags { "" } else { "{path[depth]} " }
-    ending = if next > depth { ", except:" } else { ";" }
-    marked = "{label}sell \{~~no~>lot~~} {at}{ending}"
     body.add(match writing {
-      :automatic => numbered(depth + 1, marked)
-      :tags => (if counts[depth] == 0 { "<ul>" } else { "" })
-        + "<li>{format.inline(marked)}"
-        + "</li></ul>".repeat(max(depth - next, 0))
-      else => format.line(marked)
+      :automatic => numbered(item.depth + 1, item.marked)
+      :tags => (if item.is_first_in_its_list { "<ul>" } else { "" })
+        + "<li>{format.inline(item.marked)}"
+        + "</li></ul>".repeat(max(item.depth - (items.get(at + 1)?.depth else 0), 0))
+      else => format.line(item.marked)
     })
-
-    above.truncate(depth)
-    above.push("{label}sell lot {at}{ending}")
-    wholes.push("Seller shall not: {above.join(" ")}")
-    paths.push(if writing == :tags { "" } else { path.join("") })
   }
 
   contract = format.contract(body, numbering: numbering)
+  wholes = items.map(it => "Seller shall not: {it.whole}")
+  paths = items.map(it => if writing == :tags { Text("") } else { it.path })
   expect readings(contract) == wholes
   expect readings(contract, side: :before) == wholes.map(it => it.replace(" lot ", " no "))
   expect contract.changes.map(it => contract.sentences[it.sentence].item.path) == paths
-}
-
-// Each changed sentence, as "place | after".
-fn cited_readings(lines: [Text], side: Side = :after) -> List<Text> {
-  contract = contract_in(lines.join("\n"))
-  wholes = readings(contract, side: side)
-  List.filled_by(wholes.size, at => "{places_in(contract)[at]} | {wholes[at]}")
 }
 
 test "(i) after (h) is the next letter, unless (h) introduces it" {
@@ -300,26 +234,6 @@ table Head  | text: Str                       | title: Str {
   long      | "3.1 Right to Sell, Lend or Give the Goods in Any Other Way." | ""
   automatic | "Limits."                       | "Limits"
   bare      | ""                              | ""
-}
-
-// An item of a drawn list, as it's written, cited and read.
-data Drawn { marked: Text, path: Text, whole: Text }
-
-fn drawn_items(steps: Steps, levels: [Text]) -> List<Drawn> {
-  depths = depths_of(steps, deepest: levels.size - 1)
-  var items = List<Drawn>(), counts = List<Int>(), above = List<Text>()
-  for at, depth in depths {
-    if depth == counts.size { counts.push(0) } else { counts[depth] += 1 }
-    counts.truncate(depth + 1)
-    path = List.filled_by(depth + 1, level => "({levels[level].words().list()[counts[level]]})")
-    ending = if (depths.get(at + 1) else 0) > depth { ", except:" } else { ";" }
-    above.truncate(depth)
-    above.push("{path[depth]} sell lot {at}{ending}")
-    marked = "{path[depth]} sell \{~~no~>lot~~} {at}{ending}"
-    items.push(Drawn { marked, path: path.join(""), whole: above.join(" ") })
-  }
-
-  items
 }
 
 const digit_labels = "1 2 3 4 5 6 7 8 9 10 11 12 13 14 15 16 17"
@@ -492,30 +406,26 @@ test "items in digits start no clause, and are read with every list that they're
   is_automatic: Bool,
   has_capitals: Bool,
 ) {
-  depths = depths_of(steps)
   has_labels = not (is_automatic and format == :docx)
-  var body = format.line("3.1 Limits. Seller shall not:")
-  var counts = List<Int>(), above = List<Text>(), places = List<Text>(), wholes = List<Text>()
-  for at, depth in depths {
-    if depth == counts.size { counts.push(0) } else { counts[depth] += 1 }
-    counts.truncate(depth + 1)
-    if counts[depth] > 0 { body.add(interruption_in(format, steps[at - 1].1)) }
+  items = draw(steps, counts => {
     (label, citation) = digits.names(counts)
-    verb = if has_capitals and digits != :whole and counts[depth] > 0 { "Sell" } else { "sell" }
-    opening = if has_labels { "{label} {verb}" } else { Text(verb) }
-    ending = if (depths.get(at + 1) else 0) > depth { ", except:" } else { ";" }
-    marked = "{opening} \{~~no~>lot~~} {at}{ending}"
-    body.add(if has_labels { format.line(marked) } else { numbered(depth + 1, marked) })
-    above.truncate(depth)
-    above.push("{opening} lot {at}{ending}")
-    wholes.push("Seller shall not: {above.join(" ")}")
-    places.push("{citation} Limits")
+    is_later = counts[counts.size - 1] > 0
+    verb = if has_capitals and digits != :whole and is_later { "Sell" } else { "sell" }
+    (if has_labels { "{label} {verb}" } else { Text(verb) }, citation)
+  })
+
+  var body = format.line("3.1 Limits. Seller shall not:")
+  for at, item in items {
+    if not item.is_first_in_its_list { body.add(interruption_in(format, steps[at - 1].1)) }
+    body.add(
+      if has_labels { format.line(item.marked) } else { numbered(item.depth + 1, item.marked) }
+    )
   }
 
   contract = format.contract(body + format.line("3.2 Terms."), numbering: digits.numbering())
   expect contract.clauses.map(it => it.name()) == ["3.1 Limits", "3.2 Terms"]
-  expect places_in(contract) == places
-  expect readings(contract) == wholes
+  expect places_in(contract) == items.map(it => "{it.path} Limits")
+  expect readings(contract) == items.map(it => "Seller shall not: {it.whole}")
   expect contract.changes.all(it => it.has(:obligation))
 }
 
@@ -524,17 +434,15 @@ test "a list in two parts is cited and read just as one in three is" (
   format: Format,
   has_capitals: Bool,
 ) {
-  var counts = List<Int>(), lines: List<Text> = ["3.99 Limits. Seller shall not:"]
-  depths = depths_of(steps)
-  for at, depth in depths {
-    if depth == counts.size { counts.push(1) } else { counts[depth] += 1 }
-    counts.truncate(depth + 1)
-    verb = if has_capitals and counts[depth] > 1 { "Sell" } else { "sell" }
-    ending = if (depths.get(at + 1) else 0) > depth { ", except:" } else { ";" }
-    lines.push("3.99.{counts.map(it => "{it}").join(".")} {verb} \{~~no~>lot~~}{ending}")
-  }
+  items = draw(steps, counts => {
+    number = "3.99.{counts.map(it => "{it + 1}").join(".")}"
+    verb = if has_capitals and counts[counts.size - 1] > 0 { "Sell" } else { "sell" }
+    ("{number} {verb}", number)
+  })
 
-  lines.push(`4.1 Terms. It is {--not --}due.`)
+  lines = ["3.99 Limits. Seller shall not:"]
+    + items.map(it => it.marked)
+    + [`4.1 Terms. It is {--not --}due.`]
   (three, two) = (
     typed(lines, format),
     typed(lines.map(it => it.replace("3.99.", "3.").replace("3.99 L", "3. L")), format),
@@ -804,18 +712,18 @@ test "words in lower case after any unfinished item get the outermost list's wor
   is_lower: Bool,
 ) {
   format = if listed == :tags { Format.html } else { Format.docx }
-  (items, depths) = (drawn_items(steps, label_styles), depths_of(steps))
+  items = drawn_items(steps, label_styles)
   var list = ""
   for at, item in items {
     (label, rest) = item.marked.cut(' ')
     words = if at == items.size - 1 { "ship them{ending.text}" } else { Text(rest else "") }
     list.add(match listed {
       :typed => format.line("{label} {words}")
-      :automatic => numbered(depths[at] + 1, words)
+      :automatic => numbered(item.depth + 1, words)
       :cells => "<w:tr><w:tc>{format.line(label)}</w:tc><w:tc>{format.line(words)}</w:tc></w:tr>"
-      :tags => (if at == 0 or depths[at] > depths[at - 1] { "<ul>" } else { "" })
+      :tags => (if item.is_first_in_its_list { "<ul>" } else { "" })
         + "<li>{format.inline(words)}"
-        + "</ul>".repeat(max(depths[at] - (depths.get(at + 1) else -1), 0))
+        + "</ul>".repeat(max(item.depth - (items.get(at + 1)?.depth else -1), 0))
     })
   }
 
