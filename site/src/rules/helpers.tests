@@ -2,16 +2,37 @@ import random
 import ../readers/marked_text
 import ../readers/web_page
 import ../readers/word_xml { paragraph, redline_with, run, tagged }
+import ./classify { Finding, Setting, classify }
 import ./contract { Contract }
 import ./kinds { Kind }
 import ./narrowing { Filter }
 import ./redline { Piece }
 import ./sentences { Site }
+import ./terms { Glossary }
 
 pub fn pieces_in(marked: Str) -> List<Piece> { marked_text.read(marked).paragraphs[0].pieces }
 
 // The site of the first change in a marked sentence.
 pub fn site_in(marked: Str) -> Site { sentences.sites(pieces_in(marked))[0].site }
+
+// How the first change in a marked sentence is classed.
+pub fn findings_in(marked: Str, setting: Setting = Setting {}) -> List<Finding> {
+  classify(site_in(marked), Glossary(["Services", "Buyer", "Seller"]), setting)
+}
+
+pub fn kinds_of(marked: Str, setting: Setting = Setting {}) -> List<Kind> {
+  findings_in(marked, setting: setting).map(it => it.kind)
+}
+
+// The change covers whole words, or just the letters that differ.
+pub fn exchanged(before: Str, after: Str, is_tight: Bool) -> Text {
+  var same = 0
+  while is_tight and same < min(before.size, after.size) and before[same] == after[same] {
+    same += 1
+  }
+
+  "{before[..same]}\{~~{before[same..]}~>{after[same..]}~~}"
+}
 
 // Random text seldom spells anything, so generated sentences are built from these.
 table Scrap  | text: Str {
