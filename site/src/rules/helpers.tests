@@ -6,6 +6,7 @@ import ./classify { Finding, Setting, classify }
 import ./contract { Contract }
 import ./kinds { Kind }
 import ./narrowing { Filter }
+import ./reach { reach_of, redefined_by }
 import ./redline { Piece }
 import ./sentences { Site }
 import ./terms { Glossary }
@@ -153,6 +154,20 @@ pub fn typed(lines: [Text], format: Format) -> Contract {
 // The whole sentence that each change is read with.
 pub fn readings(contract: Contract, side: redline.Side = :after) -> List<Text> {
   contract.changes.map(change => contract.sentences[change.sentence].whole(side))
+}
+
+// For each change, the terms that it redefines.
+pub fn redefined(whole: Contract) -> List<List<Text>> {
+  whole.changes.map(it => redefined_by([it]))
+}
+
+// For each change, the untouched uses that it brings up.
+pub fn brought_up(whole: Contract) -> List<List<Text>> {
+  whole.changes.map(change => {
+    redefined_by([change])
+      .flat_map(term => reach_of(term, change.sentence, whole).untouched)
+      .map(it => whole.place_of(it))
+  })
 }
 
 // A sentence with a negation, an amount and a deadline, to move and retype.
