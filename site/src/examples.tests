@@ -1,4 +1,5 @@
-// Short contracts that go through the whole page, each on a point where two of its rules meet.
+// Short contracts that go through the whole page: README.md's, and one for each of some points
+// where two rules meet.
 import test_tabs { BrowserTab, css, open_tab }
 import ./views/helpers { heard, open_pasted, opened }
 
@@ -21,7 +22,39 @@ fn terms_under(tab: BrowserTab, result: Int) -> List<Text> {
   tab.texts(css(".result:nth-child({result}) h4"))
 }
 
+// A screen reader reads the heading that has the focus, and then the text that describes it.
+fn focused_result(tab: BrowserTab) -> Text {
+  id = tab.attribute(css("h3:focus"), "aria-describedby") else panic("J names what's to be read")
+  reading = tab.texts(css("#{id} .change, #{id} .spoken")).join(" ")
+  "{tab.texts(css("h3:focus"))[0]}. {reading}"
+}
+
+test "the example in README.md runs as it's shown" {
+  set_time_limit(120s)
+  tab = opened([
+    `1.1 “Goods” means steel {~~bolts~>nuts~~}{>>@Ann<<}.`,
+    `2.1 Price. Buyer shall pay {~~$500~>$900~~}{>>@Ann<<}.`,
+    `2.2 Delivery. Seller shall pack{++,++}{>>@Bo<<} and ship the Goods.`,
+    `3.1 Resale. Buyer shall {--not --}{>>@Bo<<}resell them.`,
+  ])
+  expect heard(tab) == "4 shown and 0 hidden, of 4 changes. No filters are set."
+  tab.press("m")
+  expect heard(tab) == "3 shown and 1 hidden, of 4 changes. Narrowed to: what matters."
+  tab.press("j")
+  expect focused_result(tab)
+    == "1.1 Goods. Ann changed “bolts” to “nuts”. Definition. "
+      + "Before: 1.1 “Goods” means steel bolts. After: 1.1 “Goods” means steel nuts."
+  expect uses_under(tab, 1) == ["2.2 Delivery"]
+  tab.press("a")
+  expect heard(tab) == "1 shown and 3 hidden, of 4 changes. Narrowed to: amount."
+  tab.press("j")
+  expect focused_result(tab)
+    == "2.1 Price. Ann changed “$500” to “$900”. Amount. Altered number. "
+      + "Before: Buyer shall pay $500. After: Buyer shall pay $900."
+}
+
 test "an ordinal and a number reach their units of time past different words" {
+  set_time_limit(120s)
   tab = opened([
     `1.1 Term. It is due on the {~~sixth~>ninth~~} trading day.`,
     `2.1 Term. It is due on the {~~sixth~>ninth~~} clear day.`,
@@ -36,6 +69,7 @@ test "an ordinal and a number reach their units of time past different words" {
 }
 
 test "any lower-case letter begins a list in digits, or finishes a list's sentence" {
+  set_time_limit(120s)
   tab = opened([
     `3.1 Limits. Seller shall not:`,
     `1. étiqueter the {~~bolts~>nuts~~}; or`,
@@ -52,6 +86,7 @@ test "any lower-case letter begins a list in digits, or finishes a list's senten
 
 // Saved flags go by where the sentences are cut.
 test "only a to z carries a sentence past a period, and an exhibit's name needs its usual capitals" {
+  set_time_limit(120s)
   (marked, after) = each(
     (`1.1 Sale. It ends. élan goes by {~~post~>hand~~}.`, "élan goes by hand."),
     (`1.1 Sale. It ends. elan goes by {~~post~>hand~~}.`, "It ends. elan goes by hand."),
@@ -62,6 +97,7 @@ test "only a to z carries a sentence past a period, and an exhibit's name needs 
 }
 
 test "a nonbreaking space parts a label from its words, as any space does" {
+  set_time_limit(120s)
   lines = [
     `Section_4.1_Limits._Seller shall not:`,
     `(a)_sell {~~bolts~>nuts~~}.`,
@@ -76,6 +112,7 @@ test "a nonbreaking space parts a label from its words, as any space does" {
 }
 
 test "a list's name ends with its sentence, and a formal definition goes on past that" {
+  set_time_limit(120s)
   tab = opened([
     `1.1 Sale. “Goods” means the following (the “Stock”):`,
     `(a) {~~bolts~>nuts~~}; and`,
@@ -95,6 +132,7 @@ test "a list's name ends with its sentence, and a formal definition goes on past
 }
 
 test "an item that's moved out of a named list is Definition only where it was" {
+  set_time_limit(120s)
   item = "(b) all the tools that are kept in the north yard."
   tab = opened([
     `1.1 Sale. Seller sells (the “Assets”):`,
@@ -115,6 +153,7 @@ test "an item that's moved out of a named list is Definition only where it was" 
 }
 
 test "the warning is heard once, and stays on the page above what isn't read" {
+  set_time_limit(120s)
   tab = opened([
     `1.1 Pay. Buyer shall <s>not </s>pay {~~$5~>$6~~}.{>>too low<<} It is <del>due</del>.`,
   ])
@@ -131,6 +170,7 @@ test "the warning is heard once, and stays on the page above what isn't read" {
 }
 
 test "a flag and a bookmark that an earlier release saved still come back" {
+  set_time_limit(120s)
   bookmark = `{"contract":22386399235199,"kinds":{"ticked":[]},"authors":[190967974858224],`
     + `"clause":43885528440082,"search":{"parts":[{"of_word":[6,0,0]},{"absent":3012299331},`
     + `{"of_word":[7,0,0]}],"capitals":[]},"only_flagged":false,"is_inverted":false,"place":3}`
